@@ -1,4 +1,10 @@
 // What the screens share.
+import avatar { Avatar }
+import icons { Icon }
+import router
+import widgets/dialog
+import widgets/toasts
+import ../../src/account
 import ./sign_in { SignInAgain }
 
 // Goes around every screen.
@@ -6,14 +12,57 @@ pub view Layout(children: view()) {
   <title>"Still True at Breakfast"</title>
   if Server.session_ended { <SignInAgain/> }
 
-  // Put any header in here too. An invisible screen keeps its typing and its scroll position.
-  <div class.signed-out={Server.session_ended}>
-    <main class="flow narrow">children()</main>
-  </div>
+  // An invisible screen keeps its typing and its scroll position.
+  <div class.signed-out={Server.session_ended}>children()</div>
 
   // The last title wins, and the screen's may be private.
   if Server.session_ended { <title>"Sign in again"</title> }
 }
+
+// Goes around the screens that a visitor can reach.
+pub view Doorway(children: view()) in Layout {
+  <div class="doorway">
+    <aside class="sky">
+      <Icon name={icons.sunrise}/>
+      <p class="masthead">"Still True at Breakfast"</p>
+      <p>"See which of the homepage’s promises will run out before anyone is back on the desk."</p>
+    </aside>
+    <main class="flow narrow">children()</main>
+  </div>
+}
+
+// Goes around the screens that need an account.
+pub view Shell(children: view()) in Layout {
+  live name = await Server.account.my_name()
+  live is_chief = await Server.account.is_chief()
+
+  task live { await Server.follow_changes() }
+
+  <div class="shell">
+    <header>
+      <a class="brand" href="/"><Icon name={icons.sunrise}/>"Still True at Breakfast"</a>
+      <nav>
+        if @is_chief {
+          <a href="/people" aria-current={if is_at("people") { "page" }}>
+            <Icon name={icons.users}/>"People"
+          </a>
+        }
+      </nav>
+      <div class="row">
+        <a class="account-link" href="/account" aria-label="Your account">
+          <Avatar name={@name}/>
+          <span class="wide-only">{@name}</span>
+        </a>
+        <button class="ghost small" on.click={Server.sign_out("/")}>"Sign out"</button>
+      </div>
+    </header>
+    <main class="flow">children()</main>
+  </div>
+  <dialog.ConfirmDialog/>
+  <toasts.ToastList/>
+}
+
+fn is_at(section: Str) -> Bool { (router.segments().first() else "") == section }
 
 // An input and its label. If what's typed is refused, Stet puts the reason after the label, inside
 // the div.

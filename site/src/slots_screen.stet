@@ -1,14 +1,12 @@
 // Where the chief arranges the homepage's slots.
 import ../../src/slots
-import ./layout { Layout }
+import ./layout { Shell }
 
-view SlotsScreen() at "/" in Layout {
+view SlotsScreen() at "/" in Shell {
   live all = await Server.slots.list()
 
-  <header>
-    <h1>"Slots"</h1>
-    <button on.click={Server.sign_out("/")}>"Sign out"</button>
-  </header>
+  <title>"Slots"</title>
+  <h1>"Slots"</h1>
   <NewSlotForm/>
   <ul class="list">
     for slot in @all { <li class="slot-name">{slot.name}</li> }
