@@ -1,0 +1,81 @@
+// When the desk is next empty, and which wording won't last until someone is back.
+import ./spans { Span }
+import ./uk_time { Minute }
+
+// The next stretch with nobody on the desk. It `ends` at the next staffed minute, or never if
+// nobody has entered any later hours.
+pub data Night { starts: Minute, ends: Minute? }
+
+spec fn is_staffed(shifts: [Span], minute: Int) -> Bool {
+  any shift in shifts { shift.start <= minute < shift.end }
+}
+
+// The shifts may overlap, and be in any order. If the desk is already empty, the night starts now.
+pub fn next(shifts: [Span], now: Minute) -> Night {
+  claim now <= result.starts and not is_staffed(shifts, result.starts)
+  claim every minute in now..result.starts { is_staffed(shifts, minute) }
+  claim if result.ends is some(back) { back > result.starts and is_staffed(shifts, back) }
+  claim every minute: Minute {
+    if minute >= result.starts and is_staffed(shifts, minute) {
+      result.ends is some(back) and back <= minute
+    }
+  }
+
+  var starts = now
+  while shifts.first_where(shift => shift.has(starts)) is some(on_duty) {
+    invariant now <= starts
+    invariant every minute in now..starts { is_staffed(shifts, minute) }
+
+    starts = on_duty.end
+  }
+
+  later = shifts.filter(shift => starts < shift.start < shift.end)
+  Night { starts, ends: later.min_by(shift => shift.start)?.start }
+}
+
+// Wording that doesn't date has no expiry.
+pub fn Night.flags(self, expires: Minute?) -> Bool {
+  claim result == (expires is some(at) and not (@ends is some(back) and back <= at))
+
+  expiry = expires else return false
+  next_staffed = @ends else return true
+  expiry < next_staffed
+}
+
+// How long flagged wording will have been stale when someone is back, or none if nobody is due.
+pub fn Night.stale_minutes(self, expires: Minute) -> Int? { max(0, try @ends - expires) }
+
+// An editor can go home on a clear board. Whenever unflagged wording is untrue, the desk has
+// emptied and someone has come back since.
+pub proof fn unflagged_wording_lasts(shifts: [Span], now: Minute, expires: Minute) {
+  require not next(shifts, now).flags(expires)
+  claim any back in now..=expires {
+    is_staffed(shifts, back) and (any left in now..back { not is_staffed(shifts, left) })
+  }
+}
+
+// Nobody is sent to rewrite wording that will still be true when a colleague comes back.
+pub proof fn no_false_alarm(
+  shifts: [Span],
+  now: Minute,
+  left: Minute,
+  back: Minute,
+  expires: Minute,
+) {
+  require now <= left < back <= expires
+    and not is_staffed(shifts, left)
+    and is_staffed(shifts, back)
+  claim not next(shifts, now).flags(expires)
+}
+
+// The parts of `period` with nobody on the desk, in order.
+pub fn all_within(shifts: [Span], period: Span) -> List<Span> {
+  var gaps = List<Span>(), from = period.start
+  while from < period.end {
+    Night { starts, ends } = next(shifts, from)
+    from = min(ends else period.end, period.end)
+    if starts < from { gaps.push(Span { start: starts, end: from }) }
+  }
+
+  gaps
+}
