@@ -6,3 +6,7 @@ part of state
 pub fn State.all_slots(self, _user: User) -> List<(Text, Slot)> {
   @slots.all().to_list().sorted_by(((_, slot)) => slot.position)
 }
+
+fn State.existing_slot(self, id: Str) -> Slot {
+  @slots.get(id) else fail calls.not_found("There's no such slot.")
+}

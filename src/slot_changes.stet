@@ -1,10 +1,12 @@
 // How the chief arranges the homepage's slots.
 part of state
 
-pub fn State.add_slot(edit self, edit tx: saved_state.Tx, name: SlotName) -> Text {
+pub fn State.add_slot(edit self, edit tx: Tx, name: SlotName) -> Text {
   id = tx.new_id()
   @check_name_is_free(id, name)
-  @slots.insert(id, Slot { name, position: @slots.size() })
+  at = uk_time.minute_of(tx.now)
+  latest = Entry { number: 0, action: :opened, promotion: none, at, editor_id: tx.user_id }
+  @slots.insert(id, Slot { name, position: @slots.size(), latest })
   id
 }
 

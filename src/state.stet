@@ -1,14 +1,18 @@
 // What the server saves, and the rules that it follows. Rows are held in memory, and each change is
 // synced to a log on disk before the reply is sent.
 part access
+part rules
 part slot_changes
+part wording_changes
 
 import calls
 import unicode
 import server/backend { User }
 import server/members
-import server/saved_state
+import server/saved_state { Tx }
 import server/store
+import ../share/uk_time { Minute }
+import ./entries { Action, Entry, PastEntry, Promotion }
 import ./roles { Role }
 
 // A form shows the message that follows each `where`.
@@ -19,13 +23,15 @@ pub type SlotName = Text
   where not it.is_blank() and it.char_count() <= 40, "Name the slot, in up to 40 characters."
 
 // A place on the homepage. Slots are listed in the order of their positions.
-pub data Slot { name: SlotName, position: Int }
+pub data Slot { name: SlotName, position: Int, latest: Entry, is_retired: Bool = false }
+  where not is_retired or latest.promotion is none
 
 // Other modules get the desk's rows through access.stet, which asks who wants them.
 pub type State {
   // By user id. Show these to others, and not email addresses.
   pub names: store.Table<Text, UserName> = store.Table(),
-  slots: store.Table<Text, Slot> = store.Table(),  // by id
+  slots: store.Table<Text, Slot> = store.Table(),                // by id
+  history: store.Table<(Text, Int), PastEntry> = store.Table(),  // by slot and number
 }
 
 pub State is store.Tables
@@ -50,9 +56,9 @@ pub State is saved_state.Stored {
 
   // This runs after every change, whichever mutation, job or sign-up made it. If a rule is broken,
   // nothing is saved. To add a rule, copy one of these, and test it in state.tests.
-  fn rules(before: State, after: State, edit tx: saved_state.Tx) {
+  fn rules(before: State, after: State, edit tx: Tx) {
     // A new table won't compile until it's listed here. Give it a rule, or write `name: _`.
-    State { names, slots } = after
+    State { names, slots, history } = after
 
     only_own_name = names.all_changes(before.names, (member_id, _, _) => member_id == tx.user_id)
     tx.guard_rule(
@@ -60,7 +66,31 @@ pub State is saved_state.Stored {
       only_own_name or roles.is_chief(tx.role),
     )
 
-    same_slots = slots.all_changes(before.slots, (_, _, _) => false)
-    tx.guard_rule("only a chief arranges the slots", same_slots or roles.is_chief(tx.role))
+    (minute, user_id) = (uk_time.minute_of(tx.now), copy tx.user_id)
+
+    same_slots = slots.all_changes(before.slots, (_, was, now) => is_arranged_alike(was, now))
+    kept_slots =
+      tx.keeps_rule("only a chief arranges the slots", same_slots or roles.is_chief(tx.role))
+    proved require kept_slots
+
+    nothing_erased = history.all_old_rows(before.history, _ => false)
+      and slots.all_changes(before.slots, (id, was, now) => after.keeps_old_entry(id, was, now))
+    kept_entries = tx.keeps_rule("no entry is ever changed or lost", nothing_erased)
+    proved require kept_entries
+
+    are_signed = slots.all_changes(
+      before.slots,
+      (_, was, now) => is_signed_and_dated(was, now, user_id, minute),
+    )
+    kept_signed = tx.keeps_rule("no entry is backdated, or in a colleague's name", are_signed)
+    proved require kept_signed
+
+    are_true = slots.all_changes(before.slots, (_, was, now) => starts_out_true(was, now))
+    kept_true = tx.keeps_rule("nobody records wording that has already expired", are_true)
+    proved require kept_true
+
+    same_words = slots.all_changes(before.slots, (_, was, now) => confirms_same_words(was, now))
+    kept_words = tx.keeps_rule("confirming never changes the words", same_words)
+    proved require kept_words
   }
 }

@@ -1,10 +1,46 @@
 // These tests break each rule in `State.rules` on purpose. The mutations never do, so nothing else
 // would notice if a rule were weakened or removed. The same works for a rule that you add.
 
-// Returns whether the rules let `user_id` make this edit.
+const first_entry = Entry { number: 0, action: :opened, promotion: none, at: 0, editor_id: "cy" }
+
+fn entry_by_ann(number: Int, at: Minute, wording: Str, expires: Minute) -> Entry {
+  Entry {
+    number,
+    action: :replaced,
+    promotion: Promotion { wording, expires },
+    at,
+    editor_id: "ann",
+  }
+}
+
+// The hero has been stale since minute 60.
+fn sample_state() -> State {
+  var sample = State {}
+  sample.history.insert(("hero", 0), PastEntry { entry: first_entry, ended: 10 })
+  sample.slots.insert("hero", Slot {
+    name: "Hero",
+    position: 0,
+    latest: entry_by_ann(1, 10, "Tonight", 60),
+  })
+
+  sample
+}
+
+// Records an entry without any of the mutations' checks.
+fn force_entry(edit current: State, latest: Entry) {
+  hero = current.existing_slot("hero") catch _ { panic("it's in the sample") }
+  current.history.put(("hero", 1), PastEntry { entry: hero.latest, ended: latest.at })
+  current.slots.put("hero", Slot { ..hero, latest })
+}
+
+fn may_record(user_id: Str, latest: Entry) -> Bool {
+  is_allowed(user_id, current => force_entry(edit current, latest))
+}
+
+// Returns whether the rules let `user_id` make this edit to the sample, in minute 100.
 fn is_allowed(user_id: Str, role: Int = 0, make_edit: fn(edit State)) -> Bool {
-  before = State {}
-  var after = copy before, tx = saved_state.fake_tx(user_id, Moment.epoch(), role)
+  before = sample_state()
+  var after = copy before, tx = saved_state.fake_tx(user_id, Moment.epoch() + 100m, role)
   make_edit(edit after)
   saved_state.run_rules(before, after, edit tx)
   tx.broken_rule is none  // It's an Error, whose text() is the rule's message, or else its name.
@@ -17,7 +53,45 @@ test "only a chief can set someone else's name" {
 }
 
 test "only a chief arranges the slots" {
-  hero = Slot { name: "Hero", position: 0 }
-  expect not is_allowed("ann", current => current.slots.put("hero", hero))
-  expect is_allowed("cy", Role.chief.rank(), current => current.slots.put("hero", hero))
+  sport = Slot { name: "Sport", position: 1, latest: Entry { ..first_entry, at: 100 } }
+  expect not is_allowed("cy", current => current.slots.put("sport", sport))
+  expect is_allowed("cy", Role.chief.rank(), current => current.slots.put("sport", sport))
+  expect not is_allowed("ann", current => {
+    _ = current.slots.update("hero", hero => { hero.name = "Mine" })
+  })
+}
+
+test "no entry is ever changed or lost, even by an admin" {
+  admin = Role.admin.rank()
+  expect not is_allowed("ann", admin, current => current.history.remove(("hero", 0)))
+  expect not is_allowed("ann", admin, current => current.slots.remove("hero"))
+  expect not is_allowed("ann", admin, current => {
+    force_entry(edit current, entry_by_ann(2, 100, "Catch up", 900))
+    current.history.remove(("hero", 1))
+  })
+
+  expect not is_allowed("ann", admin, current => {
+    force_entry(edit current, entry_by_ann(2, 100, "Catch up", 900))
+    _ = current.history.update(("hero", 1), past => { past.ended = 60 })
+  })
+}
+
+test "an entry's number is never used again" {
+  expect not may_record("ann", entry_by_ann(each(0, 1), 100, "Catch up", 900))
+}
+
+test "no entry is backdated, or in a colleague's name" {
+  expect may_record("ann", entry_by_ann(2, 100, "Catch up", 900))
+  expect not may_record("bo", entry_by_ann(2, 100, "Catch up", 900))
+  expect not may_record("ann", entry_by_ann(2, each(99, 101), "Catch up", 900))
+}
+
+test "nobody records wording that has already expired" {
+  expect may_record("ann", entry_by_ann(2, 100, "Catch up", 101))
+  expect not may_record("ann", entry_by_ann(2, 100, "Catch up", 100))
+}
+
+test "confirming never changes the words" {
+  expect may_record("ann", Entry { ..entry_by_ann(2, 100, "Tonight", 900), action: :confirmed })
+  expect not may_record("ann", Entry { ..entry_by_ann(2, 100, "Today", 900), action: :confirmed })
 }

@@ -1,0 +1,34 @@
+// What editors record about a slot, and when that was stale. Stale time is never saved as a number.
+// It follows from the entries, which are never changed.
+import ../share/spans { Span }
+import ../share/uk_time { Minute }
+
+pub type Wording = Text
+  where not it.is_blank() and it.char_count() <= 200, "Enter the wording, in up to 200 characters."
+
+// `expires` is the first minute in which the wording is untrue, or none if it doesn't date.
+pub data Promotion { wording: Wording, expires: Minute? }
+
+// A slot is `opened` once, when it's added.
+pub type Action = opened | replaced | confirmed | taken_down
+
+// Each slot's entries are numbered from 0.
+pub data Entry { number: Int, action: Action, promotion: Promotion?, at: Minute, editor_id: Text }
+  where (promotion is not none) == (action is :replaced | :confirmed)
+
+// An entry, and the minute in which the next one took over.
+pub data PastEntry { entry: Entry, ended: Minute }
+
+pub spec fn Entry.is_stale(self, minute: Int) -> Bool {
+  minute >= @at and @promotion?.expires is some(expiry) and minute >= expiry
+}
+
+// The minutes before `until` in which this entry's wording was up and untrue.
+pub fn Entry.stale_spell(self, until: Minute) -> Span? {
+  claim every minute: Minute {
+    (result is some(spell) and spell.has(minute)) == (minute < until and @is_stale(minute))
+  }
+
+  start = max(@at, try @promotion?.expires)
+  if start < until { Span { start, end: until } } else { none }
+}

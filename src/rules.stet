@@ -1,0 +1,39 @@
+// What `State.rules` asks of each row that changes. A row is none before it's added, and after it's
+// removed.
+part of state
+
+// A slot is never removed. Its latest entry only gives way to one with a higher number, and moves
+// to the history as it does.
+fn State.keeps_old_entry(self, id: Str, old_slot: Slot?, new_slot: Slot?) -> Bool {
+  before = old_slot?.latest else return true
+  after = new_slot?.latest else return false
+  after == before
+    or (after.number > before.number
+      and @history.get((id, before.number)) == PastEntry { entry: before, ended: after.at })
+}
+
+fn new_entry(old_slot: Slot?, new_slot: Slot?) -> Entry? {
+  if new_slot?.latest == old_slot?.latest { none } else { new_slot?.latest }
+}
+
+fn is_signed_and_dated(old_slot: Slot?, new_slot: Slot?, user_id: Str, minute: Minute) -> Bool {
+  entry = new_entry(old_slot, new_slot) else return true
+  entry.editor_id == user_id and entry.at == max(minute, old_slot?.latest.at else minute)
+}
+
+fn starts_out_true(old_slot: Slot?, new_slot: Slot?) -> Bool {
+  entry = new_entry(old_slot, new_slot) else return true
+  expiry = entry.promotion?.expires else return true
+  expiry > entry.at
+}
+
+fn confirms_same_words(old_slot: Slot?, new_slot: Slot?) -> Bool {
+  entry = new_entry(old_slot, new_slot) else return true
+  entry.action is not :confirmed or entry.promotion?.wording == old_slot?.latest.promotion?.wording
+}
+
+fn is_arranged_alike(old_slot: Slot?, new_slot: Slot?) -> Bool {
+  old_slot?.name == new_slot?.name
+    and old_slot?.position == new_slot?.position
+    and old_slot?.is_retired == new_slot?.is_retired
+}
