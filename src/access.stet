@@ -2,6 +2,8 @@
 // these functions, each of which needs someone who is signed in.
 part of state
 
+// ## Slots
+
 // Every slot and its id, in the homepage's order.
 pub fn State.all_slots(self, _user: User) -> List<(Text, Slot)> {
   @slots.all().to_list().sorted_by(((_, slot)) => slot.position)
@@ -9,4 +11,38 @@ pub fn State.all_slots(self, _user: User) -> List<(Text, Slot)> {
 
 fn State.existing_slot(self, id: Str) -> Slot {
   @slots.get(id) else fail calls.not_found("There's no such slot.")
+}
+
+// ## Desk hours
+
+// The shifts that aren't over by `minute`, with their ids, in the order that they start.
+pub fn State.shifts_from(self, _user: User, minute: Minute) -> List<(Text, Shift)> {
+  @shifts.all_by(it => it.end).after(minute).to_list().sorted_by(((_, shift)) => shift.hours.start)
+}
+
+pub fn State.shifts_within(self, user: User, period: Span) -> List<(Text, Shift)> {
+  @shifts_from(user, period.start).filter(((_, shift)) => shift.hours.start < period.end)
+}
+
+pub fn may_change_hours(user_id: Str, rank: Int, editor_id: Str) -> Bool {
+  // The rules and the mutations both call this, so only this claim would notice a mistake in it.
+  claim if rank == Role.editor.rank() { result == (user_id == editor_id) }
+
+  user_id == editor_id or roles.is_chief(rank)
+}
+
+fn check_may_change_hours(tx: Tx, editor_id: Str) {
+  if not may_change_hours(tx.user_id, tx.role, editor_id) {
+    fail calls.forbidden("Only a chief can change a colleague's hours.")
+  }
+}
+
+pub fn State.shift_to_change(self, tx: Tx, id: Str) -> Shift {
+  shift = @shifts.get(id) else fail calls.not_found("Those hours have been taken off the rota.")
+  check_may_change_hours(tx, shift.editor_id)
+  if shift.hours.end <= uk_time.minute_of(tx.now) {
+    fail calls.invalid("Those hours are over, so they stay as they are.")
+  }
+
+  shift
 }

@@ -1,9 +1,10 @@
 import server/access_test { Customer }
-import server/scenarios { anonymous }
+import server/scenarios { TestClient, anonymous }
 import server/two_worlds
 import ./account { joined, signed_in }
 import ./main { play }
 import ./people { invited }
+import ./rota { duties, gives_up, moves, works }
 
 // This fails if a user can see or change what's another's, or use what's only for staff. It finds
 // each export by itself, so keep it when you replace the example. If the app is meant to share
@@ -13,6 +14,7 @@ test "each route keeps users apart" with scenarios {
   access_test.run(play, set_up_users, [
     :shared("/_calls/account/join"),
     :shared("/_calls/reset/*"),
+    :shared("/_calls/rota/week"),
     :shared("/_calls/slots/list"),
     :shared("/_calls/wording/*"),
   ])
@@ -31,6 +33,7 @@ test "only a chief can tell what a member's email address is" with scenarios {
       () => admin.post_call(Server.people.invite("Ann", "ann@example.com", :editor)),
       () => admin.post_call(Server.people.invite("Ann", "amy@example.com", :editor)),
     )
+    use_the_rota(bo)
   })
 }
 
@@ -47,6 +50,7 @@ fn set_up_users(name: Str) -> Customer {
   expect signed_out.post("/_calls/sign_out", "").status() == 204
   ((clerk, _), (leaver, leaver_id)) =
     (invited("clerk-{name}", :chief), invited("left-{name}", :chief))
+  use_the_rota(user)
   Customer {
     people: [user],
     staff: [copy admin, copy clerk],  // They may see every user's data.
@@ -54,4 +58,12 @@ fn set_up_users(name: Str) -> Customer {
     refused: [(signed_out, "/_calls/account/my_name"), (clerk, only_for_admins)],
     leavers: [(leaver, admin.new_call(Server.people.set_disabled(leaver_id, true)))],
   }
+}
+
+// The tests above can't make up a time of day, so they learn these calls from here.
+fn use_the_rota(editor: TestClient) {
+  for day in [2, 3] { editor.send(works(day, "06:00", "14:00")) }
+  own = duties(editor).filter(duty => duty.is_mine)
+  _ = editor.send(moves(own[0], "07:00", "14:00"))
+  editor.send(gives_up(own[1]))
 }

@@ -5,6 +5,7 @@ import ./account
 import ./account_mail
 import ./people
 import ./reset
+import ./rota
 import ./slots
 import ./state { database }
 import ./wording
@@ -21,6 +22,7 @@ pub fn add(edit router: backend.Router) {
   account.add_routes(edit router)
   people.add_routes(edit router)
   reset.add_routes(edit router)
+  rota.add_routes(edit router)
   slots.add_routes(edit router)
   wording.add_routes(edit router)
   backend.add_sign_out(edit router, database)

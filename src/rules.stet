@@ -37,3 +37,12 @@ fn is_arranged_alike(old_slot: Slot?, new_slot: Slot?) -> Bool {
     and old_slot?.position == new_slot?.position
     and old_slot?.is_retired == new_slot?.is_retired
 }
+
+fn keeps_worked_hours(old_shift: Shift?, new_shift: Shift?, minute: Minute) -> Bool {
+  before = old_shift else return true
+  if before.hours.start >= minute { return true }
+  after = new_shift else return false
+  after.editor_id == before.editor_id
+    and after.hours.start == before.hours.start
+    and min(after.hours.end, minute) == min(before.hours.end, minute)
+}

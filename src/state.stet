@@ -2,6 +2,7 @@
 // synced to a log on disk before the reply is sent.
 part access
 part rules
+part shift_changes
 part slot_changes
 part wording_changes
 
@@ -11,6 +12,7 @@ import server/backend { User }
 import server/members
 import server/saved_state { Tx }
 import server/store
+import ../share/spans { Span }
 import ../share/uk_time { Minute }
 import ./entries { Action, Entry, PastEntry, Promotion }
 import ./roles { Role }
@@ -26,12 +28,25 @@ pub type SlotName = Text
 pub data Slot { name: SlotName, position: Int, latest: Entry, is_retired: Bool = false }
   where not is_retired or latest.promotion is none
 
+// One stretch of an editor's desk hours.
+pub data Shift { editor_id: Text, hours: Span }
+
+pub data ShiftIndexes { end: store.Index<Int>, editor_and_end: store.Index<(Text, Int)> }
+
+pub ShiftIndexes is store.Indexes<Text, Shift> {
+  fn add_keys(edit self, _id: Text, shift: Shift) {
+    @end.add(shift.hours.end)
+    @editor_and_end.add((shift.editor_id, shift.hours.end))
+  }
+}
+
 // Other modules get the desk's rows through access.stet, which asks who wants them.
 pub type State {
   // By user id. Show these to others, and not email addresses.
   pub names: store.Table<Text, UserName> = store.Table(),
-  slots: store.Table<Text, Slot> = store.Table(),                // by id
+  slots: store.Table<Text, Slot> = store.Table(),  // by id
   history: store.Table<(Text, Int), PastEntry> = store.Table(),  // by slot and number
+  shifts: store.Table<Text, Shift, store.InMemory, ShiftIndexes> = store.Table(),  // by id
 }
 
 pub State is store.Tables
@@ -58,7 +73,7 @@ pub State is saved_state.Stored {
   // nothing is saved. To add a rule, copy one of these, and test it in state.tests.
   fn rules(before: State, after: State, edit tx: Tx) {
     // A new table won't compile until it's listed here. Give it a rule, or write `name: _`.
-    State { names, slots, history } = after
+    State { names, slots, history, shifts } = after
 
     only_own_name = names.all_changes(before.names, (member_id, _, _) => member_id == tx.user_id)
     tx.guard_rule(
@@ -92,5 +107,28 @@ pub State is saved_state.Stored {
     same_words = slots.all_changes(before.slots, (_, was, now) => confirms_same_words(was, now))
     kept_words = tx.keeps_rule("confirming never changes the words", same_words)
     proved require kept_words
+
+    are_own = shifts.all_old_rows(
+      before.shifts,
+      shift => may_change_hours(user_id, tx.role, shift.editor_id),
+    )
+      and shifts.all_new_values(
+        before.shifts,
+        shift => shift.editor_id,
+        id => may_change_hours(user_id, tx.role, id),
+      )
+    kept_own = tx.keeps_rule("only a chief changes a colleague's hours", are_own)
+    proved require kept_own
+
+    worked_stay =
+      shifts.all_changes(before.shifts, (_, was, now) => keeps_worked_hours(was, now, minute))
+    kept_worked = tx.keeps_rule("hours that have been worked stay on the rota", worked_stay)
+    proved require kept_worked
+
+    are_apart = shifts.all_changes(
+      before.shifts,
+      (id, _, now) => not (now is some(shift) and after.clash_with(id, shift) is not none),
+    )
+    tx.guard_rule("nobody has two shifts at once", are_apart)
   }
 }

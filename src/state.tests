@@ -13,7 +13,7 @@ fn entry_by_ann(number: Int, at: Minute, wording: Str, expires: Minute) -> Entry
   }
 }
 
-// The hero has been stale since minute 60.
+// The hero has been stale since minute 60, and Ann has two shifts.
 fn sample_state() -> State {
   var sample = State {}
   sample.history.insert(("hero", 0), PastEntry { entry: first_entry, ended: 10 })
@@ -23,7 +23,13 @@ fn sample_state() -> State {
     latest: entry_by_ann(1, 10, "Tonight", 60),
   })
 
+  sample.shifts.insert("begun", anns_shift(50, 150))
+  sample.shifts.insert("coming", anns_shift(200, 300))
   sample
+}
+
+fn anns_shift(start: Minute, end: Minute) -> Shift {
+  Shift { editor_id: "ann", hours: Span { start, end } }
 }
 
 // Records an entry without any of the mutations' checks.
@@ -94,4 +100,24 @@ test "nobody records wording that has already expired" {
 test "confirming never changes the words" {
   expect may_record("ann", Entry { ..entry_by_ann(2, 100, "Tonight", 900), action: :confirmed })
   expect not may_record("ann", Entry { ..entry_by_ann(2, 100, "Today", 900), action: :confirmed })
+}
+
+test "only a chief changes a colleague's hours" {
+  expect is_allowed("ann", current => current.shifts.remove("coming"))
+  expect is_allowed("cy", Role.chief.rank(), current => current.shifts.remove("coming"))
+  expect not is_allowed("bo", current => current.shifts.remove("coming"))
+  expect not is_allowed("bo", current => current.shifts.put("new", anns_shift(400, 500)))
+}
+
+test "hours that have been worked stay on the rota" {
+  expect is_allowed("ann", current => current.shifts.put("begun", anns_shift(50, 100)))
+  expect not is_allowed("ann", current => current.shifts.put("begun", anns_shift(50, 99)))
+  expect not is_allowed("ann", current => current.shifts.put("begun", anns_shift(51, 150)))
+  expect not is_allowed("ann", current => current.shifts.remove("begun"))
+}
+
+test "nobody has two shifts at once" {
+  expect is_allowed("ann", current => current.shifts.put("new", anns_shift(150, 200)))
+  expect not is_allowed("ann", current => current.shifts.put("new", anns_shift(149, 200)))
+  expect not is_allowed("ann", current => current.shifts.put("new", anns_shift(150, 201)))
 }

@@ -1,0 +1,36 @@
+// Desk hours as an editor enters them, and the spans of time that they come to.
+import time { Date, TimeOfDay }
+import ./spans { Span }
+import ./uk_time
+
+pub data Times { from: TimeOfDay, to: TimeOfDay }
+
+pub fn Times.new(hours: Span) -> Times {
+  Times { from: uk_time.time_of(hours.start), to: uk_time.time_of(hours.end) }
+}
+
+pub fn Times.is_overnight(self) -> Bool { @to < @from }
+
+// Returns none if the hours have no length. A time that comes twice as the clocks go back is read
+// so as to make the shift shorter, since the board mustn't count on someone who isn't there.
+pub fn Times.starting_on(self, day: Date) -> Span? {
+  last_day = if @is_overnight() { uk_time.days_after(day, 1) } else { day }
+  (start, end) = (uk_time.latest(day, @from), uk_time.earliest(last_day, @to))
+  if start < end { Span { start, end } } else { none }
+}
+
+pub table Repeat | label: Str {
+  once           | "Just that day"
+  weekdays       | "Monday to Friday"
+  daily          | "Every day"
+  weekly         | "Every week"
+}
+
+pub fn Repeat.days(self, first: Date, last: Date) -> List<Date> {
+  first.through(last).filter(day => match self {
+    :once => day == first
+    :weekdays => day.weekday() <= 5
+    :daily => true
+    :weekly => day.weekday() == first.weekday()
+  })
+}

@@ -1,0 +1,25 @@
+fn on(text: Str) -> Date { Date.parse(text) else panic("a bad date") }
+fn at(text: Str) -> TimeOfDay { TimeOfDay.parse(text) else panic("a bad time") }
+
+fn minutes(day: Str, from: Str, to: Str) -> Int? {
+  Times { from: at(from), to: at(to) }.starting_on(on(day))?.minutes()
+}
+
+test "a night shift is an hour shorter or longer when the clocks change" {
+  expect minutes("2027-03-01", "22:00", "06:00") == 8 * 60
+  expect minutes("2027-03-27", "22:00", "06:00") == 7 * 60
+  expect minutes("2027-10-30", "22:00", "06:00") == 9 * 60
+}
+
+test "a shift doesn't count an hour that may not have been meant" {
+  expect minutes("2027-10-30", "23:30", "01:30") == 120
+  expect minutes("2027-10-31", "01:30", "03:30") == 120
+  expect minutes("2027-03-01", "09:00", "09:00") is none
+}
+
+test "hours repeat up to and including the last day" {
+  days = Repeat.all.map(
+    repeat => repeat.days(on("2027-03-05"), on("2027-03-12")).map(it => "{it.day}").join(" ")
+  )
+  expect days == ["5", "5 8 9 10 11 12", "5 6 7 8 9 10 11 12", "5 12"]
+}

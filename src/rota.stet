@@ -1,0 +1,96 @@
+// Who is on the desk, and when.
+import calls { Edit, Seen }
+import time { Date }
+import server/backend { Now, Tx, User }
+import ../share/shift_plans { Repeat, Times }
+import ../share/spans { Span }
+import ../share/uk_time { Minute }
+import ./account
+import ./state { Shift, State }
+
+// This keeps a mistyped year from filling the rota.
+const max_days_ahead = 366
+
+pub data Duty { key id: Text, editor: Text, hours: Span, is_mine: Bool, may_change: Bool }
+
+pub fn Duty.new(db: State, user: User, now: Minute, id: Str, shift: Shift) -> Duty {
+  Duty {
+    id,
+    editor: account.name_of(db, shift.editor_id),
+    hours: shift.hours,
+    is_mine: shift.editor_id == user.id,
+    may_change: shift.hours.end > now
+      and state.may_change_hours(user.id, user.role, shift.editor_id),
+  }
+}
+
+pub data Week { now: Minute, days: List<Date>, duties: List<Duty> }
+
+// The seven days from `first`, or else from today.
+export query week(user: User, db: State, now: Now, first: Date?) -> Week {
+  minute = uk_time.minute_of(now)
+  first_day = first else uk_time.date_of(minute)
+  last_day = uk_time.days_after(first_day, 6)
+  shifts = db.shifts_within(user, spans.of_days(first_day, last_day))
+  Week {
+    now: minute,
+    days: first_day.through(last_day),
+    duties: shifts.map(((id, shift)) => Duty(db, user, minute, id, shift)),
+  }
+}
+
+// The hours are the caller's own unless there's an `editor_id`.
+pub data Plan { editor_id: Text?, day: Date, times: Times, repeat: Repeat, until: Date? }
+
+// Saves all of the plan's shifts, or none of them.
+export mutation add(_: User, edit db: State, edit tx: Tx, plan: Plan) {
+  editor_id: Text = plan.editor_id else tx.user_id
+  if not (tx.members.get(editor_id) is some(member)
+      and not member.disabled
+      and not member.invited) {
+    fail calls.invalid("Only someone who can sign in can be on the rota.")
+  }
+
+  for day in plan.days(uk_time.date_of(uk_time.minute_of(tx.now))) {
+    db.add_shift(edit tx, editor_id, hours_on(day, plan.times))
+  }
+}
+
+fn Plan.days(self, today: Date) -> List<Date> {
+  until = if @repeat is :once { some(@day) } else { @until }
+  last = until else fail calls.invalid("Choose the last day to repeat them on.")
+  if time.days_between(today, @day) < -1 { fail calls.invalid("That day is already over.") }
+  if time.days_between(today, last) > max_days_ahead {
+    fail calls.invalid("The rota only goes a year ahead.")
+  }
+
+  days = @repeat.days(@day, last)
+  if days.is_empty() {
+    fail calls.invalid("There are no such days between those dates.")
+  }
+
+  days
+}
+
+fn hours_on(day: Date, times: Times) -> Span {
+  times.starting_on(day) else fail calls.invalid("Those hours end as soon as they start.")
+}
+
+export mutation change(
+  _: User,
+  edit db: State,
+  edit tx: Tx,
+  id: Text,
+  times: Edit<Times>,
+) -> Times {
+  saved = db.shift_to_change(tx, id).hours
+  hours = hours_on(uk_time.date_of(saved.start), times.over(Times(saved)))
+  db.move_shift(tx, id, hours)
+  Times(hours)
+}
+
+// A shift that has begun ends now, and any other is removed.
+export mutation give_up(_: User, edit db: State, edit tx: Tx, id: Text, seen: Seen<Span>) {
+  seen.check_unchanged(db.shift_to_change(tx, id).hours)
+  db.give_up_shift(tx, id)
+}

@@ -1,0 +1,128 @@
+// A scene starts on Monday 1 March 2027, just after 09:00.
+import calls { ExportCall }
+import tasks
+import time { TimeOfDay }
+import server/scenarios { TestClient, anonymous, wait }
+import ./account { joined }
+import ./main { play }
+import ./people { invited }
+
+with scenarios
+
+pub fn march(day: Int) -> Date { Date.of(2027, 3, day) else panic("a bad day") }
+fn clock(text: Str) -> TimeOfDay { TimeOfDay.parse(text) else panic("a bad time") }
+pub fn march_at(day: Int, text: Str) -> Minute { uk_time.earliest(march(day), clock(text)) }
+
+fn between(from: Str, to: Str) -> Times { Times { from: clock(from), to: clock(to) } }
+
+fn plan_for(day: Int, from: Str, to: Str) -> Plan {
+  Plan { editor_id: none, day: march(day), times: between(from, to), repeat: :once, until: none }
+}
+
+pub fn works(day: Int, from: Str, to: Str) -> ExportCall<()> {
+  Server.rota.add(plan_for(day, from, to))
+}
+
+pub fn duties(editor: TestClient) -> List<Duty> { editor.send(Server.rota.week(march(1))).duties }
+
+fn listed(editor: TestClient) -> List<Text> {
+  duties(editor)
+    .map(duty => "{duty.editor} {uk_time.date_of(duty.hours.start).day} {duty.hours.clocks()}")
+}
+
+pub fn moves(duty: Duty, from: Str, to: Str) -> ExportCall<Times> {
+  Server.rota.change(duty.id, Edit.of(Times(duty.hours), between(from, to)))
+}
+
+pub fn gives_up(duty: Duty) -> ExportCall<()> { Server.rota.give_up(duty.id, Seen.of(duty.hours)) }
+
+test "if one day of a plan overlaps the editor's other hours, none of it is saved" {
+  play(() => {
+    ann = joined("ann")
+    ann.send(works(3, "22:00", "06:01"))
+    earlies = Plan { ..plan_for(2, "06:00", "14:00"), repeat: :daily, until: march(5) }
+    expect ann.send(Server.rota.add(earlies)) fails e
+      and e.message == "That overlaps 22:00–06:01 on Wed 3 Mar, which is already on the rota."
+    ann.send(works(3, "14:00", "22:00"))
+    joined("bo").send(works(3, "15:00", "23:00"))
+    expect listed(ann) == ["ann 3 14:00–22:00", "bo 3 15:00–23:00", "ann 3 22:00–06:01"]
+  })
+}
+
+test "of the same hours sent from three devices at once, one is saved" {
+  play(() => {
+    ann = joined("ann")
+    replies = tasks.map_index(3, _ => ann.post_call(works(2, "06:00", "14:00")))
+    expect replies.count(reply => reply.status() == 200) == 1 and duties(ann).size == 1
+  })
+}
+
+test "mistaken hours are refused with a reason" {
+  play(() => {
+    (ann, plan) = (joined("ann"), plan_for(6, "06:00", "14:00"))
+    for (mistake, reason) in [
+      (plan_for(1, "06:00", "09:00"), "06:00–09:00 on Mon 1 Mar is already over."),
+      (plan_for(2, "06:00", "06:00"), "Those hours end as soon as they start."),
+      (Plan { ..plan, day: Date { year: 27, month: 3, day: 6 } }, "That day is already over."),
+      (Plan { ..plan, repeat: :daily }, "Choose the last day to repeat them on."),
+      (
+        Plan { ..plan, repeat: :daily, until: Date.of(9999, 12, 31) },
+        "The rota only goes a year ahead.",
+      ),
+      (
+        Plan { ..plan, repeat: :weekdays, until: march(7) },
+        "There are no such days between those dates.",
+      ),
+    ] {
+      expect ann.send(Server.rota.add(mistake)) fails e and e.message == reason
+    }
+  })
+}
+
+test "only a chief changes a colleague's hours" {
+  play(() => {
+    ((ann, ann_id), bo, (cy, _)) = (invited("ann"), joined("bo"), invited("cy", :chief))
+    for_ann = Server.rota.add(Plan { ..plan_for(2, "06:00", "14:00"), editor_id: ann_id })
+    expect bo.send(for_ann) fails e and e.kind is :forbidden
+    cy.send(for_ann)
+    duty = copy duties(ann)[0]
+    expect duty.may_change and duties(cy)[0].may_change and not duties(bo)[0].may_change
+    expect bo.send(moves(duty, "07:00", "14:00")) fails e and e.kind is :forbidden
+    expect bo.send(gives_up(duty)) fails e and e.kind is :forbidden
+    expect duties(anonymous()) fails e and e.kind is :signed_out
+
+    _ = cy.send(moves(duty, "07:00", "14:00"))
+    expect ann.send(gives_up(duty)) fails e and e.code == "changed_elsewhere"
+    expect listed(bo) == ["ann 2 07:00–14:00"]
+  })
+}
+
+test "hours that have been worked stay on the rota" {
+  play(() => {
+    ann = joined("ann")
+    ann.send(works(1, "06:00", "14:00"))
+    expect ann.send(moves(duties(ann)[0], "08:00", "14:00")) fails e
+      and e.message.contains("have begun")
+    expect ann.send(moves(duties(ann)[0], "06:00", "08:00")) fails e
+      and e.message.contains("already over")
+    wait(1h)
+    ann.send(gives_up(duties(ann)[0]))
+    expect ann.send(gives_up(duties(ann)[0])) fails e and e.message.contains("are over")
+    expect listed(ann) == ["ann 1 06:00–10:00"] and not duties(ann)[0].may_change
+  })
+}
+
+test "disabling an editor takes their coming hours off the rota, and they can't be given more" {
+  play(() => {
+    ((ann, ann_id), (cy, _)) = (invited("ann"), invited("cy", :chief))
+    for day in 1..=3 { ann.send(works(day, "06:00", "14:00")) }
+    cy.send(works(4, "09:00", "17:00"))
+    wait(24h)
+    cy.send(Server.people.set_disabled(ann_id, true))
+    expect listed(cy) == ["ann 1 06:00–14:00", "ann 2 06:00–09:00", "cy 4 09:00–17:00"]
+    expect cy.send(Server.rota.add(Plan {
+      ..plan_for(5, "06:00", "14:00"),
+      editor_id: ann_id,
+    })) fails e and e.message == "Only someone who can sign in can be on the rota."
+  })
+}
