@@ -5,10 +5,17 @@
 :root {
   --font-heading: Charter, "Bitstream Charter", "Iowan Old Style", Georgia, serif;
   --dawn: #ffcf8f;
+  --fresh: light-dark(#2f8f6f, #4cbf9a);
+  --stale: light-dark(#c0351d, #ff8a70);
+  --stale-light: light-dark(#e8836f, #b04f3b);
+  --unstaffed: light-dark(#e4e2f4, #2b2950);
 }
 
 .brand { font-family: var(--font-heading) }
 .account-link { display: flex; align-items: center; gap: .5rem; color: inherit; text-decoration: none }
+
+.panel { overflow: hidden; border: 1px solid var(--border); border-radius: .75rem; background: var(--card) }
+.pair { display: grid; grid-template-columns: 1fr 1fr; gap: 1rem; align-items: start }
 
 /* The sky runs from midnight to first light. */
 .sky { color: #fff; background: linear-gradient(105deg, #13143a, #272262 50%, #5b3270 80%, #9a4a4a) }

@@ -1,6 +1,7 @@
 // A scene starts on Monday 1 March 2027, just after 09:00.
 import calls { ExportCall }
 import tasks
+import test_tabs { css }
 import time { TimeOfDay }
 import server/scenarios { TestClient, anonymous, wait }
 import ./account { joined }
@@ -124,5 +125,51 @@ test "disabling an editor takes their coming hours off the rota, and they can't 
       ..plan_for(5, "06:00", "14:00"),
       editor_id: ann_id,
     })) fails e and e.message == "Only someone who can sign in can be on the rota."
+  })
+}
+
+// ## Through the page
+
+test "the rota shows each day's shifts, and how long the desk is empty" with test_tabs {
+  play(() => {
+    joined("bo").send(works(1, "12:00", "18:00"))
+    tab = joined("ann").open_tab("/rota")
+    tab.click("Add hours")
+    tab.type("From", "15:00")
+    tab.type("To", "00:30")
+    expect tab.is_visible("That’s 9h 30m, ending the next day.")
+    tab.type("Repeat", "Monday to Friday")
+    tab.type("Last day", "2027-03-08")
+    tab.click("Save hours")
+
+    expect tab.texts(css(".day hgroup p"))
+      == ["12h", "14h 30m", "14h 30m", "14h 30m", "14h 30m", "23h 30m", "24h"].map(
+        it => "Empty for {it}"
+      )
+    expect tab.texts(css(".duty p"))[..2] == ["bo 12:00–18:00", "ann 15:00–00:30"]
+    expect tab.attribute(css(".bar.colleague"), "style") == "left: 50%; width: 25%;"
+    expect not tab.is_visible("Change bo, 12:00–18:00 on Mon 1 Mar")
+    tab.click("Later")
+    expect tab.texts(css(".day h2"))[0] == "Mon 8 Mar"
+    expect tab.count(css(".duty p", text: "Nobody is in")) == 5
+  })
+}
+
+test "a chief enters an editor's hours, changes them and removes them" with test_tabs {
+  play(() => {
+    ann = joined("ann")
+    tab = invited("cy", :chief).0.open_tab("/rota")
+    tab.click("Add hours")
+    tab.type("Who", "ann")
+    tab.type("From", "14:00")
+    tab.type("To", "22:00")
+    tab.click("Save hours")
+    tab.click("Change ann, 14:00–22:00 on Mon 1 Mar")
+    tab.type("To", "23:15")
+    tab.click("Save hours")
+    expect listed(ann) == ["ann 1 14:00–23:15"]
+    tab.click("Remove ann, 14:00–23:15 on Mon 1 Mar")
+    tab.click("Remove")
+    expect listed(ann).is_empty()
   })
 }

@@ -42,6 +42,9 @@ pub view Shell(children: view()) in Layout {
     <header>
       <a class="brand" href="/"><Icon name={icons.sunrise}/>"Still True at Breakfast"</a>
       <nav>
+        <a href="/rota" aria-current={if is_at("rota") { "page" }}>
+          <Icon name={icons.calendar_clock}/>"Desk hours"
+        </a>
         if @is_chief {
           <a href="/people" aria-current={if is_at("people") { "page" }}>
             <Icon name={icons.users}/>"People"

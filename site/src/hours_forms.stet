@@ -1,0 +1,100 @@
+// The dialogs for entering desk hours and changing them.
+import editing { Draft }
+import time { Date }
+import widgets/dialog
+import widgets/toasts
+import ../../share/shift_plans { Repeat, Times }
+import ../../share/uk_time
+import ../../src/people
+import ../../src/rota { Duty, Plan }
+import ./layout { Field }
+
+pub view AddHoursDialog(day: Date, is_chief: Bool, on.close) {
+  var draft = Draft<Plan>.blank().preset((edit new) => {
+    new.day.set(day)
+    new.repeat.set(:once)
+  })
+
+  <dialog.Dialog aria-label="Add desk hours" on.close={on.close()}>
+    <form
+      edits={edit @draft}
+      key={1}
+      on.submit={
+        await Server.rota.add(form)
+        toasts.show("Those hours are on the rota.", kind: :success)
+        on.close()
+      }
+    >
+      <h2>"Add desk hours"</h2>
+      if is_chief { <EditorField editor_id={edit @draft.editor_id}/> }
+      <Field label="Day" type="date" value={edit @draft.day} required/>
+      <TimesFields times={edit @draft.times} day={@draft.day.value() else day}/>
+      <div class="pair">
+        <label>
+          "Repeat"
+          <select value={edit @draft.repeat}>
+            for repeat in Repeat.all { <option value={repeat.name}>{repeat.label}</option> }
+          </select>
+        </label>
+        if @draft.repeat.value() is not some(:once) {
+          <Field label="Last day" type="date" value={edit @draft.until} required/>
+        }
+      </div>
+      <footer>
+        <button type="button" on.click={on.close()}>"Cancel"</button>
+        <button class="primary">"Save hours"</button>
+      </footer>
+    </form>
+  </dialog.Dialog>
+}
+
+view EditorField(edit editor_id: Draft<Text?>) {
+  live everyone = Server.people.list()
+
+  <label>
+    "Who"
+    <select value={edit @editor_id}>
+      <option value="">"Me"</option>
+      for person in (@everyone else []) if not person.is_disabled and not person.is_invited {
+        <option value={person.id}>{person.name}</option>
+      }
+    </select>
+  </label>
+}
+
+pub view ChangeHoursDialog(duty: Duty, on.close) {
+  live day = uk_time.date_of(duty.hours.start)
+  var draft = Draft.of(Times(duty.hours))
+
+  <dialog.Dialog aria-label="Change desk hours" on.close={on.close()}>
+    <form
+      edits={edit @draft}
+      key={duty.id}
+      on.submit={
+        await Server.rota.change(duty.id, form)
+        on.close()
+      }
+    >
+      <h2>"{duty.editor} on {uk_time.day(@day)}"</h2>
+      <TimesFields times={edit @draft} day={@day}/>
+      <footer>
+        <button type="button" on.click={on.close()}>"Cancel"</button>
+        <button class="primary">"Save hours"</button>
+      </footer>
+    </form>
+  </dialog.Dialog>
+}
+
+// Typing 05:00 for 17:00 would staff the whole night, so this says what the times come to.
+view TimesFields(edit times: Draft<Times>, day: Date) {
+  <div class="pair">
+    <Field label="From" type="time" value={edit @times.from} required/>
+    <Field label="To" type="time" value={edit @times.to} required/>
+  </div>
+  if @times.value() is some(typed) and typed.starting_on(day) is some(hours) {
+    <p class="muted" role="status">
+      "That’s {uk_time.length(hours.minutes())}"
+      if typed.is_overnight() { ", ending the next day." } else { "." }
+    </p>
+  }
+}
