@@ -17,6 +17,21 @@
 .panel { overflow: hidden; border: 1px solid var(--border); border-radius: .75rem; background: var(--card) }
 .pair { display: grid; grid-template-columns: 1fr 1fr; gap: 1rem; align-items: start }
 
+.wording { margin: 0; font: 1.15rem / 1.3 var(--font-heading); overflow-wrap: anywhere }
+
+/* The heading has the rows' columns, so that its axis lines up with their tracks. */
+.board-heading, .board-rows { --board-columns: minmax(0, 1.1fr) minmax(0, 1fr) 12.5rem 12rem }
+.board-heading { display: grid; grid-template-columns: var(--board-columns); align-items: end }
+.board-heading h2 { padding: .7rem 1.25rem; font-size: 1.15rem }
+.board-heading .badge { font-family: var(--font-sans) }
+.board-rows { margin: 0; padding: 0; list-style: none }
+
+@media (max-width: 64rem) {
+  .board-heading, .board-rows { --board-columns: minmax(0, 1fr) }
+  .board-heading { padding-inline: 1.25rem }
+  .board-heading h2 { padding-inline: 0 }
+}
+
 /* The sky runs from midnight to first light. */
 .sky { color: #fff; background: linear-gradient(105deg, #13143a, #272262 50%, #5b3270 80%, #9a4a4a) }
 

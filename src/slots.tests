@@ -7,7 +7,7 @@ with scenarios
 
 test "slots are listed as they were added, and no two have the same name" with test_tabs {
   play(() => {
-    tab = signed_in("admin").open_tab("/")
+    tab = signed_in("admin").open_tab("/slots")
     for name in ["Hero", "Banner", " hero "] {
       tab.type("New slot", name)
       tab.click("Add slot")

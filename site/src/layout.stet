@@ -42,10 +42,16 @@ pub view Shell(children: view()) in Layout {
     <header>
       <a class="brand" href="/"><Icon name={icons.sunrise}/>"Still True at Breakfast"</a>
       <nav>
+        <a href="/" aria-current={if is_at("") { "page" }}>
+          <Icon name={icons.moon}/>"Board"
+        </a>
         <a href="/rota" aria-current={if is_at("rota") { "page" }}>
           <Icon name={icons.calendar_clock}/>"Desk hours"
         </a>
         if @is_chief {
+          <a href="/slots" aria-current={if is_at("slots") { "page" }}>
+            <Icon name={icons.layout_grid}/>"Slots"
+          </a>
           <a href="/people" aria-current={if is_at("people") { "page" }}>
             <Icon name={icons.users}/>"People"
           </a>

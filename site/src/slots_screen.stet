@@ -2,7 +2,7 @@
 import ../../src/slots
 import ./layout { Shell }
 
-view SlotsScreen() at "/" in Shell {
+view SlotsScreen() at "/slots" in Shell {
   live all = await Server.slots.list()
 
   <title>"Slots"</title>

@@ -1,0 +1,10 @@
+li { display: grid; grid-template-columns: var(--board-columns); margin: 0; border-top: 1px solid var(--border) }
+li.flagged { box-shadow: inset 4px 0 var(--stale) }
+.promotion, .outlook { display: grid; align-content: center; justify-items: start; gap: .1rem; padding: .7rem 1.25rem }
+.outlook { padding-right: 0 }
+.slot-name { color: var(--primary-text); font-size: .8rem; font-weight: 600 }
+
+@media (max-width: 64rem) {
+  li { padding: .25rem 1.25rem }
+  .promotion, .outlook { padding-inline: 0 }
+}

@@ -1,0 +1,59 @@
+// One slot on the board: its wording, how that fares through the night, and what to do about it.
+import ../../share/spans { Span }
+import ../../share/uk_time { Minute }
+import ../../src/board { Board, WatchedSlot }
+import ./entry_text { byline, Quoted }
+import ./timeline { Bar, Track }
+
+pub view BoardRow(slot: WatchedSlot, watch: Board, window: Span) {
+  <li class.flagged={slot.is_flagged}>
+    <div class="promotion">
+      <span class="slot-name">{slot.name}</span>
+      <Quoted entry={slot.latest}/>
+      <small class="muted">{byline(slot.latest, watch.now)}</small>
+    </div>
+    <Lifeline slot={slot} watch={watch} window={window}/>
+    <div class="outlook"><Outlook slot={slot} watch={watch}/></div>
+  </li>
+}
+
+view Lifeline(slot: WatchedSlot, watch: Board, window: Span) {
+  starts = watch.night.starts
+  unstaffed = Span { start: starts, end: watch.night.ends else max(starts, window.end) }
+
+  <Track window={window} unstaffed={[unstaffed]} now={watch.now}>
+    if slot.latest.promotion is some(promotion) {
+      expiry = max(window.start, promotion.expires else window.end)
+      <Bar window={window} span={Span { start: window.start, end: expiry }} kind="fresh"/>
+      if expiry < unstaffed.end {
+        <Bar window={window} span={Span { start: expiry, end: unstaffed.end }} kind="stale"/>
+      }
+    }
+  </Track>
+}
+
+view Outlook(slot: WatchedSlot, watch: Board) {
+  promotion = slot.latest.promotion else return
+
+  match promotion.expires {
+    none => <strong>"Doesn’t date"</strong>
+    some(expiry) if slot.is_flagged => <Warning expiry={expiry} watch={watch}/>
+    some(expiry) => {
+      <strong>"Lasts the night"</strong>
+      <small class="muted">"Until {uk_time.when(expiry, watch.now)}"</small>
+    }
+  }
+}
+
+view Warning(expiry: Minute, watch: Board) {
+  <strong class="danger">
+    match watch.night.stale_minutes(expiry) {
+      some(minutes) => "Stale for {uk_time.length(minutes)}"
+      none => "Stale indefinitely"
+    }
+  </strong>
+  <small class="muted">"From {uk_time.when(expiry, watch.now)}"</small>
+  if expiry <= watch.now {
+    <span class="badge danger">"Stale now, {uk_time.length(watch.now - expiry)} so far"</span>
+  }
+}

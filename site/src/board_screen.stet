@@ -1,0 +1,63 @@
+// The first screen, which an editor checks before going home.
+import ../../share/spans { Span }
+import ../../src/account
+import ../../src/board { Board, WatchedSlot }
+import ./board_row { BoardRow }
+import ./layout { Shell }
+import ./night_banner { NightBanner }
+import ./timeline { Axis, Key }
+
+view BoardScreen() at "/" in Shell {
+  live watch = await Server.board.tonight()
+  live is_chief = await Server.account.is_chief()
+  live flagged = @watch.slots
+    .filter(slot => slot.is_flagged)
+    .sorted_by(slot => slot.latest.promotion?.expires else 0)
+  live others = @watch.slots.filter(slot => not slot.is_flagged)
+
+  if not @flagged.is_empty() { <title>"({@flagged.size}) Still True at Breakfast"</title> }
+  <NightBanner watch={@watch}/>
+  if @watch.slots.is_empty() {
+    <div class="empty">
+      if @is_chief {
+        <a class="button primary" href="/slots">"Add the homepage’s slots"</a>
+      } else {
+        <p>"The homepage’s slots will be here once a chief has added them."</p>
+      }
+    </div>
+  }
+  <SlotGroup title="Flagged for the night" slots={@flagged} watch={@watch}/>
+  <SlotGroup title="Safe to leave" slots={@others} watch={@watch}/>
+  if not @watch.slots.is_empty() {
+    <div class="row">
+      <Key kind="now">"Now"</Key>
+      <Key kind="fresh">"True"</Key>
+      <Key kind="stale">"Stale"</Key>
+      <Key kind="unstaffed">"Desk empty"</Key>
+    </div>
+  }
+}
+
+view SlotGroup(title: Str, slots: [WatchedSlot], watch: Board) {
+  if slots.is_empty() { return }
+
+  window = window_for(watch)
+
+  <div class="panel">
+    <div class="board-heading">
+      <h2>"{title} "<span class="badge">"{slots.size}"</span></h2>
+      <Axis window={window}/>
+    </div>
+    <ul class="board-rows">
+      for slot in slots { <BoardRow slot={slot} watch={watch} window={window}/> }
+    </ul>
+  </div>
+}
+
+// The tracks run from just before now until just after someone is back, for up to four days.
+fn window_for(watch: Board) -> Span {
+  back = watch.night.ends else (watch.night.starts + 12 * 60)
+  ahead = min(back - watch.now, 4 * 24 * 60)
+  margin = max(60, ahead / 7)
+  Span { start: watch.now - margin, end: watch.now + ahead + margin }
+}

@@ -1,0 +1,107 @@
+import test_tabs { BrowserTab, css }
+import server/scenarios { TestClient, becomes_true, wait }
+import ./account { joined }
+import ./main { play }
+import ./people { invited }
+import ./rota { duties, gives_up, march_at, works }
+import ./slots
+import ./wording
+
+with scenarios
+
+// Ann and Bo are editors, and Cy is their chief.
+pub data Desk { ann: TestClient, bo: TestClient, cy: TestClient }
+
+// It's 09:00 on Monday. Bo hands over to Ann, who leaves at 23:00, and he's back at 06:00.
+pub fn staffed_desk() -> Desk {
+  desk = Desk { ann: joined("ann"), bo: joined("bo"), cy: invited("cy", :chief).0 }
+  for day in [1, 2] { desk.bo.send(works(day, "06:00", "14:00")) }
+  desk.ann.send(works(1, "14:00", "23:00"))
+  desk
+}
+
+// Adds a slot with Ann's wording in it, which is entry 1, and returns its id.
+pub fn Desk.promote(self, name: Str, wording: Str, expires: Minute?) -> Text {
+  id = @cy.send(Server.slots.add(name))
+  @ann.send(Server.wording.replace(id, 0, expires, wording))
+  id
+}
+
+fn banner(tab: BrowserTab) -> Text { tab.texts(css(".banner dd")).join(" | ") }
+
+test "the board flags what expires before anyone is back, longest stale first" with test_tabs {
+  play(() => {
+    desk = staffed_desk()
+    _ = desk.promote("Radio", "Through the night", march_at(2, "06:00"))
+    _ = desk.promote("Weather", "Frost before dawn", march_at(2, "05:59"))
+    _ = desk.promote("Hero", "Tonight at 9pm", march_at(1, "21:00"))
+    _ = desk.promote("Box sets", "Every episode", none)
+    _ = desk.promote("News", "Live now", march_at(1, "09:45"))
+    _ = desk.cy.send(Server.slots.add("Sport"))
+    wait(1h)
+
+    tab = desk.bo.open_tab("/")
+    expect tab.is_visible("3 slots will be stale before anyone is back")
+    expect banner(tab) == "23:00 today | ann | 06:00 tomorrow | bo | 7h"
+    expect tab.texts(css("h2")) == ["Flagged for the night 3", "Safe to leave 3"]
+    expect tab.texts(css(".slot-name")) == ["News", "Hero", "Weather", "Radio", "Box sets", "Sport"]
+    expect tab.texts(css(".outlook strong"))
+      == ["Stale for 20h 15m", "Stale for 9h", "Stale for 1m", "Lasts the night", "Doesn’t date"]
+    expect tab.texts(css(".outlook small"))
+      == ["From 09:45 today", "From 21:00 today", "From 05:59 tomorrow", "Until 06:00 tomorrow"]
+    expect tab.texts(css(".outlook .badge")) == ["Stale now, 15m so far"]
+  })
+}
+
+test "a slot's track shows where its wording runs out" with test_tabs {
+  play(() => {
+    desk = staffed_desk()
+    _ = desk.promote("Hero", "Tonight at 9pm", march_at(1, "21:00"))
+    tab = desk.ann.open_tab("/")
+
+    // The track has the 27 hours from 06:00 on Monday.
+    expect tab.texts(css(".axis span")) == ["12:00", "18:00", "Tue 2 Mar", "06:00"]
+    expect tab.attribute(css(".now-line"), "style") == "left: 11.11%;"
+    expect tab.attribute(css(".bar.fresh"), "style") == "left: 0%; width: 55.56%;"
+    expect tab.attribute(css(".bar.stale"), "style") == "left: 55.56%; width: 33.33%;"
+    expect tab.attribute(css(".bar.unstaffed"), "style") == "left: 62.96%; width: 25.93%;"
+  })
+}
+
+test "an open board follows a colleague's hours, even to nobody being due" with test_tabs {
+  play(() => {
+    desk = staffed_desk()
+    _ = desk.promote("Hero", "Tomorrow at 8am", march_at(2, "08:00"))
+    tab = desk.ann.open_tab("/")
+    expect tab.is_visible("Everything will still be true when someone is back")
+    desk.bo.send(gives_up(duties(desk.bo)[2]))
+    expect becomes_true(10s, () => tab.is_visible("Stale indefinitely"))
+      and tab.is_visible("Nobody is due")
+    desk.cy.send(works(3, "09:30", "17:00"))
+    expect becomes_true(10s, () => tab.is_visible("Stale for 25h 30m"))
+  })
+}
+
+test "an open board moves on to the next night as the morning shift begins" with test_tabs {
+  play(() => {
+    desk = staffed_desk()
+    desk.ann.send(works(3, "07:00", "15:00"))
+    _ = desk.promote("Hero", "Tuesday at 9pm", march_at(2, "21:00"))
+    wait(20h + 59m)
+    tab = desk.bo.open_tab("/")
+    expect banner(tab) == "Already gone | The desk is empty | 06:00 today | bo | 1m more"
+    expect tab.is_visible("Lasts the night")
+    wait(65s)
+    expect banner(tab) == "14:00 today | bo | 07:00 tomorrow | ann | 17h"
+    expect tab.is_visible("Stale for 10h")
+  })
+}
+
+test "a new desk is told how to begin" with test_tabs {
+  play(() => {
+    tab = invited("cy", :chief).0.open_tab("/")
+    expect tab.is_visible("Nothing to watch yet")
+    tab.click("Add the homepage’s slots")
+    expect tab.address() == "/slots"
+  })
+}
