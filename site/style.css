@@ -19,6 +19,12 @@
 
 .wording { margin: 0; font: 1.15rem / 1.3 var(--font-heading); overflow-wrap: anywhere }
 
+.wording-dialog { width: 34rem }
+.quoted { display: grid; justify-items: start; gap: .25rem; padding: .75rem 1rem; border-radius: var(--radius); background: var(--muted) }
+.overtaken { border: 2px solid var(--warning) }
+.expiry { display: grid; gap: .75rem }
+.take-down { margin-right: auto }
+
 /* The heading has the rows' columns, so that its axis lines up with their tracks. */
 .board-heading, .board-rows { --board-columns: minmax(0, 1.1fr) minmax(0, 1fr) 12.5rem 12rem }
 .board-heading { display: grid; grid-template-columns: var(--board-columns); align-items: end }

@@ -3,8 +3,11 @@ li.flagged { box-shadow: inset 4px 0 var(--stale) }
 .promotion, .outlook { display: grid; align-content: center; justify-items: start; gap: .1rem; padding: .7rem 1.25rem }
 .outlook { padding-right: 0 }
 .slot-name { color: var(--primary-text); font-size: .8rem; font-weight: 600 }
+.choices { display: flex; align-items: center; justify-content: end; gap: .5rem; padding-right: 1rem }
 
 @media (max-width: 64rem) {
-  li { padding: .25rem 1.25rem }
+  li { grid-template-columns: 1fr auto; padding: .25rem 1.25rem }
+  .promotion, li > :global(.track) { grid-column: 1 / -1 }
   .promotion, .outlook { padding-inline: 0 }
+  .choices { padding: 0 }
 }

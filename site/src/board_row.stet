@@ -4,8 +4,9 @@ import ../../share/uk_time { Minute }
 import ../../src/board { Board, WatchedSlot }
 import ./entry_text { byline, Quoted }
 import ./timeline { Bar, Track }
+import ./wording_dialog { Choice }
 
-pub view BoardRow(slot: WatchedSlot, watch: Board, window: Span) {
+pub view BoardRow(slot: WatchedSlot, watch: Board, window: Span, on.choose: Choice) {
   <li class.flagged={slot.is_flagged}>
     <div class="promotion">
       <span class="slot-name">{slot.name}</span>
@@ -14,6 +15,32 @@ pub view BoardRow(slot: WatchedSlot, watch: Board, window: Span) {
     </div>
     <Lifeline slot={slot} watch={watch} window={window}/>
     <div class="outlook"><Outlook slot={slot} watch={watch}/></div>
+    <div class="choices">
+      if slot.latest.promotion is none {
+        <button
+          class="ghost"
+          aria-label="Add wording to {slot.name}"
+          on.click={on.choose(:replace)}
+        >
+          "Add wording"
+        </button>
+      } else {
+        <button
+          class.ghost={not slot.is_flagged}
+          aria-label="Replace {slot.name}"
+          on.click={on.choose(:replace)}
+        >
+          "Replace"
+        </button>
+        <button
+          class.ghost={not slot.is_flagged}
+          aria-label="Confirm {slot.name}"
+          on.click={on.choose(:confirm)}
+        >
+          "Confirm"
+        </button>
+      }
+    </div>
   </li>
 }
 

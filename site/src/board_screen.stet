@@ -6,6 +6,9 @@ import ./board_row { BoardRow }
 import ./layout { Shell }
 import ./night_banner { NightBanner }
 import ./timeline { Axis, Key }
+import ./wording_dialog { Choice, WordingDialog }
+
+data Opened { slot_id: Text, choice: Choice }
 
 view BoardScreen() at "/" in Shell {
   live watch = await Server.board.tonight()
@@ -14,6 +17,9 @@ view BoardScreen() at "/" in Shell {
     .filter(slot => slot.is_flagged)
     .sorted_by(slot => slot.latest.promotion?.expires else 0)
   live others = @watch.slots.filter(slot => not slot.is_flagged)
+
+  // The dialog isn't a row's, since a colleague's change can move that row to the other group.
+  var opened: Opened? = none
 
   if not @flagged.is_empty() { <title>"({@flagged.size}) Still True at Breakfast"</title> }
   <NightBanner watch={@watch}/>
@@ -26,8 +32,23 @@ view BoardScreen() at "/" in Shell {
       }
     </div>
   }
-  <SlotGroup title="Flagged for the night" slots={@flagged} watch={@watch}/>
-  <SlotGroup title="Safe to leave" slots={@others} watch={@watch}/>
+  <SlotGroup
+    title="Flagged for the night"
+    slots={@flagged}
+    watch={@watch}
+    on.open={@opened = value}
+  />
+  <SlotGroup title="Safe to leave" slots={@others} watch={@watch} on.open={@opened = value}/>
+  if @opened is some(opened)
+      and @watch.slots.first_where(it => it.id == opened.slot_id) is some(slot) {
+    <WordingDialog
+      key={slot.id}
+      choice={opened.choice}
+      slot={slot}
+      watch={@watch}
+      on.close={@opened = none}
+    />
+  }
   if not @watch.slots.is_empty() {
     <div class="row">
       <Key kind="now">"Now"</Key>
@@ -38,7 +59,7 @@ view BoardScreen() at "/" in Shell {
   }
 }
 
-view SlotGroup(title: Str, slots: [WatchedSlot], watch: Board) {
+view SlotGroup(title: Str, slots: [WatchedSlot], watch: Board, on.open: Opened) {
   if slots.is_empty() { return }
 
   window = window_for(watch)
@@ -49,7 +70,14 @@ view SlotGroup(title: Str, slots: [WatchedSlot], watch: Board) {
       <Axis window={window}/>
     </div>
     <ul class="board-rows">
-      for slot in slots { <BoardRow slot={slot} watch={watch} window={window}/> }
+      for slot in slots {
+        <BoardRow
+          slot={slot}
+          watch={watch}
+          window={window}
+          on.choose={on.open(Opened { slot_id: slot.id, choice: value })}
+        />
+      }
     </ul>
   </div>
 }

@@ -1,0 +1,65 @@
+// The fields for when some wording stops being true, and what the board would make of that.
+import calls
+import time { Date, TimeOfDay }
+import ../../share/uk_time { Minute }
+import ../../src/board { Board }
+import ./layout { Field }
+
+pub data TypedExpiry { day: Date? = none, at: TimeOfDay? = none, is_timeless: Bool = false }
+
+pub fn TypedExpiry.new(minute: Minute) -> TypedExpiry {
+  TypedExpiry { day: uk_time.date_of(minute), at: uk_time.time_of(minute) }
+}
+
+// This fails if a field is blank, so that a blank is never taken for wording that doesn't date.
+pub fn TypedExpiry.expires(self) -> Minute? {
+  if @is_timeless { return none }
+  some(@minute() else fail calls.invalid("Say when the wording stops being true."))
+}
+
+fn TypedExpiry.minute(self) -> Minute? { uk_time.earliest(try @day, try @at) }
+
+pub view ExpiryFields(edit typed: TypedExpiry, watch: Board) {
+  <fieldset class="expiry">
+    <legend>"When does it stop being true?"</legend>
+    <div class="row">
+      for (label, minute) in suggestions(watch) key label {
+        <button type="button" class="small" on.click={@typed = TypedExpiry(minute)}>{label}</button>
+      }
+    </div>
+    <div class="pair">
+      <Field label="Day" type="date" value={edit @typed.day} disabled={@typed.is_timeless}/>
+      <Field label="UK time" type="time" value={edit @typed.at} disabled={@typed.is_timeless}/>
+    </div>
+    <label><input type="checkbox" checked={edit @typed.is_timeless}/>"It doesn’t date"</label>
+  </fieldset>
+  <div role="status">
+    if not @typed.is_timeless and @typed.minute() is some(expiry) {
+      <Forecast expiry={expiry} watch={watch}/>
+    }
+  </div>
+}
+
+fn suggestions(watch: Board) -> List<(Text, Minute)> {
+  today = uk_time.date_of(watch.now)
+  var found: List<(Text, Minute)> = [
+    ("At midnight", uk_time.start_of(uk_time.days_after(today, 1))),
+  ]
+  if watch.night.ends is some(back) { found.push(("When someone is back", back)) }
+  found.push(("Midnight tomorrow", uk_time.start_of(uk_time.days_after(today, 2))))
+  found
+}
+
+view Forecast(expiry: Minute, watch: Board) {
+  if expiry <= watch.now {
+    <p class="alert danger">"{uk_time.when(expiry, watch.now)} has already passed."</p>
+  } else if not watch.night.flags(expiry) {
+    <p class="alert success">"It will still be true when someone is back."</p>
+  } else if watch.night.stale_minutes(expiry) is some(minutes) {
+    <p class="alert warning">
+      "It will be stale for {uk_time.length(minutes)} before anyone is back."
+    </p>
+  } else {
+    <p class="alert warning">"It will be flagged, since nobody is due back."</p>
+  }
+}

@@ -1,0 +1,103 @@
+// Where an editor records a replacement, or confirms that the wording will last.
+import widgets/dialog
+import widgets/toasts
+import ../../share/uk_time
+import ../../src/board { Board, ShownEntry, WatchedSlot }
+import ../../src/wording
+import ./entry_text { byline, Quoted }
+import ./expiry_fields { ExpiryFields, TypedExpiry }
+
+pub type Choice = replace | confirm
+
+pub view WordingDialog(choice: Choice, slot: WatchedSlot, watch: Board, on.close) {
+  // The board follows colleagues' changes, but this only does once the editor says that they've
+  // read them. Until then the server refuses the form.
+  var seen = slot.latest
+
+  <dialog.Dialog class="wording-dialog" aria-label={slot.name} on.close={on.close()}>
+    <div class="stack">
+      <h2>{slot.name}</h2>
+      <div class="quoted">
+        <Quoted entry={@seen}/><small class="muted">{byline(@seen, watch.now)}</small>
+      </div>
+      if slot.latest.number != @seen.number {
+        <div class="quoted overtaken" role="alert">
+          <strong class="warning">"This slot has changed since you opened it"</strong>
+          <Quoted entry={slot.latest}/>
+          <small class="muted">{byline(slot.latest, watch.now)}</small>
+          <button type="button" class="small" on.click={@seen = slot.latest}>
+            "Carry on from this"
+          </button>
+        </div>
+      }
+      match choice {
+        :replace => <ReplaceForm slot={slot} seen={@seen} watch={watch} on.close={on.close()}/>
+        :confirm => <ConfirmForm
+          key={@seen.number}
+          slot={slot}
+          seen={@seen}
+          watch={watch}
+          on.close={on.close()}
+        />
+      }
+    </div>
+  </dialog.Dialog>
+}
+
+view ReplaceForm(slot: WatchedSlot, seen: ShownEntry, watch: Board, on.close) {
+  var expiry = TypedExpiry { day: uk_time.date_of(watch.now) }
+
+  <form
+    on.submit={
+      await Server.wording.replace(slot.id, seen.number, @expiry.expires(), form)
+      toasts.show("{slot.name} has its new wording.", kind: :success)
+      on.close()
+    }
+  >
+    <div>
+      <label>"New wording" <textarea name="wording" rows="2" required autofocus></textarea></label>
+    </div>
+    <ExpiryFields typed={edit @expiry} watch={watch}/>
+    <footer>
+      if seen.promotion is not none {
+        <button
+          type="button"
+          class="ghost take-down"
+          on.click={
+            await Server.wording.take_down(slot.id, seen.number)
+            toasts.show("{slot.name} is now empty.")
+            on.close()
+          }
+        >
+          "Take it down instead"
+        </button>
+      }
+      <button type="button" on.click={on.close()}>"Cancel"</button>
+      <button class="primary">"Record wording"</button>
+    </footer>
+  </form>
+}
+
+view ConfirmForm(slot: WatchedSlot, seen: ShownEntry, watch: Board, on.close) {
+  var expiry = lasting_the_night(seen, watch)
+
+  <form
+    on.submit={
+      await Server.wording.confirm(slot.id, seen.number, @expiry.expires())
+      toasts.show("{slot.name} is confirmed.", kind: :success)
+      on.close()
+    }
+  >
+    <ExpiryFields typed={edit @expiry} watch={watch}/>
+    <footer>
+      <button type="button" on.click={on.close()}>"Cancel"</button>
+      <button class="primary">"Confirm it will last"</button>
+    </footer>
+  </form>
+}
+
+// A confirmation starts out as the least that would get the wording through the night.
+fn lasting_the_night(seen: ShownEntry, watch: Board) -> TypedExpiry {
+  expiry = seen.promotion?.expires else return TypedExpiry { is_timeless: true }
+  TypedExpiry(max(expiry, watch.night.ends else expiry))
+}

@@ -1,0 +1,166 @@
+import tasks
+import test_tabs { css }
+import server/scenarios { TestClient, anonymous, becomes_true, wait }
+import ./board { ShownEntry, staffed_desk }
+import ./main { play }
+import ./rota { march_at }
+
+with scenarios
+
+fn latest(editor: TestClient) -> ShownEntry {
+  copy editor.send(Server.board.tonight()).slots[0].latest
+}
+
+const bo_replaced = "bo has replaced the wording since you looked, so nothing was saved."
+
+test "nothing is saved over a colleague's replacement, even one with the same words" {
+  play(() => {
+    desk = staffed_desk()
+    hero = desk.promote("Hero", "Tonight at 9pm", march_at(1, "21:00"))
+    desk.bo.send(Server.wording.replace(hero, 1, march_at(1, "21:00"), "Tonight at 9pm"))
+    for late in [
+      Server.wording.confirm(hero, 1, none),
+      Server.wording.replace(hero, 1, none, "Watch now"),
+      Server.wording.take_down(hero, 1),
+    ] {
+      expect desk.ann.send(late) fails e and e.message == bo_replaced
+    }
+
+    expect latest(desk.ann).editor == "bo"
+  })
+}
+
+test "of a confirmation and a replacement that race, exactly one is saved" {
+  play(() => {
+    simulate(only: [], () => {
+      desk = staffed_desk()
+      hero = desk.promote("Hero", "Tonight at 9pm", march_at(1, "21:00"))
+      racing = [
+        desk.ann.new_call(Server.wording.confirm(hero, 1, none)),
+        desk.bo.new_call(Server.wording.replace(hero, 1, march_at(1, "22:00"), "On air")),
+      ]
+      were_saved = tasks.map_index(2, i => racing[i].send().status() == 200)
+      expect were_saved[0] != were_saved[1]
+      expect latest(desk.cy).promotion
+        == (if were_saved[0] {
+          Promotion { wording: "Tonight at 9pm", expires: none }
+        } else {
+          Promotion { wording: "On air", expires: march_at(1, "22:00") }
+        })
+    })
+  })
+}
+
+test "a replacement is saved once, even if the server crashes or its disk fails" {
+  play(() => {
+    desk = staffed_desk()
+    replacing = Server.wording.replace(desk.promote("Hero", "Soon", none), 1, none, "Watch now")
+    same_call = desk.bo.with_header("idempotency-key", "replacement")
+    _ = simulate(() => same_call.post_call(replacing))
+    same_call.send(replacing)
+    expect latest(desk.ann).number == 2 and latest(desk.ann).promotion?.wording == "Watch now"
+  })
+}
+
+test "a time that has passed, an empty slot and a stranger are all refused" {
+  play(() => {
+    desk = staffed_desk()
+    (hero, now) = (desk.promote("Hero", "Soon", none), march_at(1, "09:00"))
+    for call in [
+      Server.wording.confirm(hero, 1, now),
+      Server.wording.replace(hero, 1, now, "Late"),
+    ] {
+      expect desk.bo.send(call) fails e
+        and e.message == "That time has already passed. Check the date."
+      expect anonymous().send(call) fails e and e.kind is :signed_out
+    }
+
+    expect latest(anonymous()) fails e and e.kind is :signed_out
+    expect desk.bo.send(Server.wording.confirm("no-such-slot", 1, none)) fails e
+      and e.kind is :not_found
+    desk.bo.send(Server.wording.take_down(hero, 1))
+    expect desk.bo.send(Server.wording.confirm(hero, 2, none)) fails e
+      and e.message == "There's no wording to confirm."
+  })
+}
+
+// ## Through the page
+
+test "a departing editor clears the board by replacing, confirming and taking down" with test_tabs {
+  play(() => {
+    desk = staffed_desk()
+    for name in ["Hero", "Sport", "Radio"] {
+      _ = desk.promote(name, "{name} tonight", march_at(1, "21:00"))
+    }
+
+    tab = desk.ann.open_tab("/")
+    tab.click("Replace Hero")
+    tab.type("New wording", "Catch up on the final")
+    tab.click("Record wording")
+    expect tab.is_visible("Say when the wording stops being true.")
+    tab.type("UK time", "01:00")
+    expect tab.is_visible("01:00 today has already passed.")
+    tab.click("At midnight")
+    expect tab.is_visible("It will be stale for 6h before anyone is back.")
+    tab.click("It doesn’t date")
+    tab.click("Record wording")
+
+    tab.click("Confirm Sport")
+    expect tab.value("Day") == "2027-03-02" and tab.value("UK time") == "06:00"
+    tab.click("Confirm it will last")
+    expect tab.is_visible("1 slot will be stale before anyone is back")
+
+    tab.click("Replace Radio")
+    tab.click("Take it down instead")
+    expect tab.is_visible("Everything will still be true when someone is back")
+    expect tab.texts(css(".wording"))
+      == ["Catch up on the final", "Sport tonight", "Nothing in this slot"]
+    expect tab.is_visible("Confirmed by ann at 09:00 today") and not tab.is_visible("Confirm Radio")
+  })
+}
+
+test "wording that's confirmed for only part of the night stays flagged" with test_tabs {
+  play(() => {
+    desk = staffed_desk()
+    _ = desk.promote("Sport", "Live: the replay", march_at(1, "22:00"))
+    tab = desk.ann.open_tab("/")
+    tab.click("Confirm Sport")
+    tab.type("UK time", "00:30")
+    tab.click("Confirm it will last")
+    expect tab.is_visible("Stale for 5h 30m")
+  })
+}
+
+test "an open dialog never confirms a colleague's wording until the editor has read it"
+    with test_tabs {
+  play(() => {
+    desk = staffed_desk()
+    hero = desk.promote("Hero", "The final", march_at(1, "21:00"))
+    tab = desk.ann.open_tab("/")
+    tab.click("Confirm Hero")
+    desk.bo.send(Server.wording.replace(hero, 1, march_at(1, "22:00"), "On air"))
+    expect becomes_true(10s, () => tab.has_text(css("dialog"), "On air"))
+    for _ in 0..2 {
+      tab.click("Confirm it will last")
+      expect tab.is_visible(bo_replaced) and latest(desk.bo).number == 2
+    }
+
+    tab.click("Carry on from this")
+    tab.click("Confirm it will last")
+    expect latest(desk.bo).promotion
+      == Promotion { wording: "On air", expires: march_at(2, "06:00") }
+  })
+}
+
+test "a confirmation is saved once and isn't refused, whatever the network does" with test_tabs {
+  play(() => {
+    desk = staffed_desk()
+    _ = desk.promote("Hero", "The final", march_at(1, "21:00"))
+    tab = desk.ann.open_tab("/")
+    tab.click("Confirm Hero")
+    tab.set_network(each(:lost_request(1), :lost_reply(1), :repeat(5s)))
+    tab.click("Confirm it will last")
+    wait(45s)
+    expect latest(desk.bo).number == 2 and tab.count(css("dialog")) == 0
+  })
+}
