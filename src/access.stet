@@ -2,10 +2,16 @@
 // these functions, each of which needs someone who is signed in.
 part of state
 
+pub fn check_is_chief(user: User) {
+  if not roles.is_chief(user.role) { fail calls.forbidden("That's only for a chief.") }
+}
+
 // ## Slots
 
 // Every slot and its id, in the homepage's order.
-pub fn State.all_slots(self, _user: User) -> List<(Text, Slot)> {
+pub fn State.all_slots(self, _user: User) -> List<(Text, Slot)> { @slots_in_order() }
+
+fn State.slots_in_order(self) -> List<(Text, Slot)> {
   @slots.all().to_list().sorted_by(((_, slot)) => slot.position)
 }
 

@@ -16,7 +16,6 @@ test "each route keeps users apart" with scenarios {
     :shared("/_calls/reset/*"),
     :shared("/_calls/board/tonight"),
     :shared("/_calls/rota/week"),
-    :shared("/_calls/slots/list"),
     :shared("/_calls/wording/*"),
   ])
 }
@@ -55,7 +54,7 @@ fn set_up_users(name: Str) -> Customer {
   Customer {
     people: [user],
     staff: [copy admin, copy clerk],  // They may see every user's data.
-    staff_only: ["/_calls/people/*", "/_calls/slots/add"],
+    staff_only: ["/_calls/people/*", "/_calls/slots/*"],
     refused: [(signed_out, "/_calls/account/my_name"), (clerk, only_for_admins)],
     leavers: [(leaver, admin.new_call(Server.people.set_disabled(leaver_id, true)))],
   }

@@ -10,6 +10,33 @@ pub fn State.add_slot(edit self, edit tx: Tx, name: SlotName) -> Text {
   id
 }
 
+pub fn State.rename_slot(edit self, id: Str, change: calls.Edit<SlotName>) -> SlotName {
+  slot = @existing_slot(id)
+  name = change.over(slot.name)
+  @check_name_is_free(id, name)
+  @slots.put(id, Slot { ..slot, name })
+  name
+}
+
+// Puts a slot in front of `before`, or else at the end.
+pub fn State.move_slot(edit self, id: Str, before: Text?) {
+  _ = @existing_slot(id)
+  var order = @slots_in_order().map(((other, _)) => copy other).filter(other => other != id)
+  order.insert(order.find_where(other => before == other) else order.size, id)
+  for position, slot_id in order {
+    _ = @slots.update(slot_id, slot => { slot.position = position })
+  }
+}
+
+pub fn State.set_retired(edit self, id: Str, is_retired: Bool) {
+  slot = @existing_slot(id)
+  if is_retired and slot.latest.promotion is not none {
+    fail calls.invalid("{slot.name} still has wording in it. Take that down first.")
+  }
+
+  @slots.put(id, Slot { ..slot, is_retired })
+}
+
 fn State.check_name_is_free(self, id: Str, name: Str) {
   for (other_id, other) in @slots.all().to_list() {
     if other_id != id and unicode.name_key(other.name) == unicode.name_key(name) {

@@ -1,7 +1,9 @@
 import test_tabs { css }
 import server/scenarios
 import ./account { signed_in }
+import ./board { staffed_desk }
 import ./main { play }
+import ./wording
 
 with scenarios
 
@@ -15,5 +17,50 @@ test "slots are listed as they were added, and no two have the same name" with t
 
     expect tab.texts(css(".slot-name")) == ["Hero", "Banner"]
     expect tab.is_visible("There's already a slot called Hero.")
+  })
+}
+
+test "a chief renames, reorders, retires and brings back the board's slots" with test_tabs {
+  play(() => {
+    desk = staffed_desk()
+    for name in ["Hero", "Sport", "Radio"] { _ = desk.cy.send(Server.slots.add(name)) }
+    tab = desk.cy.open_tab("/slots")
+    tab.click("Rename Sport")
+    tab.type("Name", "Football")
+    tab.click("Save")
+    tab.click("Move Hero")
+    tab.press("down")
+    tab.press("enter")
+    tab.click("Retire Radio")
+    expect desk.ann.send(Server.board.tonight()).slots.map(it => it.name) == ["Football", "Hero"]
+    tab.click("Bring back Radio")
+    tab.click("Board")
+    expect tab.texts(css(".slot-name")) == ["Football", "Hero", "Radio"]
+  })
+}
+
+test "a retired slot never has wording" {
+  play(() => {
+    desk = staffed_desk()
+    hero = desk.promote("Hero", "Watch now", none)
+    expect desk.cy.send(Server.slots.set_retired(hero, true)) fails e
+      and e.message.contains("Take that down first")
+    desk.bo.send(Server.wording.take_down(hero, 1))
+    desk.cy.send(Server.slots.set_retired(hero, true))
+    expect desk.bo.send(Server.wording.replace(hero, 2, none, "Back")) fails e
+      and e.message.contains("has been retired")
+  })
+}
+
+test "an editor can't arrange the slots" with test_tabs {
+  play(() => {
+    desk = staffed_desk()
+    hero = desk.cy.send(Server.slots.add("Hero"))
+    expect not desk.ann.open_tab("/").is_visible("Slots")
+    expect desk.ann.open_tab("/slots").is_visible("That's only for a chief.")
+    expect desk.ann.post_call(Server.slots.add("Mine")).status() == 403
+    expect desk.ann.post_call(Server.slots.rename(hero, Edit.of("Hero", "Mine"))).status() == 403
+    expect desk.ann.post_call(Server.slots.move(hero, none)).status() == 403
+    expect desk.ann.post_call(Server.slots.set_retired(hero, true)).status() == 403
   })
 }
