@@ -11,12 +11,21 @@ pub fn check_is_chief(user: User) {
 // Every slot and its id, in the homepage's order.
 pub fn State.all_slots(self, _user: User) -> List<(Text, Slot)> { @slots_in_order() }
 
+pub fn State.slot(self, _user: User, id: Str) -> Slot { @existing_slot(id) }
+
 fn State.slots_in_order(self) -> List<(Text, Slot)> {
   @slots.all().to_list().sorted_by(((_, slot)) => slot.position)
 }
 
 fn State.existing_slot(self, id: Str) -> Slot {
   @slots.get(id) else fail calls.not_found("There's no such slot.")
+}
+
+// ## History
+
+// A slot's past entries whose numbers are below `before`, newest first.
+pub fn State.past_entries(self, _user: User, id: Str, before: Int, limit: Int) -> List<PastEntry> {
+  @history.all().under(id).before((id, before)).reversed().limit(limit).values()
 }
 
 // ## Desk hours

@@ -15,6 +15,7 @@ test "each route keeps users apart" with scenarios {
     :shared("/_calls/account/join"),
     :shared("/_calls/reset/*"),
     :shared("/_calls/board/tonight"),
+    :shared("/_calls/history/of_slot"),
     :shared("/_calls/rota/week"),
     :shared("/_calls/wording/*"),
   ])

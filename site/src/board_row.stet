@@ -9,7 +9,7 @@ import ./wording_dialog { Choice }
 pub view BoardRow(slot: WatchedSlot, watch: Board, window: Span, on.choose: Choice) {
   <li class.flagged={slot.is_flagged}>
     <div class="promotion">
-      <span class="slot-name">{slot.name}</span>
+      <a class="slot-name" href="/history/{slot.id}">{slot.name}</a>
       <Quoted entry={slot.latest}/>
       <small class="muted">{byline(slot.latest, watch.now)}</small>
     </div>
