@@ -7,6 +7,7 @@ import ./board
 import ./history
 import ./people
 import ./reset
+import ./review
 import ./rota
 import ./slots
 import ./state { database }
@@ -26,6 +27,7 @@ pub fn add(edit router: backend.Router) {
   history.add_routes(edit router)
   people.add_routes(edit router)
   reset.add_routes(edit router)
+  review.add_routes(edit router)
   rota.add_routes(edit router)
   slots.add_routes(edit router)
   wording.add_routes(edit router)

@@ -28,6 +28,15 @@ pub type SlotName = Text
 pub data Slot { name: SlotName, position: Int, latest: Entry, is_retired: Bool = false }
   where not is_retired or latest.promotion is none
 
+// Most entries are never stale, and the review needn't look at those.
+pub data HistoryIndexes { stale_until: store.Index<Int> }
+
+pub HistoryIndexes is store.Indexes<(Text, Int), PastEntry> {
+  fn add_keys(edit self, _key: (Text, Int), past: PastEntry) {
+    if past.entry.stale_spell(past.ended) is some(spell) { @stale_until.add(spell.end) }
+  }
+}
+
 // One stretch of an editor's desk hours.
 pub data Shift { editor_id: Text, hours: Span }
 
@@ -45,7 +54,8 @@ pub type State {
   // By user id. Show these to others, and not email addresses.
   pub names: store.Table<Text, UserName> = store.Table(),
   slots: store.Table<Text, Slot> = store.Table(),  // by id
-  history: store.Table<(Text, Int), PastEntry> = store.Table(),  // by slot and number
+  // By slot and number.
+  history: store.Table<(Text, Int), PastEntry, store.InMemory, HistoryIndexes> = store.Table(),
   shifts: store.Table<Text, Shift, store.InMemory, ShiftIndexes> = store.Table(),  // by id
 }
 

@@ -1,0 +1,58 @@
+import server/scenarios { anonymous, wait }
+import ./board { Desk, staffed_desk }
+import ./main { play }
+import ./rota { march, march_at }
+import ./slots
+import ./wording
+
+with scenarios
+
+// The desk is empty from 23:00 to 06:00. Hero is stale from 21:00 to 06:30 and from 07:00 to 07:30,
+// and Sport from 05:00 until it's now, at 08:00 on Tuesday. Radio is never stale.
+fn after_a_bad_night() -> Desk {
+  desk = staffed_desk()
+  _ = desk.promote("Radio", "Tuesday at nine", march_at(2, "09:00"))
+  _ = desk.promote("Sport", "Live from Sydney", march_at(2, "05:00"))
+  hero = desk.promote("Hero", "Tonight at 9pm", march_at(1, "21:00"))
+  wait(21h + 30m)
+  desk.bo.send(Server.wording.replace(hero, 1, march_at(2, "07:00"), "Coming up"))
+  wait(1h)
+  desk.bo.send(Server.wording.take_down(hero, 2))
+  wait(30m)
+  desk
+}
+
+test "retiring a slot keeps its stale hours in the review" {
+  play(() => {
+    desk = after_a_bad_night()
+    hero = copy desk.cy.send(Server.slots.list())[2].id
+    desk.cy.send(Server.slots.set_retired(hero, true))
+    expect desk.cy.send(Server.review.stale_hours(1, none)).slots[2].tally == Tally {
+      stale: 600,
+      unwatched: 420,
+      spells: 2,
+      longest: 570,
+      by_day: [0, 0, 0, 0, 0, 180, 420],
+    }
+  })
+}
+
+test "a spell that crosses midnight is shared between the reviews on either side" {
+  play(() => {
+    desk = after_a_bad_night()
+    wait(6 * 24h)
+    expect desk.cy.send(Server.review.stale_hours(1, march(1))).slots.map(it => it.tally.stale)
+      == [0, 0, 180]
+    expect desk.cy.send(Server.review.stale_hours(1, march(each(8, 20)))).slots
+        .map(it => it.tally.stale)
+      == [143 * 60, 147 * 60, 420]
+  })
+}
+
+test "only a chief reviews the stale hours" {
+  play(() => {
+    reviewing = Server.review.stale_hours(1, none)
+    expect staffed_desk().ann.send(reviewing) fails e and e.message == "That's only for a chief."
+    expect anonymous().send(reviewing) fails e and e.kind is :signed_out
+  })
+}
