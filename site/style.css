@@ -17,6 +17,8 @@
 .panel { overflow: hidden; border: 1px solid var(--border); border-radius: .75rem; background: var(--card) }
 .pair { display: grid; grid-template-columns: 1fr 1fr; gap: 1rem; align-items: start }
 
+.review { --gap: 1.25rem }
+
 .wording { margin: 0; font: 1.15rem / 1.3 var(--font-heading); overflow-wrap: anywhere }
 
 .wording-dialog { width: 34rem }

@@ -1,3 +1,4 @@
+import test_tabs { css }
 import server/scenarios { anonymous, wait }
 import ./board { Desk, staffed_desk }
 import ./main { play }
@@ -54,5 +55,27 @@ test "only a chief reviews the stale hours" {
     reviewing = Server.review.stale_hours(1, none)
     expect staffed_desk().ann.send(reviewing) fails e and e.message == "That's only for a chief."
     expect anonymous().send(reviewing) fails e and e.kind is :signed_out
+  })
+}
+
+// ## Through the page
+
+test "the review shows the totals, each day, and each slot with the worst first" with test_tabs {
+  play(() => {
+    tab = after_a_bad_night().cy.open_tab("/")
+    tab.click("Stale hours")
+    expect tab.is_visible("Wed 24 Feb to Tue 2 Mar 2027")
+    expect tab.texts(css(".stats dd")) == ["13h", "8h", "5h", "9h 30m"]
+    expect tab.texts(css(".amount")) == ["3h", "10h"]
+    expect tab.attribute(css(`[aria-label="Mon 1 Mar: 3h"] .column`), "style") == "height: 30%;"
+    expect tab.texts(css("tbody td")).chunks(5).map(cells => cells.join(" | "))
+      == ["Hero | 10h | 7h | 2 | 9h 30m", "Sport | 3h | 1h | 1 | 3h", "Radio | 0m | 0m | 0 | 0m"]
+
+    tab.click("4 weeks")
+    tab.click("Earlier")
+    expect tab.is_visible("Wed 6 Jan to Tue 2 Feb 2027")
+    expect tab.is_visible("Nothing on the homepage was stale in this period.")
+    tab.click("Later")
+    expect tab.is_visible("Wed 3 Feb to Tue 2 Mar 2027") and tab.is_disabled("Later")
   })
 }

@@ -8,6 +8,7 @@ import ./board_screen
 import ./history_screen
 import ./people_screen
 import ./reset_screens
+import ./review_screen
 import ./rota_screen
 import ./sign_in { SignInForm }
 import ./slots_screen

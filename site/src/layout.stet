@@ -49,6 +49,9 @@ pub view Shell(children: view()) in Layout {
           <Icon name={icons.calendar_clock}/>"Desk hours"
         </a>
         if @is_chief {
+          <a href="/review" aria-current={if is_at("review") { "page" }}>
+            <Icon name={icons.chart_column}/>"Stale hours"
+          </a>
           <a href="/slots" aria-current={if is_at("slots") { "page" }}>
             <Icon name={icons.layout_grid}/>"Slots"
           </a>
