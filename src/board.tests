@@ -105,3 +105,12 @@ test "a new desk is told how to begin" with test_tabs {
     expect tab.address() == "/slots"
   })
 }
+
+test "wording that says tonight but has no expiry is queried, and not flagged" with test_tabs {
+  play(() => {
+    desk = staffed_desk()
+    _ = desk.promote("Hero", "Tonight at 9pm", none)
+    tab = desk.ann.open_tab("/")
+    expect tab.is_visible("But it says “tonight”") and tab.count(css(".flagged")) == 0
+  })
+}

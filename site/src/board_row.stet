@@ -3,6 +3,7 @@ import ../../share/spans { Span }
 import ../../share/uk_time { Minute }
 import ../../src/board { Board, WatchedSlot }
 import ./entry_text { byline, Quoted }
+import ./time_words
 import ./timeline { Bar, Track }
 import ./wording_dialog { Choice }
 
@@ -63,7 +64,12 @@ view Outlook(slot: WatchedSlot, watch: Board) {
   promotion = slot.latest.promotion else return
 
   match promotion.expires {
-    none => <strong>"Doesn’t date"</strong>
+    none => {
+      <strong>"Doesn’t date"</strong>
+      if time_words.find(promotion.wording) is some(phrase) {
+        <span class="badge warning">"But it says “{phrase}”"</span>
+      }
+    }
     some(expiry) if slot.is_flagged => <Warning expiry={expiry} watch={watch}/>
     some(expiry) => {
       <strong>"Lasts the night"</strong>
