@@ -14,9 +14,17 @@
 .brand { font-family: var(--font-heading) }
 .account-link { display: flex; align-items: center; gap: .5rem; color: inherit; text-decoration: none }
 
+/* A chief's five links leave no room for names on a tablet. */
+@media (40rem <= width <= 68rem) {
+  .brand > span, .account-name, .shell > header nav svg { display: none }
+}
+
 .panel { overflow: hidden; border: 1px solid var(--border); border-radius: .75rem; background: var(--card) }
 .pair { display: grid; grid-template-columns: 1fr 1fr; gap: 1rem; align-items: start }
 
+.dead-end { padding: 4rem 1.5rem; text-align: center; justify-items: center }
+.legend { --gap: 1rem }
+form.card { align-content: start }
 .review { --gap: 1.25rem }
 
 .wording { margin: 0; font: 1.15rem / 1.3 var(--font-heading); overflow-wrap: anywhere }

@@ -62,7 +62,7 @@ test "a slot's track shows where its wording runs out" with test_tabs {
     // The track has the 27 hours from 06:00 on Monday.
     expect tab.texts(css(".axis span")) == ["12:00", "18:00", "Tue 2 Mar", "06:00"]
     expect tab.attribute(css(".now-line"), "style") == "left: 11.11%;"
-    expect tab.attribute(css(".bar.fresh"), "style") == "left: 0%; width: 55.56%;"
+    expect tab.attribute(css(".bar.fresh"), "style") == "left: 11.11%; width: 44.44%;"
     expect tab.attribute(css(".bar.stale"), "style") == "left: 55.56%; width: 33.33%;"
     expect tab.attribute(css(".bar.unstaffed"), "style") == "left: 62.96%; width: 25.93%;"
   })

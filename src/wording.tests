@@ -1,6 +1,7 @@
 import tasks
-import test_tabs { css }
+import test_tabs { css, open_blank_tab }
 import server/scenarios { TestClient, anonymous, becomes_true, wait }
+import ./account { sign_in_by_form }
 import ./board { ShownEntry, staffed_desk }
 import ./main { play }
 import ./rota { march_at }
@@ -107,6 +108,7 @@ test "a departing editor clears the board by replacing, confirming and taking do
 
     tab.click("Confirm Sport")
     expect tab.value("Day") == "2027-03-02" and tab.value("UK time") == "06:00"
+    expect tab.is_visible("It lasts the night, until 06:00 tomorrow.")
     tab.click("Confirm it will last")
     expect tab.is_visible("1 slot will be stale before anyone is back")
 
@@ -119,11 +121,15 @@ test "a departing editor clears the board by replacing, confirming and taking do
   })
 }
 
-test "wording that's confirmed for only part of the night stays flagged" with test_tabs {
+test "wording that's confirmed for part of the UK's night stays flagged, in any zone"
+    with test_tabs {
   play(() => {
     desk = staffed_desk()
     _ = desk.promote("Sport", "Live: the replay", march_at(1, "22:00"))
-    tab = desk.ann.open_tab("/")
+    tab = open_blank_tab()
+    tab.set_time_zone(each("Europe/London", "Asia/Tokyo"))
+    tab.visit("/")
+    sign_in_by_form(tab, "ann", "a-password")
     tab.click("Confirm Sport")
     tab.type("UK time", "00:30")
     tab.click("Confirm it will last")

@@ -2,7 +2,8 @@ li { display: grid; grid-template-columns: var(--board-columns); margin: 0; bord
 li.flagged { box-shadow: inset 4px 0 var(--stale) }
 .promotion, .outlook { display: grid; align-content: center; justify-items: start; gap: .1rem; padding: .7rem 1.25rem }
 .outlook { padding-right: 0 }
-.slot-name { color: var(--primary-text); font-size: .8rem; font-weight: 600 }
+.slot-name { color: var(--primary-text); font-size: .8rem; font-weight: 600; text-decoration: none }
+.slot-name:hover { text-decoration: underline }
 .choices { display: flex; align-items: center; justify-content: end; gap: .5rem; padding-right: 1rem }
 
 @media (max-width: 64rem) {

@@ -51,8 +51,8 @@ view Lifeline(slot: WatchedSlot, watch: Board, window: Span) {
 
   <Track window={window} unstaffed={[unstaffed]} now={watch.now}>
     if slot.latest.promotion is some(promotion) {
-      expiry = max(window.start, promotion.expires else window.end)
-      <Bar window={window} span={Span { start: window.start, end: expiry }} kind="fresh"/>
+      expiry = max(slot.latest.at, promotion.expires else window.end)
+      <Bar window={window} span={Span { start: slot.latest.at, end: expiry }} kind="fresh"/>
       if expiry < unstaffed.end {
         <Bar window={window} span={Span { start: expiry, end: unstaffed.end }} kind="stale"/>
       }

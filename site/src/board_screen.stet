@@ -50,7 +50,7 @@ view BoardScreen() at "/" in Shell {
     />
   }
   if not @watch.slots.is_empty() {
-    <div class="row">
+    <div class="row legend">
       <Key kind="now">"Now"</Key>
       <Key kind="fresh">"True"</Key>
       <Key kind="stale">"Stale"</Key>

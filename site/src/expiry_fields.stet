@@ -54,7 +54,7 @@ view Forecast(expiry: Minute, watch: Board) {
   if expiry <= watch.now {
     <p class="alert danger">"{uk_time.when(expiry, watch.now)} has already passed."</p>
   } else if not watch.night.flags(expiry) {
-    <p class="alert success">"It will still be true when someone is back."</p>
+    <p class="alert success">"It lasts the night, until {uk_time.when(expiry, watch.now)}."</p>
   } else if watch.night.stale_minutes(expiry) is some(minutes) {
     <p class="alert warning">
       "It will be stale for {uk_time.length(minutes)} before anyone is back."

@@ -20,7 +20,9 @@ pub view Layout(children: view()) {
 }
 
 // Goes around the screens that a visitor can reach.
-pub view Doorway(children: view()) in Layout {
+pub view VisitorLayout(children: view()) in Layout { <Doorway>children()</Doorway> }
+
+pub view Doorway(children: view()) {
   <div class="doorway">
     <aside class="sky">
       <Icon name={icons.sunrise}/>
@@ -40,7 +42,9 @@ pub view Shell(children: view()) in Layout {
 
   <div class="shell">
     <header>
-      <a class="brand" href="/"><Icon name={icons.sunrise}/>"Still True at Breakfast"</a>
+      <a class="brand" href="/" aria-label="Still True at Breakfast">
+        <Icon name={icons.sunrise}/><span>"Still True at Breakfast"</span>
+      </a>
       <nav>
         <a href="/" aria-current={if is_at("") { "page" }}>
           <Icon name={icons.moon}/>"Board"
@@ -63,7 +67,7 @@ pub view Shell(children: view()) in Layout {
       <div class="row">
         <a class="account-link" href="/account" aria-label="Your account">
           <Avatar name={@name}/>
-          <span class="wide-only">{@name}</span>
+          <span class="account-name wide-only">{@name}</span>
         </a>
         <button class="ghost small" on.click={Server.sign_out("/")}>"Sign out"</button>
       </div>

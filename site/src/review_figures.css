@@ -6,11 +6,8 @@
 .chart.crowded { gap: .25% }
 .crowded .date { white-space: nowrap }
 
-.measure { display: inline-flex; align-items: center }
-.meter { display: flex; width: 18vw }
+.measure { display: flex; align-items: center; gap: .5rem }
+.measure strong { min-width: 4.75rem }
+.meter { display: flex; flex: 1 }
 .meter > span { height: .6rem; border-radius: 2px; background: var(--stale-light) }
 .column, .meter { print-color-adjust: exact }
-
-@media (min-width: 40rem) {
-  .measure strong { min-width: 5.5rem }
-}

@@ -54,9 +54,9 @@ pub view SlotTable(slots: [SlotTally]) {
   live lines = slots.map(slot => Line(slot))
   live worst = @lines.map(line => line.stale).max() else 0
   live columns = [
-    data_table.column("name", "Slot"),
+    data_table.column("name", "Slot", cell_class: "wrap"),
     data_table.column("stale", "Stale"),
-    data_table.column("unwatched", "With the desk empty"),
+    data_table.column("unwatched", "Desk empty"),
     data_table.column("spells", "Spells"),
     data_table.column("longest", "Longest"),
   ]
@@ -72,7 +72,7 @@ pub view SlotTable(slots: [SlotTally]) {
           if line.is_retired { " " <span class="badge">"Retired"</span> }
         }
         "stale" => <span class="measure">
-          <span class="meter wide-only">
+          <span class="meter">
             <span style.width="{percent(line.stale, @worst)}%"></span>
           </span>
           <strong>{uk_time.length(line.stale)}</strong>

@@ -12,6 +12,10 @@ import ./layout { Shell }
 import ./timeline { Axis, Bar, Key, Track }
 import ../../src/account
 
+// The days share one axis, which mustn't be that of a day on which the clocks change.
+const new_year = Date { year: 2000, month: 1, day: 1 }
+const ordinary_day: Span = spans.of_days(new_year, new_year)
+
 view RotaScreen(from: Date? = none) at "/rota" in Shell {
   live week = await Server.rota.week(from)
   live is_chief = await Server.account.is_chief()
@@ -37,14 +41,14 @@ view RotaScreen(from: Date? = none) at "/rota" in Shell {
     <a class="button icon" href="/rota?from={uk_time.days_after(@first, 7)}" aria-label="Later">
       <Icon name={icons.chevron_right}/>
     </a>
-    <div class="row end">
+    <div class="row end legend">
       <Key kind="mine">"You"</Key>
       <Key kind="colleague">"A colleague"</Key>
       <Key kind="unstaffed">"Desk empty"</Key>
     </div>
   </div>
   <div class="panel">
-    <div class="scale"><Axis window={spans.of_days(@first, @first)}/></div>
+    <div class="scale"><Axis window={ordinary_day}/></div>
     for day in @week.days key day.day_number() { <DayOfRota week={@week} day={day}/> }
   </div>
   if @is_adding {
