@@ -4,7 +4,7 @@ import server/two_worlds
 import ./account { joined, signed_in }
 import ./main { play }
 import ./people { invited }
-import ./rota { duties, gives_up, moves, works }
+import ./rota { DaysOff, duties, gives_up, march, moves, works }
 
 // This fails if a user can see or change what's another's, or use what's only for staff. It finds
 // each export by itself, so keep it when you replace the example. If the app is meant to share
@@ -63,8 +63,9 @@ fn set_up_users(name: Str) -> Customer {
 
 // The tests above can't make up a time of day, so they learn these calls from here.
 fn use_the_rota(editor: TestClient) {
-  for day in [2, 3] { editor.send(works(day, "06:00", "14:00")) }
+  for day in [2, 3, 4] { editor.send(works(day, "06:00", "14:00")) }
   own = duties(editor).filter(duty => duty.is_mine)
   _ = editor.send(moves(own[0], "07:00", "14:00"))
   editor.send(gives_up(own[1]))
+  _ = editor.send(Server.rota.clear(DaysOff { editor_id: none, first: march(4), last: march(4) }))
 }

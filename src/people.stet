@@ -90,7 +90,7 @@ export mutation set_disabled(
 ) {
   if is_disabled {
     members.disable(edit tx, id, members.as_staff(staff), database)
-    db.give_up_all_shifts(tx, id)
+    _ = db.give_up_shifts(tx, id, none)
   } else {
     members.enable(edit tx, id, members.as_staff(staff), database)
   }

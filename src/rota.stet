@@ -94,3 +94,16 @@ export mutation give_up(_: User, edit db: State, edit tx: Tx, id: Text, seen: Se
   seen.check_unchanged(db.shift_to_change(tx, id).hours)
   db.give_up_shift(tx, id)
 }
+
+// Gives up the shifts that start on these days, as for a holiday, and returns how many there were.
+export mutation clear(_: User, edit db: State, edit tx: Tx, days_off: DaysOff) -> Int {
+  DaysOff { editor_id, first, last } = days_off
+  count = db.give_up_shifts(tx, editor_id else tx.user_id, spans.of_days(first, last))
+  if count == 0 {
+    fail calls.invalid("There are no hours to clear between those dates.")
+  }
+
+  count
+}
+
+pub data DaysOff { editor_id: Text?, first: Date, last: Date }

@@ -90,6 +90,8 @@ test "only a chief changes a colleague's hours" {
     expect duty.may_change and duties(cy)[0].may_change and not duties(bo)[0].may_change
     expect bo.send(moves(duty, "07:00", "14:00")) fails e and e.kind is :forbidden
     expect bo.send(gives_up(duty)) fails e and e.kind is :forbidden
+    days_off = DaysOff { editor_id: ann_id, first: march(1), last: march(7) }
+    expect bo.send(Server.rota.clear(days_off)) fails e and e.kind is :forbidden
     expect duties(anonymous()) fails e and e.kind is :signed_out
 
     _ = cy.send(moves(duty, "07:00", "14:00"))
@@ -171,5 +173,20 @@ test "a chief enters an editor's hours, changes them and removes them" with test
     tab.click("Remove ann, 14:00–23:15 on Mon 1 Mar")
     tab.click("Remove")
     expect listed(ann).is_empty()
+  })
+}
+
+test "an editor clears their own shifts for a holiday" with test_tabs {
+  play(() => {
+    ann = joined("ann")
+    for day in 2..=5 { ann.send(works(day, "22:00", "06:00")) }
+    joined("bo").send(works(3, "06:00", "14:00"))
+    tab = ann.open_tab("/rota")
+    tab.click("Clear days")
+    tab.type("First day", "2027-03-03")
+    tab.type("Last day", "2027-03-04")
+    tab.click("Clear them")
+    expect tab.is_visible("2 shifts are off the rota.")
+    expect listed(ann) == ["ann 2 22:00–06:00", "bo 3 06:00–14:00", "ann 5 22:00–06:00"]
   })
 }

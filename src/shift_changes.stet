@@ -54,7 +54,16 @@ pub fn State.give_up_shift(edit self, tx: Tx, id: Str) {
   }
 }
 
-pub fn State.give_up_all_shifts(edit self, tx: Tx, editor_id: Str) {
+// Gives up each of an editor's shifts that isn't over, and starts within `period` if there is one.
+pub fn State.give_up_shifts(edit self, tx: Tx, editor_id: Str, period: Span?) -> Int {
+  check_may_change_hours(tx, editor_id)
   theirs = @shifts.all_by(it => it.editor_and_end).under(editor_id)
-  for id in theirs.after((editor_id, uk_time.minute_of(tx.now))).keys() { @give_up_shift(tx, id) }
+  var count = 0
+  for (id, shift) in theirs.after((editor_id, uk_time.minute_of(tx.now))).to_list() {
+    if period is some(days) and not days.has(shift.hours.start) { continue }
+    @give_up_shift(tx, id)
+    count += 1
+  }
+
+  count
 }

@@ -1,4 +1,4 @@
-// The dialogs for entering desk hours and changing them.
+// The dialogs for entering desk hours, changing them and clearing them.
 import editing { Draft }
 import time { Date }
 import widgets/dialog
@@ -6,7 +6,7 @@ import widgets/toasts
 import ../../share/shift_plans { Repeat, Times }
 import ../../share/uk_time
 import ../../src/people
-import ../../src/rota { Duty, Plan }
+import ../../src/rota { DaysOff, Duty, Plan }
 import ./layout { Field }
 
 pub view AddHoursDialog(day: Date, is_chief: Bool, on.close) {
@@ -43,6 +43,36 @@ pub view AddHoursDialog(day: Date, is_chief: Bool, on.close) {
       <footer>
         <button type="button" on.click={on.close()}>"Cancel"</button>
         <button class="primary">"Save hours"</button>
+      </footer>
+    </form>
+  </dialog.Dialog>
+}
+
+pub view ClearDaysDialog(is_chief: Bool, on.close) {
+  var draft = Draft<DaysOff>.blank()
+
+  <dialog.Dialog aria-label="Clear some days" on.close={on.close()}>
+    <form
+      edits={edit @draft}
+      key={1}
+      on.submit={
+        count = await Server.rota.clear(form)
+        toasts.show("{count.with_noun("shift is", "shifts are")} off the rota.")
+        on.close()
+      }
+    >
+      <h2>"Clear some days"</h2>
+      <p class="muted">
+        "For a holiday or a new pattern, this removes the shifts that start on these days."
+      </p>
+      if is_chief { <EditorField editor_id={edit @draft.editor_id}/> }
+      <div class="pair">
+        <Field label="First day" type="date" value={edit @draft.first} required/>
+        <Field label="Last day" type="date" value={edit @draft.last} required/>
+      </div>
+      <footer>
+        <button type="button" on.click={on.close()}>"Cancel"</button>
+        <button class="danger">"Clear them"</button>
       </footer>
     </form>
   </dialog.Dialog>

@@ -7,7 +7,7 @@ import ../../share/night
 import ../../share/spans { Span }
 import ../../share/uk_time { Minute }
 import ../../src/rota { Duty, Week }
-import ./hours_forms { AddHoursDialog, ChangeHoursDialog }
+import ./hours_forms { AddHoursDialog, ChangeHoursDialog, ClearDaysDialog }
 import ./layout { Shell }
 import ./timeline { Axis, Bar, Key, Track }
 import ../../src/account
@@ -22,6 +22,7 @@ view RotaScreen(from: Date? = none) at "/rota" in Shell {
   live today = uk_time.date_of(@week.now)
   live first = from else @today
   var is_adding = false
+  var is_clearing = false
 
   <title>"Desk hours"</title>
   <header>
@@ -29,6 +30,7 @@ view RotaScreen(from: Date? = none) at "/rota" in Shell {
       <h1>"Desk hours"</h1>
       <p>"The board goes by these to tell when someone is next in. All times are UK time."</p>
     </hgroup>
+    <button class="ghost" on.click={@is_clearing = true}>"Clear days"</button>
     <button class="primary" on.click={@is_adding = true}>
       <Icon name={icons.plus}/>"Add hours"
     </button>
@@ -51,6 +53,9 @@ view RotaScreen(from: Date? = none) at "/rota" in Shell {
     <div class="scale"><Axis window={ordinary_day}/></div>
     for day in @week.days key day.day_number() { <DayOfRota week={@week} day={day}/> }
   </div>
+  if @is_clearing {
+    <ClearDaysDialog is_chief={@is_chief} on.close={@is_clearing = false}/>
+  }
   if @is_adding {
     <AddHoursDialog
       day={if @first < @today { @today } else { @first }}
