@@ -1,4 +1,5 @@
 // The chief's list of accounts. For anyone else the query is refused, and they get the error page.
+import widgets/dialog
 import ../../src/account
 import ../../src/people { Person }
 import ../../src/roles { Role }
@@ -59,7 +60,11 @@ view PersonRow(person: Person, is_admin: Bool) {
       verb = if person.is_disabled { "Enable" } else { "Disable" }
       <button
         aria-label="{verb} {person.email}"
-        on.click={await Server.people.set_disabled(person.id, not person.is_disabled)}
+        on.click={
+          if person.is_disabled or await confirm_disabling(person.name) {
+            await Server.people.set_disabled(person.id, not person.is_disabled)
+          }
+        }
       >
         {verb}
       </button>
@@ -73,4 +78,10 @@ view PersonRow(person: Person, is_admin: Bool) {
       }
     }
   </li>
+}
+
+fn confirm_disabling(name: Text) -> Bool {
+  detail =
+    "Their coming desk hours will be taken off the rota, and enabling them won’t bring those back."
+  await dialog.confirm("Disable {name}?", detail: detail, accept: "Disable", is_destructive: true)
 }
