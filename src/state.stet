@@ -107,7 +107,12 @@ pub State is saved_state.Stored {
       before.slots,
       (_, was, now) => is_signed_and_dated(was, now, user_id, minute),
     )
-    kept_signed = tx.keeps_rule("no entry is backdated, or in a colleague's name", are_signed)
+    none_made_up = history.all_changes(
+      before.history,
+      (key, _, past) => past?.entry == before.slots.get(key.0)?.latest,
+    )
+    kept_signed =
+      tx.keeps_rule("no entry is backdated, or in a colleague's name", are_signed and none_made_up)
     proved require kept_signed
 
     are_true = slots.all_changes(before.slots, (_, was, now) => starts_out_true(was, now))

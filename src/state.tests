@@ -90,6 +90,9 @@ test "no entry is backdated, or in a colleague's name" {
   expect may_record("ann", entry_by_ann(2, 100, "Catch up", 900))
   expect not may_record("bo", entry_by_ann(2, 100, "Catch up", 900))
   expect not may_record("ann", entry_by_ann(2, each(99, 101), "Catch up", 900))
+
+  made_up = PastEntry { entry: entry_by_ann(7, 2, "Never said", 3), ended: 9 }
+  expect not is_allowed("ann", current => current.history.put(("hero", 7), made_up))
 }
 
 test "nobody records wording that has already expired" {

@@ -49,6 +49,7 @@ view ReplaceForm(slot: WatchedSlot, seen: ShownEntry, watch: Board, on.close) {
 
   <form
     on.submit={
+      // allow(unchecked-edit): the wording starts blank, and `seen` guards what it replaces.
       await Server.wording.replace(slot.id, seen.number, @expiry.expires(), form)
       toasts.show("{slot.name} has its new wording.", kind: :success)
       on.close()
