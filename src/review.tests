@@ -70,6 +70,9 @@ test "the review shows the totals, each day, and each slot with the worst first"
     expect tab.attribute(css(`[aria-label="Mon 1 Mar: 3h"] .column`), "style") == "height: 30%;"
     expect tab.texts(css("tbody td")).chunks(5).map(cells => cells.join(" | "))
       == ["Hero | 10h | 7h | 2 | 9h 30m", "Sport | 3h | 1h | 1 | 3h", "Radio | 0m | 0m | 0 | 0m"]
+    for width in [100, 30, 0] {
+      expect tab.count(css(".meter > [style='width: {width}%;']")) == 1
+    }
 
     tab.click("4 weeks")
     tab.click("Earlier")

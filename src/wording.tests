@@ -101,6 +101,10 @@ test "a departing editor clears the board by replacing, confirming and taking do
     expect tab.is_visible("Say when the wording stops being true.")
     tab.type("UK time", "01:00")
     expect tab.is_visible("01:00 today has already passed.")
+    tab.click("Midnight tomorrow")
+    expect tab.is_visible("It lasts the night, until 00:00 on Wed 3 Mar.")
+    tab.click("When someone is back")
+    expect tab.is_visible("It lasts the night, until 06:00 tomorrow.")
     tab.click("At midnight")
     expect tab.is_visible("It will be stale for 6h before anyone is back.")
     tab.click("It doesn’t date")
