@@ -26,3 +26,15 @@ Desk hours:
 - Hours that have been worked stay on the rota.
 - Nobody has two shifts at once.
 - The board never waits for someone whose account has been disabled.
+
+## Other rules that a user would notice
+- Times are UK time, in whole minutes. Wording is stale from the minute that it expires, and a shift doesn't include the minute in which it ends.
+- When the clocks go back, a time that comes twice is read as the earlier expiry, or the shorter shift. When they go forward, 01:30 is read as 02:30.
+- If nobody has any later hours, all wording that expires is flagged.
+- Replacing, confirming and taking down are all refused if a colleague has done any of them since. The dialog shows their change, and the editor can carry on from it.
+- Wording can be marked as not dating, and is then never flagged. The board queries it if it has a phrase such as "tonight".
+- Hours that end earlier in the day than they start run overnight. Hours can be entered until they're over, and up to a year ahead.
+- Repeated hours are saved together or not at all, and are separate shifts after that.
+- Giving up a shift that has begun ends it now. Disabling someone gives up all of theirs, and enabling them doesn't bring those back.
+- No two slots have the same name, even if one is retired.
+- A review counts only the part of a stale spell that's within its days. It lists a retired slot only if that was stale then.
