@@ -15,7 +15,7 @@
 .account-link { display: flex; align-items: center; gap: .5rem; color: inherit; text-decoration: none }
 
 /* A chief's five links leave no room for names on a tablet. */
-@media (40rem <= width <= 68rem) {
+@media (48rem < width <= 68rem) {
   .brand > span, .account-name, .shell > header nav svg { display: none }
 }
 

@@ -13,8 +13,8 @@ import ./rota_screen
 import ./sign_in { SignInForm }
 import ./slots_screen
 
-// The page's settings, which an ordinary app leaves as they are.
-const config = site.Config {}
+// The first screen depends on who is signed in, so nothing is drawn ahead of time.
+const config = site.Config { render: :in_browser }
 
 // This takes a screen's place if there's no such address, or if a query that the screen awaits is
 // refused.

@@ -30,10 +30,12 @@ view RotaScreen(from: Date? = none) at "/rota" in Shell {
       <h1>"Desk hours"</h1>
       <p>"The board goes by these to tell when someone is next in. All times are UK time."</p>
     </hgroup>
-    <button class="ghost" on.click={@is_clearing = true}>"Clear days"</button>
-    <button class="primary" on.click={@is_adding = true}>
-      <Icon name={icons.plus}/>"Add hours"
-    </button>
+    <div class="row">
+      <button class="ghost" on.click={@is_clearing = true}>"Clear days"</button>
+      <button class="primary" on.click={@is_adding = true}>
+        <Icon name={icons.plus}/>"Add hours"
+      </button>
+    </div>
   </header>
   <div class="row">
     <a class="button icon" href="/rota?from={uk_time.days_after(@first, -7)}" aria-label="Earlier">
