@@ -5,6 +5,7 @@
 - **Does confirming stale wording forgive the time that it was stale?** No. Otherwise anyone could clear their stale hours by confirming just before they replace.
 - **Can an editor report that wording went stale earlier than was recorded?** No. An expiry has to be in the future, since stale time can't be taken back, and a mistyped date would stay in the review for good.
 - **Which is "the next staffed minute" while someone is on the desk?** It's the first one after the desk next empties. So a handover between colleagues doesn't end the watch, and any gap counts as the night, even a lunch hour.
+- **Can two people have the same name?** No, since the board shows only a name, so the second adds an initial. Two who already shared one before this rule keep it until either changes theirs, as nothing says who had it first. A chief can see any such pair under People.
 
 ## Rules that always hold
 Who may see and do what:
@@ -18,7 +19,7 @@ The board:
 - Replacing the wording never erases time that it already spent stale. Nor does confirming it, taking it down or retiring its slot.
 - Confirming a slot fails if a colleague has since replaced its wording, even with the same words.
 - Confirming never changes the words.
-- Nobody records anything in a colleague's name, or backdates it.
+- Nobody records anything in a colleague's name, or backdates it. So nobody takes or is given a name that a colleague has, even one who is disabled or only invited.
 - Nobody records wording that has already expired.
 - A retired slot has no wording, so nothing goes stale out of sight.
 
@@ -36,5 +37,7 @@ Desk hours:
 - Hours that end earlier in the day than they start run overnight. Hours can be entered until they're over, and up to a year ahead.
 - Repeated hours are saved together or not at all, and are separate shifts after that.
 - Giving up a shift that has begun ends it now. Disabling someone gives up all of theirs, and enabling them doesn't bring those back.
+- People's names count as the same if they differ only in case, spaces, invisible characters or a letter's form, such as its width. An entry shows its editor's present name, and a name that's been given up is free.
+- An admin whom the settings add is called "Admin", or "Admin 2" and so on if that's taken.
 - No two slots have the same name, even if one is retired.
 - A review counts only the part of a stale spell that's within its days. It lists a retired slot only if that was stale then.

@@ -1,10 +1,15 @@
 // Scenes get their users from `joined`, `signed_in` and `join_by_form`, and from people.tests.
+import tasks
 import test_tabs { BrowserTab, open_tab }
 import server/scenarios {
   Checkpoint, Reply, TestClient, anonymous, as_user, becomes_true, checkpoint, last_as_reply,
 }
+import ./board
+import ./history
 import ./main { play }
 import ./people { invited }
+import ./slots
+import ./wording
 
 // `Server.FILE.NAME(…)` makes the call that the page would. A client's `send` sends it and returns
 // the result, or fails as it would on the page. `post_call` returns the whole reply.
@@ -88,5 +93,57 @@ test "an editor changes the name that colleagues see" with scenarios, test_tabs 
     tab.type("Your name", "Ann Okafor")
     tab.click("Change name")
     expect ann.send(Server.account.my_name()) == "Ann Okafor"
+  })
+}
+
+// ## Names
+
+fn renames(from: Str, to: Str) -> calls.ExportCall<UserName> {
+  Server.account.rename(Edit.of(from, to))
+}
+
+test "an editor can't take a colleague's name, and so can't sign an entry with it" with scenarios {
+  play(() => {
+    (ann, bo) = (joined("ann"), joined("bo"))
+    _ = ann.send(renames("ann", "Ed 0"))
+    _ = bo.send(renames("bo", "Ed 1"))
+    for name in ["Ed 1", " ed  1 ", "Ed\u{200b} 1"] {
+      expect ann.send(renames("Ed 0", name)) fails e
+        and e.message == "Someone is already called Ed 1."
+    }
+
+    hero = signed_in("admin").send(Server.slots.add("Hero"))
+    ann.send(Server.wording.replace(hero, 0, none, "Watch now"))
+    expect bo.send(Server.board.tonight()).slots[0].latest.editor == "Ed 0"
+  })
+}
+
+test "an entry stays with its editor when a colleague takes their old name" with scenarios {
+  play(() => {
+    (ann, bo) = (joined("ann"), joined("bo"))
+    hero = signed_in("admin").send(Server.slots.add("Hero"))
+    ann.send(Server.wording.replace(hero, 0, none, "Watch now"))
+    _ = ann.send(renames("ann", "Ann"))
+    _ = ann.send(renames("Ann", "Ann Okafor"))
+    _ = bo.send(renames("bo", "ann"))
+    bo.send(Server.wording.confirm(hero, 1, none))
+    expect bo.send(Server.history.of_slot(hero, none)).lines.map(line => line.entry.editor)
+      == ["ann", "Ann Okafor", "Admin"]
+  })
+}
+
+test "of three people who claim a name at once, one gets it" with scenarios {
+  play(() => {
+    simulate(only: [], () => {
+      admin = signed_in("admin")
+      racing = [
+        joined("ann").new_call(renames("ann", "Sam")),
+        admin.new_call(renames("Admin", "Sam")),
+        admin.new_call(Server.people.invite("Sam", "sam@example.com", :editor)),
+      ]
+      statuses = tasks.map_index(3, i => racing[i].send().status())
+      expect statuses.sorted() == [200, 400, 400]
+      expect admin.send(Server.people.list()).count(person => person.name == "Sam") == 1
+    })
   })
 }

@@ -1,5 +1,5 @@
 import test_tabs { open_tab }
-import server/scenarios { TestClient, anonymous, checkpoint }
+import server/scenarios { TestClient, anonymous, checkpoint, kill, start }
 import ./account { mailed_code, signed_in }
 import ./main { play }
 import ./people
@@ -57,5 +57,41 @@ test "an admin can disable another, even the first, but not themselves" with sce
     ann.send(Server.people.set_disabled(id_of(ann, "admin"), true))
     expect first.send(Server.people.list()) fails e and e.kind is :signed_out
     expect ann.send(Server.people.set_disabled(ann_id, true)) fails e and e.kind is :forbidden
+  })
+}
+
+test "nobody is invited under the name of a colleague, even one who has left" with scenarios {
+  play(() => {
+    ((_, ann_id), admin) = (invited("ann"), signed_in("admin"))
+    admin.send(Server.people.set_disabled(ann_id, true))
+    expect admin.send(Server.people.invite("Ann", "other@example.com", :editor)) fails e
+      and e.message == "Someone is already called ann."
+    expect admin.send(Server.people.list()).size == 2
+  })
+}
+
+test "an invitation can be sent again, and holds its name until it's withdrawn" with scenarios {
+  play(() => {
+    admin = signed_in("admin")
+    for _ in 0..2 {
+      admin.send(Server.people.invite("Bo", "bo@example.com", :editor))
+    }
+
+    corrected = Server.people.invite("Bo", "beau@example.com", :editor)
+    expect admin.send(corrected) fails e and e.message == "Someone is already called Bo."
+    admin.send(Server.people.withdraw(id_of(admin, "bo")))
+    admin.send(corrected)
+  })
+}
+
+test "each admin that the settings add gets a name of their own" with scenarios {
+  play(() => {
+    for name in ["second", "third"] {
+      kill()
+      start(["ADMIN_EMAIL={name}@example.com"])
+    }
+
+    expect signed_in("third").send(Server.people.list()).map(person => person.name).sorted()
+      == ["Admin", "Admin 2", "Admin 3"]
   })
 }

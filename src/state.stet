@@ -1,6 +1,7 @@
 // What the server saves, and the rules that it follows. Rows are held in memory, and each change is
 // synced to a log on disk before the reply is sent.
 part access
+part name_changes
 part rules
 part shift_changes
 part slot_changes
@@ -15,6 +16,7 @@ import server/store
 import ../share/spans { Span }
 import ../share/uk_time { Minute }
 import ./entries { Action, Entry, PastEntry, Promotion }
+import ./likeness
 import ./roles { Role }
 
 // A form shows the message that follows each `where`.
@@ -91,6 +93,13 @@ pub State is saved_state.Stored {
       only_own_name or roles.is_chief(tx.role),
     )
 
+    are_distinct = names.all_changes(
+      before.names,
+      (id, _, now) => not (now is some(name) and after.namesake(id, name) is not none),
+    )
+    kept_distinct = tx.keeps_rule("nobody is given a colleague's name", are_distinct)
+    proved require kept_distinct
+
     (minute, user_id) = (uk_time.minute_of(tx.now), copy tx.user_id)
 
     same_slots = slots.all_changes(before.slots, (_, was, now) => is_arranged_alike(was, now))
@@ -112,7 +121,7 @@ pub State is saved_state.Stored {
       (key, _, past) => past?.entry == before.slots.get(key.0)?.latest,
     )
     kept_signed =
-      tx.keeps_rule("no entry is backdated, or in a colleague's name", are_signed and none_made_up)
+      tx.keeps_rule("no entry is backdated, or under a colleague's id", are_signed and none_made_up)
     proved require kept_signed
 
     are_true = slots.all_changes(before.slots, (_, was, now) => starts_out_true(was, now))

@@ -16,6 +16,7 @@ fn entry_by_ann(number: Int, at: Minute, wording: Str, expires: Minute) -> Entry
 // The hero has been stale since minute 60, and Ann has two shifts.
 fn sample_state() -> State {
   var sample = State {}
+  sample.names.insert("cy", "Cy")
   sample.history.insert(("hero", 0), PastEntry { entry: first_entry, ended: 10 })
   sample.slots.insert("hero", Slot {
     name: "Hero",
@@ -58,6 +59,22 @@ test "only a chief can set someone else's name" {
   expect is_allowed("bo", Role.chief.rank(), current => current.names.put("ann", "Ann"))
 }
 
+test "nobody is given a colleague's name, even by an admin" {
+  expect is_allowed("cy", current => current.names.put("cy", "CY"))
+  expect not is_allowed("ann", current => current.names.put("ann", "CY"))
+  expect not is_allowed("bo", Role.admin.rank(), current => current.names.put("ann", "Cy"))
+}
+
+test "two people who already shared a name can go on working, and either can give it up" {
+  var before = sample_state()
+  before.names.put("ann", "Cy")
+  var after = copy before, tx = saved_state.fake_tx("ann", Moment.epoch() + 100m)
+  after.take_down(tx, "hero", 1)
+  if each(false, true) { after.set_name("ann", "Ann") }
+  saved_state.run_rules(before, after, edit tx)
+  expect tx.broken_rule is none
+}
+
 test "only a chief arranges the slots" {
   sport = Slot { name: "Sport", position: 1, latest: Entry { ..first_entry, at: 100 } }
   expect not is_allowed("cy", current => current.slots.put("sport", sport))
@@ -86,7 +103,7 @@ test "an entry's number is never used again" {
   expect not may_record("ann", entry_by_ann(each(0, 1), 100, "Catch up", 900))
 }
 
-test "no entry is backdated, or in a colleague's name" {
+test "no entry is backdated, or under a colleague's id" {
   expect may_record("ann", entry_by_ann(2, 100, "Catch up", 900))
   expect not may_record("bo", entry_by_ann(2, 100, "Catch up", 900))
   expect not may_record("ann", entry_by_ann(2, each(99, 101), "Catch up", 900))

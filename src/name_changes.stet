@@ -1,0 +1,41 @@
+// How people get their names. An entry is shown under its editor's name, so no two may be alike.
+part of state
+
+pub fn State.set_name(edit self, id: Str, name: UserName) {
+  claim fails == (old self).is_colleagues_name(id, name)
+  claim if succeeds {
+    @names.row(id) == name and @names.differs_only_at(old @names, id)
+  }
+
+  if @namesake(id, name) is some(taken) {
+    fail calls.invalid("Someone is already called {taken}.", field: "name")
+  }
+
+  @names.put(id, name)
+}
+
+// This finds a free name, since an admin is added when nobody is there to choose another.
+pub fn State.name_new_admin(edit self, id: Str) {
+  var name: UserName = "Admin", number = 1
+  while @namesake(id, name) is not none {
+    number += 1
+    name = "Admin {number}"
+  }
+
+  @names.put(id, name)
+}
+
+// Returns the name of someone else who could be taken for `name`.
+fn State.namesake(self, id: Str, name: Str) -> Text? {
+  claim (result is not none) == @is_colleagues_name(id, name)
+
+  for (other_id, other) in @names.all().to_list() {
+    if other_id != id and likeness.are_alike(other, name) { return other }
+  }
+
+  none
+}
+
+spec fn State.is_colleagues_name(self, id: Str, name: Str) -> Bool {
+  any (other_id, other) in @names.entries() { other_id != id and likeness.are_alike(other, name) }
+}
