@@ -1,5 +1,8 @@
 // What an editor does about a slot. Each call says which entry they were looking at, by its number,
 // and is refused if a colleague has recorded another since.
+//
+// `State.rules` would all hold if every call were refused, or saved the wrong expiry. So these
+// claims say when each call succeeds, and what it saves.
 import server/backend { Tx, User }
 import ../share/uk_time { Minute }
 import ./entries { Promotion, Wording }
@@ -14,6 +17,10 @@ export mutation replace(
   expires: Minute?,
   wording: Wording,
 ) {
+  claim succeeds == ((old db).is_as_seen(id, seen) and not (old db).has_passed(tx, id, expires))
+  claim if succeeds { db.has_recorded(old db, tx, id, :replaced) }
+  claim if succeeds { db.promotion_in(id) == Promotion { wording, expires } }
+
   db.replace(tx, id, seen, Promotion { wording, expires })
 }
 
@@ -25,9 +32,24 @@ export mutation confirm(
   seen: Int,
   expires: Minute?,
 ) {
+  spec saved = (old db).promotion_in(id)
+  claim succeeds
+    == ((old db).is_as_seen(id, seen)
+      and saved is not none
+      and not (old db).has_passed(tx, id, expires))
+  claim if succeeds { db.has_recorded(old db, tx, id, :confirmed) }
+  claim if succeeds {
+    saved is some(was) and db.promotion_in(id) == Promotion { wording: was.wording, expires }
+  }
+
   db.confirm(tx, id, seen, expires)
 }
 
 export mutation take_down(_: User, edit db: State, edit tx: Tx, id: Text, seen: Int) {
+  claim succeeds == ((old db).is_as_seen(id, seen) and (old db).promotion_in(id) is not none)
+  claim if succeeds {
+    db.has_recorded(old db, tx, id, :taken_down) and db.promotion_in(id) is none
+  }
+
   db.take_down(tx, id, seen)
 }

@@ -8,13 +8,6 @@ pub fn State.replace(edit self, tx: Tx, id: Str, seen: Int, promotion: Promotion
 }
 
 pub fn State.confirm(edit self, tx: Tx, id: Str, seen: Int, expires: Minute?) {
-  // The rules would all hold if every confirmation were refused, so this says when one isn't.
-  claim succeeds
-    == ((old @slots).row(id) is some(saved)
-      and saved.latest.number == seen
-      and saved.latest.promotion is not none
-      and not (expires is some(expiry) and expiry <= entry_time(saved, tx)))
-
   slot = @slot_as_seen(id, seen)
   promotion = slot.latest.promotion else fail calls.invalid("There's no wording to confirm.")
   check_not_expired(expires, entry_time(slot, tx))
