@@ -42,8 +42,9 @@ pub fn Night.flags(self, expires: Minute?) -> Bool {
   expiry < next_staffed
 }
 
-// How long flagged wording will have been stale when someone is back, or none if nobody is due.
-pub fn Night.stale_minutes(self, expires: Minute) -> Int? { max(0, try @ends - expires) }
+// How long wording will have been stale when someone is back. It's none if the wording doesn't
+// date, or nobody is due.
+pub fn Night.stale_minutes(self, expires: Minute?) -> Int? { max(0, (try @ends) - (try expires)) }
 
 // An editor can go home on a clear board. Whenever unflagged wording is untrue, the desk has
 // emptied and someone has come back since.

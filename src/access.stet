@@ -50,7 +50,28 @@ pub fn State.stale_spells(self, user: User, period: Span, now: Minute) -> Map<Te
 
 // The shifts that aren't over by `minute`, with their ids, in the order that they start.
 pub fn State.shifts_from(self, _user: User, minute: Minute) -> List<(Text, Shift)> {
-  @shifts.all_by(it => it.end).after(minute).to_list().sorted_by(((_, shift)) => shift.hours.start)
+  claim every later: Minute {
+    if later >= minute {
+      @is_staffed(later) == any (_, shift) in result { shift.hours.has(later) }
+    }
+  }
+
+  found = @shifts.all_by(it => it.end).after(minute).to_list()
+  prove every (id, shift) in @shifts.entries() {
+    @shifts.rows_with(it => it.end, shift.hours.end).get(id) is not none
+  }
+
+  prove every (id, shift) in @shifts.entries() {
+    if shift.hours.end > minute { found.map(row => row.0).has(id) }
+  }
+
+  prove every (id, shift) in @shifts.entries() {
+    if shift.hours.end > minute {
+      any row in found { row.0 == id and row.1 == shift }
+    }
+  }
+
+  found.sorted_by(((_, shift)) => shift.hours.start)
 }
 
 pub fn State.shifts_within(self, user: User, period: Span) -> List<(Text, Shift)> {

@@ -14,7 +14,15 @@ pub fn ShownEntry.new(db: State, entry: Entry) -> ShownEntry {
   ShownEntry { number, action, promotion, at, editor: account.name_of(db, editor_id) }
 }
 
-pub data WatchedSlot { key id: Text, name: Text, latest: ShownEntry, is_flagged: Bool }
+// `stale_minutes` is how long its wording will have been stale when someone is back. That's none if
+// it doesn't date, or nobody is due.
+pub data WatchedSlot {
+  key id: Text,
+  name: Text,
+  latest: ShownEntry,
+  is_flagged: Bool,
+  stale_minutes: Int?,
+}
 
 // `last_out` and `next_in` name the editors on either side of the night.
 pub data Board {
@@ -28,6 +36,35 @@ pub data Board {
 export query tonight(user: User, db: State, now: Now) -> Board {
   claim succeeds and every slot in result.slots {
     slot.is_flagged == result.night.flags(slot.latest.promotion?.expires)
+  }
+
+  // The night is the next one on the whole rota.
+  claim succeeds
+    and result.now == uk_time.minute_of(now)
+    and db.is_next_night(result.night, result.now)
+
+  // It lists each slot that's in use, once, as it was saved.
+  claim succeeds and every (id, slot) in db.saved_slots() {
+    slot.is_retired or any shown in result.slots { shown.id == id }
+  }
+
+  claim succeeds and result.slots.size == db.saved_slots().count(((_, slot)) => not slot.is_retired)
+  claim succeeds and every shown in result.slots {
+    db.saved_slot(shown.id) is some(slot)
+      and not slot.is_retired
+      and shown.name == slot.name
+      and shown.latest.shows(db, slot.latest)
+  }
+
+  // Flagged wording is stale from its expiry until someone is back, or else indefinitely.
+  claim succeeds and every shown in result.slots {
+    if shown.is_flagged and shown.latest.promotion?.expires is some(expiry) {
+      if result.night.ends is some(back) {
+        shown.stale_minutes is some(length) and length == back - expiry
+      } else {
+        shown.stale_minutes is none
+      }
+    }
   }
 
   minute = uk_time.minute_of(now)
@@ -46,6 +83,28 @@ export query tonight(user: User, db: State, now: Now) -> Board {
       name: slot.name,
       latest: ShownEntry(db, slot.latest),
       is_flagged: coming.flags(slot.latest.promotion?.expires),
+      stale_minutes: coming.stale_minutes(slot.latest.promotion?.expires),
     }),
+  }
+}
+
+spec fn ShownEntry.shows(self, db: State, entry: Entry) -> Bool {
+  @number == entry.number
+    and @action == entry.action
+    and @promotion == entry.promotion
+    and @at == entry.at
+    and @editor == (db.names.row(entry.editor_id) else "")
+}
+
+// Nothing goes stale behind a departing editor's back. If any slot's saved wording will be untrue
+// in some minute, the board flags it, unless the desk will have emptied and been staffed again by
+// then.
+pub proof fn no_stale_slot_is_missed(user: User, db: State, now: Now, id: Text, minute: Minute) {
+  require db.saved_slot(id) is some(slot) and slot.latest.is_stale(minute)
+  claim if tonight(user, db, now) returns board {
+    (any shown in board.slots { shown.id == id and shown.is_flagged })
+      or any back in board.now..=minute {
+        db.is_staffed(back) and (any left in board.now..back { not db.is_staffed(left) })
+      }
   }
 }

@@ -33,3 +33,26 @@ pub spec fn State.has_recorded(self, before: State, tx: Tx, id: Str, action: Act
     and @slots.differs_only_at(before.slots, id)
     and @history.differs_only_at(before.history, (id, was.latest.number))
 }
+
+// ## The board
+
+// Every slot and its id, including the retired ones.
+pub spec fn State.saved_slots(self) -> List<(Text, Slot)> { @slots.entries() }
+
+pub spec fn State.saved_slot(self, id: Str) -> Slot? { @slots.row(id) }
+
+pub spec fn State.is_staffed(self, minute: Int) -> Bool {
+  any (_, shift) in @shifts.entries() { shift.hours.start <= minute < shift.hours.end }
+}
+
+// The desk is staffed from `now` until the night starts, and then not until it ends.
+pub spec fn State.is_next_night(self, coming: Night, now: Minute) -> Bool {
+  now <= coming.starts
+    and (every minute in now..coming.starts { @is_staffed(minute) })
+    and (every minute: Minute {
+      if minute >= coming.starts and @is_staffed(minute) {
+        coming.ends is some(back) and back <= minute
+      }
+    })
+    and (if coming.ends is some(back) { back > coming.starts and @is_staffed(back) })
+}

@@ -14,6 +14,7 @@ import server/backend { User }
 import server/members
 import server/saved_state { Tx }
 import server/store
+import ../share/night { Night }
 import ../share/spans { Span }
 import ../share/uk_time { Minute }
 import ./entries { Action, Entry, PastEntry, Promotion }

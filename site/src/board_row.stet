@@ -70,7 +70,11 @@ view Outlook(slot: WatchedSlot, watch: Board) {
         <span class="badge warning">"But it says “{phrase}”"</span>
       }
     }
-    some(expiry) if slot.is_flagged => <Warning expiry={expiry} watch={watch}/>
+    some(expiry) if slot.is_flagged => <Warning
+      expiry={expiry}
+      stale_minutes={slot.stale_minutes}
+      watch={watch}
+    />
     some(expiry) => {
       <strong>"Lasts the night"</strong>
       <small class="muted">"Until {uk_time.when(expiry, watch.now)}"</small>
@@ -78,9 +82,9 @@ view Outlook(slot: WatchedSlot, watch: Board) {
   }
 }
 
-view Warning(expiry: Minute, watch: Board) {
+view Warning(expiry: Minute, stale_minutes: Int?, watch: Board) {
   <strong class="danger">
-    match watch.night.stale_minutes(expiry) {
+    match stale_minutes {
       some(minutes) => "Stale for {uk_time.length(minutes)}"
       none => "Stale indefinitely"
     }
