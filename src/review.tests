@@ -2,7 +2,7 @@ import test_tabs { css }
 import server/scenarios { anonymous, wait }
 import ./board { Desk, staffed_desk }
 import ./main { play }
-import ./rota { march, march_at }
+import ./rota { march, march_at, works }
 import ./slots
 import ./wording
 
@@ -47,6 +47,32 @@ test "a spell that crosses midnight is shared between the reviews on either side
     expect desk.cy.send(Server.review.stale_hours(1, march(each(8, 20)))).slots
         .map(it => it.tally.stale)
       == [143 * 60, 147 * 60, 420]
+  })
+}
+
+test "several nights add up, including the short one when the clocks go forward" {
+  play(() => {
+    desk = staffed_desk()
+    for day in 26..=29 { desk.bo.send(works(day, "06:00", "22:00")) }
+    hero = desk.promote("Hero", "Friday at 9pm", march_at(26, "21:07"))
+
+    // It's stale until 06:30 on Saturday, from 23:45 until 06:30 on Sunday, and from 23:59 until
+    // it's now, at 06:30 on Monday.
+    wait(25 * 24h + 21h + 30m)
+    desk.bo.send(Server.wording.replace(hero, 1, march_at(27, "23:45"), "Late film"))
+    wait(23h)
+    desk.bo.send(Server.wording.confirm(hero, 2, march_at(28, "23:59")))
+    wait(24h)
+    expect desk.cy.send(Server.review.stale_hours(1, none)).slots[0].tally == Tally {
+      stale: 563 + 345 + 391,
+      unwatched: 480 + 315 + 361,
+      spells: 3,
+      longest: 563,
+      by_day: [0, 0, 0, 173, 390 + 15, 330 + 1, 390],
+    }
+
+    quarter = desk.cy.send(Server.review.stale_hours(13, march(28))).total
+    expect quarter.stale == 563 + 345 + 1 and quarter.by_day == List.filled(88, 0) + [173, 405, 331]
   })
 }
 
