@@ -17,6 +17,7 @@ Who may see and do what:
 The board:
 - A slot is flagged for the night if, and only if, it expires before the next staffed minute.
 - Replacing the wording never erases time that it already spent stale. Nor does confirming it, taking it down or retiring its slot.
+- Each of a slot's entries ends as the next one begins, so no stale minute is counted twice.
 - Confirming a slot fails if a colleague has since replaced its wording, even with the same words.
 - Confirming never changes the words.
 - Nobody records anything in a colleague's name, or backdates it. So nobody takes or is given a name that a colleague has, even one who is disabled or only invited.

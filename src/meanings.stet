@@ -56,3 +56,23 @@ pub spec fn State.is_next_night(self, coming: Night, now: Minute) -> Bool {
     })
     and (if coming.ends is some(back) { back > coming.starts and @is_staffed(back) })
 }
+
+// ## The history
+
+// Each past entry ended in the minute that the next one began, so a slot never had two up at once.
+pub spec fn State.is_unbroken(self) -> Bool {
+  every (key, past) in @history.entries() { @leads_on(key.0, key.1, past) }
+}
+
+spec fn State.leads_on(self, id: Text, number: Int, past: PastEntry) -> Bool {
+  @slots.row(id) is some(slot)
+    and number < slot.latest.number
+    and past.entry.at <= past.ended
+    and (if number + 1 == slot.latest.number {
+      slot.latest.at == past.ended
+    } else {
+      @history.row((id, number + 1)) is some(next) and next.entry.at == past.ended
+    })
+}
+
+pub proof fn new_state_is_unbroken() { claim State {}.is_unbroken() }

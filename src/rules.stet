@@ -12,6 +12,16 @@ fn State.keeps_old_entry(self, id: Str, old_slot: Slot?, new_slot: Slot?) -> Boo
       and @history.get((id, before.number)) == PastEntry { entry: before, ended: after.at })
 }
 
+// Whether a slot's next entry began just as this one ended.
+fn State.is_followed(self, id: Str, number: Int, past: PastEntry) -> Bool {
+  claim result == @leads_on(id, number, past)
+
+  latest = @slots.get(id)?.latest else return false
+  if number >= latest.number or past.ended < past.entry.at { return false }
+  if number + 1 == latest.number { return latest.at == past.ended }
+  @history.get((id, number + 1))?.entry.at == past.ended
+}
+
 fn new_entry(old_slot: Slot?, new_slot: Slot?) -> Entry? {
   if new_slot?.latest == old_slot?.latest { none } else { new_slot?.latest }
 }

@@ -157,4 +157,17 @@ pub State is saved_state.Stored {
     )
     tx.guard_rule("nobody has two shifts at once", are_apart)
   }
+
+  // A start tests this of the rows that earlier releases saved too, since the review's claims rest
+  // on it.
+  fn invariants(before: State, after: State, edit checks: saved_state.Checks) {
+    are_followed = after.history.all_changes(
+      before.history,
+      (key, _, now) => not (now is some(past) and not after.is_followed(key.0, key.1, past)),
+    )
+    checks.guard_rule("each past entry ends as the next one begins", are_followed)
+    proved require if before.is_unbroken() and are_followed and checks.have_passed() {
+      after.is_unbroken()
+    }
+  }
 }

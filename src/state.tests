@@ -112,6 +112,20 @@ test "no entry is backdated, or under a colleague's id" {
   expect not is_allowed("ann", current => current.history.put(("hero", 7), made_up))
 }
 
+test "a past entry has to end just as the next one begins" {
+  expect not may_record("ann", entry_by_ann(3, 100, "Catch up", 900))
+
+  var sample = sample_state()
+  if each(false, true) {
+    force_entry(edit sample, entry_by_ann(2, 100, "Catch up", 900))
+  }
+
+  opening = PastEntry { entry: first_entry, ended: 10 }
+  expect sample.is_followed("hero", 0, opening)
+  expect not sample.is_followed("hero", 0, PastEntry { ..opening, ended: each(9, 11) })
+  expect not sample.is_followed("hero", 2, opening) and not sample.is_followed("gone", 0, opening)
+}
+
 test "nobody records wording that has already expired" {
   expect may_record("ann", entry_by_ann(2, 100, "Catch up", 101))
   expect not may_record("ann", entry_by_ann(2, 100, "Catch up", 100))
