@@ -6,7 +6,7 @@ import ./uk_time { Minute }
 // nobody has entered any later hours.
 pub data Night { starts: Minute, ends: Minute? }
 
-spec fn is_staffed(shifts: [Span], minute: Int) -> Bool {
+pub spec fn is_staffed(shifts: [Span], minute: Int) -> Bool {
   any shift in shifts { shift.start <= minute < shift.end }
 }
 
@@ -71,8 +71,18 @@ pub proof fn no_false_alarm(
 
 // The parts of `period` with nobody on the desk, in order.
 pub fn all_within(shifts: [Span], period: Span) -> List<Span> {
+  claim every minute: Minute {
+    spans.depth(result, minute) == Int(period.has(minute) and not is_staffed(shifts, minute))
+  }
+
   var gaps = List<Span>(), from = period.start
   while from < period.end {
+    invariant period.start <= from <= period.end
+    invariant every minute: Minute {
+      spans.depth(gaps, minute)
+        == Int(period.start <= minute < from and not is_staffed(shifts, minute))
+    }
+
     Night { starts, ends } = next(shifts, from)
     from = min(ends else period.end, period.end)
     if starts < from { gaps.push(Span { start: starts, end: from }) }

@@ -28,3 +28,8 @@ pub fn of_days(first: Date, last: Date) -> Span {
   start = uk_time.start_of(first)
   Span { start, end: max(start, uk_time.start_of(uk_time.days_after(last, 1))) }
 }
+
+// How many of the spans have this minute.
+pub spec fn depth(spans: [Span], minute: Int) -> Int {
+  spans.count(span => span.start <= minute < span.end)
+}

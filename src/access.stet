@@ -31,19 +31,7 @@ pub fn State.past_entries(self, _user: User, id: Str, before: Int, limit: Int) -
 // The parts of `period` in which each slot has been stale, by its id. This is only for a chief.
 pub fn State.stale_spells(self, user: User, period: Span, now: Minute) -> Map<Text, List<Span>> {
   check_is_chief(user)
-  past = @history.all_by(it => it.stale_until).after(period.start).to_list()
-  var candidates = past.map(((key, entry)) => (copy key.0, copy entry))
-  for (id, slot) in @slots_in_order() {
-    candidates.push((id, PastEntry { entry: slot.latest, ended: now }))
-  }
-
-  var spells = Map<Text, List<Span>>()
-  for (id, PastEntry { entry, ended }) in candidates {
-    spell = entry.stale_spell(ended)?.within(period) else continue
-    spells.get_or_insert(id, []).push(spell)
-  }
-
-  spells
+  @spells_within(period, now)
 }
 
 // ## Desk hours

@@ -76,3 +76,15 @@ spec fn State.leads_on(self, id: Text, number: Int, past: PastEntry) -> Bool {
 }
 
 pub proof fn new_state_is_unbroken() { claim State {}.is_unbroken() }
+
+spec fn State.was_stale(self, id: Text, minute: Int) -> Bool {
+  (@slots.row(id) is some(slot) and slot.latest.is_stale(minute)) or any number: Int {
+    @history.row((id, number)) is some(past) and minute < past.ended and past.entry.is_stale(minute)
+  }
+}
+
+// The minute has gone by, and the slot was stale in it. If the server's clock has been set back,
+// the minutes before the slot's latest entry have still gone by.
+pub spec fn State.has_been_stale(self, id: Text, minute: Int, now: Minute) -> Bool {
+  @slots.row(id) is some(slot) and minute < max(now, slot.latest.at) and @was_stale(id, minute)
+}

@@ -6,6 +6,7 @@ part name_changes
 part rules
 part shift_changes
 part slot_changes
+part stale_time
 part wording_changes
 
 import calls

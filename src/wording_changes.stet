@@ -66,9 +66,3 @@ fn State.record(edit self, tx: Tx, id: Str, action: Action, promotion: Promotion
   latest = Entry { number: number + 1, action, promotion, at, editor_id: tx.user_id }
   @slots.put(id, Slot { ..slot, latest })
 }
-
-spec fn State.was_stale(self, id: Text, minute: Int) -> Bool {
-  (@slots.row(id) is some(slot) and slot.latest.is_stale(minute)) or any number: Int {
-    @history.row((id, number)) is some(past) and minute < past.ended and past.entry.is_stale(minute)
-  }
-}
