@@ -71,6 +71,7 @@ pub proof fn no_false_alarm(
 
 // The parts of `period` with nobody on the desk, in order.
 pub fn all_within(shifts: [Span], period: Span) -> List<Span> {
+  claim every gap in result { period.start <= gap.start and gap.end <= period.end }
   claim every minute: Minute {
     spans.depth(result, minute) == Int(period.has(minute) and not is_staffed(shifts, minute))
   }

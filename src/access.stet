@@ -63,6 +63,12 @@ pub fn State.shifts_from(self, _user: User, minute: Minute) -> List<(Text, Shift
 }
 
 pub fn State.shifts_within(self, user: User, period: Span) -> List<(Text, Shift)> {
+  claim every minute: Minute {
+    if period.has(minute) {
+      @is_staffed(minute) == any (_, shift) in result { shift.hours.has(minute) }
+    }
+  }
+
   @shifts_from(user, period.start).filter(((_, shift)) => shift.hours.start < period.end)
 }
 

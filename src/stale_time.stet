@@ -3,6 +3,10 @@ part of state
 
 // The parts of `period` in which each slot has been stale, by its id.
 fn State.spells_within(self, period: Span, now: Minute) -> Map<Text, List<Span>> {
+  claim every _, own in result {
+    every spell in own { period.start <= spell.start and spell.end <= period.end }
+  }
+
   claim if @is_unbroken() {
     every (id, _) in @slots.entries() {
       every minute: Minute {
