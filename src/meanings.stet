@@ -57,6 +57,20 @@ pub spec fn State.is_next_night(self, coming: Night, now: Minute) -> Bool {
     and (if coming.ends is some(back) { back > coming.starts and @is_staffed(back) })
 }
 
+// ## Desk hours
+
+pub spec fn State.is_due(self, editor_id: Str, now: Minute) -> Bool {
+  any (_, shift) in @shifts.entries() { shift.editor_id == editor_id and shift.hours.end > now }
+}
+
+spec fn State.clashes(self, id: Str, shift: Shift) -> Bool {
+  any (other_id, other) in @shifts.entries() {
+    other_id != id
+      and other.editor_id == shift.editor_id
+      and max(other.hours.start, shift.hours.start) < min(other.hours.end, shift.hours.end)
+  }
+}
+
 // ## The history
 
 // Each past entry ended in the minute that the next one began, so a slot never had two up at once.

@@ -7,6 +7,7 @@
 import server/backend { After, Staff, Tx }
 import server/members
 import server/password_reset
+import ../share/uk_time
 import ./account
 import ./account { UserName }
 import ./account_mail
@@ -88,6 +89,8 @@ export mutation set_disabled(
   id: Text,
   is_disabled: Bool,
 ) {
+  claim if succeeds and is_disabled { not db.is_due(id, uk_time.minute_of(tx.now)) }
+
   if is_disabled {
     members.disable(edit tx, id, members.as_staff(staff), database)
     _ = db.give_up_shifts(tx, id, none)

@@ -4,7 +4,7 @@ import tasks
 import test_tabs { css }
 import time { TimeOfDay }
 import server/scenarios { TestClient, anonymous, wait }
-import ./account { joined }
+import ./account { joined, signed_in }
 import ./main { play }
 import ./people { invited }
 
@@ -127,6 +127,35 @@ test "disabling an editor takes their coming hours off the rota, and they can't 
       ..plan_for(5, "06:00", "14:00"),
       editor_id: ann_id,
     })) fails e and e.message == "Only someone who can sign in can be on the rota."
+  })
+}
+
+test "someone who hasn't accepted their invitation can't be put on the rota" {
+  play(() => {
+    (cy, _) = invited("cy", :chief)
+    cy.send(Server.people.invite("Di", "di@example.com", :editor))
+    di_id = copy cy.send(Server.people.list()).filter(person => person.is_invited)[0].id
+    for_di = Plan { ..plan_for(2, "06:00", "14:00"), editor_id: di_id }
+    expect cy.send(Server.rota.add(for_di)) fails e
+      and e.message == "Only someone who can sign in can be on the rota."
+  })
+}
+
+test "an editor who is disabled while their hours are being entered is never waited for" {
+  play(() => {
+    simulate(only: [], () => {
+      ((ann, ann_id), admin) = (invited("ann"), signed_in("admin"))
+      racing = [
+        ann.new_call(works(2, "06:00", "14:00")),
+        admin.new_call(Server.people.set_disabled(ann_id, true)),
+        admin.new_call(Server.rota.add(Plan {
+          ..plan_for(3, "06:00", "14:00"),
+          editor_id: ann_id,
+        })),
+      ]
+      statuses = tasks.map_index(3, i => racing[i].send().status())
+      expect statuses[1] == 200 and duties(admin).is_empty()
+    })
   })
 }
 

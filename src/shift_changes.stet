@@ -31,13 +31,32 @@ fn State.check_shift_fits(self, tx: Tx, id: Str, shift: Shift) {
 
 // Returns the hours of another shift that the same editor has at the same time.
 fn State.clash_with(self, id: Str, shift: Shift) -> Span? {
-  theirs = @shifts.all_by(it => it.editor_and_end).under(shift.editor_id)
-  for row in theirs.after((shift.editor_id, shift.hours.start)) {
-    hours = row.value().hours
-    if row.key() != id and hours.within(shift.hours) is not none { return hours }
+  claim (result is not none) == @clashes(id, shift)
+
+  for (other_id, other) in @shifts_of(shift.editor_id, shift.hours.start) {
+    if other_id != id and other.hours.within(shift.hours) is not none { return other.hours }
   }
 
   none
+}
+
+// An editor's shifts that aren't over by `minute`, with their ids.
+fn State.shifts_of(self, editor_id: Str, minute: Minute) -> List<(Text, Shift)> {
+  claim every (id, shift) in result { @shifts.row(id) == shift and shift.editor_id == editor_id }
+  claim every (id, shift) in @shifts.entries() {
+    if shift.editor_id == editor_id and shift.hours.end > minute {
+      result.map(row => row.0).has(id)
+    }
+  }
+
+  found =
+    @shifts.all_by(it => it.editor_and_end).under(editor_id).after((editor_id, minute)).to_list()
+  prove every (id, shift) in @shifts.entries() {
+    @shifts.rows_with(it => it.editor_and_end, (shift.editor_id, shift.hours.end)).get(id)
+      is not none
+  }
+
+  found
 }
 
 fn describe(hours: Span) -> Text {
@@ -56,10 +75,20 @@ pub fn State.give_up_shift(edit self, tx: Tx, id: Str) {
 
 // Gives up each of an editor's shifts that isn't over, and starts within `period` if there is one.
 pub fn State.give_up_shifts(edit self, tx: Tx, editor_id: Str, period: Span?) -> Int {
+  claim if succeeds and period is none { not @is_due(editor_id, uk_time.minute_of(tx.now)) }
+
   check_may_change_hours(tx, editor_id)
-  theirs = @shifts.all_by(it => it.editor_and_end).under(editor_id)
   var count = 0
-  for (id, shift) in theirs.after((editor_id, uk_time.minute_of(tx.now))).to_list() {
+  coming = @shifts_of(editor_id, uk_time.minute_of(tx.now))
+  for done, (id, shift) in coming {
+    invariant if period is none {
+      every (due_id, due) in @shifts.entries() {
+        if due.editor_id == editor_id and due.hours.end > uk_time.minute_of(tx.now) {
+          any i in done..coming.size { coming[i].0 == due_id }
+        }
+      }
+    }
+
     if period is some(days) and not days.has(shift.hours.start) { continue }
     @give_up_shift(tx, id)
     count += 1
