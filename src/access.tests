@@ -1,10 +1,11 @@
 import server/access_test { Customer }
 import server/scenarios { TestClient, anonymous }
 import server/two_worlds
+import ../share/shift_plans { Repeat }
 import ./account { joined, signed_in }
 import ./main { play }
 import ./people { invited }
-import ./rota { DaysOff, duties, gives_up, march, moves, works }
+import ./rota { DaysOff, Plan, duties, gives_up, march, moves, plan_for, works }
 
 // This fails if a user can see or change what's another's, or use what's only for staff. It finds
 // each export by itself, so keep it when you replace the example. If the app is meant to share
@@ -27,14 +28,14 @@ test "each route keeps users apart" with scenarios {
 test "only a chief can tell what a member's email address is" with scenarios {
   set_time_limit(5m)
   two_worlds.run(play, worlds => {
-    (admin, (bo, _)) = (signed_in("admin"), invited("bo"))
+    (admin, (bo, bo_id)) = (signed_in("admin"), invited("bo"))
     _ = worlds.secretly_either(
       owner: admin,
       outsiders: [bo, anonymous()],
       () => admin.post_call(Server.people.invite("Ann", "ann@example.com", :editor)),
       () => admin.post_call(Server.people.invite("Ann", "amy@example.com", :editor)),
     )
-    use_the_rota(bo)
+    use_the_rota(bo, bo_id)
   })
 }
 
@@ -47,11 +48,11 @@ const only_for_admins = """
 // This is called for each of two users, on one server. If the test can't make an export work, it
 // prints a line to add here, and a release waits for that.
 fn set_up_users(name: Str) -> Customer {
-  (user, signed_out, admin) = (joined(name), joined("old-{name}"), signed_in("admin"))
+  ((user, user_id), signed_out, admin) = (invited(name), joined("old-{name}"), signed_in("admin"))
   expect signed_out.post("/_calls/sign_out", "").status() == 204
   ((clerk, _), (leaver, leaver_id)) =
     (invited("clerk-{name}", :chief), invited("left-{name}", :chief))
-  use_the_rota(user)
+  use_the_rota(user, user_id)
   Customer {
     people: [user],
     staff: [copy admin, copy clerk],  // They may see every user's data.
@@ -62,10 +63,16 @@ fn set_up_users(name: Str) -> Customer {
 }
 
 // The tests above can't make up a time of day, so they learn these calls from here.
-fn use_the_rota(editor: TestClient) {
+fn use_the_rota(editor: TestClient, editor_id: Str) {
   for day in [2, 3, 4] { editor.send(works(day, "06:00", "14:00")) }
   own = duties(editor).filter(duty => duty.is_mine)
   _ = editor.send(moves(own[0], "07:00", "14:00"))
   editor.send(gives_up(own[1]))
   _ = editor.send(Server.rota.clear(DaysOff { editor_id: none, first: march(4), last: march(4) }))
+  for i, repeat in Repeat.all {
+    plan = Plan { ..plan_for(8 + i, "06:00", "14:00"), editor_id, repeat, until: march(8 + i) }
+    editor.send(Server.rota.add(plan))
+  }
+
+  _ = editor.send(Server.rota.clear(DaysOff { editor_id, first: march(8), last: march(8) }))
 }

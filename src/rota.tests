@@ -16,7 +16,7 @@ pub fn march_at(day: Int, text: Str) -> Minute { uk_time.earliest(march(day), cl
 
 fn between(from: Str, to: Str) -> Times { Times { from: clock(from), to: clock(to) } }
 
-fn plan_for(day: Int, from: Str, to: Str) -> Plan {
+pub fn plan_for(day: Int, from: Str, to: Str) -> Plan {
   Plan { editor_id: none, day: march(day), times: between(from, to), repeat: :once, until: none }
 }
 

@@ -20,6 +20,19 @@ test "slots are listed as they were added, and no two have the same name" with t
   })
 }
 
+test "a slot can't take another's name, even a retired one's, but can respell its own" {
+  play(() => {
+    admin = signed_in("admin")
+    (hero, sport) = (admin.send(Server.slots.add("Hero")), admin.send(Server.slots.add("Sport")))
+    admin.send(Server.slots.set_retired(hero, each(false, true)))
+    refusal = "There's already a slot called Hero."
+    expect admin.send(Server.slots.add("hero")) fails e and e.message == refusal
+    expect admin.send(Server.slots.rename(sport, Edit.of("Sport", "hero"))) fails e
+      and e.message == refusal
+    expect admin.send(Server.slots.rename(sport, Edit.of("Sport", "SPORT"))) == "SPORT"
+  })
+}
+
 test "a chief renames, reorders, retires and brings back the board's slots" with test_tabs {
   play(() => {
     desk = staffed_desk()
