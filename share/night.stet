@@ -6,7 +6,7 @@ import ./uk_time { Minute }
 // nobody has entered any later hours.
 pub data Night { starts: Minute, ends: Minute? }
 
-pub spec fn is_staffed(shifts: [Span], minute: Int) -> Bool {
+spec fn is_staffed(shifts: [Span], minute: Int) -> Bool {
   any shift in shifts { shift.start <= minute < shift.end }
 }
 

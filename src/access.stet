@@ -44,6 +44,7 @@ pub fn State.shifts_from(self, _user: User, minute: Minute) -> List<(Text, Shift
     }
   }
 
+  // The steps show that the index misses no shift.
   found = @shifts.all_by(it => it.end).after(minute).to_list()
   prove every (id, shift) in @shifts.entries() {
     @shifts.rows_with(it => it.end, shift.hours.end).get(id) is not none

@@ -59,6 +59,7 @@ pub spec fn State.is_next_night(self, coming: Night, now: Minute) -> Bool {
 
 // ## Desk hours
 
+// The editor has hours that aren't over.
 pub spec fn State.is_due(self, editor_id: Str, now: Minute) -> Bool {
   any (_, shift) in @shifts.entries() { shift.editor_id == editor_id and shift.hours.end > now }
 }

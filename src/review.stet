@@ -128,6 +128,7 @@ spec fn Tally.adds_up(self, spells: [Span], gaps: [Span], days: [Span]) -> Bool 
     and every i, day in days { @by_day[i] == overlaps.overlap(spells, day.start, day.end) }
 }
 
+// Adding up a slot's spells gives the same figures as counting its minutes.
 proof fn tally_counts(
   tally: Tally,
   spells: [Span],

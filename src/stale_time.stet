@@ -75,6 +75,7 @@ fn State.past_stale_since(self, from: Minute) -> List<(Text, PastEntry)> {
     }
   }
 
+  // In a Map, a proof knows that no row comes twice. The steps show that the index misses none.
   rows = @history.all_by(it => it.stale_until).after(from).to_map()
   prove every (key, past) in @history.entries() {
     if past.entry.stale_spell(past.ended) is some(spell) {
