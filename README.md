@@ -16,23 +16,29 @@ Open http://127.0.0.1:8081 and sign in. Add the homepage's slots under Slots, en
 
 ## What's proved, and what's only tested
 
-| Rule | How we know |
-|-|-|
-| A slot is flagged if, and only if, it expires before the next staffed minute | Proved for any list of shifts, and so is that unflagged wording lasts until someone is back. Fetching the shifts and the slots, and how long a slot will be stale, are only tested |
-| Replacing, confirming or taking down wording never erases stale time | Proved: each minute that has gone by stays as stale as it was, and no mutation changes or loses an entry. Adding those minutes up for the review is only tested |
-| Confirming fails if a colleague has since replaced the wording | Proved: it succeeds just when it's for the slot's latest entry, that has wording, and the new expiry hasn't passed. That the page sends the entry which the editor saw is only tested |
-| Confirming keeps the words. No entry is backdated, in a colleague's name or already expired | Proved for every mutation |
-| Only a chief arranges slots or changes a colleague's hours, and worked hours stay on the rota | Proved for every mutation |
-| Nobody has two shifts at once, and a retired slot has no wording | Checked on every save, and tested |
-| A disabled editor's coming hours leave the rota | Tested |
-| A visitor sees nothing, and only a chief sees the review and email addresses | Tested |
+| Rule | What's proved | Where the proof stops |
+|-|-|-|
+| The board shows every slot that will go stale, and for how long | It lists each slot that's in use once, with its saved wording. Its night is the next one on the whole saved rota. A slot is flagged if, and only if, it expires before that night ends, and its stale time runs from its expiry until then | The slots' order, and who is named as last out and next in, are only tested |
+| Stale time is never erased | Replacing, confirming or taking down wording leaves each minute that has gone by as stale as it was. No mutation changes or loses an entry | A slot's history screen is only tested |
+| The chief's figures are the stale minutes | Each slot's stale time, its part with the desk empty and its part on each day are counts of those same minutes. Only a retired slot with none is left out, and the total stale time is the sum of the slots' | The review's dates, the number of spells, the longest spell, the other totals, and that no slot is listed twice are only tested |
+| Each entry ends as the next begins, which the chief's figures rest on | Every mutation keeps this true | Rows that an earlier release saved are checked as the server starts |
+| Replacing, confirming and taking down fail if a colleague got there first | Each succeeds just when the slot is in use, the editor saw its latest entry, any new expiry hasn't passed, and there's wording to confirm or take down. Each saves just one entry, with the words and the expiry that were asked for | That the page sends the entry which the editor saw, and the time which they typed, is only tested |
+| Entries are honest | No mutation changes the words by confirming them, or saves an entry that's backdated, already expired or under a colleague's account | The time is the server's own |
+| No entry is in a colleague's name | The board gives the present name of the account that made the entry, and no mutation gives anyone a name that's like a colleague's | Which names are alike is only tested. Names that merely look alike aren't caught, such as "Ed l" for "Ed 1", or one with a Cyrillic letter. Two people who shared a name before this rule keep it |
+| Only a chief arranges slots or changes a colleague's hours, and worked hours stay on the rota | No mutation breaks these | That fair changes to slots and hours are accepted, and saved as they were asked for, is only tested |
+| The board never waits for someone who is disabled | Disabling someone leaves them no hours to come | That they can't be given more is only tested |
+| Nobody has two shifts at once | The search for an overlap finds one just when there is one | The rule itself is checked on every save |
+| Only a chief sees the review | It's given to every chief and admin, and refused to editors | |
 
-Nothing about the page is proved, and nor is turning UK times into minutes. Tests read back the figures and drawings, and cover the changes of the clocks, races, lost replies, crashes and restarts.
+Two more rules are checked on every save, and tested: a retired slot has no wording, and only a chief sets someone else's name. These are only tested: no two slots have the same name, a visitor sees nothing, only a chief sees email addresses, and who may invite, disable or give roles.
+
+Nothing about the page is proved, and nor is turning UK times and dates into minutes. The proofs take it on trust that Stet's store and sign-in work. Tests read back the figures and drawings, and cover the changes of the clocks, races, lost replies, crashes and restarts. src/model.tests plays generated runs of days against the server, and compares the board and the review with a model that watches every hour.
 
 ## Finding your way
 
 - share/night.stet decides what's flagged. The rest of share/ is about time.
 - src/entries.stet and src/state.stet have the saved data and its rules, and src/access.stet says who may see what. The whole desk shares its rows, so its tables are private to the state module, and no row has an owner.
+- src/meanings.stet says what the saved rows mean to a claim. src/stale_time.stet and src/overlaps.stet find and add up the stale minutes, with their proofs.
 - src/board, wording, history, rota, review and slots are what the page calls, each with its tests beside it.
 - site/src/ has a file for each screen.
 
