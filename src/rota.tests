@@ -80,6 +80,29 @@ test "mistaken hours are refused with a reason" {
   })
 }
 
+test "a short shift in the small hours repeats through both changes of the clocks" {
+  play(() => {
+    ann = joined("ann")
+    autumn = Date { year: 2027, month: 10, day: 31 }
+    ann.send(Server.rota.add(Plan {
+      ..plan_for(27, "01:00", "02:00"),
+      repeat: :daily,
+      until: march(29),
+    }))
+
+    expect ann.send(Server.rota.week(march(27))).duties.map(duty => duty.hours.start)
+      == [march_at(27, "01:00"), march_at(29, "01:00")]
+
+    ann.send(Server.rota.add(Plan {
+      ..plan_for(30, "01:00", "01:45"),
+      repeat: :daily,
+      until: autumn,
+    }))
+
+    expect ann.send(Server.rota.week(autumn)).duties.map(duty => duty.hours.minutes()) == [45]
+  })
+}
+
 test "only a chief changes a colleague's hours" {
   play(() => {
     ((ann, ann_id), bo, (cy, _)) = (invited("ann"), joined("bo"), invited("cy", :chief))
