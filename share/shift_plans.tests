@@ -23,3 +23,22 @@ test "hours repeat up to and including the last day" {
   )
   expect days == ["5", "5 8 9 10 11 12", "5 6 7 8 9 10 11 12", "5 12"]
 }
+
+// Minutes from 23:00, up to 03:00. The clocks change in between.
+type SmallHours = Int where 0 <= it <= 240
+
+test "hours that someone could really work are accepted, and never read as longer" (
+  one: SmallHours,
+  other: SmallHours,
+) {
+  eleven = uk_time.earliest(on(each("2027-03-01", "2027-03-27", "2027-10-30")), at("23:00"))
+  worked = Span { start: eleven + min(one, other), end: eleven + max(one, other) }
+  (day, typed) = (uk_time.date_of(worked.start), Times(worked))
+
+  // Hours such as 01:45 to 01:15 run overnight, even as the clocks go back.
+  if uk_time.date_of(worked.end) == day and typed.to <= typed.from { return }
+
+  expect typed.starting_on(day) is some(hours)
+    and Times(hours) == typed
+    and hours.minutes() <= worked.minutes()
+}
