@@ -11,11 +11,13 @@ pub fn Times.new(hours: Span) -> Times {
 
 pub fn Times.is_overnight(self) -> Bool { @to < @from }
 
-// Returns none if the hours have no length. A time that comes twice as the clocks go back is read
-// so as to make the shift shorter, since the board mustn't count on someone who isn't there.
+// Returns none if the hours have no length, or the clocks skip them. A time that comes twice as the
+// clocks go back is read so as to make the shift shorter, since the board mustn't count on someone
+// who isn't there.
 pub fn Times.starting_on(self, day: Date) -> Span? {
   last_day = if @is_overnight() { uk_time.days_after(day, 1) } else { day }
-  (start, end) = (uk_time.latest(day, @from), uk_time.earliest(last_day, @to))
+  (start, first_end) = (uk_time.latest(day, @from), uk_time.earliest(last_day, @to))
+  end = if start < first_end { first_end } else { uk_time.latest(last_day, @to) }
   if start < end { Span { start, end } } else { none }
 }
 

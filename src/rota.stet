@@ -11,6 +11,8 @@ import ./state { Shift, State }
 // This keeps a mistyped year from filling the rota.
 const max_days_ahead = 366
 
+const no_length = "Those hours end as soon as they start."
+
 pub data Duty { key id: Text, editor: Text, hours: Span, is_mine: Bool, may_change: Bool }
 
 pub fn Duty.new(db: State, user: User, now: Minute, id: Str, shift: Shift) -> Duty {
@@ -42,7 +44,8 @@ export query week(user: User, db: State, now: Now, first: Date?) -> Week {
 // The hours are the caller's own unless there's an `editor_id`.
 pub data Plan { editor_id: Text?, day: Date, times: Times, repeat: Repeat, until: Date? }
 
-// Saves all of the plan's shifts, or none of them.
+// Saves all of the plan's shifts, or none of them. It has none on a night when the clocks skip
+// its hours.
 export mutation add(_: User, edit db: State, edit tx: Tx, plan: Plan) {
   editor_id: Text = plan.editor_id else tx.user_id
   if not (tx.members.get(editor_id) is some(member)
@@ -51,9 +54,10 @@ export mutation add(_: User, edit db: State, edit tx: Tx, plan: Plan) {
     fail calls.invalid("Only someone who can sign in can be on the rota.")
   }
 
-  for day in plan.days(uk_time.date_of(uk_time.minute_of(tx.now))) {
-    db.add_shift(edit tx, editor_id, hours_on(day, plan.times))
-  }
+  days = plan.days(uk_time.date_of(uk_time.minute_of(tx.now)))
+  shifts = days.filter_map(day => plan.times.starting_on(day))
+  if shifts.is_empty() { fail calls.invalid(no_length) }
+  for hours in shifts { db.add_shift(edit tx, editor_id, hours) }
 }
 
 fn Plan.days(self, today: Date) -> List<Date> {
@@ -72,10 +76,6 @@ fn Plan.days(self, today: Date) -> List<Date> {
   days
 }
 
-fn hours_on(day: Date, times: Times) -> Span {
-  times.starting_on(day) else fail calls.invalid("Those hours end as soon as they start.")
-}
-
 export mutation change(
   _: User,
   edit db: State,
@@ -84,7 +84,8 @@ export mutation change(
   times: Edit<Times>,
 ) -> Times {
   saved = db.shift_to_change(tx, id).hours
-  hours = hours_on(uk_time.date_of(saved.start), times.over(Times(saved)))
+  hours = times.over(Times(saved)).starting_on(uk_time.date_of(saved.start))
+    else fail calls.invalid(no_length)
   db.move_shift(tx, id, hours)
   Times(hours)
 }
