@@ -1,10 +1,12 @@
 import tasks
 import test_tabs { css, open_blank_tab }
-import server/scenarios { TestClient, anonymous, becomes_true, wait }
-import ./account { sign_in_by_form }
+import time { Date }
+import server/scenarios { TestClient, anonymous, becomes_true, move_clock, wait }
+import ./account { sign_in_by_form, signed_in }
 import ./board { ShownEntry, staffed_desk }
 import ./main { play }
-import ./rota { march_at }
+import ./rota { Plan, march_at, plan_for }
+import ./slots
 
 with scenarios
 
@@ -138,6 +140,23 @@ test "wording that's confirmed for part of the UK's night stays flagged, in any 
     tab.type("UK time", "00:30")
     tab.click("Confirm it will last")
     expect tab.is_visible("Stale for 5h 30m")
+  })
+}
+
+test "confirming clears the flag when someone is back in the hour that comes twice" with test_tabs {
+  play(() => {
+    move_clock(243 * 24h)  // to Saturday 30 October
+    admin = signed_in("admin")
+    sunday = Date { year: 2027, month: 10, day: 31 }
+    admin.send(Server.rota.add(Plan { ..plan_for(1, "01:30", "09:00"), day: sunday }))
+    hero = admin.send(Server.slots.add("Hero"))
+    admin.send(Server.wording.replace(hero, 0, uk_time.start_of(sunday), "The late film"))
+
+    tab = admin.open_tab("/")
+    tab.click("Confirm Hero")
+    if each(false, true) { tab.click("When someone is back") }
+    tab.click("Confirm it will last")
+    expect tab.is_visible("Everything will still be true when someone is back")
   })
 }
 
