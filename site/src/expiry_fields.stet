@@ -19,6 +19,11 @@ pub fn TypedExpiry.expires(self) -> Minute? {
 
 fn TypedExpiry.minute(self) -> Minute? { uk_time.earliest(try @day, try @at) }
 
+// An expiry that the dialog offers is the one that's sent, unless the editor changes it.
+pub proof fn offered_expiry_is_sent(minute: Minute) {
+  claim TypedExpiry(minute).expires() returns sent and sent == some(minute)
+}
+
 pub view ExpiryFields(edit typed: TypedExpiry, watch: Board) {
   <fieldset class="expiry">
     <legend>"When does it stop being true?"</legend>
