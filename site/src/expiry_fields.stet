@@ -5,10 +5,12 @@ import ../../share/uk_time { Minute }
 import ../../src/board { Board }
 import ./layout { Field }
 
-pub data TypedExpiry { day: Date? = none, at: TimeOfDay? = none, is_timeless: Bool = false }
+// `offered` is the minute that the fields were filled from. They can't tell which 01:30 that was on
+// the night that the clocks go back.
+pub data TypedExpiry { day: Date? = none, at: TimeOfDay? = none, is_timeless: Bool = false, offered: Minute? = none }
 
 pub fn TypedExpiry.new(minute: Minute) -> TypedExpiry {
-  TypedExpiry { day: uk_time.date_of(minute), at: uk_time.time_of(minute) }
+  TypedExpiry { day: uk_time.date_of(minute), at: uk_time.time_of(minute), offered: minute }
 }
 
 // This fails if a field is blank, so that a blank is never taken for wording that doesn't date.
@@ -17,7 +19,10 @@ pub fn TypedExpiry.expires(self) -> Minute? {
   some(@minute() else fail calls.invalid("Say when the wording stops being true."))
 }
 
-fn TypedExpiry.minute(self) -> Minute? { uk_time.earliest(try @day, try @at) }
+fn TypedExpiry.minute(self) -> Minute? {
+  if @offered is some(offered) and self == TypedExpiry(offered) { return offered }
+  uk_time.earliest(try @day, try @at)
+}
 
 // An expiry that the dialog offers is the one that's sent, unless the editor changes it.
 pub proof fn offered_expiry_is_sent(minute: Minute) {
