@@ -97,6 +97,19 @@ test "an open board moves on to the next night as the morning shift begins" with
   })
 }
 
+test "the count in the title keeps up while the tab is behind another" with test_tabs {
+  play(() => {
+    desk = staffed_desk()
+    tab = desk.bo.open_tab("/")
+    tab.hide()
+    wait(5m)
+    hero = desk.promote("Hero", "Tonight at 9pm", march_at(1, "21:00"))
+    expect becomes_true(1m, () => tab.title() == "(1) Still True at Breakfast")
+    desk.ann.send(Server.wording.take_down(hero, 1))
+    expect becomes_true(1m, () => tab.title() == "Still True at Breakfast")
+  })
+}
+
 test "a new desk is told how to begin" with test_tabs {
   play(() => {
     tab = invited("cy", :chief).0.open_tab("/")
