@@ -1,4 +1,5 @@
 // The first screen, which an editor checks before going home.
+import tab
 import ../../share/spans { Span }
 import ../../src/account
 import ../../src/board { Board, WatchedSlot }
@@ -20,6 +21,16 @@ view BoardScreen() at "/" in Shell {
 
   // The dialog isn't a row's, since a colleague's change can move that row to the other group.
   var opened: Opened? = none
+
+  // A hidden tab doesn't follow changes, but the count in its title still shows.
+  task refresh_title {
+    run while not tab.visible
+
+    loop {
+      await sleep(30s)
+      Server.refresh()
+    }
+  }
 
   if not @flagged.is_empty() { <title>"({@flagged.size}) Still True at Breakfast"</title> }
   <NightBanner watch={@watch}/>
