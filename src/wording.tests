@@ -193,3 +193,19 @@ test "a confirmation is saved once and isn't refused, whatever the network does"
     expect latest(desk.bo).number == 2 and tab.count(css("dialog")) == 0
   })
 }
+
+test "a stray click beside the dialog doesn't lose the new wording" with test_tabs {
+  play(() => {
+    desk = staffed_desk()
+    _ = desk.promote("Hero", "The final", march_at(1, "21:00"))
+    tab = desk.ann.open_tab("/")
+    tab.click("Replace Hero")
+    tab.type("New wording", "Catch up on the final")
+    tab.point_at(css("dialog"), -20.0, 20.0)
+    tab.pointer_down()
+    tab.pointer_up()
+    expect tab.screen().contains("Catch up on the final")
+    tab.press("escape")
+    expect tab.count(css("dialog")) == 0
+  })
+}
