@@ -43,3 +43,4 @@ Desk hours:
 - No two slots have the same name, even if one is retired.
 - A review counts only the part of a stale spell that's within its days. It lists a retired slot only if that was stale then.
 - The board's title counts the flagged slots. In a tab that's behind another it's refreshed every 30 seconds, if the browser allows.
+- Cancel or Escape closes a dialog and drops what was typed. A click beside it does nothing.

@@ -15,7 +15,7 @@ pub view AddHoursDialog(day: Date, is_chief: Bool, on.close) {
     new.repeat.set(:once)
   })
 
-  <dialog.Dialog aria-label="Add desk hours" on.close={on.close()}>
+  <dialog.AlertDialog aria-label="Add desk hours" on.close={on.close()}>
     <form
       edits={edit @draft}
       key={1}
@@ -45,13 +45,13 @@ pub view AddHoursDialog(day: Date, is_chief: Bool, on.close) {
         <button class="primary">"Save hours"</button>
       </footer>
     </form>
-  </dialog.Dialog>
+  </dialog.AlertDialog>
 }
 
 pub view ClearDaysDialog(is_chief: Bool, on.close) {
   var draft = Draft<DaysOff>.blank()
 
-  <dialog.Dialog aria-label="Clear some days" on.close={on.close()}>
+  <dialog.AlertDialog aria-label="Clear some days" on.close={on.close()}>
     <form
       edits={edit @draft}
       key={1}
@@ -75,7 +75,7 @@ pub view ClearDaysDialog(is_chief: Bool, on.close) {
         <button class="danger">"Clear them"</button>
       </footer>
     </form>
-  </dialog.Dialog>
+  </dialog.AlertDialog>
 }
 
 view EditorField(edit editor_id: Draft<Text?>) {
@@ -96,7 +96,7 @@ pub view ChangeHoursDialog(duty: Duty, on.close) {
   live day = uk_time.date_of(duty.hours.start)
   var draft = Draft.of(Times(duty.hours))
 
-  <dialog.Dialog aria-label="Change desk hours" on.close={on.close()}>
+  <dialog.AlertDialog aria-label="Change desk hours" on.close={on.close()}>
     <form
       edits={edit @draft}
       key={duty.id}
@@ -112,7 +112,7 @@ pub view ChangeHoursDialog(duty: Duty, on.close) {
         <button class="primary">"Save hours"</button>
       </footer>
     </form>
-  </dialog.Dialog>
+  </dialog.AlertDialog>
 }
 
 // Typing 05:00 for 17:00 would staff the whole night, so this says what the times come to.

@@ -14,7 +14,7 @@ pub view WordingDialog(choice: Choice, slot: WatchedSlot, watch: Board, on.close
   // read them. Until then the server refuses the form.
   var seen = slot.latest
 
-  <dialog.Dialog class="wording-dialog" aria-label={slot.name} on.close={on.close()}>
+  <dialog.AlertDialog class="wording-dialog" aria-label={slot.name} on.close={on.close()}>
     <div class="stack">
       <h2>{slot.name}</h2>
       <div class="quoted">
@@ -41,7 +41,7 @@ pub view WordingDialog(choice: Choice, slot: WatchedSlot, watch: Board, on.close
         />
       }
     </div>
-  </dialog.Dialog>
+  </dialog.AlertDialog>
 }
 
 view ReplaceForm(slot: WatchedSlot, seen: ShownEntry, watch: Board, on.close) {
