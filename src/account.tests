@@ -118,6 +118,19 @@ test "an editor can't take a colleague's name, and so can't sign an entry with i
   })
 }
 
+test "an editor can't take a name that only looks like a colleague's" with scenarios {
+  play(() => {
+    (ann, bo) = (joined("ann"), joined("bo"))
+    _ = bo.send(renames("bo", "Ed 1"))
+
+    // These have a small L, a Cyrillic E, an empty Braille cell, and a mark that reverses the rest.
+    disguises = ["Ed l", "\u{415}d 1", "Ed 1\u{2800}", "\u{202e}1 dE\u{202c}"]
+    for name in disguises {
+      expect ann.send(renames("ann", name)) fails e and e.kind is :invalid
+    }
+  })
+}
+
 test "an entry stays with its editor when a colleague takes their old name" with scenarios {
   play(() => {
     (ann, bo) = (joined("ann"), joined("bo"))
