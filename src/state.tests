@@ -65,6 +65,80 @@ test "nobody is given a colleague's name, even by an admin" {
   expect not is_allowed("bo", Role.admin.rank(), current => current.names.put("ann", "Cy"))
 }
 
+// Each of these changes a name's spelling, and not how it looks.
+type Disguise = hide(kind: Unseen, range: u8, which: u16, at: u8) | swap(which: u8, at: u8)
+
+table Unseen | property: Str {
+  ignorable  | "Default_Ignorable_Code_Point"
+  space      | "White_Space"
+  control    | "Control"
+}
+
+// The Latin, Cyrillic and Greek ways to write some letters.
+const spellings: [Str] = [
+  "A\u{410}\u{391}",
+  "B\u{412}\u{392}",
+  "E\u{415}\u{395}",
+  "H\u{41d}\u{397}",
+  "M\u{41c}\u{39c}",
+  "N\u{39d}",
+  "O0\u{41e}\u{39f}",
+  "Il1|\u{406}\u{399}\u{4c0}",
+  "a\u{430}\u{251}",
+  "c\u{441}",
+  "d\u{501}",
+  "e\u{435}",
+  "i\u{456}",
+  "o\u{43e}\u{3bf}",
+  "p\u{440}\u{3c1}",
+  "s\u{455}",
+  "y\u{443}",
+  "\u{eb}\u{451}",
+  "'\u{2019}\u{2bc}",
+  "-\u{2010}\u{2013}",
+]
+
+fn disguised(name: Str, disguises: [Disguise]) -> Text {
+  var letters = name.chars.list()
+  for disguise in disguises {
+    match disguise {
+      :hide(kind, range, which, at) => {
+        ranges = unicode.property_ranges(kind.property) else panic("Unicode has that property")
+        index = Int(range) % (ranges.size / 2) * 2
+        code = ranges[index] + Int(which) % (ranges[index + 1] - ranges[index] + 1)
+        letters.insert(Int(at) % (letters.size + 1), Char(code))
+      }
+      :swap(which, at) => {
+        place = Int(at) % letters.size
+        twins = spellings.map(it => it.chars.list()).first_where(it => it.has(letters[place]))
+          else continue
+        letters[place] = twins[Int(which) % twins.size]
+      }
+    }
+  }
+
+  letters.map(letter => "{letter}").join("")
+}
+
+test "no disguise gets anyone a colleague's name" (disguises: List<Disguise>, is_reversed: Bool) {
+  name = each("Ed 10", "Zo\u{eb} O'Brien-Hayes", "Ian McAlpine", "Nia")
+  var sample = sample_state()
+  sample.set_name("cy", name)
+
+  backwards = name.chars.list().reversed().map(letter => "{letter}").join("")
+  spelled: Text = if is_reversed { "\u{202e}{backwards}\u{202c}" } else { name }
+  expect sample.set_name("ann", UserName.of(disguised(spelled, disguises)) else return) fails _
+}
+
+test "people whose names look different can all work on the desk" {
+  var sample = sample_state()
+  for name in [
+    "Ian", "Lan", "Al", "Ai", "Zoe", "Zoë", "Ed 1", "Ed 2", "Вера", "Vera", "Νίκος", "مریم", "李明",
+  ] {
+    expect sample.set_name(name, name) succeeds
+  }
+}
+
 test "two people who already shared a name can go on working, and either can give it up" {
   var before = sample_state()
   before.names.put("ann", "Cy")
