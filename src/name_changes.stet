@@ -2,9 +2,13 @@
 part of state
 
 pub fn State.set_name(edit self, id: Str, name: UserName) {
-  claim fails == (old self).is_colleagues_name(id, name)
+  claim fails == (likeness.has_direction_mark(name) or (old self).is_colleagues_name(id, name))
   claim if succeeds {
     @names.row(id) == name and @names.differs_only_at(old @names, id)
+  }
+
+  if likeness.has_direction_mark(name) {
+    fail calls.invalid("That name has hidden characters. Type it afresh.", field: "name")
   }
 
   if @namesake(id, name) is some(taken) {
