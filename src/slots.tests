@@ -33,6 +33,19 @@ test "a slot can't take another's name, even a retired one's, but can respell it
   })
 }
 
+test "no two slots' names look the same on the board" {
+  play(() => {
+    admin = signed_in("admin")
+    (_, sport) = (admin.send(Server.slots.add("Top story")), admin.send(Server.slots.add("Sport")))
+    refusal = "There's already a slot called Top story."
+    for name in ["Top  story", "Top\u{a0}story", "Top sto\u{ad}ry"] {
+      expect admin.send(Server.slots.add(name)) fails e and e.message == refusal
+      expect admin.send(Server.slots.rename(sport, Edit.of("Sport", name))) fails e
+        and e.message == refusal
+    }
+  })
+}
+
 test "a chief renames, reorders, retires and brings back the board's slots" with test_tabs {
   play(() => {
     desk = staffed_desk()
