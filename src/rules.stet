@@ -48,6 +48,12 @@ fn is_arranged_alike(old_slot: Slot?, new_slot: Slot?) -> Bool {
     and old_slot?.is_retired == new_slot?.is_retired
 }
 
+// Slots that were named alike before this rule can still be used.
+fn State.has_own_name(self, id: Str, old_slot: Slot?, new_slot: Slot?) -> Bool {
+  slot = new_slot else return true
+  old_slot?.name == slot.name or @slot_named_like(id, slot.name) is none
+}
+
 fn keeps_worked_hours(old_shift: Shift?, new_shift: Shift?, minute: Minute) -> Bool {
   before = old_shift else return true
   if before.hours.start >= minute { return true }

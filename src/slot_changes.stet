@@ -44,3 +44,16 @@ fn State.check_name_is_free(self, id: Str, name: Str) {
     }
   }
 }
+
+// Returns the name of another slot that could be taken for `name`.
+fn State.slot_named_like(self, id: Str, name: Str) -> Text? {
+  claim (result is not none) == any (other_id, other) in @slots.entries() {
+    other_id != id and likeness.are_alike(other.name, name)
+  }
+
+  for (other_id, other) in @slots.all().to_list() {
+    if other_id != id and likeness.are_alike(other.name, name) { return other.name }
+  }
+
+  none
+}

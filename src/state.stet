@@ -110,6 +110,11 @@ pub State is saved_state.Stored {
       tx.keeps_rule("only a chief arranges the slots", same_slots or roles.is_chief(tx.role))
     proved require kept_slots
 
+    are_told_apart =
+      slots.all_changes(before.slots, (id, was, now) => after.has_own_name(id, was, now))
+    kept_apart = tx.keeps_rule("no slot is given a name like another's", are_told_apart)
+    proved require kept_apart
+
     nothing_erased = history.all_old_rows(before.history, _ => false)
       and slots.all_changes(before.slots, (id, was, now) => after.keeps_old_entry(id, was, now))
     kept_entries = tx.keeps_rule("no entry is ever changed or lost", nothing_erased)

@@ -158,6 +158,18 @@ test "only a chief arranges the slots" {
   })
 }
 
+test "no slot is given a name like another's, but two that were can still be used" {
+  twin = Slot { name: "He ro", position: 1, latest: Entry { ..first_entry, at: 100 } }
+  expect not is_allowed("cy", Role.chief.rank(), current => current.slots.put("twin", twin))
+
+  var before = sample_state()
+  before.slots.put("twin", twin)
+  var after = copy before, tx = saved_state.fake_tx("ann", Moment.epoch() + 100m)
+  after.take_down(tx, "hero", 1)
+  saved_state.run_rules(before, after, edit tx)
+  expect tx.broken_rule is none
+}
+
 test "no entry is ever changed or lost, even by an admin" {
   admin = Role.admin.rank()
   expect not is_allowed("ann", admin, current => current.history.remove(("hero", 0)))
