@@ -1,4 +1,4 @@
-// When two people's names would be taken for one.
+// When the names of two people, or two slots, would be taken for one.
 import unicode
 
 // Names are alike if they differ only in case, in spaces, in characters that don't show, or in the

@@ -38,10 +38,8 @@ pub fn State.set_retired(edit self, id: Str, is_retired: Bool) {
 }
 
 fn State.check_name_is_free(self, id: Str, name: Str) {
-  for (other_id, other) in @slots.all().to_list() {
-    if other_id != id and unicode.name_key(other.name) == unicode.name_key(name) {
-      fail calls.invalid("There's already a slot called {other.name}.", field: "name")
-    }
+  if @slot_named_like(id, name) is some(taken) {
+    fail calls.invalid("There's already a slot called {taken}.", field: "name")
   }
 }
 

@@ -10,7 +10,6 @@ part stale_time
 part wording_changes
 
 import calls
-import unicode
 import server/backend { User }
 import server/members
 import server/saved_state { Tx }

@@ -7,7 +7,12 @@ import ./layout { Field }
 
 // `offered` is the minute that the fields were filled from. They can't tell which 01:30 that was on
 // the night that the clocks go back.
-pub data TypedExpiry { day: Date? = none, at: TimeOfDay? = none, is_timeless: Bool = false, offered: Minute? = none }
+pub data TypedExpiry {
+  day: Date? = none,
+  at: TimeOfDay? = none,
+  is_timeless: Bool = false,
+  offered: Minute? = none,
+}
 
 pub fn TypedExpiry.new(minute: Minute) -> TypedExpiry {
   TypedExpiry { day: uk_time.date_of(minute), at: uk_time.time_of(minute), offered: minute }

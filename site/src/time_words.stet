@@ -1,4 +1,5 @@
 // The board trusts the expiry that it's given, so this spots wording that surely needs one.
+import unicode
 
 const phrases: [Str] = [
   "tonight", "today", "tomorrow", "yesterday", "last night", "this morning", "this afternoon",
@@ -9,7 +10,7 @@ const phrases: [Str] = [
 // Returns a phrase in the wording that ties it to a time, if there is one.
 pub fn find(wording: Str) -> Text? {
   var spaced = " "
-  for letter in wording.lower_ascii().chars {
+  for letter in unicode.words(wording).join(" ").lower_ascii().chars {
     spaced.push_char(if letter is 'a'..='z' { letter } else { ' ' })
   }
 
@@ -19,4 +20,5 @@ pub fn find(wording: Str) -> Text? {
 
 expect find("TONIGHT’s big match") == "tonight"
 expect find("Snow is due this weekend") == "this weekend"
+expect find("Live this \nevening") == "this evening"
 expect find("Every season now streaming") is none
