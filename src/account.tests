@@ -131,6 +131,15 @@ test "an editor can't take a name that only looks like a colleague's" with scena
   })
 }
 
+test "an editor can't hide who made their entries with a name that doesn't show" with scenarios {
+  play(() => {
+    ann = joined("ann")
+    for name in ["\u{ad}", "\u{3164}", "\u{2800}"] {
+      expect ann.send(renames("ann", name)) fails e and e.kind is :invalid
+    }
+  })
+}
+
 test "an entry stays with its editor when a colleague takes their old name" with scenarios {
   play(() => {
     (ann, bo) = (joined("ann"), joined("bo"))
