@@ -8,6 +8,8 @@ pub fn are_alike(name: Str, other: Str) -> Bool {
   unicode.name_key(shown) == unicode.name_key(other_shown) or shape(shown) == shape(other_shown)
 }
 
+pub fn shows_nothing(text: Str) -> Bool { visible(text).is_empty() }
+
 // These marks change the order in which letters are shown, so a name that has one can't be judged
 // by its spelling.
 pub fn has_direction_mark(name: Str) -> Bool {

@@ -42,6 +42,11 @@ fn confirms_same_words(old_slot: Slot?, new_slot: Slot?) -> Bool {
   entry.action is not :confirmed or entry.promotion?.wording == old_slot?.latest.promotion?.wording
 }
 
+fn new_words_show(old_slot: Slot?, new_slot: Slot?) -> Bool {
+  wording = new_slot?.latest.promotion?.wording else return true
+  old_slot?.latest.promotion?.wording == wording or not likeness.shows_nothing(wording)
+}
+
 fn is_arranged_alike(old_slot: Slot?, new_slot: Slot?) -> Bool {
   old_slot?.name == new_slot?.name
     and old_slot?.position == new_slot?.position

@@ -114,6 +114,20 @@ pub State is saved_state.Stored {
     kept_apart = tx.keeps_rule("no slot is given a name like another's", are_told_apart)
     proved require kept_apart
 
+    all_show = names.all_new_values(
+      before.names,
+      name => name,
+      name => not likeness.shows_nothing(name),
+    )
+      and slots.all_new_values(
+        before.slots,
+        slot => slot.name,
+        name => not likeness.shows_nothing(name),
+      )
+      and slots.all_changes(before.slots, (_, was, now) => new_words_show(was, now))
+    kept_showing = tx.keeps_rule("no new name or wording is invisible", all_show)
+    proved require kept_showing
+
     nothing_erased = history.all_old_rows(before.history, _ => false)
       and slots.all_changes(before.slots, (id, was, now) => after.keeps_old_entry(id, was, now))
     kept_entries = tx.keeps_rule("no entry is ever changed or lost", nothing_erased)

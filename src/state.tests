@@ -171,6 +171,14 @@ test "no slot is given a name like another's, but two that were can still be use
   expect tx.broken_rule is none
 }
 
+test "no new name or wording is invisible" {
+  expect not is_allowed("ann", current => current.names.put("ann", "\u{ad}"))
+  expect not may_record("ann", entry_by_ann(2, 100, "\u{ad}", 900))
+  expect not is_allowed("cy", Role.chief.rank(), current => {
+    _ = current.slots.update("hero", hero => { hero.name = "\u{ad}" })
+  })
+}
+
 test "no entry is ever changed or lost, even by an admin" {
   admin = Role.admin.rank()
   expect not is_allowed("ann", admin, current => current.history.remove(("hero", 0)))
