@@ -22,6 +22,7 @@ The board:
 - Confirming never changes the words.
 - Nobody records anything in a colleague's name, or backdates it. So nobody takes or is given a name that a colleague has, even one who is disabled or only invited.
 - Nobody records wording that has already expired.
+- No new name or wording is invisible.
 - A retired slot has no wording, so nothing goes stale out of sight.
 
 Desk hours:

@@ -2,11 +2,15 @@
 part of state
 
 pub fn State.set_name(edit self, id: Str, name: UserName) {
-  claim fails == (likeness.has_direction_mark(name) or (old self).is_colleagues_name(id, name))
+  claim fails
+    == (likeness.shows_nothing(name)
+      or likeness.has_direction_mark(name)
+      or (old self).is_colleagues_name(id, name))
   claim if succeeds {
     @names.row(id) == name and @names.differs_only_at(old @names, id)
   }
 
+  if likeness.shows_nothing(name) { fail calls.invalid("Enter a name.", field: "name") }
   if likeness.has_direction_mark(name) {
     fail calls.invalid("That name has hidden characters. Type it afresh.", field: "name")
   }
@@ -26,7 +30,7 @@ pub fn State.name_new_admin(edit self, id: Str) {
     name = "Admin {number}"
   }
 
-  @names.put(id, name)
+  @set_name(id, name) catch _ { panic("the name is plain, and free") }
 }
 
 // Returns the name of someone else who could be taken for `name`.

@@ -3,7 +3,7 @@ part of state
 
 pub fn State.add_slot(edit self, edit tx: Tx, name: SlotName) -> Text {
   id = tx.new_id()
-  @check_name_is_free(id, name)
+  @check_slot_name(id, name)
   at = uk_time.minute_of(tx.now)
   latest = Entry { number: 0, action: :opened, promotion: none, at, editor_id: tx.user_id }
   @slots.insert(id, Slot { name, position: @slots.size(), latest })
@@ -13,7 +13,7 @@ pub fn State.add_slot(edit self, edit tx: Tx, name: SlotName) -> Text {
 pub fn State.rename_slot(edit self, id: Str, change: calls.Edit<SlotName>) -> SlotName {
   slot = @existing_slot(id)
   name = change.over(slot.name)
-  @check_name_is_free(id, name)
+  @check_slot_name(id, name)
   @slots.put(id, Slot { ..slot, name })
   name
 }
@@ -37,7 +37,8 @@ pub fn State.set_retired(edit self, id: Str, is_retired: Bool) {
   @slots.put(id, Slot { ..slot, is_retired })
 }
 
-fn State.check_name_is_free(self, id: Str, name: Str) {
+fn State.check_slot_name(self, id: Str, name: Str) {
+  if likeness.shows_nothing(name) { fail calls.invalid("Name the slot.", field: "name") }
   if @slot_named_like(id, name) is some(taken) {
     fail calls.invalid("There's already a slot called {taken}.", field: "name")
   }

@@ -6,6 +6,7 @@
 import server/backend { Tx, User }
 import ../share/uk_time { Minute }
 import ./entries { Promotion, Wording }
+import ./likeness
 import ./state { State }
 
 export mutation replace(
@@ -17,7 +18,10 @@ export mutation replace(
   expires: Minute?,
   wording: Wording,
 ) {
-  claim succeeds == ((old db).is_as_seen(id, seen) and not (old db).has_passed(tx, id, expires))
+  claim succeeds
+    == ((old db).is_as_seen(id, seen)
+      and not (old db).has_passed(tx, id, expires)
+      and not likeness.shows_nothing(wording))
   claim if succeeds { db.has_recorded(old db, tx, id, :replaced) }
   claim if succeeds { db.promotion_in(id) == Promotion { wording, expires } }
 

@@ -65,7 +65,7 @@ test "a replacement is saved once, even if the server crashes or its disk fails"
   })
 }
 
-test "a time that has passed, an empty slot and a stranger are all refused" {
+test "a time that has passed, invisible wording, an empty slot and a stranger are all refused" {
   play(() => {
     desk = staffed_desk()
     (hero, now) = (desk.promote("Hero", "Soon", none), march_at(1, "09:00"))
@@ -78,6 +78,8 @@ test "a time that has passed, an empty slot and a stranger are all refused" {
       expect anonymous().send(call) fails e and e.kind is :signed_out
     }
 
+    expect desk.bo.send(Server.wording.replace(hero, 1, none, "\u{ad}")) fails e
+      and e.message == "Enter the wording."
     expect latest(anonymous()) fails e and e.kind is :signed_out
     expect desk.bo.send(Server.wording.confirm("no-such-slot", 1, none)) fails e
       and e.kind is :not_found

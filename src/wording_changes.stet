@@ -3,6 +3,10 @@ part of state
 
 pub fn State.replace(edit self, tx: Tx, id: Str, seen: Int, promotion: Promotion) {
   slot = @slot_as_seen(id, seen)
+  if likeness.shows_nothing(promotion.wording) {
+    fail calls.invalid("Enter the wording.", field: "wording")
+  }
+
   check_not_expired(promotion.expires, entry_time(slot, tx))
   @record(tx, id, :replaced, promotion)
 }
