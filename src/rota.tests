@@ -103,6 +103,16 @@ test "a short shift in the small hours repeats through both changes of the clock
   })
 }
 
+test "a night shift with a break can be entered for the night that the clocks go forward" {
+  play(() => {
+    ann = joined("ann")
+    ann.send(works(27, "22:00", "01:30"))
+    ann.send(works(28, "02:00", "06:00"))
+    expect ann.send(Server.rota.week(march(27))).duties.map(duty => duty.hours.clocks())
+      == ["22:00–02:00", "02:00–06:00"]
+  })
+}
+
 test "only a chief changes a colleague's hours" {
   play(() => {
     ((ann, ann_id), bo, (cy, _)) = (invited("ann"), joined("bo"), invited("cy", :chief))
