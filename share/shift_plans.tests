@@ -42,3 +42,18 @@ test "hours that someone could really work are accepted, and never read as longe
     and Times(hours) == typed
     and hours.minutes() <= worked.minutes()
 }
+
+test "nobody is counted on while the clock is outside their hours" (
+  one: SmallHours,
+  other: SmallHours,
+) {
+  ordinary = uk_time.earliest(on("2027-03-01"), at("23:00"))
+  typed = Times { from: uk_time.time_of(ordinary + one), to: uk_time.time_of(ordinary + other) }
+  hours =
+    typed.starting_on(on(each("2027-03-27", "2027-03-28", "2027-10-30", "2027-10-31"))) else return
+  for minute in hours.start..hours.end {
+    shown = uk_time.time_of(minute)
+    (has_begun, is_over) = (shown >= typed.from, shown >= typed.to)
+    expect if typed.to < typed.from { has_begun or not is_over } else { has_begun and not is_over }
+  }
+}
