@@ -32,7 +32,7 @@ Desk hours:
 
 ## Other rules that a user would notice
 - Times are UK time, in whole minutes. Wording is stale from the minute that it expires, and a shift doesn't include the minute in which it ends.
-- When the clocks go back, a typed time that comes twice is read as the earlier expiry, or the shorter shift. A shift that's all within that hour is in the second one. When they go forward, 01:30 is read as 02:30, and repeated hours leave out that night if they then have no length.
+- When the clocks go back, a typed time that comes twice is read as the earlier expiry, or the shorter shift. A shift that's all within that hour is in the second one. When they go forward, an expiry of 01:30 is read as 02:30, but a shift's 01:30 as 02:00. Repeated hours leave out that night if they then have no length.
 - If nobody has any later hours, all wording that expires is flagged.
 - Replacing, confirming and taking down are all refused if a colleague has done any of them since. The dialog shows their change, and the editor can carry on from it.
 - Wording can be marked as not dating, and is then never flagged. The board queries it if it has a phrase such as "tonight".

@@ -16,8 +16,9 @@ pub fn Times.is_overnight(self) -> Bool { @to < @from }
 // who isn't there.
 pub fn Times.starting_on(self, day: Date) -> Span? {
   last_day = if @is_overnight() { uk_time.days_after(day, 1) } else { day }
-  (start, first_end) = (uk_time.latest(day, @from), uk_time.earliest(last_day, @to))
-  end = if start < first_end { first_end } else { uk_time.latest(last_day, @to) }
+  (from, to) = (uk_time.unskipped(day, @from), uk_time.unskipped(last_day, @to))
+  (start, first_end) = (uk_time.latest(day, from), uk_time.earliest(last_day, to))
+  end = if start < first_end { first_end } else { uk_time.latest(last_day, to) }
   if start < end { Span { start, end } } else { none }
 }
 

@@ -29,6 +29,12 @@ fn occurrences(date: Date, at: TimeOfDay) -> (Minute, Minute) {
   }
 }
 
+// Returns `at`, or if the clocks skip that, the hour that they go forward to.
+pub fn unskipped(date: Date, at: TimeOfDay) -> TimeOfDay {
+  hour = time_of(earliest(date, at)).hour
+  if hour == at.hour { at } else { TimeOfDay { hour, minute: 0, second: 0, ms: 0 } }
+}
+
 // This stops at the ends of the calendar, in the years 0 and 9999.
 pub fn days_after(date: Date, days: Int) -> Date { date.plus_days(days) else date }
 
