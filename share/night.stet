@@ -1,10 +1,14 @@
 // When the desk is next empty, and which wording won't last until someone is back.
+import cost
 import ./spans { Span }
 import ./uk_time { Minute }
 
 // The next stretch with nobody on the desk. It `ends` at the next staffed minute, or never if
 // nobody has entered any later hours.
 pub data Night { starts: Minute, ends: Minute? }
+
+// Any editor can crowd the rota, so the work may only grow in step with it. This allows for a sort.
+const steps_per_shift = 1000
 
 spec fn is_staffed(shifts: [Span], minute: Int) -> Bool {
   any shift in shifts { shift.start <= minute < shift.end }
@@ -20,6 +24,8 @@ pub fn next(shifts: [Span], now: Minute) -> Night {
       result.ends is some(back) and back <= minute
     }
   }
+
+  claim cost.steps() <= steps_per_shift * (shifts.size + 1)
 
   var starts = now
   while shifts.first_where(shift => shift.has(starts)) is some(on_duty) {
@@ -75,6 +81,8 @@ pub fn all_within(shifts: [Span], period: Span) -> List<Span> {
   claim every minute: Minute {
     spans.depth(result, minute) == Int(period.has(minute) and not is_staffed(shifts, minute))
   }
+
+  claim cost.steps() <= steps_per_shift * (shifts.size + 1)
 
   var gaps = List<Span>(), from = period.start
   while from < period.end {

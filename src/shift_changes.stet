@@ -33,11 +33,21 @@ fn State.check_shift_fits(self, tx: Tx, id: Str, shift: Shift) {
 fn State.clash_with(self, id: Str, shift: Shift) -> Span? {
   claim (result is not none) == @clashes(id, shift)
 
-  for (other_id, other) in @shifts_of(shift.editor_id, shift.hours.start) {
+  for (other_id, other) in @shifts_near(shift) {
     if other_id != id and other.hours.within(shift.hours) is not none { return other.hours }
   }
 
   none
+}
+
+// The editor's shifts that could overlap this one. Every save looks through these for each of its
+// shifts, so they mustn't grow with the rest of the rota.
+fn State.shifts_near(self, shift: Shift) -> List<(Text, Shift)> {
+  claim every (_, other) in result {
+    shift.hours.start < other.hours.end <= shift.hours.end + longest_shift
+  }
+
+  @shifts_of(shift.editor_id, shift.hours.start)
 }
 
 // An editor's shifts that aren't over by `minute`, with their ids.

@@ -41,6 +41,9 @@ pub HistoryIndexes is store.Indexes<(Text, Int), PastEntry> {
   }
 }
 
+// Hours are entered as two times of day, and a day has 25 hours when the clocks go back.
+const longest_shift = 25 * 60
+
 // One stretch of an editor's desk hours.
 pub data Shift { editor_id: Text, hours: Span }
 
