@@ -28,15 +28,24 @@ pub fn next(shifts: [Span], now: Minute) -> Night {
   claim cost.steps() <= steps_per_shift * (shifts.size + 1)
 
   var starts = now
-  while shifts.first_where(shift => shift.has(starts)) is some(on_duty) {
+  sorted = in_order(shifts)
+  for done, shift in sorted {
     invariant now <= starts
     invariant every minute in now..starts { is_staffed(shifts, minute) }
+    invariant every earlier in sorted[..done] { earlier.end <= starts }
 
-    starts = on_duty.end
+    if shift.start > starts { return Night { starts, ends: shift.start } }
+    starts = max(starts, shift.end)
   }
 
-  later = shifts.filter(shift => starts < shift.start < shift.end)
-  Night { starts, ends: later.min_by(shift => shift.start)?.start }
+  Night { starts, ends: none }
+}
+
+// The shifts that have any minutes, in the order that they start.
+fn in_order(shifts: [Span]) -> List<Span> {
+  claim every minute: Int { is_staffed(result, minute) == is_staffed(shifts, minute) }
+
+  shifts.filter(shift => shift.start < shift.end).sorted_by(shift => shift.start)
 }
 
 // Wording that doesn't date has no expiry.
@@ -85,17 +94,20 @@ pub fn all_within(shifts: [Span], period: Span) -> List<Span> {
   claim cost.steps() <= steps_per_shift * (shifts.size + 1)
 
   var gaps = List<Span>(), from = period.start
-  while from < period.end {
-    invariant period.start <= from <= period.end
+  sorted = in_order(shifts)
+  for done, shift in sorted {
+    invariant period.start <= from
+    invariant every earlier in sorted[..done] { earlier.end <= from }
     invariant every minute: Minute {
       spans.depth(gaps, minute)
-        == Int(period.start <= minute < from and not is_staffed(shifts, minute))
+        == Int(period.has(minute) and minute < from and not is_staffed(shifts, minute))
     }
 
-    Night { starts, ends } = next(shifts, from)
-    from = min(ends else period.end, period.end)
-    if starts < from { gaps.push(Span { start: starts, end: from }) }
+    back = min(shift.start, period.end)
+    if from < back { gaps.push(Span { start: from, end: back }) }
+    from = max(from, shift.end)
   }
 
+  if from < period.end { gaps.push(Span { start: from, end: period.end }) }
   gaps
 }

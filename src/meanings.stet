@@ -64,6 +64,10 @@ pub spec fn State.is_due(self, editor_id: Str, now: Minute) -> Bool {
   any (_, shift) in @shifts.entries() { shift.editor_id == editor_id and shift.hours.end > now }
 }
 
+spec fn State.has_short_shifts(self) -> Bool {
+  every (_, shift) in @shifts.entries() { shift.hours.end - shift.hours.start <= longest_shift }
+}
+
 spec fn State.clashes(self, id: Str, shift: Shift) -> Bool {
   any (other_id, other) in @shifts.entries() {
     other_id != id

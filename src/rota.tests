@@ -113,6 +113,16 @@ test "a night shift with a break can be entered for the night that the clocks go
   })
 }
 
+test "the longest shift that can be asked for is saved, and its first minute is then taken" {
+  play(() => {
+    (ann, day) = (joined("ann"), Date { year: 2027, month: 10, day: 30 })
+    ann.send(Server.rota.add(Plan { ..plan_for(1, "09:00:01", "09:00"), day }))
+    expect ann.send(Server.rota.week(day)).duties[0].hours.minutes() == 25 * 60
+    expect ann.send(Server.rota.add(Plan { ..plan_for(1, "08:00", "09:01"), day })) fails e
+      and e.message.starts_with("That overlaps")
+  })
+}
+
 test "only a chief changes a colleague's hours" {
   play(() => {
     ((ann, ann_id), bo, (cy, _)) = (invited("ann"), joined("bo"), invited("cy", :chief))

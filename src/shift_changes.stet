@@ -20,6 +20,8 @@ pub fn State.move_shift(edit self, tx: Tx, id: Str, hours: Span) {
 }
 
 fn State.check_shift_fits(self, tx: Tx, id: Str, shift: Shift) {
+  require shift.hours.minutes() <= longest_shift
+
   if shift.hours.end <= uk_time.minute_of(tx.now) {
     fail calls.invalid("{describe(shift.hours)} is already over.")
   }
@@ -31,7 +33,7 @@ fn State.check_shift_fits(self, tx: Tx, id: Str, shift: Shift) {
 
 // Returns the hours of another shift that the same editor has at the same time.
 fn State.clash_with(self, id: Str, shift: Shift) -> Span? {
-  claim (result is not none) == @clashes(id, shift)
+  claim if @has_short_shifts() { (result is not none) == @clashes(id, shift) }
 
   for (other_id, other) in @shifts_near(shift) {
     if other_id != id and other.hours.within(shift.hours) is not none { return other.hours }
@@ -47,23 +49,39 @@ fn State.shifts_near(self, shift: Shift) -> List<(Text, Shift)> {
     shift.hours.start < other.hours.end <= shift.hours.end + longest_shift
   }
 
-  @shifts_of(shift.editor_id, shift.hours.start)
+  @shifts_of(shift.editor_id, shift.hours.start, shift.hours.end + longest_shift)
 }
 
-// An editor's shifts that aren't over by `minute`, with their ids.
-fn State.shifts_of(self, editor_id: Str, minute: Minute) -> List<(Text, Shift)> {
-  claim every (id, shift) in result { @shifts.row(id) == shift and shift.editor_id == editor_id }
+// An editor's shifts that end after `minute` and before `until`, with their ids.
+fn State.shifts_of(self, editor_id: Str, minute: Minute, until: Int) -> List<(Text, Shift)> {
+  claim every (id, shift) in result {
+    @shifts.row(id) == shift and shift.editor_id == editor_id and minute < shift.hours.end < until
+  }
+
   claim every (id, shift) in @shifts.entries() {
-    if shift.editor_id == editor_id and shift.hours.end > minute {
+    if shift.editor_id == editor_id and minute < shift.hours.end < until {
       result.map(row => row.0).has(id)
     }
   }
 
-  found =
-    @shifts.all_by(it => it.editor_and_end).under(editor_id).after((editor_id, minute)).to_list()
+  // The steps show that the index gives all of those shifts, and no others.
+  found = @shifts
+    .all_by(it => it.editor_and_end)
+    .after((editor_id, minute))
+    .before((editor_id, until))
+    .to_list()
   prove every (id, shift) in @shifts.entries() {
     @shifts.rows_with(it => it.editor_and_end, (shift.editor_id, shift.hours.end)).get(id)
       is not none
+  }
+
+  prove every (id, shift) in found { @shifts.row(id) == shift }
+  prove every (id, _) in found {
+    any key: (Text, Int) {
+      key.0 == editor_id
+        and minute < key.1 < until
+        and @shifts.rows_with(it => it.editor_and_end, key).get(id) is not none
+    }
   }
 
   found
@@ -89,7 +107,7 @@ pub fn State.give_up_shifts(edit self, tx: Tx, editor_id: Str, period: Span?) ->
 
   check_may_change_hours(tx, editor_id)
   var count = 0
-  coming = @shifts_of(editor_id, uk_time.minute_of(tx.now))
+  coming = @shifts_of(editor_id, uk_time.minute_of(tx.now), Int.max_value())
   for done, (id, shift) in coming {
     invariant if period is none {
       every (due_id, due) in @shifts.entries() {

@@ -180,8 +180,8 @@ pub State is saved_state.Stored {
     tx.guard_rule("nobody has two shifts at once", are_apart)
   }
 
-  // A start tests this of the rows that earlier releases saved too, since the review's claims rest
-  // on it.
+  // A start tests these of the rows that earlier releases saved too, since the claims about the
+  // review and about overlapping shifts rest on them.
   fn invariants(before: State, after: State, edit checks: saved_state.Checks) {
     are_followed = after.history.all_changes(
       before.history,
@@ -190,6 +190,15 @@ pub State is saved_state.Stored {
     checks.guard_rule("each past entry ends as the next one begins", are_followed)
     proved require if before.is_unbroken() and are_followed and checks.have_passed() {
       after.is_unbroken()
+    }
+
+    are_short = after.shifts.all_changes(
+      before.shifts,
+      (_, _, now) => not (now is some(shift) and shift.hours.minutes() > longest_shift),
+    )
+    checks.guard_rule("no shift is longer than a day", are_short)
+    proved require if before.has_short_shifts() and are_short and checks.have_passed() {
+      after.has_short_shifts()
     }
   }
 }

@@ -245,6 +245,11 @@ test "hours that have been worked stay on the rota" {
   expect not is_allowed("ann", current => current.shifts.remove("begun"))
 }
 
+test "no shift is longer than a day" {
+  expect is_allowed("ann", current => current.shifts.put("new", anns_shift(400, 1900)))
+  expect not is_allowed("ann", current => current.shifts.put("new", anns_shift(400, 1901)))
+}
+
 test "nobody has two shifts at once" {
   expect is_allowed("ann", current => current.shifts.put("new", anns_shift(150, 200)))
   expect not is_allowed("ann", current => current.shifts.put("new", anns_shift(149, 200)))
