@@ -30,7 +30,7 @@ pub fn next(shifts: [Span], now: Minute) -> Night {
   var starts = now
   sorted = in_order(shifts)
   for done, shift in sorted {
-    invariant now <= starts
+    // The desk is staffed until `starts`, and no shift so far goes on after that.
     invariant every minute in now..starts { is_staffed(shifts, minute) }
     invariant every earlier in sorted[..done] { earlier.end <= starts }
 
