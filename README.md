@@ -9,7 +9,7 @@ A watch board for a broadcaster's homepage. Editors record what each slot says a
 Open http://127.0.0.1:8081 and sign in. Add the homepage's slots under Slots, enter your Desk hours, and invite editors and a chief under People. `stet run` prints their invitations in place of mailing them. Admins give out roles, and can demote or disable each other.
 
     stet prove --thorough              # proves the claims
-    stet test --thorough --scripts     # needs Node 22.15 or later, and Chromium
+    stet test --thorough --scripts     # needs Node 22.15 or later, Python 3.9 or later, and Chromium
     stet accept                        # records the saved types, after they change
 
 [NOTES.md](NOTES.md) has the rules, who may do what, and the open questions.
@@ -22,17 +22,19 @@ Open http://127.0.0.1:8081 and sign in. Add the homepage's slots under Slots, en
 | Stale time is never erased | Replacing, confirming or taking down wording leaves each minute that has gone by as stale as it was. No mutation changes or loses an entry | A slot's history screen is only tested |
 | The chief's figures are the stale minutes | Each slot's stale time, its part with the desk empty and its part on each day are counts of those same minutes. Only a retired slot with none is left out, and the total stale time is the sum of the slots' | The review's dates, the number of spells, the longest spell, the other totals, and that no slot is listed twice are only tested |
 | Each entry ends as the next begins, which the chief's figures rest on | Every mutation keeps this true | Rows that an earlier release saved are checked as the server starts |
-| Replacing, confirming and taking down fail if a colleague got there first | Each succeeds just when the slot is in use, the editor saw its latest entry, any new expiry hasn't passed, and there's wording to confirm or take down. Each saves just one entry, with the words and the expiry that were asked for | That the page sends the entry which the editor saw, and the time which they typed, is only tested |
-| Entries are honest | No mutation changes the words by confirming them, or saves an entry that's backdated, already expired or under a colleague's account | The time is the server's own |
-| No entry is in a colleague's name | The board gives the present name of the account that made the entry, and no mutation gives anyone a name that's like a colleague's | Which names are alike is only tested. Names that merely look alike aren't caught, such as "Ed l" for "Ed 1", or one with a Cyrillic letter. Two people who shared a name before this rule keep it |
-| Only a chief arranges slots or changes a colleague's hours, and worked hours stay on the rota | No mutation breaks these | That fair changes to slots and hours are accepted, and saved as they were asked for, is only tested |
+| Replacing, confirming and taking down fail if a colleague got there first | Each succeeds just when the slot is in use, the editor saw its latest entry, any new expiry hasn't passed, any new wording isn't invisible, and there's wording to confirm or take down. Each saves just one entry, with the words and the expiry that were asked for. An expiry that the dialog offers is read back from its fields as the same minute | That the page sends the entry which the editor saw, and the time which they typed or chose, is only tested |
+| Entries are honest | No mutation changes the words by confirming them, or saves an entry that's backdated, already expired or under a colleague's account | The time is the server's own, and NOTES.md says what a wrong clock does |
+| No entry is in a colleague's name | The board gives the present name of the account that made the entry, and no mutation gives anyone a name that's invisible or like a colleague's | Which names are alike or invisible is only tested, and only common look-alikes are caught. Two people who shared a name before this rule keep it, and a name that's been given up can be taken |
+| Slots can be told apart | No mutation gives a slot a name that's invisible or like another's | Which names those are is only tested |
+| Only a chief arranges slots or changes a colleague's hours, and worked hours stay on the rota | No mutation breaks these | Nothing stops an editor adding hours that have already begun, which changes the review's "desk empty" figures. That fair changes to slots and hours are accepted, and saved as they were asked for, is only tested |
 | The board never waits for someone who is disabled | Disabling someone leaves them no hours to come | That they can't be given more is only tested |
-| Nobody has two shifts at once | The search for an overlap finds one just when there is one | The rule itself is checked on every save |
+| Nobody has two shifts at once | The search for an overlap finds one just when there is one, if no shift is over 25 hours | The rule itself is checked on every save. So is that length, which is also checked as the server starts |
+| A crowded rota doesn't stall the desk | The work of finding the night, or the gaps, grows only in step with the shifts. The search for an overlap is given only shifts that end within about a day of the new one | The real time is only tested, on 100,000 shifts, by test/crowded_rota.py |
 | Only a chief sees the review | It's given to every chief and admin, and refused to editors | |
 
-Two more rules are checked on every save, and tested: a retired slot has no wording, and only a chief sets someone else's name. These are only tested: no two slots have the same name, a visitor sees nothing, only a chief sees email addresses, and who may invite, disable or give roles.
+Two more rules are checked on every save, and tested: a retired slot has no wording, and only a chief sets someone else's name. These are only tested: a visitor sees nothing, only a chief sees email addresses, and who may invite, disable or give roles.
 
-Nothing about the page is proved, and nor is turning UK times and dates into minutes. The proofs take it on trust that Stet's store and sign-in work. Tests read back the figures and drawings, and cover the changes of the clocks, races, lost replies, crashes and restarts. src/model.tests plays generated runs of days against the server, and compares the board and the review with a model that watches every hour.
+Nothing else about the page is proved, and nor is turning UK times and dates into minutes. The proofs take it on trust that Stet's store and sign-in work. Tests read back the figures and drawings, and cover the changes of the clocks, races, lost replies, crashes and restarts. src/model.tests plays generated runs of days against the server, and compares the board and the review with a model that watches every hour.
 
 ## Finding your way
 
