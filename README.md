@@ -29,7 +29,7 @@ Open http://127.0.0.1:8081 and sign in. Add the homepage's slots under Slots, en
 | Only a chief arranges slots or changes a colleague's hours, and worked hours stay on the rota | No mutation breaks these | Nothing stops an editor adding hours that have already begun, which changes the review's "desk empty" figures. That fair changes to slots and hours are accepted, and saved as they were asked for, is only tested |
 | The board never waits for someone who is disabled | Disabling someone leaves them no hours to come | That they can't be given more is only tested |
 | Nobody has two shifts at once | The search for an overlap finds one just when there is one, if no shift is over 25 hours | The rule itself is checked on every save. So is that length, which is also checked as the server starts |
-| A crowded rota doesn't stall the desk | The work of finding the night, or the gaps, grows only in step with the shifts. The search for an overlap is given only shifts that end within about a day of the new one | The real time is only tested, on 100,000 shifts, by test/crowded_rota.py |
+| A crowded rota doesn't stall the desk | The search for an overlap is given only shifts that end within about a day of the new one | The time that a save or the board takes is only tested, on 100,000 shifts, by test/crowded_rota.py |
 | Only a chief sees the review | It's given to every chief and admin, and refused to editors | |
 
 Two more rules are checked on every save, and tested: a retired slot has no wording, and only a chief sets someone else's name. These are only tested: a visitor sees nothing, only a chief sees email addresses, and who may invite, disable or give roles.

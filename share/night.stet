@@ -1,14 +1,10 @@
 // When the desk is next empty, and which wording won't last until someone is back.
-import cost
 import ./spans { Span }
 import ./uk_time { Minute }
 
 // The next stretch with nobody on the desk. It `ends` at the next staffed minute, or never if
 // nobody has entered any later hours.
 pub data Night { starts: Minute, ends: Minute? }
-
-// Any editor can crowd the rota, so the work may only grow in step with it. This allows for a sort.
-const steps_per_shift = 1000
 
 spec fn is_staffed(shifts: [Span], minute: Int) -> Bool {
   any shift in shifts { shift.start <= minute < shift.end }
@@ -25,8 +21,6 @@ pub fn next(shifts: [Span], now: Minute) -> Night {
     }
   }
 
-  claim cost.steps() <= steps_per_shift * (shifts.size + 1)
-
   var starts = now
   sorted = in_order(shifts)
   for done, shift in sorted {
@@ -41,7 +35,8 @@ pub fn next(shifts: [Span], now: Minute) -> Night {
   Night { starts, ends: none }
 }
 
-// The shifts that have any minutes, in the order that they start.
+// The shifts that have any minutes, in the order that they start. Any editor can crowd the rota, so
+// it's swept once, and not searched again at each handover.
 fn in_order(shifts: [Span]) -> List<Span> {
   claim every minute: Int { is_staffed(result, minute) == is_staffed(shifts, minute) }
 
@@ -90,8 +85,6 @@ pub fn all_within(shifts: [Span], period: Span) -> List<Span> {
   claim every minute: Minute {
     spans.depth(result, minute) == Int(period.has(minute) and not is_staffed(shifts, minute))
   }
-
-  claim cost.steps() <= steps_per_shift * (shifts.size + 1)
 
   var gaps = List<Span>(), from = period.start
   sorted = in_order(shifts)

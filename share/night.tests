@@ -30,3 +30,11 @@ test "the gaps are the minutes that no shift has" (drawn: List<(u8, u8)>, from: 
     expect gaps.count(gap => gap.has(minute)) == (if is_empty { 1 } else { 0 })
   }
 }
+
+// Work that grew with the square of the shifts would run out of time here.
+test "a year of one-minute shifts is read in good time, with or without breaks" {
+  (year, step) = (span(0, 366 * 24 * 60), each(1, 2))
+  shifts = List.filled_by(year.minutes() / step, i => span(i * step, i * step + 1)).reversed()
+  expect next(shifts, 0).starts == (if step == 1 { year.end } else { 1 })
+  expect all_within(shifts, year).size == year.minutes() - shifts.size
+}
