@@ -4,7 +4,7 @@
 - **Should an editor be able to enter hours that have already begun?** They can, since someone may come in first and enter their hours later. But that changes the chief's figures. At 07:00, an editor who enters 23:00 to 07:05, or moves a coming shift's start into the past, turns stale hours "with the desk empty" into hours "with someone in". The total stays the same. Nobody can undo it, even if it was a slip. The alternative is to count hours only from when they're entered, or to let a chief correct them.
 - **Should editors choose their own names?** They do, and each entry shows its editor's present name. So someone who takes a name that a colleague has given up, or a rare look-alike, has all their entries shown under it. The alternative is that only a chief changes names.
 - **What if the server's clock runs fast, and is then put right?** An entry that was saved meanwhile keeps its time. Until that time comes, its slot refuses any earlier expiry as having passed, and the review may count stale time that hasn't happened. The alternative is to let an admin redate entries, which could erase stale time.
-- **Should there be a limit on what one editor can save?** There's none, since everyone is invited and can be disabled. A script could still fill the server's memory, or slow the board with hundreds of thousands of shifts.
+- **Should there be a limit on what one editor can save?** There's none, since everyone is invited and can be disabled. A script could still fill the server's memory, or slow the board with hundreds of thousands of shifts. Clearing 250,000 took 8 of the 10 seconds that a request may have, so with more, a chief may have to clear them a month at a time before disabling their owner.
 - **What does confirming do to the expiry?** The flag depends only on the expiry, so an editor who confirms says how long the wording will now last. If that's still before anyone is back, the slot stays flagged. The board takes their word, even that "Tonight at 9pm" doesn't date, which it queries but counts as safe to leave.
 - **Does confirming stale wording forgive the time that it was stale?** No. Otherwise anyone could clear their stale hours by confirming just before they replace.
 - **Can an editor report that wording went stale earlier than was recorded?** No. An expiry has to be in the future, since stale time can't be taken back, and a mistyped date would stay in the review for good.
