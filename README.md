@@ -14,6 +14,12 @@ Open http://127.0.0.1:8081 and sign in. Add the homepage's slots under Slots, en
 
 [NOTES.md](NOTES.md) has the rules, who may do what, and the open questions.
 
+## Limits
+
+- **Nobody can redate an entry, even after the server's clock ran fast.** An entry that was saved meanwhile keeps its time. Until that time comes, its slot refuses any earlier expiry as having passed, and the review may count stale time that hasn't happened.
+- **There's no quota.** Everyone is invited and can be disabled, but a script could fill the server's memory, or slow the board with hundreds of thousands of shifts. Clearing 250,000 took 8 of the 10 seconds that a request may have, so with more, a chief may have to clear them a month at a time before disabling their owner.
+- **A desk that's never empty has all expiring wording flagged,** since the board looks for the first staffed minute after a gap.
+
 ## What's proved, and what's only tested
 
 | Rule | What's proved | Where the proof stops |
@@ -23,7 +29,7 @@ Open http://127.0.0.1:8081 and sign in. Add the homepage's slots under Slots, en
 | The chief's figures are the stale minutes | Each slot's stale time, its part with the desk empty and its part on each day are counts of those same minutes. Only a retired slot with none is left out, and the total stale time is the sum of the slots' | The review's dates, the number of spells, the longest spell, the other totals, and that no slot is listed twice are only tested |
 | Each entry ends as the next begins, which the chief's figures rest on | Every mutation keeps this true | Rows that an earlier release saved are checked as the server starts |
 | Replacing, confirming and taking down fail if a colleague got there first | Each succeeds just when the slot is in use, the editor saw its latest entry, any new expiry hasn't passed, any new wording isn't invisible, and there's wording to confirm or take down. Each saves just one entry, with the words and the expiry that were asked for. An expiry that the dialog offers is read back from its fields as the same minute | That the page sends the entry which the editor saw, and the time which they typed or chose, is only tested |
-| Entries are honest | No mutation changes the words by confirming them, or saves an entry that's backdated, already expired or under a colleague's account | The time is the server's own, and NOTES.md says what a wrong clock does |
+| Entries are honest | No mutation changes the words by confirming them, or saves an entry that's backdated, already expired or under a colleague's account | The time is the server's own, and Limits says what a wrong clock does |
 | No entry is in a colleague's name | The board gives the present name of the account that made the entry, and no mutation gives anyone a name that's invisible or like a colleague's | Which names are alike or invisible is only tested, and only common look-alikes are caught. Two people who shared a name before this rule keep it, and a name that's been given up can be taken |
 | Slots can be told apart | No mutation gives a slot a name that's invisible or like another's | Which names those are is only tested |
 | Only a chief arranges slots or changes a colleague's hours, and worked hours stay on the rota | No mutation breaks these | Nothing stops an editor adding hours that have already begun, which changes the review's "desk empty" figures. That fair changes to slots and hours are accepted, and saved as they were asked for, is only tested |
