@@ -1,5 +1,5 @@
 import test_tabs { BrowserTab, css }
-import server/scenarios { TestClient, becomes_true, wait }
+import server/scenarios { TestClient, becomes_true, move_clock, wait }
 import ./account { joined }
 import ./main { play }
 import ./people { invited }
@@ -15,7 +15,9 @@ pub data Desk { ann: TestClient, bo: TestClient, cy: TestClient }
 // It's 09:00 on Monday. Bo hands over to Ann, who leaves at 23:00, and he's back at 06:00.
 pub fn staffed_desk() -> Desk {
   desk = Desk { ann: joined("ann"), bo: joined("bo"), cy: invited("cy", :chief).0 }
+  move_clock(-3h)  // Bo entered his hours as he came in.
   for day in [1, 2] { desk.bo.send(works(day, "06:00", "14:00")) }
+  move_clock(3h)
   desk.ann.send(works(1, "14:00", "23:00"))
   desk
 }
@@ -25,6 +27,14 @@ pub fn Desk.promote(self, name: Str, wording: Str, expires: Minute?) -> Text {
   id = @cy.send(Server.slots.add(name))
   @ann.send(Server.wording.replace(id, 0, expires, wording))
   id
+}
+
+// Hero says "Tonight at 9pm" and expires then, and the clock has run on to `time` on that day.
+pub fn desk_with_hero_at(day: Int, time: Str) -> Desk {
+  desk = staffed_desk()
+  _ = desk.promote("Hero", "Tonight at 9pm", march_at(1, "21:00"))
+  wait(1m * (march_at(day, time) - march_at(1, "09:00")))
+  desk
 }
 
 fn banner(tab: BrowserTab) -> Text { tab.texts(css(".banner dd")).join(" | ") }

@@ -1,12 +1,14 @@
 // A scene starts on Monday 1 March 2027, just after 09:00.
 import calls { ExportCall }
 import tasks
-import test_tabs { css }
+import test_tabs { BrowserTab, css }
 import time { TimeOfDay }
 import server/scenarios { TestClient, anonymous, wait }
 import ./account { joined, signed_in }
+import ./board { Desk, desk_with_hero_at }
 import ./main { play }
 import ./people { invited }
+import ./review
 
 with scenarios
 
@@ -260,5 +262,86 @@ test "an editor clears their own shifts for a holiday" with test_tabs {
     tab.click("Clear them")
     expect tab.is_visible("2 shifts are off the rota.")
     expect listed(ann) == ["ann 2 22:00–06:00", "bo 3 06:00–14:00", "ann 5 22:00–06:00"]
+  })
+}
+
+// ## Hours that are entered late
+
+// The review's stale minutes, and how many of them had the desk empty.
+fn stale_and_unwatched(desk: Desk) -> (Int, Int) {
+  total = desk.cy.send(Server.review.stale_hours(1, none)).total
+  (total.stale, total.unwatched)
+}
+
+fn save_times(tab: BrowserTab, from: Str, to: Str) {
+  tab.type("From", from)
+  tab.type("To", to)
+  tab.click("Save hours")
+}
+
+test "a night that's entered at 05:00 counts from then, whoever enters it" with test_tabs {
+  play(() => {
+    (desk, who) = (desk_with_hero_at(2, "05:00"), each("ann", "cy", "admin"))
+    expect stale_and_unwatched(desk) == (8 * 60, 6 * 60)
+    tab = signed_in(who).open_tab("/rota")
+    tab.click("Add hours")
+    if who != "ann" { tab.type("Who", "ann") }
+    tab.type("Day", "2027-03-01")
+    save_times(tab, "23:00", "05:30")
+    expect stale_and_unwatched(desk) == (8 * 60, 6 * 60)
+    expect tab.is_visible("Those hours count from 05:00.")
+    expect listed(desk.ann)[2..] == ["ann 2 05:00–05:30", "bo 2 06:00–14:00"]
+    wait(1h)
+    expect stale_and_unwatched(desk) == (9 * 60, 6 * 60 + 30)
+  })
+}
+
+test "a coming shift whose start is moved into the past counts from now" with test_tabs {
+  play(() => {
+    desk = desk_with_hero_at(2, "05:00")
+    tab = desk.bo.open_tab("/rota")
+    tab.click("Change bo, 06:00–14:00 on Tue 2 Mar")
+    save_times(tab, "00:00", "14:00")
+    expect listed(desk.bo)[2..] == ["bo 2 05:00–14:00"]
+    expect tab.is_visible("Those hours count from 05:00.")
+    wait(1h)
+    expect stale_and_unwatched(desk) == (9 * 60, 6 * 60)
+  })
+}
+
+test "only the first day of a repeat starts late, and its end can still change" with test_tabs {
+  play(() => {
+    desk = desk_with_hero_at(1, "15:10")
+    tab = desk.bo.open_tab("/rota")
+    tab.click("Add hours")
+    tab.type("Repeat", "Every day")
+    tab.type("Last day", "2027-03-03")
+    save_times(tab, "15:00", "17:00")
+    expect listed(desk.bo)[2..]
+      == ["bo 1 15:10–17:00", "bo 2 06:00–14:00", "bo 2 15:00–17:00", "bo 3 15:00–17:00"]
+    expect tab.is_visible("Those hours count from 15:10.")
+
+    wait(50m)
+    tab.click("Change bo, 15:10–17:00 on Mon 1 Mar")
+    tab.type("To", "18:00")
+    tab.click("Save hours")
+    expect listed(desk.bo)[2] == "bo 1 15:10–18:00" and not tab.screen().contains("count from")
+  })
+}
+
+test "overlaps are judged on the hours as they would be saved" with test_tabs {
+  play(() => {
+    desk = desk_with_hero_at(1, "14:10")
+    tab = desk.bo.open_tab("/rota")
+    tab.click("Add hours")
+    save_times(tab, "14:00", "14:10")
+    expect tab.is_visible("14:00–14:10 on Mon 1 Mar is already over.")
+    save_times(tab, "06:00", "16:00")
+    expect tab.is_visible("Those hours count from 14:10.")
+    tab.click("Add hours")
+    save_times(tab, "14:00", "15:00")
+    expect tab.is_visible("That overlaps 14:10–16:00 on Mon 1 Mar, which is already on the rota.")
+    expect listed(desk.bo)
+      == ["bo 1 06:00–14:00", "ann 1 14:00–23:00", "bo 1 14:10–16:00", "bo 2 06:00–14:00"]
   })
 }
