@@ -1,11 +1,12 @@
 // Compares the server with a plain model of a desk, over many nights. The model has no entries or
-// spans. It looks at the homepage as each hour goes by, and notes which slots are stale.
+// spans. It looks at the homepage as each hour goes by, and notes which slots are stale and
+// whether anyone is in.
 import server/scenarios { kill, start, wait }
 import ../share/uk_time { Minute }
 import ./board { Desk, staffed_desk }
 import ./main { play }
 import ./review { Tally }
-import ./rota { DaysOff, march, march_at, works }
+import ./rota { DaysOff, Plan, march, march_at, moves, plan_for }
 import ./slots
 import ./wording
 
@@ -21,6 +22,8 @@ type Deed =
   | take_down(Place)
   | set_retired(Place, Bool)
   | work(Editor, starts_in: Hours, length: Hours)
+  | work_late(Editor, began_ago: Hours, length: Hours)
+  | move_next_shift(Editor, from: Hours?, to: Hours)
   | go_home(Editor)
   | restart
 
@@ -28,7 +31,7 @@ data Step { deed: Deed, pause: Hours }
 type Steps = List<Step> where it.size <= 20
 
 // `number` is that of the entry which was up, and tells one spell from the next.
-data StaleHour { place: Place, hour: Hour, number: Int }
+data StaleHour { place: Place, hour: Hour, number: Int, was_staffed: Bool }
 data ModelShift { editor: Editor, hours: List<Hour> }
 
 data ModelSlot {
@@ -73,7 +76,7 @@ test "the board and the review agree with a model that watches every hour" (step
 }
 
 fn minute_at(hour: Hour) -> Minute { march_at(1, "00:00") + 60 * hour }
-fn clock_at(hour: Hour) -> Text { "{(hour % 24).zero_pad(2)}:00" }
+fn clock_at(hour: Hour) -> Text { "{hour.floor_mod(24).zero_pad(2)}:00" }
 
 fn shift(editor: Editor, from: Hour, length: Hours) -> ModelShift {
   ModelShift { editor, hours: List.filled_by(length, i => from + i) }
@@ -119,16 +122,38 @@ fn Model.act(edit self, desk: Desk, deed: Deed) {
         == status_if(is_allowed)
       if is_allowed { slot.is_retired = is_retired }
     }
-    :work(editor, starts_in, length) => {
-      from = now + starts_in
-      added = shift(editor, from, length)
-      is_allowed = length > 0
-        and not @shifts.any(
-          other => other.editor == editor and other.hours.any(hour => added.hours.has(hour))
-        )
-      call = works(1 + from / 24, clock_at(from), clock_at(from + length))
+    :work(editor, offset, length) | :work_late(editor, offset, length) => {
+      from = if deed is :work(_, _, _) { now + offset } else { now - offset }
+      var added = shift(editor, from, length)
+      added.hours.retain(hour => hour >= now)
+      is_allowed = not added.hours.is_empty() and not @clashes(added)
+      call = Server.rota.add(Plan {
+        ..plan_for(1, clock_at(from), clock_at(from + length)),
+        day: uk_time.date_of(minute_at(from)),
+      })
+
       expect editors[Int(editor)].post_call(call).status() == status_if(is_allowed)
       if is_allowed { @shifts.push(added) }
+    }
+    :move_next_shift(editor, typed_from, to) => {
+      client = editors[Int(editor)]
+      duty = client.send(Server.rota.week(none)).duties
+          .first_where(it => it.is_mine and it.may_change)
+        else return
+      place = @shifts.find_where(
+        it => it.editor == editor and it.hours.first().map(minute_at) == duty.hours.start
+      ) else panic("the model has that shift")
+      was = @shifts.remove(place)
+      began = was.hours[0]
+      from = began / 24 * 24 + (typed_from else began % 24)
+      var moved = shift(editor, from, (to - from).floor_mod(24))
+      if began >= now { moved.hours.retain(hour => hour >= now) }
+      is_allowed = (began >= now or from == began)
+        and moved.hours.any(hour => hour >= now)
+        and not @clashes(moved)
+      expect client.post_call(moves(duty, clock_at(from), clock_at(to))).status()
+        == status_if(is_allowed)
+      @shifts.push(if is_allowed { moved } else { was })
     }
     :go_home(editor) => {
       var had_hours = false
@@ -149,6 +174,10 @@ fn Model.act(edit self, desk: Desk, deed: Deed) {
   }
 }
 
+fn Model.clashes(self, added: ModelShift) -> Bool {
+  @shifts.any(it => it.editor == added.editor and it.hours.any(hour => added.hours.has(hour)))
+}
+
 fn status_if(is_allowed: Bool) -> Int {
   if is_allowed { 200 } else { 400 }
 }
@@ -157,7 +186,12 @@ fn Model.watch_an_hour(edit self) {
   for place in Place.all {
     slot = @slots[Int(place)]
     if slot.expires is some(expiry) and expiry <= @now {
-      @stale.push(StaleHour { place, hour: @now, number: slot.number })
+      @stale.push(StaleHour {
+        place,
+        hour: @now,
+        number: slot.number,
+        was_staffed: @is_staffed(@now),
+      })
     }
   }
 
@@ -204,7 +238,7 @@ fn Model.tally(self, hours: [StaleHour], days: [Int]) -> Tally {
   spells = hours.map(it => (Int(it.place), it.number))
   Tally {
     stale: 60 * hours.size,
-    unwatched: 60 * hours.count(it => not @is_staffed(it.hour)),
+    unwatched: 60 * hours.count(it => not it.was_staffed),
     spells: Set.of(spells).size,
     longest: 60 * (spells.map(spell => spells.count(other => other == spell)).max() else 0),
     by_day: days.map(day => 60 * hours.count(it => it.hour / 24 == day)),

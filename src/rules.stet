@@ -59,11 +59,9 @@ fn State.has_own_name(self, id: Str, old_slot: Slot?, new_slot: Slot?) -> Bool {
   old_slot?.name == slot.name or @slot_named_like(id, slot.name) is none
 }
 
-fn keeps_worked_hours(old_shift: Shift?, new_shift: Shift?, minute: Minute) -> Bool {
-  before = old_shift else return true
-  if before.hours.start >= minute { return true }
-  after = new_shift else return false
-  after.editor_id == before.editor_id
-    and after.hours.start == before.hours.start
-    and min(after.hours.end, minute) == min(before.hours.end, minute)
+// The part of a shift that had gone by before `minute`, if any had.
+fn worked_part(row: Shift?, minute: Minute) -> Shift? {
+  shift = try row
+  if shift.hours.start >= minute { return none }
+  Shift { ..shift, hours: Span { start: shift.hours.start, end: min(shift.hours.end, minute) } }
 }

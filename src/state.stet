@@ -168,10 +168,19 @@ pub State is saved_state.Stored {
     kept_own = tx.keeps_rule("only a chief changes a colleague's hours", are_own)
     proved require kept_own
 
-    worked_stay =
-      shifts.all_changes(before.shifts, (_, was, now) => keeps_worked_hours(was, now, minute))
-    kept_worked = tx.keeps_rule("hours that have been worked stay on the rota", worked_stay)
-    proved require kept_worked
+    same_past = shifts.all_changes(
+      before.shifts,
+      (_, was, now) => worked_part(was, minute) == worked_part(now, minute),
+    )
+    kept_past = tx.keeps_rule("hours that have gone by are never added or removed", same_past)
+    proved require kept_past
+
+    // The chief judges night cover by which minutes were staffed, so that's settled as each passes.
+    proved require if same_past {
+      every past: Minute {
+        if past < minute { after.is_staffed(past) == before.is_staffed(past) }
+      }
+    }
 
     are_apart = shifts.all_changes(
       before.shifts,

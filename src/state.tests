@@ -245,6 +245,14 @@ test "hours that have been worked stay on the rota" {
   expect not is_allowed("ann", current => current.shifts.remove("begun"))
 }
 
+test "hours that have gone by can't be added to the rota, even by an admin" {
+  (admin, id) = (Role.admin.rank(), each("new", "coming"))
+  bos_shift = Shift { editor_id: "bo", hours: Span { start: 100, end: 300 } }
+  expect is_allowed("cy", admin, current => current.shifts.put(id, bos_shift))
+  backdated = Shift { ..bos_shift, hours: Span { start: 99, end: 300 } }
+  expect not is_allowed("cy", admin, current => current.shifts.put(id, backdated))
+}
+
 test "no shift is longer than a day" {
   expect is_allowed("ann", current => current.shifts.put("new", anns_shift(400, 1900)))
   expect not is_allowed("ann", current => current.shifts.put("new", anns_shift(400, 1901)))
