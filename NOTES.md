@@ -1,7 +1,7 @@
 # Notes
 
 ## Open questions
-- **Should an editor be able to enter hours that have already begun?** They can, since someone may come in first and enter their hours later. But that changes the chief's figures. At 07:00, an editor who enters 23:00 to 07:05, or moves a coming shift's start into the past, turns stale hours "with the desk empty" into hours "with someone in". The total stays the same. Nobody can undo it, even if it was a slip. The alternative is to count hours only from when they're entered, or to let a chief correct them.
+There are none.
 
 ## Rules that always hold
 Who may see and do what:
@@ -24,7 +24,7 @@ The board:
 - A retired slot has no wording, so nothing goes stale out of sight.
 
 Desk hours:
-- Hours that have been worked stay on the rota.
+- Nothing that anyone does to the desk hours changes whether a minute that has gone by was staffed. So hours that have been worked stay on the rota, and hours count only from when they're entered, even by a chief or an admin.
 - Nobody has two shifts at once, and no shift is longer than a day.
 - The board never waits for someone whose account has been disabled.
 
@@ -35,6 +35,8 @@ Desk hours:
 - Replacing, confirming and taking down are all refused if a colleague has done any of them since. The dialog shows their change, and the editor can carry on from it.
 - Wording can be marked as not dating, and is then never flagged. The board takes the editor's word, and only queries a phrase such as "tonight", since "Today" can be a programme's name.
 - Hours that end earlier in the day than they start run overnight. Hours can be entered until they're over, and up to a year ahead.
+- New hours whose start has passed are saved as starting in the present minute, and so is a coming shift whose start is moved into the past. The page then says "Those hours count from 05:00." Overlaps are judged on the hours as they would be saved, and later days of a repeat are saved whole.
+- A shift has begun once its first minute has gone by. It then keeps its start, and its end can still be changed.
 - Repeated hours are saved together or not at all, and are separate shifts after that.
 - Giving up a shift that has begun ends it now. Disabling someone gives up all of theirs, and enabling them doesn't bring those back.
 - People's names, and slots', count as the same if they differ only in case, spaces, invisible characters or a letter's form, such as its width, or if they only swap common look-alikes, such as l and 1, or a Latin and a Cyrillic E. A person's name can't have a hidden mark that sets the direction of text. An entry shows its editor's present name, and a name that's been given up is free.

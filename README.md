@@ -32,7 +32,8 @@ Open http://127.0.0.1:8081 and sign in. Add the homepage's slots under Slots, en
 | Entries are honest | No mutation changes the words by confirming them, or saves an entry that's backdated, already expired or under a colleague's account | The time is the server's own, and Limits says what a wrong clock does |
 | No entry is in a colleague's name | The board gives the present name of the account that made the entry, and no mutation gives anyone a name that's invisible or like a colleague's | Which names are alike or invisible is only tested, and only common look-alikes are caught. Two people who shared a name before this rule keep it, and a name that's been given up can be taken |
 | Slots can be told apart | No mutation gives a slot a name that's invisible or like another's | Which names those are is only tested |
-| Only a chief arranges slots or changes a colleague's hours, and worked hours stay on the rota | No mutation breaks these | Nothing stops an editor adding hours that have already begun, which changes the review's "desk empty" figures. That fair changes to slots and hours are accepted, and saved as they were asked for, is only tested |
+| Nobody can rewrite when the desk was empty | No mutation changes whether a minute that has gone by was staffed, or who was on the rota in it | The present minute is the server's own, so a clock that's set back reopens the minutes that it repeats. That late hours are saved from the present minute, and that the page says so, is only tested |
+| Only a chief arranges slots or changes a colleague's hours | No mutation breaks these | That fair changes to slots and hours are accepted, and saved as they were asked for, is only tested |
 | The board never waits for someone who is disabled | Disabling someone leaves them no hours to come | That they can't be given more is only tested |
 | Nobody has two shifts at once | The search for an overlap finds one just when there is one, if no shift is over 25 hours | The rule itself is checked on every save. So is that length, which is also checked as the server starts |
 | A crowded rota doesn't stall the desk | The search for an overlap is given only shifts that end within about a day of the new one | The time that a save or the board takes is only tested, on 100,000 shifts, by test/crowded_rota.py |

@@ -1,7 +1,7 @@
 // Desk hours as an editor enters them, and the spans of time that they come to.
 import time { Date, TimeOfDay }
 import ./spans { Span }
-import ./uk_time
+import ./uk_time { Minute }
 
 pub data Times { from: TimeOfDay, to: TimeOfDay }
 
@@ -15,9 +15,20 @@ pub fn Times.is_overnight(self) -> Bool { @to < @from }
 // clocks go back is read so as to make the shift shorter, since the board mustn't count on someone
 // who isn't there.
 pub fn Times.starting_on(self, day: Date) -> Span? {
+  @starting_at(day, uk_time.latest(day, uk_time.unskipped(day, @from)))
+}
+
+// What a saved shift comes to when it's changed to these times. A start that's left alone isn't
+// read again, since hours that were entered late may start at the first of two 01:30s.
+pub fn Times.in_place_of(self, saved: Span) -> Span? {
+  day = uk_time.date_of(saved.start)
+  if @from == Times(saved).from { @starting_at(day, saved.start) } else { @starting_on(day) }
+}
+
+fn Times.starting_at(self, day: Date, start: Minute) -> Span? {
   last_day = if @is_overnight() { uk_time.days_after(day, 1) } else { day }
-  (from, to) = (uk_time.unskipped(day, @from), uk_time.unskipped(last_day, @to))
-  (start, first_end) = (uk_time.latest(day, from), uk_time.earliest(last_day, to))
+  to = uk_time.unskipped(last_day, @to)
+  first_end = uk_time.earliest(last_day, to)
   end = if start < first_end { first_end } else { uk_time.latest(last_day, to) }
   if start < end { Span { start, end } } else { none }
 }

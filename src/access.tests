@@ -64,14 +64,14 @@ fn set_up_users(name: Str) -> Customer {
 
 // The tests above can't make up a time of day, so they learn these calls from here.
 fn use_the_rota(editor: TestClient, editor_id: Str) {
-  for day in [2, 3, 4] { editor.send(works(day, "06:00", "14:00")) }
+  for day in [2, 3, 4] { _ = editor.send(works(day, "06:00", "14:00")) }
   own = duties(editor).filter(duty => duty.is_mine)
   _ = editor.send(moves(own[0], "07:00", "14:00"))
   editor.send(gives_up(own[1]))
   _ = editor.send(Server.rota.clear(DaysOff { editor_id: none, first: march(4), last: march(4) }))
   for i, repeat in Repeat.all {
     plan = Plan { ..plan_for(8 + i, "06:00", "14:00"), editor_id, repeat, until: march(8 + i) }
-    editor.send(Server.rota.add(plan))
+    _ = editor.send(Server.rota.add(plan))
   }
 
   _ = editor.send(Server.rota.clear(DaysOff { editor_id, first: march(8), last: march(8) }))

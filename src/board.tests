@@ -1,9 +1,9 @@
 import test_tabs { BrowserTab, css }
-import server/scenarios { TestClient, becomes_true, move_clock, wait }
+import server/scenarios { TestClient, becomes_true, wait }
 import ./account { joined }
 import ./main { play }
 import ./people { invited }
-import ./rota { duties, gives_up, march_at, works }
+import ./rota { came_in_at_six, duties, gives_up, march_at, works }
 import ./slots
 import ./wording
 
@@ -15,10 +15,9 @@ pub data Desk { ann: TestClient, bo: TestClient, cy: TestClient }
 // It's 09:00 on Monday. Bo hands over to Ann, who leaves at 23:00, and he's back at 06:00.
 pub fn staffed_desk() -> Desk {
   desk = Desk { ann: joined("ann"), bo: joined("bo"), cy: invited("cy", :chief).0 }
-  move_clock(-3h)  // Bo entered his hours as he came in.
-  for day in [1, 2] { desk.bo.send(works(day, "06:00", "14:00")) }
-  move_clock(3h)
-  desk.ann.send(works(1, "14:00", "23:00"))
+  came_in_at_six(desk.bo)
+  _ = desk.bo.send(works(2, "06:00", "14:00"))
+  _ = desk.ann.send(works(1, "14:00", "23:00"))
   desk
 }
 
@@ -87,7 +86,7 @@ test "an open board follows a colleague's hours, even to nobody being due" with 
     desk.bo.send(gives_up(duties(desk.bo)[2]))
     expect becomes_true(10s, () => tab.is_visible("Stale indefinitely"))
       and tab.is_visible("Nobody is due")
-    desk.cy.send(works(3, "09:30", "17:00"))
+    _ = desk.cy.send(works(3, "09:30", "17:00"))
     expect becomes_true(10s, () => tab.is_visible("Stale for 25h 30m"))
   })
 }
@@ -95,7 +94,7 @@ test "an open board follows a colleague's hours, even to nobody being due" with 
 test "an open board moves on to the next night as the morning shift begins" with test_tabs {
   play(() => {
     desk = staffed_desk()
-    desk.ann.send(works(3, "07:00", "15:00"))
+    _ = desk.ann.send(works(3, "07:00", "15:00"))
     _ = desk.promote("Hero", "Tuesday at 9pm", march_at(2, "21:00"))
     wait(20h + 59m)
     tab = desk.bo.open_tab("/")

@@ -53,7 +53,7 @@ test "a spell that crosses midnight is shared between the reviews on either side
 test "several nights add up, including the short one when the clocks go forward" {
   play(() => {
     desk = staffed_desk()
-    for day in 26..=29 { desk.bo.send(works(day, "06:00", "22:00")) }
+    for day in 26..=29 { _ = desk.bo.send(works(day, "06:00", "22:00")) }
     hero = desk.promote("Hero", "Friday at 9pm", march_at(26, "21:07"))
 
     // It's stale until 06:30 on Saturday, from 23:45 until 06:30 on Sunday, and from 23:59 until

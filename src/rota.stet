@@ -45,8 +45,8 @@ export query week(user: User, db: State, now: Now, first: Date?) -> Week {
 pub data Plan { editor_id: Text?, day: Date, times: Times, repeat: Repeat, until: Date? }
 
 // Saves all of the plan's shifts, or none of them. It has none on a night when the clocks skip
-// its hours.
-export mutation add(_: User, edit db: State, edit tx: Tx, plan: Plan) {
+// its hours. If its start had passed, this returns the minute that it counts from instead.
+export mutation add(_: User, edit db: State, edit tx: Tx, plan: Plan) -> Minute? {
   editor_id: Text = plan.editor_id else tx.user_id
   if not (tx.members.get(editor_id) is some(member)
       and not member.disabled
@@ -57,7 +57,13 @@ export mutation add(_: User, edit db: State, edit tx: Tx, plan: Plan) {
   days = plan.days(uk_time.date_of(uk_time.minute_of(tx.now)))
   shifts = days.filter_map(day => plan.times.starting_on(day))
   if shifts.is_empty() { fail calls.invalid(no_length) }
-  for hours in shifts { db.add_shift(edit tx, editor_id, hours) }
+  var counts_from: Minute? = none
+  for hours in shifts {
+    saved = db.add_shift(edit tx, editor_id, hours)
+    if saved.start != hours.start { counts_from = saved.start }
+  }
+
+  counts_from
 }
 
 fn Plan.days(self, today: Date) -> List<Date> {
@@ -84,10 +90,8 @@ export mutation change(
   times: Edit<Times>,
 ) -> Times {
   saved = db.shift_to_change(tx, id).hours
-  hours = times.over(Times(saved)).starting_on(uk_time.date_of(saved.start))
-    else fail calls.invalid(no_length)
-  db.move_shift(tx, id, hours)
-  Times(hours)
+  hours = times.over(Times(saved)).in_place_of(saved) else fail calls.invalid(no_length)
+  Times(db.move_shift(tx, id, hours))
 }
 
 // A shift that has begun ends now, and any other is removed.

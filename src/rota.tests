@@ -3,7 +3,7 @@ import calls { ExportCall }
 import tasks
 import test_tabs { BrowserTab, css }
 import time { TimeOfDay }
-import server/scenarios { TestClient, anonymous, wait }
+import server/scenarios { TestClient, anonymous, move_clock, wait }
 import ./account { joined, signed_in }
 import ./board { Desk, desk_with_hero_at }
 import ./main { play }
@@ -22,8 +22,15 @@ pub fn plan_for(day: Int, from: Str, to: Str) -> Plan {
   Plan { editor_id: none, day: march(day), times: between(from, to), repeat: :once, until: none }
 }
 
-pub fn works(day: Int, from: Str, to: Str) -> ExportCall<()> {
+pub fn works(day: Int, from: Str, to: Str) -> ExportCall<Minute?> {
   Server.rota.add(plan_for(day, from, to))
+}
+
+// Enters 06:00–14:00 for Monday at 06:00, so that all of it counts.
+pub fn came_in_at_six(editor: TestClient) {
+  move_clock(-3h)
+  _ = editor.send(works(1, "06:00", "14:00"))
+  move_clock(3h)
 }
 
 pub fn duties(editor: TestClient) -> List<Duty> { editor.send(Server.rota.week(march(1))).duties }
@@ -42,12 +49,12 @@ pub fn gives_up(duty: Duty) -> ExportCall<()> { Server.rota.give_up(duty.id, See
 test "if one day of a plan overlaps the editor's other hours, none of it is saved" {
   play(() => {
     ann = joined("ann")
-    ann.send(works(3, "22:00", "06:01"))
+    _ = ann.send(works(3, "22:00", "06:01"))
     earlies = Plan { ..plan_for(2, "06:00", "14:00"), repeat: :daily, until: march(5) }
     expect ann.send(Server.rota.add(earlies)) fails e
       and e.message == "That overlaps 22:00–06:01 on Wed 3 Mar, which is already on the rota."
-    ann.send(works(3, "14:00", "22:00"))
-    joined("bo").send(works(3, "15:00", "23:00"))
+    _ = ann.send(works(3, "14:00", "22:00"))
+    _ = joined("bo").send(works(3, "15:00", "23:00"))
     expect listed(ann) == ["ann 3 14:00–22:00", "bo 3 15:00–23:00", "ann 3 22:00–06:01"]
   })
 }
@@ -86,7 +93,7 @@ test "a short shift in the small hours repeats through both changes of the clock
   play(() => {
     ann = joined("ann")
     autumn = Date { year: 2027, month: 10, day: 31 }
-    ann.send(Server.rota.add(Plan {
+    _ = ann.send(Server.rota.add(Plan {
       ..plan_for(27, "01:00", "02:00"),
       repeat: :daily,
       until: march(29),
@@ -95,7 +102,7 @@ test "a short shift in the small hours repeats through both changes of the clock
     expect ann.send(Server.rota.week(march(27))).duties.map(duty => duty.hours.start)
       == [march_at(27, "01:00"), march_at(29, "01:00")]
 
-    ann.send(Server.rota.add(Plan {
+    _ = ann.send(Server.rota.add(Plan {
       ..plan_for(30, "01:00", "01:45"),
       repeat: :daily,
       until: autumn,
@@ -108,8 +115,8 @@ test "a short shift in the small hours repeats through both changes of the clock
 test "a night shift with a break can be entered for the night that the clocks go forward" {
   play(() => {
     ann = joined("ann")
-    ann.send(works(27, "22:00", "01:30"))
-    ann.send(works(28, "02:00", "06:00"))
+    _ = ann.send(works(27, "22:00", "01:30"))
+    _ = ann.send(works(28, "02:00", "06:00"))
     expect ann.send(Server.rota.week(march(27))).duties.map(duty => duty.hours.clocks())
       == ["22:00–02:00", "02:00–06:00"]
   })
@@ -118,7 +125,7 @@ test "a night shift with a break can be entered for the night that the clocks go
 test "the longest shift that can be asked for is saved, and its first minute is then taken" {
   play(() => {
     (ann, day) = (joined("ann"), Date { year: 2027, month: 10, day: 30 })
-    ann.send(Server.rota.add(Plan { ..plan_for(1, "09:00:01", "09:00"), day }))
+    _ = ann.send(Server.rota.add(Plan { ..plan_for(1, "09:00:01", "09:00"), day }))
     expect ann.send(Server.rota.week(day)).duties[0].hours.minutes() == 25 * 60
     expect ann.send(Server.rota.add(Plan { ..plan_for(1, "08:00", "09:01"), day })) fails e
       and e.message.starts_with("That overlaps")
@@ -130,7 +137,7 @@ test "only a chief changes a colleague's hours" {
     ((ann, ann_id), bo, (cy, _)) = (invited("ann"), joined("bo"), invited("cy", :chief))
     for_ann = Server.rota.add(Plan { ..plan_for(2, "06:00", "14:00"), editor_id: ann_id })
     expect bo.send(for_ann) fails e and e.kind is :forbidden
-    cy.send(for_ann)
+    _ = cy.send(for_ann)
     duty = copy duties(ann)[0]
     expect duty.may_change and duties(cy)[0].may_change and not duties(bo)[0].may_change
     expect bo.send(moves(duty, "07:00", "14:00")) fails e and e.kind is :forbidden
@@ -148,7 +155,7 @@ test "only a chief changes a colleague's hours" {
 test "hours that have been worked stay on the rota" {
   play(() => {
     ann = joined("ann")
-    ann.send(works(1, "06:00", "14:00"))
+    came_in_at_six(ann)
     expect ann.send(moves(duties(ann)[0], "08:00", "14:00")) fails e
       and e.message.contains("have begun")
     expect ann.send(moves(duties(ann)[0], "06:00", "08:00")) fails e
@@ -163,8 +170,9 @@ test "hours that have been worked stay on the rota" {
 test "disabling an editor takes their coming hours off the rota, and they can't be given more" {
   play(() => {
     ((ann, ann_id), (cy, _)) = (invited("ann"), invited("cy", :chief))
-    for day in 1..=3 { ann.send(works(day, "06:00", "14:00")) }
-    cy.send(works(4, "09:00", "17:00"))
+    came_in_at_six(ann)
+    for day in 2..=3 { _ = ann.send(works(day, "06:00", "14:00")) }
+    _ = cy.send(works(4, "09:00", "17:00"))
     wait(24h)
     cy.send(Server.people.set_disabled(ann_id, true))
     expect listed(cy) == ["ann 1 06:00–14:00", "ann 2 06:00–09:00", "cy 4 09:00–17:00"]
@@ -208,7 +216,7 @@ test "an editor who is disabled while their hours are being entered is never wai
 
 test "the rota shows each day's shifts, and how long the desk is empty" with test_tabs {
   play(() => {
-    joined("bo").send(works(1, "12:00", "18:00"))
+    _ = joined("bo").send(works(1, "12:00", "18:00"))
     tab = joined("ann").open_tab("/rota")
     tab.click("Add hours")
     tab.type("From", "15:00")
@@ -253,8 +261,8 @@ test "a chief enters an editor's hours, changes them and removes them" with test
 test "an editor clears their own shifts for a holiday" with test_tabs {
   play(() => {
     ann = joined("ann")
-    for day in 2..=5 { ann.send(works(day, "22:00", "06:00")) }
-    joined("bo").send(works(3, "06:00", "14:00"))
+    for day in 2..=5 { _ = ann.send(works(day, "22:00", "06:00")) }
+    _ = joined("bo").send(works(3, "06:00", "14:00"))
     tab = ann.open_tab("/rota")
     tab.click("Clear days")
     tab.type("First day", "2027-03-03")
@@ -343,5 +351,50 @@ test "overlaps are judged on the hours as they would be saved" with test_tabs {
     expect tab.is_visible("That overlaps 14:10–16:00 on Mon 1 Mar, which is already on the rota.")
     expect listed(desk.bo)
       == ["bo 1 06:00–14:00", "ann 1 14:00–23:00", "bo 1 14:10–16:00", "bo 2 06:00–14:00"]
+  })
+}
+
+test "a start that's moved is told once it's saved, even if the reply is lost or the row goes"
+    with test_tabs {
+  play(() => {
+    ann = joined("ann")
+    _ = ann.send(works(1, "22:00", "06:00"))
+    tab = ann.open_tab("/rota")
+    tab.click(css(".day:nth-child({each(2, 3)}) button", text: "Change"))
+    tab.set_network(each(:ok, :lost_reply(1), :late_reply(1s)))
+    save_times(tab, "08:00", "17:00")
+    wait(3s)
+    expect listed(ann) == ["ann 1 09:00–17:00"] and tab.is_visible("Those hours count from 09:00.")
+  })
+}
+
+test "a start that hasn't passed is saved with no word of when it counts from" with test_tabs {
+  play(() => {
+    ann = joined("ann")
+    _ = ann.send(works(28, "03:00", "09:00"))
+    tab = ann.open_tab("/rota")
+    tab.click("Add hours")
+    save_times(tab, "09:00", "17:00")
+    expect tab.is_visible("Those hours are on the rota.")
+      and not tab.screen().contains("count from")
+
+    // The clocks skip 01:30 on this night.
+    tab.visit("/rota?from=2027-03-28")
+    tab.click("Change ann, 03:00–09:00 on Sun 28 Mar")
+    save_times(tab, "01:30", "09:00")
+    expect tab.is_visible("02:00–09:00") and not tab.screen().contains("count from")
+  })
+}
+
+test "hours that count from the first of two 01:30s keep that start as their end changes" {
+  play(() => {
+    move_clock(243 * 24h + 15h + 30m)  // to 01:30 on Sunday 31 October, before the clocks go back
+    (admin, sunday) = (signed_in("admin"), Date { year: 2027, month: 10, day: 31 })
+    start = uk_time.earliest(sunday, clock("01:30"))
+    late = Plan { ..plan_for(1, "00:00", "06:00"), day: sunday }
+    expect admin.send(Server.rota.add(late)) == start
+    wait(each(0m, 10m, 90m))
+    _ = admin.send(moves(admin.send(Server.rota.week(sunday)).duties[0], "01:30", "07:00"))
+    expect admin.send(Server.rota.week(sunday)).duties[0].hours == Span { start, end: start + 390 }
   })
 }

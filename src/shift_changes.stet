@@ -1,30 +1,44 @@
 // How desk hours are entered, changed and given up.
 part of state
 
-pub fn State.add_shift(edit self, edit tx: Tx, editor_id: Str, hours: Span) {
+// Returns the hours as they were saved.
+pub fn State.add_shift(edit self, edit tx: Tx, editor_id: Str, hours: Span) -> Span {
   check_may_change_hours(tx, editor_id)
-  (id, shift) = (tx.new_id(), Shift { editor_id, hours })
-  @check_shift_fits(tx, id, shift)
+  shift = Shift { editor_id, hours: still_to_come(hours, uk_time.minute_of(tx.now)) }
+  id = tx.new_id()
+  @check_shift_fits(id, shift)
   @shifts.insert(id, shift)
+  shift.hours
 }
 
-pub fn State.move_shift(edit self, tx: Tx, id: Str, hours: Span) {
-  shift = @shift_to_change(tx, id)
-  if shift.hours.start < uk_time.minute_of(tx.now) and hours.start != shift.hours.start {
+// Returns the hours as they were saved.
+pub fn State.move_shift(edit self, tx: Tx, id: Str, hours: Span) -> Span {
+  (shift, now) = (@shift_to_change(tx, id), uk_time.minute_of(tx.now))
+  has_begun = shift.hours.start < now
+  if has_begun and hours.start != shift.hours.start {
     fail calls.invalid("Those hours have begun, so only their end can change.")
   }
 
-  moved = Shift { ..shift, hours }
-  @check_shift_fits(tx, id, moved)
+  coming = still_to_come(hours, now)
+  moved = Shift { ..shift, hours: if has_begun { hours } else { coming } }
+  @check_shift_fits(id, moved)
   @shifts.put(id, moved)
+  moved.hours
 }
 
-fn State.check_shift_fits(self, tx: Tx, id: Str, shift: Shift) {
-  require shift.hours.minutes() <= longest_shift
-
-  if shift.hours.end <= uk_time.minute_of(tx.now) {
-    fail calls.invalid("{describe(shift.hours)} is already over.")
+// Hours count only from when they're entered.
+fn still_to_come(hours: Span, now: Minute) -> Span {
+  claim succeeds == (hours.end > now)
+  claim if succeeds {
+    every minute: Minute { result.has(minute) == (hours.has(minute) and minute >= now) }
   }
+
+  if hours.end <= now { fail calls.invalid("{describe(hours)} is already over.") }
+  Span { start: max(hours.start, now), end: hours.end }
+}
+
+fn State.check_shift_fits(self, id: Str, shift: Shift) {
+  require shift.hours.minutes() <= longest_shift
 
   if @clash_with(id, shift) is some(other) {
     fail calls.invalid("That overlaps {describe(other)}, which is already on the rota.")

@@ -150,7 +150,7 @@ test "confirming clears the flag when someone is back in the hour that comes twi
     move_clock(243 * 24h)  // to Saturday 30 October
     admin = signed_in("admin")
     sunday = Date { year: 2027, month: 10, day: 31 }
-    admin.send(Server.rota.add(Plan { ..plan_for(1, "01:30", "09:00"), day: sunday }))
+    _ = admin.send(Server.rota.add(Plan { ..plan_for(1, "01:30", "09:00"), day: sunday }))
     hero = admin.send(Server.slots.add("Hero"))
     admin.send(Server.wording.replace(hero, 0, uk_time.start_of(sunday), "The late film"))
 
