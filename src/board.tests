@@ -12,9 +12,13 @@ with scenarios
 // Ann and Bo are editors, and Cy is their chief.
 pub data Desk { ann: TestClient, bo: TestClient, cy: TestClient }
 
+fn unstaffed_desk() -> Desk {
+  Desk { ann: joined("ann"), bo: joined("bo"), cy: invited("cy", :chief).0 }
+}
+
 // It's 09:00 on Monday. Bo hands over to Ann, who leaves at 23:00, and he's back at 06:00.
 pub fn staffed_desk() -> Desk {
-  desk = Desk { ann: joined("ann"), bo: joined("bo"), cy: invited("cy", :chief).0 }
+  desk = unstaffed_desk()
   came_in_at_six(desk.bo)
   _ = desk.bo.send(works(2, "06:00", "14:00"))
   _ = desk.ann.send(works(1, "14:00", "23:00"))
@@ -103,6 +107,29 @@ test "an open board moves on to the next night as the morning shift begins" with
     wait(65s)
     expect banner(tab) == "14:00 today | bo | 07:00 tomorrow | ann | 17h"
     expect tab.is_visible("Stale for 10h")
+  })
+}
+
+test "before a lunch break, wording is only said to last until someone is back" with test_tabs {
+  play(() => {
+    desk = unstaffed_desk()
+    for (day, from, to) in [(1, "09:00", "13:00"), (1, "13:30", "18:00"), (2, "09:00", "13:00")] {
+      _ = desk.ann.send(works(day, from, to))
+    }
+
+    _ = desk.promote("Hero", "Tonight at 9pm", march_at(1, "21:00"))
+    wait(1h)
+    tab = desk.ann.open_tab("/")
+    expect tab.texts(css("h2")) == ["Safe to leave 1"]
+    expect tab.texts(css(".outlook > *")) == ["True when someone is back", "Until 21:00 today"]
+    tab.click("Replace Hero")
+    tab.type("UK time", "21:00")
+    expect tab.is_visible("It lasts until 21:00 today, and someone is back at 13:30 today.")
+    tab.click("Cancel")
+
+    wait(3h + 30m)
+    expect becomes_true(3s, () => tab.texts(css("h2")) == ["Flagged for the night 1"])
+    expect tab.is_visible("Stale for 12h")
   })
 }
 
