@@ -133,6 +133,36 @@ test "before a lunch break, wording is only said to last until someone is back" 
   })
 }
 
+type Minutes = Int where 1 <= it <= 14 * 60
+
+test "whatever the gap, unflagged wording is only said to be true when someone is back" (
+  stays: Minutes,
+  gap: Minutes,
+  spare: Minutes,
+) with test_tabs {
+  play(() => {
+    (desk, now) = (unstaffed_desk(), march_at(1, "09:00"))
+    back = now + stays + gap
+    expiry = back + spare - 1
+    for (start, end) in [(now, now + stays), (back, back + 60)] {
+      _ = desk.ann.send(works(uk_time.date_of(start).day, uk_time.clock(start), uk_time.clock(end)))
+    }
+
+    _ = desk.promote("Hero", "Coming up", expiry)
+    tab = desk.ann.open_tab("/")
+    (until, back_at) = (uk_time.when(expiry, now), uk_time.when(back, now))
+    expect tab.texts(css(".outlook > *")) == ["True when someone is back", "Until {until}"]
+    for choice in ["Replace", "Confirm"] {
+      tab.click("{choice} Hero")
+      tab.type("Day", "{uk_time.date_of(expiry)}")
+      tab.type("UK time", uk_time.clock(expiry))
+      expect tab.texts(css("dialog .alert"))
+        == ["It lasts until {until}, and someone is back at {back_at}."]
+      tab.click("Cancel")
+    }
+  })
+}
+
 test "the count in the title keeps up while the tab is behind another" with test_tabs {
   play(() => {
     desk = staffed_desk()
