@@ -58,8 +58,13 @@ test "the board flags what expires before anyone is back, longest stale first" w
     expect banner(tab) == "23:00 today | ann | 06:00 tomorrow | bo | 7h"
     expect tab.texts(css("h2")) == ["Flagged for the night 3", "Safe to leave 3"]
     expect tab.texts(css(".slot-name")) == ["News", "Hero", "Weather", "Radio", "Box sets", "Sport"]
-    expect tab.texts(css(".outlook strong"))
-      == ["Stale for 20h 15m", "Stale for 9h", "Stale for 1m", "Lasts the night", "Doesn’t date"]
+    expect tab.texts(css(".outlook strong")) == [
+      "Stale for 20h 15m",
+      "Stale for 9h",
+      "Stale for 1m",
+      "True when someone is back",
+      "Doesn’t date",
+    ]
     expect tab.texts(css(".outlook small"))
       == ["From 09:45 today", "From 21:00 today", "From 05:59 tomorrow", "Until 06:00 tomorrow"]
     expect tab.texts(css(".outlook .badge")) == ["Stale now, 15m so far"]
@@ -103,7 +108,7 @@ test "an open board moves on to the next night as the morning shift begins" with
     wait(20h + 59m)
     tab = desk.bo.open_tab("/")
     expect banner(tab) == "Already gone | The desk is empty | 06:00 today | bo | 1m more"
-    expect tab.is_visible("Lasts the night")
+    expect tab.is_visible("True when someone is back")
     wait(65s)
     expect banner(tab) == "14:00 today | bo | 07:00 tomorrow | ann | 17h"
     expect tab.is_visible("Stale for 10h")

@@ -106,9 +106,11 @@ test "a departing editor clears the board by replacing, confirming and taking do
     tab.type("UK time", "01:00")
     expect tab.is_visible("01:00 today has already passed.")
     tab.click("Midnight tomorrow")
-    expect tab.is_visible("It lasts the night, until 00:00 on Wed 3 Mar.")
+    expect tab.is_visible(
+      "It lasts until 00:00 on Wed 3 Mar, and someone is back at 06:00 tomorrow."
+    )
     tab.click("When someone is back")
-    expect tab.is_visible("It lasts the night, until 06:00 tomorrow.")
+    expect tab.is_visible("It lasts until 06:00 tomorrow, and someone is back at 06:00 tomorrow.")
     tab.click("At midnight")
     expect tab.is_visible("It will be stale for 6h before anyone is back.")
     tab.click("It doesn’t date")
@@ -116,7 +118,7 @@ test "a departing editor clears the board by replacing, confirming and taking do
 
     tab.click("Confirm Sport")
     expect tab.value("Day") == "2027-03-02" and tab.value("UK time") == "06:00"
-    expect tab.is_visible("It lasts the night, until 06:00 tomorrow.")
+    expect tab.is_visible("It lasts until 06:00 tomorrow, and someone is back at 06:00 tomorrow.")
     tab.click("Confirm it will last")
     expect tab.is_visible("1 slot will be stale before anyone is back")
 

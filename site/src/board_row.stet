@@ -76,7 +76,7 @@ view Outlook(slot: WatchedSlot, watch: Board) {
       watch={watch}
     />
     some(expiry) => {
-      <strong>"Lasts the night"</strong>
+      <strong>"True when someone is back"</strong>
       <small class="muted">"Until {uk_time.when(expiry, watch.now)}"</small>
     }
   }

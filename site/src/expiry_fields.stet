@@ -68,8 +68,9 @@ fn suggestions(watch: Board) -> List<(Text, Minute)> {
 view Forecast(expiry: Minute, watch: Board) {
   if expiry <= watch.now {
     <p class="alert danger">"{uk_time.when(expiry, watch.now)} has already passed."</p>
-  } else if not watch.night.flags(expiry) {
-    <p class="alert success">"It lasts the night, until {uk_time.when(expiry, watch.now)}."</p>
+  } else if not watch.night.flags(expiry) and watch.night.ends is some(back) {
+    (until, back_at) = (uk_time.when(expiry, watch.now), uk_time.when(back, watch.now))
+    <p class="alert success">"It lasts until {until}, and someone is back at {back_at}."</p>
   } else if watch.night.stale_minutes(expiry) is some(minutes) {
     <p class="alert warning">
       "It will be stale for {uk_time.length(minutes)} before anyone is back."
