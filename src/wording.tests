@@ -1,10 +1,11 @@
 import tasks
-import test_tabs { css, open_blank_tab }
+import test_tabs { BrowserTab, css, open_blank_tab }
 import time { Date }
 import server/scenarios { TestClient, anonymous, becomes_true, move_clock, wait }
 import ./account { sign_in_by_form, signed_in }
-import ./board { ShownEntry, staffed_desk }
+import ./board { ShownEntry, desk_with_hero_at, staffed_desk }
 import ./main { play }
+import ./review
 import ./rota { Plan, march_at, plan_for }
 import ./slots
 
@@ -211,5 +212,43 @@ test "a stray click beside the dialog doesn't lose the new wording" with test_ta
     expect tab.screen().contains("Catch up on the final")
     tab.press("escape")
     expect tab.count(css("dialog")) == 0
+  })
+}
+
+// ## Confirming wording that's already stale
+
+const stale_since_nine = "This has been stale since 21:00 today."
+
+fn typed_expiry(tab: BrowserTab) -> (Text, Text) { (tab.value("Day"), tab.value("UK time")) }
+
+test "stale wording is only confirmed once the editor has chosen its new expiry" with test_tabs {
+  play(() => {
+    desk = desk_with_hero_at(1, "22:40")
+    tab = desk.ann.open_tab("/")
+    tab.click("Confirm Hero")
+    expect typed_expiry(tab) == ("", "") and tab.is_visible(stale_since_nine)
+    tab.click("Confirm it will last")
+    expect tab.is_visible("Say when the wording stops being true.") and latest(desk.bo).number == 1
+
+    tab.click("When someone is back")
+    tab.click("Confirm it will last")
+    expect tab.texts(css("h2")) == ["Safe to leave 1"]
+    expect latest(desk.bo).promotion?.expires == march_at(2, "06:00")
+    expect desk.cy.send(Server.review.stale_hours(1, none)).total.stale == 100
+  })
+}
+
+test "if wording expires under its dialog, the warning appears and the fields stay" with test_tabs {
+  play(() => {
+    tab = desk_with_hero_at(1, "20:59").ann.open_tab("/")
+    tab.click("Confirm Hero")
+    expect typed_expiry(tab) == ("2027-03-02", "06:00") and not tab.screen().contains("stale since")
+    wait(1m)
+    expect becomes_true(3s, () => tab.is_visible(stale_since_nine))
+    expect typed_expiry(tab) == ("2027-03-02", "06:00")
+
+    tab.click("Cancel")
+    tab.click("Confirm Hero")
+    expect typed_expiry(tab) == ("", "") and tab.is_visible(stale_since_nine)
   })
 }
