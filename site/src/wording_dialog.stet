@@ -1,7 +1,7 @@
 // Where an editor records a replacement, or confirms that the wording will last.
 import widgets/dialog
 import widgets/toasts
-import ../../share/uk_time
+import ../../share/uk_time { Minute }
 import ../../src/board { Board, ShownEntry, WatchedSlot }
 import ../../src/wording
 import ./entry_text { byline, Quoted }
@@ -101,4 +101,23 @@ view ConfirmForm(slot: WatchedSlot, seen: ShownEntry, watch: Board, on.close) {
 fn lasting_the_night(seen: ShownEntry, watch: Board) -> TypedExpiry {
   expiry = seen.promotion?.expires else return TypedExpiry { is_timeless: true }
   TypedExpiry(max(expiry, watch.night.ends else expiry))
+}
+
+// Pressing Confirm twice never clears the flag from wording that's already untrue. For any other
+// wording it does, and never brings the expiry forward.
+pub proof fn only_true_wording_is_confirmed_unasked(
+  seen: ShownEntry,
+  watch: Board,
+  expiry: Minute,
+) {
+  require seen.promotion?.expires == expiry
+
+  spec offered = lasting_the_night(seen, watch)
+  claim if expiry <= watch.now { offered.expires() fails _ }
+  claim if expiry > watch.now {
+    offered.expires() returns sent
+      and sent is some(minute)
+      and minute >= expiry
+      and (watch.night.ends is none or not watch.night.flags(minute))
+  }
 }
