@@ -33,6 +33,7 @@ Desk hours:
 - When the clocks go back, a typed time that comes twice is read as the earlier expiry, or the shorter shift. A shift that's all within that hour is in the second one. When they go forward, an expiry of 01:30 is read as 02:30, but a shift's 01:30 as 02:00. Repeated hours leave out that night if they then have no length.
 - If nobody has any later hours, or the desk is never empty, all wording that expires is flagged.
 - Unflagged wording with an expiry reads "True when someone is back", and the dialogs give both times. Nothing says that it lasts the night, since the next gap may be a short one.
+- Stale wording can be confirmed, since a match may overrun. Its dialog says since when it has been stale, and opens with the day and the time blank. If wording expires while the dialog is open, the warning appears and the fields keep what they hold. The warning is left out while the dialog is showing a colleague's change.
 - Replacing, confirming and taking down are all refused if a colleague has done any of them since. The dialog shows their change, and the editor can carry on from it.
 - Wording can be marked as not dating, and is then never flagged. The board takes the editor's word, and only queries a phrase such as "tonight", since "Today" can be a programme's name.
 - Hours that end earlier in the day than they start run overnight. Hours can be entered until they're over, and up to a year ahead.

@@ -29,6 +29,7 @@ Open http://127.0.0.1:8081 and sign in. Add the homepage's slots under Slots, en
 | The chief's figures are the stale minutes | Each slot's stale time, its part with the desk empty and its part on each day are counts of those same minutes. Only a retired slot with none is left out, and the total stale time is the sum of the slots' | The review's dates, the number of spells, the longest spell, the other totals, and that no slot is listed twice are only tested |
 | Each entry ends as the next begins, which the chief's figures rest on | Every mutation keeps this true | Rows that an earlier release saved are checked as the server starts |
 | Replacing, confirming and taking down fail if a colleague got there first | Each succeeds just when the slot is in use, the editor saw its latest entry, any new expiry hasn't passed, any new wording isn't invisible, and there's wording to confirm or take down. Each saves just one entry, with the words and the expiry that were asked for. An expiry that the dialog offers is read back from its fields as the same minute | That the page sends the entry which the editor saw, and the time which they typed or chose, is only tested |
+| Stale wording isn't confirmed by default | The expiry that Confirm starts with can't be sent if the wording has expired. For other wording that dates it's no earlier than the saved one, and clears the flag if anyone is due | It goes by the board's clock, which can be two seconds behind, or more in an outage. The warning, and that the dialog's fields start with that expiry, are only tested |
 | Entries are honest | No mutation changes the words by confirming them, or saves an entry that's backdated, already expired or under a colleague's account | The time is the server's own, and Limits says what a wrong clock does |
 | No entry is in a colleague's name | The board gives the present name of the account that made the entry, and no mutation gives anyone a name that's invisible or like a colleague's | Which names are alike or invisible is only tested, and only common look-alikes are caught. Two people who shared a name before this rule keep it, and a name that's been given up can be taken |
 | Slots can be told apart | No mutation gives a slot a name that's invisible or like another's | Which names those are is only tested |

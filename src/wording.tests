@@ -252,3 +252,20 @@ test "if wording expires under its dialog, the warning appears and the fields st
     expect typed_expiry(tab) == ("", "") and tab.is_visible(stale_since_nine)
   })
 }
+
+test "wording that a colleague confirms in time is never called stale" with test_tabs {
+  play(() => {
+    desk = desk_with_hero_at(1, "20:59")
+    tab = desk.ann.open_tab("/")
+    tab.click("Confirm Hero")
+    hero = copy desk.cy.send(Server.slots.list())[0].id
+    desk.bo.send(Server.wording.confirm(hero, 1, march_at(1, "21:30")))
+    wait(2m)
+    expect tab.is_visible("Carry on from this") and not tab.screen().contains("stale since")
+
+    wait(30m)
+    tab.click("Carry on from this")
+    expect typed_expiry(tab) == ("", "")
+      and tab.is_visible("This has been stale since 21:30 today.")
+  })
+}

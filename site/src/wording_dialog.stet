@@ -80,7 +80,7 @@ view ReplaceForm(slot: WatchedSlot, seen: ShownEntry, watch: Board, on.close) {
 }
 
 view ConfirmForm(slot: WatchedSlot, seen: ShownEntry, watch: Board, on.close) {
-  var expiry = lasting_the_night(seen, watch)
+  var expiry = first_offer(seen, watch)
 
   <form
     on.submit={
@@ -89,6 +89,12 @@ view ConfirmForm(slot: WatchedSlot, seen: ShownEntry, watch: Board, on.close) {
       on.close()
     }
   >
+    // Once a colleague has recorded something, the expiry that was seen no longer applies.
+    if slot.latest.number == seen.number and stale_since(seen, watch) is some(since) {
+      <p class="alert danger" role="alert">
+        "This has been stale since {uk_time.when(since, watch.now)}."
+      </p>
+    }
     <ExpiryFields typed={edit @expiry} watch={watch}/>
     <footer>
       <button type="button" on.click={on.close()}>"Cancel"</button>
@@ -97,8 +103,15 @@ view ConfirmForm(slot: WatchedSlot, seen: ShownEntry, watch: Board, on.close) {
   </form>
 }
 
-// A confirmation starts out as the least that would get the wording through the night.
-fn lasting_the_night(seen: ShownEntry, watch: Board) -> TypedExpiry {
+fn stale_since(seen: ShownEntry, watch: Board) -> Minute? {
+  expiry = try seen.promotion?.expires
+  if expiry <= watch.now { expiry } else { none }
+}
+
+// A confirmation starts out as the least that would last until someone is back. If the wording is
+// already stale, it starts blank, so that the editor has to choose.
+fn first_offer(seen: ShownEntry, watch: Board) -> TypedExpiry {
+  if stale_since(seen, watch) is not none { return TypedExpiry {} }
   expiry = seen.promotion?.expires else return TypedExpiry { is_timeless: true }
   TypedExpiry(max(expiry, watch.night.ends else expiry))
 }
@@ -112,7 +125,7 @@ pub proof fn only_true_wording_is_confirmed_unasked(
 ) {
   require seen.promotion?.expires == expiry
 
-  spec offered = lasting_the_night(seen, watch)
+  spec offered = first_offer(seen, watch)
   claim if expiry <= watch.now { offered.expires() fails _ }
   claim if expiry > watch.now {
     offered.expires() returns sent
