@@ -1,5 +1,5 @@
 import test_tabs { css }
-import server/scenarios
+import server/scenarios { wait }
 import ./account { signed_in }
 import ./board { staffed_desk }
 import ./main { play }
@@ -62,6 +62,24 @@ test "a chief renames, reorders, retires and brings back the board's slots" with
     tab.click("Bring back Radio")
     tab.click("Board")
     expect tab.texts(css(".slot-name")) == ["Football", "Hero", "Radio"]
+  })
+}
+
+test "a dialog that goes with its retired slot doesn't come back with it" with test_tabs {
+  play(() => {
+    desk = staffed_desk()
+    sport = desk.cy.send(Server.slots.add("Sport"))
+    tab = desk.ann.open_tab("/")
+    tab.click("Add wording to Sport")
+    desk.cy.send(Server.slots.set_retired(sport, true))
+    wait(3s)
+    expect tab.count(css("dialog")) == 0
+
+    desk.cy.send(Server.slots.set_retired(sport, false))
+    wait(3s)
+    expect tab.texts(css(".slot-name")) == ["Sport"] and tab.count(css("dialog")) == 0
+    tab.click("Add wording to Sport")
+    expect tab.texts(css("dialog h2")) == ["Sport"] and tab.is_visible("Record wording")
   })
 }
 
