@@ -3,6 +3,7 @@ import server/scenarios { wait }
 import ./account { signed_in }
 import ./board { staffed_desk }
 import ./main { play }
+import ./rota { march_at }
 import ./wording
 
 with scenarios
@@ -80,6 +81,53 @@ test "a dialog that goes with its retired slot doesn't come back with it" with t
     expect tab.texts(css(".slot-name")) == ["Sport"] and tab.count(css("dialog")) == 0
     tab.click("Add wording to Sport")
     expect tab.texts(css("dialog h2")) == ["Sport"] and tab.is_visible("Record wording")
+  })
+}
+
+type Spot = hero | sport
+
+// Ann opens or cancels a dialog, Cy retires a slot or brings it back, or Bo fills or empties one.
+type Happening = open(Spot) | cancel | retire_or_restore(Spot) | fill_or_empty(Spot)
+type Happenings = List<Happening> where it.size <= 12
+
+test "a dialog shows from when it's opened until it's cancelled or its slot goes" (
+  happenings: Happenings,
+) with test_tabs {
+  set_time_limit(2m)
+  play(() => {
+    desk = staffed_desk()
+    ids = Spot.all.map(spot => desk.cy.send(Server.slots.add(spot.name)))
+    tab = desk.ann.open_tab("/")
+    var opened: Spot? = none, retired = [false, false], entries = [0, 0]
+    for happening in [Happening.open(:sport)] + happenings {
+      match happening {
+        :open(spot) => if opened is none and not retired[Int(spot)] {
+          verb = if entries[Int(spot)] % 2 == 0 { "Add wording to" } else { "Confirm" }
+          tab.click("{verb} {spot.name}")
+          opened = spot
+        }
+        :cancel => if opened.take() is not none { tab.click("Cancel") }
+        :retire_or_restore(spot) => if entries[Int(spot)] % 2 == 0 {
+          retired[Int(spot)] = not retired[Int(spot)]
+          desk.cy.send(Server.slots.set_retired(ids[Int(spot)], retired[Int(spot)]))
+          if opened == spot { opened = none }
+        }
+        :fill_or_empty(spot) => if not retired[Int(spot)] {
+          (id, seen) = (ids[Int(spot)], entries[Int(spot)])
+          desk.bo.send(
+            if seen % 2 == 0 {
+              Server.wording.replace(id, seen, march_at(1, "21:00"), "Tonight")
+            } else {
+              Server.wording.take_down(id, seen)
+            }
+          )
+          entries[Int(spot)] += 1
+        }
+      }
+
+      wait(3s)
+      expect tab.texts(css("dialog h2")).join(", ") == (opened?.name else "")
+    }
   })
 }
 
