@@ -21,6 +21,14 @@ view BoardScreen() at "/" in Shell {
 
   // The dialog isn't a row's, since a colleague's change can move that row to the other group.
   var opened: Opened? = none
+  live opened_slot = @watch.slots.first_where(slot => @opened?.slot_id == slot.id)
+
+  // A dialog that goes with its retired slot stays closed if the slot is brought back.
+  task forget_dialog {
+    run while @opened is not none and @opened_slot is none
+
+    @opened = none
+  }
 
   // A hidden tab doesn't follow changes, but the count in its title still shows.
   task refresh_title {
@@ -50,8 +58,7 @@ view BoardScreen() at "/" in Shell {
     on.open={@opened = value}
   />
   <SlotGroup title="Safe to leave" slots={@others} watch={@watch} on.open={@opened = value}/>
-  if @opened is some(opened)
-      and @watch.slots.first_where(it => it.id == opened.slot_id) is some(slot) {
+  if @opened is some(opened) and @opened_slot is some(slot) {
     <WordingDialog
       key={slot.id}
       choice={opened.choice}
