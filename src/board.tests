@@ -145,6 +145,7 @@ test "whatever the gap, unflagged wording is only said to be true when someone i
   gap: Minutes,
   spare: Minutes,
 ) with test_tabs {
+  set_time_limit(2m)
   play(() => {
     (desk, now) = (unstaffed_desk(), march_at(1, "09:00"))
     back = now + stays + gap

@@ -117,7 +117,7 @@ fn first_offer(seen: ShownEntry, watch: Board) -> TypedExpiry {
 }
 
 // Pressing Confirm twice never clears the flag from wording that's already untrue. For any other
-// wording it does, and never brings the expiry forward.
+// wording it does so if anyone is due, and never brings the expiry forward.
 pub proof fn only_true_wording_is_confirmed_unasked(
   seen: ShownEntry,
   watch: Board,
