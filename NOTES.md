@@ -1,27 +1,36 @@
 # Notes
 
 ## Open questions
-There are none.
+- Does a lined-up take-down that finds the slot empty count as a change to the slot? It records nothing, but for now it does count, since an editor who saw it waiting would expect it to take their new wording down.
+- What start should Line up offer when a take-down is the last thing waiting? For now it's the expiry of the last wording before it, even if the take-down is for that very minute.
 
 ## Rules that always hold
 Who may see and do what:
 - A visitor sees nothing but the sign-in forms. Nobody joins without an invitation.
-- An editor sees the board, each slot's history and everyone's desk hours. They replace, confirm or take down any slot's wording, and change only their own hours.
+- An editor sees the board, each slot's history and everyone's desk hours. They replace, confirm or take down any slot's wording, line up changes, cancel anyone's, and change only their own hours.
 - A chief also reviews the stale hours, arranges the slots, changes anyone's hours, sees email addresses, and invites or disables editors.
 - An admin does all that a chief does, and gives out roles.
 
 The board:
-- A slot is flagged for the night if, and only if, it expires before the next staffed minute. That's the first one after the desk next empties, so a handover doesn't end the watch, and any gap counts, even a lunch break.
+- A slot is flagged for the night if, and only if, it's stale now or will be before the next staffed minute, counting what's lined up. That minute is the first one after the desk next empties, so a handover doesn't end the watch, and any gap counts, even a lunch break.
+- If nobody changes anything, a slot is stale until then in just the minutes that the board forecast.
 - Replacing the wording never erases time that it already spent stale. Nor does confirming it, taking it down or retiring its slot.
+- Lining up, cancelling and going up never change whether a minute that has gone by was stale.
 - Each of a slot's entries ends as the next one begins, so no stale minute is counted twice.
-- Confirming a slot fails if a colleague has since replaced its wording, even with the same words.
-- Confirming sets a new expiry, and never changes the words. If that expiry is still before anyone is back, the slot stays flagged.
+- Confirming a slot fails if its wording has since been replaced, by hand or by a change going up, even with the same words.
+- Confirming sets a new expiry, and never changes the words. If the slot will still be stale before anyone is back, it stays flagged.
 - Nobody records anything in a colleague's name, or backdates it. Nobody can redate an entry, even after the server's clock ran fast.
 - Editors choose their own names, but nobody takes or is given one like a colleague's, even if that colleague is disabled or only invited. Two who shared a name before this rule keep it until either changes theirs.
 - Nobody records an expiry that has already passed.
 - No new name or wording is invisible.
 - No slot is given a name like another's, even a retired one's. Two that were alike before this rule keep their names.
-- A retired slot has no wording, so nothing goes stale out of sight.
+- A retired slot has no wording and nothing waiting, so nothing goes stale out of sight.
+
+Lined-up changes:
+- A change starts after the present minute, and any expiry is after its start. A slot has at most ten waiting, and no two for the same minute.
+- From its minute, a change is the slot's entry, in the name of whoever lined it up, even if the server was off or they've been disabled. That isn't backdating. A take-down that finds the slot empty records nothing.
+- A change that has gone up can't be cancelled. Cancelling a waiting one leaves nothing in the history.
+- Replacing, confirming and taking down leave waiting changes in place. If the editor ticks "Cancel what’s lined up too", both are saved together or not at all.
 
 Desk hours:
 - Nothing that anyone does to the desk hours changes whether a minute that has gone by was staffed. So hours that have been worked stay on the rota, and hours count only from when they're entered, even by a chief or an admin.
@@ -30,12 +39,16 @@ Desk hours:
 
 ## Other rules that a user would notice
 - Times are UK time, in whole minutes. Wording is stale from the minute that it expires, and a shift doesn't include the minute in which it ends.
-- When the clocks go back, a typed time that comes twice is read as the earlier expiry, or the shorter shift. A shift that's all within that hour is in the second one. When they go forward, an expiry of 01:30 is read as 02:30, but a shift's 01:30 as 02:00. Repeated hours leave out that night if they then have no length.
-- If nobody has any later hours, or the desk is never empty, all wording that expires is flagged.
-- Unflagged wording with an expiry reads "True when someone is back", and the dialogs give both times. Nothing says that it lasts the night, since the next gap may be a short one.
-- Stale wording can be confirmed, since a match may overrun. Its dialog says since when it has been stale, and opens with the day and the time blank. If wording expires while the dialog is open, the warning appears and the fields keep what they hold. The warning is left out while the dialog is showing a colleague's change.
-- Replacing, confirming and taking down are all refused if a colleague has done any of them since. The dialog shows their change, and the editor can carry on from it.
-- Wording can be marked as not dating, and is then never flagged. The board takes the editor's word, and only queries a phrase such as "tonight", since "Today" can be a programme's name.
+- When the clocks go back, a typed time that comes twice is read as the earlier expiry, or the shorter shift. A shift that's all within that hour is in the second one. When they go forward, an expiry of 01:30 is read as 02:30, but a shift's 01:30 as 02:00. Repeated hours leave out that night if they then have no length. A lined-up change's start is read as an expiry is.
+- If nobody has any later hours, or the desk is never empty, every slot that will ever be stale is flagged.
+- "Stale for" adds up the whole of any present spell and every later one, until someone is back. If nobody is due they all count, and it's "Stale indefinitely" only if the last never ends. "From" is the start of the first, and orders the flagged slots.
+- An unflagged slot that will be stale later reads "True when someone is back" and "Until" its first stale minute, and the dialogs give both times. Nothing says that it lasts the night, since the next gap may be a short one. One with changes waiting and no stale minute reads "Won’t go stale".
+- The timeline draws a stale stretch up to the change that ends it. One that nothing ends is drawn until someone is back.
+- Line up offers the expiry of the slot's last wording, counting what's lined up, if that's still to come. Otherwise its start is blank.
+- Cancelling a change asks first, in a dialog that forecasts the slot without it. Replace only has its box while something is waiting.
+- Stale wording can be confirmed, since a match may overrun. Its dialog says since when it has been stale, and opens with the day and the time blank. If wording expires while the dialog is open, the warning appears and the fields keep what they hold. The warning is left out while the dialog is showing a change to the slot.
+- Replacing, confirming, taking down, lining up and cancelling are all refused if anyone has done any of them since the editor looked, or a change's minute has come, even their own change's. The dialog shows what happened, and the editor can carry on from it.
+- Wording can be marked as not dating, and is then never flagged. The board takes the editor's word, and only queries a phrase such as "tonight", since "Today" can be a programme's name. Waiting wording is queried too.
 - Hours that end earlier in the day than they start run overnight. Hours can be entered until they're over, and up to a year ahead.
 - New hours whose start has passed are saved as starting in the present minute, and so is a coming shift whose start is moved into the past. The page then says "Those hours count from 05:00." Overlaps are judged on the hours as they would be saved, and later days of a repeat are saved whole.
 - A shift has begun once its first minute has gone by. It then keeps its start, and its end can still be changed.
