@@ -43,7 +43,7 @@ fn in_order(shifts: [Span]) -> List<Span> {
   shifts.filter(shift => shift.start < shift.end).sorted_by(shift => shift.start)
 }
 
-// Wording that doesn't date has no expiry.
+// A slot expires in its first stale minute, and has no expiry if it has none of those.
 pub fn Night.flags(self, expires: Minute?) -> Bool {
   claim result == (expires is some(at) and not (@ends is some(back) and back <= at))
 
@@ -51,10 +51,6 @@ pub fn Night.flags(self, expires: Minute?) -> Bool {
   next_staffed = @ends else return true
   expiry < next_staffed
 }
-
-// How long wording will have been stale when someone is back. It's none if the wording doesn't
-// date, or nobody is due.
-pub fn Night.stale_minutes(self, expires: Minute?) -> Int? { max(0, (try @ends) - (try expires)) }
 
 // An editor can go home on a clear board. Whenever unflagged wording is untrue, the desk has
 // emptied and someone has come back since.

@@ -10,14 +10,13 @@ test "a handover between colleagues isn't a night" {
 
 test "wording that expires in the very minute that someone is back isn't flagged" {
   tonight = Night { starts: 23, ends: 30 }
-  expect tonight.flags(29) and tonight.stale_minutes(29) == 1
-  expect tonight.flags(10) and tonight.stale_minutes(10) == 20
+  expect tonight.flags(29) and tonight.flags(10)
   expect not tonight.flags(30) and not tonight.flags(none)
 }
 
 test "if nobody is due back, all wording that expires is flagged" {
   endless = Night { starts: 23, ends: none }
-  expect endless.flags(9_000_000_000) and endless.stale_minutes(25) is none
+  expect endless.flags(9_000_000_000)
   expect not endless.flags(none)
 }
 

@@ -1,10 +1,11 @@
 // The watch board: what each slot says now, set against the coming night.
 import server/backend { Now, User }
+import ../share/forecast { Spell, Turn }
 import ../share/night { Night }
 import ../share/uk_time { Minute }
 import ./account
 import ./entries { Action, Entry, Promotion }
-import ./state { State }
+import ./state { Slot, State }
 
 // An entry as the page shows it, with its editor's name.
 pub data ShownEntry { number: Int, action: Action, promotion: Promotion?, at: Minute, editor: Text }
@@ -14,12 +15,13 @@ pub fn ShownEntry.new(db: State, entry: Entry) -> ShownEntry {
   ShownEntry { number, action, promotion, at, editor: account.name_of(db, editor_id) }
 }
 
-// `stale_minutes` is how long its wording will have been stale when someone is back. That's none if
-// it doesn't date, or nobody is due.
+// `spells` has any present stale spell and all later ones, in order. `stale_minutes` is how much of
+// them comes before someone is back, or none if that has no end.
 pub data WatchedSlot {
   key id: Text,
   name: Text,
   latest: ShownEntry,
+  spells: List<Spell>,
   is_flagged: Bool,
   stale_minutes: Int?,
 }
@@ -78,13 +80,19 @@ export query tonight(user: User, db: State, now: Now) -> Board {
     night: coming,
     last_out: last_out.map(shift => account.name_of(db, shift.editor_id)),
     next_in: next_in.map(shift => account.name_of(db, shift.editor_id)),
-    slots: in_use.map(((id, slot)) => WatchedSlot {
-      id,
-      name: slot.name,
-      latest: ShownEntry(db, slot.latest),
-      is_flagged: coming.flags(slot.latest.promotion?.expires),
-      stale_minutes: coming.stale_minutes(slot.latest.promotion?.expires),
-    }),
+    slots: in_use.map(((id, slot)) => WatchedSlot(db, id, slot, coming)),
+  }
+}
+
+fn WatchedSlot.new(db: State, id: Str, slot: Slot, coming: Night) -> WatchedSlot {
+  spells = forecast.spells([Turn { at: slot.latest.at, expires: slot.latest.promotion?.expires }])
+  WatchedSlot {
+    id,
+    name: slot.name,
+    latest: ShownEntry(db, slot.latest),
+    spells,
+    is_flagged: coming.flags(forecast.expiry(spells)),
+    stale_minutes: forecast.stale_minutes(spells, coming.ends),
   }
 }
 

@@ -211,7 +211,7 @@ fn Model.check_board(self, desk: Desk) {
   expect shown.slots.map(slot => copy slot.id) == in_use.map(slot => copy slot.id)
   for i, slot in in_use {
     expected: (Bool, Int?) = match (slot.expires, back) {
-      (none, _) => (false, none)
+      (none, _) => (false, some(0))
       (some(_), none) => (true, none)
       (some(expiry), some(hour)) => (expiry < hour, some(60 * max(0, hour - expiry)))
     }

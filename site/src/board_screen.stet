@@ -1,5 +1,6 @@
 // The first screen, which an editor checks before going home.
 import tab
+import ../../share/forecast
 import ../../share/spans { Span }
 import ../../src/account
 import ../../src/board { Board, WatchedSlot }
@@ -16,7 +17,7 @@ view BoardScreen() at "/" in Shell {
   live is_chief = await Server.account.is_chief()
   live flagged = @watch.slots
     .filter(slot => slot.is_flagged)
-    .sorted_by(slot => slot.latest.promotion?.expires else 0)
+    .sorted_by(slot => forecast.expiry(slot.spells) else 0)
   live others = @watch.slots.filter(slot => not slot.is_flagged)
 
   // The dialog isn't a row's, since a colleague's change can move that row to the other group.

@@ -1,6 +1,7 @@
 // The fields for when some wording stops being true, and what the board would make of that.
 import calls
 import time { Date, TimeOfDay }
+import ../../share/forecast { Spell }
 import ../../share/uk_time { Minute }
 import ../../src/board { Board }
 import ./layout { Field }
@@ -71,7 +72,7 @@ view Forecast(expiry: Minute, watch: Board) {
   } else if not watch.night.flags(expiry) and watch.night.ends is some(back) {
     (until, back_at) = (uk_time.when(expiry, watch.now), uk_time.when(back, watch.now))
     <p class="alert success">"It lasts until {until}, and someone is back at {back_at}."</p>
-  } else if watch.night.stale_minutes(expiry) is some(minutes) {
+  } else if forecast.stale_minutes([Spell { start: expiry, end: none }], watch.night.ends) is some(minutes) {
     <p class="alert warning">
       "It will be stale for {uk_time.length(minutes)} before anyone is back."
     </p>
