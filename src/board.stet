@@ -8,11 +8,18 @@ import ./entries { Action, Entry, Promotion }
 import ./state { Slot, State }
 
 // An entry as the page shows it, with its editor's name.
-pub data ShownEntry { number: Int, action: Action, promotion: Promotion?, at: Minute, editor: Text }
+pub data ShownEntry {
+  number: Int,
+  action: Action,
+  promotion: Promotion?,
+  at: Minute,
+  editor: Text,
+  lined_up_at: Minute?,
+}
 
 pub fn ShownEntry.new(db: State, entry: Entry) -> ShownEntry {
-  Entry { number, action, promotion, at, editor_id } = entry
-  ShownEntry { number, action, promotion, at, editor: account.name_of(db, editor_id) }
+  Entry { number, action, promotion, at, editor_id, lined_up_at } = entry
+  ShownEntry { number, action, promotion, at, editor: account.name_of(db, editor_id), lined_up_at }
 }
 
 // `spells` has any present stale spell and all later ones, in order. `stale_minutes` is how much of
@@ -101,6 +108,7 @@ spec fn ShownEntry.shows(self, db: State, entry: Entry) -> Bool {
     and @action == entry.action
     and @promotion == entry.promotion
     and @at == entry.at
+    and @lined_up_at == entry.lined_up_at
     and @editor == (db.names.row(entry.editor_id) else "")
 }
 

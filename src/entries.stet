@@ -12,12 +12,49 @@ pub data Promotion { wording: Wording, expires: Minute? }
 // A slot is `opened` once, when it's added.
 pub type Action = opened | replaced | confirmed | taken_down
 
-// Each slot's entries are numbered from 0.
-pub data Entry { number: Int, action: Action, promotion: Promotion?, at: Minute, editor_id: Text }
+// Each slot's entries are numbered from 0. One that was made by hand has no `lined_up_at`.
+pub data Entry {
+  number: Int,
+  action: Action,
+  promotion: Promotion?,
+  at: Minute,
+  editor_id: Text,
+  lined_up_at: Minute? = none,
+}
   where (promotion is not none) == (action is :replaced | :confirmed)
 
 // An entry, and the minute in which the next one took over.
 pub data PastEntry { entry: Entry, ended: Minute }
+
+// A change that's lined up for later. It's a take-down if it has no promotion.
+pub data Change { starts: Minute, promotion: Promotion?, editor_id: Text, lined_up_at: Minute }
+  where not (promotion?.expires is some(expiry) and expiry <= starts)
+
+pub fn Change.as_entry(self, number: Int) -> Entry {
+  Entry {
+    number,
+    action: if @promotion is none { :taken_down } else { :replaced },
+    promotion: @promotion,
+    at: @starts,
+    editor_id: @editor_id,
+    lined_up_at: @lined_up_at,
+  }
+}
+
+// Whether each change starts later than `minute`, and than those before it.
+pub fn are_in_order_after(changes: [Change], minute: Minute) -> Bool {
+  claim result == every i, change in changes {
+    minute < change.starts and every j in 0..i { changes[j].starts < change.starts }
+  }
+
+  var previous = minute
+  for change in changes {
+    if change.starts <= previous { return false }
+    previous = change.starts
+  }
+
+  true
+}
 
 pub spec fn Entry.is_stale(self, minute: Int) -> Bool {
   minute >= @at and @promotion?.expires is some(expiry) and minute >= expiry

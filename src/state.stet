@@ -1,6 +1,7 @@
 // What the server saves, and the rules that it follows. Rows are held in memory, and each change is
 // synced to a log on disk before the reply is sent.
 part access
+part going_up
 part meanings
 part name_changes
 part rules
@@ -17,7 +18,7 @@ import server/store
 import ../share/night { Night }
 import ../share/spans { Span }
 import ../share/uk_time { Minute }
-import ./entries { Action, Entry, PastEntry, Promotion }
+import ./entries { Action, Change, Entry, PastEntry, Promotion }
 import ./likeness
 import ./roles { Role }
 
@@ -28,9 +29,22 @@ pub type UserName = Text
 pub type SlotName = Text
   where not it.is_blank() and it.char_count() <= 40, "Name the slot, in up to 40 characters."
 
-// A place on the homepage. Slots are listed in the order of their positions.
-pub data Slot { name: SlotName, position: Int, latest: Entry, is_retired: Bool = false }
-  where not is_retired or latest.promotion is none
+// Lining up, cancelling, and a take-down that finds the slot empty change only its line-up.
+pub type ChangeKind = entry | line_up
+
+// A place on the homepage. Slots are listed in the order of their positions. A saved one may have
+// changes lined up whose minute has come, so ask for it `as_of` now.
+pub data Slot {
+  name: SlotName,
+  position: Int,
+  latest: Entry,
+  is_retired: Bool = false,
+  lined_up: List<Change> = [],
+  line_up_changes: Int = 0,
+  last_change: ChangeKind = :entry,
+}
+  where (not is_retired or (latest.promotion is none and lined_up.is_empty()))
+    and entries.are_in_order_after(lined_up, latest.at)
 
 // Most entries are never stale, and the review needn't look at those.
 pub data HistoryIndexes { stale_until: store.Index<Int> }

@@ -263,3 +263,45 @@ test "nobody has two shifts at once" {
   expect not is_allowed("ann", current => current.shifts.put("new", anns_shift(149, 200)))
   expect not is_allowed("ann", current => current.shifts.put("new", anns_shift(150, 201)))
 }
+
+// ## Lined-up changes
+
+// Bo lined this up in minute 20.
+fn change_by_bo(starts: Minute, wording: Str?) -> Change {
+  promotion = wording.map(words => Promotion { wording: words, expires: starts + 5 })
+  Change { starts, promotion, editor_id: "bo", lined_up_at: 20 }
+}
+
+// The second take-down will find the slot empty, and the last change is after minute 100.
+fn busy_hero() -> Slot {
+  Slot {
+    name: "Hero",
+    position: 0,
+    latest: entry_by_ann(1, 10, "Tonight", 60),
+    lined_up: [
+      change_by_bo(70, none),
+      change_by_bo(80, none),
+      change_by_bo(90, "Catch up"),
+      change_by_bo(200, "Breakfast"),
+    ],
+  }
+}
+
+test "a change is the slot's entry from its own minute, in its editor's name" {
+  expect busy_hero().as_of(69) == busy_hero()
+  hero = busy_hero().as_of(each(90, 199))
+  expect hero.lined_up == [change_by_bo(200, "Breakfast")]
+  expect hero.latest
+    == Entry { ..entry_by_ann(3, 90, "Catch up", 95), editor_id: "bo", lined_up_at: 20 }
+}
+
+test "a take-down that finds the slot empty makes no entry, but counts as a change" {
+  recent = busy_hero().recent_entries(100)
+  expect recent.map(past => (past.entry.number, past.entry.action, past.entry.at, past.ended))
+    == [(1, :replaced, 10, 70), (2, :taken_down, 70, 90), (3, :replaced, 90, 100)]
+  expect [69, 70, 80, 90].map(now => busy_hero().as_of(now).revision()) == [1, 2, 3, 4]
+}
+
+test "a slot ends up the same however often it's looked at on the way" (first: u8, later: u8) {
+  expect busy_hero().as_of(first).as_of(Int(first) + later) == busy_hero().as_of(Int(first) + later)
+}
