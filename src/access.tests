@@ -3,9 +3,12 @@ import server/scenarios { TestClient, anonymous }
 import server/two_worlds
 import ../share/shift_plans { Repeat }
 import ./account { joined, signed_in }
+import ./line_ups
 import ./main { play }
 import ./people { invited }
-import ./rota { DaysOff, Plan, duties, gives_up, march, moves, plan_for, works }
+import ./rota { DaysOff, Plan, duties, gives_up, march, march_at, moves, plan_for, works }
+import ./slots
+import ./wording
 
 // This fails if a user can see or change what's another's, or use what's only for staff. It finds
 // each export by itself, so keep it when you replace the example. If the app is meant to share
@@ -17,6 +20,7 @@ test "each route keeps users apart" with scenarios {
     :shared("/_calls/reset/*"),
     :shared("/_calls/board/tonight"),
     :shared("/_calls/history/of_slot"),
+    :shared("/_calls/line_ups/*"),
     :shared("/_calls/rota/week"),
     :shared("/_calls/wording/*"),
   ])
@@ -36,6 +40,7 @@ test "only a chief can tell what a member's email address is" with scenarios {
       () => admin.post_call(Server.people.invite("Ann", "amy@example.com", :editor)),
     )
     use_the_rota(bo, bo_id)
+    change_a_slot(bo, admin.send(Server.slots.add("Sport")))
   })
 }
 
@@ -75,4 +80,14 @@ fn use_the_rota(editor: TestClient, editor_id: Str) {
   }
 
   _ = editor.send(Server.rota.clear(DaysOff { editor_id, first: march(8), last: march(8) }))
+}
+
+// Nor can they make up a start that's still to come, or follow a slot's revisions.
+fn change_a_slot(editor: TestClient, slot_id: Str) {
+  editor.send(Server.line_ups.add_wording(slot_id, 0, march_at(9, "02:30"), none, "Highlights"))
+  editor.send(Server.line_ups.add_take_down(slot_id, 1, march_at(9, "12:00")))
+  editor.send(Server.line_ups.cancel(slot_id, 2, march_at(9, "12:00")))
+  editor.send(Server.wording.replace(slot_id, 3, none, "Live"))
+  editor.send(Server.wording.confirm(slot_id, 4, none))
+  editor.send(Server.wording.take_down(slot_id, 5))
 }

@@ -1,10 +1,10 @@
 // The watch board: what each slot says now, set against the coming night.
 import server/backend { Now, User }
-import ../share/forecast { Spell, Turn }
+import ../share/forecast { Spell }
 import ../share/night { Night }
 import ../share/uk_time { Minute }
 import ./account
-import ./entries { Action, Entry, Promotion }
+import ./entries { Action, Change, Entry, Promotion }
 import ./state { Slot, State }
 
 // An entry as the page shows it, with its editor's name.
@@ -22,12 +22,21 @@ pub fn ShownEntry.new(db: State, entry: Entry) -> ShownEntry {
   ShownEntry { number, action, promotion, at, editor: account.name_of(db, editor_id), lined_up_at }
 }
 
+pub data ShownChange { key starts: Minute, promotion: Promotion?, editor: Text, lined_up_at: Minute }
+
+fn ShownChange.new(db: State, change: Change) -> ShownChange {
+  Change { starts, promotion, editor_id, lined_up_at } = change
+  ShownChange { starts, promotion, editor: account.name_of(db, editor_id), lined_up_at }
+}
+
 // `spells` has any present stale spell and all later ones, in order. `stale_minutes` is how much of
 // them comes before someone is back, or none if that has no end.
 pub data WatchedSlot {
   key id: Text,
   name: Text,
+  revision: Int,
   latest: ShownEntry,
+  waiting: List<ShownChange>,
   spells: List<Spell>,
   is_flagged: Bool,
   stale_minutes: Int?,
@@ -87,16 +96,18 @@ export query tonight(user: User, db: State, now: Now) -> Board {
     night: coming,
     last_out: last_out.map(shift => account.name_of(db, shift.editor_id)),
     next_in: next_in.map(shift => account.name_of(db, shift.editor_id)),
-    slots: in_use.map(((id, slot)) => WatchedSlot(db, id, slot, coming)),
+    slots: in_use.map(((id, slot)) => WatchedSlot(db, id, slot.as_of(minute), coming)),
   }
 }
 
 fn WatchedSlot.new(db: State, id: Str, slot: Slot, coming: Night) -> WatchedSlot {
-  spells = forecast.spells([Turn { at: slot.latest.at, expires: slot.latest.promotion?.expires }])
+  spells = forecast.spells(slot.turns())
   WatchedSlot {
     id,
     name: slot.name,
+    revision: slot.revision(),
     latest: ShownEntry(db, slot.latest),
+    waiting: slot.lined_up.map(change => ShownChange(db, change)),
     spells,
     is_flagged: coming.flags(forecast.expiry(spells)),
     stale_minutes: forecast.stale_minutes(spells, coming.ends),

@@ -38,8 +38,21 @@ fn Slot.with_line_up(self, lined_up: [Change]) -> Slot {
 // saw.
 pub fn Slot.revision(self) -> Int { @latest.number + @line_up_changes }
 
+pub fn Slot.turns(self) -> List<Turn> {
+  [Turn { at: @latest.at, expires: @latest.promotion?.expires }]
+    + @lined_up.map(change => Turn { at: change.starts, expires: change.promotion?.expires })
+}
+
 // The entries that aren't in the saved history, oldest first. The last is as if it ended now.
 pub fn Slot.recent_entries(self, now: Minute) -> List<PastEntry> {
   Progress { slot, ended } = @progress_by(now)
   ended + [PastEntry { entry: slot.latest, ended: now }]
+}
+
+// Saves the changes whose minute has come, and returns the slot as it now is.
+fn State.catch_up(edit self, id: Str, now: Minute) -> Slot {
+  Progress { slot, ended } = @existing_slot(id).progress_by(now)
+  for past in ended { @history.insert((id, past.entry.number), past) }
+  @slots.put(id, slot)
+  slot
 }

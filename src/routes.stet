@@ -5,6 +5,7 @@ import ./account
 import ./account_mail
 import ./board
 import ./history
+import ./line_ups
 import ./people
 import ./reset
 import ./review
@@ -25,6 +26,7 @@ pub fn add(edit router: backend.Router) {
   account.add_routes(edit router)
   board.add_routes(edit router)
   history.add_routes(edit router)
+  line_ups.add_routes(edit router)
   people.add_routes(edit router)
   reset.add_routes(edit router)
   review.add_routes(edit router)

@@ -2,6 +2,36 @@
 // removed.
 part of state
 
+// Whatever changes a slot's entry or its line-up has to put up the changes that are due first. The
+// rules then judge what it did after that, so a change that has gone up can't be cancelled.
+fn as_found(old_slot: Slot?, new_slot: Slot?, minute: Minute) -> Slot? {
+  if says_the_same(old_slot, new_slot) { old_slot } else { old_slot?.as_of(minute) }
+}
+
+fn says_the_same(old_slot: Slot?, new_slot: Slot?) -> Bool {
+  old_slot?.latest == new_slot?.latest and old_slot?.lined_up == new_slot?.lined_up
+}
+
+fn State.keeps_old_entries(
+  self,
+  id: Str,
+  old_slot: Slot?,
+  new_slot: Slot?,
+  minute: Minute,
+) -> Bool {
+  if says_the_same(old_slot, new_slot) { return true }
+  Progress { slot, ended } = old_slot?.progress_by(minute) else return true
+  ended.all(past => @history.get((id, past.entry.number)) == past)
+    and @keeps_old_entry(id, slot, new_slot)
+}
+
+// Only a slot's latest entry, or a change that has gone up since, moves to its history.
+fn was_up(row: PastEntry?, old_slot: Slot?, minute: Minute) -> Bool {
+  past = row else return false
+  Progress { slot, ended } = old_slot?.progress_by(minute) else return false
+  past.entry == slot.latest or ended.has(past)
+}
+
 // A slot is never removed. Its latest entry only gives way to one with a higher number, and moves
 // to the history as it does.
 fn State.keeps_old_entry(self, id: Str, old_slot: Slot?, new_slot: Slot?) -> Bool {
@@ -28,7 +58,26 @@ fn new_entry(old_slot: Slot?, new_slot: Slot?) -> Entry? {
 
 fn is_signed_and_dated(old_slot: Slot?, new_slot: Slot?, user_id: Str, minute: Minute) -> Bool {
   entry = new_entry(old_slot, new_slot) else return true
-  entry.editor_id == user_id and entry.at == max(minute, old_slot?.latest.at else minute)
+  entry.editor_id == user_id
+    and entry.at == max(minute, old_slot?.latest.at else minute)
+    and entry.lined_up_at is none
+}
+
+fn is_lined_up_fairly(old_slot: Slot?, new_slot: Slot?, user_id: Str, minute: Minute) -> Bool {
+  slot = new_slot else return true
+  slot.lined_up.all(
+    change => (old_slot is some(was) and was.lined_up.has(change))
+      or (change.editor_id == user_id
+        and change.lined_up_at == minute
+        and change.starts > minute
+        and not (change.promotion is some(coming) and likeness.shows_nothing(coming.wording)))
+  )
+}
+
+// A revision never comes back, so an editor who saw an old one is always refused.
+fn is_counted(old_slot: Slot?, new_slot: Slot?) -> Bool {
+  (some(before), some(after)) = (old_slot?.revision(), new_slot?.revision()) else return true
+  if says_the_same(old_slot, new_slot) { after == before } else { after > before }
 }
 
 fn starts_out_true(old_slot: Slot?, new_slot: Slot?) -> Bool {

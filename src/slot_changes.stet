@@ -28,10 +28,14 @@ pub fn State.move_slot(edit self, id: Str, before: Text?) {
   }
 }
 
-pub fn State.set_retired(edit self, id: Str, is_retired: Bool) {
-  slot = @existing_slot(id)
+pub fn State.set_retired(edit self, tx: Tx, id: Str, is_retired: Bool) {
+  slot = @catch_up(id, uk_time.minute_of(tx.now))
   if is_retired and slot.latest.promotion is not none {
     fail calls.invalid("{slot.name} still has wording in it. Take that down first.")
+  }
+
+  if is_retired and not slot.lined_up.is_empty() {
+    fail calls.invalid("{slot.name} has changes lined up. Cancel those first.")
   }
 
   @slots.put(id, Slot { ..slot, is_retired })

@@ -2,6 +2,7 @@
 // synced to a log on disk before the reply is sent.
 part access
 part going_up
+part line_up_changes
 part meanings
 part name_changes
 part rules
@@ -15,6 +16,7 @@ import server/backend { User }
 import server/members
 import server/saved_state { Tx }
 import server/store
+import ../share/forecast { Turn }
 import ../share/night { Night }
 import ../share/spans { Span }
 import ../share/uk_time { Minute }
@@ -28,6 +30,8 @@ pub type UserName = Text
 
 pub type SlotName = Text
   where not it.is_blank() and it.char_count() <= 40, "Name the slot, in up to 40 characters."
+
+const max_waiting = 10
 
 // Lining up, cancelling, and a take-down that finds the slot empty change only its line-up.
 pub type ChangeKind = entry | line_up
@@ -44,6 +48,7 @@ pub data Slot {
   last_change: ChangeKind = :entry,
 }
   where (not is_retired or (latest.promotion is none and lined_up.is_empty()))
+    and lined_up.size <= max_waiting
     and entries.are_in_order_after(lined_up, latest.at)
 
 // Most entries are never stale, and the review needn't look at those.
@@ -141,34 +146,59 @@ pub State is saved_state.Stored {
         slot => slot.name,
         name => not likeness.shows_nothing(name),
       )
-      and slots.all_changes(before.slots, (_, was, now) => new_words_show(was, now))
+      and slots.all_changes(
+        before.slots,
+        (_, was, now) => new_words_show(as_found(was, now, minute), now),
+      )
     kept_showing = tx.keeps_rule("no new name or wording is invisible", all_show)
     proved require kept_showing
 
     nothing_erased = history.all_old_rows(before.history, _ => false)
-      and slots.all_changes(before.slots, (id, was, now) => after.keeps_old_entry(id, was, now))
+      and slots.all_changes(
+        before.slots,
+        (id, was, now) => after.keeps_old_entries(id, was, now, minute),
+      )
     kept_entries = tx.keeps_rule("no entry is ever changed or lost", nothing_erased)
     proved require kept_entries
 
     are_signed = slots.all_changes(
       before.slots,
-      (_, was, now) => is_signed_and_dated(was, now, user_id, minute),
+      (_, was, now) => is_signed_and_dated(as_found(was, now, minute), now, user_id, minute),
     )
     none_made_up = history.all_changes(
       before.history,
-      (key, _, past) => past?.entry == before.slots.get(key.0)?.latest,
+      (key, _, past) => was_up(past, before.slots.get(key.0), minute),
     )
     kept_signed =
       tx.keeps_rule("no entry is backdated, or under a colleague's id", are_signed and none_made_up)
     proved require kept_signed
 
-    are_true = slots.all_changes(before.slots, (_, was, now) => starts_out_true(was, now))
+    are_true = slots.all_changes(
+      before.slots,
+      (_, was, now) => starts_out_true(as_found(was, now, minute), now),
+    )
     kept_true = tx.keeps_rule("nobody records wording that has already expired", are_true)
     proved require kept_true
 
-    same_words = slots.all_changes(before.slots, (_, was, now) => confirms_same_words(was, now))
+    same_words = slots.all_changes(
+      before.slots,
+      (_, was, now) => confirms_same_words(as_found(was, now, minute), now),
+    )
     kept_words = tx.keeps_rule("confirming never changes the words", same_words)
     proved require kept_words
+
+    are_fair = slots.all_changes(
+      before.slots,
+      (_, was, now) => is_lined_up_fairly(as_found(was, now, minute), now, user_id, minute),
+    )
+    kept_fair =
+      tx.keeps_rule("a change is lined up for later, visibly, by its own editor", are_fair)
+    proved require kept_fair
+
+    are_counted =
+      slots.all_changes(before.slots, (_, was, now) => is_counted(as_found(was, now, minute), now))
+    kept_counted = tx.keeps_rule("each change to a slot gives it a new revision", are_counted)
+    proved require kept_counted
 
     are_own = shifts.all_old_rows(
       before.shifts,

@@ -47,7 +47,10 @@ fn may_record(user_id: Str, latest: Entry) -> Bool {
 
 // Returns whether the rules let `user_id` make this edit to the sample, in minute 100.
 fn is_allowed(user_id: Str, role: Int = 0, make_edit: fn(edit State)) -> Bool {
-  before = sample_state()
+  is_allowed_in(sample_state(), user_id, role, make_edit)
+}
+
+fn is_allowed_in(before: State, user_id: Str, role: Int = 0, make_edit: fn(edit State)) -> Bool {
   var after = copy before, tx = saved_state.fake_tx(user_id, Moment.epoch() + 100m, role)
   make_edit(edit after)
   saved_state.run_rules(before, after, edit tx)
@@ -304,4 +307,75 @@ test "a take-down that finds the slot empty makes no entry, but counts as a chan
 
 test "a slot ends up the same however often it's looked at on the way" (first: u8, later: u8) {
   expect busy_hero().as_of(first).as_of(Int(first) + later) == busy_hero().as_of(Int(first) + later)
+}
+
+fn busy_state() -> State {
+  var sample = sample_state()
+  sample.slots.put("hero", busy_hero())
+  sample
+}
+
+fn put_up_changes(edit current: State, until: Minute) -> Slot {
+  current.catch_up("hero", until) catch _ { panic("it's in the sample") }
+}
+
+test "anyone can save changes going up, but only all those that are due, with their entries" {
+  expect is_allowed_in(busy_state(), "", current => { _ = put_up_changes(edit current, 100) })
+  until = each(70, 200)
+  expect not is_allowed_in(busy_state(), "bo", current => {
+    _ = put_up_changes(edit current, until)
+  })
+
+  expect not is_allowed_in(busy_state(), "bo", current => {
+    current.slots.put("hero", busy_hero().as_of(100))
+  })
+}
+
+test "a change that has gone up can't be cancelled, even before that's saved" {
+  hero = busy_hero()
+  expect not is_allowed_in(busy_state(), "bo", current => {
+    current.slots.put("hero", hero.with_line_up(hero.lined_up[3..]))
+  })
+
+  var after = busy_state()
+  tx = saved_state.fake_tx("bo", Moment.epoch() + 90m)
+  expect after.cancel(tx, "hero", each(1, 3, 4), 90) fails _
+}
+
+test "an entry by hand follows the changes that are due, even before they're saved" {
+  tx = saved_state.fake_tx("ann", Moment.epoch() + 100m)
+  expect is_allowed_in(busy_state(), "ann", current => {
+    expect current.confirm(tx, "hero", 4, 300) succeeds
+    expect current.slots.get("hero")?.latest.promotion?.wording == "Catch up"
+    expect current.history.all().values().map(past => past.ended) == [10, 70, 90, 100]
+  })
+
+  var after = busy_state()
+  expect after.confirm(tx, "hero", each(1, 3), 300) fails _
+}
+
+fn may_line_up(user_id: Str, change: Change) -> Bool {
+  is_allowed(user_id, current => {
+    _ = current.slots.update("hero", hero => { hero = hero.with_line_up([change]) })
+  })
+}
+
+test "a change is lined up for later, visibly, by its own editor" {
+  fair = Change { ..change_by_bo(101, "Catch up"), lined_up_at: 100 }
+  expect may_line_up("bo", fair) and not may_line_up("ann", fair)
+  expect not may_line_up("bo", Change { ..fair, starts: 100 })
+  expect not may_line_up("bo", Change { ..fair, lined_up_at: 99 })
+  expect not may_line_up("bo", Change { ..change_by_bo(101, "\u{ad}"), lined_up_at: 100 })
+  expect not may_record("ann", Entry { ..entry_by_ann(2, 100, "Catch up", 900), lined_up_at: 20 })
+}
+
+test "each change to a slot gives it a new revision" {
+  fair = Change { ..change_by_bo(101, "Catch up"), lined_up_at: 100 }
+  expect not is_allowed("bo", current => {
+    _ = current.slots.update("hero", hero => { hero.lined_up.push(fair) })
+  })
+
+  expect not is_allowed("bo", current => {
+    _ = current.slots.update("hero", hero => { hero.line_up_changes -= 1 })
+  })
 }

@@ -1,5 +1,5 @@
-// What an editor does about a slot. Each call says which entry they were looking at, by its number,
-// and is refused if a colleague has recorded another since.
+// What an editor does about a slot. Each call says which revision of it they were looking at, and
+// is refused if the slot has changed since.
 //
 // `State.rules` would all hold if every call were refused, or saved the wrong expiry. So these
 // claims say when each call succeeds, and what it saves.

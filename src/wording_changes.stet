@@ -1,41 +1,45 @@
-// How editors change what a slot says. `seen` is the number of the entry that their screen showed.
+// How editors change what a slot says. `seen` is the revision that their screen showed.
 part of state
 
 pub fn State.replace(edit self, tx: Tx, id: Str, seen: Int, promotion: Promotion) {
-  slot = @slot_as_seen(id, seen)
-  if likeness.shows_nothing(promotion.wording) {
-    fail calls.invalid("Enter the wording.", field: "wording")
-  }
-
+  slot = @slot_as_seen(tx, id, seen)
+  check_shows(promotion.wording)
   check_not_expired(promotion.expires, entry_time(slot, tx))
   @record(tx, id, :replaced, promotion)
 }
 
 pub fn State.confirm(edit self, tx: Tx, id: Str, seen: Int, expires: Minute?) {
-  slot = @slot_as_seen(id, seen)
+  slot = @slot_as_seen(tx, id, seen)
   promotion = slot.latest.promotion else fail calls.invalid("There's no wording to confirm.")
   check_not_expired(expires, entry_time(slot, tx))
   @record(tx, id, :confirmed, Promotion { ..promotion, expires })
 }
 
 pub fn State.take_down(edit self, tx: Tx, id: Str, seen: Int) {
-  slot = @slot_as_seen(id, seen)
+  slot = @slot_as_seen(tx, id, seen)
   if slot.latest.promotion is none { fail calls.invalid("That slot is already empty.") }
   @record(tx, id, :taken_down, none)
 }
 
 // This compares numbers and not words, so it notices wording that was replaced and then put back.
-fn State.slot_as_seen(self, id: Str, seen: Int) -> Slot {
-  slot = @existing_slot(id)
+fn State.slot_as_seen(edit self, tx: Tx, id: Str, seen: Int) -> Slot {
+  slot = @catch_up(id, uk_time.minute_of(tx.now))
   if slot.is_retired {
     fail calls.invalid("{slot.name} has been retired, so nothing was saved.")
   }
 
-  if slot.latest.number == seen { return slot }
+  if slot.revision() == seen { return slot }
 
   colleague = @names.get(slot.latest.editor_id) else "Someone"
-  news = "{colleague} {what_was_done(slot.latest.action)} since you looked, so nothing was saved."
+  news = "{last_news(slot, colleague)} since you looked, so nothing was saved."
   fail calls.invalid(news).with_code("overtaken")
+}
+
+fn last_news(slot: Slot, editor: Str) -> Text {
+  if slot.last_change is :line_up { return "What's lined up has changed" }
+  if slot.latest.lined_up_at is none { return "{editor} {what_was_done(slot.latest.action)}" }
+  if slot.latest.promotion is none { return "The wording has come down as {editor} lined up" }
+  "A change that {editor} lined up has gone up"
 }
 
 table what_was_done(action: Action) -> Str {
@@ -43,6 +47,10 @@ table what_was_done(action: Action) -> Str {
   :replaced   => "has replaced the wording"
   :confirmed  => "has confirmed the wording"
   :taken_down => "has taken the wording down"
+}
+
+fn check_shows(wording: Str) {
+  if likeness.shows_nothing(wording) { fail calls.invalid("Enter the wording.", field: "wording") }
 }
 
 fn check_not_expired(expires: Minute?, now: Minute) {
@@ -68,5 +76,5 @@ fn State.record(edit self, tx: Tx, id: Str, action: Action, promotion: Promotion
   (number, at) = (slot.latest.number, entry_time(slot, tx))
   @history.insert((id, number), PastEntry { entry: slot.latest, ended: at })
   latest = Entry { number: number + 1, action, promotion, at, editor_id: tx.user_id }
-  @slots.put(id, Slot { ..slot, latest })
+  @slots.put(id, Slot { ..slot, latest, last_change: :entry })
 }

@@ -1,0 +1,163 @@
+// The numbered cases are those of the ticket that added lined-up changes.
+import calls { ExportCall }
+import tasks
+import server/scenarios { anonymous, wait }
+import ./board { Desk, WatchedSlot, staffed_desk }
+import ./main { play }
+import ./rota { march_at }
+import ./slots
+import ./wording
+
+with scenarios
+
+const live_words = "Live: England v India"
+const highlights = "Highlights: England v India"
+
+// Times up to 13:00 are on Tuesday, and later ones on Monday.
+fn at(time: Str) -> Minute {
+  march_at(if time <= "13:00" { 2 } else { 1 }, time)
+}
+
+// It's 22:40 on Monday, and Sport is true until 02:30. Any other slot is added before that.
+fn at_2240(desk: Desk) -> Desk {
+  _ = desk.promote("Sport", live_words, at("02:30"))
+  desk.wait_until("22:40")
+  desk
+}
+
+fn Desk.wait_until(self, time: Str) { wait(1m * (at(time) - @bo.send(Server.board.tonight()).now)) }
+
+fn Desk.slot(self, name: Str = "Sport") -> WatchedSlot {
+  @bo.send(Server.board.tonight()).slots.first_where(slot => slot.name == name)
+    else panic("it's on the board")
+}
+
+fn Desk.waiting(self) -> List<Text> { @slot().waiting.map(change => uk_time.clock(change.starts)) }
+
+fn WatchedSlot.says(self, wording: Str, from: Str, to: Str?) -> ExportCall<()> {
+  Server.line_ups.add_wording(@id, @revision, at(from), to.map(time => at(time)), wording)
+}
+
+fn WatchedSlot.comes_down(self, time: Str) -> ExportCall<()> {
+  Server.line_ups.add_take_down(@id, @revision, at(time))
+}
+
+fn WatchedSlot.cancels(self, time: Str) -> ExportCall<()> {
+  Server.line_ups.cancel(@id, @revision, at(time))
+}
+
+fn with_highlights() -> Desk {
+  desk = at_2240(staffed_desk())
+  desk.ann.send(desk.slot().says(highlights, "02:30", "12:00"))
+  desk
+}
+
+const line_up_changed = "What's lined up has changed since you looked, so nothing was saved."
+const went_up = "A change that ann lined up has gone up since you looked, so nothing was saved."
+
+test "case 5: a change that's refused says why, and saves nothing" {
+  play(() => {
+    desk = with_highlights()
+    sport = desk.slot()
+    too_early = "The start has to be after the present minute. Check the date."
+    clash = "Sport already has a change for 02:30 tomorrow."
+    for (call, reason) in [
+      (sport.says("Soon", "22:40", "04:00"), too_early),
+      (sport.comes_down("22:40"), too_early),
+      (sport.says("Soon", "02:30", "04:00"), clash),
+      (sport.comes_down("02:30"), clash),
+      (
+        sport.says("Soon", "04:00", "04:00"),
+        "The expiry has to be after the start. Check the date.",
+      ),
+      (sport.says("\u{ad}", "04:00", "05:00"), "Enter the wording."),
+      (sport.cancels("02:31"), "That change is no longer waiting, so it can't be cancelled."),
+    ] {
+      expect desk.bo.send(call) fails e and e.message == reason
+      expect anonymous().send(call) fails e and e.kind is :signed_out
+    }
+
+    expect desk.slot() == sport
+  })
+}
+
+test "case 5: ten changes can wait, and one that has gone up makes room" {
+  play(() => {
+    desk = with_highlights()
+    for minute in 41..=49 { desk.ann.send(desk.slot().comes_down("22:{minute}")) }
+    expect desk.ann.send(desk.slot().comes_down("22:50")) fails e
+      and e.message == "Sport already has ten changes waiting, which is all it can have."
+
+    desk.wait_until("22:41")
+    expect desk.slot().latest.promotion is none
+    desk.ann.send(desk.slot().comes_down("22:50"))
+    desk.wait_until("22:50")
+    expect desk.waiting() == ["02:30"] and desk.slot().latest.number == 2
+    desk.wait_until("02:30")
+    expect desk.slot().latest.promotion?.wording == highlights and desk.slot().latest.number == 3
+  })
+}
+
+test "nothing is saved by an editor who missed a change being lined up, cancelled or going up" {
+  play(() => {
+    desk = with_highlights()
+    desk.ann.send(desk.slot().says("Rain", "01:00", none))
+    (seen, missed) = (desk.slot(), each("lined up", "cancelled", "put back", "went up"))
+    if missed == "lined up" { desk.ann.send(seen.comes_down("05:00")) }
+    if missed is "cancelled" | "put back" { desk.ann.send(seen.cancels("01:00")) }
+    if missed == "put back" { desk.ann.send(desk.slot().says("Rain", "01:00", none)) }
+    if missed == "went up" { desk.wait_until("01:00") }
+
+    sport = desk.slot()
+    for late in [
+      Server.wording.confirm(seen.id, seen.revision, none),
+      Server.wording.replace(seen.id, seen.revision, none, "Watch now"),
+      Server.wording.take_down(seen.id, seen.revision),
+      seen.says("Later", "04:00", none),
+      seen.comes_down("04:00"),
+      seen.cancels("02:30"),
+    ] {
+      expect desk.bo.send(late) fails e
+        and e.message == (if missed == "went up" { went_up } else { line_up_changed })
+    }
+
+    expect desk.slot() == sport
+  })
+}
+
+test "of four changes to a slot that race, exactly one is saved" {
+  play(() => {
+    desk = with_highlights()
+    sport = desk.slot()
+    simulate(only: [], () => {
+      racing = [
+        desk.ann.new_call(sport.says("Rain", "01:00", none)),
+        desk.bo.new_call(sport.comes_down("03:00")),
+        desk.cy.new_call(sport.cancels("02:30")),
+        desk.bo.new_call(Server.wording.confirm(sport.id, sport.revision, none)),
+      ]
+      were_saved = tasks.map_index(4, i => racing[i].send().status() == 200)
+      expect were_saved.count(it => it) == 1 and desk.slot().revision == sport.revision + 1
+      outcomes = ["01:00 02:30", "02:30 03:00", "", "02:30"]
+      expect desk.waiting().join(" ") == outcomes[were_saved.find(true) else 0]
+    })
+  })
+}
+
+test "a slot can't be retired while a change is waiting, and a retired one takes none" {
+  play(() => {
+    desk = at_2240(staffed_desk())
+    desk.ann.send(desk.slot().comes_down("23:00"))
+    desk.ann.send(desk.slot().comes_down("23:10"))
+    desk.wait_until("23:09")
+    sport = desk.slot()
+    expect not desk.cy.send(Server.slots.list())[0].has_wording
+    expect desk.cy.send(Server.slots.set_retired(sport.id, true)) fails e
+      and e.message == "Sport has changes lined up. Cancel those first."
+
+    desk.wait_until("23:10")
+    lining_up = desk.slot().says("Back", "04:00", none)
+    desk.cy.send(Server.slots.set_retired(sport.id, true))
+    expect desk.ann.send(lining_up) fails e and e.message.contains("has been retired")
+  })
+}
