@@ -1,9 +1,11 @@
 // The numbered cases are those of the ticket that added lined-up changes.
 import calls { ExportCall }
 import tasks
-import server/scenarios { anonymous, wait }
+import server/scenarios { anonymous, kill, move_clock, start, wait }
 import ./board { Desk, WatchedSlot, staffed_desk }
+import ./history
 import ./main { play }
+import ./review { Tally }
 import ./rota { march_at }
 import ./slots
 import ./wording
@@ -159,5 +161,65 @@ test "a slot can't be retired while a change is waiting, and a retired one takes
     lining_up = desk.slot().says("Back", "04:00", none)
     desk.cy.send(Server.slots.set_retired(sport.id, true))
     expect desk.ann.send(lining_up) fails e and e.message.contains("has been retired")
+  })
+}
+
+// ## The history and the review
+
+fn Desk.tally(self, name: Str = "Sport") -> Tally {
+  @cy.send(Server.review.stale_hours(1, none)).slots.first_where(slot => slot.name == name)?.tally
+    else panic("it's in the review")
+}
+
+// Each entry's time and wording, and how long it was stale, newest first.
+fn Desk.told(self, name: Str = "Sport") -> List<(Text, Text, Int)> {
+  @bo.send(Server.history.of_slot(@slot(name).id, none)).lines.map(
+    line => (
+      uk_time.clock(line.entry.at),
+      line.entry.promotion?.wording else "",
+      line.stale?.minutes() else 0,
+    )
+  )
+}
+
+fn Desk.line_up_case_2(self) {
+  @ann.send(@slot().comes_down("05:15"))
+  @ann.send(@slot().says("Highlights at 4.30", "03:00", "04:30"))
+}
+
+test "case 2: the review and the history are the same if the server is off all night" {
+  play(() => {
+    desk = at_2240(staffed_desk())
+    desk.line_up_case_2()
+    desk.wait_until("23:00")
+    is_off = each(false, true)
+    if is_off { kill() }
+    wait(7h)
+    if is_off { start([]) }
+
+    expect desk.tally()
+      == Tally { stale: 75, unwatched: 75, spells: 2, longest: 45, by_day: [0, 0, 0, 0, 0, 0, 75] }
+    expect desk.told() == [
+      ("05:15", "", 0),
+      ("03:00", "Highlights at 4.30", 45),
+      ("09:00", live_words, 30),
+      ("09:00", "", 0),
+    ]
+  })
+}
+
+test "a long history's pages have each entry once, as changes go up" {
+  play(() => {
+    desk = at_2240(staffed_desk())
+    id = desk.slot().id
+    for seen in 1..31 { desk.bo.send(Server.wording.confirm(id, seen, none)) }
+    for minute in 41..=43 { desk.ann.send(desk.slot().says("Soon", "22:{minute}", none)) }
+    move_clock(3m)
+
+    numbers_below = [none, some(34), some(4)].map(
+      before => desk.bo.send(Server.history.of_slot(id, before)).lines.map(it => it.entry.number)
+    )
+    expect numbers_below
+      == [List.filled_by(31, i => 34 - i), List.filled_by(30, i => 33 - i), [3, 2, 1, 0]]
   })
 }

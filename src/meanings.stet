@@ -96,8 +96,18 @@ spec fn State.leads_on(self, id: Text, number: Int, past: PastEntry) -> Bool {
 
 pub proof fn new_state_is_unbroken() { claim State {}.is_unbroken() }
 
+// By this minute, the saved entry or the last change to have started is untrue.
+pub spec fn Slot.is_stale(self, minute: Int) -> Bool {
+  (@latest.is_stale(minute) and every change in @lined_up { minute < change.starts })
+    or any change in @lined_up {
+      change.promotion?.expires is some(expiry)
+        and expiry <= minute
+        and every other in @lined_up { not (change.starts < other.starts <= minute) }
+    }
+}
+
 spec fn State.was_stale(self, id: Text, minute: Int) -> Bool {
-  (@slots.row(id) is some(slot) and slot.latest.is_stale(minute)) or any number: Int {
+  (@slots.row(id) is some(slot) and slot.is_stale(minute)) or any number: Int {
     @history.row((id, number)) is some(past) and minute < past.ended and past.entry.is_stale(minute)
   }
 }

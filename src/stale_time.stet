@@ -159,17 +159,17 @@ proof fn counts_one<T: Exact>(items: [T], passes: fn(T) -> Bool) {
   if items.size > 0 { counts_one(items[..items.size - 1], passes) }
 }
 
-// Each slot's latest entry, as if it ended now.
+// Each slot's entries that aren't in the saved history, with the last as if it ended now.
 fn State.latest_entries(self, now: Minute) -> List<(Text, PastEntry)> {
   claim every (id, slot) in @slots.entries() {
     every minute: Minute {
-      times_stale(result, id, minute) == Int(minute < now and slot.latest.is_stale(minute))
+      times_stale(result, id, minute) == Int(minute < now and slot.is_stale(minute))
     }
   }
 
   @slots.all()
     .to_list()
-    .map(((id, slot)) => (copy id, PastEntry { entry: slot.latest, ended: now }))
+    .flat_map(((id, slot)) => slot.recent_entries(now).map(past => (copy id, copy past)))
 }
 
 spec fn times_stale(found: [(Text, PastEntry)], id: Text, minute: Int) -> Int {
