@@ -11,7 +11,7 @@ const london: zone.Zone = tzdata.load("Europe/London") else panic("tzdata has Lo
 
 pub fn minute_of(moment: Moment) -> Minute { moment.seconds().floor_div(60) }
 
-fn moment_of(minute: Minute) -> Moment { Moment.epoch() + 1m * minute }
+pub fn moment_of(minute: Minute) -> Moment { Moment.epoch() + 1m * minute }
 
 pub fn date_of(minute: Minute) -> Date { london.to_local(moment_of(minute)).date }
 pub fn time_of(minute: Minute) -> TimeOfDay { london.to_local(moment_of(minute)).time }

@@ -56,3 +56,12 @@ fn State.catch_up(edit self, id: Str, now: Minute) -> Slot {
   @slots.put(id, slot)
   slot
 }
+
+// Nothing waits for this. It keeps a change up if the server's clock is then set back.
+pub fn save_changes_as_they_go_up() {
+  jobs.when_due(database, saved => saved.slots.times(it => it.next_change), save_due_changes)
+}
+
+fn save_due_changes(edit saved: State, edit tx: Tx, id: Str) {
+  _ = saved.catch_up(id, uk_time.minute_of(tx.now)) catch _ { panic("a slot that's due is there") }
+}

@@ -1,7 +1,7 @@
 // The numbered cases are those of the ticket that added lined-up changes.
 import calls { ExportCall }
 import tasks
-import server/scenarios { anonymous, kill, move_clock, start, wait }
+import server/scenarios { anonymous, kill, move_clock, set_disk_fault, start, wait }
 import ./board { Desk, WatchedSlot, staffed_desk }
 import ./history
 import ./main { play }
@@ -221,5 +221,45 @@ test "a long history's pages have each entry once, as changes go up" {
     )
     expect numbers_below
       == [List.filled_by(31, i => 34 - i), List.filled_by(30, i => 33 - i), [3, 2, 1, 0]]
+  })
+}
+
+// ## The server's troubles
+
+test "a change that has gone up stays up if the server's clock is set back" {
+  play(() => {
+    desk = with_highlights()
+    seen = desk.slot()
+    desk.wait_until("02:31")
+    move_clock(-1h)
+    expect desk.slot().latest.promotion?.wording == highlights and desk.waiting().is_empty()
+    expect desk.bo.send(Server.wording.confirm(seen.id, seen.revision, none)) fails e
+      and e.message == went_up
+    expect desk.bo.send(desk.slot().comes_down("02:30")) fails e and e.message.contains("The start")
+  })
+}
+
+test "a change holds from its minute, even if nothing can be saved" {
+  play(() => {
+    desk = at_2240(staffed_desk())
+    desk.line_up_case_2()
+    set_disk_fault(:full)
+    desk.wait_until("05:00")
+    expect desk.slot().latest.promotion?.wording == "Highlights at 4.30"
+    expect desk.waiting() == ["05:15"] and desk.tally().stale == 60
+    expect desk.told()[..2] == [("03:00", "Highlights at 4.30", 30), ("09:00", live_words, 30)]
+    set_disk_fault(:ok)
+  })
+}
+
+test "a change is lined up once and goes up once, even if the server crashes or its disk fails" {
+  play(() => {
+    desk = at_2240(staffed_desk())
+    lining_up = desk.slot().says(highlights, "22:42", none)
+    same_call = desk.ann.with_header("idempotency-key", "highlights")
+    _ = simulate(() => same_call.post_call(lining_up))
+    same_call.send(lining_up)
+    wait(3m)
+    expect desk.told() == [("22:42", highlights, 0), ("09:00", live_words, 0), ("09:00", "", 0)]
   })
 }

@@ -13,6 +13,7 @@ part wording_changes
 
 import calls
 import server/backend { User }
+import server/jobs
 import server/members
 import server/saved_state { Tx }
 import server/store
@@ -51,6 +52,14 @@ pub data Slot {
     and lined_up.size <= max_waiting
     and entries.are_in_order_after(lined_up, latest.at)
 
+pub data SlotIndexes { next_change: store.Due }
+
+pub SlotIndexes is store.Indexes<Text, Slot> {
+  fn add_keys(edit self, _id: Text, slot: Slot) {
+    if slot.lined_up.first() is some(change) { @next_change.add(uk_time.moment_of(change.starts)) }
+  }
+}
+
 // Most entries are never stale, and the review needn't look at those.
 pub data HistoryIndexes { stale_until: store.Index<Int> }
 
@@ -79,7 +88,7 @@ pub ShiftIndexes is store.Indexes<Text, Shift> {
 pub type State {
   // By user id. Show these to others, and not email addresses.
   pub names: store.Table<Text, UserName> = store.Table(),
-  slots: store.Table<Text, Slot> = store.Table(),  // by id
+  slots: store.Table<Text, Slot, store.InMemory, SlotIndexes> = store.Table(),  // by id
   // By slot and number.
   history: store.Table<(Text, Int), PastEntry, store.InMemory, HistoryIndexes> = store.Table(),
   shifts: store.Table<Text, Shift, store.InMemory, ShiftIndexes> = store.Table(),  // by id
