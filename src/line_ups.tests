@@ -164,6 +164,25 @@ test "a slot can't be retired while a change is waiting, and a retired one takes
   })
 }
 
+test "waiting changes stay unless they're cancelled too, and a refusal saves neither" {
+  play(() => {
+    desk = with_highlights()
+    (sport, cancels) = (desk.slot(), each(false, true))
+    expect desk.bo.send(Server.wording.replace(sport.id, 2, at("22:40"), "Rain", cancels)) fails e
+      and e.message.contains("already passed")
+    expect desk.slot() == sport
+
+    desk.bo.send(
+      each(
+        Server.wording.replace(sport.id, 2, at("01:00"), "Rain", cancels),
+        Server.wording.take_down(sport.id, 2, cancels),
+      )
+    )
+    expect desk.slot().latest.editor == "bo"
+      and desk.waiting().size == (if cancels { 0 } else { 1 })
+  })
+}
+
 // ## The history and the review
 
 fn Desk.tally(self, name: Str = "Sport") -> Tally {

@@ -17,6 +17,7 @@ export mutation replace(
   seen: Int,
   expires: Minute?,
   wording: Wording,
+  cancels_waiting: Bool = false,
 ) {
   claim succeeds
     == ((old db).is_as_seen(id, seen)
@@ -25,7 +26,7 @@ export mutation replace(
   claim if succeeds { db.has_recorded(old db, tx, id, :replaced) }
   claim if succeeds { db.promotion_in(id) == Promotion { wording, expires } }
 
-  db.replace(tx, id, seen, Promotion { wording, expires })
+  db.replace(tx, id, seen, Promotion { wording, expires }, cancels_waiting)
 }
 
 export mutation confirm(
@@ -49,11 +50,18 @@ export mutation confirm(
   db.confirm(tx, id, seen, expires)
 }
 
-export mutation take_down(_: User, edit db: State, edit tx: Tx, id: Text, seen: Int) {
+export mutation take_down(
+  _: User,
+  edit db: State,
+  edit tx: Tx,
+  id: Text,
+  seen: Int,
+  cancels_waiting: Bool = false,
+) {
   claim succeeds == ((old db).is_as_seen(id, seen) and (old db).promotion_in(id) is not none)
   claim if succeeds {
     db.has_recorded(old db, tx, id, :taken_down) and db.promotion_in(id) is none
   }
 
-  db.take_down(tx, id, seen)
+  db.take_down(tx, id, seen, cancels_waiting)
 }

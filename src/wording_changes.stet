@@ -1,11 +1,11 @@
 // How editors change what a slot says. `seen` is the revision that their screen showed.
 part of state
 
-pub fn State.replace(edit self, tx: Tx, id: Str, seen: Int, promotion: Promotion) {
+pub fn State.replace(edit self, tx: Tx, id: Str, seen: Int, promotion: Promotion, cancels_waiting: Bool) {
   slot = @slot_as_seen(tx, id, seen)
   check_shows(promotion.wording)
   check_not_expired(promotion.expires, entry_time(slot, tx))
-  @record(tx, id, :replaced, promotion)
+  @record(tx, id, :replaced, promotion, cancels_waiting)
 }
 
 pub fn State.confirm(edit self, tx: Tx, id: Str, seen: Int, expires: Minute?) {
@@ -15,10 +15,10 @@ pub fn State.confirm(edit self, tx: Tx, id: Str, seen: Int, expires: Minute?) {
   @record(tx, id, :confirmed, Promotion { ..promotion, expires })
 }
 
-pub fn State.take_down(edit self, tx: Tx, id: Str, seen: Int) {
+pub fn State.take_down(edit self, tx: Tx, id: Str, seen: Int, cancels_waiting: Bool = false) {
   slot = @slot_as_seen(tx, id, seen)
   if slot.latest.promotion is none { fail calls.invalid("That slot is already empty.") }
-  @record(tx, id, :taken_down, none)
+  @record(tx, id, :taken_down, none, cancels_waiting)
 }
 
 // This compares numbers and not words, so it notices wording that was replaced and then put back.
@@ -62,7 +62,7 @@ fn check_not_expired(expires: Minute?, now: Minute) {
 // If the server's clock is set back, a slot's entries still stay in order.
 fn entry_time(slot: Slot, tx: Tx) -> Minute { max(uk_time.minute_of(tx.now), slot.latest.at) }
 
-fn State.record(edit self, tx: Tx, id: Str, action: Action, promotion: Promotion?) {
+fn State.record(edit self, tx: Tx, id: Str, action: Action, promotion: Promotion?, cancels_waiting: Bool = false) {
   // Whatever is recorded, each minute that has gone by is as stale as it was, in every slot.
   claim every slot_id: Text {
     every minute: Minute {
@@ -76,5 +76,6 @@ fn State.record(edit self, tx: Tx, id: Str, action: Action, promotion: Promotion
   (number, at) = (slot.latest.number, entry_time(slot, tx))
   @history.insert((id, number), PastEntry { entry: slot.latest, ended: at })
   latest = Entry { number: number + 1, action, promotion, at, editor_id: tx.user_id }
-  @slots.put(id, Slot { ..slot, latest, last_change: :entry })
+  lined_up: List<Change> = if cancels_waiting { [] } else { slot.lined_up }
+  @slots.put(id, Slot { ..slot, latest, lined_up, last_change: :entry })
 }
