@@ -2,8 +2,10 @@
 // spans. It looks at the homepage as each hour goes by, and notes which slots are stale and
 // whether anyone is in.
 import server/scenarios { kill, start, wait }
+import ../share/forecast
 import ../share/uk_time { Minute }
 import ./board { Desk, staffed_desk }
+import ./line_ups
 import ./main { play }
 import ./review { Tally }
 import ./rota { DaysOff, Plan, march, march_at, moves, plan_for }
@@ -17,9 +19,11 @@ type Place = hero | sport
 type Editor = ann | bo
 
 type Deed =
-  | replace(Place, lasts: Hours?)
+  | replace(Place, lasts: Hours?, cancels: Bool)
   | confirm(Place, lasts: Hours?)
-  | take_down(Place)
+  | take_down(Place, cancels: Bool)
+  | line_up(Place, Plans)
+  | cancel(Place, which: Hours)
   | set_retired(Place, Bool)
   | work(Editor, starts_in: Hours, length: Hours)
   | work_late(Editor, began_ago: Hours, length: Hours)
@@ -27,17 +31,23 @@ type Deed =
   | go_home(Editor)
   | restart
 
+data Planned { starts_in: Hours, has_wording: Bool, lasts: Hours? }
+type Plans = List<Planned> where it.size <= 12
+
 data Step { deed: Deed, pause: Hours }
 type Steps = List<Step> where it.size <= 20
 
 // `number` is that of the entry which was up, and tells one spell from the next.
 data StaleHour { place: Place, hour: Hour, number: Int, was_staffed: Bool }
 data ModelShift { editor: Editor, hours: List<Hour> }
+data ModelChange { starts: Hour, has_wording: Bool, expires: Hour? }
 
 data ModelSlot {
   id: Text,
   expires: Hour?,
   number: Int = 1,
+  revision: Int = 1,
+  waiting: List<ModelChange> = [],
   has_wording: Bool = true,
   is_retired: Bool = false,
 }
@@ -86,38 +96,43 @@ fn shift(editor: Editor, from: Hour, length: Hours) -> ModelShift {
 fn Model.act(edit self, desk: Desk, deed: Deed) {
   (now, editors) = (@now, [copy desk.ann, copy desk.bo])
   match deed {
-    :replace(place, lasts) | :confirm(place, lasts) => {
+    :replace(place, lasts, _) | :confirm(place, lasts) => {
       edit slot = @slots[Int(place)]
-      expires = lasts.map(hours => now + hours)
-      call = if deed is :replace(_, _) {
-        Server.wording.replace(slot.id, slot.number, expires.map(minute_at), "Coming up")
+      (expires, cancels) = (lasts.map(hours => now + hours), deed is :replace(_, _, true))
+      call = if deed is :replace(_, _, _) {
+        Server.wording.replace(slot.id, slot.revision, expires.map(minute_at), "Coming up", cancels)
       } else {
-        Server.wording.confirm(slot.id, slot.number, expires.map(minute_at))
+        Server.wording.confirm(slot.id, slot.revision, expires.map(minute_at))
       }
 
       is_allowed =
-        not slot.is_retired and lasts != 0 and (slot.has_wording or deed is :replace(_, _))
+        not slot.is_retired and lasts != 0 and (slot.has_wording or deed is :replace(_, _, _))
       expect desk.bo.post_call(call).status() == status_if(is_allowed)
       if is_allowed {
-        slot = ModelSlot { id: copy slot.id, expires, number: slot.number + 1 }
+        slot.change(ModelChange { starts: now, has_wording: true, expires })
+        if cancels { slot.waiting.clear() }
       }
     }
-    :take_down(place) => {
+    :take_down(place, cancels) => {
       edit slot = @slots[Int(place)]
-      expect desk.ann.post_call(Server.wording.take_down(slot.id, slot.number)).status()
+      expect desk.ann.post_call(Server.wording.take_down(slot.id, slot.revision, cancels)).status()
         == status_if(slot.has_wording)
       if slot.has_wording {
-        slot = ModelSlot {
-          id: copy slot.id,
-          expires: none,
-          number: slot.number + 1,
-          has_wording: false,
-        }
+        slot.change(ModelChange { starts: now, has_wording: false, expires: none })
+        if cancels { slot.waiting.clear() }
       }
+    }
+    :line_up(place, planned) => for plan in planned { @slots[Int(place)].line_up(desk, now, plan) }
+    :cancel(place, which) => {
+      edit slot = @slots[Int(place)]
+      if slot.waiting.is_empty() { return }
+      cancelled = slot.waiting.remove(which % slot.waiting.size)
+      desk.bo.send(Server.line_ups.cancel(slot.id, slot.revision, minute_at(cancelled.starts)))
+      slot.revision += 1
     }
     :set_retired(place, is_retired) => {
       edit slot = @slots[Int(place)]
-      is_allowed = not (is_retired and slot.has_wording)
+      is_allowed = not is_retired or (not slot.has_wording and slot.waiting.is_empty())
       expect desk.cy.post_call(Server.slots.set_retired(slot.id, is_retired)).status()
         == status_if(is_allowed)
       if is_allowed { slot.is_retired = is_retired }
@@ -174,6 +189,42 @@ fn Model.act(edit self, desk: Desk, deed: Deed) {
   }
 }
 
+fn ModelSlot.line_up(edit self, desk: Desk, now: Hour, plan: Planned) {
+  starts = now + plan.starts_in
+  expires = if plan.has_wording { plan.lasts.map(hours => starts + hours) } else { none }
+  call = if plan.has_wording {
+    Server.line_ups.add_wording(@id, @revision, minute_at(starts), expires.map(minute_at), "Next")
+  } else {
+    Server.line_ups.add_take_down(@id, @revision, minute_at(starts))
+  }
+
+  is_allowed = not @is_retired
+    and starts > now
+    and expires != starts
+    and @waiting.size < 10
+    and @waiting.all(it => it.starts != starts)
+  expect desk.ann.post_call(call).status() == status_if(is_allowed)
+  if is_allowed {
+    @waiting.push(ModelChange { starts, has_wording: plan.has_wording, expires })
+    @revision += 1
+  }
+}
+
+fn ModelSlot.change(edit self, to: ModelChange) {
+  if @has_wording or to.has_wording { @number += 1 }
+  @has_wording = to.has_wording
+  @expires = to.expires
+  @revision += 1
+}
+
+fn ModelSlot.reach(edit self, hour: Hour) {
+  place = @waiting.find_where(it => it.starts == hour) else return
+  due = @waiting.remove(place)
+  @change(due)
+}
+
+fn ModelSlot.is_stale(self, hour: Hour) -> Bool { @expires is some(expiry) and expiry <= hour }
+
 fn Model.clashes(self, added: ModelShift) -> Bool {
   @shifts.any(it => it.editor == added.editor and it.hours.any(hour => added.hours.has(hour)))
 }
@@ -185,7 +236,7 @@ fn status_if(is_allowed: Bool) -> Int {
 fn Model.watch_an_hour(edit self) {
   for place in Place.all {
     slot = @slots[Int(place)]
-    if slot.expires is some(expiry) and expiry <= @now {
+    if slot.is_stale(@now) {
       @stale.push(StaleHour {
         place,
         hour: @now,
@@ -196,6 +247,7 @@ fn Model.watch_an_hour(edit self) {
   }
 
   @now += 1
+  for edit slot in @slots { slot.reach(@now) }
 }
 
 fn Model.is_staffed(self, hour: Hour) -> Bool { @shifts.any(it => it.hours.has(hour)) }
@@ -210,14 +262,35 @@ fn Model.check_board(self, desk: Desk) {
   in_use = @slots.filter(slot => not slot.is_retired)
   expect shown.slots.map(slot => copy slot.id) == in_use.map(slot => copy slot.id)
   for i, slot in in_use {
-    expected: (Bool, Int?) = match (slot.expires, back) {
-      (none, _) => (false, some(0))
-      (some(_), none) => (true, none)
-      (some(expiry), some(hour)) => (expiry < hour, some(60 * max(0, hour - expiry)))
-    }
-
-    expect (shown.slots[i].is_flagged, shown.slots[i].stale_minutes) == expected
+    (watched, stale) = (shown.slots[i], @stale_hours(slot, back else (@now + horizon)))
+    is_endless = back is none and stale.has(@now + horizon - 1)
+    expect watched.is_flagged == not stale.is_empty()
+    expect watched.stale_minutes == (if is_endless { none } else { some(60 * stale.size) })
+    expect forecast.expiry(watched.spells)
+      == @stale_hours(slot, @now + horizon).first().map(minute_at)
+    expect watched.waiting.map(it => it.starts)
+      == slot.waiting.map(it => minute_at(it.starts)).sorted()
+    expect (watched.latest.number, watched.latest.promotion is not none)
+      == (slot.number, slot.has_wording)
   }
+}
+
+// Every change and expiry that a deed can give comes within this many hours.
+const horizon = 50
+
+// The hours that the slot has been stale for without a break, and then those before `until` in
+// which it will be, if it's left alone.
+fn Model.stale_hours(self, slot: ModelSlot, until: Hour) -> List<Hour> {
+  var hours = @stale
+    .filter(it => @slots[Int(it.place)].id == slot.id and it.number == slot.number)
+    .map(it => it.hour)
+  var left_alone = copy slot
+  for hour in @now..until {
+    if left_alone.is_stale(hour) { hours.push(hour) }
+    left_alone.reach(hour + 1)
+  }
+
+  hours
 }
 
 fn Model.check_review(self, desk: Desk, last_day: Int) {
