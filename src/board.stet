@@ -22,7 +22,12 @@ pub fn ShownEntry.new(db: State, entry: Entry) -> ShownEntry {
   ShownEntry { number, action, promotion, at, editor: account.name_of(db, editor_id), lined_up_at }
 }
 
-pub data ShownChange { key starts: Minute, promotion: Promotion?, editor: Text, lined_up_at: Minute }
+pub data ShownChange {
+  key starts: Minute,
+  promotion: Promotion?,
+  editor: Text,
+  lined_up_at: Minute,
+}
 
 fn ShownChange.new(db: State, change: Change) -> ShownChange {
   Change { starts, promotion, editor_id, lined_up_at } = change

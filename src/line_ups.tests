@@ -1,12 +1,13 @@
 // The numbered cases are those of the ticket that added lined-up changes.
 import calls { ExportCall }
 import tasks
+import test_tabs { BrowserTab, css }
 import server/scenarios { anonymous, kill, move_clock, set_disk_fault, start, wait }
 import ./board { Desk, WatchedSlot, staffed_desk }
 import ./history
 import ./main { play }
 import ./review { Tally }
-import ./rota { march_at }
+import ./rota { duties, gives_up, march_at }
 import ./slots
 import ./wording
 
@@ -280,5 +281,108 @@ test "a change is lined up once and goes up once, even if the server crashes or 
     same_call.send(lining_up)
     wait(3m)
     expect desk.told() == [("22:42", highlights, 0), ("09:00", live_words, 0), ("09:00", "", 0)]
+  })
+}
+
+// ## The board
+
+fn outlook(tab: BrowserTab) -> List<Text> { tab.texts(css(".outlook > *")) }
+
+// This skips the hours in which an open board would ask the time, and then lets it catch up.
+fn Desk.watch_until(self, time: Str) {
+  move_clock(1m * (at(time) - @bo.send(Server.board.tonight()).now))
+  wait(3s)
+}
+
+test "case 2: the row adds up every spell, as the night goes by" with test_tabs {
+  play(() => {
+    desk = at_2240(staffed_desk())
+    desk.line_up_case_2()
+    tab = desk.bo.open_tab("/")
+    expect tab.texts(css(".waiting .starts")) == ["03:00 tomorrow", "05:15 tomorrow"]
+    expect tab.texts(css(".waiting .what > *")) == [
+      "Highlights at 4.30",
+      "Lined up by ann at 22:40 today. True until 04:30 tomorrow.",
+      "Take-down",
+      "Lined up by ann at 22:40 today.",
+    ]
+    expect outlook(tab) == ["Stale for 1h 15m", "From 02:30 tomorrow"]
+
+    desk.watch_until("02:45")
+    expect outlook(tab) == ["Stale for 1h 15m", "From 02:30 today", "Stale now, 15m so far"]
+    desk.watch_until("03:00")
+    expect outlook(tab) == ["Stale for 45m", "From 04:30 today"]
+    desk.watch_until("05:15")
+    expect tab.texts(css("h2")) == ["Safe to leave 1"] and outlook(tab).is_empty()
+    expect tab.is_visible("Nothing in this slot") and tab.count(css(".waiting")) == 0
+    expect tab.is_visible("Lined up by ann at 22:40 yesterday, came down at 05:15 today")
+  })
+}
+
+test "the track draws each true and stale stretch, and marks each change" with test_tabs {
+  play(() => {
+    desk = at_2240(staffed_desk())
+    desk.line_up_case_2()
+    desk.ann.send(desk.slot().says("Breakfast", "05:30", none))
+    desk.ann.send(desk.slot().comes_down("12:00"))
+    tab = desk.bo.open_tab("/")
+
+    // The track has the 564 minutes from 21:38, so the last change is off its end.
+    for (kind, styles) in [
+      (".bar.fresh", ["0%; width: 51.77%", "57.09%; width: 15.96%", "83.69%; width: 16.31%"][..]),
+      (".bar.stale", ["51.77%; width: 5.32%", "73.05%; width: 7.98%"][..]),
+      (".mark", ["57.09%", "81.03%", "83.69%"][..]),
+    ] {
+      expect tab.count(css(kind)) == styles.size
+      for style in styles { expect tab.count(css("{kind}[style='left: {style};']")) == 1 }
+    }
+  })
+}
+
+test "case 8: if nobody is due, a slot is only stale indefinitely if nothing ends that"
+    with test_tabs {
+  play(() => {
+    desk = with_highlights()
+    desk.bo.send(gives_up(duties(desk.bo)[2]))
+    tab = desk.ann.open_tab("/")
+    expect outlook(tab) == ["Stale indefinitely", "From 12:00 tomorrow"]
+    desk.ann.send(desk.slot().comes_down("13:00"))
+    wait(1s)
+    expect outlook(tab) == ["Stale for 1h", "From 12:00 tomorrow"]
+    desk.ann.send(desk.slot().cancels("13:00"))
+    desk.ann.send(desk.slot().comes_down("12:00"))
+    wait(1s)
+    expect tab.texts(css("h2")) == ["Safe to leave 1"] and outlook(tab) == ["Won’t go stale"]
+  })
+}
+
+test "flagged slots are in the order that they go stale, and not that they expire" with test_tabs {
+  play(() => {
+    desk = staffed_desk()
+    _ = desk.promote("Radio", "Late show", at("01:00"))
+    _ = at_2240(desk)
+    desk.ann.send(desk.slot("Radio").says("Night shift", "00:30", "04:00"))
+    expect desk.ann.open_tab("/").texts(css(".flagged .slot-name")) == ["Sport", "Radio"]
+  })
+}
+
+test "wording that doesn't date is queried, whether it's up or waiting" with test_tabs {
+  play(() => {
+    desk = staffed_desk()
+    _ = desk.promote("Hero", "Tonight at 9pm", none)
+    desk.ann.send(desk.slot("Hero").says("Coming up", "01:00", none))
+    desk.ann.send(desk.slot("Hero").says("Today at 5am", "02:00", "05:00"))
+    tab = desk.ann.open_tab("/")
+    expect outlook(tab) == ["Stale for 1h", "From 05:00 tomorrow", "But it says “tonight”"]
+    expect tab.texts(css(".waiting .badge")) == ["But it says “coming up”"]
+  })
+}
+
+test "an empty homepage with a change waiting has something to watch" with test_tabs {
+  play(() => {
+    desk = staffed_desk()
+    _ = desk.cy.send(Server.slots.add("Sport"))
+    desk.ann.send(desk.slot().says(highlights, "02:30", "12:00"))
+    expect desk.ann.open_tab("/").is_visible("Everything will still be true when someone is back")
   })
 }

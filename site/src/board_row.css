@@ -5,10 +5,12 @@ li.flagged { box-shadow: inset 4px 0 var(--stale) }
 .slot-name { color: var(--primary-text); font-size: .8rem; font-weight: 600; text-decoration: none }
 .slot-name:hover { text-decoration: underline }
 .choices { display: flex; align-items: center; justify-content: end; gap: .5rem; padding-right: 1rem }
+.lined-up { grid-column: 1 / -1; padding: .25rem 1rem .8rem 1.25rem }
 
 @media (max-width: 64rem) {
   li { grid-template-columns: 1fr auto; padding: .25rem 1.25rem }
   .promotion, li > :global(.track) { grid-column: 1 / -1 }
   .promotion, .outlook { padding-inline: 0 }
   .choices { padding: 0 }
+  .lined-up { padding-inline: 0 }
 }

@@ -1,10 +1,11 @@
 // One slot on the board: its wording, how that fares through the night, and what to do about it.
+import ../../share/forecast
 import ../../share/spans { Span }
 import ../../share/uk_time { Minute }
 import ../../src/board { Board, WatchedSlot }
-import ./entry_text { byline, Quoted }
-import ./time_words
-import ./timeline { Bar, Track }
+import ./entry_text { byline, Query, Quoted }
+import ./timeline { Bar, Mark, Track }
+import ./waiting_list { WaitingList }
 import ./wording_dialog { Choice }
 
 pub view BoardRow(slot: WatchedSlot, watch: Board, window: Span, on.choose: Choice) {
@@ -42,6 +43,9 @@ pub view BoardRow(slot: WatchedSlot, watch: Board, window: Span, on.choose: Choi
         </button>
       }
     </div>
+    if not slot.waiting.is_empty() {
+      <div class="lined-up"><WaitingList changes={slot.waiting} now={watch.now}/></div>
+    }
   </li>
 }
 
@@ -50,26 +54,33 @@ view Lifeline(slot: WatchedSlot, watch: Board, window: Span) {
   unstaffed = Span { start: starts, end: watch.night.ends else max(starts, window.end) }
 
   <Track window={window} unstaffed={[unstaffed]} now={watch.now}>
-    if slot.latest.promotion is some(promotion) {
-      expiry = max(slot.latest.at, promotion.expires else window.end)
-      <Bar window={window} span={Span { start: slot.latest.at, end: expiry }} kind="fresh"/>
-      if expiry < unstaffed.end {
-        <Bar window={window} span={Span { start: expiry, end: unstaffed.end }} kind="stale"/>
-      }
+    for span in true_stretches(slot, window.end) key span.start {
+      <Bar window={window} span={span} kind="fresh"/>
     }
+    for spell in slot.spells key spell.start {
+      end = max(spell.start, spell.end else unstaffed.end)
+      <Bar window={window} span={Span { start: spell.start, end }} kind="stale"/>
+    }
+    for change in slot.waiting { <Mark window={window} minute={change.starts}/> }
   </Track>
 }
 
-view Outlook(slot: WatchedSlot, watch: Board) {
-  promotion = slot.latest.promotion else return
+// Each wording is true until it expires or the next change goes up, or else to the track's `end`.
+fn true_stretches(slot: WatchedSlot, end: Minute) -> List<Span> {
+  said = [(slot.latest.at, copy slot.latest.promotion)]
+    + slot.waiting.map(change => (change.starts, copy change.promotion))
+  var stretches = List<Span>()
+  for i, (start, shown) in said {
+    promotion = shown else continue
+    until = min(promotion.expires else end, slot.waiting.get(i)?.starts else end)
+    stretches.push(Span { start, end: max(start, until) })
+  }
 
-  match promotion.expires {
-    none => {
-      <strong>"Doesn’t date"</strong>
-      if time_words.find(promotion.wording) is some(phrase) {
-        <span class="badge warning">"But it says “{phrase}”"</span>
-      }
-    }
+  stretches
+}
+
+view Outlook(slot: WatchedSlot, watch: Board) {
+  match forecast.expiry(slot.spells) {
     some(expiry) if slot.is_flagged => <Warning
       expiry={expiry}
       stale_minutes={slot.stale_minutes}
@@ -79,7 +90,10 @@ view Outlook(slot: WatchedSlot, watch: Board) {
       <strong>"True when someone is back"</strong>
       <small class="muted">"Until {uk_time.when(expiry, watch.now)}"</small>
     }
+    none if not slot.waiting.is_empty() => <strong>"Won’t go stale"</strong>
+    none => if slot.latest.promotion is not none { <strong>"Doesn’t date"</strong> }
   }
+  <Query promotion={slot.latest.promotion}/>
 }
 
 view Warning(expiry: Minute, stale_minutes: Int?, watch: Board) {

@@ -73,6 +73,7 @@ view BoardScreen() at "/" in Shell {
       <Key kind="now">"Now"</Key>
       <Key kind="fresh">"True"</Key>
       <Key kind="stale">"Stale"</Key>
+      <Key kind="change">"Lined-up change"</Key>
       <Key kind="unstaffed">"Desk empty"</Key>
     </div>
   }

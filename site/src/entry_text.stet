@@ -1,7 +1,8 @@
 // How an entry reads, wherever it's shown.
 import ../../share/uk_time { Minute }
 import ../../src/board { ShownEntry }
-import ../../src/entries { Action }
+import ../../src/entries { Action, Promotion }
+import ./time_words
 
 pub view Quoted(entry: ShownEntry) {
   if entry.promotion is some(promotion) {
@@ -11,8 +12,24 @@ pub view Quoted(entry: ShownEntry) {
   }
 }
 
+// Asks about wording that's marked as not dating, but sounds as if it does.
+pub view Query(promotion: Promotion?) {
+  if promotion is some(said) and said.expires is none and time_words.find(said.wording) is some(phrase) {
+    <span class="badge warning">"But it says “{phrase}”"</span>
+  }
+}
+
+pub fn lifespan(promotion: Promotion?, now: Minute) -> Text {
+  said = promotion else return ""
+  expiry = said.expires else return "Doesn’t date."
+  "True until {uk_time.when(expiry, now)}."
+}
+
 pub fn byline(entry: ShownEntry, now: Minute) -> Text {
-  "{verb(entry.action)} by {entry.editor} at {uk_time.when(entry.at, now)}"
+  began = uk_time.when(entry.at, now)
+  lined_up_at = entry.lined_up_at else return "{verb(entry.action)} by {entry.editor} at {began}"
+  moved = if entry.promotion is none { "came down" } else { "went up" }
+  "Lined up by {entry.editor} at {uk_time.when(lined_up_at, now)}, {moved} at {began}"
 }
 
 table verb(done: Action) -> Str {

@@ -1,7 +1,7 @@
 // What one slot has said, who recorded it, and when it was stale.
 import ../../share/uk_time { Minute }
 import ../../src/history { Line }
-import ./entry_text { byline, Quoted }
+import ./entry_text { byline, lifespan, Quoted }
 import ./layout { Shell }
 
 view HistoryScreen(id: Text, before: Int? = none) at "/history/{id}" in Shell {
@@ -24,15 +24,7 @@ view HistoryScreen(id: Text, before: Int? = none) at "/history/{id}" in Shell {
 view HistoryLine(line: Line, now: Minute) {
   <li class.went-stale={line.stale is not none}>
     <Quoted entry={line.entry}/>
-    <small class="muted">
-      "{byline(line.entry, now)}. "
-      if line.entry.promotion is some(promotion) {
-        match promotion.expires {
-          some(expiry) => "True until {uk_time.when(expiry, now)}."
-          none => "Doesn’t date."
-        }
-      }
-    </small>
+    <small class="muted">"{byline(line.entry, now)}. {lifespan(line.entry.promotion, now)}"</small>
     if line.stale is some(spell) {
       length = uk_time.length(spell.minutes())
       <span class="badge danger">

@@ -2,13 +2,15 @@
 .bar { position: absolute; top: calc(50% - .3rem); height: .6rem; min-width: 2px; border-radius: 2px }
 .bar.unstaffed { top: 0; height: 100%; border-radius: 0 }
 .now-line { position: absolute; inset-block: 0; border-left: 2px solid var(--foreground) }
+.mark { position: absolute; top: 50%; translate: -50% -50% }
+.mark, .swatch.change { width: .65rem; height: .65rem; rotate: 45deg; background: var(--primary-text); box-shadow: 0 0 0 1.5px var(--card) }
 
 .unstaffed { background: var(--unstaffed) }
 .fresh { background: var(--fresh) }
 .stale { background: repeating-linear-gradient(120deg, var(--stale) 0 5px, var(--stale-light) 5px 8px) }
 .mine { background: var(--primary-text) }
 .colleague { background: light-dark(#a09bc4, #6b6890) }
-.bar, .swatch { print-color-adjust: exact }
+.bar, .mark, .swatch { print-color-adjust: exact }
 
 .axis { position: relative; height: 1.25rem; color: var(--muted-foreground); font-size: .75rem }
 .axis span { position: absolute; translate: -50%; white-space: nowrap }

@@ -27,6 +27,12 @@ pub view Bar(window: Span, span: Span, kind: Literal) {
   ></div>
 }
 
+pub view Mark(window: Span, minute: Minute) {
+  if window.has(minute) {
+    <div class="mark" style.left="{percent(window, minute - window.start)}%"></div>
+  }
+}
+
 // Labels up to six round hours. A midnight is labelled with its day.
 pub view Axis(window: Span) {
   <div class="axis" aria-hidden="true">

@@ -1,0 +1,30 @@
+// The changes that are lined up for a slot, as its row and its dialogs list them.
+import ../../share/uk_time { Minute }
+import ../../src/board { ShownChange }
+import ./entry_text { lifespan, Query }
+
+pub view WaitingList(changes: [ShownChange], now: Minute) {
+  if changes.is_empty() { return }
+
+  <ol class="waiting" aria-label="Lined up">
+    for change in changes { <WaitingChange change={change} now={now}/> }
+  </ol>
+}
+
+view WaitingChange(change: ShownChange, now: Minute) {
+  <li>
+    <strong class="starts">{uk_time.when(change.starts, now)}</strong>
+    <div class="what">
+      if change.promotion is some(promotion) {
+        <span class="words">{promotion.wording}</span>
+      } else {
+        <span class="words muted">"Take-down"</span>
+      }
+      <small class="muted">
+        "Lined up by {change.editor} at {uk_time.when(change.lined_up_at, now)}. "
+        {lifespan(change.promotion, now)}
+      </small>
+      <Query promotion={change.promotion}/>
+    </div>
+  </li>
+}
