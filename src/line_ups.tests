@@ -386,3 +386,116 @@ test "an empty homepage with a change waiting has something to watch" with test_
     expect desk.ann.open_tab("/").is_visible("Everything will still be true when someone is back")
   })
 }
+
+// ## Replace and Confirm
+
+const cancel_too = "Cancel what’s lined up too"
+
+fn alerts(tab: BrowserTab) -> List<Text> { tab.texts(css("dialog .alert")) }
+
+fn news(tab: BrowserTab) -> List<Text> {
+  tab.texts(css(".overtaken :is(.wording, .waiting-title, .words)"))
+}
+
+fn type_expiry(tab: BrowserTab, time: Str) {
+  tab.type("Day", "{uk_time.date_of(at(time))}")
+  tab.type("UK time", time)
+}
+
+test "case 6: Replace lists what's waiting, and only cancels it if that's ticked" with test_tabs {
+  play(() => {
+    (desk, is_ticked) = (with_highlights(), each(false, true))
+    tab = desk.bo.open_tab("/")
+    tab.click("Replace Sport")
+    expect tab.texts(css("dialog .words")) == [highlights] and not tab.is_checked(cancel_too)
+    tab.type("New wording", "Rain stops play")
+    if is_ticked { tab.click(cancel_too) }
+    type_expiry(tab, "22:00")
+    tab.click("Record wording")
+    expect tab.is_visible("That time has already passed. Check the date.")
+    expect desk.waiting() == ["02:30"]
+
+    type_expiry(tab, "01:00")
+    stale = if is_ticked { "5h" } else { "1h 30m" }
+    expect alerts(tab) == ["It will be stale for {stale} before anyone is back."]
+    tab.click("Record wording")
+    expect outlook(tab) == ["Stale for {stale}", "From 01:00 tomorrow"]
+    expect desk.waiting().is_empty() == is_ticked
+  })
+}
+
+test "the box applies to taking down too, and is unticked whenever Replace opens" with test_tabs {
+  play(() => {
+    (desk, is_ticked) = (with_highlights(), each(false, true))
+    tab = desk.bo.open_tab("/")
+    tab.click("Replace Sport")
+    tab.click(cancel_too)
+    tab.click("Cancel")
+    tab.click("Replace Sport")
+    if is_ticked { tab.click(cancel_too) }
+    tab.click("Take it down instead")
+    expect desk.slot().latest.promotion is none and desk.waiting().is_empty() == is_ticked
+  })
+}
+
+test "wording that doesn't date is still forecast with what's lined up" with test_tabs {
+  play(() => {
+    desk = at_2240(staffed_desk())
+    desk.line_up_case_2()
+    tab = desk.bo.open_tab("/")
+    tab.click(each("Replace Sport", "Confirm Sport"))
+    tab.click("It doesn’t date")
+    expect alerts(tab) == ["It will be stale for 45m before anyone is back."]
+    desk.bo.send(gives_up(duties(desk.bo)[2]))
+    wait(1s)
+    expect alerts(tab) == ["It will be stale for 45m, and nobody is due back."]
+  })
+}
+
+test "case 7: Confirm is refused if a change has been lined up, or has gone up" with test_tabs {
+  play(() => {
+    desk = at_2240(staffed_desk())
+    bos = desk.bo.open_tab("/")
+    bos.click("Confirm Sport")
+    desk.ann.send(desk.slot().says(highlights, "02:30", "12:00"))
+    wait(2s)
+    bos.click("Confirm it will last")
+    expect bos.is_visible(line_up_changed) and news(bos) == ["Newly lined up", highlights]
+    bos.click("Carry on from this")
+    expect alerts(bos) == ["It lasts until 12:00 tomorrow, and someone is back at 06:00 tomorrow."]
+    bos.click("Confirm it will last")
+    expect desk.slot().latest.promotion == Promotion { wording: live_words, expires: at("06:00") }
+    expect desk.waiting() == ["02:30"]
+
+    desk.watch_until("02:29")
+    (anns, seen) = (desk.ann.open_tab("/"), desk.slot())
+    anns.click("Confirm Sport")
+    desk.watch_until("02:30")
+    anns.click("Confirm it will last")
+    expect anns.is_visible(went_up) and news(anns) == [highlights]
+    expect desk.ann.send(each(seen, desk.slot()).cancels("02:30")) fails _
+    expect desk.slot().latest.promotion == Promotion { wording: highlights, expires: at("12:00") }
+  })
+}
+
+test "a dialog says what was cancelled, put back, or found the slot empty" with test_tabs {
+  play(() => {
+    desk = with_highlights()
+    desk.ann.send(desk.slot().comes_down("22:41"))
+    desk.ann.send(desk.slot().comes_down("22:42"))
+    tab = desk.bo.open_tab("/")
+    tab.click("Replace Sport")
+    desk.ann.send(desk.slot().cancels("02:30"))
+    wait(2s)
+    expect news(tab) == ["Cancelled", highlights]
+    desk.ann.send(desk.slot().says(highlights, "02:30", "12:00"))
+    wait(2s)
+    expect tab.is_visible("What’s lined up was changed, and is now as it was.")
+
+    desk.watch_until("22:41")
+    expect news(tab) == ["Nothing in this slot"]
+    tab.click("Carry on from this")
+    desk.watch_until("22:42")
+    expect news(tab) == ["No longer waiting", "Take-down"]
+  })
+}

@@ -1,7 +1,6 @@
-// The fields for when some wording stops being true, and what the board would make of that.
+// The fields for when some wording stops being true.
 import calls
 import time { Date, TimeOfDay }
-import ../../share/forecast { Spell }
 import ../../share/uk_time { Minute }
 import ../../src/board { Board }
 import ./layout { Field }
@@ -25,7 +24,7 @@ pub fn TypedExpiry.expires(self) -> Minute? {
   some(@minute() else fail calls.invalid("Say when the wording stops being true."))
 }
 
-fn TypedExpiry.minute(self) -> Minute? {
+pub fn TypedExpiry.minute(self) -> Minute? {
   if @offered is some(offered) and self == TypedExpiry(offered) { return offered }
   uk_time.earliest(try @day, try @at)
 }
@@ -49,11 +48,6 @@ pub view ExpiryFields(edit typed: TypedExpiry, watch: Board) {
     </div>
     <label><input type="checkbox" checked={edit @typed.is_timeless}/>"It doesn’t date"</label>
   </fieldset>
-  <div role="status">
-    if not @typed.is_timeless and @typed.minute() is some(expiry) {
-      <Forecast expiry={expiry} watch={watch}/>
-    }
-  </div>
 }
 
 fn suggestions(watch: Board) -> List<(Text, Minute)> {
@@ -64,19 +58,4 @@ fn suggestions(watch: Board) -> List<(Text, Minute)> {
   if watch.night.ends is some(back) { found.push(("When someone is back", back)) }
   found.push(("Midnight tomorrow", uk_time.start_of(uk_time.days_after(today, 2))))
   found
-}
-
-view Forecast(expiry: Minute, watch: Board) {
-  if expiry <= watch.now {
-    <p class="alert danger">"{uk_time.when(expiry, watch.now)} has already passed."</p>
-  } else if not watch.night.flags(expiry) and watch.night.ends is some(back) {
-    (until, back_at) = (uk_time.when(expiry, watch.now), uk_time.when(back, watch.now))
-    <p class="alert success">"It lasts until {until}, and someone is back at {back_at}."</p>
-  } else if forecast.stale_minutes([Spell { start: expiry, end: none }], watch.night.ends) is some(minutes) {
-    <p class="alert warning">
-      "It will be stale for {uk_time.length(minutes)} before anyone is back."
-    </p>
-  } else {
-    <p class="alert warning">"It will be flagged, since nobody is due back."</p>
-  }
 }

@@ -1,3 +1,4 @@
+.waiting-title { display: block; margin-block: .25rem; color: var(--muted-foreground); font-weight: 600 }
 .waiting { container-type: inline-size; display: grid; gap: .5rem; width: 100%; margin: 0; padding: 0; list-style: none }
 li { display: grid; grid-template-columns: 10rem minmax(0, 1fr) auto; align-items: baseline; column-gap: .75rem; margin: 0; padding-left: .75rem; border-left: 2px solid var(--primary-text) }
 .starts { font-size: .85rem }

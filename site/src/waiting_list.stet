@@ -3,10 +3,11 @@ import ../../share/uk_time { Minute }
 import ../../src/board { ShownChange }
 import ./entry_text { lifespan, Query }
 
-pub view WaitingList(changes: [ShownChange], now: Minute) {
+pub view WaitingList(title: Str = "Lined up", changes: [ShownChange], now: Minute) {
   if changes.is_empty() { return }
 
-  <ol class="waiting" aria-label="Lined up">
+  <small class="waiting-title">{title}</small>
+  <ol class="waiting" aria-label={title}>
     for change in changes { <WaitingChange change={change} now={now}/> }
   </ol>
 }

@@ -6,34 +6,32 @@ import ../../src/board { Board, ShownEntry, WatchedSlot }
 import ../../src/wording
 import ./entry_text { byline, Quoted }
 import ./expiry_fields { ExpiryFields, TypedExpiry }
+import ./forecasts { WordingForecast }
+import ./slot_news { SlotNews }
+import ./waiting_list { WaitingList }
 
 pub type Choice = replace | confirm
 
 pub view WordingDialog(choice: Choice, slot: WatchedSlot, watch: Board, on.close) {
   // The board follows colleagues' changes, but this only does once the editor says that they've
   // read them. Until then the server refuses the form.
-  var seen = slot.latest
+  var seen = slot
 
   <dialog.AlertDialog class="wording-dialog" aria-label={slot.name} on.close={on.close()}>
     <div class="stack">
       <h2>{slot.name}</h2>
       <div class="quoted">
-        <Quoted entry={@seen}/><small class="muted">{byline(@seen, watch.now)}</small>
+        <Quoted entry={@seen.latest}/>
+        <small class="muted">{byline(@seen.latest, watch.now)}</small>
+        <WaitingList changes={@seen.waiting} now={watch.now}/>
       </div>
-      if slot.latest.number != @seen.number {
-        <div class="quoted overtaken" role="alert">
-          <strong class="warning">"This slot has changed since you opened it"</strong>
-          <Quoted entry={slot.latest}/>
-          <small class="muted">{byline(slot.latest, watch.now)}</small>
-          <button type="button" class="small" on.click={@seen = slot.latest}>
-            "Carry on from this"
-          </button>
-        </div>
+      if slot.revision != @seen.revision {
+        <SlotNews seen={@seen} slot={slot} now={watch.now} on.read={@seen = slot}/>
       }
       match choice {
         :replace => <ReplaceForm slot={slot} seen={@seen} watch={watch} on.close={on.close()}/>
         :confirm => <ConfirmForm
-          key={@seen.number}
+          key={@seen.latest.number}
           slot={slot}
           seen={@seen}
           watch={watch}
@@ -44,13 +42,14 @@ pub view WordingDialog(choice: Choice, slot: WatchedSlot, watch: Board, on.close
   </dialog.AlertDialog>
 }
 
-view ReplaceForm(slot: WatchedSlot, seen: ShownEntry, watch: Board, on.close) {
+view ReplaceForm(slot: WatchedSlot, seen: WatchedSlot, watch: Board, on.close) {
   var expiry = TypedExpiry { day: uk_time.date_of(watch.now) }
+  var cancels_waiting = false
 
   <form
     on.submit={
       // allow(unchecked-edit): the wording starts blank, and `seen` guards what it replaces.
-      await Server.wording.replace(slot.id, seen.number, @expiry.expires(), form)
+      await Server.wording.replace(slot.id, seen.revision, @expiry.expires(), form)
       toasts.show("{slot.name} has its new wording.", kind: :success)
       on.close()
     }
@@ -59,13 +58,20 @@ view ReplaceForm(slot: WatchedSlot, seen: ShownEntry, watch: Board, on.close) {
       <label>"New wording" <textarea name="wording" rows="2" required autofocus></textarea></label>
     </div>
     <ExpiryFields typed={edit @expiry} watch={watch}/>
+    if not seen.waiting.is_empty() {
+      <label>
+        <input type="checkbox" name="cancels_waiting" checked={edit @cancels_waiting}/>
+        "Cancel what’s lined up too"
+      </label>
+    }
+    <WordingForecast typed={@expiry} waiting={if @cancels_waiting { [] } else { slot.waiting[..] }} watch={watch}/>
     <footer>
-      if seen.promotion is not none {
+      if seen.latest.promotion is not none {
         <button
           type="button"
           class="ghost take-down"
           on.click={
-            await Server.wording.take_down(slot.id, seen.number)
+            await Server.wording.take_down(slot.id, seen.revision, @cancels_waiting)
             toasts.show("{slot.name} is now empty.")
             on.close()
           }
@@ -79,23 +85,24 @@ view ReplaceForm(slot: WatchedSlot, seen: ShownEntry, watch: Board, on.close) {
   </form>
 }
 
-view ConfirmForm(slot: WatchedSlot, seen: ShownEntry, watch: Board, on.close) {
-  var expiry = first_offer(seen, watch)
+view ConfirmForm(slot: WatchedSlot, seen: WatchedSlot, watch: Board, on.close) {
+  var expiry = first_offer(seen.latest, watch)
 
   <form
     on.submit={
-      await Server.wording.confirm(slot.id, seen.number, @expiry.expires())
+      await Server.wording.confirm(slot.id, seen.revision, @expiry.expires())
       toasts.show("{slot.name} is confirmed.", kind: :success)
       on.close()
     }
   >
-    // Once a colleague has recorded something, the expiry that was seen no longer applies.
-    if slot.latest.number == seen.number and stale_since(seen, watch) is some(since) {
+    // Once the slot has changed, the expiry that was seen may no longer apply.
+    if slot.revision == seen.revision and stale_since(seen.latest, watch) is some(since) {
       <p class="alert danger" role="alert">
         "This has been stale since {uk_time.when(since, watch.now)}."
       </p>
     }
     <ExpiryFields typed={edit @expiry} watch={watch}/>
+    <WordingForecast typed={@expiry} waiting={slot.waiting} watch={watch}/>
     <footer>
       <button type="button" on.click={on.close()}>"Cancel"</button>
       <button class="primary">"Confirm it will last"</button>
@@ -117,7 +124,7 @@ fn first_offer(seen: ShownEntry, watch: Board) -> TypedExpiry {
 }
 
 // Pressing Confirm twice never clears the flag from wording that's already untrue. For any other
-// wording it does so if anyone is due, and never brings the expiry forward.
+// wording it lasts until someone is back, if anyone is due, and never brings the expiry forward.
 pub proof fn only_true_wording_is_confirmed_unasked(
   seen: ShownEntry,
   watch: Board,

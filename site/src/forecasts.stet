@@ -1,0 +1,47 @@
+// What the board would make of a slot, if a dialog were sent as it stands.
+import ../../share/forecast { Turn }
+import ../../share/uk_time
+import ../../src/board { Board, ShownChange }
+import ./expiry_fields { TypedExpiry }
+
+// For wording that's up from now until the first of the `waiting` changes.
+pub view WordingForecast(typed: TypedExpiry, waiting: [ShownChange], watch: Board) {
+  <div role="status">
+    if typed.is_timeless {
+      if not waiting.is_empty() {
+        <Forecast first={Turn { at: watch.now, expires: none }} later={turns(waiting)} watch={watch}/>
+      }
+    } else if typed.minute() is some(expiry) {
+      if expiry <= watch.now {
+        <p class="alert danger">"{uk_time.when(expiry, watch.now)} has already passed."</p>
+      } else {
+        <Forecast first={Turn { at: watch.now, expires: expiry }} later={turns(waiting)} watch={watch}/>
+      }
+    }
+  </div>
+}
+
+fn turns(waiting: [ShownChange]) -> List<Turn> {
+  waiting.map(change => Turn { at: change.starts, expires: change.promotion?.expires })
+}
+
+view Forecast(first: Turn, later: [Turn], watch: Board) {
+  spells = forecast.spells([first] + later)
+  (expires, minutes) = (forecast.expiry(spells), forecast.stale_minutes(spells, watch.night.ends))
+
+  match (expires, watch.night.ends, minutes) {
+    (none, _, _) => <p class="alert success">"It won’t go stale."</p>
+    (some(expiry), some(back), _) if not watch.night.flags(expiry) => {
+      (until, back_at) = (uk_time.when(expiry, watch.now), uk_time.when(back, watch.now))
+      <p class="alert success">"It lasts until {until}, and someone is back at {back_at}."</p>
+    }
+    (_, some(_), some(stale)) => <p class="alert warning">
+      "It will be stale for {uk_time.length(stale)} before anyone is back."
+    </p>
+    (_, none, some(stale)) => <p class="alert warning">
+      "It will be stale for {uk_time.length(stale)}, and nobody is due back."
+    </p>
+    (_, _, none) => <p class="alert warning">"It will be flagged, since nobody is due back."</p>
+  }
+  if not later.is_empty() { <small class="muted">"That counts what’s lined up."</small> }
+}
