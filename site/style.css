@@ -36,7 +36,7 @@ form.card { align-content: start }
 .take-down { margin-right: auto }
 
 /* The heading has the rows' columns, so that its axis lines up with their tracks. */
-.board-heading, .board-rows { --board-columns: minmax(0, 1.1fr) minmax(0, 1fr) 13.5rem 12rem }
+.board-heading, .board-rows { --board-columns: minmax(0, 1.1fr) minmax(0, 1fr) 13.5rem 17rem }
 .board-heading { display: grid; grid-template-columns: var(--board-columns); align-items: end }
 .board-heading h2 { padding: .7rem 1.25rem; font-size: 1.15rem }
 .board-heading .badge { font-family: var(--font-sans) }

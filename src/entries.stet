@@ -20,8 +20,7 @@ pub data Entry {
   at: Minute,
   editor_id: Text,
   lined_up_at: Minute? = none,
-}
-  where (promotion is not none) == (action is :replaced | :confirmed)
+} where (promotion is not none) == (action is :replaced | :confirmed)
 
 // An entry, and the minute in which the next one took over.
 pub data PastEntry { entry: Entry, ended: Minute }

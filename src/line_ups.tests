@@ -2,10 +2,13 @@
 import calls { ExportCall }
 import tasks
 import test_tabs { BrowserTab, css }
+import time
 import server/scenarios { anonymous, kill, move_clock, set_disk_fault, start, wait }
-import ./board { Desk, WatchedSlot, staffed_desk }
+import ./account { signed_in }
+import ./board { Desk, WatchedSlot, desk_with_hero_at, staffed_desk }
 import ./history
 import ./main { play }
+import ./people
 import ./review { Tally }
 import ./rota { duties, gives_up, march_at }
 import ./slots
@@ -497,5 +500,156 @@ test "a dialog says what was cancelled, put back, or found the slot empty" with 
     tab.click("Carry on from this")
     desk.watch_until("22:42")
     expect news(tab) == ["No longer waiting", "Take-down"]
+  })
+}
+
+// ## Line up
+
+fn typed_start(tab: BrowserTab) -> (Text, Text) {
+  (tab.value("Start day"), tab.value("UK start time"))
+}
+
+fn type_start(tab: BrowserTab, time: Str) {
+  tab.type("Start day", "{uk_time.date_of(at(time))}")
+  tab.type("UK start time", time)
+}
+
+test "case 1: the highlights go up at 02:30, even if Ann has been disabled" with test_tabs {
+  play(() => {
+    desk = at_2240(staffed_desk())
+    tab = desk.ann.open_tab("/")
+    expect outlook(tab) == ["Stale for 3h 30m", "From 02:30 tomorrow"]
+    tab.click("Line up Sport")
+    expect typed_start(tab) == ("2027-03-02", "02:30")
+    tab.type("New wording", highlights)
+    tab.type("UK time", "12:00")
+    expect alerts(tab) == ["It lasts until 12:00 tomorrow, and someone is back at 06:00 tomorrow."]
+    tab.click("Line it up")
+    expect tab.texts(css("h2")) == ["Safe to leave 1"] and tab.texts(css(".words")) == [highlights]
+    expect outlook(tab) == ["True when someone is back", "Until 12:00 tomorrow"]
+    tab.click("Line up Sport")
+    expect typed_start(tab) == ("2027-03-02", "12:00")
+    expect tab.texts(css("dialog .words")) == [highlights]
+    tab.close()
+
+    desk.wait_until("22:50")
+    ann = desk.cy.send(Server.people.list()).first_where(it => it.name == "ann")
+      else panic("she is")
+    if each(false, true) { desk.cy.send(Server.people.set_disabled(ann.id, true)) }
+    desk.wait_until("02:29")
+    bos = desk.bo.open_tab("/")
+    expect bos.texts(css(".wording")) == [live_words]
+    desk.watch_until("02:30")
+    byline = "Lined up by ann at 22:40 yesterday, went up at 02:30 today"
+    expect bos.texts(css(".wording")) == [highlights] and bos.is_visible(byline)
+    expect bos.count(css(".waiting")) == 0
+    bos.click("Sport")
+    expect bos.is_visible("{byline}. True until 12:00 today.")
+    desk.watch_until("06:00")
+    expect desk.tally().stale == 0
+  })
+}
+
+test "case 3: a slot that's already stale stays flagged until its change goes up" with test_tabs {
+  play(() => {
+    desk = desk_with_hero_at(1, "22:40")
+    tab = desk.ann.open_tab("/")
+    tab.click("Line up Hero")
+    expect typed_start(tab) == ("", "")
+    tab.type("New wording", "Watch the final")
+    tab.click("It doesn’t date")
+    tab.click("Line it up")
+    expect tab.is_visible("Say when the change starts.")
+    type_start(tab, "23:30")
+    expect alerts(tab) == ["It will be stale for 2h 30m before anyone is back."]
+    tab.click("Line it up")
+    expect outlook(tab) == ["Stale for 2h 30m", "From 21:00 today", "Stale now, 1h 40m so far"]
+
+    desk.watch_until("23:30")
+    expect tab.texts(css("h2")) == ["Safe to leave 1"] and outlook(tab) == ["Doesn’t date"]
+    desk.watch_until("06:00")
+    expect desk.tally("Hero").stale == 150 and desk.tally("Hero").unwatched == 30
+  })
+}
+
+test "Line up says what's wrong as it's typed, and a take-down needs only a start" with test_tabs {
+  play(() => {
+    desk = with_highlights()
+    tab = desk.bo.open_tab("/")
+    tab.click("Line up Sport")
+    type_expiry(tab, "04:00")
+    for (starts, reason) in [
+      ("22:40", "22:40 today has already passed."),
+      ("02:30", "There’s already a change for 02:30 tomorrow."),
+      ("04:00", "04:00 tomorrow isn’t after the start."),
+      ("03:00", "It will be stale for 2h before anyone is back."),
+      ("01:00", "It lasts until 12:00 tomorrow, and someone is back at 06:00 tomorrow."),
+    ] {
+      type_start(tab, starts)
+      expect alerts(tab) == [reason]
+    }
+
+    tab.click("Take it down")
+    type_start(tab, "04:00")
+    expect alerts(tab) == ["It won’t go stale."] and not tab.is_visible("New wording")
+    tab.click("Line it up")
+    expect tab.texts(css(".words")) == [highlights, "Take-down"]
+
+    // A take-down isn't wording, but wording that doesn't date leaves nothing to offer.
+    tab.click("Line up Sport")
+    expect typed_start(tab) == ("2027-03-02", "12:00")
+    tab.click("Cancel")
+    desk.ann.send(desk.slot().says("Every match", "03:00", none))
+    wait(2s)
+    tab.click("Line up Sport")
+    expect typed_start(tab) == ("", "")
+  })
+}
+
+test "Line up is refused until a colleague's change is read, and keeps what's typed"
+    with test_tabs {
+  play(() => {
+    desk = at_2240(staffed_desk())
+    tab = desk.bo.open_tab("/")
+    tab.click("Line up Sport")
+    tab.type("New wording", highlights)
+    type_expiry(tab, "12:00")
+    desk.ann.send(desk.slot().comes_down("05:00"))
+    wait(2s)
+    tab.click("Line it up")
+    expect tab.is_visible(line_up_changed) and news(tab) == ["Newly lined up", "Take-down"]
+    tab.click("Carry on from this")
+    tab.click("Line it up")
+    expect tab.texts(css(".words")) == [highlights, "Take-down"]
+  })
+}
+
+test "as the clocks change, a typed start is read as an expiry is" with test_tabs {
+  play(() => {
+    (days_on, sunday, utc) = each((26, "2027-03-28", "01:30"), (243, "2027-10-31", "00:30"))
+    move_clock(days_on * 24h)
+    admin = signed_in("admin")
+    _ = admin.send(Server.slots.add("Sport"))
+    tab = admin.open_tab("/")
+    tab.click("Line up Sport")
+    tab.click("Take it down")
+    tab.type("Start day", sunday)
+    tab.type("UK start time", "01:30")
+    tab.click("Line it up")
+    expect admin.send(Server.board.tonight()).slots[0].waiting[0].starts
+      == time.parse("{sunday}T{utc}:00Z").map(uk_time.minute_of)
+  })
+}
+
+test "changes at the very end of time are listed, and don't disturb the board" with test_tabs {
+  play(() => {
+    (desk, last) = (at_2240(staffed_desk()), 9_607_679_205)
+    id = desk.slot().id
+    desk.ann.send(Server.line_ups.add_wording(id, 1, last - 1, last, "One day"))
+    desk.ann.send(Server.line_ups.add_take_down(id, 2, last))
+    tab = desk.bo.open_tab("/")
+    expect outlook(tab) == ["Stale for 3h 30m", "From 02:30 tomorrow"]
+    tab.click("Line up Sport")
+    expect tab.texts(css("dialog .words")) == ["One day", "Take-down"]
   })
 }

@@ -1,7 +1,14 @@
 // How editors change what a slot says. `seen` is the revision that their screen showed.
 part of state
 
-pub fn State.replace(edit self, tx: Tx, id: Str, seen: Int, promotion: Promotion, cancels_waiting: Bool) {
+pub fn State.replace(
+  edit self,
+  tx: Tx,
+  id: Str,
+  seen: Int,
+  promotion: Promotion,
+  cancels_waiting: Bool,
+) {
   slot = @slot_as_seen(tx, id, seen)
   check_shows(promotion.wording)
   check_not_expired(promotion.expires, entry_time(slot, tx))
@@ -62,7 +69,14 @@ fn check_not_expired(expires: Minute?, now: Minute) {
 // If the server's clock is set back, a slot's entries still stay in order.
 fn entry_time(slot: Slot, tx: Tx) -> Minute { max(uk_time.minute_of(tx.now), slot.latest.at) }
 
-fn State.record(edit self, tx: Tx, id: Str, action: Action, promotion: Promotion?, cancels_waiting: Bool = false) {
+fn State.record(
+  edit self,
+  tx: Tx,
+  id: Str,
+  action: Action,
+  promotion: Promotion?,
+  cancels_waiting: Bool = false,
+) {
   // Whatever is recorded, each minute that has gone by is as stale as it was, in every slot.
   claim every slot_id: Text {
     every minute: Minute {

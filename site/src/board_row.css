@@ -14,3 +14,10 @@ li.flagged { box-shadow: inset 4px 0 var(--stale) }
   .choices { padding: 0 }
   .lined-up { padding-inline: 0 }
 }
+
+/* A phone has no room for three buttons beside the outlook. */
+@media (max-width: 36rem) {
+  li { grid-template-columns: minmax(0, 1fr) }
+  .outlook:empty { display: none }
+  .choices { justify-content: start; flex-wrap: wrap; padding-bottom: .7rem }
+}

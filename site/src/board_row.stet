@@ -42,6 +42,13 @@ pub view BoardRow(slot: WatchedSlot, watch: Board, window: Span, on.choose: Choi
           "Confirm"
         </button>
       }
+      <button
+        class.ghost={not slot.is_flagged}
+        aria-label="Line up {slot.name}"
+        on.click={on.choose(:line_up)}
+      >
+        "Line up"
+      </button>
     </div>
     if not slot.waiting.is_empty() {
       <div class="lined-up"><WaitingList changes={slot.waiting} now={watch.now}/></div>

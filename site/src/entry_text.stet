@@ -14,7 +14,9 @@ pub view Quoted(entry: ShownEntry) {
 
 // Asks about wording that's marked as not dating, but sounds as if it does.
 pub view Query(promotion: Promotion?) {
-  if promotion is some(said) and said.expires is none and time_words.find(said.wording) is some(phrase) {
+  if promotion is some(said)
+      and said.expires is none
+      and time_words.find(said.wording) is some(phrase) {
     <span class="badge warning">"But it says “{phrase}”"</span>
   }
 }

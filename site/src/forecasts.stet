@@ -1,7 +1,7 @@
 // What the board would make of a slot, if a dialog were sent as it stands.
 import ../../share/forecast { Turn }
 import ../../share/uk_time
-import ../../src/board { Board, ShownChange }
+import ../../src/board { Board, ShownChange, WatchedSlot }
 import ./expiry_fields { TypedExpiry }
 
 // For wording that's up from now until the first of the `waiting` changes.
@@ -9,16 +9,49 @@ pub view WordingForecast(typed: TypedExpiry, waiting: [ShownChange], watch: Boar
   <div role="status">
     if typed.is_timeless {
       if not waiting.is_empty() {
-        <Forecast first={Turn { at: watch.now, expires: none }} later={turns(waiting)} watch={watch}/>
+        <Forecast
+          first={Turn { at: watch.now, expires: none }}
+          later={turns(waiting)}
+          watch={watch}
+        />
       }
     } else if typed.minute() is some(expiry) {
       if expiry <= watch.now {
         <p class="alert danger">"{uk_time.when(expiry, watch.now)} has already passed."</p>
       } else {
-        <Forecast first={Turn { at: watch.now, expires: expiry }} later={turns(waiting)} watch={watch}/>
+        <Forecast
+          first={Turn { at: watch.now, expires: expiry }}
+          later={turns(waiting)}
+          watch={watch}
+        />
       }
     }
   </div>
+}
+
+// For one more change in the slot's line-up. A take-down is like wording that doesn't date.
+pub view ChangeForecast(start: TypedExpiry, expiry: TypedExpiry, slot: WatchedSlot, watch: Board) {
+  expires = if expiry.is_timeless { none } else { expiry.minute() }
+
+  <div role="status">
+    if start.minute() is some(starts) {
+      begins = uk_time.when(starts, watch.now)
+      if starts <= watch.now {
+        <p class="alert danger">"{begins} has already passed."</p>
+      } else if slot.waiting.any(change => change.starts == starts) {
+        <p class="alert danger">"There’s already a change for {begins}."</p>
+      } else if expires is some(end) and end <= starts {
+        <p class="alert danger">"{uk_time.when(end, watch.now)} isn’t after the start."</p>
+      } else if expiry.is_timeless or expires is not none {
+        later = (turns(slot.waiting) + [Turn { at: starts, expires }]).sorted_by(turn => turn.at)
+        <Forecast first={present_turn(slot)} later={later} watch={watch}/>
+      }
+    }
+  </div>
+}
+
+fn present_turn(slot: WatchedSlot) -> Turn {
+  Turn { at: slot.latest.at, expires: slot.latest.promotion?.expires }
 }
 
 fn turns(waiting: [ShownChange]) -> List<Turn> {

@@ -51,6 +51,9 @@ fn verdict(watch: Board) -> Text {
     return "{flagged.with_noun("slot", "slots")} will be stale before anyone is back"
   }
 
-  if watch.slots.all(slot => slot.latest.promotion is none and slot.waiting.is_empty()) { return "Nothing to watch yet" }
+  if watch.slots.all(slot => slot.latest.promotion is none and slot.waiting.is_empty()) {
+    return "Nothing to watch yet"
+  }
+
   "Everything will still be true when someone is back"
 }

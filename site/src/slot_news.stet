@@ -28,7 +28,9 @@ pub view SlotNews(seen: WatchedSlot, slot: WatchedSlot, now: Minute, on.read) {
 // A change is still the same one if its editor has a new name.
 fn missing_from(slot: WatchedSlot, changes: [ShownChange]) -> List<ShownChange> {
   changes.filter(
-    change => not slot.waiting.any(other => change == ShownChange { ..other, editor: change.editor })
+    change => not slot.waiting.any(
+      other => change == ShownChange { ..other, editor: change.editor }
+    )
   )
 }
 

@@ -1,4 +1,4 @@
-// Where an editor records a replacement, or confirms that the wording will last.
+// Where an editor records a replacement, confirms that the wording will last, or lines up a change.
 import widgets/dialog
 import widgets/toasts
 import ../../share/uk_time { Minute }
@@ -7,10 +7,11 @@ import ../../src/wording
 import ./entry_text { byline, Quoted }
 import ./expiry_fields { ExpiryFields, TypedExpiry }
 import ./forecasts { WordingForecast }
+import ./line_up_forms { LineUpForm }
 import ./slot_news { SlotNews }
 import ./waiting_list { WaitingList }
 
-pub type Choice = replace | confirm
+pub type Choice = replace | confirm | line_up
 
 pub view WordingDialog(choice: Choice, slot: WatchedSlot, watch: Board, on.close) {
   // The board follows colleagues' changes, but this only does once the editor says that they've
@@ -32,6 +33,13 @@ pub view WordingDialog(choice: Choice, slot: WatchedSlot, watch: Board, on.close
         :replace => <ReplaceForm slot={slot} seen={@seen} watch={watch} on.close={on.close()}/>
         :confirm => <ConfirmForm
           key={@seen.latest.number}
+          slot={slot}
+          seen={@seen}
+          watch={watch}
+          on.close={on.close()}
+        />
+        :line_up => <LineUpForm
+          key={slot.id}
           slot={slot}
           seen={@seen}
           watch={watch}
@@ -64,7 +72,11 @@ view ReplaceForm(slot: WatchedSlot, seen: WatchedSlot, watch: Board, on.close) {
         "Cancel what’s lined up too"
       </label>
     }
-    <WordingForecast typed={@expiry} waiting={if @cancels_waiting { [] } else { slot.waiting[..] }} watch={watch}/>
+    <WordingForecast
+      typed={@expiry}
+      waiting={if @cancels_waiting { [] } else { slot.waiting[..] }}
+      watch={watch}
+    />
     <footer>
       if seen.latest.promotion is not none {
         <button

@@ -1,0 +1,79 @@
+// Where an editor lines up a change for later.
+import calls
+import widgets/toasts
+import ../../share/uk_time { Minute }
+import ../../src/board { Board, WatchedSlot }
+import ../../src/line_ups
+import ./expiry_fields { ExpiryFields, TypedExpiry }
+import ./forecasts { ChangeForecast }
+import ./layout { Field }
+
+table Kind  | label: Str {
+  wording   | "Put up wording"
+  take_down | "Take it down"
+}
+
+pub view LineUpForm(slot: WatchedSlot, seen: WatchedSlot, watch: Board, on.close) {
+  // A start is typed and read just as an expiry is.
+  var start = offered_start(seen, watch.now).map(minute => TypedExpiry(minute)) else TypedExpiry {}
+  var expiry = TypedExpiry { day: uk_time.date_of(offered_start(seen, watch.now) else watch.now) }
+  var kind = Kind.wording
+
+  <form
+    on.submit={
+      starts = @start.minute() else fail calls.invalid("Say when the change starts.")
+      if @kind is :take_down {
+        await Server.line_ups.add_take_down(slot.id, seen.revision, starts)
+      } else {
+        // allow(unchecked-edit): the wording starts blank, and `seen` guards what it follows.
+        await Server.line_ups.add_wording(slot.id, seen.revision, starts, @expiry.expires(), form)
+      }
+
+      toasts.show("{slot.name} has its change lined up.", kind: :success)
+      on.close()
+    }
+  >
+    <fieldset class="expiry">
+      <legend>"When does the change start?"</legend>
+      <div class="pair">
+        <Field label="Start day" type="date" value={edit @start.day}/>
+        <Field label="UK start time" type="time" value={edit @start.at}/>
+      </div>
+      <div class="row">
+        for choice in Kind.all {
+          <label>
+            <input type="radio" name="kind" checked={@kind == choice} on.change={@kind = choice}/>
+            {choice.label}
+          </label>
+        }
+      </div>
+    </fieldset>
+    <div class="stack" hidden={@kind is :take_down}>
+      <div>
+        <label>
+          "New wording"
+          <textarea name="wording" rows="2" required={@kind is :wording}></textarea>
+        </label>
+      </div>
+      <ExpiryFields typed={edit @expiry} watch={watch}/>
+    </div>
+    <ChangeForecast
+      start={@start}
+      expiry={if @kind is :wording { @expiry } else { TypedExpiry { is_timeless: true } }}
+      slot={slot}
+      watch={watch}
+    />
+    <footer>
+      <button type="button" on.click={on.close()}>"Cancel"</button>
+      <button class="primary">"Line it up"</button>
+    </footer>
+  </form>
+}
+
+// The expiry of the slot's last wording, counting what's lined up, if that's still to come.
+fn offered_start(slot: WatchedSlot, now: Minute) -> Minute? {
+  waiting = slot.waiting.filter_map(change => copy change.promotion)
+  last = waiting.last() else try slot.latest.promotion
+  expiry = try last.expires
+  if expiry > now { expiry } else { none }
+}
