@@ -653,3 +653,53 @@ test "changes at the very end of time are listed, and don't disturb the board" w
     expect tab.texts(css("dialog .words")) == ["One day", "Take-down"]
   })
 }
+
+// ## Cancelling
+
+test "case 4: an empty slot is flagged for what's lined up, until that's cancelled" with test_tabs {
+  play(() => {
+    desk = staffed_desk()
+    _ = desk.cy.send(Server.slots.add("Children"))
+    told = at_2240(desk).told("Children")
+    anns = desk.ann.open_tab("/")
+    anns.click("Line up Children")
+    expect typed_start(anns) == ("", "")
+    type_start(anns, "01:00")
+    anns.type("New wording", "Lullabies until 5am")
+    type_expiry(anns, "05:00")
+    anns.click("Line it up")
+    expect anns.texts(css(".flagged .slot-name")) == ["Sport", "Children"]
+    expect outlook(anns)[2..] == ["Stale for 1h", "From 05:00 tomorrow"]
+    cys = desk.cy.open_tab("/slots")
+    cys.click("Retire Children")
+    expect cys.is_visible("Children has changes lined up. Cancel those first.")
+
+    bos = desk.bo.open_tab("/")
+    bos.click("Cancel Children at 01:00 tomorrow")
+    bos.click("Keep it")
+    expect bos.count(css(".words")) == 1
+    bos.click("Cancel Children at 01:00 tomorrow")
+    expect alerts(bos) == ["It won’t go stale."]
+    bos.click("Cancel the change")
+    expect bos.texts(css(".flagged .slot-name")) == ["Sport"] and desk.told("Children") == told
+    cys.click("Retire Children")
+    expect cys.is_visible("Bring back Children")
+  })
+}
+
+test "case 7: a change that goes up under its dialog can't be cancelled" with test_tabs {
+  play(() => {
+    desk = with_highlights()
+    desk.wait_until("02:29")
+    tab = desk.ann.open_tab("/")
+    tab.click("Cancel Sport at 02:30 today")
+    expect alerts(tab) == ["It will be stale for 3h 30m before anyone is back."]
+    desk.watch_until("02:30")
+    tab.click("Cancel the change")
+    expect tab.is_visible(went_up) and news(tab) == [highlights]
+    tab.click("Carry on from this")
+    expect tab.is_visible("The change for 02:30 today is no longer waiting.")
+    tab.click("Close")
+    expect outlook(tab) == ["True when someone is back", "Until 12:00 today"]
+  })
+}

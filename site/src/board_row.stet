@@ -51,7 +51,19 @@ pub view BoardRow(slot: WatchedSlot, watch: Board, window: Span, on.choose: Choi
       </button>
     </div>
     if not slot.waiting.is_empty() {
-      <div class="lined-up"><WaitingList changes={slot.waiting} now={watch.now}/></div>
+      <div class="lined-up">
+        <WaitingList changes={slot.waiting} now={watch.now}>
+          view buttons(change) {
+            <button
+              class="ghost small"
+              aria-label="Cancel {slot.name} at {uk_time.when(change.starts, watch.now)}"
+              on.click={on.choose(:cancel(change.starts))}
+            >
+              "Cancel"
+            </button>
+          }
+        </WaitingList>
+      </div>
     }
   </li>
 }

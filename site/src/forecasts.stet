@@ -1,6 +1,6 @@
 // What the board would make of a slot, if a dialog were sent as it stands.
 import ../../share/forecast { Turn }
-import ../../share/uk_time
+import ../../share/uk_time { Minute }
 import ../../src/board { Board, ShownChange, WatchedSlot }
 import ./expiry_fields { TypedExpiry }
 
@@ -48,6 +48,13 @@ pub view ChangeForecast(start: TypedExpiry, expiry: TypedExpiry, slot: WatchedSl
       }
     }
   </div>
+}
+
+// For the slot without its change that `starts` then.
+pub view CancelForecast(starts: Minute, slot: WatchedSlot, watch: Board) {
+  later = turns(slot.waiting).filter(turn => turn.at != starts)
+
+  <div role="status"><Forecast first={present_turn(slot)} later={later} watch={watch}/></div>
 }
 
 fn present_turn(slot: WatchedSlot) -> Turn {

@@ -1,11 +1,11 @@
-// Where an editor lines up a change for later.
+// Where an editor lines up a change for later, or cancels one.
 import calls
 import widgets/toasts
 import ../../share/uk_time { Minute }
 import ../../src/board { Board, WatchedSlot }
 import ../../src/line_ups
 import ./expiry_fields { ExpiryFields, TypedExpiry }
-import ./forecasts { ChangeForecast }
+import ./forecasts { CancelForecast, ChangeForecast }
 import ./layout { Field }
 
 table Kind  | label: Str {
@@ -76,4 +76,29 @@ fn offered_start(slot: WatchedSlot, now: Minute) -> Minute? {
   last = waiting.last() else try slot.latest.promotion
   expiry = try last.expires
   if expiry > now { expiry } else { none }
+}
+
+// A cancelled change leaves no trace, so the editor first sees what the slot would do without it.
+pub view CancelForm(starts: Minute, slot: WatchedSlot, seen: WatchedSlot, watch: Board, on.close) {
+  begins = uk_time.when(starts, watch.now)
+
+  if seen.waiting.any(change => change.starts == starts) {
+    <form
+      on.submit={
+        await Server.line_ups.cancel(slot.id, seen.revision, starts)
+        toasts.show("That change to {slot.name} is cancelled.")
+        on.close()
+      }
+    >
+      <strong>"Cancel the change for {begins}?"</strong>
+      <CancelForecast starts={starts} slot={slot} watch={watch}/>
+      <footer>
+        <button type="button" autofocus on.click={on.close()}>"Keep it"</button>
+        <button class="danger">"Cancel the change"</button>
+      </footer>
+    </form>
+  } else {
+    <p>"The change for {begins} is no longer waiting."</p>
+    <div class="row"><button type="button" class="end" on.click={on.close()}>"Close"</button></div>
+  }
 }

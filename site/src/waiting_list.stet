@@ -3,29 +3,37 @@ import ../../share/uk_time { Minute }
 import ../../src/board { ShownChange }
 import ./entry_text { lifespan, Query }
 
-pub view WaitingList(title: Str = "Lined up", changes: [ShownChange], now: Minute) {
+pub view WaitingList(
+  title: Str = "Lined up",
+  changes: [ShownChange],
+  now: Minute,
+  buttons: view(ShownChange) = view(_change) {},
+) {
   if changes.is_empty() { return }
 
   <small class="waiting-title">{title}</small>
   <ol class="waiting" aria-label={title}>
-    for change in changes { <WaitingChange change={change} now={now}/> }
+    for change in changes {
+      <li>
+        <WaitingChange change={change} now={now}/>
+        buttons(change)
+      </li>
+    }
   </ol>
 }
 
 view WaitingChange(change: ShownChange, now: Minute) {
-  <li>
-    <strong class="starts">{uk_time.when(change.starts, now)}</strong>
-    <div class="what">
-      if change.promotion is some(promotion) {
-        <span class="words">{promotion.wording}</span>
-      } else {
-        <span class="words muted">"Take-down"</span>
-      }
-      <small class="muted">
-        "Lined up by {change.editor} at {uk_time.when(change.lined_up_at, now)}. "
-        {lifespan(change.promotion, now)}
-      </small>
-      <Query promotion={change.promotion}/>
-    </div>
-  </li>
+  <strong class="starts">{uk_time.when(change.starts, now)}</strong>
+  <div class="what">
+    if change.promotion is some(promotion) {
+      <span class="words">{promotion.wording}</span>
+    } else {
+      <span class="words muted">"Take-down"</span>
+    }
+    <small class="muted">
+      "Lined up by {change.editor} at {uk_time.when(change.lined_up_at, now)}. "
+      {lifespan(change.promotion, now)}
+    </small>
+    <Query promotion={change.promotion}/>
+  </div>
 }

@@ -1,4 +1,5 @@
-// Where an editor records a replacement, confirms that the wording will last, or lines up a change.
+// Where an editor records a replacement, confirms that the wording will last, or changes what's
+// lined up.
 import widgets/dialog
 import widgets/toasts
 import ../../share/uk_time { Minute }
@@ -7,11 +8,11 @@ import ../../src/wording
 import ./entry_text { byline, Quoted }
 import ./expiry_fields { ExpiryFields, TypedExpiry }
 import ./forecasts { WordingForecast }
-import ./line_up_forms { LineUpForm }
+import ./line_up_forms { CancelForm, LineUpForm }
 import ./slot_news { SlotNews }
 import ./waiting_list { WaitingList }
 
-pub type Choice = replace | confirm | line_up
+pub type Choice = replace | confirm | line_up | cancel(starts: Minute)
 
 pub view WordingDialog(choice: Choice, slot: WatchedSlot, watch: Board, on.close) {
   // The board follows colleagues' changes, but this only does once the editor says that they've
@@ -40,6 +41,13 @@ pub view WordingDialog(choice: Choice, slot: WatchedSlot, watch: Board, on.close
         />
         :line_up => <LineUpForm
           key={slot.id}
+          slot={slot}
+          seen={@seen}
+          watch={watch}
+          on.close={on.close()}
+        />
+        :cancel(starts) => <CancelForm
+          starts={starts}
           slot={slot}
           seen={@seen}
           watch={watch}
