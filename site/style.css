@@ -33,6 +33,8 @@ form.card { align-content: start }
 .quoted { display: grid; justify-items: start; gap: .25rem; padding: .75rem 1rem; border-radius: var(--radius); background: var(--muted) }
 .overtaken { border: 2px solid var(--warning) }
 .expiry { display: grid; gap: .75rem }
+.expiry .kinds { column-gap: 1.25rem }
+.overtaken > button { margin-top: .25rem }
 .take-down { margin-right: auto }
 
 /* The heading has the rows' columns, so that its axis lines up with their tracks. */
@@ -42,7 +44,7 @@ form.card { align-content: start }
 .board-heading .badge { font-family: var(--font-sans) }
 .board-rows { margin: 0; padding: 0; list-style: none }
 
-@media (max-width: 64rem) {
+@media (max-width: 69rem) {
   .board-heading, .board-rows { --board-columns: minmax(0, 1fr) }
   .board-heading { padding-inline: 1.25rem }
   .board-heading h2 { padding-inline: 0 }

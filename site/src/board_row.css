@@ -7,7 +7,7 @@ li.flagged { box-shadow: inset 4px 0 var(--stale) }
 .choices { display: flex; align-items: center; justify-content: end; gap: .5rem; padding-right: 1rem }
 .lined-up { grid-column: 1 / -1; padding: .25rem 1rem .8rem 1.25rem }
 
-@media (max-width: 64rem) {
+@media (max-width: 69rem) {
   li { grid-template-columns: 1fr auto; padding: .25rem 1.25rem }
   .promotion, li > :global(.track) { grid-column: 1 / -1 }
   .promotion, .outlook { padding-inline: 0 }

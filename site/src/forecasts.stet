@@ -54,7 +54,10 @@ pub view ChangeForecast(start: TypedExpiry, expiry: TypedExpiry, slot: WatchedSl
 pub view CancelForecast(starts: Minute, slot: WatchedSlot, watch: Board) {
   later = turns(slot.waiting).filter(turn => turn.at != starts)
 
-  <div role="status"><Forecast first={present_turn(slot)} later={later} watch={watch}/></div>
+  <div role="status">
+    <small class="muted">"If it’s cancelled:"</small>
+    <Forecast first={present_turn(slot)} later={later} watch={watch}/>
+  </div>
 }
 
 fn present_turn(slot: WatchedSlot) -> Turn {

@@ -39,7 +39,7 @@ pub view LineUpForm(slot: WatchedSlot, seen: WatchedSlot, watch: Board, on.close
         <Field label="Start day" type="date" value={edit @start.day}/>
         <Field label="UK start time" type="time" value={edit @start.at}/>
       </div>
-      <div class="row">
+      <div class="row kinds">
         for choice in Kind.all {
           <label>
             <input type="radio" name="kind" checked={@kind == choice} on.change={@kind = choice}/>

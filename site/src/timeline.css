@@ -2,8 +2,8 @@
 .bar { position: absolute; top: calc(50% - .3rem); height: .6rem; min-width: 2px; border-radius: 2px }
 .bar.unstaffed { top: 0; height: 100%; border-radius: 0 }
 .now-line { position: absolute; inset-block: 0; border-left: 2px solid var(--foreground) }
-.mark { position: absolute; top: 50%; translate: -50% -50% }
-.mark, .swatch.change { width: .65rem; height: .65rem; rotate: 45deg; background: var(--primary-text); box-shadow: 0 0 0 1.5px var(--card) }
+.mark { position: absolute; bottom: calc(50% + .35rem); translate: -50% }
+.mark, .swatch.change { width: .7rem; height: .55rem; background: var(--primary-text); clip-path: polygon(0 0, 100% 0, 50% 100%) }
 
 .unstaffed { background: var(--unstaffed) }
 .fresh { background: var(--fresh) }
