@@ -57,8 +57,10 @@ pub data Board {
 }
 
 export query tonight(user: User, db: State, now: Now) -> Board {
-  claim succeeds and every slot in result.slots {
-    slot.is_flagged == result.night.flags(slot.latest.promotion?.expires)
+  // A slot is flagged if, and only if, it's stale now or will be before someone is back.
+  claim succeeds and every shown in result.slots {
+    db.saved_slot(shown.id) is some(slot)
+      and shown.is_flagged == goes_stale(slot, result.now, result.night)
   }
 
   // The night is the next one on the whole rota.
@@ -66,7 +68,7 @@ export query tonight(user: User, db: State, now: Now) -> Board {
     and result.now == uk_time.minute_of(now)
     and db.is_next_night(result.night, result.now)
 
-  // It lists each slot that's in use, once, as it was saved.
+  // It lists each slot that's in use, once, as it now is.
   claim succeeds and every (id, slot) in db.saved_slots() {
     slot.is_retired or any shown in result.slots { shown.id == id }
   }
@@ -76,19 +78,18 @@ export query tonight(user: User, db: State, now: Now) -> Board {
     db.saved_slot(shown.id) is some(slot)
       and not slot.is_retired
       and shown.name == slot.name
-      and shown.latest.shows(db, slot.latest)
+      and shown.shows(db, slot.as_of(result.now))
   }
 
-  // Flagged wording is stale from its expiry until someone is back, or else indefinitely.
   claim succeeds and every shown in result.slots {
-    if shown.is_flagged and shown.latest.promotion?.expires is some(expiry) {
-      if result.night.ends is some(back) {
-        shown.stale_minutes is some(length) and length == back - expiry
-      } else {
-        shown.stale_minutes is none
-      }
-    }
+    db.saved_slot(shown.id) is some(slot) and shown.forecasts(slot.as_of(result.now), result.night)
   }
+
+  // If nobody changes anything, the minutes that the review will count are those that are forecast.
+  claim succeeds
+    and if db.is_unbroken() {
+      every shown in result.slots { shown.comes_true(db, result.now) }
+    }
 
   minute = uk_time.minute_of(now)
   shifts = db.shifts_from(user, minute).map(((_, shift)) => copy shift)
@@ -101,12 +102,26 @@ export query tonight(user: User, db: State, now: Now) -> Board {
     night: coming,
     last_out: last_out.map(shift => account.name_of(db, shift.editor_id)),
     next_in: next_in.map(shift => account.name_of(db, shift.editor_id)),
-    slots: in_use.map(((id, slot)) => WatchedSlot(db, id, slot.as_of(minute), coming)),
+    slots: in_use.map(((id, slot)) => WatchedSlot(db, id, slot, minute, coming)),
   }
 }
 
-fn WatchedSlot.new(db: State, id: Str, slot: Slot, coming: Night) -> WatchedSlot {
+fn WatchedSlot.new(db: State, id: Str, saved: Slot, now: Minute, coming: Night) -> WatchedSlot {
+  claim result.id == id and result.name == saved.name and result.shows(db, saved.as_of(now))
+  claim if not (coming.ends is some(back) and back <= now) {
+    result.is_flagged == goes_stale(saved, now, coming)
+  }
+
+  claim result.forecasts(saved.as_of(now), coming)
+  claim if db.is_unbroken() and db.saved_slot(id) == saved { result.comes_true(db, now) }
+
+  proof state.history_ends_at_latest_entry(db, id)
+  slot = saved.as_of(now)
   spells = forecast.spells(slot.turns())
+  spec from = spells.first()?.start else now
+  spec until = coming.ends else (spells.last()?.end else now)
+  proof forecast.counts_minutes(spells, from, until, minute => slot.is_stale(minute))
+
   WatchedSlot {
     id,
     name: slot.name,
@@ -119,6 +134,49 @@ fn WatchedSlot.new(db: State, id: Str, slot: Slot, coming: Night) -> WatchedSlot
   }
 }
 
+spec fn goes_stale(slot: Slot, now: Minute, coming: Night) -> Bool {
+  any minute: Minute {
+    minute >= now and not (coming.ends is some(back) and back <= minute) and slot.is_stale(minute)
+  }
+}
+
+// The spells have each stale minute of the slot's present entry and its waiting changes, once. The
+// stale time is a count of those minutes, until someone is back, or else until the last spell ends.
+spec fn WatchedSlot.forecasts(self, slot: Slot, coming: Night) -> Bool {
+  until = coming.ends else @spells.last()?.end
+  forecast.follow_one_another(@spells)
+    and (every minute: Minute {
+      @spells.count(spell => spell.has(minute)) == Int(slot.is_stale(minute))
+    })
+    and match (@spells.first(), until) {
+      (none, _) => @stale_minutes == 0
+      (some(_), none) => @stale_minutes is none
+      (some(first), some(end)) => @stale_minutes is some(length)
+        and length == range_list(first.start, end).count(minute => slot.is_stale(minute))
+    }
+}
+
+// The latest entry is only later than now if the server's clock has been set back.
+spec fn WatchedSlot.comes_true(self, db: State, now: Minute) -> Bool {
+  every minute: Minute {
+    if minute >= max(now, @latest.at) {
+      db.was_stale(@id, minute) == any spell in @spells { spell.has(minute) }
+    }
+  }
+}
+
+spec fn WatchedSlot.shows(self, db: State, slot: Slot) -> Bool {
+  @revision == slot.latest.number + slot.line_up_changes
+    and @latest.shows(db, slot.latest)
+    and @waiting.size == slot.lined_up.size
+    and every i, change in slot.lined_up {
+      @waiting[i].starts == change.starts
+        and @waiting[i].promotion == change.promotion
+        and @waiting[i].lined_up_at == change.lined_up_at
+        and @waiting[i].editor == (db.names.row(change.editor_id) else "")
+    }
+}
+
 spec fn ShownEntry.shows(self, db: State, entry: Entry) -> Bool {
   @number == entry.number
     and @action == entry.action
@@ -128,11 +186,11 @@ spec fn ShownEntry.shows(self, db: State, entry: Entry) -> Bool {
     and @editor == (db.names.row(entry.editor_id) else "")
 }
 
-// Nothing goes stale behind a departing editor's back. If any slot's saved wording will be untrue
+// Nothing goes stale behind a departing editor's back. If whatever any slot will say is untrue
 // in some minute, the board flags it, unless the desk will have emptied and been staffed again by
 // then.
 pub proof fn no_stale_slot_is_missed(user: User, db: State, now: Now, id: Text, minute: Minute) {
-  require db.saved_slot(id) is some(slot) and slot.latest.is_stale(minute)
+  require db.saved_slot(id) is some(slot) and slot.as_of(uk_time.minute_of(now)).is_stale(minute)
   claim if tonight(user, db, now) returns board {
     (any shown in board.slots { shown.id == id and shown.is_flagged })
       or any back in board.now..=minute {

@@ -40,6 +40,19 @@ pub fn Change.as_entry(self, number: Int) -> Entry {
   }
 }
 
+// A take-down that finds the slot empty leaves the entry that was there.
+pub spec fn Entry.follows(self, change: Change) -> Bool {
+  @is_made_by(change) or (change.promotion is none and @promotion is none and @at < change.starts)
+}
+
+pub spec fn Entry.is_made_by(self, change: Change) -> Bool {
+  @at == change.starts
+    and @promotion == change.promotion
+    and @editor_id == change.editor_id
+    and @lined_up_at == change.lined_up_at
+    and @action is :replaced | :taken_down
+}
+
 // Whether each change starts later than `minute`, and than those before it.
 pub fn are_in_order_after(changes: [Change], minute: Minute) -> Bool {
   claim result == every i, change in changes {

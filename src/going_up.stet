@@ -5,11 +5,35 @@ part of state
 // A slot at some minute, and the entries that have ended on the way there, oldest first.
 data Progress { slot: Slot, ended: List<PastEntry> }
 
-pub fn Slot.as_of(self, now: Minute) -> Slot { @progress_by(now).slot }
+pub fn Slot.as_of(self, now: Minute) -> Slot {
+  claim every minute: Minute {
+    if minute >= result.latest.at { result.is_stale(minute) == @is_stale(minute) }
+  }
+
+  @progress_by(now).slot
+}
 
 fn Slot.progress_by(self, now: Minute) -> Progress {
+  // Just the changes whose minute has come stop waiting, and each counts as a change to the slot.
+  spec due = @lined_up.size - result.slot.lined_up.size
+  claim due == @lined_up.count(change => change.starts <= now)
+  claim every change in @lined_up[..due] { change.starts <= now }
+  claim every change in result.slot.lined_up { change.starts > now }
+  claim result.is_after(self, due)
+  claim @latest.at <= result.slot.latest.at <= max(now, @latest.at)
+
+  // The slot is stale in the same minutes as before, and has each of those once.
+  claim every minute: Minute { result.times_stale(minute) == Int(@is_stale(minute)) }
+
   var slot = copy self, ended = List<PastEntry>()
-  for change in @lined_up {
+  for done, change in @lined_up {
+    invariant slot.lined_up.size == @lined_up.size - done
+    invariant every earlier in @lined_up[..done] { earlier.starts <= now }
+    invariant Progress { slot, ended }.is_after(self, done)
+    invariant every minute: Minute {
+      Progress { slot, ended }.times_stale(minute) == Int(@is_stale(minute))
+    }
+
     if change.starts > now { break }
     next = slot.after_first_change()
     if next.latest.number != slot.latest.number {
@@ -24,6 +48,10 @@ fn Slot.progress_by(self, now: Minute) -> Progress {
 
 fn Slot.after_first_change(self) -> Slot {
   require not @lined_up.is_empty()
+  claim every minute: Minute {
+    Int(@is_stale(minute))
+      == Int(result.is_stale(minute)) + Int(minute < result.latest.at and @latest.is_stale(minute))
+  }
 
   (change, rest) = (@lined_up[0], @lined_up[1..])
   if change.promotion is none and @latest.promotion is none { return @with_line_up(rest) }
@@ -39,20 +67,51 @@ fn Slot.with_line_up(self, lined_up: [Change]) -> Slot {
 pub fn Slot.revision(self) -> Int { @latest.number + @line_up_changes }
 
 pub fn Slot.turns(self) -> List<Turn> {
+  claim forecast.are_in_order(result)
+  claim every minute: Minute { forecast.is_stale(result, minute) == @is_stale(minute) }
+
   [Turn { at: @latest.at, expires: @latest.promotion?.expires }]
     + @lined_up.map(change => Turn { at: change.starts, expires: change.promotion?.expires })
 }
 
 // The entries that aren't in the saved history, oldest first. The last is as if it ended now.
 pub fn Slot.recent_entries(self, now: Minute) -> List<PastEntry> {
+  claim every minute: Minute {
+    result.count(past => minute < past.ended and past.entry.is_stale(minute))
+      == Int(minute < now and @is_stale(minute))
+  }
+
   Progress { slot, ended } = @progress_by(now)
   ended + [PastEntry { entry: slot.latest, ended: now }]
 }
 
 // Saves the changes whose minute has come, and returns the slot as it now is.
 fn State.catch_up(edit self, id: Str, now: Minute) -> Slot {
-  Progress { slot, ended } = @existing_slot(id).progress_by(now)
-  for past in ended { @history.insert((id, past.entry.number), past) }
+  claim if succeeds {
+    every key: (Text, Int) { @history.row(key) == (old self).caught_up_row(id, now, key) }
+  }
+
+  // Saving them makes no difference to when any slot is stale.
+  claim every slot_id: Text {
+    every minute: Minute {
+      @was_stale(slot_id, minute) == (old self).was_stale(slot_id, minute)
+    }
+  }
+
+  saved = @existing_slot(id)
+  Progress { slot, ended } = saved.progress_by(now)
+  for done, past in ended {
+    invariant every key: (Text, Int) {
+      if key.0 == id and 0 <= key.1 - saved.latest.number < done {
+        @history.row(key) == ended[key.1 - saved.latest.number] and (old @history).row(key) is none
+      } else {
+        @history.row(key) == (old @history).row(key)
+      }
+    }
+
+    @history.insert((id, past.entry.number), past)
+  }
+
   @slots.put(id, slot)
   slot
 }

@@ -20,10 +20,16 @@ pub fn State.line_up(edit self, tx: Tx, id: Str, seen: Int, starts: Minute, prom
     fail calls.invalid("{slot.name} already has ten changes waiting, which is all it can have.")
   }
 
-  var lined_up = copy slot.lined_up
-  place = lined_up.find_where(other => other.starts > starts) else lined_up.size
-  lined_up.insert(place, Change { starts, promotion, editor_id: tx.user_id, lined_up_at: now })
-  @slots.put(id, slot.with_line_up(lined_up))
+  change = Change { starts, promotion, editor_id: tx.user_id, lined_up_at: now }
+  @set_line_up(tx, id, slot, with_change(slot.lined_up, change))
+}
+
+fn with_change(changes: [Change], added: Change) -> List<Change> {
+  claim result.has(added) and every change in changes { result.has(change) }
+  claim every change in result { change == added or changes.has(change) }
+
+  place = changes.find_where(other => other.starts > added.starts) else changes.size
+  changes[..place] + [copy added] + changes[place..]
 }
 
 pub fn State.cancel(edit self, tx: Tx, id: Str, seen: Int, starts: Minute) {
@@ -32,5 +38,13 @@ pub fn State.cancel(edit self, tx: Tx, id: Str, seen: Int, starts: Minute) {
     fail calls.invalid("That change is no longer waiting, so it can't be cancelled.")
   }
 
-  @slots.put(id, slot.with_line_up(slot.lined_up.filter(change => change.starts != starts)))
+  @set_line_up(tx, id, slot, slot.lined_up.filter(change => change.starts != starts))
+}
+
+fn State.set_line_up(edit self, tx: Tx, id: Str, slot: Slot, lined_up: [Change]) {
+  proved require @slots.row(id) == slot and slot.has_nothing_due(tx)
+  proved require every change in lined_up { change.starts > uk_time.minute_of(tx.now) }
+  claim @has_same_past(old self, tx)
+
+  @slots.put(id, slot.with_line_up(lined_up))
 }

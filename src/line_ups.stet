@@ -3,6 +3,7 @@
 import server/backend { Tx, User }
 import ../share/uk_time { Minute }
 import ./entries { Promotion, Wording }
+import ./likeness
 import ./state { State }
 
 export mutation add_wording(
@@ -15,6 +16,17 @@ export mutation add_wording(
   expires: Minute?,
   wording: Wording,
 ) {
+  claim succeeds
+    == ((old db).is_as_seen(tx, id, seen)
+      and (old db).has_room_for(tx, id, starts)
+      and not (expires is some(expiry) and expiry <= starts)
+      and not likeness.shows_nothing(wording))
+  claim if succeeds {
+    db.has_lined_up(old db, tx, id, starts, Promotion { wording, expires })
+  }
+
+  claim if succeeds { db.has_same_past(old db, tx) }
+
   db.line_up(tx, id, seen, starts, Promotion { wording, expires })
 }
 
@@ -26,9 +38,25 @@ export mutation add_take_down(
   seen: Int,
   starts: Minute,
 ) {
+  claim succeeds == ((old db).is_as_seen(tx, id, seen) and (old db).has_room_for(tx, id, starts))
+  claim if succeeds { db.has_lined_up(old db, tx, id, starts, none) }
+  claim if succeeds { db.has_same_past(old db, tx) }
+
   db.line_up(tx, id, seen, starts, none)
 }
 
 export mutation cancel(_: User, edit db: State, edit tx: Tx, id: Text, seen: Int, starts: Minute) {
+  claim succeeds == ((old db).is_as_seen(tx, id, seen) and (old db).has_change_for(tx, id, starts))
+  claim if succeeds {
+    db.changes_only_line_up(old db, tx, id, starts)
+      and db.saved_slot(id) is some(slot)
+      and every change in slot.lined_up { change.starts != starts }
+  }
+
+  claim if succeeds { db.has_same_past(old db, tx) }
+
+  // A change that has gone up can't be cancelled.
+  claim if starts <= uk_time.minute_of(tx.now) { fails }
+
   db.cancel(tx, id, seen, starts)
 }

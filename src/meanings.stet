@@ -4,34 +4,165 @@ part of state
 
 // ## Recording wording
 
-// The slot is in use, and nobody has recorded anything since the entry that the editor saw.
-pub spec fn State.is_as_seen(self, id: Str, seen: Int) -> Bool {
-  @slots.row(id) is some(slot) and not slot.is_retired and slot.latest.number == seen
+// The slot as a call finds it, with every change whose minute has come.
+pub spec fn State.slot_now(self, tx: Tx, id: Str) -> Slot? {
+  @slots.row(id)?.as_of(uk_time.minute_of(tx.now))
 }
 
-pub spec fn State.promotion_in(self, id: Str) -> Promotion? { @slots.row(id)?.latest.promotion }
+// The slot is in use, and since the editor looked nobody has changed it and nothing has gone up.
+pub spec fn State.is_as_seen(self, tx: Tx, id: Str, seen: Int) -> Bool {
+  @slots.row(id) is some(slot)
+    and not slot.is_retired
+    and seen
+      == slot.latest.number
+        + slot.line_up_changes
+        + slot.lined_up.count(change => change.starts <= uk_time.minute_of(tx.now))
+}
+
+pub spec fn State.promotion_in(self, tx: Tx, id: Str) -> Promotion? {
+  @slot_now(tx, id)?.latest.promotion
+}
 
 // The slot's latest entry can only be later than now if the server's clock has been set back.
-pub spec fn State.has_passed(self, tx: Tx, id: Str, expires: Minute?) -> Bool {
-  expires is some(expiry)
+pub spec fn State.has_passed(self, tx: Tx, id: Str, time: Minute?) -> Bool {
+  time is some(minute)
     and @slots.row(id) is some(slot)
-    and (expiry <= uk_time.minute_of(tx.now) or expiry <= slot.latest.at)
+    and (minute <= uk_time.minute_of(tx.now) or minute <= slot.latest.at)
 }
 
 // The slot has one new entry, which is the caller's. The one before it has gone into the history,
-// and nothing else about any slot has changed.
-pub spec fn State.has_recorded(self, before: State, tx: Tx, id: Str, action: Action) -> Bool {
-  before.slots.row(id) is some(was)
+// and nothing else about any slot has changed, unless the caller cancels what was waiting.
+pub spec fn State.has_recorded(
+  self,
+  before: State,
+  tx: Tx,
+  id: Str,
+  action: Action,
+  cancels_waiting: Bool,
+) -> Bool {
+  before.slot_now(tx, id) is some(was)
     and @slots.row(id) is some(now)
-    and now == Slot { ..was, latest: now.latest }
+    and is_arranged_alike(was, now)
+    and now.line_up_changes == was.line_up_changes
+    and (if cancels_waiting { now.lined_up.is_empty() } else { now.lined_up == was.lined_up })
     and now.latest.number == was.latest.number + 1
     and now.latest.action == action
     and now.latest.editor_id == tx.user_id
     and now.latest.at == max(uk_time.minute_of(tx.now), was.latest.at)
-    and @history.row((id, was.latest.number))
-      == PastEntry { entry: was.latest, ended: now.latest.at }
     and @slots.differs_only_at(before.slots, id)
-    and @history.differs_only_at(before.history, (id, was.latest.number))
+    and every key: (Text, Int) {
+      if key.0 == id and key.1 == was.latest.number {
+        @history.row(key) == PastEntry { entry: was.latest, ended: now.latest.at }
+      } else {
+        @history.row(key) == before.caught_up_row(id, uk_time.minute_of(tx.now), key)
+      }
+    }
+}
+
+// No other slot has changed, and the history has gained only the entries that this one's changes
+// have ended by going up.
+spec fn State.has_caught_up(self, before: State, tx: Tx, id: Str) -> Bool {
+  @slots.differs_only_at(before.slots, id) and every key: (Text, Int) {
+    @history.row(key) == before.caught_up_row(id, uk_time.minute_of(tx.now), key)
+  }
+}
+
+spec fn Slot.has_nothing_due(self, tx: Tx) -> Bool {
+  every change in @lined_up { change.starts > uk_time.minute_of(tx.now) }
+}
+
+// A row of the history, once one slot's changes that are due have been saved.
+spec fn State.caught_up_row(self, id: Str, now: Minute, key: (Text, Int)) -> PastEntry? {
+  slot = @slots.row(id) else return @history.row(key)
+  (ended, place) = (slot.progress_by(now).ended, key.1 - slot.latest.number)
+  if key.0 == id and 0 <= place < ended.size { ended[place] } else { @history.row(key) }
+}
+
+// Each minute that has gone by is as stale as it was, in every slot.
+pub spec fn State.has_same_past(self, before: State, tx: Tx) -> Bool {
+  every id: Text {
+    every minute: Minute {
+      if minute < uk_time.minute_of(tx.now) {
+        @was_stale(id, minute) == before.was_stale(id, minute)
+      }
+    }
+  }
+}
+
+// ## Lining up
+
+pub spec fn State.has_change_for(self, tx: Tx, id: Str, starts: Minute) -> Bool {
+  @slot_now(tx, id) is some(slot) and any change in slot.lined_up { change.starts == starts }
+}
+
+pub spec fn State.has_room_for(self, tx: Tx, id: Str, starts: Minute) -> Bool {
+  not @has_passed(tx, id, starts)
+    and not @has_change_for(tx, id, starts)
+    and @slot_now(tx, id) is some(slot)
+    and slot.lined_up.size < 10
+}
+
+// The slot has the caller's change waiting, beside those that it had.
+pub spec fn State.has_lined_up(
+  self,
+  before: State,
+  tx: Tx,
+  id: Str,
+  starts: Minute,
+  promotion: Promotion?,
+) -> Bool {
+  @changes_only_line_up(before, tx, id, starts)
+    and @slots.row(id) is some(now)
+    and any change in now.lined_up {
+      change.starts == starts
+        and change.promotion == promotion
+        and change.editor_id == tx.user_id
+        and change.lined_up_at == uk_time.minute_of(tx.now)
+    }
+}
+
+// Nothing about any slot has changed, apart from what this one has waiting for the minute `starts`.
+pub spec fn State.changes_only_line_up(
+  self,
+  before: State,
+  tx: Tx,
+  id: Str,
+  starts: Minute,
+) -> Bool {
+  before.slot_now(tx, id) is some(was)
+    and @slots.row(id) is some(now)
+    and is_arranged_alike(was, now)
+    and now.latest == was.latest
+    and (every change in was.lined_up { change.starts == starts or now.lined_up.has(change) })
+    and (every change in now.lined_up { change.starts == starts or was.lined_up.has(change) })
+    and @has_caught_up(before, tx, id)
+}
+
+// ## Going up
+
+// The first `count` of the slot's changes have gone up, and the rest are still waiting.
+spec fn Progress.is_after(self, was: Slot, count: Int) -> Bool {
+  latest = @slot.latest
+  0 <= count <= was.lined_up.size
+    and @slot.lined_up == was.lined_up[count..]
+    and is_arranged_alike(was, @slot)
+    and latest.number + @slot.line_up_changes == was.latest.number + was.line_up_changes + count
+    and (if count == 0 { @slot == was } else { latest.follows(was.lined_up[count - 1]) })
+    and latest.number == was.latest.number + @ended.size
+    and (@ended.first()?.entry else latest) == was.latest
+    and every i, past in @ended {
+      next = if i + 1 < @ended.size { @ended[i + 1].entry } else { latest }
+      past.entry.number == was.latest.number + i
+        and past.entry.at < past.ended <= latest.at
+        and past.ended == next.at
+        and (past.entry.promotion is not none or next.promotion is not none)
+        and any change in was.lined_up[..count] { next.is_made_by(change) }
+    }
+}
+
+spec fn Progress.times_stale(self, minute: Int) -> Int {
+  @ended.count(past => minute < past.ended and past.entry.is_stale(minute))
+    + Int(@slot.is_stale(minute))
 }
 
 // ## The board
@@ -106,7 +237,8 @@ pub spec fn Slot.is_stale(self, minute: Int) -> Bool {
     }
 }
 
-spec fn State.was_stale(self, id: Text, minute: Int) -> Bool {
+// A minute that's still to come counts as it will if nobody changes anything.
+pub spec fn State.was_stale(self, id: Text, minute: Int) -> Bool {
   (@slots.row(id) is some(slot) and slot.is_stale(minute)) or any number: Int {
     @history.row((id, number)) is some(past) and minute < past.ended and past.entry.is_stale(minute)
   }

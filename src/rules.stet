@@ -65,6 +65,7 @@ fn is_signed_and_dated(old_slot: Slot?, new_slot: Slot?, user_id: Str, minute: M
 
 fn is_lined_up_fairly(old_slot: Slot?, new_slot: Slot?, user_id: Str, minute: Minute) -> Bool {
   slot = new_slot else return true
+  if old_slot?.lined_up == slot.lined_up { return true }
   slot.lined_up.all(
     change => (old_slot is some(was) and was.lined_up.has(change))
       or (change.editor_id == user_id

@@ -167,9 +167,34 @@ fn State.latest_entries(self, now: Minute) -> List<(Text, PastEntry)> {
     }
   }
 
-  @slots.all()
-    .to_list()
-    .flat_map(((id, slot)) => slot.recent_entries(now).map(past => (copy id, copy past)))
+  var found = List<(Text, PastEntry)>()
+  rows = @slots.all().to_list()
+  for done, (slot_id, saved) in rows {
+    invariant every i, (id, slot) in rows {
+      every minute: Minute {
+        times_stale(found, id, minute) == Int(i < done and minute < now and slot.is_stale(minute))
+      }
+    }
+
+    found.append(under_id(slot_id, saved.recent_entries(now)))
+  }
+
+  found
+}
+
+fn under_id(slot_id: Str, recent: [PastEntry]) -> List<(Text, PastEntry)> {
+  claim every id: Text {
+    every minute: Minute {
+      times_stale(result, id, minute)
+        == if id == slot_id {
+          recent.count(past => minute < past.ended and past.entry.is_stale(minute))
+        } else {
+          0
+        }
+    }
+  }
+
+  recent.map(past => (Text(slot_id), copy past))
 }
 
 spec fn times_stale(found: [(Text, PastEntry)], id: Text, minute: Int) -> Int {
@@ -193,5 +218,22 @@ proof fn entries_are_in_order(saved: State, id: Text, number: Int) {
   if saved.history.row((id, number)) is some(past) {
     prove saved.leads_on(id, number, past)
     entries_are_in_order(saved, id, number + 1)
+  }
+}
+
+// The saved history has no minute from a slot's latest entry on.
+pub proof fn history_ends_at_latest_entry(saved: State, id: Text) {
+  claim every minute: Minute {
+    if saved.is_unbroken() and saved.saved_slot(id) is some(slot) and slot.latest.at <= minute {
+      saved.was_stale(id, minute) == slot.is_stale(minute)
+    }
+  }
+
+  prove every (key, past) in saved.history.entries() {
+    if saved.is_unbroken() {
+      saved.slots.row(key.0) is some(slot) and past.ended <= slot.latest.at
+    }
+  } by {
+    entries_are_in_order(saved, key.0, key.1)
   }
 }

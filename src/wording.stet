@@ -7,7 +7,7 @@ import server/backend { Tx, User }
 import ../share/uk_time { Minute }
 import ./entries { Promotion, Wording }
 import ./likeness
-import ./state { State }
+import ./state { Slot, State }
 
 export mutation replace(
   _: User,
@@ -20,11 +20,16 @@ export mutation replace(
   cancels_waiting: Bool = false,
 ) {
   claim succeeds
-    == ((old db).is_as_seen(id, seen)
+    == ((old db).is_as_seen(tx, id, seen)
       and not (old db).has_passed(tx, id, expires)
       and not likeness.shows_nothing(wording))
-  claim if succeeds { db.has_recorded(old db, tx, id, :replaced) }
-  claim if succeeds { db.promotion_in(id) == Promotion { wording, expires } }
+  claim if succeeds {
+    db.has_recorded(old db, tx, id, :replaced, cancels_waiting) and db.has_same_past(old db, tx)
+  }
+
+  claim if succeeds {
+    db.saved_slot(id)?.latest.promotion == Promotion { wording, expires }
+  }
 
   db.replace(tx, id, seen, Promotion { wording, expires }, cancels_waiting)
 }
@@ -37,14 +42,18 @@ export mutation confirm(
   seen: Int,
   expires: Minute?,
 ) {
-  spec saved = (old db).promotion_in(id)
+  spec saved = (old db).promotion_in(old tx, id)
   claim succeeds
-    == ((old db).is_as_seen(id, seen)
+    == ((old db).is_as_seen(tx, id, seen)
       and saved is not none
       and not (old db).has_passed(tx, id, expires))
-  claim if succeeds { db.has_recorded(old db, tx, id, :confirmed) }
   claim if succeeds {
-    saved is some(was) and db.promotion_in(id) == Promotion { wording: was.wording, expires }
+    db.has_recorded(old db, tx, id, :confirmed, false) and db.has_same_past(old db, tx)
+  }
+
+  claim if succeeds {
+    saved is some(was)
+      and db.saved_slot(id)?.latest.promotion == Promotion { wording: was.wording, expires }
   }
 
   db.confirm(tx, id, seen, expires)
@@ -58,10 +67,21 @@ export mutation take_down(
   seen: Int,
   cancels_waiting: Bool = false,
 ) {
-  claim succeeds == ((old db).is_as_seen(id, seen) and (old db).promotion_in(id) is not none)
+  claim succeeds
+    == ((old db).is_as_seen(tx, id, seen) and (old db).promotion_in(tx, id) is not none)
   claim if succeeds {
-    db.has_recorded(old db, tx, id, :taken_down) and db.promotion_in(id) is none
+    db.has_recorded(old db, tx, id, :taken_down, cancels_waiting) and db.has_same_past(old db, tx)
   }
 
+  claim if succeeds { db.saved_slot(id)?.latest.promotion is none }
+
   db.take_down(tx, id, seen, cancels_waiting)
+}
+
+// Nobody confirms wording that they haven't read. If a change's minute has come since they looked,
+// the revision that they saw is refused, though nothing has been saved in between.
+pub proof fn going_up_is_never_missed(db: State, tx: Tx, id: Text, slot: Slot, looked: Minute) {
+  require db.saved_slot(id) == slot
+  require any change in slot.lined_up { looked < change.starts <= uk_time.minute_of(tx.now) }
+  claim if slot.as_of(looked) returns seen { not db.is_as_seen(tx, id, seen.revision()) }
 }

@@ -30,6 +30,21 @@ pub fn State.take_down(edit self, tx: Tx, id: Str, seen: Int, cancels_waiting: B
 
 // This compares numbers and not words, so it notices wording that was replaced and then put back.
 fn State.slot_as_seen(edit self, tx: Tx, id: Str, seen: Int) -> Slot {
+  claim succeeds == (old self).is_as_seen(tx, id, seen)
+  claim if succeeds {
+    (old self).slot_now(tx, id) == result and @slots.row(id) == result
+  }
+
+  claim if succeeds {
+    result.has_nothing_due(tx) and @has_caught_up(old self, tx, id)
+  }
+
+  claim if succeeds {
+    (old @slots).row(id) is some(saved) and entry_time(result, tx) == entry_time(saved, tx)
+  }
+
+  claim @has_same_past(old self, tx)
+
   slot = @catch_up(id, uk_time.minute_of(tx.now))
   if slot.is_retired {
     fail calls.invalid("{slot.name} has been retired, so nothing was saved.")
@@ -77,14 +92,10 @@ fn State.record(
   promotion: Promotion?,
   cancels_waiting: Bool = false,
 ) {
+  proved require @slots.row(id) is some(found) and found.has_nothing_due(tx)
+
   // Whatever is recorded, each minute that has gone by is as stale as it was, in every slot.
-  claim every slot_id: Text {
-    every minute: Minute {
-      if minute < uk_time.minute_of(tx.now) {
-        @was_stale(slot_id, minute) == (old self).was_stale(slot_id, minute)
-      }
-    }
-  }
+  claim @has_same_past(old self, tx)
 
   slot = @existing_slot(id)
   (number, at) = (slot.latest.number, entry_time(slot, tx))
