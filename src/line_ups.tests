@@ -496,7 +496,9 @@ test "a dialog says what was cancelled, put back, or found the slot empty" with 
     expect tab.is_visible("What’s lined up was changed, and is now as it was.")
 
     desk.watch_until("22:41")
+    tab.click("Take it down instead")
     expect news(tab) == ["Nothing in this slot"]
+      and tab.screen().contains("A take-down that ann lined up has happened since you looked")
     tab.click("Carry on from this")
     desk.watch_until("22:42")
     expect news(tab) == ["No longer waiting", "Take-down"]

@@ -60,7 +60,7 @@ fn State.slot_as_seen(edit self, tx: Tx, id: Str, seen: Int) -> Slot {
 fn last_news(slot: Slot, editor: Str) -> Text {
   if slot.last_change is :line_up { return "What's lined up has changed" }
   if slot.latest.lined_up_at is none { return "{editor} {what_was_done(slot.latest.action)}" }
-  if slot.latest.promotion is none { return "The wording has come down as {editor} lined up" }
+  if slot.latest.promotion is none { return "A take-down that {editor} lined up has happened" }
   "A change that {editor} lined up has gone up"
 }
 
