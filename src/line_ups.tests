@@ -275,7 +275,7 @@ test "a change holds from its minute, even if nothing can be saved" {
   })
 }
 
-test "a change is lined up once and goes up once, even if the server crashes or its disk fails" {
+test "a change is lined up once, even if the server crashes or its disk fails" {
   play(() => {
     desk = at_2240(staffed_desk())
     lining_up = desk.slot().says(highlights, "22:42", none)
@@ -284,6 +284,17 @@ test "a change is lined up once and goes up once, even if the server crashes or 
     same_call.send(lining_up)
     wait(3m)
     expect desk.told() == [("22:42", highlights, 0), ("09:00", live_words, 0), ("09:00", "", 0)]
+  })
+}
+
+test "a change goes up once, even if the server crashes or its disk fails just then" {
+  play(() => {
+    desk = at_2240(staffed_desk())
+    desk.ann.send(desk.slot().says(highlights, "22:41", none))
+    wait(55s)
+    _ = simulate(() => wait(10s))
+    wait(2m)
+    expect desk.told() == [("22:41", highlights, 0), ("09:00", live_words, 0), ("09:00", "", 0)]
   })
 }
 
