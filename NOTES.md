@@ -45,7 +45,7 @@ Desk hours:
 - An unflagged slot that will be stale later reads "True when someone is back" and "Until" its first stale minute, and the dialogs give both times. Nothing says that it lasts the night, since the next gap may be a short one. One with changes waiting and no stale minute reads "Won’t go stale".
 - The timeline draws a stale stretch up to the change that ends it. One that nothing ends is drawn until someone is back.
 - Line up offers the expiry of the slot's last wording, counting what's lined up, if that's still to come. Otherwise its start is blank.
-- Cancelling a change asks first, in a dialog that forecasts the slot without it. Replace only has its box while something is waiting.
+- Cancelling a change asks first, in a dialog that forecasts the slot without it. Replace only has its box while something is waiting. A dialog's forecast is for the whole slot, as its row would then read.
 - Stale wording can be confirmed, since a match may overrun. Its dialog says since when it has been stale, and opens with the day and the time blank. If wording expires while the dialog is open, the warning appears and the fields keep what they hold. The warning is left out while the dialog is showing a change to the slot.
 - Replacing, confirming, taking down, lining up and cancelling are all refused if anyone has done any of them since the editor looked, or a change's minute has come, even their own change's. The dialog shows what happened, and the editor can carry on from it.
 - Wording can be marked as not dating, and is then never flagged. The board takes the editor's word, and only queries a phrase such as "tonight", since "Today" can be a programme's name. Waiting wording is queried too.
