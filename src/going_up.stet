@@ -112,6 +112,18 @@ fn State.catch_up(edit self, id: Str, now: Minute) -> Slot {
     @history.insert((id, past.entry.number), past)
   }
 
+  // The steps show that the history keeps its rows, and gains each minute that the slot gives up.
+  prove every key: (Text, Int) {
+    if (old @history).row(key) is some(past) { @history.row(key) == past }
+  }
+
+  prove every i, past in ended { @history.row((Text(id), saved.latest.number + i)) == past }
+  prove every minute: Minute {
+    saved.is_stale(minute)
+      == (slot.is_stale(minute)
+        or any past in ended { minute < past.ended and past.entry.is_stale(minute) })
+  }
+
   @slots.put(id, slot)
   slot
 }
