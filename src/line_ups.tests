@@ -133,7 +133,9 @@ test "nothing is saved by an editor who missed a change being lined up, cancelle
 
 test "of four changes to a slot that race, exactly one is saved" {
   play(() => {
-    desk = with_highlights()
+    desk = staffed_desk()
+    _ = desk.promote("Sport", live_words, at("02:30"))
+    desk.ann.send(desk.slot().says(highlights, "02:30", "12:00"))
     sport = desk.slot()
     simulate(only: [], () => {
       racing = [
