@@ -1,23 +1,22 @@
 # Notes
 
 ## Open questions
-- Does a lined-up take-down that finds the slot empty count as a change to the slot? It records nothing, but for now it does count, since an editor who saw it waiting would expect it to take their new wording down.
-- What start should Line up offer when a take-down is the last thing waiting? For now it's the expiry of the last wording before it, even if the take-down is for that very minute.
+- Should Undo put back wording whose expiry has passed, as when the slip replaced a slot that was already stale? The ticket gives the slot what it had, but nobody records an expiry that has passed, and that rule always holds. So for now the row offers Undo, and it's refused with that reason. The same goes for invisible wording that an early release let in.
 
 ## Rules that always hold
 Who may see and do what:
 - A visitor sees nothing but the sign-in forms. Nobody joins without an invitation.
-- An editor sees the board, each slot's history and everyone's desk hours. They replace, confirm or take down any slot's wording, line up changes, cancel anyone's, and change only their own hours.
+- An editor sees the board, each slot's history and everyone's desk hours. They replace, confirm or take down any slot's wording, undo their own change, line up changes, cancel anyone's, and change only their own hours.
 - A chief also reviews the stale hours, arranges the slots, changes anyone's hours, sees email addresses, and invites or disables editors.
 - An admin does all that a chief does, and gives out roles.
 
 The board:
 - A slot is flagged for the night if, and only if, it's stale now or will be before the next staffed minute, counting what's lined up. That minute is the first one after the desk next empties, so a handover doesn't end the watch, and any gap counts, even a lunch break.
 - If nobody changes anything, a slot is stale until then in just the minutes that the board forecast.
-- Replacing the wording never erases time that it already spent stale. Nor does confirming it, taking it down or retiring its slot.
+- Replacing the wording never erases time that it already spent stale. Nor does confirming it, taking it down, undoing any of those or retiring its slot.
 - Lining up, cancelling and going up never change whether a minute that has gone by was stale.
 - Each of a slot's entries ends as the next one begins, so no stale minute is counted twice.
-- Confirming a slot fails if its wording has since been replaced, by hand or by a change going up, even with the same words.
+- Confirming a slot fails if its wording has since been replaced, by hand, by an undo or by a change going up, even with the same words.
 - Confirming sets a new expiry, and never changes the words. If the slot will still be stale before anyone is back, it stays flagged.
 - Nobody records anything in a colleague's name, or backdates it. Nobody can redate an entry, even after the server's clock ran fast.
 - Editors choose their own names, but nobody takes or is given one like a colleague's, even if that colleague is disabled or only invited. Two who shared a name before this rule keep it until either changes theirs.
@@ -28,9 +27,15 @@ The board:
 
 Lined-up changes:
 - A change starts after the present minute, and any expiry is after its start. A slot has at most ten waiting, and no two for the same minute.
-- From its minute, a change is the slot's entry, in the name of whoever lined it up, even if the server was off or they've been disabled. That isn't backdating. A take-down that finds the slot empty records nothing.
+- From its minute, a change is the slot's entry, in the name of whoever lined it up, even if the server was off or they've been disabled. That isn't backdating. A take-down that finds the slot empty records nothing, but counts as a change to the slot.
 - A change that has gone up can't be cancelled. Cancelling a waiting one leaves nothing in the history.
 - Replacing, confirming and taking down leave waiting changes in place. If the editor ticks "Cancel what’s lined up too", both are saved together or not at all.
+
+Undo:
+- An editor can undo only their own replacement, confirmation or take-down, within its ten minutes, and only while it's the slot's last change, counting what's lined up. Nobody else can, not even a chief.
+- An undo can't be undone, and nor can a lined-up change that has gone up.
+- When Undo succeeds, the slot has just the wording and expiry that it had before that change, or is empty if it was. What's lined up is untouched, so cancelled changes stay cancelled.
+- An Undo that's refused says why, and saves nothing.
 
 Desk hours:
 - Nothing that anyone does to the desk hours changes whether a minute that has gone by was staffed. So hours that have been worked stay on the rota, and hours count only from when they're entered, even by a chief or an admin.
@@ -44,10 +49,13 @@ Desk hours:
 - "Stale for" adds up the whole of any present spell and every later one, until someone is back. If nobody is due they all count, and it's "Stale indefinitely" only if the last never ends. "From" is the start of the first, and orders the flagged slots.
 - An unflagged slot that will be stale later reads "True when someone is back" and "Until" its first stale minute, and the dialogs give both times. Nothing says that it lasts the night, since the next gap may be a short one. One with changes waiting and no stale minute reads "Won’t go stale".
 - The timeline draws a stale stretch up to the change that ends it. One that nothing ends is drawn until someone is back.
-- Line up offers the expiry of the slot's last wording, counting what's lined up, if that's still to come. Otherwise its start is blank.
+- Line up offers the expiry of the slot's last wording, counting what's lined up, if that's still to come and no change is waiting for that minute. Otherwise its start is blank. A take-down that's last in line isn't wording, so the offer comes from the wording before it.
+- Line up leaves out any ready-made expiry that isn't after the start. Until the start has a day and a time, it has them all.
 - Cancelling a change asks first, in a dialog that forecasts the slot without it. Replace only has its box while something is waiting. A dialog's forecast is for the whole slot, as its row would then read.
 - Stale wording can be confirmed, since a match may overrun. Its dialog says since when it has been stale, and opens with the day and the time blank. If wording expires while the dialog is open, the warning appears and the fields keep what they hold. The warning is left out while the dialog is showing a change to the slot.
-- Replacing, confirming, taking down, lining up and cancelling are all refused if anyone has done any of them since the editor looked, or a change's minute has come, even their own change's. The dialog shows what happened, and the editor can carry on from it.
+- Replacing, confirming, taking down, undoing, lining up and cancelling are all refused if anyone has done any of them since the editor looked, or a change's minute has come, even their own change's. The dialog shows what happened, and the editor can carry on from it.
+- Undo takes one press, and is an entry of its own, so the slip stays in the history with any time that it was stale. It reads "Put back by", or "Taken down by" if the slot is left empty.
+- A change's ten minutes begin with the minute on its entry, so one at 22:40 can be undone until 22:49 is over, and not while a clock that's been set back reads earlier. Renaming or moving the slot doesn't end them. Nor does retiring it, though Undo is refused while it's retired.
 - Wording can be marked as not dating, and is then never flagged. The board takes the editor's word, and only queries a phrase such as "tonight", since "Today" can be a programme's name. Waiting wording is queried too.
 - Hours that end earlier in the day than they start run overnight. Hours can be entered until they're over, and up to a year ahead.
 - New hours whose start has passed are saved as starting in the present minute, and so is a coming shift whose start is moved into the past. The page then says "Those hours count from 05:00." Overlaps are judged on the hours as they would be saved, and later days of a repeat are saved whole.
@@ -59,4 +67,5 @@ Desk hours:
 - There's no quota on what one editor can save.
 - A review counts only the part of a stale spell that's within its days. It lists a retired slot only if that was stale then.
 - The board's title counts the flagged slots. In a tab that's behind another it's refreshed every 30 seconds, if the browser allows.
+- A slot's dialog keeps its buttons in view while the rest scrolls.
 - Cancel or Escape closes a dialog and drops what was typed. A click beside it does nothing. A slot's dialog closes if the slot is retired, and stays closed if it's brought back.
