@@ -21,6 +21,22 @@ fn State.existing_slot(self, id: Str) -> Slot {
   @slots.get(id) else fail calls.not_found("There's no such slot.")
 }
 
+const undo_minutes = 10
+
+// Why this user can't undo the slot's last change, or none if they can. The slot is `as_of` now.
+pub fn Slot.undo_refusal(self, user_id: Str, now: Minute) -> Str? {
+  if @last_change is :line_up { return "Undo ended when what's lined up changed." }
+  if @latest.action is :opened { return "There's nothing to undo." }
+  if @latest.is_undo { return "An undo can't be undone." }
+  if @latest.lined_up_at is not none { return "A lined-up change can't be undone." }
+  if @latest.editor_id != user_id { return "Only the editor who made a change can undo it." }
+  if not (0 <= now - @latest.at < undo_minutes) {
+    return "A change can only be undone in the ten minutes after it's made."
+  }
+
+  none
+}
+
 // ## History
 
 // A slot's past entries whose numbers are below `before`, newest first.

@@ -90,4 +90,5 @@ fn change_a_slot(editor: TestClient, slot_id: Str) {
   editor.send(Server.wording.replace(slot_id, 3, none, "Live"))
   editor.send(Server.wording.confirm(slot_id, 4, none))
   editor.send(Server.wording.take_down(slot_id, 5))
+  editor.send(Server.wording.undo(slot_id, 6))
 }

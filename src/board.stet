@@ -15,11 +15,13 @@ pub data ShownEntry {
   at: Minute,
   editor: Text,
   lined_up_at: Minute?,
+  is_undo: Bool,
 }
 
 pub fn ShownEntry.new(db: State, entry: Entry) -> ShownEntry {
-  Entry { number, action, promotion, at, editor_id, lined_up_at } = entry
-  ShownEntry { number, action, promotion, at, editor: account.name_of(db, editor_id), lined_up_at }
+  Entry { number, action, promotion, at, editor_id, lined_up_at, is_undo } = entry
+  editor = account.name_of(db, editor_id)
+  ShownEntry { number, action, promotion, at, editor, lined_up_at, is_undo }
 }
 
 pub data ShownChange {
@@ -183,6 +185,7 @@ spec fn ShownEntry.shows(self, db: State, entry: Entry) -> Bool {
     and @promotion == entry.promotion
     and @at == entry.at
     and @lined_up_at == entry.lined_up_at
+    and @is_undo == entry.is_undo
     and @editor == (db.names.row(entry.editor_id) else "")
 }
 

@@ -1,8 +1,10 @@
 import test_tabs { BrowserTab, css }
 import server/scenarios { TestClient, becomes_true, wait }
 import ./account { joined }
+import ./history
 import ./main { play }
 import ./people { invited }
+import ./review { Tally }
 import ./rota { came_in_at_six, duties, gives_up, march_at, works }
 import ./slots
 import ./wording
@@ -38,6 +40,49 @@ pub fn desk_with_hero_at(day: Int, time: Str) -> Desk {
   _ = desk.promote("Hero", "Tonight at 9pm", march_at(1, "21:00"))
   wait(1m * (march_at(day, time) - march_at(1, "09:00")))
   desk
+}
+
+pub const live_words = "Live: England v India"
+
+// Times up to 13:00 are on Tuesday, and later ones on Monday.
+pub fn at(time: Str) -> Minute {
+  march_at(if time <= "13:00" { 2 } else { 1 }, time)
+}
+
+// It's 22:40 on Monday, and Sport is true until 02:30. Any other slot is added before that.
+pub fn at_2240(desk: Desk) -> Desk {
+  _ = desk.promote("Sport", live_words, at("02:30"))
+  desk.wait_until("22:40")
+  desk
+}
+
+pub fn Desk.wait_until(self, time: Str) {
+  wait(1m * (at(time) - @bo.send(Server.board.tonight()).now))
+}
+
+pub fn Desk.slot(self, name: Str = "Sport") -> WatchedSlot {
+  @bo.send(Server.board.tonight()).slots.first_where(slot => slot.name == name)
+    else panic("it's on the board")
+}
+
+pub fn Desk.waiting(self) -> List<Text> {
+  @slot().waiting.map(change => uk_time.clock(change.starts))
+}
+
+pub fn Desk.tally(self, name: Str = "Sport") -> Tally {
+  @cy.send(Server.review.stale_hours(1, none)).slots.first_where(slot => slot.name == name)?.tally
+    else panic("it's in the review")
+}
+
+// Each entry's time and wording, and how long it was stale, newest first.
+pub fn Desk.told(self, name: Str = "Sport") -> List<(Text, Text, Int)> {
+  @bo.send(Server.history.of_slot(@slot(name).id, none)).lines.map(
+    line => (
+      uk_time.clock(line.entry.at),
+      line.entry.promotion?.wording else "",
+      line.stale?.minutes() else 0,
+    )
+  )
 }
 
 fn banner(tab: BrowserTab) -> Text { tab.texts(css(".banner dd")).join(" | ") }

@@ -12,7 +12,8 @@ pub data Promotion { wording: Wording, expires: Minute? }
 // A slot is `opened` once, when it's added.
 pub type Action = opened | replaced | confirmed | taken_down
 
-// Each slot's entries are numbered from 0. One that was made by hand has no `lined_up_at`.
+// Each slot's entries are numbered from 0. One that was made by hand has no `lined_up_at`. An
+// undo is an entry of its own, which replaces the wording or takes it down.
 pub data Entry {
   number: Int,
   action: Action,
@@ -20,6 +21,7 @@ pub data Entry {
   at: Minute,
   editor_id: Text,
   lined_up_at: Minute? = none,
+  is_undo: Bool = false,
 } where (promotion is not none) == (action is :replaced | :confirmed)
 
 // An entry, and the minute in which the next one took over.

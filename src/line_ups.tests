@@ -5,7 +5,7 @@ import test_tabs { BrowserTab, css }
 import time
 import server/scenarios { anonymous, kill, move_clock, set_disk_fault, start, wait }
 import ./account { signed_in }
-import ./board { Desk, WatchedSlot, desk_with_hero_at, staffed_desk }
+import ./board { Desk, WatchedSlot, at, at_2240, desk_with_hero_at, live_words, staffed_desk }
 import ./history
 import ./main { play }
 import ./people
@@ -16,29 +16,7 @@ import ./wording
 
 with scenarios
 
-const live_words = "Live: England v India"
 const highlights = "Highlights: England v India"
-
-// Times up to 13:00 are on Tuesday, and later ones on Monday.
-fn at(time: Str) -> Minute {
-  march_at(if time <= "13:00" { 2 } else { 1 }, time)
-}
-
-// It's 22:40 on Monday, and Sport is true until 02:30. Any other slot is added before that.
-fn at_2240(desk: Desk) -> Desk {
-  _ = desk.promote("Sport", live_words, at("02:30"))
-  desk.wait_until("22:40")
-  desk
-}
-
-fn Desk.wait_until(self, time: Str) { wait(1m * (at(time) - @bo.send(Server.board.tonight()).now)) }
-
-fn Desk.slot(self, name: Str = "Sport") -> WatchedSlot {
-  @bo.send(Server.board.tonight()).slots.first_where(slot => slot.name == name)
-    else panic("it's on the board")
-}
-
-fn Desk.waiting(self) -> List<Text> { @slot().waiting.map(change => uk_time.clock(change.starts)) }
 
 fn WatchedSlot.says(self, wording: Str, from: Str, to: Str?) -> ExportCall<()> {
   Server.line_ups.add_wording(@id, @revision, at(from), to.map(time => at(time)), wording)
@@ -190,22 +168,6 @@ test "waiting changes stay unless they're cancelled too, and a refusal saves nei
 }
 
 // ## The history and the review
-
-fn Desk.tally(self, name: Str = "Sport") -> Tally {
-  @cy.send(Server.review.stale_hours(1, none)).slots.first_where(slot => slot.name == name)?.tally
-    else panic("it's in the review")
-}
-
-// Each entry's time and wording, and how long it was stale, newest first.
-fn Desk.told(self, name: Str = "Sport") -> List<(Text, Text, Int)> {
-  @bo.send(Server.history.of_slot(@slot(name).id, none)).lines.map(
-    line => (
-      uk_time.clock(line.entry.at),
-      line.entry.promotion?.wording else "",
-      line.stale?.minutes() else 0,
-    )
-  )
-}
 
 fn Desk.line_up_case_2(self) {
   @ann.send(@slot().comes_down("05:15"))

@@ -78,6 +78,10 @@ export mutation take_down(
   db.take_down(tx, id, seen, cancels_waiting)
 }
 
+export mutation undo(_: User, edit db: State, edit tx: Tx, id: Text, seen: Int) {
+  db.undo(tx, id, seen)
+}
+
 // Nobody confirms wording that they haven't read. If a change's minute has come since they looked,
 // the revision that they saw is refused, though nothing has been saved in between.
 pub proof fn going_up_is_never_missed(db: State, tx: Tx, id: Text, slot: Slot, looked: Minute) {

@@ -28,6 +28,28 @@ pub fn State.take_down(edit self, tx: Tx, id: Str, seen: Int, cancels_waiting: B
   @record(tx, id, :taken_down, none, cancels_waiting)
 }
 
+pub fn State.undo(edit self, tx: Tx, id: Str, seen: Int) {
+  (slot, now) = (@slot_as_seen(tx, id, seen), uk_time.minute_of(tx.now))
+  if slot.undo_refusal(tx.user_id, now) is some(reason) { fail calls.invalid(reason) }
+
+  past = @history.get((id, slot.latest.number - 1)) else panic("no entry is ever lost")
+  earlier = past.entry.promotion
+  if earlier is some(promotion) { check_can_go_back(slot, promotion, now) }
+  @record(tx, id, if earlier is none { :taken_down } else { :replaced }, earlier, is_undo: true)
+}
+
+// Even an undo can't record an expiry that has passed, or put up wording that's invisible.
+fn check_can_go_back(slot: Slot, earlier: Promotion, now: Minute) {
+  refused = "That can't be undone, since what {slot.name} had before"
+  if earlier.expires is some(expiry) and expiry <= now {
+    fail calls.invalid("{refused} expired at {uk_time.when(expiry, now)}.")
+  }
+
+  if slot.latest.promotion?.wording != earlier.wording and likeness.shows_nothing(earlier.wording) {
+    fail calls.invalid("{refused} was invisible.")
+  }
+}
+
 // This compares numbers and not words, so it notices wording that was replaced and then put back.
 fn State.slot_as_seen(edit self, tx: Tx, id: Str, seen: Int) -> Slot {
   claim succeeds == (old self).is_as_seen(tx, id, seen)
@@ -59,6 +81,7 @@ fn State.slot_as_seen(edit self, tx: Tx, id: Str, seen: Int) -> Slot {
 
 fn last_news(slot: Slot, editor: Str) -> Text {
   if slot.last_change is :line_up { return "What's lined up has changed" }
+  if slot.latest.is_undo { return "{editor} has undone a change" }
   if slot.latest.lined_up_at is none { return "{editor} {what_was_done(slot.latest.action)}" }
   if slot.latest.promotion is none { return "A take-down that {editor} lined up has happened" }
   "A change that {editor} lined up has gone up"
@@ -91,6 +114,7 @@ fn State.record(
   action: Action,
   promotion: Promotion?,
   cancels_waiting: Bool = false,
+  is_undo: Bool = false,
 ) {
   proved require @slots.row(id) is some(found) and found.has_nothing_due(tx)
 
@@ -100,7 +124,7 @@ fn State.record(
   slot = @existing_slot(id)
   (number, at) = (slot.latest.number, entry_time(slot, tx))
   @history.insert((id, number), PastEntry { entry: slot.latest, ended: at })
-  latest = Entry { number: number + 1, action, promotion, at, editor_id: tx.user_id }
+  latest = Entry { number: number + 1, action, promotion, at, editor_id: tx.user_id, is_undo }
   lined_up: List<Change> = if cancels_waiting { [] } else { slot.lined_up }
   @slots.put(id, Slot { ..slot, latest, lined_up, last_change: :entry })
 }
