@@ -37,7 +37,8 @@ fn ShownChange.new(db: State, change: Change) -> ShownChange {
 }
 
 // `spells` has any present stale spell and all later ones, in order. `stale_minutes` is how much of
-// them comes before someone is back, or none if that has no end.
+// them comes before someone is back, or none if that has no end. `offers_undo` is for the user who
+// asked.
 pub data WatchedSlot {
   key id: Text,
   name: Text,
@@ -47,6 +48,7 @@ pub data WatchedSlot {
   spells: List<Spell>,
   is_flagged: Bool,
   stale_minutes: Int?,
+  offers_undo: Bool,
 }
 
 // `last_out` and `next_in` name the editors on either side of the night.
@@ -104,11 +106,11 @@ export query tonight(user: User, db: State, now: Now) -> Board {
     night: coming,
     last_out: last_out.map(shift => account.name_of(db, shift.editor_id)),
     next_in: next_in.map(shift => account.name_of(db, shift.editor_id)),
-    slots: in_use.map(((id, slot)) => WatchedSlot(db, id, slot, minute, coming)),
+    slots: in_use.map(((id, slot)) => WatchedSlot(db, user, id, slot, minute, coming)),
   }
 }
 
-fn WatchedSlot.new(db: State, id: Str, saved: Slot, now: Minute, coming: Night) -> WatchedSlot {
+fn WatchedSlot.new(db: State, user: User, id: Str, saved: Slot, now: Minute, coming: Night) -> WatchedSlot {
   claim result.id == id and result.name == saved.name and result.shows(db, saved.as_of(now))
   claim if not (coming.ends is some(back) and back <= now) {
     result.is_flagged == goes_stale(saved, now, coming)
@@ -133,6 +135,7 @@ fn WatchedSlot.new(db: State, id: Str, saved: Slot, now: Minute, coming: Night) 
     spells,
     is_flagged: coming.flags(forecast.expiry(spells)),
     stale_minutes: forecast.stale_minutes(spells, coming.ends),
+    offers_undo: slot.undo_refusal(user.id, now) is none,
   }
 }
 

@@ -1,7 +1,8 @@
 // The numbered cases are those of the ticket that added Undo.
 import calls { ExportCall }
 import tasks
-import server/scenarios { TestClient, anonymous, kill, move_clock, start }
+import test_tabs { BrowserTab, css }
+import server/scenarios { TestClient, anonymous, becomes_true, kill, move_clock, start, wait }
 import ./account { signed_in }
 import ./board { Desk, WatchedSlot, at, at_2240, desk_with_hero_at, live_words, staffed_desk }
 import ./entries { Promotion }
@@ -213,5 +214,206 @@ test "an undo is saved once, even if the server crashes or its disk fails" {
     _ = simulate(() => same_call.post_call(undoing))
     same_call.send(undoing)
     expect desk.slot().latest.number == 3 and desk.slot().latest.promotion == as_it_was()
+  })
+}
+
+// ## Through the page
+
+fn outlook(tab: BrowserTab) -> List<Text> { tab.texts(css(".outlook > *")) }
+fn has_undo(tab: BrowserTab) -> Bool { tab.is_visible("Undo Sport") }
+
+// Opens a slot's dialog, and fills in wording that's true until some time on Tuesday.
+fn type_wording(tab: BrowserTab, button: Str, wording: Str, until: Str) {
+  tab.click(button)
+  tab.type("New wording", wording)
+  tab.type("Day", "2027-03-02")
+  tab.type("UK time", until)
+}
+
+test "case 1: only Ann has Undo, and one press puts Sport back" with test_tabs {
+  play(() => {
+    desk = at_2240(staffed_desk())
+    tab = desk.ann.open_tab("/")
+    expect not has_undo(tab)
+    tab.click("Replace Sport")
+    tab.type("New wording", "Watch the final")
+    tab.click("It doesn’t date")
+    tab.click("Record wording")
+    expect tab.texts(css("h2")) == ["Safe to leave 1"] and has_undo(tab)
+    tab.reload()
+    expect has_undo(tab)
+    for other in [copy desk.bo, copy desk.cy] {
+      theirs = other.open_tab("/")
+      expect theirs.is_visible("Watch the final") and not has_undo(theirs)
+      expect desk.refusal(other) == not_yours
+      theirs.close()
+    }
+
+    desk.wait_until("22:43")
+    tab.click("Undo Sport")
+    expect tab.texts(css(".flagged .wording")) == [live_words]
+    expect outlook(tab) == ["Stale for 3h 30m", "From 02:30 tomorrow"]
+    expect tab.is_visible("Put back by ann at 22:43 today")
+    expect tab.is_visible("Your change to Sport is undone.")
+    expect not has_undo(tab) and desk.refusal(desk.ann) == already_undone
+    tab.click("Sport")
+    expect tab.texts(css("ol .wording"))
+      == [live_words, "Watch the final", live_words, "Nothing in this slot"]
+    expect tab.is_visible("Put back by ann at 22:43 today. True until 02:30 tomorrow.")
+  })
+}
+
+test "case 2: a confirmation can be undone at 22:49, but not at 22:50" with test_tabs {
+  play(() => {
+    desk = at_2240(staffed_desk())
+    tab = desk.ann.open_tab("/")
+    tab.click("Confirm Sport")
+    tab.click("Confirm it will last")
+    desk.wait_until("22:49")
+    expect has_undo(tab)
+    if each(false, true) {
+      tab.click("Undo Sport")
+      expect tab.count(css(".flagged")) == 1 and desk.slot().latest.promotion == as_it_was()
+    } else {
+      desk.wait_until("22:50")
+      expect becomes_true(3s, () => not has_undo(tab)) and desk.refusal(desk.ann) == too_late
+      expect outlook(tab) == ["True when someone is back", "Until 06:00 tomorrow"]
+    }
+  })
+}
+
+test "case 3: a take-down is undone, and a slot that was empty is emptied again" with test_tabs {
+  play(() => {
+    desk = at_2240(staffed_desk())
+    _ = desk.cy.send(Server.slots.add("Children"))
+    tab = desk.ann.open_tab("/")
+    tab.click("Replace Sport")
+    tab.click("Take it down instead")
+    tab.click("Undo Sport")
+    expect desk.slot().latest.promotion == as_it_was()
+    expect tab.is_visible("Put back by ann at 22:40 today")
+
+    type_wording(tab, "Add wording to Children", "Lullabies until 5am", "05:00")
+    tab.click("Record wording")
+    expect outlook(tab)[2..] == ["Stale for 1h", "From 05:00 tomorrow"]
+    desk.wait_until("22:41")
+    tab.click("Undo Children")
+    expect tab.texts(css(".wording")) == [live_words, "Nothing in this slot"]
+    expect tab.texts(css(".flagged .slot-name")) == ["Sport"]
+    expect tab.is_visible("Taken down by ann at 22:41 today")
+    expect not tab.is_visible("Undo Children")
+    expect desk.refusal(desk.ann, "Children") == already_undone
+  })
+}
+
+test "case 4: Bo's confirmation ends Ann's Undo, even once he has undone it" with test_tabs {
+  play(() => {
+    desk = after_a_slip()
+    (anns, bos) = (desk.ann.open_tab("/"), desk.bo.open_tab("/"))
+    desk.wait_until("22:42")
+    expect has_undo(anns)
+    desk.bo.send(desk.slot().lasts("04:00"))
+    wait(2s)
+    expect not has_undo(anns) and desk.refusal(desk.ann) == not_yours
+    bos.click("Undo Sport")
+    wait(2s)
+    for tab in [anns, bos] {
+      expect tab.texts(css(".wording")) == ["Rain stops play"] and not has_undo(tab)
+      expect outlook(tab) == ["Stale for 5h", "From 01:00 tomorrow"]
+    }
+  })
+}
+
+test "case 4: Ann loses her Undo if Bo lines up a take-down" with test_tabs {
+  play(() => {
+    desk = after_a_slip()
+    tab = desk.ann.open_tab("/")
+    expect has_undo(tab)
+    desk.bo.send(desk.slot().comes_down("05:00"))
+    expect becomes_true(3s, () => not has_undo(tab)) and desk.refusal(desk.ann) == line_up_changed
+  })
+}
+
+test "case 5: what's waiting stays, and what was cancelled stays cancelled" with test_tabs {
+  play(() => {
+    (desk, is_ticked) = (at_2240(staffed_desk()), each(false, true))
+    desk.bo.send(desk.slot().says("Highlights", "02:30", "12:00"))
+    tab = desk.ann.open_tab("/")
+    type_wording(tab, "Replace Sport", "Rain stops play", "01:00")
+    if is_ticked { tab.click("Cancel what’s lined up too") }
+    tab.click("Record wording")
+    expect outlook(tab)[0] == (if is_ticked { "Stale for 5h" } else { "Stale for 1h 30m" })
+    tab.click("Undo Sport")
+    if is_ticked {
+      expect desk.waiting().is_empty()
+      expect outlook(tab) == ["Stale for 3h 30m", "From 02:30 tomorrow"]
+    } else {
+      expect tab.texts(css(".words")) == ["Highlights"]
+      expect outlook(tab) == ["True when someone is back", "Until 12:00 tomorrow"]
+    }
+  })
+}
+
+test "case 6: a lined-up change that has gone up has no Undo" with test_tabs {
+  play(() => {
+    desk = at_2240(staffed_desk())
+    desk.ann.send(desk.slot().says("Tea interval", "22:42", "23:00"))
+    desk.wait_until("22:43")
+    tab = desk.ann.open_tab("/")
+    expect tab.texts(css(".wording")) == ["Tea interval"] and not has_undo(tab)
+    expect desk.refusal(desk.ann) == "A lined-up change can't be undone."
+  })
+}
+
+test "the page says why a slot's expired wording isn't put back" with test_tabs {
+  play(() => {
+    desk = desk_with_hero_at(1, "22:40")
+    desk.ann.send(desk.slot("Hero").becomes("Watch the final", none))
+    tab = desk.ann.open_tab("/")
+    tab.click("Undo Hero")
+    expect tab.is_visible(
+      "That can't be undone, since what Hero had before expired at 21:00 today."
+    )
+    expect tab.texts(css(".wording")) == ["Watch the final"] and desk.tally("Hero").stale == 100
+  })
+}
+
+test "the page says why Undo is refused, even if the row has moved by then" with test_tabs {
+  play(() => {
+    desk = after_a_slip()
+    tab = desk.ann.open_tab("/")
+    tab.set_network(:late_request(5s))
+    tab.click("Undo Sport")
+    tab.set_network(:ok)
+    desk.bo.send(desk.slot().lasts("06:00"))
+    wait(6s)
+    expect tab.texts(css("h2")) == ["Safe to leave 1"] and not has_undo(tab)
+    expect tab.is_visible("bo has confirmed the wording since you looked, so nothing was saved.")
+  })
+}
+
+test "an undo is saved once and isn't refused, whatever the network does" with test_tabs {
+  play(() => {
+    desk = after_a_slip()
+    tab = desk.ann.open_tab("/")
+    tab.set_network(each(:lost_request(1), :lost_reply(1), :repeat(5s)))
+    tab.click("Undo Sport")
+    expect becomes_true(45s, () => tab.is_visible("Your change to Sport is undone."))
+    wait(10s)
+    expect desk.slot().latest.number == 3 and tab.count(css("#notices *")) == 0
+  })
+}
+
+test "a colleague's open dialog is refused until they've read the undo" with test_tabs {
+  play(() => {
+    desk = after_a_slip()
+    tab = desk.bo.open_tab("/")
+    tab.click("Confirm Sport")
+    desk.ann.send(desk.slot().undoes())
+    wait(2s)
+    tab.click("Confirm it will last")
+    expect tab.is_visible("ann has undone a change since you looked, so nothing was saved.")
+    expect tab.texts(css(".overtaken :is(.wording, small)"))
+      == [live_words, "Put back by ann at 22:40 today"]
   })
 }

@@ -4,6 +4,7 @@ li.flagged { box-shadow: inset 4px 0 var(--stale) }
 .outlook { padding-right: 0 }
 .slot-name { color: var(--primary-text); font-size: .8rem; font-weight: 600; text-decoration: none }
 .slot-name:hover { text-decoration: underline }
+.byline { display: flex; flex-wrap: wrap; align-items: center; gap: .25rem .75rem }
 .choices { display: flex; align-items: center; justify-content: end; gap: .5rem; padding-right: 1rem }
 .lined-up { grid-column: 1 / -1; padding: .25rem 1rem .8rem 1.25rem }
 

@@ -1,8 +1,11 @@
 // One slot on the board: its wording, how that fares through the night, and what to do about it.
+import icons { Icon }
+import widgets/toasts
 import ../../share/forecast
 import ../../share/spans { Span }
 import ../../share/uk_time { Minute }
 import ../../src/board { Board, WatchedSlot }
+import ../../src/wording
 import ./entry_text { byline, Query, Quoted }
 import ./timeline { Bar, Mark, Track }
 import ./waiting_list { WaitingList }
@@ -13,7 +16,10 @@ pub view BoardRow(slot: WatchedSlot, watch: Board, window: Span, on.choose: Choi
     <div class="promotion">
       <a class="slot-name" href="/history/{slot.id}">{slot.name}</a>
       <Quoted entry={slot.latest}/>
-      <small class="muted">{byline(slot.latest, watch.now)}</small>
+      <div class="byline">
+        <small class="muted">{byline(slot.latest, watch.now)}</small>
+        if slot.offers_undo { <UndoButton slot={slot}/> }
+      </div>
     </div>
     <Lifeline slot={slot} watch={watch} window={window}/>
     <div class="outlook"><Outlook slot={slot} watch={watch}/></div>
@@ -66,6 +72,19 @@ pub view BoardRow(slot: WatchedSlot, watch: Board, window: Span, on.choose: Choi
       </div>
     }
   </li>
+}
+
+view UndoButton(slot: WatchedSlot) {
+  <button
+    class="small"
+    aria-label="Undo {slot.name}"
+    on.click={
+      await Server.wording.undo(slot.id, slot.revision)
+      toasts.show("Your change to {slot.name} is undone.")
+    }
+  >
+    <Icon name={icons.undo_2}/>"Undo"
+  </button>
 }
 
 view Lifeline(slot: WatchedSlot, watch: Board, window: Span) {

@@ -29,14 +29,16 @@ pub fn lifespan(promotion: Promotion?, now: Minute) -> Text {
 
 pub fn byline(entry: ShownEntry, now: Minute) -> Text {
   began = uk_time.when(entry.at, now)
-  lined_up_at = entry.lined_up_at else return "{verb(entry.action)} by {entry.editor} at {began}"
+  done = verb(entry.action, entry.is_undo)
+  lined_up_at = entry.lined_up_at else return "{done} by {entry.editor} at {began}"
   moved = if entry.promotion is none { "came down" } else { "went up" }
   "Lined up by {entry.editor} at {uk_time.when(lined_up_at, now)}, {moved} at {began}"
 }
 
-table verb(done: Action) -> Str {
-  :opened     => "Added"
-  :replaced   => "Put up"
-  :confirmed  => "Confirmed"
-  :taken_down => "Taken down"
+table verb(done: Action, is_undo: Bool) -> Str {
+  :opened     | _     => "Added"
+  :replaced   | false => "Put up"
+  :replaced   | true  => "Put back"
+  :confirmed  | _     => "Confirmed"
+  :taken_down | _     => "Taken down"
 }
