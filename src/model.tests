@@ -34,13 +34,17 @@ type Deed =
 data Planned { starts_in: Hours, has_wording: Bool, lasts: Hours? }
 type Plans = List<Planned> where it.size <= 12
 
-data Step { deed: Deed, pause: Hours }
+// An `undoer` tries Undo on every slot, straight after the deed.
+data Step { deed: Deed, undoer: Editor?, pause: Hours }
 type Steps = List<Step> where it.size <= 20
 
 // `number` is that of the entry which was up, and tells one spell from the next.
 data StaleHour { place: Place, hour: Hour, number: Int, was_staffed: Bool }
 data ModelShift { editor: Editor, hours: List<Hour> }
 data ModelChange { starts: Hour, has_wording: Bool, expires: Hour? }
+
+// A change by hand, and the change that would take it back.
+data Slip { editor: Editor, back: ModelChange }
 
 data ModelSlot {
   id: Text,
@@ -50,6 +54,10 @@ data ModelSlot {
   waiting: List<ModelChange> = [],
   has_wording: Bool = true,
   is_retired: Bool = false,
+  slip: Slip? = Slip {
+    editor: :ann,
+    back: ModelChange { starts: 9, has_wording: false, expires: none },
+  },
 }
 
 data Model {
@@ -75,6 +83,11 @@ test "the board and the review agree with a model that watches every hour" (step
 
     for step in steps {
       model.act(desk, step.deed)
+      if step.undoer is some(editor) {
+        now = model.now
+        for edit slot in model.slots { slot.undo(desk, editor, now) }
+      }
+
       wait(1h * step.pause, jumps: 1)
       for _ in 0..step.pause { model.watch_an_hour() }
       model.check_board(desk)
@@ -109,7 +122,7 @@ fn Model.act(edit self, desk: Desk, deed: Deed) {
         not slot.is_retired and lasts != 0 and (slot.has_wording or deed is :replace(_, _, _))
       expect desk.bo.post_call(call).status() == status_if(is_allowed)
       if is_allowed {
-        slot.change(ModelChange { starts: now, has_wording: true, expires })
+        slot.change_by_hand(:bo, ModelChange { starts: now, has_wording: true, expires })
         if cancels { slot.waiting.clear() }
       }
     }
@@ -118,7 +131,7 @@ fn Model.act(edit self, desk: Desk, deed: Deed) {
       expect desk.ann.post_call(Server.wording.take_down(slot.id, slot.revision, cancels)).status()
         == status_if(slot.has_wording)
       if slot.has_wording {
-        slot.change(ModelChange { starts: now, has_wording: false, expires: none })
+        slot.change_by_hand(:ann, ModelChange { starts: now, has_wording: false, expires: none })
         if cancels { slot.waiting.clear() }
       }
     }
@@ -129,6 +142,7 @@ fn Model.act(edit self, desk: Desk, deed: Deed) {
       cancelled = slot.waiting.remove(which % slot.waiting.size)
       desk.bo.send(Server.line_ups.cancel(slot.id, slot.revision, minute_at(cancelled.starts)))
       slot.revision += 1
+      slot.slip = none
     }
     :set_retired(place, is_retired) => {
       edit slot = @slots[Int(place)]
@@ -207,6 +221,7 @@ fn ModelSlot.line_up(edit self, desk: Desk, now: Hour, plan: Planned) {
   if is_allowed {
     @waiting.push(ModelChange { starts, has_wording: plan.has_wording, expires })
     @revision += 1
+    @slip = none
   }
 }
 
@@ -215,6 +230,28 @@ fn ModelSlot.change(edit self, to: ModelChange) {
   @has_wording = to.has_wording
   @expires = to.expires
   @revision += 1
+  @slip = none
+}
+
+fn ModelSlot.change_by_hand(edit self, editor: Editor, to: ModelChange) {
+  back = ModelChange { starts: to.starts, has_wording: @has_wording, expires: @expires }
+  @change(to)
+  @slip = Slip { editor, back }
+}
+
+// The model's time moves by the hour, so a slip's ten minutes are over once it has moved at all.
+fn ModelSlot.way_back(self, editor: Editor, now: Hour) -> ModelChange? {
+  slip = try @slip
+  if slip.editor == editor and slip.back.starts == now { slip.back } else { none }
+}
+
+fn ModelSlot.undo(edit self, desk: Desk, editor: Editor, now: Hour) {
+  back = @way_back(editor, now)
+  is_allowed =
+    back is not none and not @is_retired and not (back?.expires is some(expiry) and expiry <= now)
+  client = if editor is :ann { desk.ann } else { desk.bo }
+  expect client.post_call(Server.wording.undo(@id, @revision)).status() == status_if(is_allowed)
+  if is_allowed and back is some(earlier) { @change(earlier) }
 }
 
 fn ModelSlot.reach(edit self, hour: Hour) {
@@ -272,6 +309,7 @@ fn Model.check_board(self, desk: Desk) {
       == slot.waiting.map(it => minute_at(it.starts)).sorted()
     expect (watched.latest.number, watched.latest.promotion is not none)
       == (slot.number, slot.has_wording)
+    expect watched.offers_undo == (slot.way_back(:ann, @now) is not none)
   }
 }
 
