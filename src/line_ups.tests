@@ -583,6 +583,30 @@ test "Line up says what's wrong as it's typed, and a take-down needs only a star
   })
 }
 
+fn ready_made(tab: BrowserTab) -> List<Text> { tab.texts(css("dialog .expiry button")) }
+
+test "Line up offers only expiries after its start, and no start that's taken" with test_tabs {
+  play(() => {
+    tab = at_2240(staffed_desk()).ann.open_tab("/")
+    all_three: List<Text> = ["At midnight", "When someone is back", "Midnight tomorrow"]
+    tab.click("Line up Sport")
+    expect typed_start(tab) == ("2027-03-02", "02:30") and ready_made(tab) == all_three[1..]
+    for (starts, left_out) in [("23:30", 0), ("23:59", 0), ("00:00", 1), ("06:00", 2)] {
+      type_start(tab, starts)
+      expect ready_made(tab) == all_three[left_out..]
+    }
+
+    tab.type("Start day", "2027-03-03")
+    expect ready_made(tab).is_empty()
+
+    type_start(tab, "02:30")
+    tab.click("Take it down")
+    tab.click("Line it up")
+    tab.click("Line up Sport")
+    expect typed_start(tab) == ("", "") and ready_made(tab) == all_three
+  })
+}
+
 test "Line up is refused until a colleague's change is read, and keeps what's typed"
     with test_tabs {
   play(() => {

@@ -34,11 +34,14 @@ pub proof fn offered_expiry_is_sent(minute: Minute) {
   claim TypedExpiry(minute).expires() returns sent and sent == some(minute)
 }
 
-pub view ExpiryFields(edit typed: TypedExpiry, watch: Board) {
+// For wording that `starts` later, only the ready-made expiries after that are offered.
+pub view ExpiryFields(edit typed: TypedExpiry, watch: Board, starts: Minute? = none) {
+  offers = suggestions(watch).filter(((_, minute)) => minute > (starts else watch.now))
+
   <fieldset class="expiry">
     <legend>"When does it stop being true?"</legend>
-    <div class="row">
-      for (label, minute) in suggestions(watch) key label {
+    <div class="row" hidden={offers.is_empty()}>
+      for (label, minute) in offers key label {
         <button type="button" class="small" on.click={@typed = TypedExpiry(minute)}>{label}</button>
       }
     </div>

@@ -55,7 +55,7 @@ pub view LineUpForm(slot: WatchedSlot, seen: WatchedSlot, watch: Board, on.close
           <textarea name="wording" rows="2" required={@kind is :wording}></textarea>
         </label>
       </div>
-      <ExpiryFields typed={edit @expiry} watch={watch}/>
+      <ExpiryFields typed={edit @expiry} watch={watch} starts={@start.minute()}/>
     </div>
     <ChangeForecast
       start={@start}
@@ -70,12 +70,14 @@ pub view LineUpForm(slot: WatchedSlot, seen: WatchedSlot, watch: Board, on.close
   </form>
 }
 
-// The expiry of the slot's last wording, counting what's lined up, if that's still to come.
+// The expiry of the slot's last wording, counting what's lined up, if that's still to come and
+// has no change yet.
 fn offered_start(slot: WatchedSlot, now: Minute) -> Minute? {
   waiting = slot.waiting.filter_map(change => copy change.promotion)
   last = waiting.last() else try slot.latest.promotion
   expiry = try last.expires
-  if expiry > now { expiry } else { none }
+  is_free = slot.waiting.all(change => change.starts != expiry)
+  if expiry > now and is_free { expiry } else { none }
 }
 
 // A cancelled change leaves no trace, so the editor first sees what the slot would do without it.
