@@ -67,5 +67,5 @@ Desk hours:
 - There's no quota on what one editor can save.
 - A review counts only the part of a stale spell that's within its days. It lists a retired slot only if that was stale then.
 - The board's title counts the flagged slots. In a tab that's behind another it's refreshed every 30 seconds, if the browser allows.
-- A slot's dialog keeps its buttons in view while the rest scrolls.
+- A slot's dialog keeps its buttons in view while the rest scrolls, along with any refusal, and Cancel's question and forecast.
 - Cancel or Escape closes a dialog and drops what was typed. A click beside it does nothing. A slot's dialog closes if the slot is retired, and stays closed if it's brought back.

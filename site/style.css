@@ -29,7 +29,17 @@ form.card { align-content: start }
 
 .wording { margin: 0; font: 1.15rem / 1.3 var(--font-heading); overflow-wrap: anywhere }
 
-.wording-dialog { width: 34rem }
+/* Only the body scrolls, so the buttons and any refusal stay in view. It reaches the dialog's sides,
+   to leave room for focus rings and a scroll bar. */
+.wording-dialog { width: 34rem; padding: 0 0 1rem }
+.wording-dialog[open], .wording-dialog > form { display: flex; flex-flow: column nowrap; align-items: stretch; gap: 0; min-height: 0 }
+.dialog-body { position: relative; display: grid; grid-template-columns: minmax(0, 1fr); gap: 1.25rem; min-height: 6rem; padding: 1.5rem 1.5rem 1rem; overflow-y: auto; scroll-padding-block: 1rem }
+.dialog-body > h2 { margin: 0 }
+.dialog-body > [role=status]:empty { position: absolute }
+.dialog-question { display: grid; gap: .5rem; margin: 0; padding: .75rem 1.5rem 1rem }
+.wording-dialog footer { margin: 0; padding: 1rem 1.5rem 0 }
+.wording-dialog .form-error { margin: 1rem 1.5rem 0 }
+
 .quoted { display: grid; justify-items: start; gap: .25rem; padding: .75rem 1rem; border-radius: var(--radius); background: var(--muted) }
 .overtaken { border: 2px solid var(--warning) }
 .expiry { display: grid; gap: .75rem }

@@ -110,7 +110,14 @@ export query tonight(user: User, db: State, now: Now) -> Board {
   }
 }
 
-fn WatchedSlot.new(db: State, user: User, id: Str, saved: Slot, now: Minute, coming: Night) -> WatchedSlot {
+fn WatchedSlot.new(
+  db: State,
+  user: User,
+  id: Str,
+  saved: Slot,
+  now: Minute,
+  coming: Night,
+) -> WatchedSlot {
   claim result.id == id and result.name == saved.name and result.shows(db, saved.as_of(now))
   claim if not (coming.ends is some(back) and back <= now) {
     result.is_flagged == goes_stale(saved, now, coming)

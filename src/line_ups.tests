@@ -1,7 +1,7 @@
 // The numbered cases are those of the ticket that added lined-up changes.
 import calls { ExportCall }
 import tasks
-import test_tabs { BrowserTab, css }
+import test_tabs { BoundingBox, BrowserTab, css }
 import time
 import server/scenarios { anonymous, kill, move_clock, set_disk_fault, start, wait }
 import ./account { signed_in }
@@ -702,5 +702,89 @@ test "case 7: a change that goes up under its dialog can't be cancelled" with te
     expect tab.is_visible("The change for 02:30 today is no longer waiting.")
     tab.click("Close")
     expect outlook(tab) == ["True when someone is back", "Until 12:00 today"]
+  })
+}
+
+// ## Small windows
+
+fn is_within(inner: BoundingBox, top: F64, bottom: F64) -> Bool {
+  top <= inner.y and inner.y + inner.height <= bottom
+}
+
+// Whether there are `count` matches, all of which can be seen without scrolling.
+fn are_in_view(tab: BrowserTab, selector: Str, count: Int, window_height: Int) -> Bool {
+  (frame, found) = (tab.bounding_box(css("dialog")), tab.bounding_boxes(css(selector)))
+  is_within(frame, 0.0, F64(window_height))
+    and found.size == count
+    and found.all(box => is_within(box, frame.y, frame.y + frame.height))
+}
+
+fn with_waiting(count: Int) -> Desk {
+  desk = at_2240(staffed_desk())
+  for i in 0..count {
+    desk.ann.send(desk.slot().says(highlights, "03:0{i}", "12:00"))
+  }
+
+  desk
+}
+
+test "a dialog's buttons are in view, and each field and the forecast scroll clear of them"
+    with test_tabs {
+  set_time_limit(2m)
+  play(() => {
+    tab = with_waiting(each(0, 9)).ann.open_tab("/")
+    (width, height) = each((1366, 700), (390, 800))
+    tab.resize(width, height)
+    for (choice, buttons, first) in [
+      ("Line up", 2, "Start day"),
+      ("Replace", 3, "New wording"),
+      ("Confirm", 2, "At midnight"),
+    ] {
+      tab.click("{choice} Sport")
+      expect tab.is_focused(first) and are_in_view(tab, ":focus", 1, height)
+      expect are_in_view(tab, "dialog footer button", buttons, height)
+      expect not tab.overflows_horizontally(css(".dialog-body"))
+
+      type_expiry(tab, "13:00")
+      parts = css("dialog :is(input, textarea, .expiry button, .alert)")
+      expect tab.count(css("dialog .alert")) == 1
+      for i in 0..tab.bounding_boxes(parts).size {
+        top = tab.bounding_box(css("dialog")).y
+        tab.scroll_by(css(".dialog-body"), 0.0, tab.bounding_boxes(parts)[i].y - top - 20.0)
+        expect is_within(
+          tab.bounding_boxes(parts)[i],
+          top,
+          tab.bounding_box(css("dialog footer")).y,
+        )
+        expect are_in_view(tab, "dialog footer button", buttons, height)
+      }
+
+      tab.click("Cancel")
+    }
+  })
+}
+
+test "Cancel keeps its question, its forecast and any refusal in view with its buttons"
+    with test_tabs {
+  set_time_limit(2m)
+  play(() => {
+    desk = with_waiting(9)
+    tab = desk.ann.open_tab("/")
+    (width, height) = each((1366, 700), (390, 800))
+    tab.resize(width, height)
+    tab.click("Cancel Sport at 03:00 tomorrow")
+    expect are_in_view(
+      tab,
+      "dialog :is(footer button, .dialog-question > strong, .alert)",
+      4,
+      height,
+    )
+    desk.bo.send(desk.slot().cancels("03:00"))
+    wait(2s)
+    tab.click("Cancel the change")
+    expect are_in_view(tab, "dialog :is(footer button, .form-error)", 3, height)
+    tab.click("Carry on from this")
+    expect are_in_view(tab, "dialog footer button", 1, height)
+    tab.click("Close")
   })
 }

@@ -35,14 +35,26 @@ pub proof fn offered_expiry_is_sent(minute: Minute) {
 }
 
 // For wording that `starts` later, only the ready-made expiries after that are offered.
-pub view ExpiryFields(edit typed: TypedExpiry, watch: Board, starts: Minute? = none) {
+pub view ExpiryFields(
+  edit typed: TypedExpiry,
+  watch: Board,
+  starts: Minute? = none,
+  autofocus: Bool = false,
+) {
   offers = suggestions(watch).filter(((_, minute)) => minute > (starts else watch.now))
 
   <fieldset class="expiry">
     <legend>"When does it stop being true?"</legend>
     <div class="row" hidden={offers.is_empty()}>
-      for (label, minute) in offers key label {
-        <button type="button" class="small" on.click={@typed = TypedExpiry(minute)}>{label}</button>
+      for i, (label, minute) in offers key label {
+        <button
+          type="button"
+          class="small"
+          autofocus={autofocus and i == 0}
+          on.click={@typed = TypedExpiry(minute)}
+        >
+          {label}
+        </button>
       }
     </div>
     <div class="pair">

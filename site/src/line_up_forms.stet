@@ -13,7 +13,7 @@ table Kind  | label: Str {
   take_down | "Take it down"
 }
 
-pub view LineUpForm(slot: WatchedSlot, seen: WatchedSlot, watch: Board, on.close) {
+pub view LineUpForm(slot: WatchedSlot, seen: WatchedSlot, watch: Board, summary: view(), on.close) {
   // A start is typed and read just as an expiry is.
   var start = offered_start(seen, watch.now).map(minute => TypedExpiry(minute)) else TypedExpiry {}
   var expiry = TypedExpiry { day: uk_time.date_of(offered_start(seen, watch.now) else watch.now) }
@@ -33,36 +33,39 @@ pub view LineUpForm(slot: WatchedSlot, seen: WatchedSlot, watch: Board, on.close
       on.close()
     }
   >
-    <fieldset class="expiry">
-      <legend>"When does the change start?"</legend>
-      <div class="pair">
-        <Field label="Start day" type="date" value={edit @start.day}/>
-        <Field label="UK start time" type="time" value={edit @start.at}/>
-      </div>
-      <div class="row kinds">
-        for choice in Kind.all {
+    <div class="dialog-body">
+      summary()
+      <fieldset class="expiry">
+        <legend>"When does the change start?"</legend>
+        <div class="pair">
+          <Field label="Start day" type="date" value={edit @start.day} autofocus/>
+          <Field label="UK start time" type="time" value={edit @start.at}/>
+        </div>
+        <div class="row kinds">
+          for choice in Kind.all {
+            <label>
+              <input type="radio" name="kind" checked={@kind == choice} on.change={@kind = choice}/>
+              {choice.label}
+            </label>
+          }
+        </div>
+      </fieldset>
+      <div class="stack" hidden={@kind is :take_down}>
+        <div>
           <label>
-            <input type="radio" name="kind" checked={@kind == choice} on.change={@kind = choice}/>
-            {choice.label}
+            "New wording"
+            <textarea name="wording" rows="2" required={@kind is :wording}></textarea>
           </label>
-        }
+        </div>
+        <ExpiryFields typed={edit @expiry} watch={watch} starts={@start.minute()}/>
       </div>
-    </fieldset>
-    <div class="stack" hidden={@kind is :take_down}>
-      <div>
-        <label>
-          "New wording"
-          <textarea name="wording" rows="2" required={@kind is :wording}></textarea>
-        </label>
-      </div>
-      <ExpiryFields typed={edit @expiry} watch={watch} starts={@start.minute()}/>
+      <ChangeForecast
+        start={@start}
+        expiry={if @kind is :wording { @expiry } else { TypedExpiry { is_timeless: true } }}
+        slot={slot}
+        watch={watch}
+      />
     </div>
-    <ChangeForecast
-      start={@start}
-      expiry={if @kind is :wording { @expiry } else { TypedExpiry { is_timeless: true } }}
-      slot={slot}
-      watch={watch}
-    />
     <footer>
       <button type="button" on.click={on.close()}>"Cancel"</button>
       <button class="primary">"Line it up"</button>
@@ -81,7 +84,15 @@ fn offered_start(slot: WatchedSlot, now: Minute) -> Minute? {
 }
 
 // A cancelled change leaves no trace, so the editor first sees what the slot would do without it.
-pub view CancelForm(starts: Minute, slot: WatchedSlot, seen: WatchedSlot, watch: Board, on.close) {
+// That stays by the buttons, where a long line-up can't push it out of sight.
+pub view CancelForm(
+  starts: Minute,
+  slot: WatchedSlot,
+  seen: WatchedSlot,
+  watch: Board,
+  summary: view(),
+  on.close,
+) {
   begins = uk_time.when(starts, watch.now)
 
   if seen.waiting.any(change => change.starts == starts) {
@@ -92,15 +103,19 @@ pub view CancelForm(starts: Minute, slot: WatchedSlot, seen: WatchedSlot, watch:
         on.close()
       }
     >
-      <strong>"Cancel the change for {begins}?"</strong>
-      <CancelForecast starts={starts} slot={slot} watch={watch}/>
+      <div class="dialog-body">summary()</div>
+      <div class="dialog-question">
+        <strong>"Cancel the change for {begins}?"</strong>
+        <CancelForecast starts={starts} slot={slot} watch={watch}/>
+      </div>
       <footer>
         <button type="button" autofocus on.click={on.close()}>"Keep it"</button>
         <button class="danger">"Cancel the change"</button>
       </footer>
     </form>
   } else {
-    <p>"The change for {begins} is no longer waiting."</p>
-    <div class="row"><button type="button" class="end" on.click={on.close()}>"Close"</button></div>
+    <div class="dialog-body">summary()</div>
+    <p class="dialog-question">"The change for {begins} is no longer waiting."</p>
+    <footer><button type="button" on.click={on.close()}>"Close"</button></footer>
   }
 }

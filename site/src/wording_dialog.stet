@@ -20,45 +20,68 @@ pub view WordingDialog(choice: Choice, slot: WatchedSlot, watch: Board, on.close
   var seen = slot
 
   <dialog.AlertDialog class="wording-dialog" aria-label={slot.name} on.close={on.close()}>
-    <div class="stack">
-      <h2>{slot.name}</h2>
-      <div class="quoted">
-        <Quoted entry={@seen.latest}/>
-        <small class="muted">{byline(@seen.latest, watch.now)}</small>
-        <WaitingList changes={@seen.waiting} now={watch.now}/>
-      </div>
-      if slot.revision != @seen.revision {
-        <SlotNews seen={@seen} slot={slot} now={watch.now} on.read={@seen = slot}/>
+    <ChosenForm choice={choice} slot={slot} seen={@seen} watch={watch} on.close={on.close()}>
+      view summary() {
+        <h2>{slot.name}</h2>
+        <div class="quoted">
+          <Quoted entry={@seen.latest}/>
+          <small class="muted">{byline(@seen.latest, watch.now)}</small>
+          <WaitingList changes={@seen.waiting} now={watch.now}/>
+        </div>
+        if slot.revision != @seen.revision {
+          <SlotNews seen={@seen} slot={slot} now={watch.now} on.read={@seen = slot}/>
+        }
       }
-      match choice {
-        :replace => <ReplaceForm slot={slot} seen={@seen} watch={watch} on.close={on.close()}/>
-        :confirm => <ConfirmForm
-          key={@seen.latest.number}
-          slot={slot}
-          seen={@seen}
-          watch={watch}
-          on.close={on.close()}
-        />
-        :line_up => <LineUpForm
-          key={slot.id}
-          slot={slot}
-          seen={@seen}
-          watch={watch}
-          on.close={on.close()}
-        />
-        :cancel(starts) => <CancelForm
-          starts={starts}
-          slot={slot}
-          seen={@seen}
-          watch={watch}
-          on.close={on.close()}
-        />
-      }
-    </div>
+    </ChosenForm>
   </dialog.AlertDialog>
 }
 
-view ReplaceForm(slot: WatchedSlot, seen: WatchedSlot, watch: Board, on.close) {
+// Each form draws the `summary` above its fields, so that they scroll together and its buttons stay
+// put. It also names its first focus, which would otherwise go to the part that scrolls.
+view ChosenForm(
+  choice: Choice,
+  slot: WatchedSlot,
+  seen: WatchedSlot,
+  watch: Board,
+  summary: view(),
+  on.close,
+) {
+  match choice {
+    :replace => <ReplaceForm
+      slot={slot}
+      seen={seen}
+      watch={watch}
+      summary={summary}
+      on.close={on.close()}
+    />
+    :confirm => <ConfirmForm
+      key={seen.latest.number}
+      slot={slot}
+      seen={seen}
+      watch={watch}
+      summary={summary}
+      on.close={on.close()}
+    />
+    :line_up => <LineUpForm
+      key={slot.id}
+      slot={slot}
+      seen={seen}
+      watch={watch}
+      summary={summary}
+      on.close={on.close()}
+    />
+    :cancel(starts) => <CancelForm
+      starts={starts}
+      slot={slot}
+      seen={seen}
+      watch={watch}
+      summary={summary}
+      on.close={on.close()}
+    />
+  }
+}
+
+view ReplaceForm(slot: WatchedSlot, seen: WatchedSlot, watch: Board, summary: view(), on.close) {
   var expiry = TypedExpiry { day: uk_time.date_of(watch.now) }
   var cancels_waiting = false
 
@@ -70,21 +93,26 @@ view ReplaceForm(slot: WatchedSlot, seen: WatchedSlot, watch: Board, on.close) {
       on.close()
     }
   >
-    <div>
-      <label>"New wording" <textarea name="wording" rows="2" required autofocus></textarea></label>
+    <div class="dialog-body">
+      summary()
+      <div>
+        <label>
+          "New wording" <textarea name="wording" rows="2" required autofocus></textarea>
+        </label>
+      </div>
+      <ExpiryFields typed={edit @expiry} watch={watch}/>
+      if not seen.waiting.is_empty() {
+        <label>
+          <input type="checkbox" name="cancels_waiting" checked={edit @cancels_waiting}/>
+          "Cancel what’s lined up too"
+        </label>
+      }
+      <WordingForecast
+        typed={@expiry}
+        waiting={if @cancels_waiting { [] } else { slot.waiting[..] }}
+        watch={watch}
+      />
     </div>
-    <ExpiryFields typed={edit @expiry} watch={watch}/>
-    if not seen.waiting.is_empty() {
-      <label>
-        <input type="checkbox" name="cancels_waiting" checked={edit @cancels_waiting}/>
-        "Cancel what’s lined up too"
-      </label>
-    }
-    <WordingForecast
-      typed={@expiry}
-      waiting={if @cancels_waiting { [] } else { slot.waiting[..] }}
-      watch={watch}
-    />
     <footer>
       if seen.latest.promotion is not none {
         <button
@@ -105,7 +133,7 @@ view ReplaceForm(slot: WatchedSlot, seen: WatchedSlot, watch: Board, on.close) {
   </form>
 }
 
-view ConfirmForm(slot: WatchedSlot, seen: WatchedSlot, watch: Board, on.close) {
+view ConfirmForm(slot: WatchedSlot, seen: WatchedSlot, watch: Board, summary: view(), on.close) {
   var expiry = first_offer(seen.latest, watch)
 
   <form
@@ -115,14 +143,17 @@ view ConfirmForm(slot: WatchedSlot, seen: WatchedSlot, watch: Board, on.close) {
       on.close()
     }
   >
-    // Once the slot has changed, the expiry that was seen may no longer apply.
-    if slot.revision == seen.revision and stale_since(seen.latest, watch) is some(since) {
-      <p class="alert danger" role="alert">
-        "This has been stale since {uk_time.when(since, watch.now)}."
-      </p>
-    }
-    <ExpiryFields typed={edit @expiry} watch={watch}/>
-    <WordingForecast typed={@expiry} waiting={slot.waiting} watch={watch}/>
+    <div class="dialog-body">
+      summary()
+      // Once the slot has changed, the expiry that was seen may no longer apply.
+      if slot.revision == seen.revision and stale_since(seen.latest, watch) is some(since) {
+        <p class="alert danger" role="alert">
+          "This has been stale since {uk_time.when(since, watch.now)}."
+        </p>
+      }
+      <ExpiryFields typed={edit @expiry} watch={watch} autofocus={true}/>
+      <WordingForecast typed={@expiry} waiting={slot.waiting} watch={watch}/>
+    </div>
     <footer>
       <button type="button" on.click={on.close()}>"Cancel"</button>
       <button class="primary">"Confirm it will last"</button>
