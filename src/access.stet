@@ -25,6 +25,8 @@ const undo_minutes = 10
 
 // Why this user can't undo the slot's last change, or none if they can. The slot is `as_of` now.
 pub fn Slot.undo_refusal(self, user_id: Str, now: Minute) -> Str? {
+  claim (result is none) == @is_undoable_by(user_id, now)
+
   if @last_change is :line_up { return "Undo ended when what's lined up changed." }
   if @latest.action is :opened { return "There's nothing to undo." }
   if @latest.is_undo { return "An undo can't be undone." }

@@ -89,6 +89,12 @@ export query tonight(user: User, db: State, now: Now) -> Board {
     db.saved_slot(shown.id) is some(slot) and shown.forecasts(slot.as_of(result.now), result.night)
   }
 
+  // Undo is offered to the editor whose change it would take back, and to nobody else.
+  claim succeeds and every shown in result.slots {
+    db.saved_slot(shown.id) is some(slot)
+      and shown.offers_undo == slot.as_of(result.now).is_undoable_by(user.id, result.now)
+  }
+
   // If nobody changes anything, the minutes that the review will count are those that are forecast.
   claim succeeds
     and if db.is_unbroken() {
@@ -123,6 +129,7 @@ fn WatchedSlot.new(
     result.is_flagged == goes_stale(saved, now, coming)
   }
 
+  claim result.offers_undo == saved.as_of(now).is_undoable_by(user.id, now)
   claim result.forecasts(saved.as_of(now), coming)
   claim if db.is_unbroken() and db.saved_slot(id) == saved { result.comes_true(db, now) }
 

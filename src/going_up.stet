@@ -20,6 +20,9 @@ fn Slot.progress_by(self, now: Minute) -> Progress {
   claim every change in @lined_up[..due] { change.starts <= now }
   claim every change in result.slot.lined_up { change.starts > now }
   claim result.is_after(self, due)
+  claim due == 0
+    or result.slot.last_change is :line_up
+    or result.slot.latest.lined_up_at is not none
   claim @latest.at <= result.slot.latest.at <= max(now, @latest.at)
 
   // The slot is stale in the same minutes as before, and has each of those once.
@@ -30,6 +33,7 @@ fn Slot.progress_by(self, now: Minute) -> Progress {
     invariant slot.lined_up.size == @lined_up.size - done
     invariant every earlier in @lined_up[..done] { earlier.starts <= now }
     invariant Progress { slot, ended }.is_after(self, done)
+    invariant done == 0 or slot.last_change is :line_up or slot.latest.lined_up_at is not none
     invariant every minute: Minute {
       Progress { slot, ended }.times_stale(minute) == Int(@is_stale(minute))
     }

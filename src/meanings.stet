@@ -39,6 +39,7 @@ pub spec fn State.has_recorded(
   id: Str,
   action: Action,
   cancels_waiting: Bool,
+  is_undo: Bool,
 ) -> Bool {
   before.slot_now(tx, id) is some(was)
     and @slots.row(id) is some(now)
@@ -47,6 +48,9 @@ pub spec fn State.has_recorded(
     and (if cancels_waiting { now.lined_up.is_empty() } else { now.lined_up == was.lined_up })
     and now.latest.number == was.latest.number + 1
     and now.latest.action == action
+    and now.latest.is_undo == is_undo
+    and now.latest.lined_up_at is none
+    and now.last_change is :entry
     and now.latest.editor_id == tx.user_id
     and now.latest.at == max(uk_time.minute_of(tx.now), was.latest.at)
     and @slots.differs_only_at(before.slots, id)
@@ -87,6 +91,25 @@ pub spec fn State.has_same_past(self, before: State, tx: Tx) -> Bool {
       }
     }
   }
+}
+
+// ## Undoing
+
+// The slot's last change is one that this editor made by hand, in this minute or the nine before.
+pub spec fn Slot.is_undoable_by(self, user_id: Str, now: Minute) -> Bool {
+  @last_change is :entry
+    and @latest.action is :replaced | :confirmed | :taken_down
+    and @latest.lined_up_at is none
+    and not @latest.is_undo
+    and @latest.editor_id == user_id
+    and @latest.at <= now <= @latest.at + 9
+}
+
+// The entry that the slot's latest saved one took over from.
+pub spec fn State.previous_entry(self, id: Str) -> Entry? {
+  slot = try @slots.row(id)
+  if slot.latest.number == Int.min_value() { return none }
+  @history.row((Text(id), slot.latest.number - 1))?.entry
 }
 
 // ## Lining up

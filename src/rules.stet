@@ -81,6 +81,30 @@ fn is_counted(old_slot: Slot?, new_slot: Slot?) -> Bool {
   if says_the_same(old_slot, new_slot) { after == before } else { after > before }
 }
 
+// Undo goes by this, to tell that what's lined up has changed since the slot's latest entry.
+fn marks_last_change(old_slot: Slot?, new_slot: Slot?) -> Bool {
+  (some(before), some(after)) = (old_slot?.last_change, new_slot?.last_change) else return true
+  if says_the_same(old_slot, new_slot) { return after == before }
+  (after is :entry) == (new_entry(old_slot, new_slot) is not none)
+}
+
+fn State.undoes_fairly(
+  self,
+  id: Str,
+  old_slot: Slot?,
+  new_slot: Slot?,
+  user_id: Str,
+  minute: Minute,
+) -> Bool {
+  entry = new_entry(old_slot, new_slot) else return true
+  if not entry.is_undo { return true }
+  slot = old_slot else return false
+  earlier = @history.get((id, slot.latest.number - 1)) else return false
+  slot.undo_refusal(user_id, minute) is none
+    and entry.promotion == earlier.entry.promotion
+    and new_slot?.lined_up == slot.lined_up
+}
+
 fn starts_out_true(old_slot: Slot?, new_slot: Slot?) -> Bool {
   entry = new_entry(old_slot, new_slot) else return true
   expiry = entry.promotion?.expires else return true

@@ -209,6 +209,20 @@ pub State is saved_state.Stored {
     kept_counted = tx.keeps_rule("each change to a slot gives it a new revision", are_counted)
     proved require kept_counted
 
+    are_marked = slots.all_changes(
+      before.slots,
+      (_, was, now) => marks_last_change(as_found(was, now, minute), now),
+    )
+    kept_marked = tx.keeps_rule("a slot knows what kind of change was its last", are_marked)
+    proved require kept_marked
+
+    go_back = slots.all_changes(
+      before.slots,
+      (id, was, now) => after.undoes_fairly(id, as_found(was, now, minute), now, user_id, minute),
+    )
+    kept_undo = tx.keeps_rule("an undo only takes back its editor's last change", go_back)
+    proved require kept_undo
+
     are_own = shifts.all_old_rows(
       before.shifts,
       shift => may_change_hours(user_id, tx.role, shift.editor_id),

@@ -379,3 +379,67 @@ test "each change to a slot gives it a new revision" {
     _ = current.slots.update("hero", hero => { hero.line_up_changes -= 1 })
   })
 }
+
+// ## Undo
+
+// In minute `at`, Ann replaced `wording`, which is true until minute 900. Bo has a change waiting.
+fn state_after_slip(at: Minute, wording: Str = "Tonight") -> State {
+  var sample = sample_state()
+  sample.slots.put("hero", Slot {
+    name: "Hero",
+    position: 0,
+    latest: entry_by_ann(1, 10, wording, 900),
+    lined_up: [change_by_bo(200, "Breakfast")],
+  })
+
+  force_entry(edit sample, entry_by_ann(2, at, "Oops", 500))
+  sample
+}
+
+// Records an undo without any of the mutation's checks.
+fn may_undo(before: State, user_id: Str, back: Promotion, cancels_waiting: Bool = false) -> Bool {
+  tx = saved_state.fake_tx(user_id, Moment.epoch() + 100m)
+  is_allowed_in(before, user_id, Role.admin.rank(), current => {
+    expect current.record(tx, "hero", :replaced, back, cancels_waiting, is_undo: true) succeeds
+  })
+}
+
+test "an undo only takes back its editor's last change" {
+  back = Promotion { wording: "Tonight", expires: 900 }
+  expect may_undo(state_after_slip(91), "ann", back)
+  expect not may_undo(state_after_slip(90), "ann", back)
+  expect not may_undo(state_after_slip(91), "bo", back)
+  expect not may_undo(state_after_slip(91), "ann", Promotion { ..back, expires: 901 })
+  expect not may_undo(state_after_slip(91), "ann", Promotion { ..back, wording: "Today" })
+  expect not may_undo(state_after_slip(91), "ann", back, cancels_waiting: true)
+}
+
+test "a slot knows what kind of change was its last" {
+  expect not is_allowed_in(state_after_slip(91), "bo", current => {
+    _ = current.slots.update("hero", hero => {
+      hero = Slot { ..hero.with_line_up([]), last_change: :entry }
+    })
+  })
+
+  expect not is_allowed("bo", current => {
+    _ = current.slots.update("hero", hero => { hero.last_change = :line_up })
+  })
+}
+
+test "invisible wording from an early release isn't put back, but its confirmation is undone" {
+  tx = saved_state.fake_tx("ann", Moment.epoch() + 100m)
+  var replaced = state_after_slip(95, "\u{ad}")
+  expect replaced.undo(tx, "hero", 2) fails _
+
+  var confirmed = copy replaced
+  _ = confirmed.slots.update("hero", hero => {
+    hero.latest = Entry { ..entry_by_ann(2, 95, "\u{ad}", 500), action: :confirmed }
+  })
+
+  expect is_allowed_in(confirmed, "ann", current => { expect current.undo(tx, "hero", 2) succeeds })
+}
+
+test "a change whose minute has come ends Undo, even before that's saved" {
+  var sample = state_after_slip(195)
+  expect sample.undo(saved_state.fake_tx("ann", Moment.epoch() + 200m), "hero", each(2, 3)) fails _
+}

@@ -5,7 +5,7 @@
 // claims say when each call succeeds, and what it saves.
 import server/backend { Tx, User }
 import ../share/uk_time { Minute }
-import ./entries { Promotion, Wording }
+import ./entries { Action, Promotion, Wording }
 import ./likeness
 import ./state { Slot, State }
 
@@ -24,7 +24,8 @@ export mutation replace(
       and not (old db).has_passed(tx, id, expires)
       and not likeness.shows_nothing(wording))
   claim if succeeds {
-    db.has_recorded(old db, tx, id, :replaced, cancels_waiting) and db.has_same_past(old db, tx)
+    db.has_recorded(old db, tx, id, :replaced, cancels_waiting, false)
+      and db.has_same_past(old db, tx)
   }
 
   claim if succeeds {
@@ -48,7 +49,7 @@ export mutation confirm(
       and saved is not none
       and not (old db).has_passed(tx, id, expires))
   claim if succeeds {
-    db.has_recorded(old db, tx, id, :confirmed, false) and db.has_same_past(old db, tx)
+    db.has_recorded(old db, tx, id, :confirmed, false, false) and db.has_same_past(old db, tx)
   }
 
   claim if succeeds {
@@ -70,7 +71,8 @@ export mutation take_down(
   claim succeeds
     == ((old db).is_as_seen(tx, id, seen) and (old db).promotion_in(tx, id) is not none)
   claim if succeeds {
-    db.has_recorded(old db, tx, id, :taken_down, cancels_waiting) and db.has_same_past(old db, tx)
+    db.has_recorded(old db, tx, id, :taken_down, cancels_waiting, false)
+      and db.has_same_past(old db, tx)
   }
 
   claim if succeeds { db.saved_slot(id)?.latest.promotion is none }
@@ -79,7 +81,49 @@ export mutation take_down(
 }
 
 export mutation undo(_: User, edit db: State, edit tx: Tx, id: Text, seen: Int) {
+  spec now = uk_time.minute_of((old tx).now)
+  spec earlier = (old db).previous_entry(id)?.promotion
+  spec action = if earlier is none { Action.taken_down } else { Action.replaced }
+  claim succeeds
+    == ((old db).is_as_seen(tx, id, seen)
+      and (old db).slot_now(tx, id) is some(slot)
+      and slot.is_undoable_by(tx.user_id, now)
+      and not (old db).has_passed(tx, id, earlier?.expires)
+      and not (earlier is some(back)
+        and likeness.shows_nothing(back.wording)
+        and slot.latest.promotion?.wording != back.wording))
+  claim if succeeds {
+    db.has_recorded(old db, tx, id, action, false, true) and db.has_same_past(old db, tx)
+  }
+
+  claim if succeeds {
+    (old db).previous_entry(id) is some(entry)
+      and db.saved_slot(id)?.latest.promotion == entry.promotion
+  }
+
+  // It never wipes out a colleague's work, or a change whose minute has come, saved or not.
+  claim if succeeds {
+    (old db).saved_slot(id) is some(was)
+      and was.latest.editor_id == tx.user_id
+      and (every change in was.lined_up { change.starts > now })
+      and db.saved_slot(id)?.lined_up == was.lined_up
+  }
+
   db.undo(tx, id, seen)
+}
+
+// What Undo puts back is what the slot had just before the change, even if that had only just gone
+// up.
+pub proof fn undo_goes_back_one_change(
+  before: State,
+  after: State,
+  tx: Tx,
+  id: Text,
+  action: Action,
+  cancels_waiting: Bool,
+) {
+  require after.has_recorded(before, tx, id, action, cancels_waiting, false)
+  claim before.slot_now(tx, id) is some(was) and after.previous_entry(id) == was.latest
 }
 
 // Nobody confirms wording that they haven't read. If a change's minute has come since they looked,

@@ -65,6 +65,12 @@ fn State.slot_as_seen(edit self, tx: Tx, id: Str, seen: Int) -> Slot {
     (old @slots).row(id) is some(saved) and entry_time(result, tx) == entry_time(saved, tx)
   }
 
+  // A change whose minute has come ends Undo, so a slot that can be undone is just as it was saved.
+  claim if succeeds and result.is_undoable_by(tx.user_id, uk_time.minute_of(tx.now)) {
+    (old @slots).row(id) == result
+      and every key: (Text, Int) { @history.row(key) == (old @history).row(key) }
+  }
+
   claim @has_same_past(old self, tx)
 
   slot = @catch_up(id, uk_time.minute_of(tx.now))
