@@ -1,6 +1,6 @@
 # Still True at Breakfast
 
-A watch board for a broadcaster's homepage. Editors record what each slot says and when that stops being true, and enter their desk hours. The board shows whoever is leaving every slot that will go stale before anyone is back, and for how long, so that they can replace the wording, confirm that it will last, or line up a change for when the desk is empty. The chief reviews the stale hours by slot. The app keeps a record of the homepage, and doesn't publish to it.
+A watch board for a broadcaster's homepage. Editors record what each slot says and when that stops being true, and enter their desk hours. The board shows whoever is leaving every slot that will go stale before anyone is back, and for how long, so that they can replace the wording, confirm that it will last, or line up a change for when the desk is empty. An editor who changes the wrong slot has ten minutes to undo it. The chief reviews the stale hours by slot. The app keeps a record of the homepage, and doesn't publish to it.
 
 ## Starting it
 
@@ -16,22 +16,25 @@ Open http://127.0.0.1:8081 and sign in. Add the homepage's slots under Slots, en
 
 ## Limits
 
-- **Nobody can redate an entry, even after the server's clock ran fast.** An entry that was saved meanwhile keeps its time. Until that time comes, its slot refuses any earlier expiry as having passed, and the review may count stale time that hasn't happened. The same goes for a lined-up change that the fast clock put up early.
+- **Nobody can redate an entry, even after the server's clock ran fast.** An entry that was saved meanwhile keeps its time. Until that time comes, its slot refuses any earlier expiry as having passed, and the review may count stale time that hasn't happened. The same goes for a lined-up change that the fast clock put up early. Until then, a change to that slot has no Undo either.
 - **There's no quota.** Everyone is invited and can be disabled, but a script could fill the server's memory, or slow the board with hundreds of thousands of shifts. Clearing 250,000 took 8 of the 10 seconds that a request may have, so with more, a chief may have to clear them a month at a time before disabling their owner.
 - **A desk that's never empty has every slot flagged that will ever be stale,** since the board looks for the first staffed minute after a gap.
-- **Once a change has been lined up, a release from before that feature won't start** unless it's told to drop those records. Its log says how.
+- **Undo can't put back wording whose expiry has passed,** since nobody may record such an expiry. It says so, and the wording is still in the slot's history.
+- **Once a change has been lined up or undone, a release from before that feature won't start** unless it's told to drop those records. Its log says how.
 
 ## What's proved, and what's only tested
 
 | Rule | What's proved | Where the proof stops |
 |-|-|-|
 | The board shows every slot that will go stale, and for how long | It lists each slot that's in use once, with its present wording and what's waiting. Its night is the next one on the whole saved rota. A slot is flagged if, and only if, it's stale now or will be before that night ends, counting what's lined up. Its stale time is a count of the minutes in any present spell and the later ones, until then. If nobody changes anything, it's stale in just the minutes that were forecast | The slots' order, who is named as last out and next in, the timeline, and what each dialog asks to have forecast are only tested |
-| Stale time is never erased | Replacing, confirming, taking down, lining up, cancelling and going up each leave every minute that has gone by as stale as it was. No mutation changes or loses an entry | A slot's history screen is only tested |
+| Stale time is never erased | Replacing, confirming, taking down, undoing, lining up, cancelling and going up each leave every minute that has gone by as stale as it was. No mutation changes or loses an entry | A slot's history screen is only tested |
 | A change is lined up or cancelled just as asked | Lining up succeeds just when the slot is in use and as the editor saw it, the start is still to come and free, fewer than ten are waiting, any expiry is after the start, and any wording isn't invisible. Cancelling succeeds just when the slot is as they saw it and the change is still waiting. Neither makes an entry or disturbs another change | That a slot's changes are in order, and no two share a minute, is checked on every save. The start that's offered, and the reasons for refusals, are only tested |
 | A change goes up in its minute | From then the slot has its wording, time and editor, whether or not that has been saved yet. A take-down that finds the slot empty makes no entry. No mutation can cancel a change whose minute has come | That it's soon saved, so that a clock set back doesn't undo it, is only tested |
 | The chief's figures are the stale minutes | Each slot's stale time, its part with the desk empty and its part on each day are counts of those same minutes. Only a retired slot with none is left out, and the total stale time is the sum of the slots' | The review's dates, the number of spells, the longest spell, the other totals, and that no slot is listed twice are only tested |
 | Each entry ends as the next begins, which the chief's figures rest on | Every mutation keeps this true | Rows that an earlier release saved are checked as the server starts |
 | Replacing, confirming and taking down fail if a colleague or a lined-up change got there first | Each succeeds just when the slot is in use, nobody has changed it and no change's minute has come since the revision that the editor saw, any new expiry hasn't passed, any new wording isn't invisible, and there's wording to confirm or take down. Each makes just one entry, with the words and the expiry that were asked for, and leaves what's waiting unless it's asked to cancel that. No mutation gives a slot an old revision again. An expiry that the dialog offers is read back from its fields as the same minute | That the page sends the revision which the editor saw, the box as they left it, and the time which they typed or chose, is only tested |
+| An editor can undo only their own last change, for ten minutes | The board offers Undo just when the slot's last change, counting what's lined up, is one that this user made by hand, in this minute or the nine before, and isn't an undo. It succeeds just when that's so, the slot is in use and as they saw it, and it wouldn't record an expiry that has passed or bring back invisible wording. No mutation saves an undo for anyone else, or at any other time | The time is the server's own. The button, the revision that it sends, and the reasons for refusals are only tested |
+| Undo puts back just what was there | It makes one entry, with the wording and expiry of the entry before the change, or empty if that was. That earlier entry is what the slot had as the change was made. What's lined up, and every other slot, is untouched | That the row reads "Put back by" is only tested |
 | Stale wording isn't confirmed by default | The expiry that Confirm starts with can't be sent if the wording has expired. For other wording that dates it's no earlier than the saved one, and lasts until someone is back, if anyone is due | It goes by the board's clock, which can be two seconds behind, or more in an outage. The warning, and that the dialog's fields start with that expiry, are only tested |
 | Entries are honest | No mutation changes the words by confirming them, or saves an entry that's backdated, already expired or under a colleague's account, apart from a change going up as it was lined up. No change is lined up for a minute that has come, or under a colleague's account | The time is the server's own, and Limits says what a wrong clock does |
 | No entry is in a colleague's name | The board gives the present name of the account that made the entry, and no mutation gives anyone a name that's invisible or like a colleague's | Which names are alike or invisible is only tested, and only common look-alikes are caught. Two people who shared a name before this rule keep it, and a name that's been given up can be taken |
@@ -45,7 +48,7 @@ Open http://127.0.0.1:8081 and sign in. Add the homepage's slots under Slots, en
 
 Two more rules are checked on every save, and tested: a retired slot has no wording and nothing waiting, and only a chief sets someone else's name. These are only tested: a visitor sees nothing, only a chief sees email addresses, and who may invite, disable or give roles.
 
-Nothing else about the page is proved, and nor is turning UK times and dates into minutes. The proofs take it on trust that Stet's store and sign-in work. Tests read back the figures and drawings, and cover the changes of the clocks, races, lost replies, crashes and restarts. src/model.tests plays generated runs of days against the server, and compares the board and the review with a model that watches every hour.
+Nothing else about the page is proved, and nor is turning UK times and dates into minutes. The proofs take it on trust that Stet's store and sign-in work. Tests read back the figures and drawings, and cover the dialogs in small windows, the changes of the clocks, races, lost replies, crashes and restarts. src/model.tests plays generated runs of days against the server, and compares the board and the review with a model that watches every hour.
 
 ## Finding your way
 
@@ -53,10 +56,10 @@ Nothing else about the page is proved, and nor is turning UK times and dates int
 - src/entries.stet and src/state.stet have the saved data and its rules, and src/access.stet says who may see what. The whole desk shares its rows, so its tables are private to the state module, and no row has an owner.
 - src/going_up.stet works out what a saved slot has become by now, as its lined-up changes go up.
 - src/meanings.stet says what the saved rows mean to a claim. src/stale_time.stet and src/overlaps.stet find and add up the stale minutes, with their proofs.
-- src/board, wording, line_ups, history, rota, review and slots are what the page calls, each with its tests beside it.
+- src/board, wording, line_ups, history, rota, review and slots are what the page calls, each with its tests beside it. Undo is in src/wording.stet, and its tests are in src/undo.tests.
 - site/src/ has a file for each screen.
 
-The page uses Stet's look, data table, sortable list, dialogs, tabs, toasts, tooltips and icons. The board and the rota are lists of timelines, and not data tables, since their rows share one time axis and have a fixed order. A slot's waiting changes are a short list inside its row, always in the order that they start. Times are written out in place of widgets/relative_time, since a handover needs the exact UK time. Stet has no part for charts here, so those are drawn with CSS.
+The page uses Stet's look, data table, sortable list, dialogs, tabs, toasts, tooltips and icons. The board and the rota are lists of timelines, and not data tables, since their rows share one time axis and have a fixed order. A slot's waiting changes are a short list inside its row, always in the order that they start. Undo is a button on its row, and not a toast's, since it has to outlast a reload and go as soon as the slot changes. Times are written out in place of widgets/relative_time, since a handover needs the exact UK time. Stet has no part for charts here, so those are drawn with CSS.
 
 ## Putting it online
 Stet's pages are experimental, and `stet doc KNOWN.pages` lists their known bugs.
