@@ -16,7 +16,7 @@ Open http://127.0.0.1:8081 and sign in. Add the homepage's slots under Slots, en
 
 ## Limits
 
-- **Nobody can redate an entry, even after the server's clock ran fast.** An entry that was saved meanwhile keeps its time. Until that time comes, its slot refuses any earlier expiry as having passed, and the review may count stale time that hasn't happened. The same goes for a lined-up change that the fast clock put up early. Until then, a change to that slot has no Undo either.
+- **Nobody can redate an entry, even after the server's clock ran fast.** An entry that was saved meanwhile keeps its time. Until that time comes, its slot refuses any earlier expiry as having passed, and the review may count stale time that hasn't happened. A change to that slot has no Undo until then either. The same goes for a lined-up change that the fast clock put up early, and **the board no longer flags any stale time before that change's start.**
 - **There's no quota.** Everyone is invited and can be disabled, but a script could fill the server's memory, or slow the board with hundreds of thousands of shifts. Clearing 250,000 took 8 of the 10 seconds that a request may have, so with more, a chief may have to clear them a month at a time before disabling their owner.
 - **A desk that's never empty has every slot flagged that will ever be stale,** since the board looks for the first staffed minute after a gap.
 - **Undo can't put back wording whose expiry has passed,** since nobody may record such an expiry. It says so, and the wording is still in the slot's history.
@@ -24,31 +24,46 @@ Open http://127.0.0.1:8081 and sign in. Add the homepage's slots under Slots, en
 
 ## What's proved, and what's only tested
 
+An *entry* is a line of a slot's history: its wording and expiry, who recorded them, and when. A slot is *as the editor saw it* if nobody has changed it since they looked, and no lined-up change has come due.
+
+These limits apply to every rule below:
+- **The proofs are about the server,** apart from the expiry that a dialog offers. What the page shows and sends, and the reasons that it gives for a refusal, are only tested.
+- **They take the server's clock to be right.** One that ran fast can hide a flag, as Limits says. One that's set back lets the desk hours be changed for the minutes that it repeats.
+- **They take it that Stet's store and sign-in work.** Where something "succeeds", the editor is signed in, and any wording is within 200 characters.
+- **Two jobs that they rely on are only tested:** turning UK times and dates into minutes, and telling which text is invisible or which names are alike. Only common look-alikes are caught.
+
 | Rule | What's proved | Where the proof stops |
 |-|-|-|
-| The board shows every slot that will go stale, and for how long | It lists each slot that's in use once, with its present wording and what's waiting. Its night is the next one on the whole saved rota. A slot is flagged if, and only if, it's stale now or will be before that night ends, counting what's lined up. Its stale time is a count of the minutes in any present spell and the later ones, until then. If nobody changes anything, it's stale in just the minutes that were forecast | The slots' order, who is named as last out and next in, the timeline, and what each dialog asks to have forecast are only tested |
-| Stale time is never erased | Replacing, confirming, taking down, undoing, lining up, cancelling and going up each leave every minute that has gone by as stale as it was. No mutation changes or loses an entry | A slot's history screen is only tested |
-| A change is lined up or cancelled just as asked | Lining up succeeds just when the slot is in use and as the editor saw it, the start is still to come and free, fewer than ten are waiting, any expiry is after the start, and any wording isn't invisible. Cancelling succeeds just when the slot is as they saw it and the change is still waiting. Neither makes an entry or disturbs another change | That a slot's changes are in order, and no two share a minute, is checked on every save. The start that's offered, and the reasons for refusals, are only tested |
-| A change goes up in its minute | From then the slot has its wording, time and editor, whether or not that has been saved yet. A take-down that finds the slot empty makes no entry. No mutation can cancel a change whose minute has come | That it's soon saved, so that a clock set back doesn't undo it, is only tested |
-| The chief's figures are the stale minutes | Each slot's stale time, its part with the desk empty and its part on each day are counts of those same minutes. Only a retired slot with none is left out, and the total stale time is the sum of the slots' | The review's dates, the number of spells, the longest spell, the other totals, and that no slot is listed twice are only tested |
-| Each entry ends as the next begins, which the chief's figures rest on | Every mutation keeps this true | Rows that an earlier release saved are checked as the server starts |
-| Replacing, confirming and taking down fail if a colleague or a lined-up change got there first | Each succeeds just when the slot is in use, nobody has changed it and no change's minute has come since the revision that the editor saw, any new expiry hasn't passed, any new wording isn't invisible, and there's wording to confirm or take down. Each makes just one entry, with the words and the expiry that were asked for, and leaves what's waiting unless it's asked to cancel that. No mutation gives a slot an old revision again. An expiry that the dialog offers is read back from its fields as the same minute | That the page sends the revision which the editor saw, the box as they left it, and the time which they typed or chose, is only tested |
-| An editor can undo only their own last change, for ten minutes | The board offers Undo just when the slot's last change, counting what's lined up, is one that this user made by hand, in this minute or the nine before, and isn't an undo. It succeeds just when that's so, the slot is in use and as they saw it, and it wouldn't record an expiry that has passed or bring back invisible wording. No mutation saves an undo for anyone else, or at any other time | The time is the server's own. The button, the revision that it sends, and the reasons for refusals are only tested |
-| Undo puts back just what was there | It makes one entry, with the wording and expiry of the entry before the change, or empty if that was. That earlier entry is what the slot had as the change was made. What's lined up, and every other slot, is untouched | That the row reads "Put back by" is only tested |
-| Stale wording isn't confirmed by default | The expiry that Confirm starts with can't be sent if the wording has expired. For other wording that dates it's no earlier than the saved one, and lasts until someone is back, if anyone is due | It goes by the board's clock, which can be two seconds behind, or more in an outage. The warning, and that the dialog's fields start with that expiry, are only tested |
-| Entries are honest | No mutation changes the words by confirming them, or saves an entry that's backdated, already expired or under a colleague's account, apart from a change going up as it was lined up. No change is lined up for a minute that has come, or under a colleague's account | The time is the server's own, and Limits says what a wrong clock does |
-| No entry is in a colleague's name | The board gives the present name of the account that made the entry, and no mutation gives anyone a name that's invisible or like a colleague's | Which names are alike or invisible is only tested, and only common look-alikes are caught. Two people who shared a name before this rule keep it, and a name that's been given up can be taken |
-| Slots can be told apart | No mutation gives a slot a name that's invisible or like another's | Which names those are is only tested |
-| Nobody can rewrite when the desk was empty | No mutation changes whether a minute that has gone by was staffed, or who was on the rota in it | The present minute is the server's own, so a clock that's set back reopens the minutes that it repeats. That late hours are saved from the present minute, and that the page says so, is only tested |
-| Only a chief arranges slots or changes a colleague's hours | No mutation breaks these | That fair changes to slots and hours are accepted, and saved as they were asked for, is only tested |
-| The board never waits for someone who is disabled | Disabling someone leaves them no hours to come | That they can't be given more is only tested |
-| Nobody has two shifts at once | The search for an overlap finds one just when there is one, if no shift is over 25 hours | The rule itself is checked on every save. So is that length, which is also checked as the server starts |
-| A crowded rota doesn't stall the desk | The search for an overlap is given only shifts that end within about a day of the new one | The time that a save or the board takes is only tested, on 100,000 shifts, by test/crowded_rota.py |
+| The board shows every slot that will go stale, and for how long | Each slot that's in use is listed once, with its wording and what's lined up. It's flagged just when it's stale now, or will be before the desk has emptied and someone is back, counting what's lined up. Its stale time counts those minutes, and the earlier part of any present spell. If nobody changes anything, the forecast comes true | The slots' order, and who is named as last out and next in, are only tested |
+| Stale time is never erased | Replacing, confirming, taking down, undoing, lining up, cancelling and going up each leave every past minute as stale as it was. No entry is ever changed or lost | Listing a slot's history is only tested |
+| Replacing, confirming and taking down fail if a colleague or a lined-up change got there first | Each succeeds just when the slot is in use and as the editor saw it, any new expiry hasn't passed, any new wording is visible, and there's wording to confirm or take down. Each makes one entry, just as asked, and leaves what's lined up unless asked to cancel it. Putting the old words back doesn't hide a change | |
+| A change is lined up or cancelled just as asked | Lining up succeeds just when the slot is in use and as the editor saw it, the start is still to come and free, fewer than ten are waiting, any expiry is after the start, and any wording is visible. Cancelling succeeds just when the slot is as they saw it and the change is still waiting. Neither makes an entry or disturbs another change | That a slot's changes are in order, and no two share a minute, is checked on every save |
+| A change goes up in its minute | From then the slot has that change's wording, time and editor, and it can't be cancelled. A take-down that finds the slot empty makes no entry | That it stays up if the clock is then set back is only tested |
+| An editor can undo only their own last change, for ten minutes | Undo is offered just when the slot's last change, counting what's lined up, is one that they made by hand, in this minute or the nine before, and isn't itself an undo. It then succeeds, unless the slot is retired or isn't as they saw it, or the earlier wording has expired or is invisible. No other undo is ever saved | |
+| Undo puts back just what was there | It makes one entry, with the wording and expiry that the slot had just before the change, or empty if it was. What's lined up, and every other slot, is untouched | |
+| Stale wording isn't confirmed by default | If the wording has expired when Confirm opens, no expiry is offered. Other wording that dates is offered one that's no earlier than its own, and lasts until someone is back, if anyone is due. An offer that's left alone stands for just that minute | Wording that expires while the dialog is open keeps its offer, with a warning. The page's time can be two seconds behind, or more in an outage |
+| Entries are honest | Confirming never changes the words. No entry is backdated, already expired or under a colleague's account, apart from a change going up as it was lined up. No change is lined up for a minute that has come, or under a colleague's account | |
+| No entry is in a colleague's name | The board gives the present name of whoever made the entry. Nobody is given a name that's invisible or like a colleague's | Two people who shared a name before this rule keep it, and a name that's been given up can be taken |
+| Slots can be told apart | No slot is given a name that's invisible or like another's | |
+| The chief's figures are the stale minutes | Each slot's stale time, its part with the desk empty and its part on each day count just the minutes in which it was stale. Only a retired slot with none is left out. The total stale time is the sum of the slots' | The review's dates, the number of spells, the longest spell, the other totals, and that no slot is listed twice are only tested |
 | Only a chief sees the review | It's given to every chief and admin, and refused to editors | |
+| Only a chief arranges slots or changes a colleague's hours | Nothing that an editor sends does either | That fair changes to slots and hours are accepted, and saved as asked, is only tested |
+| Nobody can rewrite when the desk was empty | Nothing changes whether a past minute was staffed, or who was on the rota in it | That hours entered late count from the present minute is only tested |
+| The board never waits for someone who is disabled | Disabling someone leaves them no hours to come | That they can't be given more is only tested |
+| Nobody has two shifts at once | The search for an overlap finds one just when there is one, if no shift is over 25 hours | The rule itself is checked on every save |
+| A crowded rota doesn't stall the desk | The search for an overlap looks only at shifts that end within about a day of the new one | How long a save or the board takes is only tested, on 100,000 shifts, by test/crowded_rota.py |
 
-Two more rules are checked on every save, and tested: a retired slot has no wording and nothing waiting, and only a chief sets someone else's name. These are only tested: a visitor sees nothing, only a chief sees email addresses, and who may invite, disable or give roles.
+These rules aren't proved, but are checked on every save, which is refused if it breaks one:
+- Each entry ends as the next begins. The proofs of the chief's figures, and that the forecast comes true, rest on this.
+- No shift is over 25 hours.
+- A retired slot has no wording and nothing waiting.
+- Only a chief sets someone else's name.
 
-Nothing else about the page is proved, and nor is turning UK times and dates into minutes. The proofs take it on trust that Stet's store and sign-in work. Tests read back the figures and drawings, and cover the dialogs in small windows, the changes of the clocks, races, lost replies, crashes and restarts. src/model.tests plays generated runs of days against the server, and compares the board and the review with a model that watches every hour.
+The first two are also checked on an earlier release's data, as the server starts.
+
+These are only tested: a visitor sees nothing, only a chief sees email addresses, and who may invite, disable or give roles.
+
+Tests read back the figures and drawings, and cover the dialogs in small windows, the changes of the clocks, races, lost replies, crashes and restarts. src/model.tests plays generated runs of days against the server, and compares the board and the review with a model that watches every hour.
 
 ## Finding your way
 
