@@ -36,3 +36,37 @@ These are as README.md or NOTES.md describes them, but could hurt someone.
 - In Chromium: a double click, a double tap and a held Enter on Undo, none of which undid a second slot. Half-typed times, a five-digit year, a reload with a dialog filled in, and the dialogs with nine changes waiting in small windows.
 - In scenes: a clock that runs fast, Undo while offline, and the owner's cases above.
 - Not tried: going back to an earlier release, the nights when the clocks change, and any browser but Chromium.
+
+## 8 January 2027, a second look (5f12868)
+
+This went where the review above didn't: desk hours, accounts, the nights when the clocks change, outages, and upgrading or restoring the data. Two more bugs were seen. The first is only in how the page reads, and the second needs the data to be restored. Nothing lost data, panicked or let anyone do what they shouldn't. The code hasn't changed, so the two bugs above still stand.
+
+### Bugs
+
+**1. Desk hours read backwards beside a name in Arabic or Hebrew, so a day shift looks like a night shift.**
+- Input: an editor called "مريم" enters 14:00 to 23:00, and one called "שרה" enters 09:00 to 17:00. Anyone opens Desk hours.
+- Right answer: the rows read "14:00–23:00" and "09:00–17:00", as they do beside any other name. Both names are allowed, and have no hidden marks.
+- What it did: Chromium draws "23:00–14:00" and "17:00–09:00", to the left of each name. NOTES.md says that hours which end earlier than they start run overnight, so these read as cover for the night. "Remove these hours?" shows "23:00–14:00" too. The saved hours and the bars are right, and only a picture of the page shows the fault.
+- Wording is scrambled too, if it mixes directions. "شاهد BBC الليلة!" ("Watch BBC tonight!") is drawn on the board with its first word on the left, so it reads as "tonight BBC watch".
+
+**2. After the data is restored, an open Confirm dialog can confirm a colleague's replacement unread.**
+- Input: stop the server, copy its data, and start it again. Bo replaces Sport with "Highlights all night", and Ann opens Confirm. Restart the server on the copy, with her dialog still open. Bo replaces Sport with "Live now: final over", expiring at 02:30. Ann presses "Confirm it will last".
+- Right answer: it's refused. SPEC.md says that "confirming a slot fails if a colleague has since replaced its wording".
+- What it did: the dialog said "This slot has changed" after the restore, but dropped that when Bo replaced the wording, and showed only "Highlights all night". Her press succeeded. "Live now: final over" was confirmed in her name until 06:00, and moved to "Safe to leave".
+- It took as many changes to the slot after the restore as the restore had lost. The copy was of a stopped server's folder, since this machine lacks the tool that writes out/backup.
+
+### For the owner to decide
+- **A handover at 01:00 on the night that the clocks go back hides the rest of that night.** On 30 October 2027 Ann has 17:00–01:00, Bo has 01:00–04:00, Cy is in at 10:00, and Sport expires at 05:00. A week earlier, those hours give "Stale for 5h". That evening the board says "Everything will still be true", with "Last out 01:00", "Next in 01:00" and "Unwatched for 1h". It follows from two rules in NOTES.md: each shift is read as the shorter one, and any gap counts.
+- **Nobody can type a time in the second 01:00–02:00 of that night.** With the board reading 01:10, an expiry of 01:45 is refused as "already passed", and a shift's end of 01:45 as "already over".
+- **A board that's cut off stops saying so once its notice is dismissed.** Ann goes offline and dismisses "This page couldn't be brought up to date". Bo brings Sport's expiry forward into the night. An hour later her board still says "Everything will still be true", and only its stopped clock shows that it's old.
+- **An invitation outlasts the admin who sent it.** An admin invites another address as an admin, and is then disabled. The link still makes an admin, so whoever removes an admin has to look for their invitations too.
+- **Nobody is told when an invitation bounces.** If the relay refuses the address, inviting still succeeds, and only the server's log says that the mail was given up.
+- **A chief can make two slots that both read "Sport",** by naming the second U+202E and then "tropS". NOTES.md bars such marks only from people's names.
+
+### What was tried
+- Desk hours, in scenes: a chief changing or removing a shift under its editor's open dialog, and while their save was in flight. Saving as the shift ends, repeats from a day that's over, and clearing days in mid-shift.
+- Both changes of the clocks, with the dialogs, Undo across the change, and the review of the 25-hour day. New Year, midnight under an open dialog, and odd dates and periods in the address.
+- Accounts: inviting again, withdrawing and disabling before a link is used, a chief inviting over an admin's invitation, and 60 races of two admins demoting each other. A disabled admin's or an editor's address as ADMIN_EMAIL. A relay that's down, or refuses some addresses, with a kill meanwhile.
+- Data: upgrading through the releases before line-ups and before Undo, and going back to each, which did as README.md says. A journal that's cut short or has a bit flipped, and a second server on the same folder, each of which refused to start.
+- In Chromium: two people sharing a browser, a session that ends under a filled-in dialog, and being disabled or demoted with a page open. A two-minute outage in mid-save, and a device whose clock is three days out. Bad text left in hidden fields, and double clicks on Slots and People. Each signed-in screen and the slots' dialogs in six windows, from 320 wide and from 350 high.
+- Not tried: any browser but Chromium, a proxy in front, and `stet deploy docker` and out/backup. This machine lacks Stet's extra tools, so `stet release --verify` passed without verifying.
