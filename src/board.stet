@@ -175,10 +175,9 @@ spec fn WatchedSlot.forecasts(self, slot: Slot, coming: Night) -> Bool {
     }
 }
 
-// The latest entry is only later than now if the server's clock has been set back.
 spec fn WatchedSlot.comes_true(self, db: State, now: Minute) -> Bool {
   every minute: Minute {
-    if minute >= max(now, @latest.at) {
+    if minute >= now {
       db.was_stale(@id, minute) == any spell in @spells { spell.has(minute) }
     }
   }
@@ -206,11 +205,11 @@ spec fn ShownEntry.shows(self, db: State, entry: Entry) -> Bool {
     and @editor == (db.names.row(entry.editor_id) else "")
 }
 
-// Nothing goes stale behind a departing editor's back. If whatever any slot will say is untrue
-// in some minute, the board flags it, unless the desk will have emptied and been staffed again by
-// then.
+// Nothing goes stale behind a departing editor's back. If the review will count a coming minute
+// against any slot, the board flags that slot, unless the desk will have emptied and been staffed
+// again by then.
 pub proof fn no_stale_slot_is_missed(user: User, db: State, now: Now, id: Text, minute: Minute) {
-  require db.saved_slot(id) is some(slot) and slot.as_of(uk_time.minute_of(now)).is_stale(minute)
+  require db.is_unbroken() and minute >= uk_time.minute_of(now) and db.was_stale(id, minute)
   claim if tonight(user, db, now) returns board {
     (any shown in board.slots { shown.id == id and shown.is_flagged })
       or any back in board.now..=minute {

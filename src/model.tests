@@ -1,7 +1,7 @@
 // Compares the server with a plain model of a desk, over many nights. The model has no entries or
 // spans. It looks at the homepage as each hour goes by, and notes which slots are stale and
 // whether anyone is in.
-import server/scenarios { kill, start, wait }
+import server/scenarios { kill, move_clock, start, wait }
 import ../share/forecast
 import ../share/uk_time { Minute }
 import ./board { Desk, staffed_desk }
@@ -30,6 +30,7 @@ type Deed =
   | move_next_shift(Editor, from: Hours?, to: Hours)
   | go_home(Editor)
   | restart
+  | run_fast(by: Hours)
 
 data Planned { starts_in: Hours, has_wording: Bool, lasts: Hours? }
 type Plans = List<Planned> where it.size <= 12
@@ -46,9 +47,13 @@ data ModelChange { starts: Hour, has_wording: Bool, expires: Hour? }
 // A change by hand, and the change that would take it back.
 data Slip { editor: Editor, back: ModelChange }
 
+// `since` is the hour on the slot's latest entry. If that's still to come, `settled` has the hours
+// before it in which the slot will be stale, with the number of the entry that's up in each.
 data ModelSlot {
   id: Text,
   expires: Hour?,
+  since: Hour = 9,
+  settled: Map<Hour, Int> = Map(),
   number: Int = 1,
   revision: Int = 1,
   waiting: List<ModelChange> = [],
@@ -70,6 +75,24 @@ data Model {
 test "the board and the review agree with a model that watches every hour" (steps: Steps)
     with scenarios {
   set_time_limit(5m)
+  compare_with_model(steps)
+}
+
+type FewSteps = List<Step> where it.size <= 5
+
+// The runs above seldom have a fast clock reach a change, so each of these begins with one that
+// does.
+test "they still agree after a fast clock has put changes up early" (
+  planned: Plans,
+  later: FewSteps,
+) with scenarios {
+  set_time_limit(5m)
+  overnight = Planned { starts_in: 20, has_wording: each(true, false), lasts: none }
+  start_of_run = [Deed.line_up(:hero, [overnight]), :line_up(:sport, planned), :run_fast(23)]
+  compare_with_model(start_of_run.map(deed => Step { deed, undoer: none, pause: 0 }) + later)
+}
+
+fn compare_with_model(steps: [Step]) {
   play(() => {
     desk = staffed_desk()
     var model = Model {
@@ -118,8 +141,9 @@ fn Model.act(edit self, desk: Desk, deed: Deed) {
         Server.wording.confirm(slot.id, slot.revision, expires.map(minute_at))
       }
 
-      is_allowed =
-        not slot.is_retired and lasts != 0 and (slot.has_wording or deed is :replace(_, _, _))
+      is_allowed = not slot.is_retired
+        and not (expires is some(expiry) and expiry <= max(now, slot.since))
+        and (slot.has_wording or deed is :replace(_, _, _))
       expect desk.bo.post_call(call).status() == status_if(is_allowed)
       if is_allowed {
         slot.change_by_hand(:bo, ModelChange { starts: now, has_wording: true, expires })
@@ -200,6 +224,12 @@ fn Model.act(edit self, desk: Desk, deed: Deed) {
       kill()
       start([])
     }
+    :run_fast(by) => {
+      move_clock(1h * by)
+      wait(3s)
+      move_clock(-1h * by - 3s)
+      for edit slot in @slots { slot.go_up_early(now, now + by) }
+    }
   }
 }
 
@@ -213,7 +243,7 @@ fn ModelSlot.line_up(edit self, desk: Desk, now: Hour, plan: Planned) {
   }
 
   is_allowed = not @is_retired
-    and starts > now
+    and starts > max(now, @since)
     and expires != starts
     and @waiting.size < 10
     and @waiting.all(it => it.starts != starts)
@@ -226,7 +256,11 @@ fn ModelSlot.line_up(edit self, desk: Desk, now: Hour, plan: Planned) {
 }
 
 fn ModelSlot.change(edit self, to: ModelChange) {
-  if @has_wording or to.has_wording { @number += 1 }
+  if @has_wording or to.has_wording {
+    @number += 1
+    @since = max(@since, to.starts)
+  }
+
   @has_wording = to.has_wording
   @expires = to.expires
   @revision += 1
@@ -234,7 +268,12 @@ fn ModelSlot.change(edit self, to: ModelChange) {
 }
 
 fn ModelSlot.change_by_hand(edit self, editor: Editor, to: ModelChange) {
-  back = ModelChange { starts: to.starts, has_wording: @has_wording, expires: @expires }
+  back = ModelChange {
+    starts: max(@since, to.starts),
+    has_wording: @has_wording,
+    expires: @expires,
+  }
+
   @change(to)
   @slip = Slip { editor, back }
 }
@@ -260,7 +299,25 @@ fn ModelSlot.reach(edit self, hour: Hour) {
   @change(due)
 }
 
-fn ModelSlot.is_stale(self, hour: Hour) -> Bool { @expires is some(expiry) and expiry <= hour }
+// The changes stay up and keep their times, so the hours before them are as stale as they'd have
+// been.
+fn ModelSlot.go_up_early(edit self, now: Hour, until: Hour) {
+  for hour in now..until {
+    if @stale_entry(hour) is some(number) { @settled[hour] = number }
+    @reach(hour + 1)
+  }
+
+  since = @since
+  @settled.retain((hour, _) => hour < since)
+}
+
+// The number of the entry that's up in this hour, if that's untrue.
+fn ModelSlot.stale_entry(self, hour: Hour) -> Int? {
+  if hour < @since { return @settled.get(hour) }
+  if @expires is some(expiry) and expiry <= hour { @number } else { none }
+}
+
+fn ModelSlot.is_stale(self, hour: Hour) -> Bool { @stale_entry(hour) is not none }
 
 fn Model.clashes(self, added: ModelShift) -> Bool {
   @shifts.any(it => it.editor == added.editor and it.hours.any(hour => added.hours.has(hour)))
@@ -272,19 +329,16 @@ fn status_if(is_allowed: Bool) -> Int {
 
 fn Model.watch_an_hour(edit self) {
   for place in Place.all {
-    slot = @slots[Int(place)]
-    if slot.is_stale(@now) {
-      @stale.push(StaleHour {
-        place,
-        hour: @now,
-        number: slot.number,
-        was_staffed: @is_staffed(@now),
-      })
-    }
+    if @stale_hour(place, @now) is some(stale) { @stale.push(stale) }
   }
 
   @now += 1
   for edit slot in @slots { slot.reach(@now) }
+}
+
+fn Model.stale_hour(self, place: Place, hour: Hour) -> StaleHour? {
+  number = try @slots[Int(place)].stale_entry(hour)
+  StaleHour { place, hour, number, was_staffed: @is_staffed(hour) }
 }
 
 fn Model.is_staffed(self, hour: Hour) -> Bool { @shifts.any(it => it.hours.has(hour)) }
@@ -296,9 +350,9 @@ fn Model.check_board(self, desk: Desk) {
 
   shown = desk.ann.send(Server.board.tonight())
   expect shown.night.starts == minute_at(empties) and shown.night.ends == back.map(minute_at)
-  in_use = @slots.filter(slot => not slot.is_retired)
-  expect shown.slots.map(slot => copy slot.id) == in_use.map(slot => copy slot.id)
-  for i, slot in in_use {
+  listed = @slots.filter(slot => not slot.is_retired or slot.settled.any((hour, _) => hour >= @now))
+  expect shown.slots.map(slot => copy slot.id) == listed.map(slot => copy slot.id)
+  for i, slot in listed {
     (watched, stale) = (shown.slots[i], @stale_hours(slot, back else (@now + horizon)))
     is_endless = back is none and stale.has(@now + horizon - 1)
     expect watched.is_flagged == not stale.is_empty()
@@ -320,7 +374,7 @@ const horizon = 50
 // which it will be, if it's left alone.
 fn Model.stale_hours(self, slot: ModelSlot, until: Hour) -> List<Hour> {
   var hours = @stale
-    .filter(it => @slots[Int(it.place)].id == slot.id and it.number == slot.number)
+    .filter(it => @slots[Int(it.place)].id == slot.id and it.number == slot.stale_entry(@now))
     .map(it => it.hour)
   var left_alone = copy slot
   for hour in @now..until {
@@ -333,7 +387,16 @@ fn Model.stale_hours(self, slot: ModelSlot, until: Hour) -> List<Hour> {
 
 fn Model.check_review(self, desk: Desk, last_day: Int) {
   days = List.filled_by(7, i => last_day - 6 + i)
-  in_week = @stale.filter(it => days.has(it.hour / 24))
+
+  // The review already counts the hours before an entry that went up early.
+  var counted = copy @stale
+  for place in Place.all {
+    for hour in @now..@slots[Int(place)].since {
+      if @stale_hour(place, hour) is some(stale) { counted.push(stale) }
+    }
+  }
+
+  in_week = counted.filter(it => days.has(it.hour / 24))
   var expected = List<(Text, Tally)>()
   for place in Place.all {
     (slot, own) = (@slots[Int(place)], in_week.filter(it => it.place == place))
