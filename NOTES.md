@@ -12,7 +12,7 @@ Who may see and do what:
 
 The board:
 - A slot is flagged for the night if, and only if, it's stale now or will be before the next staffed minute, counting what's lined up. That minute is the first one after the desk next empties, so a handover doesn't end the watch, and any gap counts, even a lunch break.
-- If nobody changes anything, a slot is stale until then in just the minutes that the board forecast.
+- If nobody changes anything, a slot is stale until then in just the minutes that the board forecast, even after the server's clock ran fast.
 - Replacing the wording never erases time that it already spent stale. Nor does confirming it, taking it down, undoing any of those or retiring its slot.
 - Lining up, cancelling and going up never change whether a minute that has gone by was stale.
 - Each of a slot's entries ends as the next one begins, so no stale minute is counted twice.
@@ -23,7 +23,7 @@ The board:
 - Nobody records an expiry that has already passed.
 - No new name or wording is invisible.
 - No slot is given a name like another's, even a retired one's. Two that were alike before this rule keep their names.
-- A retired slot has no wording and nothing waiting, so nothing goes stale out of sight.
+- Nothing goes stale out of sight. A retired slot has no wording and nothing waiting, and stays on the board if a fast clock has left it stale minutes to come.
 
 Lined-up changes:
 - A change starts after the present minute, and any expiry is after its start. A slot has at most ten waiting, and no two for the same minute.
@@ -48,6 +48,7 @@ Desk hours:
 - If nobody has any later hours, or the desk is never empty, every slot that will ever be stale is flagged.
 - "Stale for" adds up the whole of any present spell and every later one, until someone is back. If nobody is due they all count, and it's "Stale indefinitely" only if the last never ends. "From" is the start of the first, and orders the flagged slots.
 - An unflagged slot that will be stale later reads "True when someone is back" and "Until" its first stale minute, and the dialogs give both times. Nothing says that it lasts the night, since the next gap may be a short one. One with changes waiting and no stale minute reads "Won’t go stale".
+- After the clock ran fast, a row shows the entry that went up early, and counts the stale time before it. Its dialogs count that too, and say that any time up to that entry's has passed. A retired slot's row reads "Retired" in place of its buttons.
 - The timeline draws a stale stretch up to the change that ends it. One that nothing ends is drawn until someone is back.
 - Line up offers the expiry of the slot's last wording, counting what's lined up, if that's still to come and no change is waiting for that minute. Otherwise its start is blank. A take-down that's last in line isn't wording, so the offer comes from the wording before it.
 - Line up leaves out any ready-made expiry that isn't after the start. Until the start has a day and a time, it has them all.

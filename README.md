@@ -16,7 +16,8 @@ Open http://127.0.0.1:8081 and sign in. Add the homepage's slots under Slots, en
 
 ## Limits
 
-- **Nobody can redate an entry, even after the server's clock ran fast.** An entry that was saved meanwhile keeps its time. Until that time comes, its slot refuses any earlier expiry as having passed, and the review may count stale time that hasn't happened. A change to that slot has no Undo until then either. The same goes for a lined-up change that the fast clock put up early, and **the board no longer flags any stale time before that change's start.**
+- **Nobody can redate an entry, even after the server's clock ran fast.** An entry that was saved meanwhile keeps its time. Until that time comes, its slot refuses any earlier expiry as having passed, and the review may count stale time that hasn't happened. A change to that slot has no Undo until then either. The same goes for a lined-up change that the fast clock put up early.
+- **Nobody can clear a flag for the stale time before such an entry, until that time has passed.** The review will count those minutes whatever anyone records, so the board goes on forecasting them, even if the slot is retired.
 - **There's no quota.** Everyone is invited and can be disabled, but a script could fill the server's memory, or slow the board with hundreds of thousands of shifts. Clearing 250,000 took 8 of the 10 seconds that a request may have, so with more, a chief may have to clear them a month at a time before disabling their owner.
 - **A desk that's never empty has every slot flagged that will ever be stale,** since the board looks for the first staffed minute after a gap.
 - **Undo can't put back wording whose expiry has passed,** since nobody may record such an expiry. It says so, and the wording is still in the slot's history.
@@ -28,13 +29,13 @@ An *entry* is a line of a slot's history: its wording and expiry, who recorded t
 
 These limits apply to every rule below:
 - **The proofs are about the server,** apart from the expiry that a dialog offers. What the page shows and sends, and the reasons that it gives for a refusal, are only tested.
-- **They take the server's clock to be right.** One that ran fast can hide a flag, as Limits says. One that's set back lets the desk hours be changed for the minutes that it repeats.
+- **They take the server's clock to be right now,** though it may have run fast before. One that's set back lets the desk hours be changed for the minutes that it repeats.
 - **They take it that Stet's store and sign-in work.** Where something "succeeds", the editor is signed in, and any wording is within 200 characters.
 - **Two jobs that they rely on are only tested:** turning UK times and dates into minutes, and telling which text is invisible or which names are alike. Only common look-alikes are caught.
 
 | Rule | What's proved | Where the proof stops |
 |-|-|-|
-| The board shows every slot that will go stale, and for how long | Each slot that's in use is listed once, with its wording and what's lined up. It's flagged just when it's stale now, or will be before the desk has emptied and someone is back, counting what's lined up. Its stale time counts those minutes, and the earlier part of any present spell. If nobody changes anything, the forecast comes true | The slots' order, and who is named as last out and next in, are only tested |
+| The board shows every slot that will go stale, and for how long | Each slot that's in use, or is retired with stale minutes to come, is listed once, with its wording and what's lined up. It's flagged just when it's stale now, or will be before the desk has emptied and someone is back, counting what's lined up. Its stale time counts those minutes, and the earlier part of any present spell. If nobody changes anything, the forecast comes true, even after the clock ran fast | The slots' order, and who is named as last out and next in, are only tested |
 | Stale time is never erased | Replacing, confirming, taking down, undoing, lining up, cancelling and going up each leave every past minute as stale as it was. No entry is ever changed or lost | Listing a slot's history is only tested |
 | Replacing, confirming and taking down fail if a colleague or a lined-up change got there first | Each succeeds just when the slot is in use and as the editor saw it, any new expiry hasn't passed, any new wording is visible, and there's wording to confirm or take down. Each makes one entry, just as asked, and leaves what's lined up unless asked to cancel it. Putting the old words back doesn't hide a change | |
 | A change is lined up or cancelled just as asked | Lining up succeeds just when the slot is in use and as the editor saw it, the start is still to come and free, fewer than ten are waiting, any expiry is after the start, and any wording is visible. Cancelling succeeds just when the slot is as they saw it and the change is still waiting. Neither makes an entry or disturbs another change | That a slot's changes are in order, and no two share a minute, is checked on every save |
@@ -54,7 +55,7 @@ These limits apply to every rule below:
 | A crowded rota doesn't stall the desk | The search for an overlap looks only at shifts that end within about a day of the new one | How long a save or the board takes is only tested, on 100,000 shifts, by test/crowded_rota.py |
 
 These rules aren't proved, but are checked on every save, which is refused if it breaks one:
-- Each entry ends as the next begins. The proofs of the chief's figures, and that the forecast comes true, rest on this.
+- Each entry ends as the next begins. The proofs of the board's flags and forecasts, and of the chief's figures, rest on this.
 - No shift is over 25 hours.
 - A retired slot has no wording and nothing waiting.
 - Only a chief sets someone else's name.

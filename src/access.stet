@@ -46,6 +46,11 @@ pub fn State.past_entries(self, _user: User, id: Str, before: Int, limit: Int) -
   @history.all().under(id).before((id, before)).reversed().limit(limit).values()
 }
 
+// A slot's stale spells that aren't over, in order, if nobody changes anything.
+pub fn State.coming_spells(self, _user: User, id: Text, saved: Slot, now: Minute) -> List<Spell> {
+  @spells_from(id, saved, now)
+}
+
 // The parts of `period` in which each slot has been stale, by its id. This is only for a chief.
 pub fn State.stale_spells(self, user: User, period: Span, now: Minute) -> Map<Text, List<Span>> {
   check_is_chief(user)

@@ -38,10 +38,11 @@ fn ShownChange.new(db: State, change: Change) -> ShownChange {
 
 // `spells` has any present stale spell and all later ones, in order. `stale_minutes` is how much of
 // them comes before someone is back, or none if that has no end. `offers_undo` is for the user who
-// asked.
+// asked. A retired slot is only here while it has spells, as it can after the clock ran fast.
 pub data WatchedSlot {
   key id: Text,
   name: Text,
+  is_retired: Bool,
   revision: Int,
   latest: ShownEntry,
   waiting: List<ShownChange>,
@@ -62,32 +63,38 @@ pub data Board {
 
 export query tonight(user: User, db: State, now: Now) -> Board {
   // A slot is flagged if, and only if, it's stale now or will be before someone is back.
-  claim succeeds and every shown in result.slots {
-    db.saved_slot(shown.id) is some(slot)
-      and shown.is_flagged == goes_stale(slot, result.now, result.night)
-  }
+  claim succeeds
+    and if db.is_unbroken() {
+      every shown in result.slots {
+        shown.is_flagged == db.goes_stale(shown.id, result.now, result.night.ends)
+      }
+    }
 
   // The night is the next one on the whole rota.
   claim succeeds
     and result.now == uk_time.minute_of(now)
     and db.is_next_night(result.night, result.now)
 
-  // It lists each slot that's in use, once, as it now is.
+  // It lists each slot that's in use or will be stale, once, as it now is.
   claim succeeds and every (id, slot) in db.saved_slots() {
-    slot.is_retired or any shown in result.slots { shown.id == id }
+    not is_listed(db, user, id, slot, result.now) or any shown in result.slots { shown.id == id }
   }
 
-  claim succeeds and result.slots.size == db.saved_slots().count(((_, slot)) => not slot.is_retired)
+  claim succeeds
+    and result.slots.size
+      == db.saved_slots().count(((id, slot)) => is_listed(db, user, id, slot, result.now))
   claim succeeds and every shown in result.slots {
     db.saved_slot(shown.id) is some(slot)
-      and not slot.is_retired
+      and is_listed(db, user, shown.id, slot, result.now)
+      and shown.is_retired == slot.is_retired
       and shown.name == slot.name
       and shown.shows(db, slot.as_of(result.now))
   }
 
-  claim succeeds and every shown in result.slots {
-    db.saved_slot(shown.id) is some(slot) and shown.forecasts(slot.as_of(result.now), result.night)
-  }
+  claim succeeds
+    and if db.is_unbroken() {
+      every shown in result.slots { shown.forecasts(db, result.now, result.night) }
+    }
 
   // Undo is offered to the editor whose change it would take back, and to nobody else.
   claim succeeds and every shown in result.slots {
@@ -106,43 +113,62 @@ export query tonight(user: User, db: State, now: Now) -> Board {
   coming = night.next(shifts.map(shift => shift.hours), minute)
   last_out = shifts.filter(shift => shift.hours.end == coming.starts)
   next_in = shifts.filter(shift => coming.ends == shift.hours.start)
-  in_use = db.all_slots(user).filter(((_, slot)) => not slot.is_retired)
+  listed = db.all_slots(user).filter(((id, slot)) => is_listed(db, user, id, slot, minute))
   Board {
     now: minute,
     night: coming,
     last_out: last_out.map(shift => account.name_of(db, shift.editor_id)),
     next_in: next_in.map(shift => account.name_of(db, shift.editor_id)),
-    slots: in_use.map(((id, slot)) => WatchedSlot(db, user, id, slot, minute, coming)),
+    slots: listed.map(((id, slot)) => WatchedSlot(db, user, id, slot, minute, coming)),
   }
+}
+
+fn is_listed(db: State, user: User, id: Text, slot: Slot, now: Minute) -> Bool {
+  claim result or slot.is_retired
+  claim if db.is_unbroken() and db.saved_slot(id) == slot {
+    result == (not slot.is_retired or db.goes_stale(id, now, none))
+  }
+
+  not slot.is_retired or not db.coming_spells(user, id, slot, now).is_empty()
 }
 
 fn WatchedSlot.new(
   db: State,
   user: User,
-  id: Str,
+  id: Text,
   saved: Slot,
   now: Minute,
   coming: Night,
 ) -> WatchedSlot {
-  claim result.id == id and result.name == saved.name and result.shows(db, saved.as_of(now))
-  claim if not (coming.ends is some(back) and back <= now) {
-    result.is_flagged == goes_stale(saved, now, coming)
+  spec is_sound = db.is_unbroken() and db.saved_slot(id) == saved
+  claim result.id == id and result.name == saved.name and result.is_retired == saved.is_retired
+  claim result.shows(db, saved.as_of(now))
+  claim if is_sound and not (coming.ends is some(back) and back <= now) {
+    result.is_flagged == db.goes_stale(id, now, coming.ends)
   }
 
   claim result.offers_undo == saved.as_of(now).is_undoable_by(user.id, now)
-  claim result.forecasts(saved.as_of(now), coming)
-  claim if db.is_unbroken() and db.saved_slot(id) == saved { result.comes_true(db, now) }
+  claim if is_sound { result.forecasts(db, now, coming) }
+  claim if is_sound { result.comes_true(db, now) }
 
-  proof state.history_ends_at_latest_entry(db, id)
   slot = saved.as_of(now)
-  spells = forecast.spells(slot.turns())
+  spells = db.coming_spells(user, id, saved, now)
+  prove if is_sound and spells.first() is some(first) { db.was_stale(id, max(first.start, now)) }
   spec from = spells.first()?.start else now
   spec until = coming.ends else (spells.last()?.end else now)
-  proof forecast.counts_minutes(spells, from, until, minute => slot.is_stale(minute))
+  prove if is_sound {
+    forecast.minutes_before(spells, until)
+      == range_list(from, until).count(minute => db.is_in_coming_spell(id, minute, now))
+  } by {
+    if is_sound {
+      forecast.counts_minutes(spells, from, until, minute => db.is_in_coming_spell(id, minute, now))
+    }
+  }
 
   WatchedSlot {
     id,
     name: slot.name,
+    is_retired: slot.is_retired,
     revision: slot.revision(),
     latest: ShownEntry(db, slot.latest),
     waiting: slot.lined_up.map(change => ShownChange(db, change)),
@@ -153,25 +179,21 @@ fn WatchedSlot.new(
   }
 }
 
-spec fn goes_stale(slot: Slot, now: Minute, coming: Night) -> Bool {
-  any minute: Minute {
-    minute >= now and not (coming.ends is some(back) and back <= minute) and slot.is_stale(minute)
-  }
-}
-
-// The spells have each stale minute of the slot's present entry and its waiting changes, once. The
-// stale time is a count of those minutes, until someone is back, or else until the last spell ends.
-spec fn WatchedSlot.forecasts(self, slot: Slot, coming: Night) -> Bool {
+// The spells have each stale minute of the slot's present and later entries and its waiting
+// changes, once. The stale time counts those minutes, until someone is back, or else until the last
+// spell ends.
+spec fn WatchedSlot.forecasts(self, db: State, now: Minute, coming: Night) -> Bool {
   until = coming.ends else @spells.last()?.end
   forecast.follow_one_another(@spells)
     and (every minute: Minute {
-      @spells.count(spell => spell.has(minute)) == Int(slot.is_stale(minute))
+      @spells.count(spell => spell.has(minute)) == Int(db.is_in_coming_spell(@id, minute, now))
     })
     and match (@spells.first(), until) {
       (none, _) => @stale_minutes == 0
       (some(_), none) => @stale_minutes is none
       (some(first), some(end)) => @stale_minutes is some(length)
-        and length == range_list(first.start, end).count(minute => slot.is_stale(minute))
+        and length
+          == range_list(first.start, end).count(minute => db.is_in_coming_spell(@id, minute, now))
     }
 }
 
@@ -215,5 +237,10 @@ pub proof fn no_stale_slot_is_missed(user: User, db: State, now: Now, id: Text, 
       or any back in board.now..=minute {
         db.is_staffed(back) and (any left in board.now..back { not db.is_staffed(left) })
       }
+  }
+
+  prove db.saved_slot(id) is some(slot) and is_listed(db, user, id, slot, uk_time.minute_of(now))
+  prove if tonight(user, db, now) returns board {
+    any shown in board.slots { shown.id == id }
   }
 }

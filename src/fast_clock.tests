@@ -6,7 +6,6 @@ import ./board { Desk, at, at_2240, live_words, staffed_desk }
 import ./line_ups
 import ./main { play }
 import ./slots
-import ./wording
 
 with scenarios
 

@@ -267,6 +267,28 @@ pub spec fn State.was_stale(self, id: Text, minute: Int) -> Bool {
   }
 }
 
+// The review will count this minute against the slot, and it's before someone is `back`.
+pub spec fn State.goes_stale(self, id: Text, now: Minute, back: Minute?) -> Bool {
+  any minute: Minute {
+    minute >= now and not (back is some(until) and until <= minute) and @was_stale(id, minute)
+  }
+}
+
+// The minute is a stale one of an entry that hasn't ended by `now`, or of a waiting change.
+pub spec fn State.is_in_coming_spell(self, id: Text, minute: Int, now: Minute) -> Bool {
+  (@slots.row(id) is some(slot) and slot.as_of(now).is_stale(minute))
+    or @is_in_early_spell(id, minute, now)
+}
+
+spec fn State.is_in_early_spell(self, id: Text, minute: Int, now: Minute) -> Bool {
+  any number: Int {
+    @history.row((id, number)) is some(past)
+      and now < past.ended
+      and minute < past.ended
+      and past.entry.is_stale(minute)
+  }
+}
+
 // The minute has gone by, and the slot was stale in it. If the server's clock has been set back,
 // the minutes before the slot's latest entry have still gone by.
 pub spec fn State.has_been_stale(self, id: Text, minute: Int, now: Minute) -> Bool {

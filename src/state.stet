@@ -17,7 +17,7 @@ import server/jobs
 import server/members
 import server/saved_state { Tx }
 import server/store
-import ../share/forecast { Turn }
+import ../share/forecast { Spell, Turn }
 import ../share/night { Night }
 import ../share/spans { Span }
 import ../share/uk_time { Minute }

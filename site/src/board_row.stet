@@ -24,37 +24,11 @@ pub view BoardRow(slot: WatchedSlot, watch: Board, window: Span, on.choose: Choi
     <Lifeline slot={slot} watch={watch} window={window}/>
     <div class="outlook"><Outlook slot={slot} watch={watch}/></div>
     <div class="choices">
-      if slot.latest.promotion is none {
-        <button
-          class="ghost"
-          aria-label="Add wording to {slot.name}"
-          on.click={on.choose(:replace)}
-        >
-          "Add wording"
-        </button>
+      if slot.is_retired {
+        <span class="badge">"Retired"</span>
       } else {
-        <button
-          class.ghost={not slot.is_flagged}
-          aria-label="Replace {slot.name}"
-          on.click={on.choose(:replace)}
-        >
-          "Replace"
-        </button>
-        <button
-          class.ghost={not slot.is_flagged}
-          aria-label="Confirm {slot.name}"
-          on.click={on.choose(:confirm)}
-        >
-          "Confirm"
-        </button>
+        <Choices slot={slot} on.choose={on.choose(value)}/>
       }
-      <button
-        class.ghost={not slot.is_flagged}
-        aria-label="Line up {slot.name}"
-        on.click={on.choose(:line_up)}
-      >
-        "Line up"
-      </button>
     </div>
     if not slot.waiting.is_empty() {
       <div class="lined-up">
@@ -72,6 +46,36 @@ pub view BoardRow(slot: WatchedSlot, watch: Board, window: Span, on.choose: Choi
       </div>
     }
   </li>
+}
+
+view Choices(slot: WatchedSlot, on.choose: Choice) {
+  if slot.latest.promotion is none {
+    <button class="ghost" aria-label="Add wording to {slot.name}" on.click={on.choose(:replace)}>
+      "Add wording"
+    </button>
+  } else {
+    <button
+      class.ghost={not slot.is_flagged}
+      aria-label="Replace {slot.name}"
+      on.click={on.choose(:replace)}
+    >
+      "Replace"
+    </button>
+    <button
+      class.ghost={not slot.is_flagged}
+      aria-label="Confirm {slot.name}"
+      on.click={on.choose(:confirm)}
+    >
+      "Confirm"
+    </button>
+  }
+  <button
+    class.ghost={not slot.is_flagged}
+    aria-label="Line up {slot.name}"
+    on.click={on.choose(:line_up)}
+  >
+    "Line up"
+  </button>
 }
 
 view UndoButton(slot: WatchedSlot) {

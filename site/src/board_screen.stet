@@ -22,7 +22,8 @@ view BoardScreen() at "/" in Shell {
 
   // The dialog isn't a row's, since a colleague's change can move that row to the other group.
   var opened: Opened? = none
-  live opened_slot = @watch.slots.first_where(slot => @opened?.slot_id == slot.id)
+  live opened_slot =
+    @watch.slots.first_where(slot => @opened?.slot_id == slot.id and not slot.is_retired)
 
   // A dialog that goes with its retired slot stays closed if the slot is brought back.
   task forget_dialog {

@@ -1,27 +1,36 @@
 // What the board would make of a slot, if a dialog were sent as it stands.
-import ../../share/forecast { Turn }
+import ../../share/forecast { Spell, Turn }
 import ../../share/uk_time { Minute }
 import ../../src/board { Board, ShownChange, WatchedSlot }
 import ./expiry_fields { TypedExpiry }
 
-// For wording that's up from now until the first of the `waiting` changes.
-pub view WordingForecast(typed: TypedExpiry, waiting: [ShownChange], watch: Board) {
+// For wording that's up from when it's recorded until the first of the `waiting` changes.
+pub view WordingForecast(
+  typed: TypedExpiry,
+  waiting: [ShownChange],
+  slot: WatchedSlot,
+  watch: Board,
+) {
+  at = entry_time(slot, watch)
+
   <div role="status">
     if typed.is_timeless {
-      if not waiting.is_empty() {
+      if not waiting.is_empty() or not early_spells(slot).is_empty() {
         <Forecast
-          first={Turn { at: watch.now, expires: none }}
+          first={Turn { at, expires: none }}
           later={turns(waiting)}
+          slot={slot}
           watch={watch}
         />
       }
     } else if typed.minute() is some(expiry) {
-      if expiry <= watch.now {
+      if expiry <= at {
         <p class="alert danger">"{uk_time.when(expiry, watch.now)} has already passed."</p>
       } else {
         <Forecast
-          first={Turn { at: watch.now, expires: expiry }}
+          first={Turn { at, expires: expiry }}
           later={turns(waiting)}
+          slot={slot}
           watch={watch}
         />
       }
@@ -36,7 +45,7 @@ pub view ChangeForecast(start: TypedExpiry, expiry: TypedExpiry, slot: WatchedSl
   <div role="status">
     if start.minute() is some(starts) {
       begins = uk_time.when(starts, watch.now)
-      if starts <= watch.now {
+      if starts <= entry_time(slot, watch) {
         <p class="alert danger">"{begins} has already passed."</p>
       } else if slot.waiting.any(change => change.starts == starts) {
         <p class="alert danger">"There’s already a change for {begins}."</p>
@@ -44,7 +53,7 @@ pub view ChangeForecast(start: TypedExpiry, expiry: TypedExpiry, slot: WatchedSl
         <p class="alert danger">"{uk_time.when(end, watch.now)} isn’t after the start."</p>
       } else if expiry.is_timeless or expires is not none {
         later = (turns(slot.waiting) + [Turn { at: starts, expires }]).sorted_by(turn => turn.at)
-        <Forecast first={present_turn(slot)} later={later} watch={watch}/>
+        <Forecast first={present_turn(slot)} later={later} slot={slot} watch={watch}/>
       }
     }
   </div>
@@ -56,8 +65,16 @@ pub view CancelForecast(starts: Minute, slot: WatchedSlot, watch: Board) {
 
   <div role="status">
     <small class="muted">"If it’s cancelled:"</small>
-    <Forecast first={present_turn(slot)} later={later} watch={watch}/>
+    <Forecast first={present_turn(slot)} later={later} slot={slot} watch={watch}/>
   </div>
+}
+
+// After the server's clock ran fast, a slot's latest entry can be later than now. Nothing can be
+// recorded before it, so no dialog can clear the spells that come first.
+fn entry_time(slot: WatchedSlot, watch: Board) -> Minute { max(watch.now, slot.latest.at) }
+
+fn early_spells(slot: WatchedSlot) -> List<Spell> {
+  slot.spells.filter(spell => spell.start < slot.latest.at)
 }
 
 fn present_turn(slot: WatchedSlot) -> Turn {
@@ -68,8 +85,8 @@ fn turns(waiting: [ShownChange]) -> List<Turn> {
   waiting.map(change => Turn { at: change.starts, expires: change.promotion?.expires })
 }
 
-view Forecast(first: Turn, later: [Turn], watch: Board) {
-  spells = forecast.spells([first] + later)
+view Forecast(first: Turn, later: [Turn], slot: WatchedSlot, watch: Board) {
+  spells = early_spells(slot) + forecast.spells([first] + later)
   (expires, minutes) = (forecast.expiry(spells), forecast.stale_minutes(spells, watch.night.ends))
 
   match (expires, watch.night.ends, minutes) {

@@ -110,6 +110,7 @@ view ReplaceForm(slot: WatchedSlot, seen: WatchedSlot, watch: Board, summary: vi
       <WordingForecast
         typed={@expiry}
         waiting={if @cancels_waiting { [] } else { slot.waiting[..] }}
+        slot={slot}
         watch={watch}
       />
     </div>
@@ -152,7 +153,7 @@ view ConfirmForm(slot: WatchedSlot, seen: WatchedSlot, watch: Board, summary: vi
         </p>
       }
       <ExpiryFields typed={edit @expiry} watch={watch} autofocus={true}/>
-      <WordingForecast typed={@expiry} waiting={slot.waiting} watch={watch}/>
+      <WordingForecast typed={@expiry} waiting={slot.waiting} slot={slot} watch={watch}/>
     </div>
     <footer>
       <button type="button" on.click={on.close()}>"Cancel"</button>
