@@ -1,5 +1,5 @@
 // The watch board: what each slot says now, set against the coming night.
-import server/backend { Now, User }
+import server/backend { Now, Tx, User }
 import ../share/forecast { Spell }
 import ../share/night { Night }
 import ../share/uk_time { Minute }
@@ -242,5 +242,24 @@ pub proof fn no_stale_slot_is_missed(user: User, db: State, now: Now, id: Text, 
   prove db.saved_slot(id) is some(slot) and is_listed(db, user, id, slot, uk_time.minute_of(now))
   prove if tonight(user, db, now) returns board {
     any shown in board.slots { shown.id == id }
+  }
+}
+
+// Nobody confirms wording that they haven't seen. Every call on a slot needs it to be as seen, and
+// it then has just the wording, the expiry and the line-up that the board showed. The board may
+// have come from any `other` data at any time, as it has after a restore.
+pub proof fn nothing_unseen_is_acted_on(user: User, other: State, looked: Now, db: State, tx: Tx) {
+  claim if tonight(user, other, looked) returns board {
+    every shown in board.slots {
+      if db.is_as_seen(tx, shown.id, shown.revision) {
+        db.slot_now(tx, shown.id) is some(slot)
+          and slot.latest.promotion == shown.latest.promotion
+          and slot.lined_up.size == shown.waiting.size
+          and every i, change in slot.lined_up {
+            change.starts == shown.waiting[i].starts
+              and change.promotion == shown.waiting[i].promotion
+          }
+      }
+    }
   }
 }
