@@ -17,6 +17,7 @@ The board:
 - Lining up, cancelling and going up never change whether a minute that has gone by was stale.
 - Each of a slot's entries ends as the next one begins, so no stale minute is counted twice.
 - Confirming a slot fails if its wording has since been replaced, by hand, by an undo or by a change going up, even with the same words.
+- Nobody confirms wording that they haven't seen, even after a restore. Replacing, confirming, taking down, undoing, lining up and cancelling are all refused if the wording, its expiry or what's lined up isn't what the editor saw. A restart alone refuses nothing.
 - Confirming sets a new expiry, and never changes the words. If the slot will still be stale before anyone is back, it stays flagged.
 - Nobody records anything in a colleague's name, or backdates it. Nobody can redate an entry, even after the server's clock ran fast.
 - Editors choose their own names, but nobody takes or is given one like a colleague's, even if that colleague is disabled or only invited. Two who shared a name before this rule keep it until either changes theirs.
@@ -55,6 +56,7 @@ Desk hours:
 - Cancelling a change asks first, in a dialog that forecasts the slot without it. Replace only has its box while something is waiting. A dialog's forecast is for the whole slot, as its row would then read.
 - Stale wording can be confirmed, since a match may overrun. Its dialog says since when it has been stale, and opens with the day and the time blank. If wording expires while the dialog is open, the warning appears and the fields keep what they hold. The warning is left out while the dialog is showing a change to the slot.
 - Replacing, confirming, taking down, undoing, lining up and cancelling are all refused if anyone has done any of them since the editor looked, or a change's minute has come, even their own change's. The dialog shows what happened, and the editor can carry on from it.
+- After a restore, an open dialog lists any waiting change that was lost as cancelled. The refusal may only say "This slot has changed", and name nobody.
 - Undo takes one press, and is an entry of its own, so the slip stays in the history with any time that it was stale. It reads "Put back by", or "Taken down by" if the slot is left empty.
 - A change's ten minutes begin with the minute on its entry, so one at 22:40 can be undone until 22:49 is over, and not while a clock that's been set back reads earlier. Renaming or moving the slot doesn't end them. Nor does retiring it, though Undo is refused while it's retired.
 - Wording can be marked as not dating, and is then never flagged. The board takes the editor's word, and only queries a phrase such as "tonight", since "Today" can be a programme's name. Waiting wording is queried too.

@@ -25,7 +25,7 @@ Open http://127.0.0.1:8081 and sign in. Add the homepage's slots under Slots, en
 
 ## What's proved, and what's only tested
 
-An *entry* is a line of a slot's history: its wording and expiry, who recorded them, and when. A slot is *as the editor saw it* if nobody has changed it since they looked, and no lined-up change has come due.
+An *entry* is a line of a slot's history: its wording and expiry, who recorded them, and when. A slot is *as the editor saw it* if it has the wording, expiry, entry time and line-up that their board showed, and has had just as many changes, counting those that have come due.
 
 These limits apply to every rule below:
 - **The proofs are about the server,** apart from the expiry that a dialog offers. What the page shows and sends, and the reasons that it gives for a refusal, are only tested.
@@ -38,6 +38,7 @@ These limits apply to every rule below:
 | The board shows every slot that will go stale, and for how long | Each slot that's in use, or is retired with stale minutes to come, is listed once, with its wording and what's lined up. It's flagged just when it's stale now, or will be before the desk has emptied and someone is back, counting what's lined up. Its stale time counts those minutes, and the earlier part of any present spell. If nobody changes anything, the forecast comes true, even after the clock ran fast | The slots' order, and who is named as last out and next in, are only tested |
 | Stale time is never erased | Replacing, confirming, taking down, undoing, lining up, cancelling and going up each leave every past minute as stale as it was. No entry is ever changed or lost | Listing a slot's history is only tested |
 | Replacing, confirming and taking down fail if a colleague or a lined-up change got there first | Each succeeds just when the slot is in use and as the editor saw it, any new expiry hasn't passed, any new wording is visible, and there's wording to confirm or take down. Each makes one entry, just as asked, and leaves what's lined up unless asked to cancel it. Putting the old words back doesn't hide a change | |
+| Nobody confirms wording that they haven't seen, even after a restore | Whatever data a board came from, a confirmation or any other change that's sent from it is only saved if the slot has just the wording, expiry and line-up that it showed | That a dialog sends what it showed is only tested. If a restore loses a change, and anyone makes the same one again in the same minute, that goes unnoticed |
 | A change is lined up or cancelled just as asked | Lining up succeeds just when the slot is in use and as the editor saw it, the start is still to come and free, fewer than ten are waiting, any expiry is after the start, and any wording is visible. Cancelling succeeds just when the slot is as they saw it and the change is still waiting. Neither makes an entry or disturbs another change | That a slot's changes are in order, and no two share a minute, is checked on every save |
 | A change goes up in its minute | From then the slot has that change's wording, time and editor, and it can't be cancelled. A take-down that finds the slot empty makes no entry | That it stays up if the clock is then set back is only tested |
 | An editor can undo only their own last change, for ten minutes | Undo is offered just when the slot's last change, counting what's lined up, is one that they made by hand, in this minute or the nine before, and isn't itself an undo. It then succeeds, unless the slot is retired or isn't as they saw it, or the earlier wording has expired or is invisible. No other undo is ever saved | |
@@ -64,7 +65,7 @@ The first two are also checked on an earlier release's data, as the server start
 
 These are only tested: a visitor sees nothing, only a chief sees email addresses, and who may invite, disable or give roles.
 
-Tests read back the figures and drawings, and cover the dialogs in small windows, the changes of the clocks, races, lost replies, crashes and restarts. src/model.tests plays generated runs of days against the server, and compares the board and the review with a model that watches every hour.
+Tests read back the figures and drawings, and cover the dialogs in small windows, the changes of the clocks, races, lost replies, crashes, restarts and restores. src/model.tests plays generated runs of days against the server, and compares the board and the review with a model that watches every hour.
 
 ## Finding your way
 

@@ -3,6 +3,7 @@ import server/scenarios { TestClient, anonymous }
 import server/two_worlds
 import ../share/shift_plans { Repeat }
 import ./account { joined, signed_in }
+import ./board { seen_by }
 import ./line_ups
 import ./main { play }
 import ./people { invited }
@@ -84,11 +85,21 @@ fn use_the_rota(editor: TestClient, editor_id: Str) {
 
 // Nor can they make up a start that's still to come, or follow a slot's revisions.
 fn change_a_slot(editor: TestClient, slot_id: Str) {
-  editor.send(Server.line_ups.add_wording(slot_id, 0, march_at(9, "02:30"), none, "Highlights"))
-  editor.send(Server.line_ups.add_take_down(slot_id, 1, march_at(9, "12:00")))
-  editor.send(Server.line_ups.cancel(slot_id, 2, march_at(9, "12:00")))
-  editor.send(Server.wording.replace(slot_id, 3, none, "Live"))
-  editor.send(Server.wording.confirm(slot_id, 4, none))
-  editor.send(Server.wording.take_down(slot_id, 5))
-  editor.send(Server.wording.undo(slot_id, 6))
+  editor.send(
+    Server.line_ups.add_wording(
+      slot_id,
+      seen_by(editor, slot_id),
+      march_at(9, "02:30"),
+      none,
+      "Highlights",
+    )
+  )
+  editor.send(
+    Server.line_ups.add_take_down(slot_id, seen_by(editor, slot_id), march_at(9, "12:00"))
+  )
+  editor.send(Server.line_ups.cancel(slot_id, seen_by(editor, slot_id), march_at(9, "12:00")))
+  editor.send(Server.wording.replace(slot_id, seen_by(editor, slot_id), none, "Live"))
+  editor.send(Server.wording.confirm(slot_id, seen_by(editor, slot_id), none))
+  editor.send(Server.wording.take_down(slot_id, seen_by(editor, slot_id)))
+  editor.send(Server.wording.undo(slot_id, seen_by(editor, slot_id)))
 }

@@ -4,7 +4,7 @@ import test_tabs { BrowserTab, open_tab }
 import server/scenarios {
   Checkpoint, Reply, TestClient, anonymous, as_user, becomes_true, checkpoint, last_as_reply,
 }
-import ./board
+import ./board { seen_by }
 import ./history
 import ./main { play }
 import ./people { invited }
@@ -113,7 +113,7 @@ test "an editor can't take a colleague's name, and so can't sign an entry with i
     }
 
     hero = signed_in("admin").send(Server.slots.add("Hero"))
-    ann.send(Server.wording.replace(hero, 0, none, "Watch now"))
+    ann.send(Server.wording.replace(hero, seen_by(bo, hero), none, "Watch now"))
     expect bo.send(Server.board.tonight()).slots[0].latest.editor == "Ed 0"
   })
 }
@@ -144,11 +144,11 @@ test "an entry stays with its editor when a colleague takes their old name" with
   play(() => {
     (ann, bo) = (joined("ann"), joined("bo"))
     hero = signed_in("admin").send(Server.slots.add("Hero"))
-    ann.send(Server.wording.replace(hero, 0, none, "Watch now"))
+    ann.send(Server.wording.replace(hero, seen_by(bo, hero), none, "Watch now"))
     _ = ann.send(renames("ann", "Ann"))
     _ = ann.send(renames("Ann", "Ann Okafor"))
     _ = bo.send(renames("bo", "ann"))
-    bo.send(Server.wording.confirm(hero, 1, none))
+    bo.send(Server.wording.confirm(hero, seen_by(bo, hero), none))
     expect bo.send(Server.history.of_slot(hero, none)).lines.map(line => line.entry.editor)
       == ["ann", "Ann Okafor", "Admin"]
   })

@@ -4,7 +4,7 @@ import ../share/forecast { Spell }
 import ../share/night { Night }
 import ../share/uk_time { Minute }
 import ./account
-import ./entries { Action, Change, Entry, Promotion }
+import ./entries { Action, Change, Entry, Promotion, Revision }
 import ./state { Slot, State }
 
 // An entry as the page shows it, with its editor's name.
@@ -43,7 +43,7 @@ pub data WatchedSlot {
   key id: Text,
   name: Text,
   is_retired: Bool,
-  revision: Int,
+  revision: Revision,
   latest: ShownEntry,
   waiting: List<ShownChange>,
   spells: List<Spell>,
@@ -206,7 +206,7 @@ spec fn WatchedSlot.comes_true(self, db: State, now: Minute) -> Bool {
 }
 
 spec fn WatchedSlot.shows(self, db: State, slot: Slot) -> Bool {
-  @revision == slot.latest.number + slot.line_up_changes
+  slot.has_revision(@revision)
     and @latest.shows(db, slot.latest)
     and @waiting.size == slot.lined_up.size
     and every i, change in slot.lined_up {

@@ -27,10 +27,18 @@ pub fn staffed_desk() -> Desk {
   desk
 }
 
+// What an editor sends with a change to this slot, if they've just looked at the board.
+pub fn seen_by(editor: TestClient, id: Str) -> Revision {
+  editor.send(Server.board.tonight()).slots.first_where(slot => slot.id == id)?.revision
+    else panic("it's on the board")
+}
+
+pub fn Desk.seen(self, id: Str) -> Revision { seen_by(@bo, id) }
+
 // Adds a slot with Ann's wording in it, which is entry 1, and returns its id.
 pub fn Desk.promote(self, name: Str, wording: Str, expires: Minute?) -> Text {
   id = @cy.send(Server.slots.add(name))
-  @ann.send(Server.wording.replace(id, 0, expires, wording))
+  @ann.send(Server.wording.replace(id, @seen(id), expires, wording))
   id
 }
 
@@ -222,7 +230,7 @@ test "the count in the title keeps up while the tab is behind another" with test
     wait(5m)
     hero = desk.promote("Hero", "Tonight at 9pm", march_at(1, "21:00"))
     expect becomes_true(1m, () => tab.title() == "(1) Still True at Breakfast")
-    desk.ann.send(Server.wording.take_down(hero, 1))
+    desk.ann.send(Server.wording.take_down(hero, desk.seen(hero)))
     expect becomes_true(1m, () => tab.title() == "Still True at Breakfast")
   })
 }

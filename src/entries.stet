@@ -31,6 +31,14 @@ pub data PastEntry { entry: Entry, ended: Minute }
 pub data Change { starts: Minute, promotion: Promotion?, editor_id: Text, lined_up_at: Minute }
   where not (promotion?.expires is some(expiry) and expiry <= starts)
 
+// What a slot says from `at`.
+pub data Version { at: Minute, promotion: Promotion? }
+
+// A slot as an editor saw it, which they send back with whatever they do to it. The count of its
+// changes notices wording that was replaced and then put back. But a restore gives the same counts
+// out again, so this also has what the slot said and had waiting.
+pub data Revision { changes: Int, latest: Version, waiting: List<Version> }
+
 pub fn Change.as_entry(self, number: Int) -> Entry {
   Entry {
     number,

@@ -66,9 +66,18 @@ fn Slot.with_line_up(self, lined_up: [Change]) -> Slot {
   Slot { ..self, lined_up, line_up_changes: @line_up_changes + 1, last_change: :line_up }
 }
 
-// This counts every change to what the slot says or has waiting. An editor sends the one that they
-// saw.
-pub fn Slot.revision(self) -> Int { @latest.number + @line_up_changes }
+// This counts every change to what the slot says or has waiting.
+fn Slot.changes(self) -> Int { @latest.number + @line_up_changes }
+
+pub fn Slot.revision(self) -> Revision {
+  claim @has_revision(result)
+
+  Revision {
+    changes: @changes(),
+    latest: Version { at: @latest.at, promotion: @latest.promotion },
+    waiting: @lined_up.map(change => Version { at: change.starts, promotion: change.promotion }),
+  }
+}
 
 pub fn Slot.turns(self) -> List<Turn> {
   claim forecast.are_in_order(result)

@@ -13,9 +13,9 @@ test "stale time outlasts a replacement, a confirmation and a restart" with test
     hero = desk.promote("Hero", "Starts at ten", march_at(1, "10:00"))
     _ = desk.promote("Sport", "Another slot", march_at(1, "09:30"))
     wait(90m)
-    desk.bo.send(Server.wording.replace(hero, 1, march_at(1, "11:00"), "On air"))
+    desk.bo.send(Server.wording.replace(hero, desk.seen(hero), march_at(1, "11:00"), "On air"))
     wait(2h)
-    desk.ann.send(Server.wording.confirm(hero, 2, march_at(1, "13:00")))
+    desk.ann.send(Server.wording.confirm(hero, desk.seen(hero), march_at(1, "13:00")))
     kill()
     start([])
     wait(40m)
@@ -35,8 +35,8 @@ test "a long history's pages have each entry once" with test_tabs {
     desk = staffed_desk()
     _ = desk.promote("Sport", "Another slot", none)
     hero = desk.promote("Hero", "1", none)
-    for seen in 1..33 {
-      desk.bo.send(Server.wording.replace(hero, seen, none, "{seen + 1}"))
+    for number in 2..=33 {
+      desk.bo.send(Server.wording.replace(hero, desk.seen(hero), none, "{number}"))
     }
 
     tab = desk.ann.open_tab("/history/{hero}")
@@ -53,7 +53,7 @@ test "entries stay in order if the server's clock is set back" {
     wait(2h)
     hero = desk.promote("Hero", "First", none)
     move_clock(-1h)
-    desk.bo.send(Server.wording.replace(hero, 1, none, "Second"))
+    desk.bo.send(Server.wording.replace(hero, desk.seen(hero), none, "Second"))
     expect desk.bo.send(Server.history.of_slot(hero, none)).lines[0].entry.at
       == march_at(1, "11:00")
   })

@@ -1,7 +1,14 @@
 // How editors line up changes for later, and cancel them.
 part of state
 
-pub fn State.line_up(edit self, tx: Tx, id: Str, seen: Int, starts: Minute, promotion: Promotion?) {
+pub fn State.line_up(
+  edit self,
+  tx: Tx,
+  id: Str,
+  seen: Revision,
+  starts: Minute,
+  promotion: Promotion?,
+) {
   (slot, now) = (@slot_as_seen(tx, id, seen), uk_time.minute_of(tx.now))
   if promotion is some(coming) { check_shows(coming.wording) }
   if starts <= entry_time(slot, tx) {
@@ -32,7 +39,7 @@ fn with_change(changes: [Change], added: Change) -> List<Change> {
   changes[..place] + [copy added] + changes[place..]
 }
 
-pub fn State.cancel(edit self, tx: Tx, id: Str, seen: Int, starts: Minute) {
+pub fn State.cancel(edit self, tx: Tx, id: Str, seen: Revision, starts: Minute) {
   slot = @slot_as_seen(tx, id, seen)
   if not slot.lined_up.any(change => change.starts == starts) {
     fail calls.invalid("That change is no longer waiting, so it can't be cancelled.")

@@ -2,7 +2,7 @@
 // the slot they were looking at. A slot's waiting changes are told apart by their starts.
 import server/backend { Tx, User }
 import ../share/uk_time { Minute }
-import ./entries { Promotion, Wording }
+import ./entries { Promotion, Revision, Wording }
 import ./likeness
 import ./state { State }
 
@@ -11,7 +11,7 @@ export mutation add_wording(
   edit db: State,
   edit tx: Tx,
   id: Text,
-  seen: Int,
+  seen: Revision,
   starts: Minute,
   expires: Minute?,
   wording: Wording,
@@ -35,7 +35,7 @@ export mutation add_take_down(
   edit db: State,
   edit tx: Tx,
   id: Text,
-  seen: Int,
+  seen: Revision,
   starts: Minute,
 ) {
   claim succeeds == ((old db).is_as_seen(tx, id, seen) and (old db).has_room_for(tx, id, starts))
@@ -45,7 +45,14 @@ export mutation add_take_down(
   db.line_up(tx, id, seen, starts, none)
 }
 
-export mutation cancel(_: User, edit db: State, edit tx: Tx, id: Text, seen: Int, starts: Minute) {
+export mutation cancel(
+  _: User,
+  edit db: State,
+  edit tx: Tx,
+  id: Text,
+  seen: Revision,
+  starts: Minute,
+) {
   claim succeeds == ((old db).is_as_seen(tx, id, seen) and (old db).has_change_for(tx, id, starts))
   claim if succeeds {
     db.changes_only_line_up(old db, tx, id, starts)

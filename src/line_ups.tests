@@ -123,7 +123,8 @@ test "of four changes to a slot that race, exactly one is saved" {
         desk.bo.new_call(Server.wording.confirm(sport.id, sport.revision, none)),
       ]
       were_saved = tasks.map_index(4, i => racing[i].send().status() == 200)
-      expect were_saved.count(it => it) == 1 and desk.slot().revision == sport.revision + 1
+      expect were_saved.count(it => it) == 1
+        and desk.slot().revision.changes == sport.revision.changes + 1
       outcomes = ["01:00 02:30", "02:30 03:00", "", "02:30"]
       expect desk.waiting().join(" ") == outcomes[were_saved.find(true) else 0]
     })
@@ -152,14 +153,15 @@ test "waiting changes stay unless they're cancelled too, and a refusal saves nei
   play(() => {
     desk = with_highlights()
     (sport, cancels) = (desk.slot(), each(false, true))
-    expect desk.bo.send(Server.wording.replace(sport.id, 2, at("22:40"), "Rain", cancels)) fails e
-      and e.message.contains("already passed")
+    expect desk.bo.send(
+      Server.wording.replace(sport.id, sport.revision, at("22:40"), "Rain", cancels)
+    ) fails e and e.message.contains("already passed")
     expect desk.slot() == sport
 
     desk.bo.send(
       each(
-        Server.wording.replace(sport.id, 2, at("01:00"), "Rain", cancels),
-        Server.wording.take_down(sport.id, 2, cancels),
+        Server.wording.replace(sport.id, sport.revision, at("01:00"), "Rain", cancels),
+        Server.wording.take_down(sport.id, sport.revision, cancels),
       )
     )
     expect desk.slot().latest.editor == "bo"
@@ -199,7 +201,10 @@ test "a long history's pages have each entry once, as changes go up" {
   play(() => {
     desk = at_2240(staffed_desk())
     id = desk.slot().id
-    for seen in 1..31 { desk.bo.send(Server.wording.confirm(id, seen, none)) }
+    for _ in 0..30 {
+      desk.bo.send(Server.wording.confirm(id, desk.seen(id), none))
+    }
+
     for minute in 41..=43 { desk.ann.send(desk.slot().says("Soon", "22:{minute}", none)) }
     move_clock(3m)
 
@@ -646,8 +651,8 @@ test "changes at the very end of time are listed, and don't disturb the board" w
   play(() => {
     (desk, last) = (at_2240(staffed_desk()), 9_607_679_205)
     id = desk.slot().id
-    desk.ann.send(Server.line_ups.add_wording(id, 1, last - 1, last, "One day"))
-    desk.ann.send(Server.line_ups.add_take_down(id, 2, last))
+    desk.ann.send(Server.line_ups.add_wording(id, desk.seen(id), last - 1, last, "One day"))
+    desk.ann.send(Server.line_ups.add_take_down(id, desk.seen(id), last))
     tab = desk.bo.open_tab("/")
     expect outlook(tab) == ["Stale for 3h 30m", "From 02:30 tomorrow"]
     tab.click("Line up Sport")

@@ -10,13 +10,24 @@ pub spec fn State.slot_now(self, tx: Tx, id: Str) -> Slot? {
 }
 
 // The slot is in use, and since the editor looked nobody has changed it and nothing has gone up.
-pub spec fn State.is_as_seen(self, tx: Tx, id: Str, seen: Int) -> Bool {
+pub spec fn State.is_as_seen(self, tx: Tx, id: Str, seen: Revision) -> Bool {
   @slots.row(id) is some(slot)
     and not slot.is_retired
-    and seen
+    and seen.changes
       == slot.latest.number
         + slot.line_up_changes
         + slot.lined_up.count(change => change.starts <= uk_time.minute_of(tx.now))
+    and slot.as_of(uk_time.minute_of(tx.now)).has_revision(seen)
+}
+
+pub spec fn Slot.has_revision(self, seen: Revision) -> Bool {
+  seen.changes == @latest.number + @line_up_changes
+    and seen.latest.at == @latest.at
+    and seen.latest.promotion == @latest.promotion
+    and seen.waiting.size == @lined_up.size
+    and every i, change in @lined_up {
+      seen.waiting[i].at == change.starts and seen.waiting[i].promotion == change.promotion
+    }
 }
 
 pub spec fn State.promotion_in(self, tx: Tx, id: Str) -> Promotion? {

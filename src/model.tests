@@ -5,6 +5,7 @@ import server/scenarios { kill, move_clock, start, wait }
 import ../share/forecast
 import ../share/uk_time { Minute }
 import ./board { Desk, staffed_desk }
+import ./entries { Promotion, Revision, Version, Wording }
 import ./line_ups
 import ./main { play }
 import ./review { Tally }
@@ -42,7 +43,7 @@ type Steps = List<Step> where it.size <= 20
 // `number` is that of the entry which was up, and tells one spell from the next.
 data StaleHour { place: Place, hour: Hour, number: Int, was_staffed: Bool }
 data ModelShift { editor: Editor, hours: List<Hour> }
-data ModelChange { starts: Hour, has_wording: Bool, expires: Hour? }
+data ModelChange { starts: Hour, has_wording: Bool, expires: Hour?, words: Wording = "Next" }
 
 // A change by hand, and the change that would take it back.
 data Slip { editor: Editor, back: ModelChange }
@@ -51,6 +52,7 @@ data Slip { editor: Editor, back: ModelChange }
 // before it in which the slot will be stale, with the number of the entry that's up in each.
 data ModelSlot {
   id: Text,
+  words: Wording,
   expires: Hour?,
   since: Hour = 9,
   settled: Map<Hour, Int> = Map(),
@@ -98,8 +100,16 @@ fn compare_with_model(steps: [Step]) {
     var model = Model {
       now: 9,
       slots: [
-        ModelSlot { id: desk.promote("Hero", "Tonight", minute_at(21)), expires: 21 },
-        ModelSlot { id: desk.promote("Sport", "Overnight", minute_at(30)), expires: 30 },
+        ModelSlot {
+          id: desk.promote("Hero", "Tonight", minute_at(21)),
+          words: "Tonight",
+          expires: 21,
+        },
+        ModelSlot {
+          id: desk.promote("Sport", "Overnight", minute_at(30)),
+          words: "Overnight",
+          expires: 30,
+        },
       ],
       shifts: [shift(:bo, 6, 8), shift(:ann, 14, 9), shift(:bo, 30, 8)],
     }
@@ -136,9 +146,9 @@ fn Model.act(edit self, desk: Desk, deed: Deed) {
       edit slot = @slots[Int(place)]
       (expires, cancels) = (lasts.map(hours => now + hours), deed is :replace(_, _, true))
       call = if deed is :replace(_, _, _) {
-        Server.wording.replace(slot.id, slot.revision, expires.map(minute_at), "Coming up", cancels)
+        Server.wording.replace(slot.id, slot.seen(), expires.map(minute_at), "Coming up", cancels)
       } else {
-        Server.wording.confirm(slot.id, slot.revision, expires.map(minute_at))
+        Server.wording.confirm(slot.id, slot.seen(), expires.map(minute_at))
       }
 
       is_allowed = not slot.is_retired
@@ -146,13 +156,14 @@ fn Model.act(edit self, desk: Desk, deed: Deed) {
         and (slot.has_wording or deed is :replace(_, _, _))
       expect desk.bo.post_call(call).status() == status_if(is_allowed)
       if is_allowed {
-        slot.change_by_hand(:bo, ModelChange { starts: now, has_wording: true, expires })
+        words: Wording = if deed is :replace(_, _, _) { "Coming up" } else { slot.words }
+        slot.change_by_hand(:bo, ModelChange { starts: now, has_wording: true, expires, words })
         if cancels { slot.waiting.clear() }
       }
     }
     :take_down(place, cancels) => {
       edit slot = @slots[Int(place)]
-      expect desk.ann.post_call(Server.wording.take_down(slot.id, slot.revision, cancels)).status()
+      expect desk.ann.post_call(Server.wording.take_down(slot.id, slot.seen(), cancels)).status()
         == status_if(slot.has_wording)
       if slot.has_wording {
         slot.change_by_hand(:ann, ModelChange { starts: now, has_wording: false, expires: none })
@@ -163,8 +174,9 @@ fn Model.act(edit self, desk: Desk, deed: Deed) {
     :cancel(place, which) => {
       edit slot = @slots[Int(place)]
       if slot.waiting.is_empty() { return }
+      seen = slot.seen()
       cancelled = slot.waiting.remove(which % slot.waiting.size)
-      desk.bo.send(Server.line_ups.cancel(slot.id, slot.revision, minute_at(cancelled.starts)))
+      desk.bo.send(Server.line_ups.cancel(slot.id, seen, minute_at(cancelled.starts)))
       slot.revision += 1
       slot.slip = none
     }
@@ -233,13 +245,27 @@ fn Model.act(edit self, desk: Desk, deed: Deed) {
   }
 }
 
+fn ModelSlot.latest(self) -> ModelChange {
+  ModelChange { starts: @since, has_wording: @has_wording, expires: @expires, words: @words }
+}
+
+fn ModelChange.version(self) -> Version {
+  promotion = Promotion { wording: @words, expires: @expires.map(minute_at) }
+  Version { at: minute_at(@starts), promotion: if @has_wording { promotion } else { none } }
+}
+
+fn ModelSlot.seen(self) -> Revision {
+  waiting = @waiting.sorted_by(it => it.starts).map(it => it.version())
+  Revision { changes: @revision, latest: @latest().version(), waiting }
+}
+
 fn ModelSlot.line_up(edit self, desk: Desk, now: Hour, plan: Planned) {
   starts = now + plan.starts_in
   expires = if plan.has_wording { plan.lasts.map(hours => starts + hours) } else { none }
   call = if plan.has_wording {
-    Server.line_ups.add_wording(@id, @revision, minute_at(starts), expires.map(minute_at), "Next")
+    Server.line_ups.add_wording(@id, @seen(), minute_at(starts), expires.map(minute_at), "Next")
   } else {
-    Server.line_ups.add_take_down(@id, @revision, minute_at(starts))
+    Server.line_ups.add_take_down(@id, @seen(), minute_at(starts))
   }
 
   is_allowed = not @is_retired
@@ -262,18 +288,14 @@ fn ModelSlot.change(edit self, to: ModelChange) {
   }
 
   @has_wording = to.has_wording
+  @words = to.words
   @expires = to.expires
   @revision += 1
   @slip = none
 }
 
 fn ModelSlot.change_by_hand(edit self, editor: Editor, to: ModelChange) {
-  back = ModelChange {
-    starts: max(@since, to.starts),
-    has_wording: @has_wording,
-    expires: @expires,
-  }
-
+  back = ModelChange { ..@latest(), starts: max(@since, to.starts) }
   @change(to)
   @slip = Slip { editor, back }
 }
@@ -289,7 +311,7 @@ fn ModelSlot.undo(edit self, desk: Desk, editor: Editor, now: Hour) {
   is_allowed =
     back is not none and not @is_retired and not (back?.expires is some(expiry) and expiry <= now)
   client = if editor is :ann { desk.ann } else { desk.bo }
-  expect client.post_call(Server.wording.undo(@id, @revision)).status() == status_if(is_allowed)
+  expect client.post_call(Server.wording.undo(@id, @seen())).status() == status_if(is_allowed)
   if is_allowed and back is some(earlier) { @change(earlier) }
 }
 

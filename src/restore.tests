@@ -3,7 +3,7 @@
 import test_tabs { BrowserTab, css }
 import server/scenarios { becomes_true, kill, main_host, start, wait }
 import ./board { Desk, at, at_2240, staffed_desk }
-import ./entries { Promotion }
+import ./entries { Promotion, Wording }
 import ./line_ups
 import ./main { play }
 import ./wording
@@ -134,5 +134,22 @@ test "case 4: an ordinary restart refuses nothing" with test_tabs {
     wait(30s)
     tab.click("Confirm it will last")
     expect desk.slot().latest.promotion?.expires == at("06:00")
+  })
+}
+
+test "the page sends back just what it saw, however long or odd the wording" with test_tabs {
+  play(() => {
+    (desk, repeated) = (at_2240(staffed_desk()), each("\u{1f3cf}", "\u{1}", "\r\n\u{0}\"\\"))
+    odd = Wording.of("a" + repeated.repeat(199 / repeated.char_count())) else panic("it fits")
+    id = desk.slot().id
+    desk.bo.send(Server.wording.replace(id, desk.seen(id), at("02:30"), odd))
+    for i in 0..10 {
+      desk.bo.send(Server.line_ups.add_wording(id, desk.seen(id), at("03:0{i}"), none, odd))
+    }
+
+    tab = desk.ann.open_tab("/")
+    tab.click("Confirm Sport")
+    tab.click("Confirm it will last")
+    expect desk.slot().latest.promotion == Promotion { wording: odd, expires: at("06:00") }
   })
 }

@@ -16,9 +16,9 @@ fn after_a_bad_night() -> Desk {
   _ = desk.promote("Sport", "Live from Sydney", march_at(2, "05:00"))
   hero = desk.promote("Hero", "Tonight at 9pm", march_at(1, "21:00"))
   wait(21h + 30m)
-  desk.bo.send(Server.wording.replace(hero, 1, march_at(2, "07:00"), "Coming up"))
+  desk.bo.send(Server.wording.replace(hero, desk.seen(hero), march_at(2, "07:00"), "Coming up"))
   wait(1h)
-  desk.bo.send(Server.wording.take_down(hero, 2))
+  desk.bo.send(Server.wording.take_down(hero, desk.seen(hero)))
   wait(30m)
   desk
 }
@@ -59,9 +59,9 @@ test "several nights add up, including the short one when the clocks go forward"
     // It's stale until 06:30 on Saturday, from 23:45 until 06:30 on Sunday, and from 23:59 until
     // it's now, at 06:30 on Monday.
     wait(25 * 24h + 21h + 30m)
-    desk.bo.send(Server.wording.replace(hero, 1, march_at(27, "23:45"), "Late film"))
+    desk.bo.send(Server.wording.replace(hero, desk.seen(hero), march_at(27, "23:45"), "Late film"))
     wait(23h)
-    desk.bo.send(Server.wording.confirm(hero, 2, march_at(28, "23:59")))
+    desk.bo.send(Server.wording.confirm(hero, desk.seen(hero), march_at(28, "23:59")))
     wait(24h)
     expect desk.cy.send(Server.review.stale_hours(1, none)).slots[0].tally == Tally {
       stale: 563 + 345 + 391,

@@ -75,9 +75,9 @@ fn is_lined_up_fairly(old_slot: Slot?, new_slot: Slot?, user_id: Str, minute: Mi
   )
 }
 
-// A revision never comes back, so an editor who saw an old one is always refused.
+// A slot's count of changes only goes up, so an editor who missed one is always refused.
 fn is_counted(old_slot: Slot?, new_slot: Slot?) -> Bool {
-  (some(before), some(after)) = (old_slot?.revision(), new_slot?.revision()) else return true
+  (some(before), some(after)) = (old_slot?.changes(), new_slot?.changes()) else return true
   if says_the_same(old_slot, new_slot) { after == before } else { after > before }
 }
 

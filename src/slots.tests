@@ -113,9 +113,9 @@ test "a dialog shows from when it's opened until it's cancelled or its slot goes
           if opened == spot { opened = none }
         }
         :fill_or_empty(spot) => if not retired[Int(spot)] {
-          (id, seen) = (ids[Int(spot)], entries[Int(spot)])
+          (id, seen) = (ids[Int(spot)], desk.seen(ids[Int(spot)]))
           desk.bo.send(
-            if seen % 2 == 0 {
+            if entries[Int(spot)] % 2 == 0 {
               Server.wording.replace(id, seen, march_at(1, "21:00"), "Tonight")
             } else {
               Server.wording.take_down(id, seen)
@@ -137,9 +137,10 @@ test "a retired slot never has wording" {
     hero = desk.promote("Hero", "Watch now", none)
     expect desk.cy.send(Server.slots.set_retired(hero, true)) fails e
       and e.message.contains("Take that down first")
-    desk.bo.send(Server.wording.take_down(hero, 1))
+    desk.bo.send(Server.wording.take_down(hero, desk.seen(hero)))
+    seen = desk.seen(hero)
     desk.cy.send(Server.slots.set_retired(hero, true))
-    expect desk.bo.send(Server.wording.replace(hero, 2, none, "Back")) fails e
+    expect desk.bo.send(Server.wording.replace(hero, seen, none, "Back")) fails e
       and e.message.contains("has been retired")
   })
 }

@@ -21,7 +21,7 @@ import ../share/forecast { Spell, Turn }
 import ../share/night { Night }
 import ../share/spans { Span }
 import ../share/uk_time { Minute }
-import ./entries { Action, Change, Entry, PastEntry, Promotion }
+import ./entries { Action, Change, Entry, PastEntry, Promotion, Revision, Version }
 import ./likeness
 import ./roles { Role }
 

@@ -34,6 +34,10 @@ fn anns_shift(start: Minute, end: Minute) -> Shift {
   Shift { editor_id: "ann", hours: Span { start, end } }
 }
 
+fn seen_at(saved: State, minute: Minute) -> Revision {
+  saved.slots.get("hero")?.as_of(minute).revision() else panic("it's in the sample")
+}
+
 // Records an entry without any of the mutations' checks.
 fn force_entry(edit current: State, latest: Entry) {
   hero = current.existing_slot("hero") catch _ { panic("it's in the sample") }
@@ -147,7 +151,7 @@ test "two people who already shared a name can go on working, and either can giv
   var before = sample_state()
   before.names.put("ann", "Cy")
   var after = copy before, tx = saved_state.fake_tx("ann", Moment.epoch() + 100m)
-  after.take_down(tx, "hero", 1)
+  after.take_down(tx, "hero", seen_at(before, 100))
   if each(false, true) { after.set_name("ann", "Ann") }
   saved_state.run_rules(before, after, edit tx)
   expect tx.broken_rule is none
@@ -169,7 +173,7 @@ test "no slot is given a name like another's, but two that were can still be use
   var before = sample_state()
   before.slots.put("twin", twin)
   var after = copy before, tx = saved_state.fake_tx("ann", Moment.epoch() + 100m)
-  after.take_down(tx, "hero", 1)
+  after.take_down(tx, "hero", seen_at(before, 100))
   saved_state.run_rules(before, after, edit tx)
   expect tx.broken_rule is none
 }
@@ -302,7 +306,7 @@ test "a take-down that finds the slot empty makes no entry, but counts as a chan
   recent = busy_hero().recent_entries(100)
   expect recent.map(past => (past.entry.number, past.entry.action, past.entry.at, past.ended))
     == [(1, :replaced, 10, 70), (2, :taken_down, 70, 90), (3, :replaced, 90, 100)]
-  expect [69, 70, 80, 90].map(now => busy_hero().as_of(now).revision()) == [1, 2, 3, 4]
+  expect [69, 70, 80, 90].map(now => busy_hero().as_of(now).changes()) == [1, 2, 3, 4]
 }
 
 test "a slot ends up the same however often it's looked at on the way" (first: u8, later: u8) {
@@ -339,19 +343,19 @@ test "a change that has gone up can't be cancelled, even before that's saved" {
 
   var after = busy_state()
   tx = saved_state.fake_tx("bo", Moment.epoch() + 90m)
-  expect after.cancel(tx, "hero", each(1, 3, 4), 90) fails _
+  expect after.cancel(tx, "hero", seen_at(after, each(69, 80, 90)), 90) fails _
 }
 
 test "an entry by hand follows the changes that are due, even before they're saved" {
   tx = saved_state.fake_tx("ann", Moment.epoch() + 100m)
   expect is_allowed_in(busy_state(), "ann", current => {
-    expect current.confirm(tx, "hero", 4, 300) succeeds
+    expect current.confirm(tx, "hero", seen_at(current, 100), 300) succeeds
     expect current.slots.get("hero")?.latest.promotion?.wording == "Catch up"
     expect current.history.all().values().map(past => past.ended) == [10, 70, 90, 100]
   })
 
   var after = busy_state()
-  expect after.confirm(tx, "hero", each(1, 3), 300) fails _
+  expect after.confirm(tx, "hero", seen_at(after, each(69, 80)), 300) fails _
 }
 
 fn may_line_up(user_id: Str, change: Change) -> Bool {
@@ -429,17 +433,23 @@ test "a slot knows what kind of change was its last" {
 test "invisible wording from an early release isn't put back, but its confirmation is undone" {
   tx = saved_state.fake_tx("ann", Moment.epoch() + 100m)
   var replaced = state_after_slip(95, "\u{ad}")
-  expect replaced.undo(tx, "hero", 2) fails _
+  expect replaced.undo(tx, "hero", seen_at(replaced, 100)) fails _
 
   var confirmed = copy replaced
   _ = confirmed.slots.update("hero", hero => {
     hero.latest = Entry { ..entry_by_ann(2, 95, "\u{ad}", 500), action: :confirmed }
   })
 
-  expect is_allowed_in(confirmed, "ann", current => { expect current.undo(tx, "hero", 2) succeeds })
+  expect is_allowed_in(confirmed, "ann", current => {
+    expect current.undo(tx, "hero", seen_at(current, 100)) succeeds
+  })
 }
 
 test "a change whose minute has come ends Undo, even before that's saved" {
   var sample = state_after_slip(195)
-  expect sample.undo(saved_state.fake_tx("ann", Moment.epoch() + 200m), "hero", each(2, 3)) fails _
+  expect sample.undo(
+    saved_state.fake_tx("ann", Moment.epoch() + 200m),
+    "hero",
+    seen_at(sample, each(199, 200)),
+  ) fails _
 }

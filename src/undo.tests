@@ -200,7 +200,8 @@ test "of two undos and two colleagues' changes that race, exactly one is saved" 
         desk.cy.new_call(sport.comes_down("05:00")),
       ]
       were_saved = tasks.map_index(4, i => racing[i].send().status() == 200)
-      expect were_saved.count(it => it) == 1 and desk.slot().revision == sport.revision + 1
+      expect were_saved.count(it => it) == 1
+        and desk.slot().revision.changes == sport.revision.changes + 1
       expiries = ["02:30", "02:30", "04:00", "01:00"]
       expect desk.slot().latest.promotion?.expires == at(expiries[were_saved.find(true) else 0])
     })

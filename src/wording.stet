@@ -5,7 +5,7 @@
 // claims say when each call succeeds, and what it saves.
 import server/backend { Tx, User }
 import ../share/uk_time { Minute }
-import ./entries { Action, Promotion, Wording }
+import ./entries { Action, Promotion, Revision, Wording }
 import ./likeness
 import ./state { Slot, State }
 
@@ -14,7 +14,7 @@ export mutation replace(
   edit db: State,
   edit tx: Tx,
   id: Text,
-  seen: Int,
+  seen: Revision,
   expires: Minute?,
   wording: Wording,
   cancels_waiting: Bool = false,
@@ -40,7 +40,7 @@ export mutation confirm(
   edit db: State,
   edit tx: Tx,
   id: Text,
-  seen: Int,
+  seen: Revision,
   expires: Minute?,
 ) {
   spec saved = (old db).promotion_in(old tx, id)
@@ -65,7 +65,7 @@ export mutation take_down(
   edit db: State,
   edit tx: Tx,
   id: Text,
-  seen: Int,
+  seen: Revision,
   cancels_waiting: Bool = false,
 ) {
   claim succeeds
@@ -80,7 +80,7 @@ export mutation take_down(
   db.take_down(tx, id, seen, cancels_waiting)
 }
 
-export mutation undo(_: User, edit db: State, edit tx: Tx, id: Text, seen: Int) {
+export mutation undo(_: User, edit db: State, edit tx: Tx, id: Text, seen: Revision) {
   spec now = uk_time.minute_of((old tx).now)
   spec earlier = (old db).previous_entry(id)?.promotion
   spec action = if earlier is none { Action.taken_down } else { Action.replaced }

@@ -3,7 +3,7 @@ import test_tabs { BrowserTab, css, open_blank_tab }
 import time { Date }
 import server/scenarios { TestClient, anonymous, becomes_true, move_clock, wait }
 import ./account { sign_in_by_form, signed_in }
-import ./board { ShownEntry, desk_with_hero_at, staffed_desk }
+import ./board { ShownEntry, desk_with_hero_at, seen_by, staffed_desk }
 import ./main { play }
 import ./review
 import ./rota { Plan, march_at, plan_for }
@@ -21,11 +21,12 @@ test "nothing is saved over a colleague's replacement, even one with the same wo
   play(() => {
     desk = staffed_desk()
     hero = desk.promote("Hero", "Tonight at 9pm", march_at(1, "21:00"))
-    desk.bo.send(Server.wording.replace(hero, 1, march_at(1, "21:00"), "Tonight at 9pm"))
+    seen = desk.seen(hero)
+    desk.bo.send(Server.wording.replace(hero, seen, march_at(1, "21:00"), "Tonight at 9pm"))
     for late in [
-      Server.wording.confirm(hero, 1, none),
-      Server.wording.replace(hero, 1, none, "Watch now"),
-      Server.wording.take_down(hero, 1),
+      Server.wording.confirm(hero, seen, none),
+      Server.wording.replace(hero, seen, none, "Watch now"),
+      Server.wording.take_down(hero, seen),
     ] {
       expect desk.ann.send(late) fails e and e.message == bo_replaced
     }
@@ -39,9 +40,10 @@ test "of a confirmation and a replacement that race, exactly one is saved" {
     simulate(only: [], () => {
       desk = staffed_desk()
       hero = desk.promote("Hero", "Tonight at 9pm", march_at(1, "21:00"))
+      seen = desk.seen(hero)
       racing = [
-        desk.ann.new_call(Server.wording.confirm(hero, 1, none)),
-        desk.bo.new_call(Server.wording.replace(hero, 1, march_at(1, "22:00"), "On air")),
+        desk.ann.new_call(Server.wording.confirm(hero, seen, none)),
+        desk.bo.new_call(Server.wording.replace(hero, seen, march_at(1, "22:00"), "On air")),
       ]
       were_saved = tasks.map_index(2, i => racing[i].send().status() == 200)
       expect were_saved[0] != were_saved[1]
@@ -58,7 +60,8 @@ test "of a confirmation and a replacement that race, exactly one is saved" {
 test "a replacement is saved once, even if the server crashes or its disk fails" {
   play(() => {
     desk = staffed_desk()
-    replacing = Server.wording.replace(desk.promote("Hero", "Soon", none), 1, none, "Watch now")
+    hero = desk.promote("Hero", "Soon", none)
+    replacing = Server.wording.replace(hero, desk.seen(hero), none, "Watch now")
     same_call = desk.bo.with_header("idempotency-key", "replacement")
     _ = simulate(() => same_call.post_call(replacing))
     same_call.send(replacing)
@@ -70,22 +73,23 @@ test "a time that has passed, invisible wording, an empty slot and a stranger ar
   play(() => {
     desk = staffed_desk()
     (hero, now) = (desk.promote("Hero", "Soon", none), march_at(1, "09:00"))
+    seen = desk.seen(hero)
     for call in [
-      Server.wording.confirm(hero, 1, now),
-      Server.wording.replace(hero, 1, now, "Late"),
+      Server.wording.confirm(hero, seen, now),
+      Server.wording.replace(hero, seen, now, "Late"),
     ] {
       expect desk.bo.send(call) fails e
         and e.message == "That time has already passed. Check the date."
       expect anonymous().send(call) fails e and e.kind is :signed_out
     }
 
-    expect desk.bo.send(Server.wording.replace(hero, 1, none, "\u{ad}")) fails e
+    expect desk.bo.send(Server.wording.replace(hero, seen, none, "\u{ad}")) fails e
       and e.message == "Enter the wording."
     expect latest(anonymous()) fails e and e.kind is :signed_out
-    expect desk.bo.send(Server.wording.confirm("no-such-slot", 1, none)) fails e
+    expect desk.bo.send(Server.wording.confirm("no-such-slot", seen, none)) fails e
       and e.kind is :not_found
-    desk.bo.send(Server.wording.take_down(hero, 1))
-    expect desk.bo.send(Server.wording.confirm(hero, 2, none)) fails e
+    desk.bo.send(Server.wording.take_down(hero, seen))
+    expect desk.bo.send(Server.wording.confirm(hero, desk.seen(hero), none)) fails e
       and e.message == "There's no wording to confirm."
   })
 }
@@ -155,7 +159,9 @@ test "confirming clears the flag when someone is back in the hour that comes twi
     sunday = Date { year: 2027, month: 10, day: 31 }
     _ = admin.send(Server.rota.add(Plan { ..plan_for(1, "01:30", "09:00"), day: sunday }))
     hero = admin.send(Server.slots.add("Hero"))
-    admin.send(Server.wording.replace(hero, 0, uk_time.start_of(sunday), "The late film"))
+    admin.send(
+      Server.wording.replace(hero, seen_by(admin, hero), uk_time.start_of(sunday), "The late film")
+    )
 
     tab = admin.open_tab("/")
     tab.click("Confirm Hero")
@@ -172,7 +178,7 @@ test "an open dialog never confirms a colleague's wording until the editor has r
     hero = desk.promote("Hero", "The final", march_at(1, "21:00"))
     tab = desk.ann.open_tab("/")
     tab.click("Confirm Hero")
-    desk.bo.send(Server.wording.replace(hero, 1, march_at(1, "22:00"), "On air"))
+    desk.bo.send(Server.wording.replace(hero, desk.seen(hero), march_at(1, "22:00"), "On air"))
     expect becomes_true(10s, () => tab.has_text(css("dialog"), "On air"))
     for _ in 0..2 {
       tab.click("Confirm it will last")
@@ -259,7 +265,7 @@ test "wording that a colleague confirms in time is never called stale" with test
     tab = desk.ann.open_tab("/")
     tab.click("Confirm Hero")
     hero = copy desk.cy.send(Server.slots.list())[0].id
-    desk.bo.send(Server.wording.confirm(hero, 1, march_at(1, "21:30")))
+    desk.bo.send(Server.wording.confirm(hero, desk.seen(hero), march_at(1, "21:30")))
     wait(2m)
     expect tab.is_visible("Carry on from this") and not tab.screen().contains("stale since")
 

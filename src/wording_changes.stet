@@ -5,7 +5,7 @@ pub fn State.replace(
   edit self,
   tx: Tx,
   id: Str,
-  seen: Int,
+  seen: Revision,
   promotion: Promotion,
   cancels_waiting: Bool,
 ) {
@@ -15,20 +15,20 @@ pub fn State.replace(
   @record(tx, id, :replaced, promotion, cancels_waiting)
 }
 
-pub fn State.confirm(edit self, tx: Tx, id: Str, seen: Int, expires: Minute?) {
+pub fn State.confirm(edit self, tx: Tx, id: Str, seen: Revision, expires: Minute?) {
   slot = @slot_as_seen(tx, id, seen)
   promotion = slot.latest.promotion else fail calls.invalid("There's no wording to confirm.")
   check_not_expired(expires, entry_time(slot, tx))
   @record(tx, id, :confirmed, Promotion { ..promotion, expires })
 }
 
-pub fn State.take_down(edit self, tx: Tx, id: Str, seen: Int, cancels_waiting: Bool = false) {
+pub fn State.take_down(edit self, tx: Tx, id: Str, seen: Revision, cancels_waiting: Bool = false) {
   slot = @slot_as_seen(tx, id, seen)
   if slot.latest.promotion is none { fail calls.invalid("That slot is already empty.") }
   @record(tx, id, :taken_down, none, cancels_waiting)
 }
 
-pub fn State.undo(edit self, tx: Tx, id: Str, seen: Int) {
+pub fn State.undo(edit self, tx: Tx, id: Str, seen: Revision) {
   (slot, now) = (@slot_as_seen(tx, id, seen), uk_time.minute_of(tx.now))
   if slot.undo_refusal(tx.user_id, now) is some(reason) { fail calls.invalid(reason) }
 
@@ -50,8 +50,7 @@ fn check_can_go_back(slot: Slot, earlier: Promotion, now: Minute) {
   }
 }
 
-// This compares numbers and not words, so it notices wording that was replaced and then put back.
-fn State.slot_as_seen(edit self, tx: Tx, id: Str, seen: Int) -> Slot {
+fn State.slot_as_seen(edit self, tx: Tx, id: Str, seen: Revision) -> Slot {
   claim succeeds == (old self).is_as_seen(tx, id, seen)
   claim if succeeds {
     (old self).slot_now(tx, id) == result and @slots.row(id) == result
@@ -81,11 +80,13 @@ fn State.slot_as_seen(edit self, tx: Tx, id: Str, seen: Int) -> Slot {
   if slot.revision() == seen { return slot }
 
   colleague = @names.get(slot.latest.editor_id) else "Someone"
-  news = "{last_news(slot, colleague)} since you looked, so nothing was saved."
+  news = "{last_news(slot, seen, colleague)} since you looked, so nothing was saved."
   fail calls.invalid(news).with_code("overtaken")
 }
 
-fn last_news(slot: Slot, editor: Str) -> Text {
+fn last_news(slot: Slot, seen: Revision, editor: Str) -> Text {
+  // After a restore, the slot's last change may be older than the one that was seen.
+  if slot.changes() <= seen.changes { return "This slot has changed" }
   if slot.last_change is :line_up { return "What's lined up has changed" }
   if slot.latest.is_undo { return "{editor} has undone a change" }
   if slot.latest.lined_up_at is none { return "{editor} {what_was_done(slot.latest.action)}" }

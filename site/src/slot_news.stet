@@ -1,11 +1,12 @@
 // What has happened to a slot since its dialog was opened.
 import ../../share/uk_time { Minute }
 import ../../src/board { ShownChange, WatchedSlot }
+import ../../src/entries { Version }
 import ./entry_text { byline, Quoted }
 import ./waiting_list { WaitingList }
 
 pub view SlotNews(seen: WatchedSlot, slot: WatchedSlot, now: Minute, on.read) {
-  has_new_entry = slot.latest.number != seen.latest.number
+  has_new_entry = entry_key(slot) != entry_key(seen)
   (added, gone) = (missing_from(seen, slot.waiting), missing_from(slot, seen.waiting))
   cancelled = gone.filter(change => change.starts > now)
   passed = gone.filter(change => change.starts <= now and not is_up(change, slot))
@@ -23,6 +24,11 @@ pub view SlotNews(seen: WatchedSlot, slot: WatchedSlot, now: Minute, on.read) {
     <WaitingList title="No longer waiting" changes={passed} now={now}/>
     <button type="button" class="small" on.click={on.read()}>"Carry on from this"</button>
   </div>
+}
+
+// Tells a slot's entries apart. After a restore, two can have the same number.
+pub fn entry_key(slot: WatchedSlot) -> (Int, Version) {
+  (slot.latest.number, copy slot.revision.latest)
 }
 
 // A change is still the same one if its editor has a new name.

@@ -9,7 +9,7 @@ import ./entry_text { byline, Quoted }
 import ./expiry_fields { ExpiryFields, TypedExpiry }
 import ./forecasts { WordingForecast }
 import ./line_up_forms { CancelForm, LineUpForm }
-import ./slot_news { SlotNews }
+import ./slot_news { entry_key, SlotNews }
 import ./waiting_list { WaitingList }
 
 pub type Choice = replace | confirm | line_up | cancel(starts: Minute)
@@ -55,7 +55,7 @@ view ChosenForm(
       on.close={on.close()}
     />
     :confirm => <ConfirmForm
-      key={seen.latest.number}
+      key={entry_key(seen)}
       slot={slot}
       seen={seen}
       watch={watch}
