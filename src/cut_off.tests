@@ -1,0 +1,71 @@
+// What a board says when it can't reach the server. The numbered cases are those of the ticket that
+// mended this.
+import test_tabs { BrowserTab, css }
+import server/scenarios { becomes_true, wait }
+import ./board { Desk, at, live_words, staffed_desk }
+import ./main { play }
+import ./wording
+
+with scenarios, test_tabs
+
+const all_clear = "Everything will still be true when someone is back"
+const out_of_date = "This board is out of date"
+
+// It's 22:40, and Sport is true until 08:00.
+fn quiet_night() -> Desk {
+  desk = staffed_desk()
+  _ = desk.promote("Sport", live_words, at("08:00"))
+  desk.wait_until("22:40")
+  desk
+}
+
+fn headings(tab: BrowserTab) -> List<Text> { tab.texts(css("h1, h2")) }
+
+test "case 5: a board that's cut off takes back its all-clear, until it's in touch again" {
+  play(() => {
+    desk = quiet_night()
+    tab = desk.ann.open_tab("/")
+    tab.set_network(:offline)
+    desk.wait_until("22:42")
+    tab.click("Dismiss")
+    desk.bo.send(Server.wording.confirm(desk.slot().id, desk.slot().revision, at("02:30")))
+    wait(55s)
+    expect headings(tab) == [all_clear, "Safe to leave 1"]
+
+    wait(10s)
+    expect headings(tab) == [out_of_date, "Not flagged when last updated 1"]
+    desk.wait_until("22:45")
+    expect headings(tab) == [out_of_date, "Not flagged when last updated 1"]
+    expect tab.is_visible("Mon 1 Mar, 22:40 UK time") and tab.is_visible(live_words)
+    expect not tab.is_visible("Dismiss")
+
+    tab.set_network(:ok)
+    expect becomes_true(1m, () => tab.is_visible("Stale for 3h 30m"))
+    expect headings(tab)
+      == ["1 slot will be stale before anyone is back", "Flagged for the night 1"]
+  })
+}
+
+test "case 6: a board that's in touch is never out of date, however long nothing changes" {
+  set_time_limit(3m)
+  play(() => {
+    tab = quiet_night().ann.open_tab("/")
+    for _ in 0..720 {
+      wait(5s)
+      expect headings(tab) == [all_clear, "Safe to leave 1"]
+    }
+
+    expect becomes_true(3s, () => tab.is_visible("Mon 1 Mar, 23:40 UK time"))
+  })
+}
+
+test "going Back to an old board doesn't make it new" {
+  play(() => {
+    tab = quiet_night().ann.open_tab("/")
+    tab.click("Desk hours")
+    tab.set_network(:offline)
+    wait(4m)
+    tab.back()
+    expect headings(tab) == [out_of_date, "Not flagged when last updated 1"]
+  })
+}
