@@ -1,7 +1,8 @@
 // What a board says when it can't reach the server. The numbered cases are those of the ticket that
 // mended this.
 import test_tabs { BrowserTab, css }
-import server/scenarios { becomes_true, wait }
+import server/scenarios { becomes_true, kill, start, wait }
+import ../share/uk_time
 import ./board { Desk, at, live_words, staffed_desk }
 import ./main { play }
 import ./wording
@@ -67,5 +68,45 @@ test "going Back to an old board doesn't make it new" {
     wait(4m)
     tab.back()
     expect headings(tab) == [out_of_date, "Not flagged when last updated 1"]
+  })
+}
+
+type Mishap = offline | server_down | all_well | hide | show | dismiss | away_and_back
+type Seconds = Int where 0 <= it <= 300
+type Mishaps = List<(Mishap, Seconds)> where it.size <= 6
+
+// The board's own clock shows the minute in which it was last brought up to date.
+test "whatever cuts a board off, it says so just when its clock is three minutes behind" (
+  mishaps: Mishaps,
+) {
+  set_time_limit(3m)
+  play(() => {
+    tab = quiet_night().ann.open_tab("/")
+    for (mishap, seconds) in mishaps + [(each(Mishap.offline, :server_down), 250)] {
+      match mishap {
+        :offline => tab.set_network(:offline)
+        :server_down => kill()
+        :all_well => {
+          start([])
+          tab.set_network(:ok)
+        }
+        :hide => tab.hide()
+        :show => tab.show()
+        :dismiss => if tab.count("Dismiss") == 1 { tab.click("Dismiss") }
+        :away_and_back => {
+          tab.click("Desk hours")
+          wait(1m)
+          if tab.address() != "/" { tab.back() }
+        }
+      }
+
+      wait(1s * seconds)
+      shown = tab.texts(css(".banner hgroup p")).first() else continue
+      behind = Clock.now() - uk_time.moment_of(at(shown[11..16]))
+      if behind < 3m { expect headings(tab) == [all_clear, "Safe to leave 1"] }
+      if behind > 4m + 5s {
+        expect headings(tab) == [out_of_date, "Not flagged when last updated 1"]
+      }
+    }
   })
 }
