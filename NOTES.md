@@ -13,6 +13,7 @@ Who may see and do what:
 The board:
 - A slot is flagged for the night if, and only if, it's stale now or will be before the next staffed minute, counting what's lined up. That minute is the first one after the desk next empties, so a handover doesn't end the watch, and any gap counts, even a lunch break.
 - If nobody changes anything, a slot is stale until then in just the minutes that the board forecast, even after the server's clock ran fast.
+- A board that's been cut off for three minutes never gives the all-clear, and one that's in touch never says that it's out of date.
 - Replacing the wording never erases time that it already spent stale. Nor does confirming it, taking it down, undoing any of those or retiring its slot.
 - Lining up, cancelling and going up never change whether a minute that has gone by was stale.
 - Each of a slot's entries ends as the next one begins, so no stale minute is counted twice.
@@ -69,6 +70,7 @@ Desk hours:
 - An admin whom the settings add is called "Admin", or "Admin 2" and so on if that's taken.
 - There's no quota on what one editor can save.
 - A review counts only the part of a stale spell that's within its days. It lists a retired slot only if that was stale then.
+- A board that has gone three minutes without being brought up to date is headed "This board is out of date", and "Safe to leave" reads "Not flagged when last updated", until it next is. The minutes run from the last time that anything on it changed, which its clock does each minute, and go on while the device sleeps or shows another screen. Its rows, its clock and its dialogs stay as they were.
 - The board's title counts the flagged slots. In a tab that's behind another it's refreshed every 30 seconds, if the browser allows.
 - A slot's dialog keeps its buttons in view while the rest scrolls, along with any refusal, and Cancel's question and forecast.
 - Cancel or Escape closes a dialog and drops what was typed. A click beside it does nothing. A slot's dialog closes if the slot is retired, and stays closed if it's brought back.

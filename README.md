@@ -63,7 +63,7 @@ These rules aren't proved, but are checked on every save, which is refused if it
 
 The first two are also checked on an earlier release's data, as the server starts.
 
-These are only tested: a visitor sees nothing, only a chief sees email addresses, and who may invite, disable or give roles.
+These are only tested: a board that's cut off says so, a visitor sees nothing, only a chief sees email addresses, and who may invite, disable or give roles.
 
 Tests read back the figures and drawings, and cover the dialogs in small windows, the changes of the clocks, races, lost replies, crashes, restarts and restores. src/model.tests plays generated runs of days against the server, and compares the board and the review with a model that watches every hour.
 
@@ -74,7 +74,7 @@ Tests read back the figures and drawings, and cover the dialogs in small windows
 - src/going_up.stet works out what a saved slot has become by now, as its lined-up changes go up.
 - src/meanings.stet says what the saved rows mean to a claim. src/stale_time.stet and src/overlaps.stet find and add up the stale minutes, with their proofs.
 - src/board, wording, line_ups, history, rota, review and slots are what the page calls, each with its tests beside it. Undo is in src/wording.stet, and its tests are in src/undo.tests.
-- site/src/ has a file for each screen.
+- site/src/ has a file for each screen. Its freshness.stet tells when the board is out of date.
 
 The page uses Stet's look, data table, sortable list, dialogs, tabs, toasts, tooltips and icons. The board and the rota are lists of timelines, and not data tables, since their rows share one time axis and have a fixed order. A slot's waiting changes are a short list inside its row, always in the order that they start. Undo is a button on its row, and not a toast's, since it has to outlast a reload and go as soon as the slot changes. Times are written out in place of widgets/relative_time, since a handover needs the exact UK time. Stet has no part for charts here, so those are drawn with CSS.
 

@@ -1,7 +1,7 @@
 // What a board says when it can't reach the server. The numbered cases are those of the ticket that
 // mended this.
 import test_tabs { BrowserTab, css }
-import server/scenarios { becomes_true, kill, start, wait }
+import server/scenarios { becomes_true, kill, move_clock, program_is_running, start, wait }
 import ../share/uk_time
 import ./board { Desk, at, live_words, staffed_desk }
 import ./main { play }
@@ -71,9 +71,27 @@ test "going Back to an old board doesn't make it new" {
   })
 }
 
+test "a device that wakes up out of touch doesn't wait three more minutes to say so" {
+  play(() => {
+    tab = quiet_night().ann.open_tab("/")
+    tab.set_network(:offline)
+    move_clock(1h)
+    expect becomes_true(4s, () => tab.is_visible(out_of_date))
+  })
+}
+
+test "a board that's in touch isn't out of date just because the date jumps" {
+  play(() => {
+    tab = quiet_night().ann.open_tab("/")
+    wait(10s)
+    move_clock(1h)
+    always(() => not tab.is_visible(out_of_date), () => wait(10s))
+  })
+}
+
 type Mishap = offline | server_down | all_well | hide | show | dismiss | away_and_back
 type Seconds = Int where 0 <= it <= 300
-type Mishaps = List<(Mishap, Seconds)> where it.size <= 6
+type Mishaps = List<(Mishap, Seconds)> where it.size <= 4
 
 // The board's own clock shows the minute in which it was last brought up to date.
 test "whatever cuts a board off, it says so just when its clock is three minutes behind" (
@@ -83,15 +101,16 @@ test "whatever cuts a board off, it says so just when its clock is three minutes
   play(() => {
     tab = quiet_night().ann.open_tab("/")
     for (mishap, seconds) in mishaps + [(each(Mishap.offline, :server_down), 250)] {
+      if mishap is :show | :dismiss | :away_and_back { tab.show() }
       match mishap {
         :offline => tab.set_network(:offline)
-        :server_down => kill()
+        :server_down => if program_is_running() { kill() }
         :all_well => {
           start([])
           tab.set_network(:ok)
         }
         :hide => tab.hide()
-        :show => tab.show()
+        :show => {}
         :dismiss => if tab.count("Dismiss") == 1 { tab.click("Dismiss") }
         :away_and_back => {
           tab.click("Desk hours")

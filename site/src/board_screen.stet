@@ -5,6 +5,7 @@ import ../../share/spans { Span }
 import ../../src/account
 import ../../src/board { Board, WatchedSlot }
 import ./board_row { BoardRow }
+import ./freshness { freshness }
 import ./layout { Shell }
 import ./night_banner { NightBanner }
 import ./timeline { Axis, Key }
@@ -15,6 +16,7 @@ data Opened { slot_id: Text, choice: Choice }
 view BoardScreen() at "/" in Shell {
   live watch = await Server.board.tonight()
   live is_chief = await Server.account.is_chief()
+  live age = freshness(@watch)
   live flagged = @watch.slots
     .filter(slot => slot.is_flagged)
     .sorted_by(slot => forecast.expiry(slot.spells) else 0)
@@ -43,7 +45,7 @@ view BoardScreen() at "/" in Shell {
   }
 
   if not @flagged.is_empty() { <title>"({@flagged.size}) Still True at Breakfast"</title> }
-  <NightBanner watch={@watch}/>
+  <NightBanner watch={@watch} is_out_of_date={@age.is_out_of_date}/>
   if @watch.slots.is_empty() {
     <div class="empty">
       if @is_chief {
@@ -59,7 +61,7 @@ view BoardScreen() at "/" in Shell {
     watch={@watch}
     on.open={@opened = value}
   />
-  <SlotGroup title="Safe to leave" slots={@others} watch={@watch} on.open={@opened = value}/>
+  <SlotGroup title={if @age.is_out_of_date { "Not flagged when last updated" } else { "Safe to leave" }} slots={@others} watch={@watch} on.open={@opened = value}/>
   if @opened is some(opened) and @opened_slot is some(slot) {
     <WordingDialog
       key={slot.id}

@@ -4,13 +4,13 @@ import locale
 import ../../share/uk_time
 import ../../src/board { Board }
 
-pub view NightBanner(watch: Board) {
+pub view NightBanner(watch: Board, is_out_of_date: Bool) {
   (now, starts, ends) = (watch.now, watch.night.starts, watch.night.ends)
 
   <div class="banner sky">
     <hgroup>
       <p>"{uk_time.day(uk_time.date_of(now))}, {uk_time.clock(now)} UK time"</p>
-      <h1>{verdict(watch)}</h1>
+      <h1>if is_out_of_date { "This board is out of date" } else { {verdict(watch)} }</h1>
     </hgroup>
     <dl>
       <div>
