@@ -717,7 +717,7 @@ fn is_within(inner: BoundingBox, top: F64, bottom: F64) -> Bool {
 }
 
 // Whether there are `count` matches, all of which can be seen without scrolling.
-fn are_in_view(tab: BrowserTab, selector: Str, count: Int, window_height: Int) -> Bool {
+pub fn are_in_view(tab: BrowserTab, selector: Str, count: Int, window_height: Int) -> Bool {
   (frame, found) = (tab.bounding_box(css("dialog")), tab.bounding_boxes(css(selector)))
   is_within(frame, 0.0, F64(window_height))
     and found.size == count

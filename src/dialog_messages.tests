@@ -1,0 +1,71 @@
+// Where messages go while a slot's dialog is open. The numbered case is that of the ticket that
+// mended this.
+import test_tabs { BoundingBox, BrowserTab, css }
+import server/scenarios { wait }
+import ./board { Desk, at, at_2240, staffed_desk }
+import ./line_ups { are_in_view }
+import ./main { play }
+import ./wording
+
+with scenarios, test_tabs
+
+fn overlap(a: BoundingBox, b: BoundingBox) -> Bool {
+  a.x < b.x + b.width and b.x < a.x + a.width and a.y < b.y + b.height and b.y < a.y + a.height
+}
+
+fn boxes(tab: BrowserTab, selector: Str) -> List<BoundingBox> {
+  if tab.is_visible(css(selector)) { tab.bounding_boxes(css(selector)) } else { [] }
+}
+
+// Only a popover can be drawn over an open dialog.
+fn is_covered(tab: BrowserTab, selector: Str) -> Bool {
+  above = boxes(tab, "[popover]:has(*)")
+  boxes(tab, selector).any(box => above.any(other => overlap(box, other)))
+}
+
+fn Desk.bo_confirms(self, name: Str, until: Str) {
+  @bo.send(Server.wording.confirm(@slot(name).id, @slot(name).revision, at(until)))
+}
+
+const bo_confirmed = "bo has confirmed the wording since you looked, so nothing was saved."
+
+test "case 8: a refused take-down says so in its dialog, clear of the buttons" {
+  set_time_limit(2m)
+  play(() => {
+    desk = at_2240(staffed_desk())
+    sport = desk.slot()
+    desk.bo.send(
+      Server.line_ups.add_wording(sport.id, sport.revision, at("02:30"), at("12:00"), "Highlights")
+    )
+    tab = desk.ann.open_tab("/")
+    (width, height) = each((1366, 700), (390, 800))
+    tab.resize(width, height)
+    tab.click("Replace Sport")
+    desk.bo_confirms("Sport", "04:00")
+    wait(2s)
+    tab.click("Take it down instead")
+    expect not is_covered(tab, "dialog :is(footer button, .form-error)")
+    expect tab.texts(css("dialog .form-error")) == [bo_confirmed]
+    expect are_in_view(tab, "dialog :is(footer button, .form-error)", 4, height)
+
+    // The refusal goes with its dialog.
+    if each(false, true) { tab.press("escape") } else { tab.click("Cancel") }
+    expect not tab.is_visible(bo_confirmed)
+  })
+}
+
+test "case 8: one slot's toast doesn't cover the buttons of the next one's dialog" {
+  set_time_limit(2m)
+  play(() => {
+    desk = staffed_desk()
+    _ = desk.promote("Radio", "Late show", at("01:00"))
+    tab = at_2240(desk).ann.open_tab("/")
+    tab.resize(390, 800)
+    tab.click("Confirm Radio")
+    tab.click("Confirm it will last")
+    expect tab.is_visible("Radio is confirmed.")
+    tab.click("Line up Sport")
+    expect are_in_view(tab, "dialog footer button", 2, 800)
+    expect not is_covered(tab, "dialog footer button")
+  })
+}
