@@ -5,6 +5,7 @@ import server/scenarios { wait }
 import ./board { Desk, at, at_2240, staffed_desk }
 import ./line_ups { are_in_view }
 import ./main { play }
+import ./slots
 import ./wording
 
 with scenarios, test_tabs
@@ -67,5 +68,53 @@ test "case 8: one slot's toast doesn't cover the buttons of the next one's dialo
     tab.click("Line up Sport")
     expect are_in_view(tab, "dialog footer button", 2, 800)
     expect not is_covered(tab, "dialog footer button")
+  })
+}
+
+// The kinds of message that the page has, none of which needs to be about the open dialog.
+type Message = toasts | late_refusal | waiting | out_of_date
+
+const longest_name = "WWWWWWWWWWWWWWWWWWWWWWWWWWWWWWWWWWWWWWWW"
+
+test "whatever the message, the dialog and the window, nothing is drawn over a button" {
+  set_time_limit(3m)
+  play(() => {
+    desk = staffed_desk()
+    _ = desk.promote(longest_name, "Late show", at("01:00"))
+    sport = at_2240(desk).slot()
+    desk.bo.send(Server.line_ups.add_take_down(sport.id, sport.revision, at("05:00")))
+    tab = desk.ann.open_tab("/")
+    message = each(Message.toasts, :late_refusal, :waiting, :out_of_date)
+    for _ in 0..(if message is :toasts { 3 } else { 1 }) {
+      tab.click("Confirm {longest_name}")
+      tab.click("Confirm it will last")
+      wait(1s)
+    }
+
+    if message is :late_refusal | :waiting {
+      tab.set_network(:lost_request(if message is :waiting { 9 } else { 1 }))
+      tab.click("Undo {longest_name}")
+    }
+
+    tab.click(
+      each("Replace Sport", "Confirm Sport", "Line up Sport", "Cancel Sport at 05:00 tomorrow")
+    )
+    if message is :late_refusal { desk.bo_confirms(longest_name, "04:00") }
+    if message is :out_of_date { tab.set_network(:offline) }
+    if message is not :toasts { wait(10s) }
+
+    tab.resize(1366, 700)
+    expect tab.screen().contains(match message {
+      :toasts => "is confirmed."
+      :late_refusal => bo_confirmed
+      :waiting => "Waiting for the server"
+      :out_of_date => "couldn't be brought up to date"
+    })
+
+    for (width, height) in [(1366, 700), (1312, 350), (900, 600), (390, 800), (320, 480)] {
+      tab.resize(width, height)
+      expect are_in_view(tab, "dialog footer button:last-child", 1, height)
+      expect not is_covered(tab, "dialog form button")
+    }
   })
 }
