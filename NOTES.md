@@ -72,5 +72,5 @@ Desk hours:
 - A review counts only the part of a stale spell that's within its days. It lists a retired slot only if that was stale then.
 - A board that has gone three minutes without being brought up to date is headed "This board is out of date", and "Safe to leave" reads "Not flagged when last updated", until it next is. The minutes run from the last time that anything on it changed, which its clock does each minute, and go on while the device sleeps or shows another screen. Its rows, its clock and its dialogs stay as they were.
 - The board's title counts the flagged slots. In a tab that's behind another it's refreshed every 30 seconds, if the browser allows.
-- A slot's dialog keeps its buttons in view while the rest scrolls, along with any refusal, and Cancel's question and forecast.
+- A slot's dialog keeps its buttons in view while the rest scrolls, along with any refusal, and Cancel's question and forecast. No message covers them. The page's refusals and notices go below the buttons, and a toast is hidden unless there's room beside the dialog.
 - Cancel or Escape closes a dialog and drops what was typed. A click beside it does nothing. A slot's dialog closes if the slot is retired, and stays closed if it's brought back.

@@ -76,7 +76,7 @@ Tests read back the figures and drawings, and cover the dialogs in small windows
 - src/board, wording, line_ups, history, rota, review and slots are what the page calls, each with its tests beside it. Undo is in src/wording.stet, and its tests are in src/undo.tests.
 - site/src/ has a file for each screen. Its freshness.stet tells when the board is out of date.
 
-The page uses Stet's look, data table, sortable list, dialogs, tabs, toasts, tooltips and icons. The board and the rota are lists of timelines, and not data tables, since their rows share one time axis and have a fixed order. A slot's waiting changes are a short list inside its row, always in the order that they start. Undo is a button on its row, and not a toast's, since it has to outlast a reload and go as soon as the slot changes. Times are written out in place of widgets/relative_time, since a handover needs the exact UK time. Stet has no part for charts here, so those are drawn with CSS.
+The page uses Stet's look, data table, sortable list, dialogs, notices, tabs, toasts, tooltips and icons. The board and the rota are lists of timelines, and not data tables, since their rows share one time axis and have a fixed order. A slot's waiting changes are a short list inside its row, always in the order that they start. Undo is a button on its row, and not a toast's, since it has to outlast a reload and go as soon as the slot changes. Times are written out in place of widgets/relative_time, since a handover needs the exact UK time. Stet has no part for charts here, so those are drawn with CSS.
 
 ## Putting it online
 Stet's pages are experimental, and `stet doc KNOWN.pages` lists their known bugs.

@@ -39,6 +39,13 @@ form.card { align-content: start }
 .dialog-question { display: grid; gap: .5rem; margin: 0; padding: .75rem 1.5rem 1rem }
 .wording-dialog footer { margin: 0; padding: 1rem 1.5rem 0 }
 .wording-dialog .form-error { margin: 1rem 1.5rem 0 }
+.dialog-messages { flex: none; max-height: 30dvh; margin: 0; overflow-y: auto; overflow-wrap: anywhere }
+.dialog-status > * { margin: 1rem 1.5rem 0; color: var(--muted-foreground) }
+
+/* A toast is about an earlier change, so it only shows if there's room beside the dialog. */
+@media (width < 82rem) {
+  .wording-dialog .toasts { display: none }
+}
 
 .quoted { display: grid; justify-items: start; gap: .25rem; padding: .75rem 1rem; border-radius: var(--radius); background: var(--muted) }
 .overtaken { border: 2px solid var(--warning) }

@@ -5,7 +5,6 @@ import server/scenarios { wait }
 import ./board { Desk, at, at_2240, staffed_desk }
 import ./line_ups { are_in_view }
 import ./main { play }
-import ./slots
 import ./wording
 
 with scenarios, test_tabs
@@ -49,8 +48,9 @@ test "case 8: a refused take-down says so in its dialog, clear of the buttons" {
     expect tab.texts(css("dialog .form-error")) == [bo_confirmed]
     expect are_in_view(tab, "dialog :is(footer button, .form-error)", 4, height)
 
-    // The refusal goes with its dialog.
+    // The refusal isn't carried into the next dialog.
     if each(false, true) { tab.press("escape") } else { tab.click("Cancel") }
+    tab.click("Confirm Sport")
     expect not tab.is_visible(bo_confirmed)
   })
 }

@@ -61,7 +61,12 @@ view BoardScreen() at "/" in Shell {
     watch={@watch}
     on.open={@opened = value}
   />
-  <SlotGroup title={if @age.is_out_of_date { "Not flagged when last updated" } else { "Safe to leave" }} slots={@others} watch={@watch} on.open={@opened = value}/>
+  <SlotGroup
+    title={if @age.is_out_of_date { "Not flagged when last updated" } else { "Safe to leave" }}
+    slots={@others}
+    watch={@watch}
+    on.open={@opened = value}
+  />
   if @opened is some(opened) and @opened_slot is some(slot) {
     <WordingDialog
       key={slot.id}

@@ -10,7 +10,9 @@ pub view NightBanner(watch: Board, is_out_of_date: Bool) {
   <div class="banner sky">
     <hgroup>
       <p>"{uk_time.day(uk_time.date_of(now))}, {uk_time.clock(now)} UK time"</p>
-      <h1>if is_out_of_date { "This board is out of date" } else { {verdict(watch)} }</h1>
+      <h1>
+        if is_out_of_date { "This board is out of date" } else { {verdict(watch)} }
+      </h1>
     </hgroup>
     <dl>
       <div>

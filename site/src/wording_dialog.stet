@@ -1,5 +1,6 @@
 // Where an editor records a replacement, confirms that the wording will last, or changes what's
 // lined up.
+import notices { Notices }
 import widgets/dialog
 import widgets/toasts
 import ../../share/uk_time { Minute }
@@ -33,7 +34,23 @@ pub view WordingDialog(choice: Choice, slot: WatchedSlot, watch: Board, on.close
         }
       }
     </ChosenForm>
+    <Messages/>
   </dialog.AlertDialog>
+}
+
+// The page's refusals and notices go below the buttons, which they would otherwise float over.
+view Messages() {
+  <div class="dialog-messages">
+    <Notices fields_shown_elsewhere={true}>
+      view show(notice) {
+        <p class="form-error">
+          {notice.text}
+          if notice.is_page_out_of_date { " " <notices.Buttons notice={notice}/> }
+        </p>
+      }
+    </Notices>
+    <Notices status class="dialog-status"/>
+  </div>
 }
 
 // Each form draws the `summary` above its fields, so that they scroll together and its buttons stay
