@@ -67,6 +67,7 @@ Desk hours:
 - Repeated hours are saved together or not at all, and are separate shifts after that.
 - Giving up a shift that has begun ends it now. Disabling someone gives up all of theirs, and enabling them doesn't bring those back.
 - People's names, and slots', count as the same if they differ only in case, spaces, invisible characters or a letter's form, such as its width, or if they only swap common look-alikes, such as l and 1, or a Latin and a Cyrillic E. A person's name can't have a hidden mark that sets the direction of text. An entry shows its editor's present name, and a name that's been given up is free.
+- Hours read with their start on the left, and no name or wording reorders the text around it. Each name and wording runs in the direction of its first letter, and is saved as it was typed. A notice that quotes right-to-left text goes at the top of the screen.
 - An admin whom the settings add is called "Admin", or "Admin 2" and so on if that's taken.
 - There's no quota on what one editor can save.
 - A review counts only the part of a stale spell that's within its days. It lists a retired slot only if that was stale then.

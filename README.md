@@ -65,11 +65,11 @@ The first two are also checked on an earlier release's data, as the server start
 
 These are only tested: a board that's cut off says so, a visitor sees nothing, only a chief sees email addresses, and who may invite, disable or give roles.
 
-Tests read back the figures and drawings, and cover the dialogs in small windows, the changes of the clocks, races, lost replies, crashes, restarts and restores. src/model.tests plays generated runs of days against the server, and compares the board and the review with a model that watches every hour.
+Tests read back the figures and drawings, and cover the dialogs in small windows, the changes of the clocks, races, lost replies, crashes, restarts and restores. src/model.tests plays generated runs of days against the server, and compares the board and the review with a model that watches every hour. test/reading_order.py measures where Chromium draws each letter, beside names and wording in Arabic and Hebrew.
 
 ## Finding your way
 
-- share/forecast.stet finds when a slot will be stale, and share/night.stet decides whether that's flagged. The rest of share/ is about time.
+- share/forecast.stet finds when a slot will be stale, and share/night.stet decides whether that's flagged. share/direction.stet keeps a name from reordering a sentence, so put every name through it, or through the view Name. The rest of share/ is about time.
 - src/entries.stet and src/state.stet have the saved data and its rules, and src/access.stet says who may see what. The whole desk shares its rows, so its tables are private to the state module, and no row has an owner.
 - src/going_up.stet works out what a saved slot has become by now, as its lined-up changes go up.
 - src/meanings.stet says what the saved rows mean to a claim. src/stale_time.stet and src/overlaps.stet find and add up the stale minutes, with their proofs.

@@ -22,6 +22,7 @@
 .panel { overflow: hidden; border: 1px solid var(--border); border-radius: .75rem; background: var(--card) }
 .pair { display: grid; grid-template-columns: 1fr 1fr; gap: 1rem; align-items: start }
 
+.quoting { position: sticky; top: 4rem; z-index: 1; background: var(--background); overflow-wrap: anywhere }
 .dead-end { padding: 4rem 1.5rem; text-align: center; justify-items: center }
 .legend { --gap: 1rem }
 form.card { align-content: start }

@@ -20,11 +20,15 @@ pub fn State.line_up(
   }
 
   if slot.lined_up.any(other => other.starts == starts) {
-    fail calls.invalid("{slot.name} already has a change for {uk_time.when(starts, now)}.")
+    fail calls.invalid(
+      "{isolated(slot.name)} already has a change for {uk_time.when(starts, now)}."
+    )
   }
 
   if slot.lined_up.size >= max_waiting {
-    fail calls.invalid("{slot.name} already has ten changes waiting, which is all it can have.")
+    fail calls.invalid(
+      "{isolated(slot.name)} already has ten changes waiting, which is all it can have."
+    )
   }
 
   change = Change { starts, promotion, editor_id: tx.user_id, lined_up_at: now }

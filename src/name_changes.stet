@@ -16,7 +16,7 @@ pub fn State.set_name(edit self, id: Str, name: UserName) {
   }
 
   if @namesake(id, name) is some(taken) {
-    fail calls.invalid("Someone is already called {taken}.", field: "name")
+    fail calls.invalid("Someone is already called {isolated(taken)}.", field: "name")
   }
 
   @names.put(id, name)

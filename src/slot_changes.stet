@@ -31,11 +31,11 @@ pub fn State.move_slot(edit self, id: Str, before: Text?) {
 pub fn State.set_retired(edit self, tx: Tx, id: Str, is_retired: Bool) {
   slot = @catch_up(id, uk_time.minute_of(tx.now))
   if is_retired and slot.latest.promotion is not none {
-    fail calls.invalid("{slot.name} still has wording in it. Take that down first.")
+    fail calls.invalid("{isolated(slot.name)} still has wording in it. Take that down first.")
   }
 
   if is_retired and not slot.lined_up.is_empty() {
-    fail calls.invalid("{slot.name} has changes lined up. Cancel those first.")
+    fail calls.invalid("{isolated(slot.name)} has changes lined up. Cancel those first.")
   }
 
   @slots.put(id, Slot { ..slot, is_retired })
@@ -44,7 +44,7 @@ pub fn State.set_retired(edit self, tx: Tx, id: Str, is_retired: Bool) {
 fn State.check_slot_name(self, id: Str, name: Str) {
   if likeness.shows_nothing(name) { fail calls.invalid("Name the slot.", field: "name") }
   if @slot_named_like(id, name) is some(taken) {
-    fail calls.invalid("There's already a slot called {taken}.", field: "name")
+    fail calls.invalid("There's already a slot called {isolated(taken)}.", field: "name")
   }
 }
 

@@ -17,6 +17,7 @@ import server/jobs
 import server/members
 import server/saved_state { Tx }
 import server/store
+import ../share/direction { isolated }
 import ../share/forecast { Spell, Turn }
 import ../share/night { Night }
 import ../share/spans { Span }

@@ -40,7 +40,7 @@ pub fn State.undo(edit self, tx: Tx, id: Str, seen: Revision) {
 
 // Even an undo can't record an expiry that has passed, or put up wording that's invisible.
 fn check_can_go_back(slot: Slot, earlier: Promotion, now: Minute) {
-  refused = "That can't be undone, since what {slot.name} had before"
+  refused = "That can't be undone, since what {isolated(slot.name)} had before"
   if earlier.expires is some(expiry) and expiry <= now {
     fail calls.invalid("{refused} expired at {uk_time.when(expiry, now)}.")
   }
@@ -74,12 +74,12 @@ fn State.slot_as_seen(edit self, tx: Tx, id: Str, seen: Revision) -> Slot {
 
   slot = @catch_up(id, uk_time.minute_of(tx.now))
   if slot.is_retired {
-    fail calls.invalid("{slot.name} has been retired, so nothing was saved.")
+    fail calls.invalid("{isolated(slot.name)} has been retired, so nothing was saved.")
   }
 
   if slot.revision() == seen { return slot }
 
-  colleague = @names.get(slot.latest.editor_id) else "Someone"
+  colleague = isolated(@names.get(slot.latest.editor_id) else "Someone")
   news = "{last_news(slot, seen, colleague)} since you looked, so nothing was saved."
   fail calls.invalid(news).with_code("overtaken")
 }

@@ -24,7 +24,7 @@ view NameForm(name: account.UserName) {
       toasts.show("Your name has been changed.", kind: :success)
     }
   >
-    <Field label="Your name" value={edit @draft} required autocomplete="name"/>
+    <Field label="Your name" dir="auto" value={edit @draft} required autocomplete="name"/>
     <button>"Change name"</button>
   </form>
 }

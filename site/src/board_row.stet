@@ -1,12 +1,14 @@
 // One slot on the board: its wording, how that fares through the night, and what to do about it.
 import icons { Icon }
 import widgets/toasts
+import ../../share/direction { isolated }
 import ../../share/forecast
 import ../../share/spans { Span }
 import ../../share/uk_time { Minute }
 import ../../src/board { Board, WatchedSlot }
 import ../../src/wording
-import ./entry_text { byline, Query, Quoted }
+import ./entry_text { Byline, Query, Quoted }
+import ./layout { Name }
 import ./timeline { Bar, Mark, Track }
 import ./waiting_list { WaitingList }
 import ./wording_dialog { Choice }
@@ -14,10 +16,10 @@ import ./wording_dialog { Choice }
 pub view BoardRow(slot: WatchedSlot, watch: Board, window: Span, on.choose: Choice) {
   <li class.flagged={slot.is_flagged}>
     <div class="promotion">
-      <a class="slot-name" href="/history/{slot.id}">{slot.name}</a>
+      <a class="slot-name" href="/history/{slot.id}"><Name text={slot.name}/></a>
       <Quoted entry={slot.latest}/>
       <div class="byline">
-        <small class="muted">{byline(slot.latest, watch.now)}</small>
+        <small class="muted"><Byline entry={slot.latest} now={watch.now}/></small>
         if slot.offers_undo { <UndoButton slot={slot}/> }
       </div>
     </div>
@@ -84,7 +86,7 @@ view UndoButton(slot: WatchedSlot) {
     aria-label="Undo {slot.name}"
     on.click={
       await Server.wording.undo(slot.id, slot.revision)
-      toasts.show("Your change to {slot.name} is undone.")
+      toasts.show("Your change to {isolated(slot.name)} is undone.")
     }
   >
     <Icon name={icons.undo_2}/>"Undo"

@@ -2,11 +2,12 @@
 import ../../share/uk_time { Minute }
 import ../../src/board { ShownEntry }
 import ../../src/entries { Action, Promotion }
+import ./layout { Name }
 import ./time_words
 
 pub view Quoted(entry: ShownEntry) {
   if entry.promotion is some(promotion) {
-    <p class="wording">{promotion.wording}</p>
+    <p class="wording" dir="auto">{promotion.wording}</p>
   } else {
     <p class="wording muted">"Nothing in this slot"</p>
   }
@@ -27,12 +28,16 @@ pub fn lifespan(promotion: Promotion?, now: Minute) -> Text {
   "True until {uk_time.when(expiry, now)}."
 }
 
-pub fn byline(entry: ShownEntry, now: Minute) -> Text {
+pub view Byline(entry: ShownEntry, now: Minute) {
   began = uk_time.when(entry.at, now)
-  done = verb(entry.action, entry.is_undo)
-  lined_up_at = entry.lined_up_at else return "{done} by {entry.editor} at {began}"
-  moved = if entry.promotion is none { "came down" } else { "went up" }
-  "Lined up by {entry.editor} at {uk_time.when(lined_up_at, now)}, {moved} at {began}"
+
+  if entry.lined_up_at is some(lined_up_at) {
+    moved = if entry.promotion is none { "came down" } else { "went up" }
+    "Lined up by " <Name text={entry.editor}/>
+    " at {uk_time.when(lined_up_at, now)}, {moved} at {began}"
+  } else {
+    "{verb(entry.action, entry.is_undo)} by " <Name text={entry.editor}/> " at {began}"
+  }
 }
 
 table verb(done: Action, is_undo: Bool) -> Str {

@@ -1,15 +1,17 @@
 // What one slot has said, who recorded it, and when it was stale.
 import ../../share/uk_time { Minute }
 import ../../src/history { Line }
-import ./entry_text { byline, lifespan, Quoted }
-import ./layout { Shell }
+import ./entry_text { Byline, lifespan, Quoted }
+import ./layout { Name, Shell }
 
 view HistoryScreen(id: Text, before: Int? = none) at "/history/{id}" in Shell {
   live slot = await Server.history.of_slot(id, before)
 
   <title>{@slot.name}</title>
   <header>
-    <hgroup><h1>{@slot.name}</h1><p>"All that this slot has said, newest first."</p></hgroup>
+    <hgroup>
+      <h1><Name text={@slot.name}/></h1><p>"All that this slot has said, newest first."</p>
+    </hgroup>
     if @slot.is_retired { <span class="badge">"Retired"</span> }
   </header>
   <ol>
@@ -24,7 +26,9 @@ view HistoryScreen(id: Text, before: Int? = none) at "/history/{id}" in Shell {
 view HistoryLine(line: Line, now: Minute) {
   <li class.went-stale={line.stale is not none}>
     <Quoted entry={line.entry}/>
-    <small class="muted">"{byline(line.entry, now)}. {lifespan(line.entry.promotion, now)}"</small>
+    <small class="muted">
+      <Byline entry={line.entry} now={now}/>". {lifespan(line.entry.promotion, now)}"
+    </small>
     if line.stale is some(spell) {
       length = uk_time.length(spell.minutes())
       <span class="badge danger">

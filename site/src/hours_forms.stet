@@ -3,12 +3,13 @@ import editing { Draft }
 import time { Date, TimeOfDay }
 import widgets/dialog
 import widgets/toasts
+import ../../share/direction { isolated }
 import ../../share/shift_plans { Repeat, Times }
 import ../../share/spans { Span }
 import ../../share/uk_time
 import ../../src/people
 import ../../src/rota { DaysOff, Duty, Plan }
-import ./layout { Field }
+import ./layout { Field, Name }
 
 pub view AddHoursDialog(day: Date, is_chief: Bool, on.close) {
   var draft = Draft<Plan>.blank().preset((edit new) => {
@@ -91,7 +92,7 @@ view EditorField(edit editor_id: Draft<Text?>) {
     <select value={edit @editor_id}>
       <option value="">"Me"</option>
       for person in (@everyone else []) if not person.is_disabled and not person.is_invited {
-        <option value={person.id}>{person.name}</option>
+        <option value={person.id}>{isolated(person.name)}</option>
       }
     </select>
   </label>
@@ -115,7 +116,7 @@ pub view ChangeHoursDialog(duty: Duty, on.close) {
         on.close()
       }
     >
-      <h2>"{duty.editor} on {uk_time.day(@day)}"</h2>
+      <h2><Name text={duty.editor}/>" on {uk_time.day(@day)}"</h2>
       <TimesFields times={edit @draft} hours={@hours}/>
       <footer>
         <button type="button" on.click={on.close()}>"Cancel"</button>

@@ -4,7 +4,9 @@ import icons { Icon }
 import router
 import widgets/dialog
 import widgets/toasts
+import ../../share/direction
 import ../../src/account
+import ./messages { QuotingNotices }
 import ./sign_in { SignInAgain }
 
 // Goes around every screen.
@@ -67,18 +69,21 @@ pub view Shell(children: view()) in Layout {
       <div class="row">
         <a class="account-link" href="/account" aria-label="Your account">
           <Avatar name={@name}/>
-          <span class="account-name wide-only">{@name}</span>
+          <span class="account-name wide-only"><Name text={@name}/></span>
         </a>
         <button class="ghost small" on.click={Server.sign_out("/")}>"Sign out"</button>
       </div>
     </header>
-    <main class="flow">children()</main>
+    <main class="flow"><QuotingNotices status={true}/><QuotingNotices/>children()</main>
   </div>
   <dialog.ConfirmDialog/>
   <toasts.ToastList/>
 }
 
 fn is_at(section: Str) -> Bool { (router.segments().first() else "") == section }
+
+// A person's name or a slot's. It runs its own way, and leaves the text around it in order.
+pub view Name(text: Str) { <bdi>{direction.contained(text)}</bdi> }
 
 // An input and its label. If what's typed is refused, Stet puts the reason after the label, inside
 // the div.

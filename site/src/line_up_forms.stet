@@ -1,6 +1,7 @@
 // Where an editor lines up a change for later, or cancels one.
 import calls
 import widgets/toasts
+import ../../share/direction { isolated }
 import ../../share/uk_time { Minute }
 import ../../src/board { Board, WatchedSlot }
 import ../../src/line_ups
@@ -29,7 +30,7 @@ pub view LineUpForm(slot: WatchedSlot, seen: WatchedSlot, watch: Board, summary:
         await Server.line_ups.add_wording(slot.id, seen.revision, starts, @expiry.expires(), form)
       }
 
-      toasts.show("{slot.name} has its change lined up.", kind: :success)
+      toasts.show("{isolated(slot.name)} has its change lined up.", kind: :success)
       on.close()
     }
   >
@@ -54,7 +55,7 @@ pub view LineUpForm(slot: WatchedSlot, seen: WatchedSlot, watch: Board, summary:
         <div>
           <label>
             "New wording"
-            <textarea name="wording" rows="2" required={@kind is :wording}></textarea>
+            <textarea name="wording" dir="auto" rows="2" required={@kind is :wording}></textarea>
           </label>
         </div>
         <ExpiryFields typed={edit @expiry} watch={watch} starts={@start.minute()}/>
@@ -99,7 +100,7 @@ pub view CancelForm(
     <form
       on.submit={
         await Server.line_ups.cancel(slot.id, seen.revision, starts)
-        toasts.show("That change to {slot.name} is cancelled.")
+        toasts.show("That change to {isolated(slot.name)} is cancelled.")
         on.close()
       }
     >

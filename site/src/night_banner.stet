@@ -1,6 +1,7 @@
 // The top of the board, which gives the verdict and says when the desk is empty.
 import icons { Icon }
 import locale
+import ../../share/direction { isolated }
 import ../../share/uk_time
 import ../../src/board { Board }
 
@@ -22,14 +23,14 @@ pub view NightBanner(watch: Board, is_out_of_date: Bool) {
           <dd>"The desk is empty"</dd>
         } else {
           <dd>{uk_time.when(starts, now)}</dd>
-          <dd>{locale.list(watch.last_out)}</dd>
+          <dd>{locale.list(watch.last_out.map(name => isolated(name)))}</dd>
         }
       </div>
       <div>
         <dt><Icon name={icons.sunrise}/>"Next in"</dt>
         if ends is some(back) {
           <dd>{uk_time.when(back, now)}</dd>
-          <dd>{locale.list(watch.next_in)}</dd>
+          <dd>{locale.list(watch.next_in.map(name => isolated(name)))}</dd>
         } else {
           <dd>"Nobody is due"</dd>
           <dd>"Anything that expires is flagged. "<a href="/rota">"Enter desk hours"</a></dd>

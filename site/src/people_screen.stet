@@ -1,9 +1,10 @@
 // The chief's list of accounts. For anyone else the query is refused, and they get the error page.
 import widgets/dialog
+import ../../share/direction { isolated }
 import ../../src/account
 import ../../src/people { Person }
 import ../../src/roles { Role }
-import ./layout { Field, Shell }
+import ./layout { Field, Name, Shell }
 
 view PeopleScreen() at "/people" in Shell {
   live everyone = await Server.people.list()
@@ -22,7 +23,7 @@ view PeopleScreen() at "/people" in Shell {
       form.reset()
     }
   >
-    <Field label="Their name" name="name" required autocomplete="off"/>
+    <Field label="Their name" name="name" dir="auto" required autocomplete="off"/>
     <Field label="Their email" name="email" type="email" required autocomplete="off"/>
     <label>
       "Their role"
@@ -42,7 +43,7 @@ view PeopleScreen() at "/people" in Shell {
 view PersonRow(person: Person, is_admin: Bool) {
   <li tabindex="-1">
     <div>
-      "{person.name} ({person.email})"
+      <Name text={person.name}/> " (" <Name text={person.email}/> ")"
       <small>
         {person.role.name}
         if person.is_invited { ", invited" }
@@ -83,5 +84,10 @@ view PersonRow(person: Person, is_admin: Bool) {
 fn confirm_disabling(name: Text) -> Bool {
   detail =
     "Their coming desk hours will be taken off the rota, and enabling them won’t bring those back."
-  await dialog.confirm("Disable {name}?", detail: detail, accept: "Disable", is_destructive: true)
+  await dialog.confirm(
+    "Disable {isolated(name)}?",
+    detail: detail,
+    accept: "Disable",
+    is_destructive: true,
+  )
 }

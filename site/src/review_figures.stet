@@ -5,6 +5,7 @@ import extra/data_table
 import widgets/tooltips
 import ../../share/uk_time
 import ../../src/review { SlotTally }
+import ./layout { Name }
 
 fn percent(part: Int, whole: Int) -> Int {
   if whole == 0 { 0 } else { (100 * part).ceil_div(whole) }
@@ -68,7 +69,7 @@ pub view SlotTable(slots: [SlotTally]) {
     view cell(line, field) {
       match field {
         "name" => {
-          <a href="/history/{line.id}">{line.name}</a>
+          <a href="/history/{line.id}"><Name text={line.name}/></a>
           if line.is_retired { " " <span class="badge">"Retired"</span> }
         }
         "stale" => <span class="measure">

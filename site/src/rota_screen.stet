@@ -3,12 +3,13 @@ import calls
 import icons { Icon }
 import time { Date }
 import widgets/dialog
+import ../../share/direction { isolated }
 import ../../share/night
 import ../../share/spans { Span }
 import ../../share/uk_time { Minute }
 import ../../src/rota { Duty, Week }
 import ./hours_forms { AddHoursDialog, ChangeHoursDialog, ClearDaysDialog }
-import ./layout { Shell }
+import ./layout { Name, Shell }
 import ./timeline { Axis, Bar, Key, Track }
 import ../../src/account
 
@@ -98,8 +99,8 @@ view DayOfRota(week: Week, day: Date) {
 }
 
 view DutyRow(duty: Duty, window: Span, gaps: [Span], now: Minute) {
-  live label =
-    "{duty.editor}, {duty.hours.clocks()} on {uk_time.day(uk_time.date_of(duty.hours.start))}"
+  live hours = "{duty.hours.clocks()} on {uk_time.day(uk_time.date_of(duty.hours.start))}"
+  live label = "{duty.editor}, {@hours}"
   live has_begun = duty.hours.start < now
   live decision = calls.deciding_on(duty.hours)
   var is_changing = false
@@ -107,7 +108,8 @@ view DutyRow(duty: Duty, window: Span, gaps: [Span], now: Minute) {
   <li>
     <div class="duty">
       <p>
-        <strong>{duty.editor}</strong>" "<span class="muted number">{duty.hours.clocks()}</span>
+        <strong><Name text={duty.editor}/></strong>" "
+        <span class="muted number">{duty.hours.clocks()}</span>
       </p>
       if duty.may_change {
         verb = if @has_begun { "End now" } else { "Remove" }
@@ -119,7 +121,8 @@ view DutyRow(duty: Duty, window: Span, gaps: [Span], now: Minute) {
           aria-label="{verb} {@label}"
           on.click={
             question = if @has_begun { "End these hours now?" } else { "Remove these hours?" }
-            if await dialog.confirm(question, detail: @label, accept: verb, is_destructive: true) {
+            detail = "{isolated(duty.editor)}, {@hours}"
+            if await dialog.confirm(question, detail: detail, accept: verb, is_destructive: true) {
               await Server.rota.give_up(duty.id, @decision.seen)
             }
           }

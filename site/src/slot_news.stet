@@ -2,7 +2,7 @@
 import ../../share/uk_time { Minute }
 import ../../src/board { ShownChange, WatchedSlot }
 import ../../src/entries { Version }
-import ./entry_text { byline, Quoted }
+import ./entry_text { Byline, Quoted }
 import ./waiting_list { WaitingList }
 
 pub view SlotNews(seen: WatchedSlot, slot: WatchedSlot, now: Minute, on.read) {
@@ -15,7 +15,7 @@ pub view SlotNews(seen: WatchedSlot, slot: WatchedSlot, now: Minute, on.read) {
     <strong class="warning">"This slot has changed since you opened it"</strong>
     if has_new_entry {
       <Quoted entry={slot.latest}/>
-      <small class="muted">{byline(slot.latest, now)}</small>
+      <small class="muted"><Byline entry={slot.latest} now={now}/></small>
     } else if added.is_empty() and gone.is_empty() {
       <span>"What’s lined up was changed, and is now as it was."</span>
     }

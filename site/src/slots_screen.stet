@@ -2,7 +2,7 @@
 import editing { Draft }
 import extra/sortable { Sortable }
 import ../../src/slots { ListedSlot }
-import ./layout { Shell }
+import ./layout { Name, Shell }
 
 view SlotsScreen() at "/slots" in Shell {
   live all = await Server.slots.list()
@@ -59,7 +59,7 @@ view SlotRow(slot: ListedSlot) {
     if @is_renaming {
       <RenameForm slot={slot} on.close={@is_renaming = false}/>
     } else {
-      <strong class="slot-name">{slot.name}</strong>
+      <strong class="slot-name"><Name text={slot.name}/></strong>
       if not slot.has_wording {
         verb = if slot.is_retired { "Bring back" } else { "Retire" }
         <button
@@ -89,7 +89,7 @@ view RenameForm(slot: ListedSlot, on.close) {
       on.close()
     }
   >
-    <div><input aria-label="Name" value={edit @draft} required autofocus/></div>
+    <div><input aria-label="Name" dir="auto" value={edit @draft} required autofocus/></div>
     <button>"Save"</button>
     <button type="button" class="ghost" on.click={on.close()}>"Cancel"</button>
   </form>
@@ -104,7 +104,7 @@ view NewSlotForm() {
     }
   >
     <div>
-      <input name="name" aria-label="New slot" placeholder="Such as Hero or Sport" required/>
+      <input name="name" aria-label="New slot" dir="auto" placeholder="Such as Hero or Sport" required/>
     </div>
     <button class="primary">"Add slot"</button>
   </form>

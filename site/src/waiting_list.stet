@@ -2,6 +2,7 @@
 import ../../share/uk_time { Minute }
 import ../../src/board { ShownChange }
 import ./entry_text { lifespan, Query }
+import ./layout { Name }
 
 pub view WaitingList(
   title: Str = "Lined up",
@@ -26,12 +27,12 @@ view WaitingChange(change: ShownChange, now: Minute) {
   <strong class="starts">{uk_time.when(change.starts, now)}</strong>
   <div class="what">
     if change.promotion is some(promotion) {
-      <span class="words">{promotion.wording}</span>
+      <span class="words" dir="auto">{promotion.wording}</span>
     } else {
       <span class="words muted">"Take-down"</span>
     }
     <small class="muted">
-      "Lined up by {change.editor} at {uk_time.when(change.lined_up_at, now)}. "
+      "Lined up by " <Name text={change.editor}/> " at {uk_time.when(change.lined_up_at, now)}. "
       {lifespan(change.promotion, now)}
     </small>
     <Query promotion={change.promotion}/>

@@ -1,15 +1,17 @@
 // Where an editor records a replacement, confirms that the wording will last, or changes what's
 // lined up.
-import notices { Notices }
 import widgets/dialog
 import widgets/toasts
+import ../../share/direction { isolated }
 import ../../share/uk_time { Minute }
 import ../../src/board { Board, ShownEntry, WatchedSlot }
 import ../../src/wording
-import ./entry_text { byline, Quoted }
+import ./entry_text { Byline, Quoted }
 import ./expiry_fields { ExpiryFields, TypedExpiry }
 import ./forecasts { WordingForecast }
+import ./layout { Name }
 import ./line_up_forms { CancelForm, LineUpForm }
+import ./messages { DialogMessages }
 import ./slot_news { entry_key, SlotNews }
 import ./waiting_list { WaitingList }
 
@@ -23,10 +25,10 @@ pub view WordingDialog(choice: Choice, slot: WatchedSlot, watch: Board, on.close
   <dialog.AlertDialog class="wording-dialog" aria-label={slot.name} on.close={on.close()}>
     <ChosenForm choice={choice} slot={slot} seen={@seen} watch={watch} on.close={on.close()}>
       view summary() {
-        <h2>{slot.name}</h2>
+        <h2><Name text={slot.name}/></h2>
         <div class="quoted">
           <Quoted entry={@seen.latest}/>
-          <small class="muted">{byline(@seen.latest, watch.now)}</small>
+          <small class="muted"><Byline entry={@seen.latest} now={watch.now}/></small>
           <WaitingList changes={@seen.waiting} now={watch.now}/>
         </div>
         if slot.revision != @seen.revision {
@@ -34,23 +36,8 @@ pub view WordingDialog(choice: Choice, slot: WatchedSlot, watch: Board, on.close
         }
       }
     </ChosenForm>
-    <Messages/>
+    <DialogMessages/>
   </dialog.AlertDialog>
-}
-
-// The page's refusals and notices go below the buttons, which they would otherwise float over.
-view Messages() {
-  <div class="dialog-messages">
-    <Notices fields_shown_elsewhere={true}>
-      view show(notice) {
-        <p class="form-error">
-          {notice.text}
-          if notice.is_page_out_of_date { " " <notices.Buttons notice={notice}/> }
-        </p>
-      }
-    </Notices>
-    <Notices status class="dialog-status"/>
-  </div>
 }
 
 // Each form draws the `summary` above its fields, so that they scroll together and its buttons stay
@@ -106,7 +93,7 @@ view ReplaceForm(slot: WatchedSlot, seen: WatchedSlot, watch: Board, summary: vi
     on.submit={
       // allow(unchecked-edit): the wording starts blank, and `seen` guards what it replaces.
       await Server.wording.replace(slot.id, seen.revision, @expiry.expires(), form)
-      toasts.show("{slot.name} has its new wording.", kind: :success)
+      toasts.show("{isolated(slot.name)} has its new wording.", kind: :success)
       on.close()
     }
   >
@@ -114,7 +101,7 @@ view ReplaceForm(slot: WatchedSlot, seen: WatchedSlot, watch: Board, summary: vi
       summary()
       <div>
         <label>
-          "New wording" <textarea name="wording" rows="2" required autofocus></textarea>
+          "New wording" <textarea name="wording" dir="auto" rows="2" required autofocus></textarea>
         </label>
       </div>
       <ExpiryFields typed={edit @expiry} watch={watch}/>
@@ -138,7 +125,7 @@ view ReplaceForm(slot: WatchedSlot, seen: WatchedSlot, watch: Board, summary: vi
           class="ghost take-down"
           on.click={
             await Server.wording.take_down(slot.id, seen.revision, @cancels_waiting)
-            toasts.show("{slot.name} is now empty.")
+            toasts.show("{isolated(slot.name)} is now empty.")
             on.close()
           }
         >
@@ -157,7 +144,7 @@ view ConfirmForm(slot: WatchedSlot, seen: WatchedSlot, watch: Board, summary: vi
   <form
     on.submit={
       await Server.wording.confirm(slot.id, seen.revision, @expiry.expires())
-      toasts.show("{slot.name} is confirmed.", kind: :success)
+      toasts.show("{isolated(slot.name)} is confirmed.", kind: :success)
       on.close()
     }
   >
