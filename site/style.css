@@ -34,6 +34,7 @@ form.card { align-content: start }
    to leave room for focus rings and a scroll bar. */
 .wording-dialog { width: 34rem; padding: 0 0 1rem }
 .wording-dialog[open], .wording-dialog > form { display: flex; flex-flow: column nowrap; align-items: stretch; gap: 0; min-height: 0 }
+.wording-dialog > form { margin: 0 }
 .dialog-body { position: relative; display: grid; grid-template-columns: minmax(0, 1fr); gap: 1.25rem; min-height: 6rem; padding: 1.5rem 1.5rem 1rem; overflow-y: auto; scroll-padding-block: 1rem }
 .dialog-body > h2 { margin: 0 }
 .dialog-body > [role=status]:empty { position: absolute }

@@ -96,9 +96,9 @@ test "whatever the message, the dialog and the window, nothing is drawn over a b
       tab.click("Undo {longest_name}")
     }
 
-    tab.click(
+    button =
       each("Replace Sport", "Confirm Sport", "Line up Sport", "Cancel Sport at 05:00 tomorrow")
-    )
+    tab.click(button)
     if message is :late_refusal { desk.bo_confirms(longest_name, "04:00") }
     if message is :out_of_date { tab.set_network(:offline) }
     if message is not :toasts { wait(10s) }
@@ -116,5 +116,11 @@ test "whatever the message, the dialog and the window, nothing is drawn over a b
       expect are_in_view(tab, "dialog footer button:last-child", 1, height)
       expect not is_covered(tab, "dialog form button")
     }
+
+    // This time the message is there first.
+    tab.press("escape")
+    tab.resize(390, 800)
+    tab.press_in(button, "enter")
+    expect not is_covered(tab, "dialog form button") and tab.is_visible(css("dialog form"))
   })
 }
