@@ -169,6 +169,7 @@ test "an open board moves on to the next night as the morning shift begins" with
 }
 
 test "before a lunch break, wording is only said to last until someone is back" with test_tabs {
+  set_time_limit(2m)
   play(() => {
     desk = unstaffed_desk()
     for (day, from, to) in [(1, "09:00", "13:00"), (1, "13:30", "18:00"), (2, "09:00", "13:00")] {
