@@ -1,7 +1,7 @@
 # Notes
 
 ## Open questions
-- Should Undo put back wording whose expiry has passed, as when the slip replaced a slot that was already stale? The ticket gives the slot what it had, but nobody records an expiry that has passed, and that rule always holds. So for now the row offers Undo, and it's refused with that reason. The same goes for invisible wording that an early release let in.
+There are none.
 
 ## Rules that always hold
 Who may see and do what:
@@ -37,6 +37,7 @@ Undo:
 - An editor can undo only their own replacement, confirmation or take-down, within its ten minutes, and only while it's the slot's last change, counting what's lined up. Nobody else can, not even a chief.
 - An undo can't be undone, and nor can a lined-up change that has gone up.
 - When Undo succeeds, the slot has just the wording and expiry that it had before that change, or is empty if it was. What's lined up is untouched, so cancelled changes stay cancelled.
+- Undo can't put back wording whose expiry has passed, or invisible wording that an early release let in. The row still offers it, and it's refused with that reason.
 - An Undo that's refused says why, and saves nothing.
 
 Desk hours:
