@@ -18,6 +18,7 @@ Open http://127.0.0.1:8081 and sign in. Add the homepage's slots under Slots, en
 
 - **Nobody can redate an entry, even after the server's clock ran fast.** An entry that was saved meanwhile keeps its time. Until that time comes, its slot refuses any earlier expiry as having passed, and the review may count stale time that hasn't happened. A change to that slot has no Undo until then either. The same goes for a lined-up change that the fast clock put up early.
 - **Nobody can clear a flag for the stale time before such an entry, until that time has passed.** The review will count those minutes whatever anyone records, so the board goes on forecasting them, even if the slot is retired.
+- **A board can say that it's out of date up to a minute early,** since its three minutes run from the last time that it changed, and a quiet one only changes as its clock does.
 - **There's no quota.** Everyone is invited and can be disabled, but a script could fill the server's memory, or slow the board with hundreds of thousands of shifts. Clearing 250,000 took 8 of the 10 seconds that a request may have, so with more, a chief may have to clear them a month at a time before disabling their owner.
 - **A desk that's never empty has every slot flagged that will ever be stale,** since the board looks for the first staffed minute after a gap.
 - **Undo can't put back wording whose expiry has passed,** since nobody may record such an expiry. It says so, and the wording is still in the slot's history.
@@ -29,7 +30,7 @@ An *entry* is a line of a slot's history: its wording and expiry, who recorded t
 
 These limits apply to every rule below:
 - **The proofs are about the server,** apart from the expiry that a dialog offers. What the page shows and sends, and the reasons that it gives for a refusal, are only tested.
-- **They take the server's clock to be right now,** though it may have run fast before. One that's set back lets the desk hours be changed for the minutes that it repeats.
+- **They take the server's clock to be right now,** though it may have run fast before, with the results that Limits gives. One that's set back lets the desk hours be changed for the minutes that it repeats.
 - **They take it that Stet's store and sign-in work.** Where something "succeeds", the editor is signed in, and any wording is within 200 characters.
 - **Two jobs that they rely on are only tested:** turning UK times and dates into minutes, and telling which text is invisible or which names are alike. Only common look-alikes are caught.
 
@@ -63,7 +64,7 @@ These rules aren't proved, but are checked on every save, which is refused if it
 
 The first two are also checked on an earlier release's data, as the server starts.
 
-These are only tested: a board that's cut off says so, a visitor sees nothing, only a chief sees email addresses, and who may invite, disable or give roles.
+These are only tested: a board that's cut off says so, text is drawn in order, no message covers a dialog's buttons, a visitor sees nothing, only a chief sees email addresses, and who may invite, disable or give roles.
 
 Tests read back the figures and drawings, and cover the dialogs in small windows, the changes of the clocks, races, lost replies, crashes, restarts and restores. src/model.tests plays generated runs of days against the server, and compares the board and the review with a model that watches every hour. test/reading_order.py measures where Chromium draws each letter, beside names and wording in Arabic and Hebrew.
 
@@ -74,7 +75,7 @@ Tests read back the figures and drawings, and cover the dialogs in small windows
 - src/going_up.stet works out what a saved slot has become by now, as its lined-up changes go up.
 - src/meanings.stet says what the saved rows mean to a claim. src/stale_time.stet and src/overlaps.stet find and add up the stale minutes, with their proofs.
 - src/board, wording, line_ups, history, rota, review and slots are what the page calls, each with its tests beside it. Undo is in src/wording.stet, and its tests are in src/undo.tests.
-- site/src/ has a file for each screen. Its freshness.stet tells when the board is out of date.
+- site/src/ has a file for each screen. Its freshness.stet tells when the board is out of date, and messages.stet places Stet's own notices.
 
 The page uses Stet's look, data table, sortable list, dialogs, notices, tabs, toasts, tooltips and icons. The board and the rota are lists of timelines, and not data tables, since their rows share one time axis and have a fixed order. A slot's waiting changes are a short list inside its row, always in the order that they start. Undo is a button on its row, and not a toast's, since it has to outlast a reload and go as soon as the slot changes. Times are written out in place of widgets/relative_time, since a handover needs the exact UK time. Stet has no part for charts here, so those are drawn with CSS.
 
