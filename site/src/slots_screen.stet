@@ -104,7 +104,13 @@ view NewSlotForm() {
     }
   >
     <div>
-      <input name="name" aria-label="New slot" dir="auto" placeholder="Such as Hero or Sport" required/>
+      <input
+        name="name"
+        aria-label="New slot"
+        dir="auto"
+        placeholder="Such as Hero or Sport"
+        required
+      />
     </div>
     <button class="primary">"Add slot"</button>
   </form>
