@@ -12,10 +12,12 @@ Open http://127.0.0.1:8081 and sign in. Add the homepage's slots under Slots, en
     stet test --thorough --scripts     # needs Node 22.15 or later, Python 3.9 or later, and Chromium
     stet accept                        # records the saved types, after they change
 
-[NOTES.md](NOTES.md) has the rules, who may do what, and the open questions.
+[NOTES.md](NOTES.md) has the rules, and says who may do what.
 
 ## Limits
 
+- **A short gap hides the night until it's over.** If Bo leaves at 14:00 and Ann's hours start at 14:01, his board only looks as far as 14:01, and tonight's slots are flagged once she's in. A handover at 01:00 does the same on the night that the clocks go back, since it's read as an hour's gap.
+- **Nobody can type a time in that night's second 01:00–02:00.** An expiry of 01:45 is read as the first one, so it's refused once that has passed, and so is a shift that ends then.
 - **Nobody can redate an entry, even after the server's clock ran fast.** An entry that was saved meanwhile keeps its time. Until that time comes, its slot refuses any earlier expiry as having passed, and the review may count stale time that hasn't happened. A change to that slot has no Undo until then either. The same goes for a lined-up change that the fast clock put up early.
 - **Nobody can clear a flag for the stale time before such an entry, until that time has passed.** The review will count those minutes whatever anyone records, so the board goes on forecasting them, even if the slot is retired.
 - **A board can say that it's out of date up to a minute early,** since its three minutes run from the last time that it changed, and a quiet one only changes as its clock does.
@@ -23,6 +25,10 @@ Open http://127.0.0.1:8081 and sign in. Add the homepage's slots under Slots, en
 - **A desk that's never empty has every slot flagged that will ever be stale,** since the board looks for the first staffed minute after a gap.
 - **Undo can't put back wording whose expiry has passed,** since nobody may record such an expiry. It says so, and the wording is still in the slot's history.
 - **Once a change has been lined up or undone, a release from before that feature won't start** unless it's told to drop those records. Its log says how.
+- **An invitation outlasts the admin who sent it.** Whoever disables an admin should look under People for invitations to withdraw.
+- **Nobody is told when an invitation bounces.** Only the server's log says that the mail was given up.
+- **Rare look-alikes get through,** such as Armenian letters in place of Latin ones, or a slot's name that's spelled backwards and reversed by U+202E.
+- **Only Chromium has been tried, and out/backup hasn't.** The tests of a restore copy a stopped server's files.
 
 ## What's proved, and what's only tested
 
