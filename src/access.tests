@@ -3,11 +3,13 @@ import server/scenarios { TestClient, anonymous }
 import server/two_worlds
 import ../share/shift_plans { Repeat }
 import ./account { joined, signed_in }
-import ./board { seen_by }
+import ./helpers/desk { seen_by }
+import ./helpers/rota_calls { duties, gives_up, moves, plan_for, works }
+import ./helpers/times { march, march_at }
 import ./line_ups
 import ./main { play }
 import ./people { invited }
-import ./rota { DaysOff, Plan, duties, gives_up, march, march_at, moves, plan_for, works }
+import ./rota { DaysOff, Plan }
 import ./slots
 import ./wording
 

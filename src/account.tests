@@ -4,7 +4,8 @@ import test_tabs { BrowserTab, open_tab }
 import server/scenarios {
   Checkpoint, Reply, TestClient, anonymous, as_user, becomes_true, checkpoint, last_as_reply,
 }
-import ./board { seen_by }
+import ./board
+import ./helpers/desk { seen_by }
 import ./history
 import ./main { play }
 import ./people { invited }

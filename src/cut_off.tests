@@ -3,7 +3,8 @@
 import test_tabs { BrowserTab, css }
 import server/scenarios { becomes_true, kill, move_clock, program_is_running, start, wait }
 import ../share/uk_time
-import ./board { Desk, at, live_words, staffed_desk }
+import ./helpers/desk { Desk, live_words, staffed_desk }
+import ./helpers/times { at }
 import ./main { play }
 import ./wording
 

@@ -2,7 +2,8 @@
 // mended this.
 import test_tabs { BoundingBox, BrowserTab, css }
 import server/scenarios { wait }
-import ./board { Desk, at, at_2240, staffed_desk }
+import ./helpers/desk { Desk, at_2240, staffed_desk }
+import ./helpers/times { at }
 import ./line_ups { are_in_view }
 import ./main { play }
 import ./wording

@@ -2,7 +2,9 @@
 // are those of the ticket that mended this.
 import test_tabs { BrowserTab, css }
 import server/scenarios { move_clock, wait }
-import ./board { Desk, at, at_2240, live_words, staffed_desk }
+import ./board
+import ./helpers/desk { Desk, at_2240, live_words, staffed_desk }
+import ./helpers/times { at }
 import ./line_ups
 import ./main { play }
 import ./slots

@@ -1,8 +1,8 @@
 import test_tabs { css }
 import server/scenarios { kill, move_clock, start, wait }
-import ./board { staffed_desk }
+import ./helpers/desk { staffed_desk }
+import ./helpers/times { march_at }
 import ./main { play }
-import ./rota { march_at }
 import ./wording
 
 with scenarios

@@ -5,12 +5,14 @@ import test_tabs { BoundingBox, BrowserTab, css }
 import time
 import server/scenarios { anonymous, kill, move_clock, set_disk_fault, start, wait }
 import ./account { signed_in }
-import ./board { Desk, WatchedSlot, at, at_2240, desk_with_hero_at, live_words, staffed_desk }
+import ./board { WatchedSlot }
+import ./helpers/desk { Desk, at_2240, desk_with_hero_at, live_words, staffed_desk }
+import ./helpers/rota_calls { duties, gives_up }
+import ./helpers/times { at }
 import ./history
 import ./main { play }
 import ./people
 import ./review { Tally }
-import ./rota { duties, gives_up, march_at }
 import ./slots
 import ./wording
 
@@ -270,12 +272,6 @@ test "a change goes up once, even if the server crashes or its disk fails just t
 // ## The board
 
 fn outlook(tab: BrowserTab) -> List<Text> { tab.texts(css(".outlook > *")) }
-
-// This skips the hours in which an open board would ask the time, and then lets it catch up.
-fn Desk.watch_until(self, time: Str) {
-  move_clock(1m * (at(time) - @bo.send(Server.board.tonight()).now))
-  wait(3s)
-}
 
 test "case 2: the row adds up every spell, as the night goes by" with test_tabs {
   play(() => {

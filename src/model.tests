@@ -4,12 +4,15 @@
 import server/scenarios { kill, move_clock, start, wait }
 import ../share/forecast
 import ../share/uk_time { Minute }
-import ./board { Desk, staffed_desk }
+import ./board
 import ./entries { Promotion, Revision, Version, Wording }
+import ./helpers/desk { Desk, staffed_desk }
+import ./helpers/rota_calls { moves, plan_for }
+import ./helpers/times { march, march_at }
 import ./line_ups
 import ./main { play }
 import ./review { Tally }
-import ./rota { DaysOff, Plan, march, march_at, moves, plan_for }
+import ./rota { DaysOff, Plan }
 import ./slots
 import ./wording
 

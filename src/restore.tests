@@ -1,9 +1,10 @@
 // What happens to an open page when the server is restarted on an earlier copy of its data. The
 // numbered cases are those of the ticket that mended this.
 import test_tabs { BrowserTab, css }
-import server/scenarios { becomes_true, kill, main_host, start, wait }
-import ./board { Desk, at, at_2240, staffed_desk }
+import server/scenarios { kill, main_host, start, wait }
 import ./entries { Promotion, Wording }
+import ./helpers/desk { Desk, at_2240, staffed_desk }
+import ./helpers/times { at }
 import ./line_ups
 import ./main { play }
 import ./wording

@@ -1,8 +1,9 @@
 import test_tabs { css }
 import server/scenarios { anonymous, wait }
-import ./board { Desk, staffed_desk }
+import ./helpers/desk { Desk, staffed_desk }
+import ./helpers/rota_calls { works }
+import ./helpers/times { march, march_at }
 import ./main { play }
-import ./rota { march, march_at, works }
 import ./slots
 import ./wording
 

@@ -1,50 +1,20 @@
-// A scene starts on Monday 1 March 2027, just after 09:00.
-import calls { ExportCall }
 import tasks
 import test_tabs { BrowserTab, css }
-import time { TimeOfDay }
 import server/scenarios { TestClient, anonymous, move_clock, wait }
 import ./account { joined, signed_in }
-import ./board { Desk, desk_with_hero_at }
+import ./helpers/desk { Desk, desk_with_hero_at }
+import ./helpers/rota_calls { came_in_at_six, duties, gives_up, moves, plan_for, works }
+import ./helpers/times { clock, march, march_at }
 import ./main { play }
 import ./people { invited }
 import ./review
 
 with scenarios
 
-pub fn march(day: Int) -> Date { Date.of(2027, 3, day) else panic("a bad day") }
-fn clock(text: Str) -> TimeOfDay { TimeOfDay.parse(text) else panic("a bad time") }
-pub fn march_at(day: Int, text: Str) -> Minute { uk_time.earliest(march(day), clock(text)) }
-
-fn between(from: Str, to: Str) -> Times { Times { from: clock(from), to: clock(to) } }
-
-pub fn plan_for(day: Int, from: Str, to: Str) -> Plan {
-  Plan { editor_id: none, day: march(day), times: between(from, to), repeat: :once, until: none }
-}
-
-pub fn works(day: Int, from: Str, to: Str) -> ExportCall<Minute?> {
-  Server.rota.add(plan_for(day, from, to))
-}
-
-// Enters 06:00–14:00 for Monday at 06:00, so that all of it counts.
-pub fn came_in_at_six(editor: TestClient) {
-  move_clock(-3h)
-  _ = editor.send(works(1, "06:00", "14:00"))
-  move_clock(3h)
-}
-
-pub fn duties(editor: TestClient) -> List<Duty> { editor.send(Server.rota.week(march(1))).duties }
-
 fn listed(editor: TestClient) -> List<Text> {
   duties(editor)
     .map(duty => "{duty.editor} {uk_time.date_of(duty.hours.start).day} {duty.hours.clocks()}")
 }
-
-pub fn moves(duty: Duty, from: Str, to: Str) -> ExportCall<Times> {
-  Server.rota.change(duty.id, Edit.of(Times(duty.hours), between(from, to)))
-}
-
-pub fn gives_up(duty: Duty) -> ExportCall<()> { Server.rota.give_up(duty.id, Seen.of(duty.hours)) }
 
 test "if one day of a plan overlaps the editor's other hours, none of it is saved" {
   play(() => {

@@ -1,9 +1,10 @@
 import test_tabs { css }
 import server/scenarios { wait }
 import ./account { signed_in }
-import ./board { staffed_desk }
+import ./board
+import ./helpers/desk { staffed_desk }
+import ./helpers/times { march_at }
 import ./main { play }
-import ./rota { march_at }
 import ./wording
 
 with scenarios

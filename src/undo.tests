@@ -4,8 +4,10 @@ import tasks
 import test_tabs { BrowserTab, css }
 import server/scenarios { TestClient, anonymous, becomes_true, kill, move_clock, start, wait }
 import ./account { signed_in }
-import ./board { Desk, WatchedSlot, at, at_2240, desk_with_hero_at, live_words, staffed_desk }
+import ./board { WatchedSlot }
 import ./entries { Promotion }
+import ./helpers/desk { Desk, at_2240, desk_with_hero_at, live_words, staffed_desk }
+import ./helpers/times { at }
 import ./line_ups
 import ./main { play }
 import ./slots

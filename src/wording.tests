@@ -3,10 +3,13 @@ import test_tabs { BrowserTab, css, open_blank_tab }
 import time { Date }
 import server/scenarios { TestClient, anonymous, becomes_true, move_clock, wait }
 import ./account { sign_in_by_form, signed_in }
-import ./board { ShownEntry, desk_with_hero_at, seen_by, staffed_desk }
+import ./board { ShownEntry }
+import ./helpers/desk { desk_with_hero_at, seen_by, staffed_desk }
+import ./helpers/rota_calls { plan_for }
+import ./helpers/times { march_at }
 import ./main { play }
 import ./review
-import ./rota { Plan, march_at, plan_for }
+import ./rota { Plan }
 import ./slots
 
 with scenarios
