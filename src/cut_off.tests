@@ -4,9 +4,9 @@ import test_tabs { BrowserTab, css }
 import server/scenarios { becomes_true, kill, move_clock, program_is_running, start, wait }
 import ../share/uk_time
 import ./helpers/desk { Desk, live_words, staffed_desk }
+import ./helpers/slot_calls { confirms }
 import ./helpers/times { at }
 import ./main { play }
-import ./wording
 
 with scenarios, test_tabs
 
@@ -30,7 +30,7 @@ test "case 5: a board that's cut off takes back its all-clear, until it's in tou
     tab.set_network(:offline)
     desk.wait_until("22:42")
     tab.click("Dismiss")
-    desk.bo.send(Server.wording.confirm(desk.slot().id, desk.slot().revision, at("02:30")))
+    desk.bo.send(confirms(desk.slot(), "02:30"))
     wait(55s)
     expect headings(tab) == [all_clear, "Safe to leave 1"]
 

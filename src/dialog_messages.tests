@@ -2,11 +2,11 @@
 // mended this.
 import test_tabs { BoundingBox, BrowserTab, css }
 import server/scenarios { wait }
-import ./helpers/desk { Desk, at_2240, staffed_desk }
+import ./helpers/desk { at_2240, staffed_desk }
+import ./helpers/slot_calls { confirms, lines_up, lines_up_take_down }
 import ./helpers/times { at }
 import ./line_ups { are_in_view }
 import ./main { play }
-import ./wording
 
 with scenarios, test_tabs
 
@@ -24,25 +24,18 @@ fn is_covered(tab: BrowserTab, selector: Str) -> Bool {
   boxes(tab, selector).any(box => above.any(other => overlap(box, other)))
 }
 
-fn Desk.bo_confirms(self, name: Str, until: Str) {
-  @bo.send(Server.wording.confirm(@slot(name).id, @slot(name).revision, at(until)))
-}
-
 const bo_confirmed = "bo has confirmed the wording since you looked, so nothing was saved."
 
 test "case 8: a refused take-down says so in its dialog, clear of the buttons" {
   set_time_limit(2m)
   play(() => {
     desk = at_2240(staffed_desk())
-    sport = desk.slot()
-    desk.bo.send(
-      Server.line_ups.add_wording(sport.id, sport.revision, at("02:30"), at("12:00"), "Highlights")
-    )
+    desk.bo.send(lines_up(desk.slot(), "Highlights", "02:30", "12:00"))
     tab = desk.ann.open_tab("/")
     (width, height) = each((1366, 700), (390, 800))
     tab.resize(width, height)
     tab.click("Replace Sport")
-    desk.bo_confirms("Sport", "04:00")
+    desk.bo.send(confirms(desk.slot(), "04:00"))
     wait(2s)
     tab.click("Take it down instead")
     expect not is_covered(tab, "dialog :is(footer button, .form-error)")
@@ -83,7 +76,7 @@ test "whatever the message, the dialog and the window, nothing is drawn over a b
     desk = staffed_desk()
     _ = desk.promote(longest_name, "Late show", at("01:00"))
     sport = at_2240(desk).slot()
-    desk.bo.send(Server.line_ups.add_take_down(sport.id, sport.revision, at("05:00")))
+    desk.bo.send(lines_up_take_down(sport, "05:00"))
     tab = desk.ann.open_tab("/")
     message = each(Message.toasts, :late_refusal, :waiting, :out_of_date)
     for _ in 0..(if message is :toasts { 3 } else { 1 }) {
@@ -100,7 +93,7 @@ test "whatever the message, the dialog and the window, nothing is drawn over a b
     button =
       each("Replace Sport", "Confirm Sport", "Line up Sport", "Cancel Sport at 05:00 tomorrow")
     tab.click(button)
-    if message is :late_refusal { desk.bo_confirms(longest_name, "04:00") }
+    if message is :late_refusal { desk.bo.send(confirms(desk.slot(longest_name), "04:00")) }
     if message is :out_of_date { tab.set_network(:offline) }
     if message is not :toasts { wait(10s) }
 

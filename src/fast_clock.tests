@@ -4,21 +4,12 @@ import test_tabs { BrowserTab, css }
 import server/scenarios { move_clock, wait }
 import ./board
 import ./helpers/desk { Desk, at_2240, live_words, staffed_desk }
+import ./helpers/slot_calls { lines_up, lines_up_take_down }
 import ./helpers/times { at }
-import ./line_ups
 import ./main { play }
 import ./slots
 
 with scenarios
-
-fn Desk.line_up(self, wording: Str?, starts: Str) {
-  sport = @slot()
-  @ann.send(match wording {
-    some(words) =>
-      Server.line_ups.add_wording(sport.id, sport.revision, at(starts), at("12:00"), words)
-    none => Server.line_ups.add_take_down(sport.id, sport.revision, at(starts))
-  })
-}
 
 fn run_fast(by: Duration) {
   move_clock(by)
@@ -26,10 +17,15 @@ fn run_fast(by: Duration) {
   move_clock(-by)
 }
 
-// It's 22:44. Sport is stale from 02:30 until a change for 05:00, which has gone up early.
+// It's 22:44. Sport is stale from 02:30 until a change for 05:00, which has gone up early. That's a
+// take-down if it has no `wording`.
 fn after_going_up_early(wording: Str?) -> Desk {
   desk = at_2240(staffed_desk())
-  desk.line_up(wording, "05:00")
+  desk.ann.send(match wording {
+    some(words) => lines_up(desk.slot(), words, "05:00", "12:00")
+    none => lines_up_take_down(desk.slot(), "05:00")
+  })
+
   run_fast(8h)
   desk.wait_until("22:44")
   desk
@@ -71,7 +67,8 @@ test "case 2: an hour fast leaves a flag just if there's a gap before the change
     _ = desk.promote("Sport", live_words, at("23:00"))
     desk.wait_until("22:40")
     has_gap = each(true, false)
-    desk.line_up("Highlights", if has_gap { "23:30" } else { "23:00" })
+    starts = if has_gap { "23:30" } else { "23:00" }
+    desk.ann.send(lines_up(desk.slot(), "Highlights", starts, "12:00"))
     run_fast(1h)
     expect desk.outlook_at("22:44")
       == (if has_gap {
@@ -88,7 +85,7 @@ test "case 2: an hour fast leaves a flag just if there's a gap before the change
 test "no dialog promises to clear the time before a change that went up early" with test_tabs {
   play(() => {
     desk = after_going_up_early("Highlights")
-    desk.line_up(none, "13:00")
+    desk.ann.send(lines_up_take_down(desk.slot(), "13:00"))
     (tab, still_stale) =
       (desk.ann.open_tab("/"), "It will be stale for 2h 30m before anyone is back.")
     tab.click("Cancel Sport at 13:00 tomorrow")

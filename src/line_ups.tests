@@ -1,40 +1,29 @@
 // The numbered cases are those of the ticket that added lined-up changes.
-import calls { ExportCall }
 import tasks
 import test_tabs { BoundingBox, BrowserTab, css }
 import time
 import server/scenarios { anonymous, kill, move_clock, set_disk_fault, start, wait }
 import ./account { signed_in }
-import ./board { WatchedSlot }
+import ./board
 import ./helpers/desk { Desk, at_2240, desk_with_hero_at, live_words, staffed_desk }
 import ./helpers/rota_calls { duties, gives_up }
+import ./helpers/slot_calls {
+  cancels, confirms, lines_up, lines_up_take_down, replaces, takes_down,
+}
 import ./helpers/times { at }
 import ./history
 import ./main { play }
 import ./people
 import ./review { Tally }
 import ./slots
-import ./wording
 
 with scenarios
 
 const highlights = "Highlights: England v India"
 
-fn WatchedSlot.says(self, wording: Str, from: Str, to: Str?) -> ExportCall<()> {
-  Server.line_ups.add_wording(@id, @revision, at(from), to.map(time => at(time)), wording)
-}
-
-fn WatchedSlot.comes_down(self, time: Str) -> ExportCall<()> {
-  Server.line_ups.add_take_down(@id, @revision, at(time))
-}
-
-fn WatchedSlot.cancels(self, time: Str) -> ExportCall<()> {
-  Server.line_ups.cancel(@id, @revision, at(time))
-}
-
 fn with_highlights() -> Desk {
   desk = at_2240(staffed_desk())
-  desk.ann.send(desk.slot().says(highlights, "02:30", "12:00"))
+  desk.ann.send(lines_up(desk.slot(), highlights, "02:30", "12:00"))
   desk
 }
 
@@ -48,16 +37,16 @@ test "case 5: a change that's refused says why, and saves nothing" {
     too_early = "The start has to be after the present minute. Check the date."
     clash = "Sport already has a change for 02:30 tomorrow."
     for (call, reason) in [
-      (sport.says("Soon", "22:40", "04:00"), too_early),
-      (sport.comes_down("22:40"), too_early),
-      (sport.says("Soon", "02:30", "04:00"), clash),
-      (sport.comes_down("02:30"), clash),
+      (lines_up(sport, "Soon", "22:40", "04:00"), too_early),
+      (lines_up_take_down(sport, "22:40"), too_early),
+      (lines_up(sport, "Soon", "02:30", "04:00"), clash),
+      (lines_up_take_down(sport, "02:30"), clash),
       (
-        sport.says("Soon", "04:00", "04:00"),
+        lines_up(sport, "Soon", "04:00", "04:00"),
         "The expiry has to be after the start. Check the date.",
       ),
-      (sport.says("\u{ad}", "04:00", "05:00"), "Enter the wording."),
-      (sport.cancels("02:31"), "That change is no longer waiting, so it can't be cancelled."),
+      (lines_up(sport, "\u{ad}", "04:00", "05:00"), "Enter the wording."),
+      (cancels(sport, "02:31"), "That change is no longer waiting, so it can't be cancelled."),
     ] {
       expect desk.bo.send(call) fails e and e.message == reason
       expect anonymous().send(call) fails e and e.kind is :signed_out
@@ -70,13 +59,16 @@ test "case 5: a change that's refused says why, and saves nothing" {
 test "case 5: ten changes can wait, and one that has gone up makes room" {
   play(() => {
     desk = with_highlights()
-    for minute in 41..=49 { desk.ann.send(desk.slot().comes_down("22:{minute}")) }
-    expect desk.ann.send(desk.slot().comes_down("22:50")) fails e
+    for minute in 41..=49 {
+      desk.ann.send(lines_up_take_down(desk.slot(), "22:{minute}"))
+    }
+
+    expect desk.ann.send(lines_up_take_down(desk.slot(), "22:50")) fails e
       and e.message == "Sport already has ten changes waiting, which is all it can have."
 
     desk.wait_until("22:41")
     expect desk.slot().latest.promotion is none
-    desk.ann.send(desk.slot().comes_down("22:50"))
+    desk.ann.send(lines_up_take_down(desk.slot(), "22:50"))
     desk.wait_until("22:50")
     expect desk.waiting() == ["02:30"] and desk.slot().latest.number == 2
     desk.wait_until("02:30")
@@ -87,21 +79,21 @@ test "case 5: ten changes can wait, and one that has gone up makes room" {
 test "nothing is saved by an editor who missed a change being lined up, cancelled or going up" {
   play(() => {
     desk = with_highlights()
-    desk.ann.send(desk.slot().says("Rain", "01:00", none))
+    desk.ann.send(lines_up(desk.slot(), "Rain", "01:00", none))
     (seen, missed) = (desk.slot(), each("lined up", "cancelled", "put back", "went up"))
-    if missed == "lined up" { desk.ann.send(seen.comes_down("05:00")) }
-    if missed is "cancelled" | "put back" { desk.ann.send(seen.cancels("01:00")) }
-    if missed == "put back" { desk.ann.send(desk.slot().says("Rain", "01:00", none)) }
+    if missed == "lined up" { desk.ann.send(lines_up_take_down(seen, "05:00")) }
+    if missed is "cancelled" | "put back" { desk.ann.send(cancels(seen, "01:00")) }
+    if missed == "put back" { desk.ann.send(lines_up(desk.slot(), "Rain", "01:00", none)) }
     if missed == "went up" { desk.wait_until("01:00") }
 
     sport = desk.slot()
     for late in [
-      Server.wording.confirm(seen.id, seen.revision, none),
-      Server.wording.replace(seen.id, seen.revision, none, "Watch now"),
-      Server.wording.take_down(seen.id, seen.revision),
-      seen.says("Later", "04:00", none),
-      seen.comes_down("04:00"),
-      seen.cancels("02:30"),
+      confirms(seen, none),
+      replaces(seen, "Watch now", none),
+      takes_down(seen),
+      lines_up(seen, "Later", "04:00", none),
+      lines_up_take_down(seen, "04:00"),
+      cancels(seen, "02:30"),
     ] {
       expect desk.bo.send(late) fails e
         and e.message == (if missed == "went up" { went_up } else { line_up_changed })
@@ -115,14 +107,14 @@ test "of four changes to a slot that race, exactly one is saved" {
   play(() => {
     desk = staffed_desk()
     _ = desk.promote("Sport", live_words, at("02:30"))
-    desk.ann.send(desk.slot().says(highlights, "02:30", "12:00"))
+    desk.ann.send(lines_up(desk.slot(), highlights, "02:30", "12:00"))
     sport = desk.slot()
     simulate(only: [], () => {
       racing = [
-        desk.ann.new_call(sport.says("Rain", "01:00", none)),
-        desk.bo.new_call(sport.comes_down("03:00")),
-        desk.cy.new_call(sport.cancels("02:30")),
-        desk.bo.new_call(Server.wording.confirm(sport.id, sport.revision, none)),
+        desk.ann.new_call(lines_up(sport, "Rain", "01:00", none)),
+        desk.bo.new_call(lines_up_take_down(sport, "03:00")),
+        desk.cy.new_call(cancels(sport, "02:30")),
+        desk.bo.new_call(confirms(sport, none)),
       ]
       were_saved = tasks.map_index(4, i => racing[i].send().status() == 200)
       expect were_saved.count(it => it) == 1
@@ -136,8 +128,8 @@ test "of four changes to a slot that race, exactly one is saved" {
 test "a slot can't be retired while a change is waiting, and a retired one takes none" {
   play(() => {
     desk = at_2240(staffed_desk())
-    desk.ann.send(desk.slot().comes_down("23:00"))
-    desk.ann.send(desk.slot().comes_down("23:10"))
+    desk.ann.send(lines_up_take_down(desk.slot(), "23:00"))
+    desk.ann.send(lines_up_take_down(desk.slot(), "23:10"))
     desk.wait_until("23:09")
     sport = desk.slot()
     expect not desk.cy.send(Server.slots.list())[0].has_wording
@@ -145,7 +137,7 @@ test "a slot can't be retired while a change is waiting, and a retired one takes
       and e.message == "Sport has changes lined up. Cancel those first."
 
     desk.wait_until("23:10")
-    lining_up = desk.slot().says("Back", "04:00", none)
+    lining_up = lines_up(desk.slot(), "Back", "04:00", none)
     desk.cy.send(Server.slots.set_retired(sport.id, true))
     expect desk.ann.send(lining_up) fails e and e.message.contains("has been retired")
   })
@@ -154,28 +146,24 @@ test "a slot can't be retired while a change is waiting, and a retired one takes
 test "waiting changes stay unless they're cancelled too, and a refusal saves neither" {
   play(() => {
     desk = with_highlights()
-    (sport, cancels) = (desk.slot(), each(false, true))
-    expect desk.bo.send(
-      Server.wording.replace(sport.id, sport.revision, at("22:40"), "Rain", cancels)
-    ) fails e and e.message.contains("already passed")
+    (sport, cancels_waiting) = (desk.slot(), each(false, true))
+    expect desk.bo.send(replaces(sport, "Rain", "22:40", cancels_waiting)) fails e
+      and e.message.contains("already passed")
     expect desk.slot() == sport
 
     desk.bo.send(
-      each(
-        Server.wording.replace(sport.id, sport.revision, at("01:00"), "Rain", cancels),
-        Server.wording.take_down(sport.id, sport.revision, cancels),
-      )
+      each(replaces(sport, "Rain", "01:00", cancels_waiting), takes_down(sport, cancels_waiting))
     )
     expect desk.slot().latest.editor == "bo"
-      and desk.waiting().size == (if cancels { 0 } else { 1 })
+      and desk.waiting().size == (if cancels_waiting { 0 } else { 1 })
   })
 }
 
 // ## The history and the review
 
 fn Desk.line_up_case_2(self) {
-  @ann.send(@slot().comes_down("05:15"))
-  @ann.send(@slot().says("Highlights at 4.30", "03:00", "04:30"))
+  @ann.send(lines_up_take_down(@slot(), "05:15"))
+  @ann.send(lines_up(@slot(), "Highlights at 4.30", "03:00", "04:30"))
 }
 
 test "case 2: the review and the history are the same if the server is off all night" {
@@ -203,11 +191,11 @@ test "a long history's pages have each entry once, as changes go up" {
   play(() => {
     desk = at_2240(staffed_desk())
     id = desk.slot().id
-    for _ in 0..30 {
-      desk.bo.send(Server.wording.confirm(id, desk.seen(id), none))
+    for _ in 0..30 { desk.bo.send(confirms(desk.slot(), none)) }
+    for minute in 41..=43 {
+      desk.ann.send(lines_up(desk.slot(), "Soon", "22:{minute}", none))
     }
 
-    for minute in 41..=43 { desk.ann.send(desk.slot().says("Soon", "22:{minute}", none)) }
     move_clock(3m)
 
     numbers_below = [none, some(34), some(4)].map(
@@ -227,9 +215,9 @@ test "a change that has gone up stays up if the server's clock is set back" {
     desk.wait_until("02:31")
     move_clock(-1h)
     expect desk.slot().latest.promotion?.wording == highlights and desk.waiting().is_empty()
-    expect desk.bo.send(Server.wording.confirm(seen.id, seen.revision, none)) fails e
-      and e.message == went_up
-    expect desk.bo.send(desk.slot().comes_down("02:30")) fails e and e.message.contains("The start")
+    expect desk.bo.send(confirms(seen, none)) fails e and e.message == went_up
+    expect desk.bo.send(lines_up_take_down(desk.slot(), "02:30")) fails e
+      and e.message.contains("The start")
   })
 }
 
@@ -249,7 +237,7 @@ test "a change holds from its minute, even if nothing can be saved" {
 test "a change is lined up once, even if the server crashes or its disk fails" {
   play(() => {
     desk = at_2240(staffed_desk())
-    lining_up = desk.slot().says(highlights, "22:42", none)
+    lining_up = lines_up(desk.slot(), highlights, "22:42", none)
     same_call = desk.ann.with_header("idempotency-key", "highlights")
     _ = simulate(() => same_call.post_call(lining_up))
     same_call.send(lining_up)
@@ -261,7 +249,7 @@ test "a change is lined up once, even if the server crashes or its disk fails" {
 test "a change goes up once, even if the server crashes or its disk fails just then" {
   play(() => {
     desk = at_2240(staffed_desk())
-    desk.ann.send(desk.slot().says(highlights, "22:41", none))
+    desk.ann.send(lines_up(desk.slot(), highlights, "22:41", none))
     wait(55s)
     _ = simulate(() => wait(10s))
     wait(2m)
@@ -302,8 +290,8 @@ test "the track draws each true and stale stretch, and marks each change" with t
   play(() => {
     desk = at_2240(staffed_desk())
     desk.line_up_case_2()
-    desk.ann.send(desk.slot().says("Breakfast", "05:30", none))
-    desk.ann.send(desk.slot().comes_down("12:00"))
+    desk.ann.send(lines_up(desk.slot(), "Breakfast", "05:30", none))
+    desk.ann.send(lines_up_take_down(desk.slot(), "12:00"))
     tab = desk.bo.open_tab("/")
 
     // The track has the 564 minutes from 21:38, so the last change is off its end.
@@ -325,11 +313,11 @@ test "case 8: if nobody is due, a slot is only stale indefinitely if nothing end
     desk.bo.send(gives_up(duties(desk.bo)[2]))
     tab = desk.ann.open_tab("/")
     expect outlook(tab) == ["Stale indefinitely", "From 12:00 tomorrow"]
-    desk.ann.send(desk.slot().comes_down("13:00"))
+    desk.ann.send(lines_up_take_down(desk.slot(), "13:00"))
     wait(1s)
     expect outlook(tab) == ["Stale for 1h", "From 12:00 tomorrow"]
-    desk.ann.send(desk.slot().cancels("13:00"))
-    desk.ann.send(desk.slot().comes_down("12:00"))
+    desk.ann.send(cancels(desk.slot(), "13:00"))
+    desk.ann.send(lines_up_take_down(desk.slot(), "12:00"))
     wait(1s)
     expect tab.texts(css("h2")) == ["Safe to leave 1"] and outlook(tab) == ["Won’t go stale"]
   })
@@ -340,7 +328,7 @@ test "flagged slots are in the order that they go stale, and not that they expir
     desk = staffed_desk()
     _ = desk.promote("Radio", "Late show", at("01:00"))
     _ = at_2240(desk)
-    desk.ann.send(desk.slot("Radio").says("Night shift", "00:30", "04:00"))
+    desk.ann.send(lines_up(desk.slot("Radio"), "Night shift", "00:30", "04:00"))
     expect desk.ann.open_tab("/").texts(css(".flagged .slot-name")) == ["Sport", "Radio"]
   })
 }
@@ -349,8 +337,8 @@ test "wording that doesn't date is queried, whether it's up or waiting" with tes
   play(() => {
     desk = staffed_desk()
     _ = desk.promote("Hero", "Tonight at 9pm", none)
-    desk.ann.send(desk.slot("Hero").says("Coming up", "01:00", none))
-    desk.ann.send(desk.slot("Hero").says("Today at 5am", "02:00", "05:00"))
+    desk.ann.send(lines_up(desk.slot("Hero"), "Coming up", "01:00", none))
+    desk.ann.send(lines_up(desk.slot("Hero"), "Today at 5am", "02:00", "05:00"))
     tab = desk.ann.open_tab("/")
     expect outlook(tab) == ["Stale for 1h", "From 05:00 tomorrow", "But it says “tonight”"]
     expect tab.texts(css(".waiting .badge")) == ["But it says “coming up”"]
@@ -361,7 +349,7 @@ test "an empty homepage with a change waiting has something to watch" with test_
   play(() => {
     desk = staffed_desk()
     _ = desk.cy.send(Server.slots.add("Sport"))
-    desk.ann.send(desk.slot().says(highlights, "02:30", "12:00"))
+    desk.ann.send(lines_up(desk.slot(), highlights, "02:30", "12:00"))
     expect desk.ann.open_tab("/").is_visible("Everything will still be true when someone is back")
   })
 }
@@ -436,7 +424,7 @@ test "case 7: Confirm is refused if a change has been lined up, or has gone up" 
     desk = at_2240(staffed_desk())
     bos = desk.bo.open_tab("/")
     bos.click("Confirm Sport")
-    desk.ann.send(desk.slot().says(highlights, "02:30", "12:00"))
+    desk.ann.send(lines_up(desk.slot(), highlights, "02:30", "12:00"))
     wait(2s)
     bos.click("Confirm it will last")
     expect bos.is_visible(line_up_changed) and news(bos) == ["Newly lined up", highlights]
@@ -452,7 +440,7 @@ test "case 7: Confirm is refused if a change has been lined up, or has gone up" 
     desk.watch_until("02:30")
     anns.click("Confirm it will last")
     expect anns.is_visible(went_up) and news(anns) == [highlights]
-    expect desk.ann.send(each(seen, desk.slot()).cancels("02:30")) fails _
+    expect desk.ann.send(cancels(each(seen, desk.slot()), "02:30")) fails _
     expect desk.slot().latest.promotion == Promotion { wording: highlights, expires: at("12:00") }
   })
 }
@@ -460,14 +448,14 @@ test "case 7: Confirm is refused if a change has been lined up, or has gone up" 
 test "a dialog says what was cancelled, put back, or found the slot empty" with test_tabs {
   play(() => {
     desk = with_highlights()
-    desk.ann.send(desk.slot().comes_down("22:41"))
-    desk.ann.send(desk.slot().comes_down("22:42"))
+    desk.ann.send(lines_up_take_down(desk.slot(), "22:41"))
+    desk.ann.send(lines_up_take_down(desk.slot(), "22:42"))
     tab = desk.bo.open_tab("/")
     tab.click("Replace Sport")
-    desk.ann.send(desk.slot().cancels("02:30"))
+    desk.ann.send(cancels(desk.slot(), "02:30"))
     wait(2s)
     expect news(tab) == ["Cancelled", highlights]
-    desk.ann.send(desk.slot().says(highlights, "02:30", "12:00"))
+    desk.ann.send(lines_up(desk.slot(), highlights, "02:30", "12:00"))
     wait(2s)
     expect tab.is_visible("What’s lined up was changed, and is now as it was.")
 
@@ -577,7 +565,7 @@ test "Line up says what's wrong as it's typed, and a take-down needs only a star
     tab.click("Line up Sport")
     expect typed_start(tab) == ("2027-03-02", "12:00")
     tab.click("Cancel")
-    desk.ann.send(desk.slot().says("Every match", "03:00", none))
+    desk.ann.send(lines_up(desk.slot(), "Every match", "03:00", none))
     wait(2s)
     tab.click("Line up Sport")
     expect typed_start(tab) == ("", "")
@@ -616,7 +604,7 @@ test "Line up is refused until a colleague's change is read, and keeps what's ty
     tab.click("Line up Sport")
     tab.type("New wording", highlights)
     type_expiry(tab, "12:00")
-    desk.ann.send(desk.slot().comes_down("05:00"))
+    desk.ann.send(lines_up_take_down(desk.slot(), "05:00"))
     wait(2s)
     tab.click("Line it up")
     expect tab.is_visible(line_up_changed) and news(tab) == ["Newly lined up", "Take-down"]
@@ -723,7 +711,7 @@ pub fn are_in_view(tab: BrowserTab, selector: Str, count: Int, window_height: In
 fn with_waiting(count: Int) -> Desk {
   desk = at_2240(staffed_desk())
   for i in 0..count {
-    desk.ann.send(desk.slot().says(highlights, "03:0{i}", "12:00"))
+    desk.ann.send(lines_up(desk.slot(), highlights, "03:0{i}", "12:00"))
   }
 
   desk
@@ -780,7 +768,7 @@ test "Cancel keeps its question, its forecast and any refusal in view with its b
       4,
       height,
     )
-    desk.bo.send(desk.slot().cancels("03:00"))
+    desk.bo.send(cancels(desk.slot(), "03:00"))
     wait(2s)
     tab.click("Cancel the change")
     expect are_in_view(tab, "dialog :is(footer button, .form-error)", 3, height)

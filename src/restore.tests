@@ -4,10 +4,11 @@ import test_tabs { BrowserTab, css }
 import server/scenarios { kill, main_host, start, wait }
 import ./entries { Promotion, Wording }
 import ./helpers/desk { Desk, at_2240, staffed_desk }
+import ./helpers/slot_calls {
+  cancels, confirms, lines_up, lines_up_take_down, replaces, takes_down, undoes,
+}
 import ./helpers/times { at }
-import ./line_ups
 import ./main { play }
-import ./wording
 
 with scenarios
 
@@ -24,22 +25,17 @@ fn restore(files: Map<Text, List<u8>>) {
   start([])
 }
 
-fn Desk.bo_replaces(self, wording: Str, until: Str) {
-  sport = @slot()
-  @bo.send(Server.wording.replace(sport.id, sport.revision, at(until), wording))
-}
-
 const final_over = "Live now: final over"
 const changed = "This slot has changed since you looked, so nothing was saved."
 
 // Ann opens a dialog on wording that a restore then loses, and Bo puts other wording in its place.
 fn Desk.open_before_restore(self, button: Str, expiry: Str = "02:30") -> BrowserTab {
   copied = copy_data()
-  @bo_replaces("Highlights all night", "06:00")
+  @bo.send(replaces(@slot(), "Highlights all night", "06:00"))
   tab = @ann.open_tab("/")
   tab.click(button)
   restore(copied)
-  @bo_replaces(final_over, expiry)
+  @bo.send(replaces(@slot(), final_over, expiry))
   wait(30s)
   tab
 }
@@ -89,11 +85,9 @@ test "carrying on after a restore offers an expiry that suits the new wording" w
 
 // Ann lines up a change and replaces the wording, so that she can do anything to the slot.
 fn Desk.ann_records(self, wording: Str, until: Str, next: Str, starts: Str, next_until: Str) {
-  @ann.send(Server.line_ups.add_take_down(@slot().id, @slot().revision, at("13:00")))
-  @ann.send(
-    Server.line_ups.add_wording(@slot().id, @slot().revision, at(starts), at(next_until), next)
-  )
-  @ann.send(Server.wording.replace(@slot().id, @slot().revision, at(until), wording))
+  @ann.send(lines_up_take_down(@slot(), "13:00"))
+  @ann.send(lines_up(@slot(), next, starts, next_until))
+  @ann.send(replaces(@slot(), wording, until))
 }
 
 test "every call is refused after a restore, whichever one thing isn't as it was seen" {
@@ -112,13 +106,13 @@ test "every call is refused after a restore, whichever one thing isn't as it was
     )
     desk.ann_records(wording, until, next, starts, next_until)
     for late in [
-      Server.wording.confirm(seen.id, seen.revision, none),
-      Server.wording.replace(seen.id, seen.revision, none, "Watch now"),
-      Server.wording.take_down(seen.id, seen.revision),
-      Server.wording.undo(seen.id, seen.revision),
-      Server.line_ups.add_wording(seen.id, seen.revision, at("03:00"), none, "Later"),
-      Server.line_ups.add_take_down(seen.id, seen.revision, at("03:00")),
-      Server.line_ups.cancel(seen.id, seen.revision, at("13:00")),
+      confirms(seen, none),
+      replaces(seen, "Watch now", none),
+      takes_down(seen),
+      undoes(seen),
+      lines_up(seen, "Later", "03:00", none),
+      lines_up_take_down(seen, "03:00"),
+      cancels(seen, "13:00"),
     ] {
       expect desk.ann.send(late) fails e and e.message == changed
     }
@@ -142,11 +136,8 @@ test "the page sends back just what it saw, however long or odd the wording" wit
   play(() => {
     (desk, repeated) = (at_2240(staffed_desk()), each("\u{1f3cf}", "\u{1}", "\r\n\u{0}\"\\"))
     odd = Wording.of("a" + repeated.repeat(199 / repeated.char_count())) else panic("it fits")
-    id = desk.slot().id
-    desk.bo.send(Server.wording.replace(id, desk.seen(id), at("02:30"), odd))
-    for i in 0..10 {
-      desk.bo.send(Server.line_ups.add_wording(id, desk.seen(id), at("03:0{i}"), none, odd))
-    }
+    desk.bo.send(replaces(desk.slot(), odd, "02:30"))
+    for i in 0..10 { desk.bo.send(lines_up(desk.slot(), odd, "03:0{i}", none)) }
 
     tab = desk.ann.open_tab("/")
     tab.click("Confirm Sport")

@@ -1,56 +1,32 @@
 // The numbered cases are those of the ticket that added Undo.
-import calls { ExportCall }
 import tasks
 import test_tabs { BrowserTab, css }
 import server/scenarios { TestClient, anonymous, becomes_true, kill, move_clock, start, wait }
 import ./account { signed_in }
-import ./board { WatchedSlot }
 import ./entries { Promotion }
 import ./helpers/desk { Desk, at_2240, desk_with_hero_at, live_words, staffed_desk }
+import ./helpers/slot_calls {
+  cancels, confirms, lines_up, lines_up_take_down, replaces, takes_down, undoes,
+}
 import ./helpers/times { at }
-import ./line_ups
 import ./main { play }
 import ./slots
-import ./wording
 
 with scenarios
-
-fn WatchedSlot.becomes(self, wording: Str, until: Str?) -> ExportCall<()> {
-  Server.wording.replace(@id, @revision, until.map(time => at(time)), wording)
-}
-
-fn WatchedSlot.lasts(self, until: Str) -> ExportCall<()> {
-  Server.wording.confirm(@id, @revision, at(until))
-}
-
-fn WatchedSlot.empties(self) -> ExportCall<()> { Server.wording.take_down(@id, @revision) }
-fn WatchedSlot.undoes(self) -> ExportCall<()> { Server.wording.undo(@id, @revision) }
-
-fn WatchedSlot.says(self, wording: Str, from: Str, to: Str) -> ExportCall<()> {
-  Server.line_ups.add_wording(@id, @revision, at(from), at(to), wording)
-}
-
-fn WatchedSlot.comes_down(self, time: Str) -> ExportCall<()> {
-  Server.line_ups.add_take_down(@id, @revision, at(time))
-}
-
-fn WatchedSlot.cancels(self, time: Str) -> ExportCall<()> {
-  Server.line_ups.cancel(@id, @revision, at(time))
-}
 
 fn as_it_was() -> Promotion { Promotion { wording: live_words, expires: at("02:30") } }
 
 // Ann has just replaced Sport.
 fn after_a_slip() -> Desk {
   desk = at_2240(staffed_desk())
-  desk.ann.send(desk.slot().becomes("Rain stops play", "01:00"))
+  desk.ann.send(replaces(desk.slot(), "Rain stops play", "01:00"))
   desk
 }
 
 // Sends an undo of the slot as it now is, and expects that to save nothing.
 fn Desk.refusal(self, editor: TestClient, name: Str = "Sport") -> Text {
   slot = @slot(name)
-  _ = editor.send(slot.undoes()) catch e {
+  _ = editor.send(undoes(slot)) catch e {
     expect @slot(name) == slot
     return e.message
   }
@@ -67,12 +43,12 @@ test "a replacement, a confirmation or a take-down is undone once, and only by i
   play(() => {
     desk = at_2240(staffed_desk())
     sport = desk.slot()
-    desk.ann.send(each(sport.becomes("Oops", none), sport.lasts("06:00"), sport.empties()))
+    desk.ann.send(each(replaces(sport, "Oops", none), confirms(sport, "06:00"), takes_down(sport)))
     for other in [copy desk.bo, copy desk.cy, signed_in("admin")] {
       expect desk.refusal(other) == not_yours
     }
 
-    undoing = desk.slot().undoes()
+    undoing = undoes(desk.slot())
     expect anonymous().send(undoing) fails e and e.kind is :signed_out
     kill()
     start([])
@@ -90,7 +66,7 @@ test "Undo lasts ten minutes, and no longer if the server's clock is set back" {
     minutes = each(-2, 0, 9, 10)  // The store's time stands still through one minute back.
     move_clock(1m * minutes)
     if minutes is 0 | 9 {
-      desk.ann.send(desk.slot().undoes())
+      desk.ann.send(undoes(desk.slot()))
       expect desk.slot().latest.promotion == as_it_was()
     } else {
       expect desk.refusal(desk.ann) == too_late
@@ -102,9 +78,9 @@ test "only the last of two changes is undone, and not from a screen that missed 
   play(() => {
     desk = after_a_slip()
     seen = desk.slot()
-    desk.ann.send(seen.becomes("Play resumes", none))
-    expect desk.ann.send(seen.undoes()) fails e and e.message.contains("since you looked")
-    desk.ann.send(desk.slot().undoes())
+    desk.ann.send(replaces(seen, "Play resumes", none))
+    expect desk.ann.send(undoes(seen)) fails e and e.message.contains("since you looked")
+    desk.ann.send(undoes(desk.slot()))
     expect desk.slot().latest.promotion == seen.latest.promotion
     expect desk.refusal(desk.ann) == already_undone
   })
@@ -113,12 +89,12 @@ test "only the last of two changes is undone, and not from a screen that missed 
 test "any change to what's lined up ends Undo, even a take-down that finds the slot empty" {
   play(() => {
     desk = at_2240(staffed_desk())
-    desk.bo.send(desk.slot().comes_down("22:42"))
-    desk.ann.send(desk.slot().empties())
+    desk.bo.send(lines_up_take_down(desk.slot(), "22:42"))
+    desk.ann.send(takes_down(desk.slot()))
     change = each("lined up", "lined up and cancelled", "cancelled", "came due")
-    if change.starts_with("lined up") { desk.ann.send(desk.slot().comes_down("05:00")) }
-    if change == "lined up and cancelled" { desk.ann.send(desk.slot().cancels("05:00")) }
-    if change == "cancelled" { desk.ann.send(desk.slot().cancels("22:42")) }
+    if change.starts_with("lined up") { desk.ann.send(lines_up_take_down(desk.slot(), "05:00")) }
+    if change == "lined up and cancelled" { desk.ann.send(cancels(desk.slot(), "05:00")) }
+    if change == "cancelled" { desk.ann.send(cancels(desk.slot(), "22:42")) }
     if change == "came due" { desk.wait_until("22:42") }
     expect desk.refusal(desk.ann) == line_up_changed
   })
@@ -127,12 +103,12 @@ test "any change to what's lined up ends Undo, even a take-down that finds the s
 test "a change that has gone up can't be undone, but is put back after a slip" {
   play(() => {
     desk = at_2240(staffed_desk())
-    desk.ann.send(desk.slot().says("Tea interval", "22:42", "23:00"))
-    desk.ann.send(desk.slot().lasts("06:00"))
+    desk.ann.send(lines_up(desk.slot(), "Tea interval", "22:42", "23:00"))
+    desk.ann.send(confirms(desk.slot(), "06:00"))
     desk.wait_until("22:43")
     expect desk.refusal(desk.ann) == "A lined-up change can't be undone."
-    desk.ann.send(desk.slot().empties())
-    desk.ann.send(desk.slot().undoes())
+    desk.ann.send(takes_down(desk.slot()))
+    desk.ann.send(undoes(desk.slot()))
     expect desk.slot().latest.promotion
       == Promotion { wording: "Tea interval", expires: at("23:00") }
   })
@@ -144,13 +120,13 @@ test "adding a slot can't be undone, and a retired slot gets no wording back" {
     _ = desk.cy.send(Server.slots.add("Children"))
     expect desk.refusal(desk.cy, "Children") == "There's nothing to undo."
 
-    desk.ann.send(desk.slot().empties())
+    desk.ann.send(takes_down(desk.slot()))
     sport = desk.slot()
     desk.cy.send(Server.slots.set_retired(sport.id, true))
-    expect desk.ann.send(sport.undoes()) fails e and e.message.contains("has been retired")
+    expect desk.ann.send(undoes(sport)) fails e and e.message.contains("has been retired")
     desk.cy.send(Server.slots.set_retired(sport.id, false))
     desk.cy.send(Server.slots.move(sport.id, none))
-    desk.ann.send(sport.undoes())
+    desk.ann.send(undoes(sport))
     expect desk.slot().latest.promotion == as_it_was()
   })
 }
@@ -158,10 +134,10 @@ test "adding a slot can't be undone, and a retired slot gets no wording back" {
 test "Undo never records an expiry that has passed, even one that passes after the slip" {
   play(() => {
     desk = desk_with_hero_at(1, "20:55")
-    desk.ann.send(desk.slot("Hero").becomes("Oops", none))
+    desk.ann.send(replaces(desk.slot("Hero"), "Oops", none))
     if each(false, true) {
       desk.wait_until("20:59")
-      desk.ann.send(desk.slot("Hero").undoes())
+      desk.ann.send(undoes(desk.slot("Hero")))
       expect desk.slot("Hero").latest.promotion?.expires == at("21:00")
     } else {
       desk.wait_until("21:00")
@@ -174,9 +150,9 @@ test "Undo never records an expiry that has passed, even one that passes after t
 test "a slip stays in the history, with the time that it was stale" {
   play(() => {
     desk = at_2240(staffed_desk())
-    desk.ann.send(desk.slot().becomes("Oops", "22:42"))
+    desk.ann.send(replaces(desk.slot(), "Oops", "22:42"))
     desk.wait_until("22:45")
-    desk.ann.send(desk.slot().undoes())
+    desk.ann.send(undoes(desk.slot()))
     desk.wait_until("03:00")
     expect desk.told() == [
       ("22:45", live_words, 30),
@@ -192,14 +168,14 @@ test "of two undos and two colleagues' changes that race, exactly one is saved" 
   play(() => {
     desk = staffed_desk()
     _ = desk.promote("Sport", live_words, at("02:30"))
-    desk.ann.send(desk.slot().becomes("Oops", "01:00"))
+    desk.ann.send(replaces(desk.slot(), "Oops", "01:00"))
     sport = desk.slot()
     simulate(only: [], () => {
       racing = [
-        desk.ann.new_call(sport.undoes()),
-        desk.ann.new_call(sport.undoes()),
-        desk.bo.new_call(sport.lasts("04:00")),
-        desk.cy.new_call(sport.comes_down("05:00")),
+        desk.ann.new_call(undoes(sport)),
+        desk.ann.new_call(undoes(sport)),
+        desk.bo.new_call(confirms(sport, "04:00")),
+        desk.cy.new_call(lines_up_take_down(sport, "05:00")),
       ]
       were_saved = tasks.map_index(4, i => racing[i].send().status() == 200)
       expect were_saved.count(it => it) == 1
@@ -213,7 +189,7 @@ test "of two undos and two colleagues' changes that race, exactly one is saved" 
 test "an undo is saved once, even if the server crashes or its disk fails" {
   play(() => {
     desk = after_a_slip()
-    (undoing, same_call) = (desk.slot().undoes(), desk.ann.with_header("idempotency-key", "undo"))
+    (undoing, same_call) = (undoes(desk.slot()), desk.ann.with_header("idempotency-key", "undo"))
     _ = simulate(() => same_call.post_call(undoing))
     same_call.send(undoing)
     expect desk.slot().latest.number == 3 and desk.slot().latest.promotion == as_it_was()
@@ -315,7 +291,7 @@ test "case 4: Bo's confirmation ends Ann's Undo, even once he has undone it" wit
     (anns, bos) = (desk.ann.open_tab("/"), desk.bo.open_tab("/"))
     desk.wait_until("22:42")
     expect has_undo(anns)
-    desk.bo.send(desk.slot().lasts("04:00"))
+    desk.bo.send(confirms(desk.slot(), "04:00"))
     wait(2s)
     expect not has_undo(anns) and desk.refusal(desk.ann) == not_yours
     bos.click("Undo Sport")
@@ -332,7 +308,7 @@ test "case 4: Ann loses her Undo if Bo lines up a take-down" with test_tabs {
     desk = after_a_slip()
     tab = desk.ann.open_tab("/")
     expect has_undo(tab)
-    desk.bo.send(desk.slot().comes_down("05:00"))
+    desk.bo.send(lines_up_take_down(desk.slot(), "05:00"))
     expect becomes_true(3s, () => not has_undo(tab)) and desk.refusal(desk.ann) == line_up_changed
   })
 }
@@ -340,7 +316,7 @@ test "case 4: Ann loses her Undo if Bo lines up a take-down" with test_tabs {
 test "case 5: what's waiting stays, and what was cancelled stays cancelled" with test_tabs {
   play(() => {
     (desk, is_ticked) = (at_2240(staffed_desk()), each(false, true))
-    desk.bo.send(desk.slot().says("Highlights", "02:30", "12:00"))
+    desk.bo.send(lines_up(desk.slot(), "Highlights", "02:30", "12:00"))
     tab = desk.ann.open_tab("/")
     type_wording(tab, "Replace Sport", "Rain stops play", "01:00")
     if is_ticked { tab.click("Cancel what’s lined up too") }
@@ -360,7 +336,7 @@ test "case 5: what's waiting stays, and what was cancelled stays cancelled" with
 test "case 6: a lined-up change that has gone up has no Undo" with test_tabs {
   play(() => {
     desk = at_2240(staffed_desk())
-    desk.ann.send(desk.slot().says("Tea interval", "22:42", "23:00"))
+    desk.ann.send(lines_up(desk.slot(), "Tea interval", "22:42", "23:00"))
     desk.wait_until("22:43")
     tab = desk.ann.open_tab("/")
     expect tab.texts(css(".wording")) == ["Tea interval"] and not has_undo(tab)
@@ -371,7 +347,7 @@ test "case 6: a lined-up change that has gone up has no Undo" with test_tabs {
 test "the page says why a slot's expired wording isn't put back" with test_tabs {
   play(() => {
     desk = desk_with_hero_at(1, "22:40")
-    desk.ann.send(desk.slot("Hero").becomes("Watch the final", none))
+    desk.ann.send(replaces(desk.slot("Hero"), "Watch the final", none))
     tab = desk.ann.open_tab("/")
     tab.click("Undo Hero")
     expect tab.is_visible(
@@ -388,7 +364,7 @@ test "the page says why Undo is refused, even if the row has moved by then" with
     tab.set_network(:late_request(5s))
     tab.click("Undo Sport")
     tab.set_network(:ok)
-    desk.bo.send(desk.slot().lasts("06:00"))
+    desk.bo.send(confirms(desk.slot(), "06:00"))
     wait(6s)
     expect tab.texts(css("h2")) == ["Safe to leave 1"] and not has_undo(tab)
     expect tab.is_visible("bo has confirmed the wording since you looked, so nothing was saved.")
@@ -412,7 +388,7 @@ test "a colleague's open dialog is refused until they've read the undo" with tes
     desk = after_a_slip()
     tab = desk.bo.open_tab("/")
     tab.click("Confirm Sport")
-    desk.ann.send(desk.slot().undoes())
+    desk.ann.send(undoes(desk.slot()))
     wait(2s)
     tab.click("Confirm it will last")
     expect tab.is_visible("ann has undone a change since you looked, so nothing was saved.")
