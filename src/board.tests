@@ -1,6 +1,7 @@
-import test_tabs { BrowserTab, css }
+import test_tabs { css }
 import server/scenarios { becomes_true, wait }
 import ./helpers/desk { staffed_desk, unstaffed_desk }
+import ./helpers/page { alerts, banner, outlook }
 import ./helpers/rota_calls { duties, gives_up, works }
 import ./helpers/times { march_at }
 import ./main { play }
@@ -9,8 +10,6 @@ import ./slots
 import ./wording
 
 with scenarios
-
-fn banner(tab: BrowserTab) -> Text { tab.texts(css(".banner dd")).join(" | ") }
 
 test "the board flags what expires before anyone is back, longest stale first" with test_tabs {
   play(() => {
@@ -97,7 +96,7 @@ test "before a lunch break, wording is only said to last until someone is back" 
     wait(1h)
     tab = desk.ann.open_tab("/")
     expect tab.texts(css("h2")) == ["Safe to leave 1"]
-    expect tab.texts(css(".outlook > *")) == ["True when someone is back", "Until 21:00 today"]
+    expect outlook(tab) == ["True when someone is back", "Until 21:00 today"]
     tab.click("Replace Hero")
     tab.type("UK time", "21:00")
     expect tab.is_visible("It lasts until 21:00 today, and someone is back at 13:30 today.")
@@ -128,13 +127,12 @@ test "whatever the gap, unflagged wording is only said to be true when someone i
     _ = desk.promote("Hero", "Coming up", expiry)
     tab = desk.ann.open_tab("/")
     (until, back_at) = (uk_time.when(expiry, now), uk_time.when(back, now))
-    expect tab.texts(css(".outlook > *")) == ["True when someone is back", "Until {until}"]
+    expect outlook(tab) == ["True when someone is back", "Until {until}"]
     for choice in ["Replace", "Confirm"] {
       tab.click("{choice} Hero")
       tab.type("Day", "{uk_time.date_of(expiry)}")
       tab.type("UK time", uk_time.clock(expiry))
-      expect tab.texts(css("dialog .alert"))
-        == ["It lasts until {until}, and someone is back at {back_at}."]
+      expect alerts(tab) == ["It lasts until {until}, and someone is back at {back_at}."]
       tab.click("Cancel")
     }
   })

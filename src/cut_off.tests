@@ -1,9 +1,10 @@
 // What a board says when it can't reach the server. The numbered cases are those of the ticket that
 // mended this.
-import test_tabs { BrowserTab, css }
+import test_tabs { css }
 import server/scenarios { becomes_true, kill, move_clock, program_is_running, start, wait }
 import ../share/uk_time
 import ./helpers/desk { Desk, live_words, staffed_desk }
+import ./helpers/page { headings }
 import ./helpers/slot_calls { confirms }
 import ./helpers/times { at }
 import ./main { play }
@@ -20,8 +21,6 @@ fn quiet_night() -> Desk {
   desk.wait_until("22:40")
   desk
 }
-
-fn headings(tab: BrowserTab) -> List<Text> { tab.texts(css("h1, h2")) }
 
 test "case 5: a board that's cut off takes back its all-clear, until it's in touch again" {
   play(() => {

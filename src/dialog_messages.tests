@@ -3,9 +3,9 @@
 import test_tabs { BoundingBox, BrowserTab, css }
 import server/scenarios { wait }
 import ./helpers/desk { at_2240, staffed_desk }
+import ./helpers/page { are_in_view }
 import ./helpers/slot_calls { confirms, lines_up, lines_up_take_down }
 import ./helpers/times { at }
-import ./line_ups { are_in_view }
 import ./main { play }
 
 with scenarios, test_tabs

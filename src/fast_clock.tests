@@ -1,9 +1,10 @@
 // What the board says once a server's clock that ran fast has been put right. The numbered cases
 // are those of the ticket that mended this.
-import test_tabs { BrowserTab, css }
+import test_tabs { css }
 import server/scenarios { move_clock, wait }
 import ./board
 import ./helpers/desk { Desk, at_2240, live_words, staffed_desk }
+import ./helpers/page { alerts, outlook }
 import ./helpers/slot_calls { lines_up, lines_up_take_down }
 import ./helpers/times { at }
 import ./main { play }
@@ -30,9 +31,6 @@ fn after_going_up_early(wording: Str?) -> Desk {
   desk.wait_until("22:44")
   desk
 }
-
-fn outlook(tab: BrowserTab) -> List<Text> { tab.texts(css(".outlook > *")) }
-fn alerts(tab: BrowserTab) -> List<Text> { tab.texts(css("dialog .alert")) }
 
 fn Desk.outlook_at(self, time: Str) -> List<Text> {
   @wait_until(time)

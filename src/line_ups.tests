@@ -1,11 +1,12 @@
 // The numbered cases are those of the ticket that added lined-up changes.
 import tasks
-import test_tabs { BoundingBox, BrowserTab, css }
+import test_tabs { BrowserTab, css }
 import time
 import server/scenarios { anonymous, kill, move_clock, set_disk_fault, start, wait }
 import ./account { signed_in }
 import ./board
 import ./helpers/desk { Desk, at_2240, desk_with_hero_at, live_words, staffed_desk }
+import ./helpers/page { alerts, are_in_view, is_within, news, outlook, type_expiry }
 import ./helpers/rota_calls { duties, gives_up }
 import ./helpers/slot_calls {
   cancels, confirms, lines_up, lines_up_take_down, replaces, takes_down,
@@ -259,8 +260,6 @@ test "a change goes up once, even if the server crashes or its disk fails just t
 
 // ## The board
 
-fn outlook(tab: BrowserTab) -> List<Text> { tab.texts(css(".outlook > *")) }
-
 test "case 2: the row adds up every spell, as the night goes by" with test_tabs {
   play(() => {
     desk = at_2240(staffed_desk())
@@ -357,17 +356,6 @@ test "an empty homepage with a change waiting has something to watch" with test_
 // ## Replace and Confirm
 
 const cancel_too = "Cancel what’s lined up too"
-
-fn alerts(tab: BrowserTab) -> List<Text> { tab.texts(css("dialog .alert")) }
-
-fn news(tab: BrowserTab) -> List<Text> {
-  tab.texts(css(".overtaken :is(.wording, .waiting-title, .words)"))
-}
-
-fn type_expiry(tab: BrowserTab, time: Str) {
-  tab.type("Day", "{uk_time.date_of(at(time))}")
-  tab.type("UK time", time)
-}
 
 test "case 6: Replace lists what's waiting, and only cancels it if that's ticked" with test_tabs {
   play(() => {
@@ -695,18 +683,6 @@ test "case 7: a change that goes up under its dialog can't be cancelled" with te
 }
 
 // ## Small windows
-
-fn is_within(inner: BoundingBox, top: F64, bottom: F64) -> Bool {
-  top <= inner.y and inner.y + inner.height <= bottom
-}
-
-// Whether there are `count` matches, all of which can be seen without scrolling.
-pub fn are_in_view(tab: BrowserTab, selector: Str, count: Int, window_height: Int) -> Bool {
-  (frame, found) = (tab.bounding_box(css("dialog")), tab.bounding_boxes(css(selector)))
-  is_within(frame, 0.0, F64(window_height))
-    and found.size == count
-    and found.all(box => is_within(box, frame.y, frame.y + frame.height))
-}
 
 fn with_waiting(count: Int) -> Desk {
   desk = at_2240(staffed_desk())

@@ -1,9 +1,10 @@
 // What happens to an open page when the server is restarted on an earlier copy of its data. The
 // numbered cases are those of the ticket that mended this.
-import test_tabs { BrowserTab, css }
+import test_tabs { BrowserTab }
 import server/scenarios { kill, main_host, start, wait }
 import ./entries { Promotion, Wording }
 import ./helpers/desk { Desk, at_2240, staffed_desk }
+import ./helpers/page { news, typed_expiry }
 import ./helpers/slot_calls {
   cancels, confirms, lines_up, lines_up_take_down, replaces, takes_down, undoes,
 }
@@ -26,7 +27,7 @@ fn restore(files: Map<Text, List<u8>>) {
 }
 
 const final_over = "Live now: final over"
-const changed = "This slot has changed since you looked, so nothing was saved."
+const slot_changed = "This slot has changed since you looked, so nothing was saved."
 
 // Ann opens a dialog on wording that a restore then loses, and Bo puts other wording in its place.
 fn Desk.open_before_restore(self, button: Str, expiry: Str = "02:30") -> BrowserTab {
@@ -40,8 +41,6 @@ fn Desk.open_before_restore(self, button: Str, expiry: Str = "02:30") -> Browser
   tab
 }
 
-fn news(tab: BrowserTab) -> List<Text> { tab.texts(css(".overtaken :is(strong, .wording)")) }
-
 test "case 3: after a restore, Ann only confirms Bo's new words once she has read them"
     with test_tabs {
   play(() => {
@@ -49,8 +48,8 @@ test "case 3: after a restore, Ann only confirms Bo's new words once she has rea
     tab = desk.open_before_restore("Confirm Sport")
     tab.click("Confirm it will last")
     expect desk.slot().latest.promotion == Promotion { wording: final_over, expires: at("02:30") }
-    expect tab.is_visible(changed) and tab.is_visible("Stale for 3h 30m")
-    expect news(tab) == ["This slot has changed since you opened it", final_over]
+    expect tab.is_visible(slot_changed) and tab.is_visible("Stale for 3h 30m")
+    expect tab.is_visible("This slot has changed since you opened it") and news(tab) == [final_over]
 
     tab.click("Carry on from this")
     tab.click("Confirm it will last")
@@ -70,7 +69,7 @@ test "case 3: her replacement, take-down or lined-up change is refused too" with
     tab.type("New wording", "Rain stops play")
     tab.click("It doesn’t date")
     tab.click(sends)
-    expect desk.slot() == sport and tab.is_visible(changed) and news(tab).has(final_over)
+    expect desk.slot() == sport and tab.is_visible(slot_changed) and news(tab).has(final_over)
   })
 }
 
@@ -79,7 +78,7 @@ test "carrying on after a restore offers an expiry that suits the new wording" w
     tab = at_2240(staffed_desk()).open_before_restore("Confirm Sport", expiry: "22:41")
     wait(1m)
     tab.click("Carry on from this")
-    expect (tab.value("Day"), tab.value("UK time")) == ("", "")
+    expect typed_expiry(tab) == ("", "")
   })
 }
 
@@ -114,7 +113,7 @@ test "every call is refused after a restore, whichever one thing isn't as it was
       lines_up_take_down(seen, "03:00"),
       cancels(seen, "13:00"),
     ] {
-      expect desk.ann.send(late) fails e and e.message == changed
+      expect desk.ann.send(late) fails e and e.message == slot_changed
     }
   })
 }

@@ -5,6 +5,7 @@ import server/scenarios { TestClient, anonymous, becomes_true, kill, move_clock,
 import ./account { signed_in }
 import ./entries { Promotion }
 import ./helpers/desk { Desk, at_2240, desk_with_hero_at, live_words, staffed_desk }
+import ./helpers/page { outlook, type_expiry }
 import ./helpers/slot_calls {
   cancels, confirms, lines_up, lines_up_take_down, replaces, takes_down, undoes,
 }
@@ -37,7 +38,7 @@ fn Desk.refusal(self, editor: TestClient, name: Str = "Sport") -> Text {
 const not_yours = "Only the editor who made a change can undo it."
 const too_late = "A change can only be undone in the ten minutes after it's made."
 const already_undone = "An undo can't be undone."
-const line_up_changed = "Undo ended when what's lined up changed."
+const ended_by_line_up = "Undo ended when what's lined up changed."
 
 test "a replacement, a confirmation or a take-down is undone once, and only by its editor" {
   play(() => {
@@ -96,7 +97,7 @@ test "any change to what's lined up ends Undo, even a take-down that finds the s
     if change == "lined up and cancelled" { desk.ann.send(cancels(desk.slot(), "05:00")) }
     if change == "cancelled" { desk.ann.send(cancels(desk.slot(), "22:42")) }
     if change == "came due" { desk.wait_until("22:42") }
-    expect desk.refusal(desk.ann) == line_up_changed
+    expect desk.refusal(desk.ann) == ended_by_line_up
   })
 }
 
@@ -198,15 +199,13 @@ test "an undo is saved once, even if the server crashes or its disk fails" {
 
 // ## Through the page
 
-fn outlook(tab: BrowserTab) -> List<Text> { tab.texts(css(".outlook > *")) }
 fn has_undo(tab: BrowserTab) -> Bool { tab.is_visible("Undo Sport") }
 
-// Opens a slot's dialog, and fills in wording that's true until some time on Tuesday.
+// Opens a slot's dialog, and fills in its wording and expiry.
 fn type_wording(tab: BrowserTab, button: Str, wording: Str, until: Str) {
   tab.click(button)
   tab.type("New wording", wording)
-  tab.type("Day", "2027-03-02")
-  tab.type("UK time", until)
+  type_expiry(tab, until)
 }
 
 test "case 1: only Ann has Undo, and one press puts Sport back" with test_tabs {
@@ -309,7 +308,7 @@ test "case 4: Ann loses her Undo if Bo lines up a take-down" with test_tabs {
     tab = desk.ann.open_tab("/")
     expect has_undo(tab)
     desk.bo.send(lines_up_take_down(desk.slot(), "05:00"))
-    expect becomes_true(3s, () => not has_undo(tab)) and desk.refusal(desk.ann) == line_up_changed
+    expect becomes_true(3s, () => not has_undo(tab)) and desk.refusal(desk.ann) == ended_by_line_up
   })
 }
 

@@ -1,10 +1,11 @@
 import tasks
-import test_tabs { BrowserTab, css, open_blank_tab }
+import test_tabs { css, open_blank_tab }
 import time { Date }
 import server/scenarios { TestClient, anonymous, becomes_true, move_clock, wait }
 import ./account { sign_in_by_form, signed_in }
 import ./board { ShownEntry }
 import ./helpers/desk { desk_with_hero_at, seen_by, staffed_desk }
+import ./helpers/page { typed_expiry }
 import ./helpers/rota_calls { plan_for }
 import ./helpers/times { march_at }
 import ./main { play }
@@ -227,8 +228,6 @@ test "a stray click beside the dialog doesn't lose the new wording" with test_ta
 // ## Confirming wording that's already stale
 
 const stale_since_nine = "This has been stale since 21:00 today."
-
-fn typed_expiry(tab: BrowserTab) -> (Text, Text) { (tab.value("Day"), tab.value("UK time")) }
 
 test "stale wording is only confirmed once the editor has chosen its new expiry" with test_tabs {
   play(() => {
