@@ -1,5 +1,4 @@
-// What a board says when it can't reach the server. The numbered cases are those of the ticket that
-// mended this.
+// What a board says when it can't reach the server.
 import test_tabs { css }
 import server/scenarios { becomes_true, kill, move_clock, program_is_running, start, wait }
 import ../share/uk_time
@@ -22,7 +21,7 @@ fn quiet_night() -> Desk {
   desk
 }
 
-test "case 5: a board that's cut off takes back its all-clear, until it's in touch again" {
+test "a board that's cut off takes back its all-clear, until it's in touch again" {
   play(() => {
     desk = quiet_night()
     tab = desk.ann.open_tab("/")
@@ -47,7 +46,7 @@ test "case 5: a board that's cut off takes back its all-clear, until it's in tou
   })
 }
 
-test "case 6: a board that's in touch is never out of date, however long nothing changes" {
+test "a board that's in touch is never out of date, however long nothing changes" {
   set_time_limit(3m)
   play(() => {
     tab = quiet_night().ann.open_tab("/")

@@ -1,5 +1,4 @@
-// Where messages go while a slot's dialog is open. The numbered case is that of the ticket that
-// mended this.
+// Where messages go while a slot's dialog is open.
 import test_tabs { BoundingBox, BrowserTab, css }
 import server/scenarios { wait }
 import ./helpers/desk { at_2240, staffed_desk }
@@ -26,7 +25,7 @@ fn is_covered(tab: BrowserTab, selector: Str) -> Bool {
 
 const bo_confirmed = "bo has confirmed the wording since you looked, so nothing was saved."
 
-test "case 8: a refused take-down says so in its dialog, clear of the buttons" {
+test "a refused take-down says so in its dialog, clear of the buttons" {
   set_time_limit(2m)
   play(() => {
     desk = at_2240(staffed_desk())
@@ -49,7 +48,7 @@ test "case 8: a refused take-down says so in its dialog, clear of the buttons" {
   })
 }
 
-test "case 8: one slot's toast doesn't cover the buttons of the next one's dialog" {
+test "one slot's toast doesn't cover the buttons of the next one's dialog" {
   set_time_limit(2m)
   play(() => {
     desk = staffed_desk()

@@ -1,5 +1,4 @@
-// What the board says once a server's clock that ran fast has been put right. The numbered cases
-// are those of the ticket that mended this.
+// What the board says once a server's clock that ran fast has been put right.
 import test_tabs { css }
 import server/scenarios { move_clock, wait }
 import ./board
@@ -40,7 +39,7 @@ fn Desk.outlook_at(self, time: Str) -> List<Text> {
   shown
 }
 
-test "case 1: Sport stays flagged for the time before a change that went up early" with test_tabs {
+test "Sport stays flagged for the time before a change that went up early" with test_tabs {
   play(() => {
     desk = after_going_up_early("Highlights")
     tab = desk.ann.open_tab("/")
@@ -59,7 +58,7 @@ test "case 1: Sport stays flagged for the time before a change that went up earl
   })
 }
 
-test "case 2: an hour fast leaves a flag just if there's a gap before the change" with test_tabs {
+test "an hour fast leaves a flag just if there's a gap before the change" with test_tabs {
   play(() => {
     desk = staffed_desk()
     _ = desk.promote("Sport", live_words, at("23:00"))

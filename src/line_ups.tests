@@ -1,4 +1,4 @@
-// The numbered cases are those of the ticket that added lined-up changes.
+// What the server and the page do with lined-up changes.
 import tasks
 import test_tabs { BrowserTab, css }
 import time
@@ -28,10 +28,18 @@ fn with_highlights() -> Desk {
   desk
 }
 
+// It's 22:40, and Sport will be stale from 02:30 to 03:00, and again from 04:30 to 05:15.
+fn with_two_spells() -> Desk {
+  desk = at_2240(staffed_desk())
+  desk.ann.send(lines_up_take_down(desk.slot(), "05:15"))
+  desk.ann.send(lines_up(desk.slot(), "Highlights at 4.30", "03:00", "04:30"))
+  desk
+}
+
 const line_up_changed = "What's lined up has changed since you looked, so nothing was saved."
 const went_up = "A change that ann lined up has gone up since you looked, so nothing was saved."
 
-test "case 5: a change that's refused says why, and saves nothing" {
+test "a change that's refused says why, and saves nothing" {
   play(() => {
     desk = with_highlights()
     sport = desk.slot()
@@ -57,7 +65,7 @@ test "case 5: a change that's refused says why, and saves nothing" {
   })
 }
 
-test "case 5: ten changes can wait, and one that has gone up makes room" {
+test "ten changes can wait, and one that has gone up makes room" {
   play(() => {
     desk = with_highlights()
     for minute in 41..=49 {
@@ -162,15 +170,9 @@ test "waiting changes stay unless they're cancelled too, and a refusal saves nei
 
 // ## The history and the review
 
-fn Desk.line_up_case_2(self) {
-  @ann.send(lines_up_take_down(@slot(), "05:15"))
-  @ann.send(lines_up(@slot(), "Highlights at 4.30", "03:00", "04:30"))
-}
-
-test "case 2: the review and the history are the same if the server is off all night" {
+test "the review and the history are the same if the server is off all night" {
   play(() => {
-    desk = at_2240(staffed_desk())
-    desk.line_up_case_2()
+    desk = with_two_spells()
     desk.wait_until("23:00")
     is_off = each(false, true)
     if is_off { kill() }
@@ -224,8 +226,7 @@ test "a change that has gone up stays up if the server's clock is set back" {
 
 test "a change holds from its minute, even if nothing can be saved" {
   play(() => {
-    desk = at_2240(staffed_desk())
-    desk.line_up_case_2()
+    desk = with_two_spells()
     set_disk_fault(:full)
     desk.wait_until("05:00")
     expect desk.slot().latest.promotion?.wording == "Highlights at 4.30"
@@ -260,10 +261,9 @@ test "a change goes up once, even if the server crashes or its disk fails just t
 
 // ## The board
 
-test "case 2: the row adds up every spell, as the night goes by" with test_tabs {
+test "the row adds up every spell, as the night goes by" with test_tabs {
   play(() => {
-    desk = at_2240(staffed_desk())
-    desk.line_up_case_2()
+    desk = with_two_spells()
     tab = desk.bo.open_tab("/")
     expect tab.texts(css(".waiting .starts")) == ["03:00 tomorrow", "05:15 tomorrow"]
     expect tab.texts(css(".waiting .what > *")) == [
@@ -287,8 +287,7 @@ test "case 2: the row adds up every spell, as the night goes by" with test_tabs 
 
 test "the track draws each true and stale stretch, and marks each change" with test_tabs {
   play(() => {
-    desk = at_2240(staffed_desk())
-    desk.line_up_case_2()
+    desk = with_two_spells()
     desk.ann.send(lines_up(desk.slot(), "Breakfast", "05:30", none))
     desk.ann.send(lines_up_take_down(desk.slot(), "12:00"))
     tab = desk.bo.open_tab("/")
@@ -305,8 +304,7 @@ test "the track draws each true and stale stretch, and marks each change" with t
   })
 }
 
-test "case 8: if nobody is due, a slot is only stale indefinitely if nothing ends that"
-    with test_tabs {
+test "if nobody is due, a slot is only stale indefinitely if nothing ends that" with test_tabs {
   play(() => {
     desk = with_highlights()
     desk.bo.send(gives_up(duties(desk.bo)[2]))
@@ -357,7 +355,7 @@ test "an empty homepage with a change waiting has something to watch" with test_
 
 const cancel_too = "Cancel what’s lined up too"
 
-test "case 6: Replace lists what's waiting, and only cancels it if that's ticked" with test_tabs {
+test "Replace lists what's waiting, and only cancels it if that's ticked" with test_tabs {
   play(() => {
     (desk, is_ticked) = (with_highlights(), each(false, true))
     tab = desk.bo.open_tab("/")
@@ -395,8 +393,7 @@ test "the box applies to taking down too, and is unticked whenever Replace opens
 
 test "wording that doesn't date is still forecast with what's lined up" with test_tabs {
   play(() => {
-    desk = at_2240(staffed_desk())
-    desk.line_up_case_2()
+    desk = with_two_spells()
     tab = desk.bo.open_tab("/")
     tab.click(each("Replace Sport", "Confirm Sport"))
     tab.click("It doesn’t date")
@@ -407,7 +404,7 @@ test "wording that doesn't date is still forecast with what's lined up" with tes
   })
 }
 
-test "case 7: Confirm is refused if a change has been lined up, or has gone up" with test_tabs {
+test "Confirm is refused if a change has been lined up, or has gone up" with test_tabs {
   play(() => {
     desk = at_2240(staffed_desk())
     bos = desk.bo.open_tab("/")
@@ -468,7 +465,7 @@ fn type_start(tab: BrowserTab, time: Str) {
   tab.type("UK start time", time)
 }
 
-test "case 1: the highlights go up at 02:30, even if Ann has been disabled" with test_tabs {
+test "a change goes up in its minute, even if its editor has been disabled" with test_tabs {
   play(() => {
     desk = at_2240(staffed_desk())
     tab = desk.ann.open_tab("/")
@@ -504,7 +501,7 @@ test "case 1: the highlights go up at 02:30, even if Ann has been disabled" with
   })
 }
 
-test "case 3: a slot that's already stale stays flagged until its change goes up" with test_tabs {
+test "a slot that's already stale stays flagged until its change goes up" with test_tabs {
   play(() => {
     desk = desk_with_hero_at(1, "22:40")
     tab = desk.ann.open_tab("/")
@@ -634,7 +631,7 @@ test "changes at the very end of time are listed, and don't disturb the board" w
 
 // ## Cancelling
 
-test "case 4: an empty slot is flagged for what's lined up, until that's cancelled" with test_tabs {
+test "an empty slot is flagged for what's lined up, until that's cancelled" with test_tabs {
   play(() => {
     desk = staffed_desk()
     _ = desk.cy.send(Server.slots.add("Children"))
@@ -665,7 +662,7 @@ test "case 4: an empty slot is flagged for what's lined up, until that's cancell
   })
 }
 
-test "case 7: a change that goes up under its dialog can't be cancelled" with test_tabs {
+test "a change that goes up under its dialog can't be cancelled" with test_tabs {
   play(() => {
     desk = with_highlights()
     desk.wait_until("02:29")

@@ -1,5 +1,4 @@
-// What happens to an open page when the server is restarted on an earlier copy of its data. The
-// numbered cases are those of the ticket that mended this.
+// What happens to an open page when the server is restarted on an earlier copy of its data.
 import test_tabs { BrowserTab }
 import server/scenarios { kill, main_host, start, wait }
 import ./entries { Promotion, Wording }
@@ -41,8 +40,7 @@ fn Desk.open_before_restore(self, button: Str, expiry: Str = "02:30") -> Browser
   tab
 }
 
-test "case 3: after a restore, Ann only confirms Bo's new words once she has read them"
-    with test_tabs {
+test "after a restore, Ann only confirms Bo's new words once she has read them" with test_tabs {
   play(() => {
     desk = at_2240(staffed_desk())
     tab = desk.open_before_restore("Confirm Sport")
@@ -57,7 +55,7 @@ test "case 3: after a restore, Ann only confirms Bo's new words once she has rea
   })
 }
 
-test "case 3: her replacement, take-down or lined-up change is refused too" with test_tabs {
+test "after a restore, an open Replace or Line up dialog is refused too" with test_tabs {
   play(() => {
     (opens, sends) = each(
       ("Replace Sport", "Record wording"),
@@ -118,7 +116,7 @@ test "every call is refused after a restore, whichever one thing isn't as it was
   })
 }
 
-test "case 4: an ordinary restart refuses nothing" with test_tabs {
+test "an ordinary restart refuses nothing" with test_tabs {
   play(() => {
     desk = at_2240(staffed_desk())
     tab = desk.ann.open_tab("/")

@@ -1,4 +1,4 @@
-// The numbered cases are those of the ticket that added Undo.
+// Who can undo a change and for how long, and what that puts back.
 import tasks
 import test_tabs { BrowserTab, css }
 import server/scenarios { TestClient, anonymous, becomes_true, kill, move_clock, start, wait }
@@ -208,7 +208,7 @@ fn type_wording(tab: BrowserTab, button: Str, wording: Str, until: Str) {
   type_expiry(tab, until)
 }
 
-test "case 1: only Ann has Undo, and one press puts Sport back" with test_tabs {
+test "only the editor who slipped has Undo, and one press puts the wording back" with test_tabs {
   play(() => {
     desk = at_2240(staffed_desk())
     tab = desk.ann.open_tab("/")
@@ -241,7 +241,7 @@ test "case 1: only Ann has Undo, and one press puts Sport back" with test_tabs {
   })
 }
 
-test "case 2: a confirmation can be undone at 22:49, but not at 22:50" with test_tabs {
+test "a confirmation at 22:40 can be undone at 22:49, but not at 22:50" with test_tabs {
   play(() => {
     desk = at_2240(staffed_desk())
     tab = desk.ann.open_tab("/")
@@ -260,7 +260,7 @@ test "case 2: a confirmation can be undone at 22:49, but not at 22:50" with test
   })
 }
 
-test "case 3: a take-down is undone, and a slot that was empty is emptied again" with test_tabs {
+test "a take-down is undone, and a slot that was empty is emptied again" with test_tabs {
   play(() => {
     desk = at_2240(staffed_desk())
     _ = desk.cy.send(Server.slots.add("Children"))
@@ -284,7 +284,7 @@ test "case 3: a take-down is undone, and a slot that was empty is emptied again"
   })
 }
 
-test "case 4: Bo's confirmation ends Ann's Undo, even once he has undone it" with test_tabs {
+test "Bo's confirmation ends Ann's Undo, even once he has undone it" with test_tabs {
   play(() => {
     desk = after_a_slip()
     (anns, bos) = (desk.ann.open_tab("/"), desk.bo.open_tab("/"))
@@ -302,7 +302,7 @@ test "case 4: Bo's confirmation ends Ann's Undo, even once he has undone it" wit
   })
 }
 
-test "case 4: Ann loses her Undo if Bo lines up a take-down" with test_tabs {
+test "Ann loses her Undo if Bo lines up a take-down" with test_tabs {
   play(() => {
     desk = after_a_slip()
     tab = desk.ann.open_tab("/")
@@ -312,7 +312,7 @@ test "case 4: Ann loses her Undo if Bo lines up a take-down" with test_tabs {
   })
 }
 
-test "case 5: what's waiting stays, and what was cancelled stays cancelled" with test_tabs {
+test "after Undo, what's waiting stays, and what was cancelled stays cancelled" with test_tabs {
   play(() => {
     (desk, is_ticked) = (at_2240(staffed_desk()), each(false, true))
     desk.bo.send(lines_up(desk.slot(), "Highlights", "02:30", "12:00"))
@@ -332,7 +332,7 @@ test "case 5: what's waiting stays, and what was cancelled stays cancelled" with
   })
 }
 
-test "case 6: a lined-up change that has gone up has no Undo" with test_tabs {
+test "a lined-up change that has gone up has no Undo" with test_tabs {
   play(() => {
     desk = at_2240(staffed_desk())
     desk.ann.send(lines_up(desk.slot(), "Tea interval", "22:42", "23:00"))

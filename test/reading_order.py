@@ -172,7 +172,7 @@ samples = [
 ]
 
 
-# Case 7 of the ticket that mended this.
+# Beside a right-to-left name, a day shift mustn't be drawn as if it ran overnight.
 def hours_and_wording_read_in_order(page, slot_id, editor_ids):
     add_hours(page, editor_ids[0], 2, "14:00", "23:00")
     add_hours(page, editor_ids[1], 2, "09:00", "17:00")
