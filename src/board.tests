@@ -1,6 +1,7 @@
 import test_tabs { css }
 import server/scenarios { becomes_true, wait }
-import ./helpers/desk { staffed_desk, unstaffed_desk }
+import ./account { joined }
+import ./helpers/desk { at_2240, staffed_desk, unstaffed_desk }
 import ./helpers/page { alerts, banner, outlook }
 import ./helpers/rota_calls { duties, gives_up, works }
 import ./helpers/times { march_at }
@@ -37,6 +38,17 @@ test "the board flags what expires before anyone is back, longest stale first" w
     expect tab.texts(css(".outlook small"))
       == ["From 09:45 today", "From 21:00 today", "From 05:59 tomorrow", "Until 06:00 tomorrow"]
     expect tab.texts(css(".outlook .badge")) == ["Stale now, 15m so far"]
+  })
+}
+
+test "the board names everyone who is last out, and everyone who is next in" with test_tabs {
+  play(() => {
+    desk = staffed_desk()
+    _ = joined("di").send(works(1, "18:00", "23:00"))
+    _ = desk.cy.send(works(2, "06:00", "10:00"))
+    tab = at_2240(desk).ann.open_tab("/")
+    expect banner(tab) == "23:00 today | ann and di | 06:00 tomorrow | cy and bo | 7h"
+    expect outlook(tab) == ["Stale for 3h 30m", "From 02:30 tomorrow"]
   })
 }
 

@@ -2,8 +2,8 @@
 import test_tabs { css }
 import server/scenarios { becomes_true, kill, move_clock, program_is_running, start, wait }
 import ../share/uk_time
-import ./helpers/desk { Desk, live_words, staffed_desk }
-import ./helpers/page { headings }
+import ./helpers/desk { Desk, at_2240, live_words, staffed_desk }
+import ./helpers/page { headings, outlook }
 import ./helpers/slot_calls { confirms }
 import ./helpers/times { at }
 import ./main { play }
@@ -43,6 +43,24 @@ test "a board that's cut off takes back its all-clear, until it's in touch again
     expect becomes_true(1m, () => tab.is_visible("Stale for 3h 30m"))
     expect headings(tab)
       == ["1 slot will be stale before anyone is back", "Flagged for the night 1"]
+  })
+}
+
+test "a board that's cut off keeps its flags and their count, until it's in touch again" {
+  play(() => {
+    desk = at_2240(staffed_desk())
+    tab = desk.ann.open_tab("/")
+    tab.set_network(:offline)
+    desk.wait_until("22:42")
+    desk.bo.send(confirms(desk.slot(), "08:00"))
+    desk.wait_until("22:45")
+    expect headings(tab) == [out_of_date, "Flagged for the night 1"]
+    expect outlook(tab) == ["Stale for 3h 30m", "From 02:30 tomorrow"]
+    expect tab.title() == "(1) Still True at Breakfast"
+
+    tab.set_network(:ok)
+    expect becomes_true(1m, () => headings(tab) == [all_clear, "Safe to leave 1"])
+    expect tab.title() == "Still True at Breakfast"
   })
 }
 

@@ -79,6 +79,25 @@ test "an hour fast leaves a flag just if there's a gap before the change" with t
   })
 }
 
+test "if two changes go up early, the spell before each is forecast and counted" with test_tabs {
+  play(() => {
+    desk = at_2240(staffed_desk())
+    desk.ann.send(lines_up(desk.slot(), "Highlights at 4.30", "03:00", "04:30"))
+    desk.ann.send(lines_up(desk.slot(), "Highlights", "05:15", "12:00"))
+    run_fast(8h)
+    desk.wait_until("22:44")
+    tab = desk.ann.open_tab("/")
+    expect outlook(tab) == ["Stale for 1h 15m", "From 02:30 tomorrow"]
+    expect tab.count(css(".bar.stale")) == 2 and desk.waiting().is_empty()
+    tab.close()
+
+    expect desk.outlook_at("04:00") == ["Stale for 45m", "From 04:30 today"]
+    desk.wait_until("06:00")
+    tally = desk.tally()
+    expect (tally.stale, tally.spells, tally.longest) == (75, 2, 45)
+  })
+}
+
 test "no dialog promises to clear the time before a change that went up early" with test_tabs {
   play(() => {
     desk = after_going_up_early("Highlights")

@@ -1,14 +1,15 @@
 // Lining up and cancelling on the page, and what Replace and Confirm make of a line-up.
+import calls { Edit }
 import test_tabs { BrowserTab, css }
 import time
-import server/scenarios { move_clock, wait }
+import server/scenarios { becomes_true, move_clock, wait }
 import ../share/uk_time
 import ./account { signed_in }
 import ./board
 import ./entries { Promotion }
 import ./helpers/desk { at_2240, desk_with_hero_at, live_words, staffed_desk }
 import ./helpers/lined_up { highlights, line_up_changed, went_up, with_highlights, with_two_spells }
-import ./helpers/page { alerts, news, outlook, type_expiry }
+import ./helpers/page { alerts, dialog_overtaken, news, outlook, type_expiry }
 import ./helpers/rota_calls { duties, gives_up }
 import ./helpers/slot_calls { cancels, lines_up, lines_up_take_down }
 import ./helpers/times { at }
@@ -119,6 +120,29 @@ test "a dialog says what was cancelled, put back, or found the slot empty" {
     tab.click("Carry on from this")
     desk.watch_until("22:42")
     expect news(tab) == ["No longer waiting", "Take-down"]
+  })
+}
+
+test "an editor's new name isn't a change to the slot that they lined up" {
+  play(() => {
+    desk = at_2240(staffed_desk())
+    desk.ann.send(lines_up(desk.slot(), "Highlights", "02:30", "12:00"))
+    tab = desk.bo.open_tab("/")
+    tab.click("Confirm Sport")
+    _ = desk.ann.send(Server.account.rename(Edit.of("ann", "Annie")))
+    expect becomes_true(3s, () => tab.has_text(css(".lined-up"), "Annie"))
+    expect not tab.is_visible(dialog_overtaken)
+
+    desk.cy.send(lines_up_take_down(desk.slot(), "12:00"))
+    expect becomes_true(3s, () => tab.is_visible(dialog_overtaken))
+    expect news(tab) == ["Newly lined up", "Take-down"]
+    tab.click("Carry on from this")
+    expect tab.texts(css("dialog .what > *")) == [
+      "Highlights",
+      "Lined up by Annie at 22:40 today. True until 12:00 tomorrow.",
+      "Take-down",
+      "Lined up by cy at 22:40 today.",
+    ]
   })
 }
 

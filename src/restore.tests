@@ -3,7 +3,7 @@ import test_tabs { BrowserTab }
 import server/scenarios { kill, main_host, start, wait }
 import ./entries { Promotion, Wording }
 import ./helpers/desk { Desk, at_2240, staffed_desk }
-import ./helpers/page { news, typed_expiry }
+import ./helpers/page { dialog_overtaken, news, outlook, typed_expiry }
 import ./helpers/slot_calls {
   cancels, confirms, lines_up, lines_up_take_down, replaces, takes_down, undoes,
 }
@@ -47,7 +47,7 @@ test "after a restore, Ann only confirms Bo's new words once she has read them" 
     tab.click("Confirm it will last")
     expect desk.slot().latest.promotion == Promotion { wording: final_over, expires: at("02:30") }
     expect tab.is_visible(slot_changed) and tab.is_visible("Stale for 3h 30m")
-    expect tab.is_visible("This slot has changed since you opened it") and news(tab) == [final_over]
+    expect tab.is_visible(dialog_overtaken) and news(tab) == [final_over]
 
     tab.click("Carry on from this")
     tab.click("Confirm it will last")
@@ -77,6 +77,22 @@ test "carrying on after a restore offers an expiry that suits the new wording" w
     wait(1m)
     tab.click("Carry on from this")
     expect typed_expiry(tab) == ("", "")
+  })
+}
+
+test "a waiting change that a restore loses is listed as cancelled" with test_tabs {
+  play(() => {
+    desk = at_2240(staffed_desk())
+    copied = copy_data()
+    desk.ann.send(lines_up(desk.slot(), "Highlights", "02:30", "12:00"))
+    tab = desk.bo.open_tab("/")
+    tab.click("Confirm Sport")
+    restore(copied)
+    wait(30s)
+    expect news(tab) == ["Cancelled", "Highlights"]
+    tab.click("Confirm it will last")
+    expect tab.is_visible(slot_changed)
+    expect outlook(tab) == ["Stale for 3h 30m", "From 02:30 tomorrow"]
   })
 }
 

@@ -1,7 +1,9 @@
 import test_tabs { css }
 import server/scenarios { anonymous, wait }
-import ./helpers/desk { Desk, staffed_desk }
+import ./helpers/desk { Desk, at_2240, staffed_desk }
+import ./helpers/page { headings }
 import ./helpers/rota_calls { works }
+import ./helpers/slot_calls { takes_down }
 import ./helpers/times { march, march_at }
 import ./main { play }
 import ./slots
@@ -107,5 +109,25 @@ test "the review shows the totals, each day, and each slot with the worst first"
     expect tab.is_visible("Nothing on the homepage was stale in this period.")
     tab.click("Later")
     expect tab.is_visible("Wed 3 Feb to Tue 2 Mar 2027") and tab.is_disabled("Later")
+  })
+}
+
+test "a retired slot leaves the board, but its stale hours still lead to its history"
+    with test_tabs {
+  play(() => {
+    desk = at_2240(staffed_desk())
+    desk.wait_until("06:10")
+    sport = desk.slot()
+    desk.bo.send(takes_down(sport))
+    desk.cy.send(Server.slots.set_retired(sport.id, true))
+    tab = desk.cy.open_tab("/")
+    expect headings(tab) == ["Nothing to watch yet"] and not tab.is_visible("Sport")
+
+    tab.click("Stale hours")
+    expect tab.texts(css("tbody td")) == ["Sport Retired", "3h 40m", "3h 30m", "1", "3h 40m"]
+    expect tab.texts(css(".stats dd")) == ["3h 40m", "3h 30m", "10m", "3h 40m"]
+    tab.click("Sport")
+    expect tab.address() == "/history/{sport.id}"
+    expect tab.texts(css("main .badge")) == ["Retired", "Was stale for 3h 40m"]
   })
 }

@@ -2,7 +2,8 @@ import tasks
 import test_tabs { BrowserTab, css }
 import server/scenarios { TestClient, anonymous, move_clock, wait }
 import ./account { joined, signed_in }
-import ./helpers/desk { Desk, desk_with_hero_at }
+import ./helpers/desk { Desk, at_2240, desk_with_hero_at, staffed_desk }
+import ./helpers/page { banner, outlook }
 import ./helpers/rota_calls { came_in_at_six, duties, gives_up, moves, plan_for, works }
 import ./helpers/times { clock, march, march_at }
 import ./main { play }
@@ -206,6 +207,24 @@ test "the rota shows each day's shifts, and how long the desk is empty" with tes
     tab.click("Later")
     expect tab.texts(css(".day h2"))[0] == "Mon 8 Mar"
     expect tab.count(css(".duty p", text: "Nobody is in")) == 5
+  })
+}
+
+test "a night shift is listed under both of its days, and the board looks beyond it"
+    with test_tabs {
+  play(() => {
+    desk = at_2240(staffed_desk())
+    _ = desk.cy.send(works(1, "23:00", "06:00"))
+    tab = desk.cy.open_tab("/rota")
+    expect tab.texts(css(".day:nth-child(2) :is(h2, p)"))
+      == ["Mon 1 Mar", "Empty for 6h", "bo 06:00–14:00", "ann 14:00–23:00", "cy 23:00–06:00"]
+    expect tab.texts(css(".day:nth-child(3) :is(h2, p)"))
+      == ["Tue 2 Mar", "Empty for 10h", "cy 23:00–06:00", "bo 06:00–14:00"]
+
+    tab.click("Board")
+    expect banner(tab)
+      == "14:00 tomorrow | bo | Nobody is due | Anything that expires is flagged. Enter desk hours"
+    expect outlook(tab) == ["Stale indefinitely", "From 02:30 tomorrow"]
   })
 }
 

@@ -1,4 +1,5 @@
 // Who can undo a change and for how long, and what that puts back.
+import calls { Edit }
 import tasks
 import test_tabs { BrowserTab, css }
 import server/scenarios { TestClient, anonymous, becomes_true, kill, move_clock, start, wait }
@@ -257,6 +258,21 @@ test "a confirmation at 22:40 can be undone at 22:49, but not at 22:50" with tes
       expect becomes_true(3s, () => not has_undo(tab)) and desk.refusal(desk.ann) == too_late
       expect outlook(tab) == ["True when someone is back", "Until 06:00 tomorrow"]
     }
+  })
+}
+
+test "Undo outlasts a change to the slot's name, and goes by the new one" with test_tabs {
+  play(() => {
+    desk = at_2240(staffed_desk())
+    desk.ann.send(confirms(desk.slot(), "06:00"))
+    tab = desk.ann.open_tab("/")
+    desk.wait_until("22:42")
+    _ = desk.cy.send(Server.slots.rename(desk.slot().id, Edit.of("Sport", "Cricket")))
+    desk.wait_until("22:45")
+    tab.click("Undo Cricket")
+    expect tab.is_visible("Your change to Cricket is undone.")
+    expect tab.is_visible("Put back by ann at 22:45 today")
+    expect outlook(tab) == ["Stale for 3h 30m", "From 02:30 tomorrow"]
   })
 }
 

@@ -16,6 +16,8 @@ pub fn outlook(tab: BrowserTab) -> List<Text> { tab.texts(css(".outlook > *")) }
 
 // ## A slot's dialog
 
+pub const dialog_overtaken = "This slot has changed since you opened it"
+
 // The forecast, and any warning.
 pub fn alerts(tab: BrowserTab) -> List<Text> { tab.texts(css("dialog .alert")) }
 
