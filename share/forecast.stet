@@ -1,8 +1,9 @@
 // When a slot will be stale, if nobody changes anything. The board and its dialogs both ask this.
 import ./uk_time { Minute }
 
-// What a slot says from `at` until its next turn. It has no expiry if that doesn't date, or if the
-// slot is empty.
+// All that a forecast needs of a Version: when it begins, and when it stops being true. Having no
+// words, it can stand for one that's still being typed. It has no expiry if it can't go stale,
+// whether the wording doesn't date or the slot is empty.
 pub data Turn { at: Minute, expires: Minute? }
 
 // A stretch in which a slot is stale. It has no end if no turn follows.

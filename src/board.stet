@@ -3,8 +3,9 @@ import server/backend { Now, Tx, User }
 import ../share/forecast { Spell }
 import ../share/night { Night }
 import ../share/uk_time { Minute }
+import ../share/versions { Promotion, Revision }
 import ./account
-import ./entries { Action, Change, Entry, Promotion, Revision }
+import ./entries { Action, Change, Entry }
 import ./state { Slot, State }
 
 // An entry as the page shows it, with its editor's name.

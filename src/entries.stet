@@ -2,12 +2,7 @@
 // It follows from the entries, which are never changed.
 import ../share/spans { Span }
 import ../share/uk_time { Minute }
-
-pub type Wording = Text
-  where not it.is_blank() and it.char_count() <= 200, "Enter the wording, in up to 200 characters."
-
-// `expires` is the first minute in which the wording is untrue, or none if it doesn't date.
-pub data Promotion { wording: Wording, expires: Minute? }
+import ../share/versions { Promotion }
 
 // A slot is `opened` once, when it's added.
 pub type Action = opened | replaced | confirmed | taken_down
@@ -30,14 +25,6 @@ pub data PastEntry { entry: Entry, ended: Minute }
 // A change that's lined up for later. It's a take-down if it has no promotion.
 pub data Change { starts: Minute, promotion: Promotion?, editor_id: Text, lined_up_at: Minute }
   where not (promotion?.expires is some(expiry) and expiry <= starts)
-
-// What a slot says from `at`.
-pub data Version { at: Minute, promotion: Promotion? }
-
-// A slot as an editor saw it, which they send back with whatever they do to it. The count of its
-// changes notices wording that was replaced and then put back. But a restore gives the same counts
-// out again, so this also has what the slot said and had waiting.
-pub data Revision { changes: Int, latest: Version, waiting: List<Version> }
 
 pub fn Change.as_entry(self, number: Int) -> Entry {
   Entry {

@@ -71,20 +71,16 @@ fn Slot.changes(self) -> Int { @latest.number + @line_up_changes }
 
 pub fn Slot.revision(self) -> Revision {
   claim @has_revision(result)
+  claim forecast.are_in_order(result.turns())
+  claim every minute: Minute {
+    forecast.is_stale(result.turns(), minute) == @is_stale(minute)
+  }
 
   Revision {
     changes: @changes(),
     latest: Version { at: @latest.at, promotion: @latest.promotion },
     waiting: @lined_up.map(change => Version { at: change.starts, promotion: change.promotion }),
   }
-}
-
-pub fn Slot.turns(self) -> List<Turn> {
-  claim forecast.are_in_order(result)
-  claim every minute: Minute { forecast.is_stale(result, minute) == @is_stale(minute) }
-
-  [Turn { at: @latest.at, expires: @latest.promotion?.expires }]
-    + @lined_up.map(change => Turn { at: change.starts, expires: change.promotion?.expires })
 }
 
 // The entries that aren't in the saved history, oldest first. The last is as if it ended now.

@@ -4,9 +4,9 @@ import test_tabs { BrowserTab, css }
 import time
 import server/scenarios { becomes_true, move_clock, wait }
 import ../share/uk_time
+import ../share/versions { Promotion }
 import ./account { signed_in }
 import ./board
-import ./entries { Promotion }
 import ./helpers/desk { at_2240, desk_with_hero_at, live_words, staffed_desk }
 import ./helpers/lined_up { highlights, line_up_changed, went_up, with_highlights, with_two_spells }
 import ./helpers/page { alerts, dialog_overtaken, news, outlook, type_expiry }

@@ -2,7 +2,7 @@
 // the slot they were looking at. A slot's waiting changes are told apart by their starts.
 import server/backend { Tx, User }
 import ../share/uk_time { Minute }
-import ./entries { Promotion, Revision, Wording }
+import ../share/versions { Promotion, Revision, Wording }
 import ./likeness
 import ./state { State }
 

@@ -4,8 +4,8 @@
 import server/scenarios { kill, move_clock, start, wait }
 import ../share/forecast
 import ../share/uk_time { Minute }
+import ../share/versions { Promotion, Revision, Version, Wording }
 import ./board
-import ./entries { Promotion, Revision, Version, Wording }
 import ./helpers/desk { Desk, staffed_desk }
 import ./helpers/rota_calls { moves, plan_for }
 import ./helpers/times { march, march_at }

@@ -1,7 +1,7 @@
 // What happens to an open page when the server is restarted on an earlier copy of its data.
 import test_tabs { BrowserTab }
 import server/scenarios { kill, main_host, start, wait }
-import ./entries { Promotion, Wording }
+import ../share/versions { Promotion, Wording }
 import ./helpers/desk { Desk, at_2240, staffed_desk }
 import ./helpers/page { dialog_overtaken, news, outlook, typed_expiry }
 import ./helpers/slot_calls {

@@ -226,7 +226,7 @@ fn State.spells_from(self, id: Text, saved: Slot, now: Minute) -> List<Spell> {
     }
   }
 
-  @early_spells(id, saved.latest, now) + forecast.spells(saved.as_of(now).turns())
+  @early_spells(id, saved.latest, now) + forecast.spells(saved.as_of(now).revision().turns())
 }
 
 // A clock that ran fast ends entries early, so a slot's history can have spells that aren't over.

@@ -18,11 +18,12 @@ import server/members
 import server/saved_state { Tx }
 import server/store
 import ../share/direction { isolated }
-import ../share/forecast { Spell, Turn }
+import ../share/forecast { Spell }
 import ../share/night { Night }
 import ../share/spans { Span }
 import ../share/uk_time { Minute }
-import ./entries { Action, Change, Entry, PastEntry, Promotion, Revision, Version }
+import ../share/versions { Promotion, Revision, Version }
+import ./entries { Action, Change, Entry, PastEntry }
 import ./likeness
 import ./roles { Role }
 

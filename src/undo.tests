@@ -3,8 +3,8 @@ import calls { Edit }
 import tasks
 import test_tabs { BrowserTab, css }
 import server/scenarios { TestClient, anonymous, becomes_true, kill, move_clock, start, wait }
+import ../share/versions { Promotion }
 import ./account { signed_in }
-import ./entries { Promotion }
 import ./helpers/desk { Desk, at_2240, desk_with_hero_at, live_words, staffed_desk }
 import ./helpers/page { outlook, type_expiry }
 import ./helpers/slot_calls {

@@ -5,7 +5,8 @@
 // claims say when each call succeeds, and what it saves.
 import server/backend { Tx, User }
 import ../share/uk_time { Minute }
-import ./entries { Action, Promotion, Revision, Wording }
+import ../share/versions { Promotion, Revision, Wording }
+import ./entries { Action }
 import ./likeness
 import ./state { Slot, State }
 

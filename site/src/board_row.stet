@@ -5,6 +5,7 @@ import ../../share/direction { isolated }
 import ../../share/forecast
 import ../../share/spans { Span }
 import ../../share/uk_time { Minute }
+import ../../share/versions { Version }
 import ../../src/board { Board, WatchedSlot }
 import ../../src/wording
 import ./entry_text { Byline, Query, Quoted }
@@ -98,7 +99,7 @@ view Lifeline(slot: WatchedSlot, watch: Board, window: Span) {
   unstaffed = Span { start: starts, end: watch.night.ends else max(starts, window.end) }
 
   <Track window={window} unstaffed={[unstaffed]} now={watch.now}>
-    for span in true_stretches(slot, window.end) key span.start {
+    for span in true_stretches(slot.revision.versions(), window.end) key span.start {
       <Bar window={window} span={span} kind="fresh"/>
     }
     for spell in slot.spells key spell.start {
@@ -110,14 +111,12 @@ view Lifeline(slot: WatchedSlot, watch: Board, window: Span) {
 }
 
 // Each wording is true until it expires or the next change goes up, or else to the track's `end`.
-fn true_stretches(slot: WatchedSlot, end: Minute) -> List<Span> {
-  said = [(slot.latest.at, copy slot.latest.promotion)]
-    + slot.waiting.map(change => (change.starts, copy change.promotion))
+fn true_stretches(in_order: [Version], end: Minute) -> List<Span> {
   var stretches = List<Span>()
-  for i, (start, shown) in said {
-    promotion = shown else continue
-    until = min(promotion.expires else end, slot.waiting.get(i)?.starts else end)
-    stretches.push(Span { start, end: max(start, until) })
+  for i, version in in_order {
+    promotion = version.promotion else continue
+    until = min(promotion.expires else end, in_order.get(i + 1)?.at else end)
+    stretches.push(Span { start: version.at, end: max(version.at, until) })
   }
 
   stretches

@@ -1,7 +1,8 @@
 // How an entry reads, wherever it's shown.
 import ../../share/uk_time { Minute }
+import ../../share/versions { Promotion }
 import ../../src/board { ShownEntry }
-import ../../src/entries { Action, Promotion }
+import ../../src/entries { Action }
 import ./layout { Name }
 import ./time_words
 

@@ -1,38 +1,24 @@
 // What the board would make of a slot, if a dialog were sent as it stands.
 import ../../share/forecast { Spell, Turn }
 import ../../share/uk_time { Minute }
-import ../../src/board { Board, ShownChange, WatchedSlot }
+import ../../share/versions { Revision, Version }
+import ../../src/board { Board, WatchedSlot }
 import ./expiry_fields { TypedExpiry }
 
 // For wording that's up from when it's recorded until the first of the `waiting` changes.
-pub view WordingForecast(
-  typed: TypedExpiry,
-  waiting: [ShownChange],
-  slot: WatchedSlot,
-  watch: Board,
-) {
-  at = entry_time(slot, watch)
+pub view WordingForecast(typed: TypedExpiry, waiting: [Version], slot: WatchedSlot, watch: Board) {
+  (at, later) = (entry_time(slot, watch), waiting.map(version => version.turn()))
 
   <div role="status">
     if typed.is_timeless {
       if not waiting.is_empty() or not early_spells(slot).is_empty() {
-        <Forecast
-          first={Turn { at, expires: none }}
-          later={turns(waiting)}
-          slot={slot}
-          watch={watch}
-        />
+        <Forecast turns={[Turn { at, expires: none }] + later} slot={slot} watch={watch}/>
       }
     } else if typed.minute() is some(expiry) {
       if expiry <= at {
         <p class="alert danger">"{uk_time.when(expiry, watch.now)} has already passed."</p>
       } else {
-        <Forecast
-          first={Turn { at, expires: expiry }}
-          later={turns(waiting)}
-          slot={slot}
-          watch={watch}
-        />
+        <Forecast turns={[Turn { at, expires: expiry }] + later} slot={slot} watch={watch}/>
       }
     }
   </div>
@@ -52,8 +38,8 @@ pub view ChangeForecast(start: TypedExpiry, expiry: TypedExpiry, slot: WatchedSl
       } else if expires is some(end) and end <= starts {
         <p class="alert danger">"{uk_time.when(end, watch.now)} isn’t after the start."</p>
       } else if expiry.is_timeless or expires is not none {
-        later = (turns(slot.waiting) + [Turn { at: starts, expires }]).sorted_by(turn => turn.at)
-        <Forecast first={present_turn(slot)} later={later} slot={slot} watch={watch}/>
+        turns = (slot.revision.turns() + [Turn { at: starts, expires }]).sorted_by(turn => turn.at)
+        <Forecast turns={turns} slot={slot} watch={watch}/>
       }
     }
   </div>
@@ -61,11 +47,12 @@ pub view ChangeForecast(start: TypedExpiry, expiry: TypedExpiry, slot: WatchedSl
 
 // For the slot without its change that `starts` then.
 pub view CancelForecast(starts: Minute, slot: WatchedSlot, watch: Board) {
-  later = turns(slot.waiting).filter(turn => turn.at != starts)
+  others = slot.revision.waiting.filter(version => version.at != starts)
+  turns = Revision { ..slot.revision, waiting: others }.turns()
 
   <div role="status">
     <small class="muted">"If it’s cancelled:"</small>
-    <Forecast first={present_turn(slot)} later={later} slot={slot} watch={watch}/>
+    <Forecast turns={turns} slot={slot} watch={watch}/>
   </div>
 }
 
@@ -77,16 +64,8 @@ fn early_spells(slot: WatchedSlot) -> List<Spell> {
   slot.spells.filter(spell => spell.start < slot.latest.at)
 }
 
-fn present_turn(slot: WatchedSlot) -> Turn {
-  Turn { at: slot.latest.at, expires: slot.latest.promotion?.expires }
-}
-
-fn turns(waiting: [ShownChange]) -> List<Turn> {
-  waiting.map(change => Turn { at: change.starts, expires: change.promotion?.expires })
-}
-
-view Forecast(first: Turn, later: [Turn], slot: WatchedSlot, watch: Board) {
-  spells = early_spells(slot) + forecast.spells([first] + later)
+view Forecast(turns: [Turn], slot: WatchedSlot, watch: Board) {
+  spells = early_spells(slot) + forecast.spells(turns)
   (expires, minutes) = (forecast.expiry(spells), forecast.stale_minutes(spells, watch.night.ends))
 
   match (expires, watch.night.ends, minutes) {
@@ -103,5 +82,5 @@ view Forecast(first: Turn, later: [Turn], slot: WatchedSlot, watch: Board) {
     </p>
     (_, _, none) => <p class="alert warning">"It will be flagged, since nobody is due back."</p>
   }
-  if not later.is_empty() { <small class="muted">"That counts what’s lined up."</small> }
+  if turns.size > 1 { <small class="muted">"That counts what’s lined up."</small> }
 }

@@ -1,7 +1,7 @@
 // What has happened to a slot since its dialog was opened.
 import ../../share/uk_time { Minute }
+import ../../share/versions { Version }
 import ../../src/board { ShownChange, WatchedSlot }
-import ../../src/entries { Version }
 import ./entry_text { Byline, Quoted }
 import ./waiting_list { WaitingList }
 

@@ -113,7 +113,7 @@ view ReplaceForm(slot: WatchedSlot, seen: WatchedSlot, watch: Board, summary: vi
       }
       <WordingForecast
         typed={@expiry}
-        waiting={if @cancels_waiting { [] } else { slot.waiting[..] }}
+        waiting={if @cancels_waiting { [] } else { slot.revision.waiting[..] }}
         slot={slot}
         watch={watch}
       />
@@ -157,7 +157,7 @@ view ConfirmForm(slot: WatchedSlot, seen: WatchedSlot, watch: Board, summary: vi
         </p>
       }
       <ExpiryFields typed={edit @expiry} watch={watch} autofocus={true}/>
-      <WordingForecast typed={@expiry} waiting={slot.waiting} slot={slot} watch={watch}/>
+      <WordingForecast typed={@expiry} waiting={slot.revision.waiting} slot={slot} watch={watch}/>
     </div>
     <footer>
       <button type="button" on.click={on.close()}>"Cancel"</button>

@@ -1,9 +1,9 @@
 // The desk that most scenes start from, and what a test can ask about it.
 import server/scenarios { TestClient, move_clock, wait }
 import ../../share/uk_time { Minute }
+import ../../share/versions { Revision }
 import ../account { joined }
 import ../board { WatchedSlot }
-import ../entries { Revision }
 import ../history
 import ../people { invited }
 import ../review { Tally }
