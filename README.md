@@ -79,7 +79,7 @@ Tests read back the figures and drawings, and cover the dialogs in small windows
 - share/forecast.stet finds when a slot will be stale, and share/night.stet decides whether that's flagged. share/direction.stet keeps a name from reordering a sentence, so put every name through it, or through the view Name. The rest of share/ is about time.
 - src/entries.stet and src/state.stet have the saved data and its rules, and src/access.stet says who may see what. The whole desk shares its rows, so its tables are private to the state module, and no row has an owner.
 - src/going_up.stet works out what a saved slot has become by now, as its lined-up changes go up.
-- src/meanings.stet says what the saved rows mean to a claim. src/stale_time.stet and src/overlaps.stet find and add up the stale minutes, with their proofs.
+- src/meanings.stet says what the saved rows mean to a claim. src/coming_spells.stet, src/past_spells.stet and src/overlaps.stet find and add up the stale minutes, with their proofs.
 - src/board, wording, line_ups, history, rota, review and slots are what the page calls, each with its tests beside it. Undo is in src/wording.stet, and its tests are in src/undo.tests.
 - site/src/ has a file for each screen. Its freshness.stet tells when the board is out of date, and messages.stet places Stet's own notices.
 

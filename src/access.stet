@@ -1,5 +1,6 @@
 // Who may see and do what. The desk's tables are private to State, so a query gets its rows from
-// these functions, each of which needs someone who is signed in.
+// these functions, each of which needs someone who is signed in. So do `State.coming_spells` and
+// `State.past_spells`, which have files of their own.
 part of state
 
 pub fn check_is_chief(user: User) {
@@ -44,17 +45,6 @@ pub fn Slot.undo_refusal(self, user_id: Str, now: Minute) -> Str? {
 // A slot's past entries whose numbers are below `before`, newest first.
 pub fn State.past_entries(self, _user: User, id: Str, before: Int, limit: Int) -> List<PastEntry> {
   @history.all().under(id).before((id, before)).reversed().limit(limit).values()
-}
-
-// A slot's stale spells that aren't over, in order, if nobody changes anything.
-pub fn State.coming_spells(self, _user: User, id: Text, saved: Slot, now: Minute) -> List<Spell> {
-  @spells_from(id, saved, now)
-}
-
-// The parts of `period` in which each slot has been stale, by its id. This is only for a chief.
-pub fn State.stale_spells(self, user: User, period: Span, now: Minute) -> Map<Text, List<Span>> {
-  check_is_chief(user)
-  @spells_within(period, now)
 }
 
 // ## Desk hours

@@ -126,7 +126,7 @@ export query tonight(user: User, db: State, now: Now) -> Board {
 
 fn is_listed(db: State, user: User, id: Text, slot: Slot, now: Minute) -> Bool {
   claim result or slot.is_retired
-  claim if db.is_unbroken() and db.saved_slot(id) == slot {
+  claim if db.is_unbroken_and_has(id, slot) {
     result == (not slot.is_retired or db.goes_stale(id, now, none))
   }
 
@@ -141,27 +141,29 @@ fn WatchedSlot.new(
   now: Minute,
   coming: Night,
 ) -> WatchedSlot {
-  spec is_sound = db.is_unbroken() and db.saved_slot(id) == saved
   claim result.id == id and result.name == saved.name and result.is_retired == saved.is_retired
   claim result.shows(db, saved.as_of(now))
-  claim if is_sound and not (coming.ends is some(back) and back <= now) {
+  claim if db.is_unbroken_and_has(id, saved) and not (coming.ends is some(back) and back <= now) {
     result.is_flagged == db.goes_stale(id, now, coming.ends)
   }
 
   claim result.offers_undo == saved.as_of(now).is_undoable_by(user.id, now)
-  claim if is_sound { result.forecasts(db, now, coming) }
-  claim if is_sound { result.comes_true(db, now) }
+  claim if db.is_unbroken_and_has(id, saved) { result.forecasts(db, now, coming) }
+  claim if db.is_unbroken_and_has(id, saved) { result.comes_true(db, now) }
 
   slot = saved.as_of(now)
   spells = db.coming_spells(user, id, saved, now)
-  prove if is_sound and spells.first() is some(first) { db.was_stale(id, max(first.start, now)) }
+  prove if db.is_unbroken_and_has(id, saved) and spells.first() is some(first) {
+    db.was_stale(id, max(first.start, now))
+  }
+
   spec from = spells.first()?.start else now
   spec until = coming.ends else (spells.last()?.end else now)
-  prove if is_sound {
+  prove if db.is_unbroken_and_has(id, saved) {
     forecast.minutes_before(spells, until)
       == range_list(from, until).count(minute => db.is_in_coming_spell(id, minute, now))
   } by {
-    if is_sound {
+    if db.is_unbroken_and_has(id, saved) {
       forecast.counts_minutes(spells, from, until, minute => db.is_in_coming_spell(id, minute, now))
     }
   }

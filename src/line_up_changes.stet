@@ -11,7 +11,7 @@ pub fn State.line_up(
 ) {
   (slot, now) = (@slot_as_seen(tx, id, seen), uk_time.minute_of(tx.now))
   if promotion is some(coming) { check_shows(coming.wording) }
-  if starts <= entry_time(slot, tx) {
+  if starts <= entry_time(slot.latest.at, now) {
     fail calls.invalid("The start has to be after the present minute. Check the date.")
   }
 

@@ -248,6 +248,12 @@ pub spec fn State.is_unbroken(self) -> Bool {
   every (key, past) in @history.entries() { @leads_on(key.0, key.1, past) }
 }
 
+// What a claim about one slot's forecast assumes: the history is unbroken, and `saved` is the row
+// that's saved under `id`.
+pub spec fn State.is_unbroken_and_has(self, id: Str, saved: Slot) -> Bool {
+  @is_unbroken() and @slots.row(id) == saved
+}
+
 spec fn State.leads_on(self, id: Text, number: Int, past: PastEntry) -> Bool {
   @slots.row(id) is some(slot)
     and number < slot.latest.number
@@ -291,6 +297,7 @@ pub spec fn State.is_in_coming_spell(self, id: Text, minute: Int, now: Minute) -
     or @is_in_early_spell(id, minute, now)
 }
 
+// The minute is a stale one of an entry that a fast clock has ended early.
 spec fn State.is_in_early_spell(self, id: Text, minute: Int, now: Minute) -> Bool {
   any number: Int {
     @history.row((id, number)) is some(past)

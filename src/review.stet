@@ -30,7 +30,7 @@ export query stale_hours(user: User, db: State, now: Now, weeks: Weeks, to: Date
   last = if to is some(day) and day < today { day } else { today }
   first = uk_time.days_after(last, 1 - 7 * weeks)
   period = spans.of_days(first, last)
-  spells = db.stale_spells(user, period, minute)
+  spells = db.past_spells(user, period, minute)
 
   days = first.through(last).map(date => spans.of_days(date, date))
   gaps = gaps_within(db, user, period)

@@ -1,14 +1,16 @@
 // What the server saves, and the rules that it follows. Rows are held in memory, and each change is
 // synced to a log on disk before the reply is sent.
 part access
+part coming_spells
+part entry_order
 part going_up
 part line_up_changes
 part meanings
 part name_changes
+part past_spells
 part rules
 part shift_changes
 part slot_changes
-part stale_time
 part wording_changes
 
 import calls
@@ -18,6 +20,7 @@ import server/members
 import server/saved_state { Tx }
 import server/store
 import ../share/direction { isolated }
+import ../share/fast_clock { entry_time }
 import ../share/forecast { Spell }
 import ../share/night { Night }
 import ../share/spans { Span }

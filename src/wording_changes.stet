@@ -11,14 +11,14 @@ pub fn State.replace(
 ) {
   slot = @slot_as_seen(tx, id, seen)
   check_shows(promotion.wording)
-  check_not_expired(promotion.expires, entry_time(slot, tx))
+  check_not_expired(promotion.expires, slot, tx)
   @record(tx, id, :replaced, promotion, cancels_waiting)
 }
 
 pub fn State.confirm(edit self, tx: Tx, id: Str, seen: Revision, expires: Minute?) {
   slot = @slot_as_seen(tx, id, seen)
   promotion = slot.latest.promotion else fail calls.invalid("There's no wording to confirm.")
-  check_not_expired(expires, entry_time(slot, tx))
+  check_not_expired(expires, slot, tx)
   @record(tx, id, :confirmed, Promotion { ..promotion, expires })
 }
 
@@ -61,7 +61,9 @@ fn State.slot_as_seen(edit self, tx: Tx, id: Str, seen: Revision) -> Slot {
   }
 
   claim if succeeds {
-    (old @slots).row(id) is some(saved) and entry_time(result, tx) == entry_time(saved, tx)
+    (old @slots).row(id) is some(saved)
+      and entry_time(result.latest.at, uk_time.minute_of(tx.now))
+        == entry_time(saved.latest.at, uk_time.minute_of(tx.now))
   }
 
   // A change whose minute has come ends Undo, so a slot that can be undone is just as it was saved.
@@ -105,14 +107,11 @@ fn check_shows(wording: Str) {
   if likeness.shows_nothing(wording) { fail calls.invalid("Enter the wording.", field: "wording") }
 }
 
-fn check_not_expired(expires: Minute?, now: Minute) {
-  if expires is some(expiry) and expiry <= now {
+fn check_not_expired(expires: Minute?, slot: Slot, tx: Tx) {
+  if expires is some(expiry) and expiry <= entry_time(slot.latest.at, uk_time.minute_of(tx.now)) {
     fail calls.invalid("That time has already passed. Check the date.")
   }
 }
-
-// If the server's clock is set back, a slot's entries still stay in order.
-fn entry_time(slot: Slot, tx: Tx) -> Minute { max(uk_time.minute_of(tx.now), slot.latest.at) }
 
 fn State.record(
   edit self,
@@ -129,7 +128,7 @@ fn State.record(
   claim @has_same_past(old self, tx)
 
   slot = @existing_slot(id)
-  (number, at) = (slot.latest.number, entry_time(slot, tx))
+  (number, at) = (slot.latest.number, entry_time(slot.latest.at, uk_time.minute_of(tx.now)))
   @history.insert((id, number), PastEntry { entry: slot.latest, ended: at })
   latest = Entry { number: number + 1, action, promotion, at, editor_id: tx.user_id, is_undo }
   lined_up: List<Change> = if cancels_waiting { [] } else { slot.lined_up }

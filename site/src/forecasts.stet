@@ -1,5 +1,6 @@
 // What the board would make of a slot, if a dialog were sent as it stands.
-import ../../share/forecast { Spell, Turn }
+import ../../share/fast_clock { early_spells, entry_time }
+import ../../share/forecast { Turn }
 import ../../share/uk_time { Minute }
 import ../../share/versions { Revision, Version }
 import ../../src/board { Board, WatchedSlot }
@@ -7,11 +8,11 @@ import ./expiry_fields { TypedExpiry }
 
 // For wording that's up from when it's recorded until the first of the `waiting` changes.
 pub view WordingForecast(typed: TypedExpiry, waiting: [Version], slot: WatchedSlot, watch: Board) {
-  (at, later) = (entry_time(slot, watch), waiting.map(version => version.turn()))
+  (at, later) = (entry_time(slot.latest.at, watch.now), waiting.map(version => version.turn()))
 
   <div role="status">
     if typed.is_timeless {
-      if not waiting.is_empty() or not early_spells(slot).is_empty() {
+      if not waiting.is_empty() or not early_spells(slot.spells, slot.latest.at).is_empty() {
         <Forecast turns={[Turn { at, expires: none }] + later} slot={slot} watch={watch}/>
       }
     } else if typed.minute() is some(expiry) {
@@ -31,7 +32,7 @@ pub view ChangeForecast(start: TypedExpiry, expiry: TypedExpiry, slot: WatchedSl
   <div role="status">
     if start.minute() is some(starts) {
       begins = uk_time.when(starts, watch.now)
-      if starts <= entry_time(slot, watch) {
+      if starts <= entry_time(slot.latest.at, watch.now) {
         <p class="alert danger">"{begins} has already passed."</p>
       } else if slot.waiting.any(change => change.starts == starts) {
         <p class="alert danger">"There’s already a change for {begins}."</p>
@@ -56,16 +57,8 @@ pub view CancelForecast(starts: Minute, slot: WatchedSlot, watch: Board) {
   </div>
 }
 
-// After the server's clock ran fast, a slot's latest entry can be later than now. Nothing can be
-// recorded before it, so no dialog can clear the spells that come first.
-fn entry_time(slot: WatchedSlot, watch: Board) -> Minute { max(watch.now, slot.latest.at) }
-
-fn early_spells(slot: WatchedSlot) -> List<Spell> {
-  slot.spells.filter(spell => spell.start < slot.latest.at)
-}
-
 view Forecast(turns: [Turn], slot: WatchedSlot, watch: Board) {
-  spells = early_spells(slot) + forecast.spells(turns)
+  spells = early_spells(slot.spells, slot.latest.at) + forecast.spells(turns)
   (expires, minutes) = (forecast.expiry(spells), forecast.stale_minutes(spells, watch.night.ends))
 
   match (expires, watch.night.ends, minutes) {

@@ -1,13 +1,17 @@
-// Finds when each slot has been stale, and proves that each such minute is found just once.
+// Finds when each slot has been stale, for the review, and proves that each such minute is found
+// once.
 part of state
 
-// The parts of `period` in which each slot has been stale, by its id.
-fn State.spells_within(self, period: Span, now: Minute) -> Map<Text, List<Span>> {
-  claim every _, own in result {
-    every spell in own { period.start <= spell.start and spell.end <= period.end }
+// The parts of `period` in which each slot has been stale, by its id. This is only for a chief.
+pub fn State.past_spells(self, user: User, period: Span, now: Minute) -> Map<Text, List<Span>> {
+  claim succeeds == roles.is_chief(user.role)
+  claim if succeeds {
+    every _, own in result {
+      every spell in own { period.start <= spell.start and spell.end <= period.end }
+    }
   }
 
-  claim if @is_unbroken() {
+  claim if succeeds and @is_unbroken() {
     every (id, _) in @slots.entries() {
       every minute: Minute {
         spans.depth(result.get(id) else [], minute)
@@ -16,6 +20,7 @@ fn State.spells_within(self, period: Span, now: Minute) -> Map<Text, List<Span>>
     }
   }
 
+  check_is_chief(user)
   candidates = @entries_since(period.start, now)
   var spells = Map<Text, List<Span>>()
   for done, (id, past) in candidates {
@@ -201,112 +206,4 @@ spec fn times_stale(found: [(Text, PastEntry)], id: Text, minute: Int) -> Int {
   found.count(
     ((slot_id, past)) => slot_id == id and minute < past.ended and past.entry.is_stale(minute)
   )
-}
-
-// ## The forecast
-
-fn State.spells_from(self, id: Text, saved: Slot, now: Minute) -> List<Spell> {
-  spec is_sound = @is_unbroken() and @slots.row(id) == saved
-  claim if is_sound { forecast.follow_one_another(result) }
-  claim if is_sound {
-    every spell in result { spell.has(max(spell.start, now)) }
-  }
-
-  claim if is_sound {
-    every minute: Minute {
-      result.count(spell => spell.has(minute)) == Int(@is_in_coming_spell(id, minute, now))
-    }
-  }
-
-  claim if is_sound {
-    every minute: Minute {
-      if minute >= now {
-        @is_in_coming_spell(id, minute, now) == @was_stale(id, minute)
-      }
-    }
-  }
-
-  @early_spells(id, saved.latest, now) + forecast.spells(saved.as_of(now).revision().turns())
-}
-
-// A clock that ran fast ends entries early, so a slot's history can have spells that aren't over.
-fn State.early_spells(self, id: Text, latest: Entry, now: Minute) -> List<Spell> {
-  spec is_sound = @is_unbroken() and @slots.row(id)?.latest == latest
-  claim if is_sound { forecast.follow_one_another(result) }
-  claim if is_sound {
-    every spell in result { spell.end is some(over) and now < over <= latest.at }
-  }
-
-  claim if is_sound {
-    every minute: Minute {
-      result.count(spell => spell.has(minute)) == Int(@is_in_early_spell(id, minute, now))
-    }
-  }
-
-  prove every (key, _) in @history.entries() {
-    if @is_unbroken() { @is_before_the_rest(key.0, key.1) }
-  } by {
-    entries_are_in_order(self, key.0, key.1)
-  }
-
-  var found = List<Spell>(), number = latest.number
-  while @history.get((id, number - 1)) is some(past) and past.ended > now {
-    invariant number <= latest.number
-    invariant number == latest.number or @history.row((id, number)) is not none
-    invariant if is_sound { forecast.follow_one_another(found) }
-    invariant if is_sound { @began(id, number, latest) <= latest.at }
-
-    invariant if is_sound {
-      every spell in found {
-        @began(id, number, latest) <= spell.start
-          and spell.end is some(over)
-          and now < over <= latest.at
-      }
-    }
-
-    invariant if is_sound {
-      every minute: Minute {
-        found.count(spell => spell.has(minute))
-          == Int(minute >= @began(id, number, latest) and @is_in_early_spell(id, minute, now))
-      }
-    }
-
-    if past.entry.stale_spell(past.ended) is some(spell) {
-      found.insert(0, Spell { start: spell.start, end: spell.end })
-    }
-
-    number -= 1
-  }
-
-  found
-}
-
-spec fn State.began(self, id: Text, number: Int, latest: Entry) -> Minute {
-  @history.row((id, number))?.entry.at else latest.at
-}
-
-// ## The order of entries
-
-// A past entry ended before any later one in its slot began, and none of those is missing.
-proof fn entries_are_in_order(saved: State, id: Text, number: Int) {
-  require saved.is_unbroken()
-  decreases max(0, (saved.slots.row(id)?.latest.number else 0) - number)
-  claim saved.is_before_the_rest(id, number)
-
-  if saved.history.row((id, number)) is some(past) {
-    prove saved.leads_on(id, number, past)
-    entries_are_in_order(saved, id, number + 1)
-  }
-}
-
-spec fn State.is_before_the_rest(self, id: Text, number: Int) -> Bool {
-  past = @history.row((id, number)) else return true
-  @slots.row(id) is some(slot) and past.ended <= slot.latest.at and every later: Int {
-    if later > number {
-      match @history.row((id, later)) {
-        some(next) => past.ended <= next.entry.at
-        none => later >= slot.latest.number
-      }
-    }
-  }
 }
