@@ -52,22 +52,26 @@ pub spec fn State.has_recorded(
   cancels_waiting: Bool,
   is_undo: Bool,
 ) -> Bool {
-  before.slot_now(tx, id) is some(was)
-    and @slots.row(id) is some(now)
-    and is_arranged_alike(was, now)
-    and now.line_up_changes == was.line_up_changes
-    and (if cancels_waiting { now.lined_up.is_empty() } else { now.lined_up == was.lined_up })
-    and now.latest.number == was.latest.number + 1
-    and now.latest.action == action
-    and now.latest.is_undo == is_undo
-    and now.latest.lined_up_at is none
-    and now.last_change is :entry
-    and now.latest.editor_id == tx.user_id
-    and now.latest.at == max(uk_time.minute_of(tx.now), was.latest.at)
+  before.slot_now(tx, id) is some(old_slot)
+    and @slots.row(id) is some(new_slot)
+    and is_arranged_alike(old_slot, new_slot)
+    and new_slot.line_up_changes == old_slot.line_up_changes
+    and (if cancels_waiting {
+      new_slot.lined_up.is_empty()
+    } else {
+      new_slot.lined_up == old_slot.lined_up
+    })
+    and new_slot.latest.number == old_slot.latest.number + 1
+    and new_slot.latest.action == action
+    and new_slot.latest.is_undo == is_undo
+    and new_slot.latest.lined_up_at is none
+    and new_slot.last_change is :entry
+    and new_slot.latest.editor_id == tx.user_id
+    and new_slot.latest.at == max(uk_time.minute_of(tx.now), old_slot.latest.at)
     and @slots.differs_only_at(before.slots, id)
     and every key: (Text, Int) {
-      if key.0 == id and key.1 == was.latest.number {
-        @history.row(key) == PastEntry { entry: was.latest, ended: now.latest.at }
+      if key.0 == id and key.1 == old_slot.latest.number {
+        @history.row(key) == PastEntry { entry: old_slot.latest, ended: new_slot.latest.at }
       } else {
         @history.row(key) == before.caught_up_row(id, uk_time.minute_of(tx.now), key)
       }
@@ -146,8 +150,8 @@ pub spec fn State.has_lined_up(
   promotion: Promotion?,
 ) -> Bool {
   @changes_only_line_up(before, tx, id, starts)
-    and @slots.row(id) is some(now)
-    and any change in now.lined_up {
+    and @slots.row(id) is some(new_slot)
+    and any change in new_slot.lined_up {
       change.starts == starts
         and change.promotion == promotion
         and change.editor_id == tx.user_id
@@ -163,12 +167,16 @@ pub spec fn State.changes_only_line_up(
   id: Str,
   starts: Minute,
 ) -> Bool {
-  before.slot_now(tx, id) is some(was)
-    and @slots.row(id) is some(now)
-    and is_arranged_alike(was, now)
-    and now.latest == was.latest
-    and (every change in was.lined_up { change.starts == starts or now.lined_up.has(change) })
-    and (every change in now.lined_up { change.starts == starts or was.lined_up.has(change) })
+  before.slot_now(tx, id) is some(old_slot)
+    and @slots.row(id) is some(new_slot)
+    and is_arranged_alike(old_slot, new_slot)
+    and new_slot.latest == old_slot.latest
+    and (every change in old_slot.lined_up {
+      change.starts == starts or new_slot.lined_up.has(change)
+    })
+    and (every change in new_slot.lined_up {
+      change.starts == starts or old_slot.lined_up.has(change)
+    })
     and @has_caught_up(before, tx, id)
 }
 

@@ -1,141 +1,140 @@
-// What `State.rules` asks of each row that changes. A row is none before it's added, and after it's
-// removed.
+// The rules that every save has to keep. One with a `proved require` is proved of every mutation
+// and job too. What they ask of each row is in row_checks.stet.
 part of state
 
-// Whatever changes a slot's entry or its line-up has to put up the changes that are due first. The
-// rules then judge what it did after that, so a change that has gone up can't be cancelled.
-fn as_found(old_slot: Slot?, new_slot: Slot?, minute: Minute) -> Slot? {
-  if says_the_same(old_slot, new_slot) { old_slot } else { old_slot?.as_of(minute) }
-}
+// ## People's names
 
-fn says_the_same(old_slot: Slot?, new_slot: Slot?) -> Bool {
-  old_slot?.latest == new_slot?.latest and old_slot?.lined_up == new_slot?.lined_up
-}
+fn keep_name_rules(before: State, after: State, edit tx: Tx) {
+  only_own = after.names.all_changes(before.names, (id, _, _) => id == tx.user_id)
+  tx.guard_rule("only a chief can set someone else's name", only_own or roles.is_chief(tx.role))
 
-fn State.keeps_old_entries(
-  self,
-  id: Str,
-  old_slot: Slot?,
-  new_slot: Slot?,
-  minute: Minute,
-) -> Bool {
-  if says_the_same(old_slot, new_slot) { return true }
-  Progress { slot, ended } = old_slot?.progress_by(minute) else return true
-  ended.all(past => @history.get((id, past.entry.number)) == past)
-    and @keeps_old_entry(id, slot, new_slot)
-}
-
-// Only a slot's latest entry, or a change that has gone up since, moves to its history.
-fn was_up(row: PastEntry?, old_slot: Slot?, minute: Minute) -> Bool {
-  past = row else return false
-  Progress { slot, ended } = old_slot?.progress_by(minute) else return false
-  past.entry == slot.latest or ended.has(past)
-}
-
-// A slot is never removed. Its latest entry only gives way to one with a higher number, and moves
-// to the history as it does.
-fn State.keeps_old_entry(self, id: Str, old_slot: Slot?, new_slot: Slot?) -> Bool {
-  before = old_slot?.latest else return true
-  after = new_slot?.latest else return false
-  after == before
-    or (after.number > before.number
-      and @history.get((id, before.number)) == PastEntry { entry: before, ended: after.at })
-}
-
-// Whether a slot's next entry began just as this one ended.
-fn State.is_followed(self, id: Str, number: Int, past: PastEntry) -> Bool {
-  claim result == @leads_on(id, number, past)
-
-  latest = @slots.get(id)?.latest else return false
-  if number >= latest.number or past.ended < past.entry.at { return false }
-  if number + 1 == latest.number { return latest.at == past.ended }
-  @history.get((id, number + 1))?.entry.at == past.ended
-}
-
-fn new_entry(old_slot: Slot?, new_slot: Slot?) -> Entry? {
-  if new_slot?.latest == old_slot?.latest { none } else { new_slot?.latest }
-}
-
-fn is_signed_and_dated(old_slot: Slot?, new_slot: Slot?, user_id: Str, minute: Minute) -> Bool {
-  entry = new_entry(old_slot, new_slot) else return true
-  entry.editor_id == user_id
-    and entry.at == max(minute, old_slot?.latest.at else minute)
-    and entry.lined_up_at is none
-}
-
-fn is_lined_up_fairly(old_slot: Slot?, new_slot: Slot?, user_id: Str, minute: Minute) -> Bool {
-  slot = new_slot else return true
-  if old_slot?.lined_up == slot.lined_up { return true }
-  slot.lined_up.all(
-    change => (old_slot is some(was) and was.lined_up.has(change))
-      or (change.editor_id == user_id
-        and change.lined_up_at == minute
-        and change.starts > minute
-        and not (change.promotion is some(coming) and likeness.shows_nothing(coming.wording)))
+  are_distinct = after.names.all_changes(
+    before.names,
+    (id, _, row) => not (row is some(name) and after.namesake(id, name) is not none),
   )
+  kept_distinct = tx.keeps_rule("nobody is given a colleague's name", are_distinct)
+  proved require kept_distinct
 }
 
-// A slot's count of changes only goes up, so an editor who missed one is always refused.
-fn is_counted(old_slot: Slot?, new_slot: Slot?) -> Bool {
-  (some(before), some(after)) = (old_slot?.changes(), new_slot?.changes()) else return true
-  if says_the_same(old_slot, new_slot) { after == before } else { after > before }
+// ## Slots and their line-ups
+
+fn keep_slot_rules(before: State, after: State, edit tx: Tx) {
+  (now, user_id) = (uk_time.minute_of(tx.now), copy tx.user_id)
+
+  same_slots = after.slots.all_changes(
+    before.slots,
+    (_, old_slot, new_slot) => is_arranged_alike(old_slot, new_slot),
+  )
+  kept_slots =
+    tx.keeps_rule("only a chief arranges the slots", same_slots or roles.is_chief(tx.role))
+  proved require kept_slots
+
+  are_told_apart = after.slots.all_changes(
+    before.slots,
+    (id, old_slot, new_slot) => after.has_own_name(id, old_slot, new_slot),
+  )
+  kept_apart = tx.keeps_rule("no slot is given a name like another's", are_told_apart)
+  proved require kept_apart
+
+  are_fair = all_slot_edits(
+    before,
+    after,
+    now,
+    (_, found, left) => is_lined_up_fairly(found, left, user_id, now),
+  )
+  kept_fair = tx.keeps_rule("a change is lined up for later, visibly, by its own editor", are_fair)
+  proved require kept_fair
+
+  are_counted = all_slot_edits(before, after, now, (_, found, left) => is_counted(found, left))
+  kept_counted = tx.keeps_rule("each change to a slot gives it a new revision", are_counted)
+  proved require kept_counted
+
+  are_marked =
+    all_slot_edits(before, after, now, (_, found, left) => marks_last_change(found, left))
+  kept_marked = tx.keeps_rule("a slot knows what kind of change was its last", are_marked)
+  proved require kept_marked
 }
 
-// Undo goes by this, to tell that what's lined up has changed since the slot's latest entry.
-fn marks_last_change(old_slot: Slot?, new_slot: Slot?) -> Bool {
-  (some(before), some(after)) = (old_slot?.last_change, new_slot?.last_change) else return true
-  if says_the_same(old_slot, new_slot) { return after == before }
-  (after is :entry) == (new_entry(old_slot, new_slot) is not none)
+// ## Entries
+
+fn keep_entry_rules(before: State, after: State, edit tx: Tx) {
+  (now, user_id) = (uk_time.minute_of(tx.now), copy tx.user_id)
+
+  nothing_erased = after.history.all_old_rows(before.history, _ => false)
+    and after.slots.all_changes(
+      before.slots,
+      (id, old_slot, new_slot) => after.loses_no_entry(id, old_slot, new_slot, now),
+    )
+  kept_entries = tx.keeps_rule("no entry is ever changed or lost", nothing_erased)
+  proved require kept_entries
+
+  are_signed = all_slot_edits(
+    before,
+    after,
+    now,
+    (_, found, left) => is_signed_and_dated(found, left, user_id, now),
+  )
+  none_made_up = after.history.all_changes(
+    before.history,
+    (key, _, past) => was_up(past, before.slots.get(key.0), now),
+  )
+  kept_signed =
+    tx.keeps_rule("no entry is backdated, or under a colleague's id", are_signed and none_made_up)
+  proved require kept_signed
+
+  are_true = all_slot_edits(before, after, now, (_, found, left) => starts_out_true(found, left))
+  kept_true = tx.keeps_rule("nobody records wording that has already expired", are_true)
+  proved require kept_true
+
+  same_words =
+    all_slot_edits(before, after, now, (_, found, left) => confirms_same_words(found, left))
+  kept_words = tx.keeps_rule("confirming never changes the words", same_words)
+  proved require kept_words
+
+  go_back = all_slot_edits(
+    before,
+    after,
+    now,
+    (id, found, left) => after.undoes_fairly(id, found, left, user_id, now),
+  )
+  kept_undo = tx.keeps_rule("an undo only takes back its editor's last change", go_back)
+  proved require kept_undo
 }
 
-fn State.undoes_fairly(
-  self,
-  id: Str,
-  old_slot: Slot?,
-  new_slot: Slot?,
-  user_id: Str,
-  minute: Minute,
-) -> Bool {
-  entry = new_entry(old_slot, new_slot) else return true
-  if not entry.is_undo { return true }
-  slot = old_slot else return false
-  earlier = @history.get((id, slot.latest.number - 1)) else return false
-  slot.undo_refusal(user_id, minute) is none
-    and entry.promotion == earlier.entry.promotion
-    and new_slot?.lined_up == slot.lined_up
-}
+// ## Desk hours
 
-fn starts_out_true(old_slot: Slot?, new_slot: Slot?) -> Bool {
-  entry = new_entry(old_slot, new_slot) else return true
-  expiry = entry.promotion?.expires else return true
-  expiry > entry.at
-}
+fn keep_hours_rules(before: State, after: State, edit tx: Tx) {
+  (now, user_id) = (uk_time.minute_of(tx.now), copy tx.user_id)
 
-fn confirms_same_words(old_slot: Slot?, new_slot: Slot?) -> Bool {
-  entry = new_entry(old_slot, new_slot) else return true
-  entry.action is not :confirmed or entry.promotion?.wording == old_slot?.latest.promotion?.wording
-}
+  are_own = after.shifts.all_old_rows(
+    before.shifts,
+    shift => may_change_hours(user_id, tx.role, shift.editor_id),
+  )
+    and after.shifts.all_new_values(
+      before.shifts,
+      shift => shift.editor_id,
+      id => may_change_hours(user_id, tx.role, id),
+    )
+  kept_own = tx.keeps_rule("only a chief changes a colleague's hours", are_own)
+  proved require kept_own
 
-fn new_words_show(old_slot: Slot?, new_slot: Slot?) -> Bool {
-  wording = new_slot?.latest.promotion?.wording else return true
-  old_slot?.latest.promotion?.wording == wording or not likeness.shows_nothing(wording)
-}
+  same_past = after.shifts.all_changes(
+    before.shifts,
+    (_, old_shift, new_shift) => worked_part(old_shift, now) == worked_part(new_shift, now),
+  )
+  kept_past = tx.keeps_rule("hours that have gone by are never added or removed", same_past)
+  proved require kept_past
 
-fn is_arranged_alike(old_slot: Slot?, new_slot: Slot?) -> Bool {
-  old_slot?.name == new_slot?.name
-    and old_slot?.position == new_slot?.position
-    and old_slot?.is_retired == new_slot?.is_retired
-}
+  // The chief judges night cover by which minutes were staffed, so that's settled as each passes.
+  proved require if same_past {
+    every past: Minute {
+      if past < now { after.is_staffed(past) == before.is_staffed(past) }
+    }
+  }
 
-// Slots that were named alike before this rule can still be used.
-fn State.has_own_name(self, id: Str, old_slot: Slot?, new_slot: Slot?) -> Bool {
-  slot = new_slot else return true
-  old_slot?.name == slot.name or @slot_named_like(id, slot.name) is none
-}
-
-// The part of a shift that had gone by before `minute`, if any had.
-fn worked_part(row: Shift?, minute: Minute) -> Shift? {
-  shift = try row
-  if shift.hours.start >= minute { return none }
-  Shift { ..shift, hours: Span { start: shift.hours.start, end: min(shift.hours.end, minute) } }
+  are_apart = after.shifts.all_changes(
+    before.shifts,
+    (id, _, row) => not (row is some(shift) and after.clash_with(id, shift) is not none),
+  )
+  tx.guard_rule("nobody has two shifts at once", are_apart)
 }
