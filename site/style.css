@@ -32,21 +32,21 @@ form.card { align-content: start }
 
 /* Only the body scrolls, so the buttons and any refusal stay in view. It reaches the dialog's sides,
    to leave room for focus rings and a scroll bar. */
-.wording-dialog { width: 34rem; padding: 0 0 1rem }
-.wording-dialog[open], .wording-dialog > form { display: flex; flex-flow: column nowrap; align-items: stretch; gap: 0; min-height: 0 }
-.wording-dialog > form { margin: 0 }
+.slot-dialog { width: 34rem; padding: 0 0 1rem }
+.slot-dialog[open], .slot-dialog > form { display: flex; flex-flow: column nowrap; align-items: stretch; gap: 0; min-height: 0 }
+.slot-dialog > form { margin: 0 }
 .dialog-body { position: relative; display: grid; grid-template-columns: minmax(0, 1fr); gap: 1.25rem; min-height: 6rem; padding: 1.5rem 1.5rem 1rem; overflow-y: auto; scroll-padding-block: 1rem }
 .dialog-body > h2 { margin: 0 }
 .dialog-body > [role=status]:empty { position: absolute }
 .dialog-question { display: grid; gap: .5rem; margin: 0; padding: .75rem 1.5rem 1rem }
-.wording-dialog footer { margin: 0; padding: 1rem 1.5rem 0 }
-.wording-dialog .form-error { margin: 1rem 1.5rem 0 }
+.slot-dialog footer { margin: 0; padding: 1rem 1.5rem 0 }
+.slot-dialog .form-error { margin: 1rem 1.5rem 0 }
 .dialog-messages { flex: none; max-height: 30dvh; margin: 0; overflow-y: auto; overflow-wrap: anywhere }
 .dialog-status > * { margin: 1rem 1.5rem 0; color: var(--muted-foreground) }
 
 /* A toast is about an earlier change, so it only shows if there's room beside the dialog. */
 @media (width < 82rem) {
-  .wording-dialog .toasts { display: none }
+  .slot-dialog .toasts { display: none }
 }
 
 .quoted { display: grid; justify-items: start; gap: .25rem; padding: .75rem 1rem; border-radius: var(--radius); background: var(--muted) }

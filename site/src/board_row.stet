@@ -10,9 +10,9 @@ import ../../src/board { Board, WatchedSlot }
 import ../../src/wording
 import ./entry_text { Byline, Query, Quoted }
 import ./layout { Name }
+import ./slot_dialog { Choice }
 import ./timeline { Bar, Mark, Track }
 import ./waiting_list { WaitingList }
-import ./wording_dialog { Choice }
 
 pub view BoardRow(slot: WatchedSlot, watch: Board, window: Span, on.choose: Choice) {
   <li class.flagged={slot.is_flagged}>

@@ -8,8 +8,8 @@ import ./board_row { BoardRow }
 import ./freshness { freshness }
 import ./layout { Shell }
 import ./night_banner { NightBanner }
+import ./slot_dialog { Choice, SlotDialog }
 import ./timeline { Axis, Key }
-import ./wording_dialog { Choice, WordingDialog }
 
 data Opened { slot_id: Text, choice: Choice }
 
@@ -68,7 +68,7 @@ view BoardScreen() at "/" in Shell {
     on.open={@opened = value}
   />
   if @opened is some(opened) and @opened_slot is some(slot) {
-    <WordingDialog
+    <SlotDialog
       key={slot.id}
       choice={opened.choice}
       slot={slot}

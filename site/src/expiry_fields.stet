@@ -1,32 +1,30 @@
 // The fields for when some wording stops being true.
 import calls
-import time { Date, TimeOfDay }
+import ../../share/forecast { Turn }
 import ../../share/uk_time { Minute }
-import ../../src/board { Board }
 import ./layout { Field }
+import ./open_slot { OpenSlot }
+import ./typed_time { TypedTime }
 
-// `offered` is the minute that the fields were filled from. They can't tell which 01:30 that was on
-// the night that the clocks go back.
-pub data TypedExpiry {
-  day: Date? = none,
-  at: TimeOfDay? = none,
-  is_timeless: Bool = false,
-  offered: Minute? = none,
-}
+// The time stays in its fields while "It doesn’t date" is ticked.
+pub data TypedExpiry { time: TypedTime = TypedTime {}, is_timeless: Bool = false }
 
-pub fn TypedExpiry.new(minute: Minute) -> TypedExpiry {
-  TypedExpiry { day: uk_time.date_of(minute), at: uk_time.time_of(minute), offered: minute }
+pub fn TypedExpiry.new(minute: Minute) -> TypedExpiry { TypedExpiry { time: TypedTime(minute) } }
+
+// An expiry with only its day filled in, which is that of this minute.
+pub fn TypedExpiry.on_day_of(minute: Minute) -> TypedExpiry {
+  TypedExpiry { time: TypedTime { day: uk_time.date_of(minute) } }
 }
 
 // This fails if a field is blank, so that a blank is never taken for wording that doesn't date.
 pub fn TypedExpiry.expires(self) -> Minute? {
   if @is_timeless { return none }
-  some(@minute() else fail calls.invalid("Say when the wording stops being true."))
+  some(@time.minute() else fail calls.invalid("Say when the wording stops being true."))
 }
 
-pub fn TypedExpiry.minute(self) -> Minute? {
-  if @offered is some(offered) and self == TypedExpiry(offered) { return offered }
-  uk_time.earliest(try @day, try @at)
+// For wording that goes up `at` that minute. This is none while a field is blank.
+pub fn TypedExpiry.turn_from(self, at: Minute) -> Turn? {
+  Turn { at, expires: if @is_timeless { none } else { some(try @time.minute()) } }
 }
 
 // An expiry that the dialog offers is the one that's sent, unless the editor changes it.
@@ -37,11 +35,11 @@ pub proof fn offered_expiry_is_sent(minute: Minute) {
 // For wording that `starts` later, only the ready-made expiries after that are offered.
 pub view ExpiryFields(
   edit typed: TypedExpiry,
-  watch: Board,
+  open: OpenSlot,
   starts: Minute? = none,
   autofocus: Bool = false,
 ) {
-  offers = suggestions(watch).filter(((_, minute)) => minute > (starts else watch.now))
+  offers = suggestions(open).filter(((_, minute)) => minute > (starts else open.now))
 
   <fieldset class="expiry">
     <legend>"When does it stop being true?"</legend>
@@ -58,19 +56,19 @@ pub view ExpiryFields(
       }
     </div>
     <div class="pair">
-      <Field label="Day" type="date" value={edit @typed.day} disabled={@typed.is_timeless}/>
-      <Field label="UK time" type="time" value={edit @typed.at} disabled={@typed.is_timeless}/>
+      <Field label="Day" type="date" value={edit @typed.time.day} disabled={@typed.is_timeless}/>
+      <Field label="UK time" type="time" value={edit @typed.time.at} disabled={@typed.is_timeless}/>
     </div>
     <label><input type="checkbox" checked={edit @typed.is_timeless}/>"It doesn’t date"</label>
   </fieldset>
 }
 
-fn suggestions(watch: Board) -> List<(Text, Minute)> {
-  today = uk_time.date_of(watch.now)
+fn suggestions(open: OpenSlot) -> List<(Text, Minute)> {
+  today = uk_time.date_of(open.now)
   var found: List<(Text, Minute)> = [
     ("At midnight", uk_time.start_of(uk_time.days_after(today, 1))),
   ]
-  if watch.night.ends is some(back) { found.push(("When someone is back", back)) }
+  if open.night.ends is some(back) { found.push(("When someone is back", back)) }
   found.push(("Midnight tomorrow", uk_time.start_of(uk_time.days_after(today, 2))))
   found
 }

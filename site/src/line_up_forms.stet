@@ -3,34 +3,41 @@ import calls
 import widgets/toasts
 import ../../share/direction { isolated }
 import ../../share/uk_time { Minute }
-import ../../src/board { Board, WatchedSlot }
+import ../../src/board { WatchedSlot }
 import ../../src/line_ups
 import ./expiry_fields { ExpiryFields, TypedExpiry }
 import ./forecasts { CancelForecast, ChangeForecast }
 import ./layout { Field }
+import ./open_slot { OpenSlot }
+import ./typed_time { TypedTime }
 
 table Kind  | label: Str {
   wording   | "Put up wording"
   take_down | "Take it down"
 }
 
-pub view LineUpForm(slot: WatchedSlot, seen: WatchedSlot, watch: Board, summary: view(), on.close) {
-  // A start is typed and read just as an expiry is.
-  var start = offered_start(seen, watch.now).map(minute => TypedExpiry(minute)) else TypedExpiry {}
-  var expiry = TypedExpiry { day: uk_time.date_of(offered_start(seen, watch.now) else watch.now) }
+pub view LineUpForm(open: OpenSlot, summary: view(), on.close) {
+  var start = offered_start(open.seen, open.now).map(minute => TypedTime(minute)) else TypedTime {}
+  var expiry = TypedExpiry.on_day_of(offered_start(open.seen, open.now) else open.now)
   var kind = Kind.wording
 
   <form
     on.submit={
       starts = @start.minute() else fail calls.invalid("Say when the change starts.")
       if @kind is :take_down {
-        await Server.line_ups.add_take_down(slot.id, seen.revision, starts)
+        await Server.line_ups.add_take_down(open.slot.id, open.seen.revision, starts)
       } else {
         // allow(unchecked-edit): the wording starts blank, and `seen` guards what it follows.
-        await Server.line_ups.add_wording(slot.id, seen.revision, starts, @expiry.expires(), form)
+        await Server.line_ups.add_wording(
+          open.slot.id,
+          open.seen.revision,
+          starts,
+          @expiry.expires(),
+          form,
+        )
       }
 
-      toasts.show("{isolated(slot.name)} has its change lined up.", kind: :success)
+      toasts.show("{isolated(open.slot.name)} has its change lined up.", kind: :success)
       on.close()
     }
   >
@@ -58,13 +65,12 @@ pub view LineUpForm(slot: WatchedSlot, seen: WatchedSlot, watch: Board, summary:
             <textarea name="wording" dir="auto" rows="2" required={@kind is :wording}></textarea>
           </label>
         </div>
-        <ExpiryFields typed={edit @expiry} watch={watch} starts={@start.minute()}/>
+        <ExpiryFields typed={edit @expiry} open={open} starts={@start.minute()}/>
       </div>
       <ChangeForecast
-        start={@start}
-        expiry={if @kind is :wording { @expiry } else { TypedExpiry { is_timeless: true } }}
-        slot={slot}
-        watch={watch}
+        starts={@start.minute()}
+        change={if @kind is :wording { :wording(@expiry) } else { :take_down }}
+        open={open}
       />
     </div>
     <footer>
@@ -86,28 +92,21 @@ fn offered_start(slot: WatchedSlot, now: Minute) -> Minute? {
 
 // A cancelled change leaves no trace, so the editor first sees what the slot would do without it.
 // That stays by the buttons, where a long line-up can't push it out of sight.
-pub view CancelForm(
-  starts: Minute,
-  slot: WatchedSlot,
-  seen: WatchedSlot,
-  watch: Board,
-  summary: view(),
-  on.close,
-) {
-  begins = uk_time.when(starts, watch.now)
+pub view CancelForm(starts: Minute, open: OpenSlot, summary: view(), on.close) {
+  begins = uk_time.when(starts, open.now)
 
-  if seen.waiting.any(change => change.starts == starts) {
+  if open.seen.waiting.any(change => change.starts == starts) {
     <form
       on.submit={
-        await Server.line_ups.cancel(slot.id, seen.revision, starts)
-        toasts.show("That change to {isolated(slot.name)} is cancelled.")
+        await Server.line_ups.cancel(open.slot.id, open.seen.revision, starts)
+        toasts.show("That change to {isolated(open.slot.name)} is cancelled.")
         on.close()
       }
     >
       <div class="dialog-body">summary()</div>
       <div class="dialog-question">
         <strong>"Cancel the change for {begins}?"</strong>
-        <CancelForecast starts={starts} slot={slot} watch={watch}/>
+        <CancelForecast starts={starts} open={open}/>
       </div>
       <footer>
         <button type="button" autofocus on.click={on.close()}>"Keep it"</button>
