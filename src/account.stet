@@ -25,10 +25,9 @@ export mutation rename(user: User, edit db: State, name: Edit<UserName>) -> User
 export query is_chief(user: User) -> Bool { roles.is_chief(user.role) }
 export query is_admin(user: User) -> Bool { user.role >= Role.admin.rank() }
 
-// The page calls this twice: the first call mails a code, and the second brings it. Without that, a
-// stranger could take someone's address, and be given their records by staff who go by it. The
-// function that's passed last runs in the transaction that adds the user. It can refuse them or
-// save rows.
+// This refuses everyone while share/joining.stet asks for an invitation. Otherwise the page calls
+// it twice: the first call mails a code, and the second brings it, so that a stranger can't take
+// someone's address.
 export mutation join(
   edit session: Session,
   name: UserName,

@@ -1,4 +1,5 @@
-// Scenes get their users from `joined`, `signed_in` and `join_by_form`, and from people.tests.
+// Scenes get their users from `joined`, `signed_in` and `join_by_form`, and from `invited` in
+// people.tests. Those stay where Stet's guide says they are, and other helpers are in helpers/.
 import tasks
 import test_tabs { BrowserTab, open_tab }
 import server/scenarios {

@@ -248,9 +248,9 @@ pub proof fn no_stale_slot_is_missed(user: User, db: State, now: Now, id: Text, 
   }
 }
 
-// Nobody confirms wording that they haven't seen. Every call on a slot needs it to be as seen, and
-// it then has just the wording, the expiry and the line-up that the board showed. The board may
-// have come from any `other` data at any time, as it has after a restore.
+// A board's revision vouches for what that board showed. Every call on a slot needs it to be as
+// seen, and it then has just the wording, the expiry and the line-up that were on the board. That
+// may have come from any `other` data at any time, as it has after a restore.
 pub proof fn nothing_unseen_is_acted_on(user: User, other: State, looked: Now, db: State, tx: Tx) {
   claim if tonight(user, other, looked) returns board {
     every shown in board.slots {

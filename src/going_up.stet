@@ -63,6 +63,7 @@ fn Slot.after_first_change(self) -> Slot {
 }
 
 fn Slot.with_line_up(self, lined_up: [Change]) -> Slot {
+  // allow(slow-guard): Slot's `where` only goes through the line-up, which has at most ten changes.
   Slot { ..self, lined_up, line_up_changes: @line_up_changes + 1, last_change: :line_up }
 }
 

@@ -41,29 +41,24 @@ pub spec fn State.has_passed(self, tx: Tx, id: Str, time: Minute?) -> Bool {
     and (minute <= uk_time.minute_of(tx.now) or minute <= slot.latest.at)
 }
 
+// What a call was asked to record.
+pub spec data Recording { action: Action, cancels_waiting: Bool = false, is_undo: Bool = false }
+
 // The slot has one new entry, which is the caller's. The one before it has gone into the history,
 // and nothing else about any slot has changed, unless the caller cancels what was waiting.
-pub spec fn State.has_recorded(
-  self,
-  before: State,
-  tx: Tx,
-  id: Str,
-  action: Action,
-  cancels_waiting: Bool,
-  is_undo: Bool,
-) -> Bool {
+pub spec fn State.has_recorded(self, before: State, tx: Tx, id: Str, asked: Recording) -> Bool {
   before.slot_now(tx, id) is some(old_slot)
     and @slots.row(id) is some(new_slot)
     and is_arranged_alike(old_slot, new_slot)
     and new_slot.line_up_changes == old_slot.line_up_changes
-    and (if cancels_waiting {
+    and (if asked.cancels_waiting {
       new_slot.lined_up.is_empty()
     } else {
       new_slot.lined_up == old_slot.lined_up
     })
     and new_slot.latest.number == old_slot.latest.number + 1
-    and new_slot.latest.action == action
-    and new_slot.latest.is_undo == is_undo
+    and new_slot.latest.action == asked.action
+    and new_slot.latest.is_undo == asked.is_undo
     and new_slot.latest.lined_up_at is none
     and new_slot.last_change is :entry
     and new_slot.latest.editor_id == tx.user_id

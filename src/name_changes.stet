@@ -27,6 +27,8 @@ pub fn State.name_new_admin(edit self, id: Str) {
   var name: UserName = "Admin", number = 1
   while @namesake(id, name) is not none {
     number += 1
+
+    // allow(slow-guard): the name is only a few letters long.
     name = "Admin {number}"
   }
 

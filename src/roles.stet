@@ -4,7 +4,7 @@ import calls
 
 pub type Role = editor | chief | admin
 
-// The gap is for roles that you add later, since a saved rank can't change its meaning.
+// Ranks are saved, so none can be renumbered. The gap leaves room for a role above a chief's.
 pub table Role.rank(self) -> Int {
   :editor => 0
   :chief  => 1

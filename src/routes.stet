@@ -14,7 +14,7 @@ import ./slots
 import ./state { database }
 import ./wording
 
-// To keep one user from filling the server, add `calls_per_tenant` (`stet doc OVERLOAD`).
+// This sets no `calls_per_tenant`, since the desk has no quota.
 pub fn config() -> http.Config {
   http.Config {
     logged_params: ["id"],  // The log shows each mutation's id, so it mustn't be a secret.

@@ -8,7 +8,7 @@ import ../share/uk_time { Minute }
 import ../share/versions { Promotion, Revision, Wording }
 import ./entries { Action }
 import ./likeness
-import ./state { Slot, State }
+import ./state { Recording, Slot, State }
 
 export mutation replace(
   _: User,
@@ -25,7 +25,7 @@ export mutation replace(
       and not (old db).has_passed(tx, id, expires)
       and not likeness.shows_nothing(wording))
   claim if succeeds {
-    db.has_recorded(old db, tx, id, :replaced, cancels_waiting, false)
+    db.has_recorded(old db, tx, id, Recording { action: :replaced, cancels_waiting })
       and db.has_same_past(old db, tx)
   }
 
@@ -50,7 +50,8 @@ export mutation confirm(
       and saved is not none
       and not (old db).has_passed(tx, id, expires))
   claim if succeeds {
-    db.has_recorded(old db, tx, id, :confirmed, false, false) and db.has_same_past(old db, tx)
+    db.has_recorded(old db, tx, id, Recording { action: :confirmed })
+      and db.has_same_past(old db, tx)
   }
 
   claim if succeeds {
@@ -72,7 +73,7 @@ export mutation take_down(
   claim succeeds
     == ((old db).is_as_seen(tx, id, seen) and (old db).promotion_in(tx, id) is not none)
   claim if succeeds {
-    db.has_recorded(old db, tx, id, :taken_down, cancels_waiting, false)
+    db.has_recorded(old db, tx, id, Recording { action: :taken_down, cancels_waiting })
       and db.has_same_past(old db, tx)
   }
 
@@ -94,7 +95,8 @@ export mutation undo(_: User, edit db: State, edit tx: Tx, id: Text, seen: Revis
         and likeness.shows_nothing(back.wording)
         and slot.latest.promotion?.wording != back.wording))
   claim if succeeds {
-    db.has_recorded(old db, tx, id, action, false, true) and db.has_same_past(old db, tx)
+    db.has_recorded(old db, tx, id, Recording { action, is_undo: true })
+      and db.has_same_past(old db, tx)
   }
 
   claim if succeeds {
@@ -123,12 +125,12 @@ pub proof fn undo_goes_back_one_change(
   action: Action,
   cancels_waiting: Bool,
 ) {
-  require after.has_recorded(before, tx, id, action, cancels_waiting, false)
+  require after.has_recorded(before, tx, id, Recording { action, cancels_waiting })
   claim before.slot_now(tx, id) is some(was) and after.previous_entry(id) == was.latest
 }
 
-// Nobody confirms wording that they haven't read. If a change's minute has come since they looked,
-// the revision that they saw is refused, though nothing has been saved in between.
+// Time alone can overtake an editor. If a change's minute has come since they looked, the revision
+// that they saw is refused, though nothing has been saved in between.
 pub proof fn going_up_is_never_missed(db: State, tx: Tx, id: Text, slot: Slot, looked: Minute) {
   require db.saved_slot(id) == slot
   require any change in slot.lined_up { looked < change.starts <= uk_time.minute_of(tx.now) }

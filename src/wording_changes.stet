@@ -132,5 +132,7 @@ fn State.record(
   @history.insert((id, number), PastEntry { entry: slot.latest, ended: at })
   latest = Entry { number: number + 1, action, promotion, at, editor_id: tx.user_id, is_undo }
   lined_up: List<Change> = if cancels_waiting { [] } else { slot.lined_up }
+
+  // allow(slow-guard): Slot's `where` only goes through the line-up, which has at most ten changes.
   @slots.put(id, Slot { ..slot, latest, lined_up, last_change: :entry })
 }
