@@ -114,7 +114,7 @@ export query tonight(user: User, db: State, now: Now) -> Board {
   coming = night.next(shifts.map(shift => shift.hours), minute)
   last_out = shifts.filter(shift => shift.hours.end == coming.starts)
   next_in = shifts.filter(shift => coming.ends == shift.hours.start)
-  listed = db.all_slots(user).filter(((id, slot)) => is_listed(db, user, id, slot, minute))
+  listed = db.all_slots(user).into_filtered(((id, slot)) => is_listed(db, user, id, slot, minute))
   Board {
     now: minute,
     night: coming,
